@@ -1,0 +1,77 @@
+"""The reading aid's older module. It finds a document's labels, and guesses each one's level.
+
+The guess looks at one label at a time, so it always takes (i) for a Roman numeral. Leave that as
+it is: the command compares its own answers with this guess, to say which references have changed.
+"""
+
+import re
+from typing import NamedTuple
+
+
+class Paragraph(NamedTuple):
+    label: str  # without its punctuation, such as "h" or "4A"
+    is_bracketed: bool  # true for "(h)" and "h)", and false for "4." and "Section 4"
+    text: str  # as written, from the label up to the next one
+
+
+_NUMBER = r"[0-9]+[A-Za-z]{0,2}(?:[-.][0-9]+)*"
+_LETTERS = r"(?:[ivxlcdm]+[A-Za-z]?|[IVXLCDM]+[A-Z]?|[A-Za-z]{1,3})(?:[-.]?[0-9]+)?"
+_SPACE = r"[^\S\r\n]"
+
+# What follows a heading. It tells "Section 4 Rent" from "Section 4 of the Act", and "4.1 Rent"
+# from "4.1 million".
+_TITLE = rf"(?=\.?{_SPACE}*(?:[\r\n]|\Z)|\.?{_SPACE}+[A-Z\[(\"“]|\.\s|\.?{_SPACE}*[:–—]|{_SPACE}+-)"
+
+_BRACKETED = rf"(?P<bracketed>{_NUMBER}|{_LETTERS})\)(?=[\s(\[–—-]|[A-Z]|\Z)"
+_FIRST_LABEL = re.compile(
+    rf"(?:\A\ufeff?|(?<=[\r\n])){_SPACE}*(?:"
+    rf"\(?{_BRACKETED}"
+    rf"|(?:Section|SECTION|Sec\.|SEC\.|§){_SPACE}*(?P<heading>{_NUMBER}){_TITLE}"
+    rf"|(?P<decimal>[0-9]+(?:\.[0-9]+)+){_TITLE}"
+    rf"|(?P<dotted>{_NUMBER}|[A-Za-z]|[ivx]+|[IVX]+)(?=\.(?:[\s(–—]|\Z))"
+    r")"
+)
+_NEXT_LABEL = re.compile(rf"(?:[.–—-]|{_SPACE})*(?P<start>\(){_BRACKETED}")
+
+
+def _find_labels(document):
+    """Yields where each label starts, its spelling, and whether it's in brackets."""
+    for match in _FIRST_LABEL.finditer(document):
+        yield match.start(), match[match.lastgroup], match.lastgroup == "bracketed"
+
+        # A line can open with several labels, as "4. (a)(i) The tenant" does.
+        while match := _NEXT_LABEL.match(document, match.end()):
+            yield match.start("start"), match["bracketed"], True
+
+
+def extract_paragraphs(document):
+    """Returns the text before the first label, and the labeled paragraphs."""
+    labels = list(_find_labels(document))
+    starts = [start for start, _, _ in labels] + [len(document)]
+    paragraphs = [
+        Paragraph(label, is_bracketed, document[start:end])
+        for (start, label, is_bracketed), end in zip(labels, starts[1:])
+    ]
+    return document[: starts[0]], paragraphs
+
+
+def _possible_styles(paragraph):
+    """Returns the first label of each kind of list that this one could be in, best guess first."""
+    label = paragraph.label
+    if label[0].isdigit():
+        firsts = ["1"]
+    elif re.fullmatch(r"[ivx]+[a-z]?(?:[-.]?[0-9]+)?", label.lower()):
+        firsts = ["i", "a"]
+    else:
+        firsts = ["a", "i"] if set(label.lower()) <= set("ivxlcdm") else ["a"]
+    if label[0].isupper():
+        firsts = [first.upper() for first in firsts]
+    return [f"({first})" if paragraph.is_bracketed else f"{first}." for first in firsts]
+
+
+def guess_level(paragraph, styles):
+    """Returns a position in `styles`, a list such as ["1.", "(a)", "(i)"], or None if none suits."""
+    for style in _possible_styles(paragraph):
+        if style in styles:
+            return styles.index(style)
+    return None

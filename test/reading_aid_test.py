@@ -1,0 +1,50 @@
+#!/usr/bin/env python3
+"""Tests the older Python module by itself."""
+
+import sys
+import unittest
+from pathlib import Path
+
+sys.dont_write_bytecode = True
+sys.path.insert(0, str(Path(__file__).resolve().parent.parent / "legacy"))
+from reading_aid import Paragraph, extract_paragraphs, guess_level
+
+
+def labels(document):
+    _, paragraphs = extract_paragraphs(document)
+    return [f"({p.label})" if p.is_bracketed else f"{p.label}." for p in paragraphs]
+
+
+class Extraction(unittest.TestCase):
+    def test_text_is_kept_as_written(self):
+        preamble, paragraphs = extract_paragraphs("Lease\r\n4. Rent\r\n  (a) is due\r\nmonthly")
+        self.assertEqual(preamble, "Lease\r\n")
+        self.assertEqual([p.text for p in paragraphs], ["4. Rent\r\n", "  (a) is due\r\nmonthly"])
+
+    def test_headings(self):
+        for line in ["4. Rent", "4.", "Section 4", "Section 4. Rent", "SEC. 4. RENT", "§ 4 Rent",
+                     "Section 4: rent", "Section 4 - Rent", "\ufeff4. Rent", "\f4. Rent"]:
+            self.assertEqual(labels(line), ["4."], line)
+
+    def test_inserted_labels(self):
+        document = "4A. x\n4.1 Rent\n4.2. x\n(ha) x\n(h-1) x\n(h.1) x\n(viiia) x\nb) x\nc. x"
+        expected = ["4A.", "4.1.", "4.2.", "(ha)", "(h-1)", "(h.1)", "(viiia)", "(b)", "c."]
+        self.assertEqual(labels(document), expected)
+
+    def test_several_labels_on_a_line(self):
+        self.assertEqual(labels("4.—(1) (a)(i) x (b) y"), ["4.", "(1)", "(a)", "(i)"])
+        self.assertEqual(labels("(f)-(h) [Repealed]"), ["(f)", "(h)"])
+
+    def test_prose_has_no_labels(self):
+        for line in ["", "Section 4 of the Act", "Section 4(a) applies", "4.1 million", "30 days",
+                     "(which) is", "(a), and", "i.e. rent", "see (a) above"]:
+            self.assertEqual(labels(line), [], line)
+
+
+class Guess(unittest.TestCase):
+    def test_i_is_always_a_roman_numeral(self):
+        for label, level in [("h", 1), ("i", 2), ("ii", 2), ("ia", 2), ("v", 2), ("c", 1), ("A", None)]:
+            self.assertEqual(guess_level(Paragraph(label, True, ""), ["1.", "(a)", "(i)"]), level)
+
+
+unittest.main()
