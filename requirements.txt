@@ -1,0 +1,1 @@
+# files: legacy/reading_aid.py

@@ -1,0 +1,25 @@
+// A document, split into its labeled paragraphs. Nothing can be proved about the Python that splits
+// it, so its answer is checked here, and no Document can skip the check.
+import ./old_aid { OldAid, Paragraph }
+
+pub type Document {
+  pub readonly source: Text,
+  pub readonly preamble: Text,  // what comes before the first label
+  pub readonly paragraphs: List<Paragraph>,
+}
+  // **Nothing lost.** The pieces, in order, are exactly the text that was read.
+  claim @preamble.bytes + @paragraphs.flat_map(paragraph => paragraph.text.bytes) == @source.bytes
+
+// The Python module's pieces don't add up to the document.
+pub data AlteredText {}
+
+pub fn Document.split(source: Str, styles: [Text]) -> Document {
+  claim if succeeds { result.source == source }
+
+  extraction = OldAid.extract(source, styles)
+  var joined = copy extraction.preamble.bytes
+  joined.append(extraction.paragraphs.flat_map(paragraph => paragraph.text.bytes))
+  if joined != source.bytes { fail AlteredText {} }
+
+  Document { source, preamble: extraction.preamble, paragraphs: extraction.paragraphs }
+}
