@@ -1,0 +1,102 @@
+// What a label could mean, taken by itself. "i" is the ninth letter, or the Roman numeral one.
+import ./numbers { Number }
+
+// The ways that a list can count. `first` is its first label.
+pub table Counter | first: Str | is_capital: Bool {
+  digits          | "1"        | false
+  letters         | "a"        | false
+  capital_letters | "A"        | true
+  roman           | "i"        | false
+  capital_roman   | "I"        | true
+}
+
+pub data Meaning {
+  // Its number in the list, and then a number for each insertion: h is [8], and ha or h-1 is [8,
+  // 1].
+  position: List<Number>,
+  spoken: Text,
+  // Few lists get this far. Roman c, the letters ii, and h's ninth insertion hi are all rare.
+  is_rare: Bool,
+}
+
+const max_inserted_letters = 2  // as in 4AB
+const alphabet = ascii_set_where(c => c is 'a'..='z' | 'A'..='Z')
+const digits = ascii_set("0123456789")
+
+// Returns what the label can mean in a list that counts by `counter`.
+pub fn meanings(label: Str, counter: Counter) -> List<Meaning> {
+  if not label.is_ascii() { return [] }
+  letters_start = label.skip(0, digits)
+  letters_end = label.skip(letters_start, alphabet)
+
+  // Any of the last letters may mark an insertion: aa comes after z, or was inserted after a.
+  var found = List<Meaning>()
+  for inserted in 0..=min(max_inserted_letters, letters_end - letters_start) {
+    base_end = letters_end - inserted
+    var meaning = read_base(label[..base_end], counter) else continue
+    meaning.add_letters(label[base_end..letters_end])
+    if meaning.add_numbers(label[letters_end..]) { found.push(meaning) }
+  }
+
+  // British statutes insert za before a.
+  if counter is :letters | :capital_letters and label.size == 2 {
+    for meaning in copy found {
+      if meaning.position is [26, rank] { found.push(Meaning { ..meaning, position: [0, rank] }) }
+    }
+  }
+
+  found
+}
+
+fn read_base(base: Str, counter: Counter) -> Meaning? {
+  lower = base.lower_ascii()
+  if base != (if counter.is_capital { base.upper_ascii() } else { lower }) { return none }
+
+  (number, is_rare) = match counter {
+    :digits => (try numbers.from_digits(base), false)
+    :letters | :capital_letters => (try numbers.from_letters(lower), base.size > 1)
+    :roman | :capital_roman => {
+      value = try numbers.from_roman(lower)
+      (value, value >= 50)
+    }
+  }
+
+  spoken = if counter is :letters | :capital_letters {
+    base.char_list().map(letter => "{letter}").join(" ")
+  } else {
+    numbers.in_words(number)
+  }
+
+  Meaning { position: [number], spoken, is_rare }
+}
+
+fn Meaning.add_letters(edit self, letters: Str) {
+  for index, letter in letters.bytes {
+    // In 4ZA, the Z puts it before 4A.
+    is_before_a = letter is 'z' | 'Z' and index + 1 < letters.size
+    rank = if is_before_a { 0 } else { Int(letter.lower_ascii() - 'a') + 1 }
+    @position.push(rank)
+    @spoken.add(" {Char(letter)}")
+    if rank >= 9 { @is_rare = true }
+  }
+}
+
+// Adds an ending such as the "-1" of h-1 or the ".01" of 4.01. Returns false if it's anything else.
+fn Meaning.add_numbers(edit self, ending: Str) -> Bool {
+  var at = 0
+  while at < ending.size {
+    if ending[at] is '-' | '.' {
+      @spoken.add(if ending[at] == '-' { " dash" } else { " point" })
+      at += 1
+    }
+
+    end = ending.skip(at, digits)
+    rank = numbers.from_digits(ending[at..end]) else return false
+    leading_zeros = end - at - "{rank}".size
+    @position.push(rank)
+    @spoken.add("{" zero".repeat(leading_zeros)} {numbers.in_words(rank)}")
+    at = end
+  }
+
+  true
+}

@@ -1,0 +1,46 @@
+fn described(label: Str, counter: Counter) -> Text {
+  meanings(label, counter)
+    .map(it => "{it.position} {it.spoken}{if it.is_rare { ", rare" } else { "" }}")
+    .join("; ")
+}
+
+test "i is a letter or a numeral, in its own case" {
+  expect described("i", :letters) == "[9] i"
+  expect described("i", :roman) == "[1] one"
+  expect described("I", :capital_letters) == "[9] I"
+  expect described("I", :capital_roman) == "[1] one"
+  expect described("i", each(:digits, :capital_letters, :capital_roman)) == ""
+  expect described("I", each(:digits, :letters, :roman)) == ""
+}
+
+test "an inserted label comes after the one that it's named for" {
+  expect described("ha", :letters) == "[8, 1] h a"
+  expect described("hA", :letters) == "[8, 1] h A"
+  expect described("h1", :letters) == "[8, 1] h one"
+  expect described("h-2", :letters) == "[8, 2] h dash two"
+  expect described("iia", :roman) == "[2, 1] two a; [1, 9, 1] one i a, rare"
+  expect described("4AB", :digits) == "[4, 1, 2] four A B"
+  expect described("4.01", :digits) == "[4, 1] four point zero one"
+  expect described("4.10.2", :digits) == "[4, 10, 2] four point ten point two"
+}
+
+test "z marks an insertion before the first" {
+  expect described("za", :letters) == "[26, 1] z a; [0, 1] z a"
+  expect described("4ZA", :digits) == "[4, 0, 1] four Z A"
+  expect described("4Z", :digits) == "[4, 26] four Z, rare"
+}
+
+test "meanings that few lists reach are rare" {
+  expect described("c", :roman) == "[100] one hundred, rare"
+  expect described("aa", :letters) == "[27] a a, rare; [1, 1] a a"
+  expect described("ii", :letters) == "[35] i i, rare; [9, 9] i i, rare"
+}
+
+expect described(each("", "-1", "4-", "4 a", "4a4a", "é", "1000000000"), each(Counter.all)) == ""
+
+test "whatever a label means can be said in letters and spaces" (label: Text, counter: Counter) {
+  for meaning in meanings(label, counter) {
+    expect not meaning.spoken.is_blank()
+    expect meaning.spoken.bytes.all(byte => byte.is_letter() or byte == ' ')
+  }
+}
