@@ -1,0 +1,80 @@
+// The declared numbering scheme: what each level is called, and how its labels are written.
+import unicode
+import ./labels { Counter, Meaning }
+
+pub const default_declaration = "section 1., paragraph (a), item (i)"
+
+data Level { name: Text, counter: Counter, is_bracketed: Bool }
+
+// The levels are in order, from the outermost.
+pub type Scheme { levels: List<Level> }
+
+// A label's meaning at one level of the scheme.
+pub data Place { level: Size, meaning: Meaning }
+
+pub data BadScheme { message: Text }
+
+// Reads a declaration, which has a name and a first label for each level.
+pub fn Scheme.parse(declaration: Str) -> Scheme {
+  var levels = List<Level>()
+  for part in declaration.split(',') {
+    level = parse_level(part.trim()) else fail BadScheme {
+      message: "Level {levels.size + 1} of the scheme needs a name and then its first label, which "
+        + "is 1, a, A, i or I, in brackets or before a dot. An example is: {default_declaration}",
+    }
+
+    // Otherwise two different references could sound the same, which would hide a doubt.
+    if levels.any(other => other.name == level.name) {
+      fail BadScheme { message: "Two levels of the scheme are called {level.name}." }
+    }
+
+    levels.push(level)
+  }
+
+  Scheme { levels }
+}
+
+fn parse_level(text: Str) -> Level? {
+  words = text.words().list()
+  if words.size < 2 { return none }
+  label = words[words.size - 1]
+  is_bracketed = label.ends_with(")")
+  first = if is_bracketed {
+    label.trim_prefix("(").trim_suffix(")")
+  } else {
+    label.trim_suffix(".")
+  }
+
+  counter = try Counter.all.first_where(counter => counter.first == first)
+  Level { name: unicode.lower(words[..words.size - 1].join(" ")), counter, is_bracketed }
+}
+
+// Returns each level's first label, as the Python module takes them.
+pub fn Scheme.styles(self) -> List<Text> {
+  @levels.map(level => {
+    if level.is_bracketed { "({level.counter.first})" } else { "{level.counter.first}." }
+  })
+}
+
+// Returns every place that a label could have. It's empty if the label isn't in this scheme.
+pub fn Scheme.places(self, label: Str, is_bracketed: Bool) -> List<Place> {
+  var places = List<Place>()
+  for index, level in @levels {
+    if level.is_bracketed != is_bracketed { continue }
+    for meaning in labels.meanings(label, level.counter) {
+      places.push(Place { level: index, meaning })
+    }
+  }
+
+  // A meaning is only rare beside a commoner one.
+  if places.all(place => place.meaning.is_rare) {
+    for edit place in places { place.meaning.is_rare = false }
+  }
+
+  places
+}
+
+// Says a reference, as in "section four, paragraph h, item one".
+pub fn Scheme.say(self, reference: [Place]) -> Text {
+  reference.map(place => "{@levels[place.level].name} {place.meaning.spoken}").join(", ")
+}
