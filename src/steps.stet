@@ -1,0 +1,68 @@
+// How one label takes a reader from one reference to the next, and what that has to assume.
+import ./numbers { Number }
+import ./scheme { Place }
+
+// A paragraph's own place comes last, after those of the paragraphs that it's inside.
+pub type Reference = List<Place>
+
+// What has to be assumed about the document. Any number of missing paragraphs is easier to believe
+// than one more label out of order.
+pub data Cost { out_of_order: Int = 0, missing: Int = 0 }
+
+pub fn Cost.plus(self, other: Cost) -> Cost {
+  Cost { out_of_order: @out_of_order + other.out_of_order, missing: @missing + other.missing }
+}
+
+pub fn Cost.is_at_most(self, other: Cost) -> Bool {
+  (@out_of_order, @missing) <= (other.out_of_order, other.missing)
+}
+
+pub data Step { to: Reference, cost: Cost }
+
+// Without this, a repeated (c) would be item one hundred, with 99 items deleted.
+const max_missing_before_rare = 5
+
+// Returns the ways to read a label with these places, in the paragraph after `from`. A label with
+// none is read as part of that paragraph.
+pub fn steps_from(from: [Place], places: [Place]) -> List<Step> {
+  var steps = List<Step>()
+  for place in places {
+    cost = cost_of(from, place)
+    is_near = cost.out_of_order == 0 and cost.missing <= max_missing_before_rare
+    if is_near or not place.meaning.is_rare { steps.push(Step { to: enter(from, place), cost }) }
+  }
+
+  if steps.is_empty() { steps.push(Step { to: from, cost: Cost {} }) }
+  steps
+}
+
+// Returns the reference of a paragraph at `place` that comes after `from`.
+pub fn enter(from: [Place], place: Place) -> Reference {
+  var reference = from.filter(outer => outer.level < place.level)
+  reference.push(place)
+  reference
+}
+
+fn cost_of(from: [Place], place: Place) -> Cost {
+  if from.first_where(other => other.level == place.level) is some(sibling) {
+    return cost_between(sibling.meaning.position, place.meaning.position)
+  }
+
+  // It starts a list. Each level that it skips counts as a missing paragraph.
+  parent = from.last_where(outer => outer.level < place.level)
+  skipped_levels = place.level - (parent?.level else -1) - 1
+  cost_between([], place.meaning.position).plus(Cost { missing: skipped_levels })
+}
+
+// Compares two positions in one list. From g to ib, the missing ones are h, i and ia.
+fn cost_between(previous: [Number], next: [Number]) -> Cost {
+  for index, number in next {
+    before = previous.get(index) else 0  // h is h's insertion number 0.
+    if number < before { break }
+    if number > before {
+      return Cost { missing: number - before - 1 + next[index + 1..].sum() }
+    }
+  }
+
+  Cost { out_of_order: 1 }
+}

@@ -1,0 +1,44 @@
+import ./helpers
+
+// Takes each earlier label at its first place, and describes the steps for the last one.
+fn last_steps(labels: Str) -> Text {
+  declared = helpers.usual_scheme()
+  var places = helpers.places_of(declared, labels), from = Reference()
+  last = places.pop() else panic("there's no label")
+  for earlier in places { from = enter(from, earlier[0]) }
+  steps_from(from, last)
+    .map(step => "{declared.say(step.to)} {step.cost.out_of_order}/{step.cost.missing}")
+    .join("; ")
+}
+
+test "a label continues a list or starts one" {
+  expect last_steps("4. h i")
+    == "section four, paragraph i 0/0; section four, paragraph h, item one 0/0"
+  expect last_steps("4. h 5.") == "section five 0/0"
+}
+
+test "deleted paragraphs and skipped levels count as missing" {
+  expect last_steps("4. b e") == "section four, paragraph e 0/2"
+  expect last_steps("4. i") == "section four, paragraph i 0/8; section four, item one 0/1"
+  expect last_steps("g hb") == "paragraph h b 0/2"
+}
+
+test "an inserted paragraph leaves no gap" {
+  labels =
+    each("h ha", "ha hb", "hb hba", "h h-1", "ga h", "1. za", "4. 4ZA.", "4ZA. 4A.", "4. 4.1.")
+  expect last_steps(labels).ends_with(" 0/0")
+}
+
+test "a label that repeats or goes back is out of order" {
+  expect last_steps(each("b b", "e b", "ba b")) == "paragraph b 1/0"
+}
+
+test "a rare meaning counts only where the list has nearly reached it" {
+  expect last_steps("c c") == "paragraph c 1/0"
+  expect last_steps("t aa") == "paragraph a a 1/0"
+  expect last_steps("u aa") == "paragraph a a 0/5; paragraph a a 1/0"
+}
+
+test "a label that isn't in the scheme changes nothing" {
+  expect last_steps("4. h A") == "section four, paragraph h 0/0"
+}
