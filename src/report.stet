@@ -1,0 +1,96 @@
+// Puts the findings in plain sentences. They have no brackets, symbols or columns, which a screen
+// reader would skip or spell out.
+import printf
+import unicode
+import ./document { Document }
+import ./findings { Finding }
+import ./old_aid { Paragraph }
+
+const max_opening_words = 8
+const label_punctuation = ascii_set(").:- \t")
+
+// Returns a summary, and then a line for each paragraph that needs attention, in order.
+pub fn changes(document: Document, found: [Finding]) -> List<Text> {
+  var lines: List<Text> = [summary(found)]
+  for index, finding in found {
+    if needs_attention(finding) {
+      paragraph = document.paragraphs[index]
+      lines.push(announcement(paragraph, finding) + opening(paragraph))
+    }
+  }
+
+  lines
+}
+
+fn needs_attention(finding: Finding) -> Bool {
+  finding.is_changed()
+    or finding.is_in_doubt()
+    or finding.is_outside_scheme()
+    or finding.order != :in_order
+}
+
+// It comes first, so that the listener knows how much follows.
+fn summary(found: [Finding]) -> Text {
+  if found.is_empty() { return "Found no labeled paragraphs." }
+  changed = found.count(it => it.is_changed())
+  in_doubt = found.count(it => it.is_in_doubt())
+  out_of_order = found.count(it => it.order != :in_order)
+  outside = found.count(it => it.is_outside_scheme())
+
+  var text = "Checked {counted(found.size, "labeled paragraph", "labeled paragraphs")}."
+  text.add(" {counted(changed, "reference has", "references have")} changed.")
+  text.add(" {counted(in_doubt, "reference is", "references are")} in doubt.")
+  if out_of_order > 0 {
+    text.add(" {counted(out_of_order, "label", "labels")} may be out of order, so the references")
+    text.add(" nearby may be wrong.")
+  }
+
+  if outside > 0 {
+    text.add(" {counted(outside, "label is", "labels are")} not in the numbering scheme.")
+  }
+
+  text
+}
+
+fn counted(count: Int, one: Str, many: Str) -> Text {
+  if count == 0 { "No {one}" } else { count.with_noun(one, many) }
+}
+
+fn announcement(paragraph: Paragraph, finding: Finding) -> Text {
+  var text = "Line {finding.line} "
+  match finding.references {
+    [] => {
+      brackets = if paragraph.is_bracketed { "in brackets" } else { "without brackets" }
+      text.add("has the label {printf.replace_control_chars(paragraph.label)} {brackets}, which")
+      text.add(" is not in the numbering scheme. It has no reference of its own.")
+    }
+    [only] => text.add("is {only}.")
+    else => text.add("is in doubt. It could be {finding.references.join(". Or it could be ")}.")
+  }
+
+  if finding.old_reference is some(said) and (finding.is_changed() or finding.is_in_doubt()) {
+    text.add(" The old aid said {said}.")
+  }
+
+  match finding.order {
+    :in_order => {}
+    :maybe_out_of_order => text.add(" Its label may be out of order.")
+    :out_of_order => text.add(" Its label is out of order.")
+  }
+
+  if finding.missing_before > 0 {
+    missing = counted(finding.missing_before, "paragraph is", "paragraphs are")
+    text.add(" This assumes that {missing} missing before it.")
+  }
+
+  text
+}
+
+// Returns a sentence with the first words after the label, to tell the paragraph by.
+fn opening(paragraph: Paragraph) -> Text {
+  (_, some(rest)) = paragraph.text.cut_text(paragraph.label) else return ""
+  all_words = unicode.words(rest[rest.skip(0, label_punctuation)..])
+  words = all_words.first_items(max_opening_words).join(" ")
+  shown = printf.replace_control_chars(words.trim_chars(ascii_set(".,;: ")))
+  if shown.is_empty() { "" } else { " It begins: {shown}." }
+}
