@@ -1,4 +1,4 @@
-// which-paragraph [--scheme LEVELS] [--extra-deletions N] [FILE]
+// which-paragraph [--all] [--scheme LEVELS] [--extra-deletions N] [FILE]
 //
 // Reads a legal document, and reports the references that the old reading aid got wrong, and those
 // that are in doubt.
@@ -13,6 +13,7 @@ import ./scheme { Scheme }
 // Works out each paragraph's full reference, and says which have changed or are in doubt.
 data Options {
   file: cli.FileOrDash?,  // a document in UTF-8. Without one, standard input is read
+  all: Bool,  // read out the whole document, with every paragraph's reference
   scheme: Text = scheme.default_declaration,  // each level's name and first label, outermost first
   extra_deletions: u32 = 0,  // also count readings that need up to N more deleted paragraphs
 }
@@ -42,7 +43,13 @@ fn run(options: Options) {
   }
 
   found = findings.examine(split, declared, options.extra_deletions)
-  io.with_stdout(add => for line in report.changes(split, found) { add("{line}\n") }) catch e {
+  output = if options.all {
+    report.read_through(split, found).join("")
+  } else {
+    report.changes(split, found).join("\n") + "\n"
+  }
+
+  io.with_stdout(add => add(output)) catch e {
     fail Failure { exit_code: 3, message: "The output is incomplete. {e.unquoted()}." }
   }
 }

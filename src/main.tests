@@ -34,6 +34,24 @@ test "extra deletions widen the doubt" with scenarios {
   })
 }
 
+test "--all reads out every paragraph, after its reference" with scenarios {
+  expected = """
+    Checked 3 labeled paragraphs. No reference has changed. 1 reference is in doubt.
+    Lease
+    Line 2 is section four. This assumes that 3 paragraphs are missing before it.
+    4.\u{20}
+    Line 2 is section four, paragraph h. This assumes that 7 paragraphs are missing before it.
+    (h) Insure
+      the house.
+    Line 4 is in doubt. It could be section four, paragraph i. Or it could be section four, paragraph h, item one. The old aid said section four, paragraph h, item one.
+    (i) Pay.
+    """
+  with_tool(() => {
+    expect run_command("--all", input: "Lease\n4. (h) Insure\n  the house.\n(i) Pay.")
+      == CommandResult { stdout: expected }
+  })
+}
+
 test "bad input is refused" with scenarios {
   with_tool(() => {
     expect run_command("x") == CommandResult {

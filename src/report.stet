@@ -22,6 +22,22 @@ pub fn changes(document: Document, found: [Finding]) -> List<Text> {
   lines
 }
 
+// Returns the whole document as written, with a line before each paragraph that gives its
+// reference.
+pub fn read_through(document: Document, found: [Finding]) -> List<Text> {
+  var pieces: List<Text> = ["{summary(found)}\n", document.preamble]
+  for index, finding in found {
+    paragraph = document.paragraphs[index]
+
+    // The previous paragraph is still open if two labels share a line.
+    is_mid_line = index > 0 and not document.paragraphs[index - 1].text.ends_with("\n")
+    pieces.push("{if is_mid_line { "\n" } else { "" }}{announcement(paragraph, finding)}\n")
+    pieces.push(paragraph.text)
+  }
+
+  pieces
+}
+
 fn needs_attention(finding: Finding) -> Bool {
   finding.is_changed()
     or finding.is_in_doubt()
