@@ -9,8 +9,9 @@ data Level { name: Text, counter: Counter, is_bracketed: Bool }
 // The levels are in order, from the outermost.
 pub type Scheme { levels: List<Level> }
 
-// A label's meaning at one level of the scheme.
-pub data Place { level: Size, meaning: Meaning }
+// A label's meaning at one level of the scheme. The search keeps many references with the same
+// places, so they share the meaning.
+pub data Place { level: Size, meaning: Frozen<Meaning> }
 
 pub data BadScheme { message: Text }
 
@@ -62,13 +63,13 @@ pub fn Scheme.places(self, label: Str, is_bracketed: Bool) -> List<Place> {
   for index, level in @levels {
     if level.is_bracketed != is_bracketed { continue }
     for meaning in labels.meanings(label, level.counter) {
-      places.push(Place { level: index, meaning })
+      places.push(Place { level: index, meaning: Frozen.of(meaning) })
     }
   }
 
   // A meaning is only rare beside a commoner one.
   if places.all(place => place.meaning.is_rare) {
-    for edit place in places { place.meaning.is_rare = false }
+    for edit place in places { place.meaning.edit_value(meaning => meaning.is_rare = false) }
   }
 
   places

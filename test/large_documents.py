@@ -1,0 +1,61 @@
+#!/usr/bin/env python3
+"""Runs the built program, $PROGRAM, on large documents whose true references are known."""
+
+import os
+import random
+import re
+import subprocess
+
+WORDS = ("zero one two three four five six seven eight nine ten eleven twelve thirteen fourteen "
+         "fifteen sixteen seventeen eighteen nineteen").split()
+ROMAN = "- i ii iii iv v vi vii viii ix x xi xii".split()
+
+
+def written_and_spoken(kind, number):
+    if kind == "1":
+        return str(number), WORDS[number]
+    if kind == "i":
+        return ROMAN[number], WORDS[number]
+    letter = chr(ord(kind) + number - 1)
+    return letter, letter
+
+
+def paragraphs(rng, levels, outer):
+    """Yields each paragraph's text, and its reference inside its section."""
+    (name, kind), inner_levels = levels[0], levels[1:]
+    for number in range(1, rng.randint(2, 8 if outer else 26) + 1):
+        label, spoken = written_and_spoken(kind, number)
+        reference = f"{outer}, {name} {spoken}"
+        yield f"({label}) The tenant pays £{rng.randrange(1000)}.", reference
+        if inner_levels and rng.random() < 0.3:
+            yield from paragraphs(rng, inner_levels, reference)
+
+
+def check(levels, size):
+    rng, truth, section = random.Random(1), [], 0
+    while len(truth) < size:
+        section += 1
+        truth += [(f"{section}. Title", ""), *paragraphs(rng, levels, "")]
+
+    scheme = ", ".join(["section 1."] + [f"{name} ({kind})" for name, kind in levels])
+    output = subprocess.run(
+        [os.environ["PROGRAM"], "--all", "--scheme", scheme],
+        input="".join(f"{text}\n" for text, _ in truth),
+        encoding="utf-8", stdout=subprocess.PIPE, check=True, timeout=120,
+    ).stdout.splitlines()
+
+    assert output[2::2] == [text for text, _ in truth], "the text or its order changed"
+    doubts = 0
+    for announcement, (_, reference) in zip(output[1::2], truth, strict=True):
+        choices = re.findall(r"(?:is|could be) section [^,.]*([^.]*)\.", announcement)
+        assert reference in choices, (reference, announcement)
+        assert (len(choices) > 1) == ("is in doubt" in announcement), announcement
+        doubts += len(choices) > 1
+    assert 0 < doubts < len(truth) / 100, doubts
+
+
+check([("paragraph", "a"), ("item", "i")], 200_000)
+
+# United States regulations use both numbers and numerals twice.
+check([("paragraph", "a"), ("rule", "1"), ("item", "i"), ("part", "A"), ("clause", "1"), ("point", "i")],
+      10_000)
