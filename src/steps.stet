@@ -7,7 +7,9 @@ pub type Reference = List<Place>
 
 // What has to be assumed about the document. Any number of missing paragraphs is easier to believe
 // than one more label out of order.
-pub data Cost { out_of_order: Int = 0, missing: Int = 0 }
+pub data Cost { out_of_order: Count = 0, missing: Count = 0 }
+
+pub type Count = Int where it >= 0
 
 pub fn Cost.plus(self, other: Cost) -> Cost {
   Cost { out_of_order: @out_of_order + other.out_of_order, missing: @missing + other.missing }
@@ -25,6 +27,9 @@ const max_missing_before_rare = 5
 // Returns the ways to read a label with these places, in the paragraph after `from`. A label with
 // none is read as part of that paragraph.
 pub fn steps_from(from: [Place], places: [Place]) -> List<Step> {
+  // Every label can be read somehow, so a reading never comes to a dead end.
+  claim not result.is_empty()
+
   var steps = List<Step>()
   for place in places {
     cost = cost_of(from, place)

@@ -1,0 +1,458 @@
+// Why the search is exact. Each pass keeps a local rule between one label's costs and the next's.
+// By induction, no reading beats those costs, and some reading meets each of them.
+part of readings
+
+spec fn exact(cost: Cost) -> Total {
+  Total { out_of_order: cost.out_of_order, missing: cost.missing }
+}
+
+spec fn add(a: Total, b: Total) -> Total {
+  Total { out_of_order: a.out_of_order + b.out_of_order, missing: a.missing + b.missing }
+}
+
+spec fn both(a: Cost, b: Cost) -> Total { add(exact(a), exact(b)) }
+
+spec fn has_at_most(costs: Costs, reference: Reference, bound: Total) -> Bool {
+  costs.get(reference) is some(cost) and is_within(exact(cost), bound, 0)
+}
+
+spec fn is_least(costs: Costs, best: Cost) -> Bool {
+  (any _, cost in costs { cost == best })
+    and every _, cost in costs { is_within(exact(best), exact(cost), 0) }
+}
+
+// The forward pass.
+
+spec fn is_start(costs: Costs) -> Bool {
+  costs.get([]) == Cost {} and every reference, _ in costs { reference.is_empty() }
+}
+
+spec fn leads_to(
+  from: Reference,
+  spent: Cost,
+  places: List<Place>,
+  to: Reference,
+  cost: Cost,
+) -> Bool {
+  any step in options(from, places) { step.to == to and exact(cost) == both(spent, step.cost) }
+}
+
+spec fn is_next(reached: Costs, places: List<Place>, next: Costs) -> Bool {
+  opaque
+  (every from, spent in reached {
+    every step in options(from, places) { has_at_most(next, step.to, both(spent, step.cost)) }
+  })
+    and every to, cost in next {
+      any from, spent in reached { leads_to(from, spent, places, to, cost) }
+    }
+}
+
+spec fn is_forward_pass(labels: [List<Place>], reached: [Costs]) -> Bool {
+  reached.size == labels.size + 1
+    and is_start(reached[0])
+    and every index in 0..labels.size { is_next(reached[index], labels[index], reached[index + 1]) }
+}
+
+// The backward pass.
+
+spec fn is_end(reached: Costs, remaining: Costs) -> Bool {
+  (every reference, _ in reached { remaining.has(reference) })
+    and every _, cost in remaining { cost == Cost {} }
+}
+
+spec fn can_finish(spent: Cost, step: Step, remaining: Costs, limit: Cost) -> Bool {
+  remaining.get(step.to) is some(rest)
+    and is_within(add(exact(spent), both(step.cost, rest)), exact(limit), 0)
+}
+
+spec fn is_kept(
+  from: Reference,
+  step: Step,
+  remaining: Costs,
+  before: Costs,
+  found: [Step],
+) -> Bool {
+  found.has(step)
+    and remaining.get(step.to) is some(rest)
+    and has_at_most(before, from, both(step.cost, rest))
+}
+
+spec fn finishes_for(from: Reference, places: List<Place>, remaining: Costs, cost: Cost) -> Bool {
+  any step in options(from, places) {
+    remaining.get(step.to) is some(rest) and exact(cost) == both(step.cost, rest)
+  }
+}
+
+spec fn keeps_all(
+  from: Reference,
+  spent: Cost,
+  choices: [Step],
+  remaining: Costs,
+  limit: Cost,
+  before: Costs,
+  found: [Step],
+) -> Bool {
+  every step in choices {
+    if can_finish(spent, step, remaining, limit) { is_kept(from, step, remaining, before, found) }
+  }
+}
+
+spec fn is_sound(
+  reached: Costs,
+  places: List<Place>,
+  remaining: Costs,
+  limit: Cost,
+  before: Costs,
+  found: [Step],
+) -> Bool {
+  (every from, cost in before { finishes_for(from, places, remaining, cost) })
+    and every step in found {
+      any from, spent in reached {
+        options(from, places).has(step) and can_finish(spent, step, remaining, limit)
+      }
+    }
+}
+
+spec fn is_previous(
+  reached: Costs,
+  places: List<Place>,
+  remaining: Costs,
+  limit: Cost,
+  before: Costs,
+  found: [Step],
+) -> Bool {
+  opaque
+  is_sound(reached, places, remaining, limit, before, found) and every from, spent in reached {
+    keeps_all(from, spent, options(from, places), remaining, limit, before, found)
+  }
+}
+
+spec fn is_backward_pass(
+  labels: [List<Place>],
+  reached: [Costs],
+  limit: Cost,
+  remaining: [Costs],
+  fitting: [List<Step>],
+) -> Bool {
+  reached.size == labels.size + 1
+    and remaining.size == reached.size
+    and fitting.size == labels.size
+    and is_end(reached[labels.size], remaining[labels.size])
+    and every index in 0..labels.size {
+      is_previous(
+        reached[index],
+        labels[index],
+        remaining[index + 1],
+        limit,
+        remaining[index],
+        fitting[index],
+      )
+    }
+}
+
+// No reading beats the costs.
+
+proof fn start_is_bounded(labels: [List<Place>], reached: [Costs], path: [Step], index: Int) {
+  require is_forward_pass(labels, reached), reads(labels, path), 0 <= index <= labels.size
+  claim has_at_most(reached[index], reference_before(path, index), total(path[..index]))
+  decreases index
+
+  if index > 0 {
+    start_is_bounded(labels, reached, path, index - 1)
+    prove is_next(reached[index - 1], labels[index - 1], reached[index])
+    prove options(reference_before(path, index - 1), labels[index - 1]).has(path[index - 1])
+    prove total(path[..index]) == add(total(path[..index - 1]), exact(path[index - 1].cost))
+  }
+}
+
+proof fn end_is_bounded(
+  labels: [List<Place>],
+  reached: [Costs],
+  limit: Cost,
+  remaining: [Costs],
+  fitting: [List<Step>],
+  path: [Step],
+  index: Int,
+) {
+  require is_forward_pass(labels, reached),
+    is_backward_pass(labels, reached, limit, remaining, fitting)
+  require reads(labels, path), is_within(total(path), exact(limit), 0), 0 <= index <= labels.size
+  claim has_at_most(remaining[index], reference_before(path, index), total(path[index..]))
+  claim if index < labels.size { fitting[index].has(path[index]) }
+  decreases labels.size - index
+
+  start_is_bounded(labels, reached, path, index)
+  if index < labels.size {
+    end_is_bounded(labels, reached, limit, remaining, fitting, path, index + 1)
+    from = reference_before(path, index)
+    prove is_previous(
+      reached[index],
+      labels[index],
+      remaining[index + 1],
+      limit,
+      remaining[index],
+      fitting[index],
+    )
+    prove options(from, labels[index]).has(path[index])
+    prove total(path[index..]) == add(exact(path[index].cost), total(path[index + 1..]))
+    prove total(path) == add(total(path[..index]), total(path[index..]))
+    prove can_finish(reached[index][from], path[index], remaining[index + 1], limit)
+    prove is_kept(from, path[index], remaining[index + 1], remaining[index], fitting[index])
+  }
+}
+
+// Some reading meets each cost.
+
+spec fn is_start_of(
+  labels: [List<Place>],
+  path: [Step],
+  index: Int,
+  to: Reference,
+  cost: Total,
+) -> Bool {
+  0 <= index <= labels.size
+    and reads(labels[..index], path)
+    and reference_before(path, index) == to
+    and total(path) == cost
+}
+
+proof fn one_more_step(
+  labels: [List<Place>],
+  path: [Step],
+  index: Int,
+  from: Reference,
+  cost: Total,
+  step: Step,
+) {
+  require is_start_of(labels, path, index, from, cost), index < labels.size
+  require options(from, labels[index]).has(step)
+  claim is_start_of(labels, path + [step], index + 1, step.to, add(cost, exact(step.cost)))
+}
+
+spec fn is_reachable(labels: [List<Place>], index: Int, to: Reference, cost: Total) -> Bool {
+  any start: Reading { is_start_of(labels, start.steps, index, to, cost) }
+}
+
+proof fn shows_reachable(
+  labels: [List<Place>],
+  start: Reading,
+  index: Int,
+  to: Reference,
+  cost: Total,
+) {
+  require is_start_of(labels, start.steps, index, to, cost)
+  claim is_reachable(labels, index, to, cost)
+}
+
+proof fn reach_further(
+  labels: [List<Place>],
+  index: Int,
+  from: Reference,
+  cost: Total,
+  step: Step,
+) {
+  require is_reachable(labels, index, from, cost), 0 <= index < labels.size
+  require options(from, labels[index]).has(step)
+  claim is_reachable(labels, index + 1, step.to, add(cost, exact(step.cost)))
+
+  further = add(cost, exact(step.cost))
+  prove every start: Reading {
+    if is_start_of(labels, start.steps, index, from, cost) {
+      is_reachable(labels, index + 1, step.to, further)
+    }
+  } by {
+    one_more_step(labels, start.steps, index, from, cost, step)
+    shows_reachable(labels, Reading { steps: start.steps + [step] }, index + 1, step.to, further)
+  }
+}
+
+proof fn start_is_met(labels: [List<Place>], reached: [Costs], index: Int) {
+  require is_forward_pass(labels, reached), 0 <= index <= labels.size
+  claim every to, cost in reached[index] { is_reachable(labels, index, to, exact(cost)) }
+  decreases index
+
+  if index == 0 {
+    shows_reachable(labels, Reading { steps: [] }, 0, [], exact(Cost {}))
+  } else {
+    start_is_met(labels, reached, index - 1)
+    prove is_next(reached[index - 1], labels[index - 1], reached[index])
+    prove every from, spent in reached[index - 1] {
+      every step in options(from, labels[index - 1]) {
+        is_reachable(labels, index, step.to, both(spent, step.cost))
+      }
+    } by {
+      reach_further(labels, index - 1, from, exact(spent), step)
+    }
+  }
+}
+
+spec fn has_reading(labels: [List<Place>], at: Int, step: Step, bound: Total) -> Bool {
+  any whole: Reading {
+    reads(labels, whole.steps)
+      and 0 <= at < labels.size
+      and whole.steps[at] == step
+      and is_within(total(whole.steps), bound, 0)
+  }
+}
+
+proof fn shows_reading(labels: [List<Place>], whole: Reading, at: Int, bound: Total) {
+  require reads(labels, whole.steps), 0 <= at < labels.size, is_within(total(whole.steps), bound, 0)
+  claim has_reading(labels, at, whole.steps[at], bound)
+}
+
+// Any start that can be finished within the limit is, whichever of its steps is asked about.
+proof fn end_is_met(
+  labels: [List<Place>],
+  reached: [Costs],
+  limit: Cost,
+  remaining: [Costs],
+  fitting: [List<Step>],
+  path: [Step],
+  from: Reference,
+  at: Int,
+) {
+  require is_backward_pass(labels, reached, limit, remaining, fitting)
+  require is_start_of(labels, path, path.size, from, total(path)), 0 <= at < path.size
+  require remaining[path.size].get(from) is some(rest)
+    and is_within(add(total(path), exact(rest)), exact(limit), 0)
+  claim has_reading(labels, at, path[at], exact(limit))
+  decreases labels.size - path.size
+
+  index = path.size
+  if index == labels.size {
+    prove labels[..index] == labels
+    shows_reading(labels, Reading { steps: path }, at, exact(limit))
+  } else {
+    cost = remaining[index][from]
+    prove is_previous(
+      reached[index],
+      labels[index],
+      remaining[index + 1],
+      limit,
+      remaining[index],
+      fitting[index],
+    )
+    prove finishes_for(from, labels[index], remaining[index + 1], cost)
+    prove every step in options(from, labels[index]) {
+      if remaining[index + 1].get(step.to) is some(after)
+          and exact(cost) == both(step.cost, after) {
+        has_reading(labels, at, path[at], exact(limit))
+      }
+    } by {
+      one_more_step(labels, path, index, from, total(path), step)
+      end_is_met(labels, reached, limit, remaining, fitting, path + [step], step.to, at)
+    }
+  }
+}
+
+proof fn step_is_met(
+  labels: [List<Place>],
+  reached: [Costs],
+  limit: Cost,
+  remaining: [Costs],
+  fitting: [List<Step>],
+  index: Int,
+  step: Step,
+) {
+  require is_forward_pass(labels, reached),
+    is_backward_pass(labels, reached, limit, remaining, fitting)
+  require 0 <= index < labels.size, fitting[index].has(step)
+  claim has_reading(labels, index, step, exact(limit))
+
+  start_is_met(labels, reached, index)
+  prove is_previous(
+    reached[index],
+    labels[index],
+    remaining[index + 1],
+    limit,
+    remaining[index],
+    fitting[index],
+  )
+  prove every from, spent in reached[index] {
+    if options(from, labels[index]).has(step)
+        and can_finish(spent, step, remaining[index + 1], limit) {
+      has_reading(labels, index, step, exact(limit))
+    }
+  } by {
+    prove is_reachable(labels, index, from, exact(spent))
+    prove every start: Reading {
+      if is_start_of(labels, start.steps, index, from, exact(spent)) {
+        has_reading(labels, index, step, exact(limit))
+      }
+    } by {
+      one_more_step(labels, start.steps, index, from, exact(spent), step)
+      end_is_met(labels, reached, limit, remaining, fitting, start.steps + [step], step.to, index)
+    }
+  }
+}
+
+// The readings that fit are just those within the limit.
+
+proof fn best_is_least(labels: [List<Place>], reached: [Costs], best: Cost) {
+  require is_forward_pass(labels, reached), is_least(reached[labels.size], best)
+  claim every other: Reading {
+    if reads(labels, other.steps) { is_within(exact(best), total(other.steps), 0) }
+  } by {
+    start_is_bounded(labels, reached, other.steps, labels.size)
+    prove other.steps[..labels.size] == other.steps
+  }
+
+  claim any cheapest: Reading {
+    reads(labels, cheapest.steps) and total(cheapest.steps) == exact(best)
+  }
+
+  start_is_met(labels, reached, labels.size)
+  prove labels[..labels.size] == labels
+}
+
+proof fn search_is_exact(
+  labels: [List<Place>],
+  reached: [Costs],
+  remaining: [Costs],
+  fitting: [List<Step>],
+  best: Cost,
+  limit: Cost,
+  extra_deletions: Int,
+) {
+  require is_forward_pass(labels, reached),
+    is_backward_pass(labels, reached, limit, remaining, fitting)
+  require is_least(reached[labels.size], best), extra_deletions >= 0
+  require limit.out_of_order == best.out_of_order, limit.missing == best.missing + extra_deletions
+  claim every reading: Reading {
+    if fits(labels, reading.steps, extra_deletions) {
+      every index in 0..labels.size { fitting[index].has(reading.steps[index]) }
+    }
+  }
+
+  claim every index in 0..labels.size {
+    every step in fitting[index] {
+      any reading: Reading {
+        fits(labels, reading.steps, extra_deletions) and reading.steps[index] == step
+      }
+    }
+  }
+
+  claim any reading: Reading { fits(labels, reading.steps, extra_deletions) }
+
+  best_is_least(labels, reached, best)
+  prove every reading: Reading {
+    fits(labels, reading.steps, extra_deletions)
+      == (reads(labels, reading.steps) and is_within(total(reading.steps), exact(limit), 0))
+  }
+
+  prove every reading: Reading {
+    if fits(labels, reading.steps, extra_deletions) {
+      every index in 0..labels.size { fitting[index].has(reading.steps[index]) }
+    }
+  } by {
+    prove every index in 0..labels.size { fitting[index].has(reading.steps[index]) } by {
+      end_is_bounded(labels, reached, limit, remaining, fitting, reading.steps, index)
+    }
+  }
+
+  prove every index in 0..labels.size {
+    every step in fitting[index] { has_reading(labels, index, step, exact(limit)) }
+  } by {
+    step_is_met(labels, reached, limit, remaining, fitting, index, step)
+  }
+}
