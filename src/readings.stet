@@ -93,7 +93,6 @@ fn costs_from_start(labels: [List<Place>]) -> List<Costs> {
   var reached: List<Costs> = [start]
   for index, places in labels {
     invariant reached.size == index + 1 and is_start(reached[0])
-    invariant every done in 0..index { is_next(reached[done], labels[done], reached[done + 1]) }
 
     reached.push(look_ahead(reached[index], places))
   }
@@ -116,19 +115,6 @@ fn costs_to_end(
 
   var fitting = List.filled(labels.size, List<Step>())
   for index in reverse 0..labels.size {
-    invariant remaining.size == reached.size and fitting.size == labels.size
-    invariant is_end(reached[labels.size], remaining[labels.size])
-    invariant every done in index..labels.size {
-      is_previous(
-        reached[done],
-        labels[done],
-        remaining[done + 1],
-        limit,
-        remaining[done],
-        fitting[done],
-      )
-    }
-
     (before, found) = look_back(reached[index], labels[index], remaining[index + 1], limit)
     remaining[index] = before
     fitting[index] = found

@@ -185,17 +185,7 @@ proof fn end_is_bounded(
   if index < labels.size {
     end_is_bounded(labels, reached, limit, remaining, fitting, path, index + 1)
     from = reference_before(path, index)
-    prove is_previous(
-      reached[index],
-      labels[index],
-      remaining[index + 1],
-      limit,
-      remaining[index],
-      fitting[index],
-    )
     prove options(from, labels[index]).has(path[index])
-    prove total(path[index..]) == add(exact(path[index].cost), total(path[index + 1..]))
-    prove total(path) == add(total(path[..index]), total(path[index..]))
     prove can_finish(reached[index][from], path[index], remaining[index + 1], limit)
     prove is_kept(from, path[index], remaining[index + 1], remaining[index], fitting[index])
   }
@@ -262,7 +252,6 @@ proof fn reach_further(
     }
   } by {
     one_more_step(labels, start.steps, index, from, cost, step)
-    shows_reachable(labels, Reading { steps: start.steps + [step] }, index + 1, step.to, further)
   }
 }
 
@@ -295,11 +284,6 @@ spec fn has_reading(labels: [List<Place>], at: Int, step: Step, bound: Total) ->
   }
 }
 
-proof fn shows_reading(labels: [List<Place>], whole: Reading, at: Int, bound: Total) {
-  require reads(labels, whole.steps), 0 <= at < labels.size, is_within(total(whole.steps), bound, 0)
-  claim has_reading(labels, at, whole.steps[at], bound)
-}
-
 // Any start that can be finished within the limit is, whichever of its steps is asked about.
 proof fn end_is_met(
   labels: [List<Place>],
@@ -319,10 +303,7 @@ proof fn end_is_met(
   decreases labels.size - path.size
 
   index = path.size
-  if index == labels.size {
-    prove labels[..index] == labels
-    shows_reading(labels, Reading { steps: path }, at, exact(limit))
-  } else {
+  if index == labels.size {} else {
     cost = remaining[index][from]
     prove is_previous(
       reached[index],
@@ -332,7 +313,6 @@ proof fn end_is_met(
       remaining[index],
       fitting[index],
     )
-    prove finishes_for(from, labels[index], remaining[index + 1], cost)
     prove every step in options(from, labels[index]) {
       if remaining[index + 1].get(step.to) is some(after)
           and exact(cost) == both(step.cost, after) {
@@ -380,7 +360,6 @@ proof fn step_is_met(
         has_reading(labels, index, step, exact(limit))
       }
     } by {
-      one_more_step(labels, start.steps, index, from, exact(spent), step)
       end_is_met(labels, reached, limit, remaining, fitting, start.steps + [step], step.to, index)
     }
   }
@@ -394,7 +373,6 @@ proof fn best_is_least(labels: [List<Place>], reached: [Costs], best: Cost) {
     if reads(labels, other.steps) { is_within(exact(best), total(other.steps), 0) }
   } by {
     start_is_bounded(labels, reached, other.steps, labels.size)
-    prove other.steps[..labels.size] == other.steps
   }
 
   claim any cheapest: Reading {
@@ -402,7 +380,6 @@ proof fn best_is_least(labels: [List<Place>], reached: [Costs], best: Cost) {
   }
 
   start_is_met(labels, reached, labels.size)
-  prove labels[..labels.size] == labels
 }
 
 proof fn search_is_exact(
@@ -435,10 +412,6 @@ proof fn search_is_exact(
   claim any reading: Reading { fits(labels, reading.steps, extra_deletions) }
 
   best_is_least(labels, reached, best)
-  prove every reading: Reading {
-    fits(labels, reading.steps, extra_deletions)
-      == (reads(labels, reading.steps) and is_within(total(reading.steps), exact(limit), 0))
-  }
 
   prove every reading: Reading {
     if fits(labels, reading.steps, extra_deletions) {
