@@ -1,7 +1,7 @@
 // What's known of each paragraph's reference, beside what the old aid said.
 import ./document { Document }
 import ./old_aid { Paragraph }
-import ./readings
+import ./readings { Reading, fits }
 import ./scheme { Place, Scheme }
 import ./steps { Reference, Step }
 
@@ -23,13 +23,75 @@ pub fn Finding.is_in_doubt(self) -> Bool { @references.size > 1 }
 
 pub fn Finding.is_changed(self) -> Bool { @references is [only] and @old_reference != only }
 
+// Returns the places that each paragraph's label could have.
+pub fn labels_of(document: Document, declared: Scheme) -> List<List<Place>> {
+  claim result.size == document.paragraphs.size
+
+  document.paragraphs.map(it => declared.places(it.label, it.is_bracketed))
+}
+
 // Returns a finding for each paragraph, in order.
 pub fn examine(document: Document, declared: Scheme, extra_deletions: u32) -> List<Finding> {
-  labels = document.paragraphs.map(it => declared.places(it.label, it.is_bracketed))
+  spec placed = labels_of(document, declared)
+  claim result.size == document.paragraphs.size
+  claim every index, finding in result { finding.references.is_empty() == placed[index].is_empty() }
+
+  // **No doubt is hidden.** Each paragraph has the reference that each fitting reading gives it.
+  claim every reading: Reading {
+    if fits(placed, reading.steps, extra_deletions) {
+      every index, finding in result {
+        placed[index].is_empty() or finding.references.has(declared.say(reading.steps[index].to))
+      }
+    }
+  }
+
+  // **Nothing is made up.** It has no other reference.
+  claim every index, finding in result {
+    every reference in finding.references {
+      any reading: Reading {
+        fits(placed, reading.steps, extra_deletions)
+          and declared.say(reading.steps[index].to) == reference
+      }
+    }
+  }
+
+  // **One reading is chosen.** If just one fits, each paragraph has only its reference.
+  claim every only: Reading {
+    if every other: Reading {
+      fits(placed, other.steps, extra_deletions) == (other == only)
+    } {
+      every index, finding in result {
+        placed[index].is_empty() or finding.references == [declared.say(only.steps[index].to)]
+      }
+    }
+  } by {
+    prove every index, finding in result {
+      placed[index].is_empty() or finding.references == [declared.say(only.steps[index].to)]
+    } by {
+      prove fits(placed, only.steps, extra_deletions)
+      prove every reference in finding.references {
+        reference == declared.say(only.steps[index].to)
+      }
+
+      prove if finding.references.size > 1 { finding.references[0] != finding.references[1] }
+      prove placed[index].is_empty() or finding.references.size == 1
+    }
+  }
+
+  labels = labels_of(document, declared)
   fitting = readings.fitting_steps(labels, extra_deletions)
 
   var findings = List<Finding>(), guess = Reference(), line = 1 + line_breaks(document.preamble)
   for index, paragraph in document.paragraphs {
+    invariant findings.size == index
+    invariant every done, finding in findings {
+      if labels[done].is_empty() {
+        finding.references.is_empty()
+      } else {
+        says_each(declared, fitting[done], finding.references)
+      }
+    }
+
     var old_reference: Text? = none
     if guessed_place(paragraph, labels[index]) is some(place) {
       guess = steps.enter(guess, place)
@@ -56,10 +118,31 @@ fn guessed_place(paragraph: Paragraph, places: [Place]) -> read Place? {
   places.first_where(place => place.level == level)
 }
 
+spec fn says_each(declared: Scheme, found: [Step], references: [Text]) -> Bool {
+  (every step in found {
+    declared.say(step.to) returns _ and references.has(declared.say(step.to))
+  })
+    and (every reference in references {
+      any step in found {
+        declared.say(step.to) returns _ and declared.say(step.to) == reference
+      }
+    })
+    and every i in 0..references.size {
+      every j in 0..i { references[i] != references[j] }
+    }
+}
+
 // Two readings can agree on a reference, and differ only in how they got there.
 fn said_once_each(declared: Scheme, found: [Step]) -> List<Text> {
+  claim says_each(declared, found, result)
+
   var references = List<Text>()
-  for step in found { references.push_unique(declared.say(step.to)) }
+  for index, step in found {
+    invariant says_each(declared, found[..index], references)
+
+    references.push_unique(declared.say(step.to))
+  }
+
   references
 }
 

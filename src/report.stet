@@ -11,12 +11,17 @@ const label_punctuation = ascii_set(").:- \t")
 
 // Returns a summary, and then a line for each paragraph that needs attention, in order.
 pub fn changes(document: Document, found: [Finding]) -> List<Text> {
+  require found.size == document.paragraphs.size
+
+  // A paragraph is only left out if it's in order, and has one reference, which the old aid gave.
+  claim every index, finding in found {
+    (finding.references is [only] and finding.old_reference == only and finding.order == :in_order)
+      or result.has(entry(document.paragraphs[index], finding))
+  }
+
   var lines: List<Text> = [summary(found)]
   for index, finding in found {
-    if needs_attention(finding) {
-      paragraph = document.paragraphs[index]
-      lines.push(announcement(paragraph, finding) + opening(paragraph))
-    }
+    if needs_attention(finding) { lines.push(entry(document.paragraphs[index], finding)) }
   }
 
   lines
@@ -25,6 +30,15 @@ pub fn changes(document: Document, found: [Finding]) -> List<Text> {
 // Returns the whole document as written, with a line before each paragraph that gives its
 // reference.
 pub fn read_through(document: Document, found: [Finding]) -> List<Text> {
+  require found.size == document.paragraphs.size
+
+  // **Nothing lost.** Every paragraph is there as written, in order, just after its announcement.
+  claim result.size == 2 + 2 * found.size and result[1] == document.preamble
+  claim every index, paragraph in document.paragraphs {
+    result[2 + 2 * index].contains(announcement(paragraph, found[index]))
+      and result[3 + 2 * index] == paragraph.text
+  }
+
   var pieces: List<Text> = ["{summary(found)}\n", document.preamble]
   for index, finding in found {
     paragraph = document.paragraphs[index]
@@ -72,7 +86,22 @@ fn counted(count: Int, one: Str, many: Str) -> Text {
   if count == 0 { "No {one}" } else { count.with_noun(one, many) }
 }
 
+fn entry(paragraph: Paragraph, finding: Finding) -> Text {
+  claim result.starts_with(announcement(paragraph, finding))
+
+  announcement(paragraph, finding) + opening(paragraph)
+}
+
 fn announcement(paragraph: Paragraph, finding: Finding) -> Text {
+  claim if finding.references is [only] { result.starts_with("Line {finding.line} is {only}.") }
+
+  // **Doubt is said in words,** with every choice.
+  claim if finding.references.size > 1 {
+    result.starts_with(
+      "Line {finding.line} is in doubt. It could be {finding.references.join(". Or it could be ")}."
+    )
+  }
+
   var text = "Line {finding.line} "
   match finding.references {
     [] => {

@@ -59,6 +59,8 @@ pub fn Scheme.styles(self) -> List<Text> {
 
 // Returns every place that a label could have. It's empty if the label isn't in this scheme.
 pub fn Scheme.places(self, label: Str, is_bracketed: Bool) -> List<Place> {
+  claim result.is_empty() or result.any(place => not place.meaning.is_rare)
+
   var places = List<Place>()
   for index, level in @levels {
     if level.is_bracketed != is_bracketed { continue }

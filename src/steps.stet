@@ -30,6 +30,15 @@ pub fn steps_from(from: [Place], places: [Place]) -> List<Step> {
   // Every label can be read somehow, so a reading never comes to a dead end.
   claim not result.is_empty()
 
+  // No usual meaning of a label is left untried, and a label is never read as another.
+  claim every place in places {
+    place.meaning.is_rare or any step in result { step.to.last() == place }
+  }
+
+  claim if places.any(place => not place.meaning.is_rare) {
+    every step in result { step.to.last() is some(own) and places.has(own) }
+  }
+
   var steps = List<Step>()
   for place in places {
     cost = cost_of(from, place)
