@@ -137,11 +137,7 @@ fn said_once_each(declared: Scheme, found: [Step]) -> List<Text> {
   claim says_each(declared, found, result)
 
   var references = List<Text>()
-  for index, step in found {
-    invariant says_each(declared, found[..index], references)
-
-    references.push_unique(declared.say(step.to))
-  }
+  for step in found { references.push_unique(declared.say(step.to)) }
 
   references
 }

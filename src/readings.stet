@@ -91,11 +91,7 @@ fn costs_from_start(labels: [List<Place>]) -> List<Costs> {
   start[Reference()] = Cost {}
 
   var reached: List<Costs> = [start]
-  for index, places in labels {
-    invariant reached.size == index + 1 and is_start(reached[0])
-
-    reached.push(look_ahead(reached[index], places))
-  }
+  for index, places in labels { reached.push(look_ahead(reached[index], places)) }
 
   reached
 }

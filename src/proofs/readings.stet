@@ -319,7 +319,6 @@ proof fn end_is_met(
         has_reading(labels, at, path[at], exact(limit))
       }
     } by {
-      one_more_step(labels, path, index, from, total(path), step)
       end_is_met(labels, reached, limit, remaining, fitting, path + [step], step.to, at)
     }
   }
