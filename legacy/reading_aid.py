@@ -25,7 +25,7 @@ _TITLE = rf"(?=\.?{_SPACE}*(?:[\r\n]|\Z)|\.?{_SPACE}+[A-Z\[(\"“]|\.\s|\.?{_SPA
 _BRACKETED = rf"(?P<bracketed>{_NUMBER}|{_LETTERS})\)(?=[\s(\[–—-]|[A-Z]|\Z)"
 _FIRST_LABEL = re.compile(
     rf"(?:\A\ufeff?|(?<=[\r\n])){_SPACE}*(?:"
-    rf"\(?{_BRACKETED}"
+    rf"(?:\(|(?={_NUMBER}\)|[A-Za-z]\)|[ivx]+\)|[IVX]+\))){_BRACKETED}"  # "b)", but not "any)"
     rf"|(?:Section|SECTION|Sec\.|SEC\.|§){_SPACE}*(?P<heading>{_NUMBER}){_TITLE}"
     rf"|(?P<decimal>[0-9]+(?:\.[0-9]+)+){_TITLE}"
     rf"|(?P<dotted>{_NUMBER}|[A-Za-z]|[ivx]+|[IVX]+)(?=\.(?:[\s(–—]|\Z))"

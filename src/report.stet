@@ -134,7 +134,8 @@ fn announcement(paragraph: Paragraph, finding: Finding) -> Text {
 // Returns a sentence with the first words after the label, to tell the paragraph by.
 fn opening(paragraph: Paragraph) -> Text {
   (_, some(rest)) = paragraph.text.cut_text(paragraph.label) else return ""
-  all_words = unicode.words(rest[rest.skip(0, label_punctuation)..])
+  body = rest[rest.skip(0, label_punctuation)..].trim_prefix("—").trim_prefix("–")
+  all_words = unicode.words(body)
   words = all_words.first_items(max_opening_words).join(" ")
   shown = printf.replace_control_chars(words.trim_chars(ascii_set(".,;: ")))
   if shown.is_empty() { "" } else { " It begins: {shown}." }

@@ -42,3 +42,5 @@ test "the opening words are few, on one line, and safe for a terminal" {
   expect reported("(A) one\u{1b} two\nthree four five six seven eight nine")[1]
     .ends_with(" It begins: one\u{fffd} two three four five six seven eight.")
 }
+
+expect reported("(A) — Rent")[1].ends_with(" It begins: Rent.")

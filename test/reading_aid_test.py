@@ -37,7 +37,7 @@ class Extraction(unittest.TestCase):
 
     def test_prose_has_no_labels(self):
         for line in ["", "Section 4 of the Act", "Section 4(a) applies", "4.1 million", "30 days",
-                     "(which) is", "(a), and", "i.e. rent", "see (a) above"]:
+                     "(which) is", "(a), and", "i.e. rent", "see (a) above", "any) of it"]:
             self.assertEqual(labels(line), [], line)
 
 
