@@ -43,6 +43,11 @@ test "inserted and deleted paragraphs are allowed for" {
   expect levels("4. i ii") == "S I I"
 }
 
+test "letters go on after z, even past a long gap" {
+  expect levels("z aa hh ii jj") == "P P P P P"
+  expect levels("z aa hh i ii ii jj") == "P P P I I P P"
+}
+
 test "extra deletions widen the doubt" {
   expect levels("g i") == "P I"
   expect levels("g i", 1) == "P I|P"

@@ -42,12 +42,18 @@ pub fn steps_from(from: [Place], places: [Place]) -> List<Step> {
   var steps = List<Step>()
   for place in places {
     cost = cost_of(from, place)
-    is_near = cost.out_of_order == 0 and cost.missing <= max_missing_before_rare
-    if is_near or not place.meaning.is_rare { steps.push(Step { to: enter(from, place), cost }) }
+    if not is_far_fetched(from, place, cost) { steps.push(Step { to: enter(from, place), cost }) }
   }
 
   if steps.is_empty() { steps.push(Step { to: from, cost: Cost {} }) }
   steps
+}
+
+// A rare meaning counts only in a list that has nearly reached it, or is already among rare ones.
+fn is_far_fetched(from: [Place], place: Place, cost: Cost) -> Bool {
+  if not place.meaning.is_rare { return false }
+  follows_rare = from.any(other => other.level == place.level and other.meaning.is_rare)
+  cost.out_of_order > 0 or (cost.missing > max_missing_before_rare and not follows_rare)
 }
 
 // Returns the reference of a paragraph at `place` that comes after `from`.
