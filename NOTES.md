@@ -8,6 +8,11 @@
   the doubt with `--extra-deletions`. Should that be 1 by default?
 - **What if no reading keeps the labels in order,** as with a repeated label or a table of contents?
   The readings with the fewest labels out of order are used, and those labels are announced.
+- **Should every possible meaning count?** Some are rare: Roman numerals from 50, doubled letters,
+  and inserted letters from i on, as in (hi). Beside a commoner meaning of the same label, one counts
+  only if it's in order, and either at most five paragraphs are missing before it or its list is
+  already among rare labels. Otherwise a repeated (c) would be item one hundred. The price is that
+  (aa) straight after (p) is called out of order.
 - **How is the scheme declared?** By `--scheme`. Without it, it's the brief's example: numbered
   sections, lettered paragraphs and Roman items.
 - **The older Python module wasn't supplied.** It's written here, first, as legacy/reading_aid.py.
@@ -19,3 +24,19 @@
 4. I never hear a reference that no fitting reading gives.
 5. If the old aid told me a different reference, I hear about it.
 6. A label that's out of order, or isn't in the scheme, is never passed over in silence.
+
+## Other rules
+- A label starts a line, or follows another label at the start of one. It looks like (h), h), h., 4.,
+  4.1, Section 4, Sec. 4 or § 4. The first two are "in brackets". "Article 4" and a bare 4 aren't labels.
+- A cross-reference that happens to start a wrapped line is taken for a label.
+- Only the labels decide a level. Indentation, wording and sharing a line don't.
+- An inserted label adds up to two letters, or numbers, to the one before: (ha), (h-1), (h.1), (iia),
+  4A, 4AB and 4.1. (za) comes before (a), and 4ZA before 4A. Letters go on from z to aa and bb.
+- Each label that a list skips is one missing paragraph, even at its start. So is each skipped level,
+  as when (i) comes straight after a section's heading. "(h) [Repealed]" is an ordinary paragraph.
+- A gap isn't reported by itself. It's mentioned when the paragraph after it is announced.
+- A label out of order keeps its face value, and its list goes on from there.
+- A label that isn't in the scheme, or has a number over 999,999,999, gets no reference, and doesn't
+  affect any other.
+- Readings that sound the same aren't a doubt. Two levels can't have the same name.
+- The old aid is given the declared scheme, and picks the outermost level that suits its guess.
