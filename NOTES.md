@@ -1,21 +1,7 @@
 # Notes
 
 ## Open questions about the spec
-- **When does a reading "fit", if any paragraph may have been deleted?** Taken literally, even
-  (h) (i) (j) would be in doubt, since (i) could be item one with paragraph i deleted. So a reading
-  fits when no other reading needs fewer missing paragraphs. The price is that (g) (i) at the end of
-  a section is read as item one, though it could be paragraph i with h deleted. The user can widen
-  the doubt with `--extra-deletions`. Should that be 1 by default?
-- **What if no reading keeps the labels in order,** as with a repeated label or a table of contents?
-  The readings with the fewest labels out of order are used, and those labels are announced.
-- **Should every possible meaning count?** Some are rare: Roman numerals from 50, doubled letters,
-  and inserted letters from i on, as in (hi). Beside a commoner meaning of the same label, one counts
-  only if it's in order, and either at most five paragraphs are missing before it or its list is
-  already among rare labels. Otherwise a repeated (c) would be item one hundred. The price is that
-  (aa) straight after (p) is called out of order.
-- **How is the scheme declared?** By `--scheme`. Without it, it's the brief's example: numbered
-  sections, lettered paragraphs and Roman items.
-- **The older Python module wasn't supplied.** It's written here, first, as legacy/reading_aid.py.
+None.
 
 ## Rules that must always hold
 1. Every labeled paragraph keeps its text and its place in the order.
@@ -26,6 +12,17 @@
 6. A label that's out of order, or isn't in the scheme, is never passed over in silence.
 
 ## Other rules
+- A reading fits when no other needs fewer missing paragraphs, since otherwise even (h) (i) (j) would
+  be in doubt. `--extra-deletions` widens the doubt, and is 0 by default.
+- If no reading keeps the labels in order, as with a repeated label or a table of contents, the
+  readings with the fewest labels out of order are used, and those labels are announced.
+- Some meanings are rare: Roman numerals from 50, doubled letters, and inserted letters from i on, as
+  in (hi). Beside a commoner meaning of the same label, one counts only if it's in order, and either
+  at most five paragraphs are missing before it or its list is already among rare labels. So a
+  repeated (c) isn't item one hundred, and (aa) straight after (p) is called out of order.
+- The scheme is declared by `--scheme`. Without it, it's the brief's example: numbered sections,
+  lettered paragraphs and Roman items.
+- The older Python module is legacy/reading_aid.py, which was written here.
 - A label starts a line, or follows another label at the start of one. It looks like (h), h), h., 4.,
   4.1, Section 4, Sec. 4 or § 4. The first two are "in brackets". "Article 4" and a bare 4 aren't labels.
 - A cross-reference that happens to start a wrapped line is taken for a label.

@@ -33,7 +33,10 @@ the text, 2 for a bad option or a document that can't be read, and 3 if output w
 ## Which readings fit
 A reading gives every label a level. It fits if no other has fewer labels out of order, or has as
 many and needs fewer missing paragraphs. So in h, i, j the i is a letter, in h, i, ii it's a numeral,
-and in h, i alone it's in doubt. NOTES.md has the details, and what that rule can get wrong.
+and in h, i alone it's in doubt. NOTES.md has the details.
+
+Be warned that (g) then (i), at a section's end, is read as item one, with no doubt announced. It
+could be paragraph i with h deleted, and `--extra-deletions 1` says so.
 
 ## How sure it is
 Proved, for any labels and any scheme:
