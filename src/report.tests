@@ -1,4 +1,5 @@
 import ./helpers
+import ./numbers
 
 fn reported(source: Str) -> List<Text> {
   declared = helpers.usual_scheme()
@@ -44,3 +45,77 @@ test "the opening words are few, on one line, and safe for a terminal" {
 }
 
 expect reported("(A) — Rent")[1].ends_with(" It begins: Rent.")
+
+// The rest of this file draws well-numbered documents, whose true references are known.
+table Citation | lead_in: Str     | opening: Str | label_count: Int {
+  heading      | "under section"  | "7."         | 1
+  next_heading | "in ARTICLE "    | "2."         | 1
+  letter       | "see Paragraphs" | "(b)"        | 1
+  numeral      | "in sub-item"    | "(i)"        | 1
+  nested       | "despite clause" | "(a)(ii)"    | 2
+  whole        | "under §"        | "1. (h) (i)" | 3
+}
+
+type Line = section | paragraph | item | wrapped(Citation)
+type FewLines = List<Line> where it.size <= 12
+
+// `truths` has what each label really is, in the words that announce it.
+data Draft { source: Text, truths: List<Text> }
+
+const running_text = "part of the sentence before it"
+const numerals = "- i ii iii iv v vi vii viii ix x xi xii"
+
+// It starts with paragraphs a to g, so that the lines come where i is hard to tell.
+fn draft(lines: [Line]) -> Draft {
+  var source = "", truths = List<Text>(), section = 0, paragraph = 0, item = 0
+  opening: List<Line> = [:section]
+  for line in opening + List.filled(7, Line.paragraph) + lines {
+    match line {
+      :wrapped(citation) => {
+        source.add("{citation.lead_in}\n{citation.opening} of the lease.\n")
+        truths.grow_by(citation.label_count, running_text)
+        continue
+      }
+      :section => {
+        section += 1
+        paragraph = 0
+        item = 0
+        source.add("{section}. Rent.\n")
+      }
+      :item if paragraph > 0 => {
+        item += 1
+        source.add("({numerals.words().list()[item]}) Pay.\n")
+      }
+      :paragraph | :item => {
+        paragraph += 1
+        item = 0
+        source.add("({Char(u8(96 + paragraph))}) Pay.\n")
+      }
+    }
+
+    var truth = "section {numbers.in_words(section)}"
+    if paragraph > 0 { truth.add(", paragraph {Char(u8(96 + paragraph))}") }
+    if item > 0 { truth.add(", item {numbers.in_words(item)}") }
+    truths.push(truth)
+  }
+
+  Draft { source, truths }
+}
+
+// Returns the pieces that --all prints.
+fn read_out(source: Str, extra_deletions: u32) -> List<Text> {
+  declared = helpers.usual_scheme()
+  split = Document.split(source, declared.styles())
+  read_through(split, findings.examine(split, declared, extra_deletions))
+}
+
+test "wherever a sentence wraps, I hear what each label really is" (lines: FewLines, extra: u8) {
+  Draft { source, truths } = draft(lines)
+  pieces = read_out(source, u32(extra % 3))
+  expect pieces.size == 2 + 2 * truths.size
+  for index, truth in truths {
+    heard = pieces[2 + 2 * index]
+    expect heard.contains(" is {truth}.") or heard.contains("could be {truth}.")
+    expect heard.contains(running_text) == (truth == running_text)
+  }
+}
