@@ -50,6 +50,8 @@ fn parse_level(text: Str) -> Level? {
   Level { name: unicode.lower(words[..words.size - 1].join(" ")), counter, is_bracketed }
 }
 
+pub fn Scheme.names(self) -> List<Text> { @levels.map(level => level.name) }
+
 // Returns each level's first label, as the Python module takes them.
 pub fn Scheme.styles(self) -> List<Text> {
   @levels.map(level => {

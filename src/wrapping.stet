@@ -1,0 +1,80 @@
+// Tells which lines may be running text: a sentence that wrapped just before something like a
+// label, as in "under section" and then "7. This". Whether it is one is left to the search.
+import unicode
+import ./document { Document }
+import ./labels
+import ./old_aid { Paragraph }
+import ./scheme { Scheme }
+
+// Where a label stands. The first two start a line, and the last follows another label there.
+pub type Setting = fresh_line | may_be_running_text | same_line
+
+const citing_words: List<Text> = [
+  "section", "subsection", "paragraph", "subparagraph", "clause", "subclause", "item", "article",
+]
+
+// Returns the setting of each paragraph's label.
+pub fn settings(document: Document, declared: Scheme) -> List<Setting> {
+  claim result.size == document.paragraphs.size
+
+  names = citing_words + declared.names().map(name => comparable(name))
+  List.filled_by(document.paragraphs.size, index => {
+    before = if index == 0 {
+      document.preamble[..]
+    } else {
+      document.paragraphs[index - 1].text[..]
+    }
+
+    if not before.is_empty() and not before.ends_with("\n") and not before.ends_with("\r") {
+      :same_line
+    } else if leads_into(comparable(last_line(before)), document.paragraphs[index], names) {
+      :may_be_running_text
+    } else {
+      :fresh_line
+    }
+  })
+}
+
+fn leads_into(line: Str, next: Paragraph, names: [Text]) -> Bool {
+  singular = line.trim_suffix("s")
+  singular.ends_with("§")
+    or names.any(name => ends_with_word(line, name) or ends_with_word(singular, name))
+    or (last_number_word(next) is some(word) and ends_with_word(line, word))
+}
+
+// Returns the line that `text` has just ended, without its trailing spaces.
+fn last_line(text: Str) -> Str {
+  unended = text.trim_suffix("\n").trim_suffix("\r")
+  (_, line) = unicode.split_suffix_where(unended, c => c is not '\n' | '\r')
+  unicode.trim(line)
+}
+
+// Ignores case, and how words are separated, since a level's name can have several.
+fn comparable(text: Str) -> Text {
+  var plain = ""
+  for c in unicode.fold_full(text).chars {
+    if not c.is_space() and c is not '-' | '\u{2010}' | '\u{2011}' {
+      plain.push_char(c)
+    } else if not plain.ends_with(" ") {
+      plain.push(' ')
+    }
+  }
+
+  plain
+}
+
+fn ends_with_word(line: Str, word: Str) -> Bool {
+  before = line.strip_suffix(word) else return false
+  (_, joined) = unicode.split_suffix_where(before, c => unicode.is_letter(c) or unicode.is_digit(c))
+  joined.is_empty()
+}
+
+// Returns "five" for (45) or (2.5), and none unless the label is a number in brackets.
+fn last_number_word(paragraph: Paragraph) -> Text? {
+  (whole, fraction) = paragraph.label.cut('.')
+  is_number = [whole, fraction else ""].all(part => part.bytes.all(byte => byte.is_digit()))
+  if not paragraph.is_bracketed or not is_number { return none }
+  meanings = labels.meanings(paragraph.label, :digits)
+  spoken = (try meanings.first()).spoken
+  "{try spoken.words().last()}"
+}

@@ -1,0 +1,76 @@
+fn settings_in(source: Str, declaration: Str = scheme.default_declaration) -> List<Setting> {
+  declared = Scheme.parse(declaration)
+  settings(Document.split(source, declared.styles()), declared)
+}
+
+// Says whether the last label's line may be running text.
+fn may_run_on(source: Str, declaration: Str = scheme.default_declaration) -> Bool {
+  settings_in(source, declaration).last() == :may_be_running_text
+}
+
+test "a word that cites a paragraph can lead into running text, in any scheme" {
+  word = each(
+    "§",
+    "section",
+    "subsection",
+    "paragraph",
+    "subparagraph",
+    "clause",
+    "subclause",
+    "item",
+    "article",
+  )
+  for written in ["{word}", "{word}s", word.upper_ascii() + "S"] {
+    expect may_run_on("see {written}\n(a) x", "rule 1.")
+  }
+}
+
+test "it has to be a whole word, with nothing after it" {
+  for line in ["section", "cross-section", "(section", "l’article", "see§§", "1. (a) Item"] {
+    expect may_run_on("{line}\n7. x")
+  }
+
+  for line in [
+    "intersection", "éitem", "2item", "sectional", "sectionss", "section s", "section 4",
+    "section.", "section,", "section-", "section)", "section”", "section's", "§.", "s", "",
+  ] {
+    expect not may_run_on("{line}\n7. x")
+  }
+}
+
+test "spaces don't matter, but a blank line does" {
+  end = each("\n", "\r\n", "\r")
+  expect may_run_on("1. x{end}see section \t\u{a0}{end}  7. x")
+  expect not may_run_on("see section{end}{end}7. x")
+  expect not may_run_on("see section{end} {end}7. x")
+}
+
+test "so can the name of a declared level" {
+  declaration = "Règle 1., sub rule (a), sub-limb (i), class (A), no. (1)"
+  for line in ["RÈGLES", "sub  rule", "Sub-rules", "sub limb", "sub\u{2011}limb", "class", "No."] {
+    expect may_run_on("see {line}\n(a) x", declaration)
+    expect not may_run_on("see {line}\n(a) x")
+  }
+
+  for line in ["rule", "hub rule", "subclass", "clas", "no"] {
+    expect not may_run_on("see {line}\n(a) x", declaration)
+  }
+}
+
+test "so can the last word of a number in brackets" {
+  for source in ["forty-five\n(45)", "FIVE\n5) x", "two hundred\n(200)", "two point five\n(2.5)"] {
+    expect may_run_on(source)
+  }
+
+  for source in [
+    "forty\n(45)", "five\n(15)", "five\n5. x", "fives\n(5)", "five,\n(5)", "often\n(10)",
+    "five\n(v)", "a\n(4a)", "one\n(4-1)", "billion\n(1000000000)",
+  ] {
+    expect not may_run_on(source)
+  }
+}
+
+test "only a line's first label decides" {
+  expect settings_in("1. (a) five\n(b)(5) five\n(5)(c) x")
+    == [:fresh_line, :same_line, :fresh_line, :same_line, :may_be_running_text, :same_line]
+}
