@@ -3,7 +3,7 @@ import ./document { Document }
 import ./old_aid { Paragraph }
 import ./readings { Reading, fits }
 import ./scheme { Place, Scheme }
-import ./steps { Reference, Step }
+import ./steps { Label, Reference, Step }
 
 pub type Order = in_order | maybe_out_of_order | out_of_order
 
@@ -23,24 +23,30 @@ pub fn Finding.is_in_doubt(self) -> Bool { @references.size > 1 }
 
 pub fn Finding.is_changed(self) -> Bool { @references is [only] and @old_reference != only }
 
-// Returns the places that each paragraph's label could have.
-pub fn labels_of(document: Document, declared: Scheme) -> List<List<Place>> {
+// Returns what each paragraph's label could be.
+pub fn labels_of(document: Document, declared: Scheme) -> List<Label> {
   claim result.size == document.paragraphs.size
 
-  document.paragraphs.map(it => declared.places(it.label, it.is_bracketed))
+  document.paragraphs.map(it => Label {
+    places: declared.places(it.label, it.is_bracketed),
+    setting: :fresh_line,
+  })
 }
 
 // Returns a finding for each paragraph, in order.
 pub fn examine(document: Document, declared: Scheme, extra_deletions: u32) -> List<Finding> {
   spec placed = labels_of(document, declared)
   claim result.size == document.paragraphs.size
-  claim every index, finding in result { finding.references.is_empty() == placed[index].is_empty() }
+  claim every index, finding in result {
+    finding.references.is_empty() == placed[index].places.is_empty()
+  }
 
   // **No doubt is hidden.** Each paragraph has the reference that each fitting reading gives it.
   claim every reading: Reading {
     if fits(placed, reading.steps, extra_deletions) {
       every index, finding in result {
-        placed[index].is_empty() or finding.references.has(declared.say(reading.steps[index].to))
+        placed[index].places.is_empty()
+          or finding.references.has(declared.say(reading.steps[index].to.reference))
       }
     }
   }
@@ -50,7 +56,7 @@ pub fn examine(document: Document, declared: Scheme, extra_deletions: u32) -> Li
     every reference in finding.references {
       any reading: Reading {
         fits(placed, reading.steps, extra_deletions)
-          and declared.say(reading.steps[index].to) == reference
+          and declared.say(reading.steps[index].to.reference) == reference
       }
     }
   }
@@ -61,20 +67,22 @@ pub fn examine(document: Document, declared: Scheme, extra_deletions: u32) -> Li
       fits(placed, other.steps, extra_deletions) == (other == only)
     } {
       every index, finding in result {
-        placed[index].is_empty() or finding.references == [declared.say(only.steps[index].to)]
+        placed[index].places.is_empty()
+          or finding.references == [declared.say(only.steps[index].to.reference)]
       }
     }
   } by {
     prove every index, finding in result {
-      placed[index].is_empty() or finding.references == [declared.say(only.steps[index].to)]
+      placed[index].places.is_empty()
+        or finding.references == [declared.say(only.steps[index].to.reference)]
     } by {
       prove fits(placed, only.steps, extra_deletions)
       prove every reference in finding.references {
-        reference == declared.say(only.steps[index].to)
+        reference == declared.say(only.steps[index].to.reference)
       }
 
       prove if finding.references.size > 1 { finding.references[0] != finding.references[1] }
-      prove placed[index].is_empty() or finding.references.size == 1
+      prove placed[index].places.is_empty() or finding.references.size == 1
     }
   }
 
@@ -85,7 +93,7 @@ pub fn examine(document: Document, declared: Scheme, extra_deletions: u32) -> Li
   for index, paragraph in document.paragraphs {
     invariant findings.size == index
     invariant every done, finding in findings {
-      if labels[done].is_empty() {
+      if labels[done].places.is_empty() {
         finding.references.is_empty()
       } else {
         says_each(declared, fitting[done], finding.references)
@@ -93,7 +101,7 @@ pub fn examine(document: Document, declared: Scheme, extra_deletions: u32) -> Li
     }
 
     var old_reference: Text? = none
-    if guessed_place(paragraph, labels[index]) is some(place) {
+    if guessed_place(paragraph, labels[index].places) is some(place) {
       guess = steps.enter(guess, place)
       old_reference = declared.say(guess)
     }
@@ -101,7 +109,11 @@ pub fn examine(document: Document, declared: Scheme, extra_deletions: u32) -> Li
     found = fitting[index]
     findings.push(Finding {
       line,
-      references: if labels[index].is_empty() { [] } else { said_once_each(declared, found) },
+      references: if labels[index].places.is_empty() {
+        []
+      } else {
+        said_once_each(declared, found)
+      },
       old_reference,
       order: order_of(found),
       missing_before: found.map(step => step.cost.missing).min() else panic("no reading fits"),
@@ -120,11 +132,11 @@ fn guessed_place(paragraph: Paragraph, places: [Place]) -> read Place? {
 
 spec fn says_each(declared: Scheme, found: [Step], references: [Text]) -> Bool {
   (every step in found {
-    declared.say(step.to) returns _ and references.has(declared.say(step.to))
+    declared.say(step.to.reference) returns _ and references.has(declared.say(step.to.reference))
   })
     and (every reference in references {
       any step in found {
-        declared.say(step.to) returns _ and declared.say(step.to) == reference
+        declared.say(step.to.reference) returns _ and declared.say(step.to.reference) == reference
       }
     })
     and every i in 0..references.size {
@@ -137,7 +149,7 @@ fn said_once_each(declared: Scheme, found: [Step]) -> List<Text> {
   claim says_each(declared, found, result)
 
   var references = List<Text>()
-  for step in found { references.push_unique(declared.say(step.to)) }
+  for step in found { references.push_unique(declared.say(step.to.reference)) }
 
   references
 }

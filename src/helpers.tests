@@ -1,8 +1,17 @@
-import ./scheme { Place, Scheme }
+import ./scheme { Scheme }
+import ./steps { Label }
 
 pub fn usual_scheme() -> Scheme { Scheme.parse(scheme.default_declaration) }
 
-// Returns the places of each label in a line such as "4. h i". A label with no dot is in brackets.
-pub fn places_of(declared: Scheme, labels: Str) -> List<List<Place>> {
-  labels.words().map(label => declared.places(label.trim_suffix("."), not label.ends_with(".")))
+// Returns the labels in a line such as "4. h ?a +i". One with no dot is in brackets. A question
+// mark starts a line that may be running text, and a plus sign stays on the same line.
+pub fn labels_in(declared: Scheme, labels: Str) -> List<Label> {
+  labels.words().map(word => Label {
+    places: declared.places(word.trim_chars(ascii_set("?+.")), not word.ends_with(".")),
+    setting: match word[0] {
+      '?' => :may_be_running_text
+      '+' => :same_line
+      else => :fresh_line
+    },
+  })
 }

@@ -1,14 +1,13 @@
 // Finds the readings that fit a whole sequence of labels. A reading has one step for each label.
 //
 // There can be exponentially many, so they aren't listed. What a label can do depends only on the
-// reference before it. So one pass finds the least cost of reaching each reference, and a pass
+// state before it. So one pass finds the least cost of reaching each state, and a pass
 // backward finds the least cost of going on from it to the end.
-import ./scheme { Place }
-import ./steps { Cost, Reference, Step, steps_from }
+import ./steps { Cost, Label, State, Step, steps_from }
 
 part proofs/readings
 
-type Costs = Map<Reference, Cost>
+type Costs = Map<State, Cost>
 
 pub spec data Reading { steps: List<Step> }
 
@@ -22,20 +21,20 @@ pub spec fn total(path: [Step]) -> Total {
   }
 }
 
-pub spec fn options(from: Reference, places: List<Place>) -> [Step] {
+pub spec fn options(from: State, label: Label) -> [Step] {
   opaque
-  if steps_from(from, places) returns all { return all }
+  if steps_from(from, label) returns all { return all }
   []
 }
 
-pub spec fn reference_before(path: [Step], index: Int) -> Reference {
-  if 0 < index <= path.size { path[index - 1].to } else { [] }
+pub spec fn state_before(path: [Step], index: Int) -> State {
+  if 0 < index <= path.size { path[index - 1].to } else { State {} }
 }
 
 // Each step is one way to read its label, given the step before.
-pub spec fn reads(labels: [List<Place>], path: [Step]) -> Bool {
+pub spec fn reads(labels: [Label], path: [Step]) -> Bool {
   path.size == labels.size and every index in 0..path.size {
-    options(reference_before(path, index), labels[index]).has(path[index])
+    options(state_before(path, index), labels[index]).has(path[index])
   }
 }
 
@@ -46,14 +45,14 @@ pub spec fn is_within(cost: Total, other: Total, extra_deletions: Int) -> Bool {
 
 // A reading fits if no other has fewer labels out of order, or has as many and needs more than
 // `extra_deletions` fewer missing paragraphs.
-pub spec fn fits(labels: [List<Place>], path: [Step], extra_deletions: Int) -> Bool {
+pub spec fn fits(labels: [Label], path: [Step], extra_deletions: Int) -> Bool {
   reads(labels, path) and every other: Reading {
     if reads(labels, other.steps) { is_within(total(path), total(other.steps), extra_deletions) }
   }
 }
 
 // Returns, for each label, the steps that the fitting readings take there.
-pub fn fitting_steps(labels: [List<Place>], extra_deletions: u32) -> List<List<Step>> {
+pub fn fitting_steps(labels: [Label], extra_deletions: u32) -> List<List<Step>> {
   claim result.size == labels.size
 
   // **No doubt is hidden.** Every step of every reading that fits is there.
@@ -83,26 +82,22 @@ pub fn fitting_steps(labels: [List<Place>], extra_deletions: u32) -> List<List<S
   fitting
 }
 
-// Returns the least cost of each reference that can come before each label, and after the last.
-fn costs_from_start(labels: [List<Place>]) -> List<Costs> {
+// Returns the least cost of each state that can come before each label, and after the last.
+fn costs_from_start(labels: [Label]) -> List<Costs> {
   claim is_forward_pass(labels, result)
 
   var start = Costs()
-  start[Reference()] = Cost {}
+  start[State {}] = Cost {}
 
   var reached: List<Costs> = [start]
-  for index, places in labels { reached.push(look_ahead(reached[index], places)) }
+  for index, label in labels { reached.push(look_ahead(reached[index], label)) }
 
   reached
 }
 
-// Returns the least cost of finishing from each reference, and each label's steps. Both leave out
+// Returns the least cost of finishing from each state, and each label's steps. Both leave out
 // what's in no reading within the limit.
-fn costs_to_end(
-  labels: [List<Place>],
-  reached: [Costs],
-  limit: Cost,
-) -> (List<Costs>, List<List<Step>>) {
+fn costs_to_end(labels: [Label], reached: [Costs], limit: Cost) -> (List<Costs>, List<List<Step>>) {
   require reached.size == labels.size + 1
   claim is_backward_pass(labels, reached, limit, result.0, result.1)
 
@@ -123,47 +118,42 @@ fn at_end(reached: Costs) -> Costs {
   claim is_end(reached, result)
 
   var remaining = Costs()
-  for reference, _ in reached { remaining[reference] = Cost {} }
+  for state, _ in reached { remaining[state] = Cost {} }
   remaining
 }
 
-fn look_ahead(reached: Costs, places: List<Place>) -> Costs {
-  claim is_next(reached, places, result)
+fn look_ahead(reached: Costs, label: Label) -> Costs {
+  claim is_next(reached, label, result)
 
   var next = Costs()
   for from, spent in reached {
-    for step in steps_from(from, places) { keep_least(edit next, step.to, spent.plus(step.cost)) }
+    for step in steps_from(from, label) { keep_least(edit next, step.to, spent.plus(step.cost)) }
   }
 
   next
 }
 
-// Goes back over one label, given the cost of finishing from each reference after it. Returns the
-// same for the references before it, and the steps that are part of a reading within the limit.
-fn look_back(
-  reached: Costs,
-  places: List<Place>,
-  remaining: Costs,
-  limit: Cost,
-) -> (Costs, List<Step>) {
-  claim is_previous(reached, places, remaining, limit, result.0, result.1)
+// Goes back over one label, given the cost of finishing from each state after it. Returns the
+// same for the states before it, and the steps that are part of a reading within the limit.
+fn look_back(reached: Costs, label: Label, remaining: Costs, limit: Cost) -> (Costs, List<Step>) {
+  claim is_previous(reached, label, remaining, limit, result.0, result.1)
 
   var before = Costs(), found = List<Step>()
   for from, spent in reached {
-    invariant is_sound(reached, places, remaining, limit, before, found)
+    invariant is_sound(reached, label, remaining, limit, before, found)
     invariant every done, cost in reached {
       _rest.has(done)
-        or keeps_all(done, cost, options(done, places), remaining, limit, before, found)
+        or keeps_all(done, cost, options(done, label), remaining, limit, before, found)
     }
 
     if not spent.is_at_most(limit) { continue }
     spec earlier = before
     spec found_earlier = found
-    choices = steps_from(from, places)
-    prove choices == options(from, places)
+    choices = steps_from(from, label)
+    prove choices == options(from, label)
     for at, step in choices {
-      invariant is_sound(reached, places, remaining, limit, before, found)
-      invariant every other: Reference { other == from or before.get(other) == earlier.get(other) }
+      invariant is_sound(reached, label, remaining, limit, before, found)
+      invariant every other: State { other == from or before.get(other) == earlier.get(other) }
       invariant every kept in found_earlier { found.has(kept) }
       invariant keeps_all(from, spent, choices[..at], remaining, limit, before, found)
 
@@ -179,9 +169,9 @@ fn look_back(
   (before, found)
 }
 
-fn keep_least(edit costs: Costs, reference: Reference, cost: Cost) {
-  if costs.get(reference) is some(known) and known.is_at_most(cost) { return }
-  costs[reference] = cost
+fn keep_least(edit costs: Costs, state: State, cost: Cost) {
+  if costs.get(state) is some(known) and known.is_at_most(cost) { return }
+  costs[state] = cost
 }
 
 fn least(costs: Costs) -> Cost {

@@ -1,6 +1,10 @@
 // How one label takes a reader from one reference to the next, and what that has to assume.
 import ./numbers { Number }
 import ./scheme { Place }
+import ./wrapping { Setting }
+
+// A label has no places if it isn't in the scheme.
+pub data Label { places: List<Place>, setting: Setting }
 
 // A paragraph's own place comes last, after those of the paragraphs that it's inside.
 pub type Reference = List<Place>
@@ -19,35 +23,63 @@ pub fn Cost.is_at_most(self, other: Cost) -> Bool {
   (@out_of_order, @missing) <= (other.out_of_order, other.missing)
 }
 
-pub data Step { to: Reference, cost: Cost }
+// Where a reader is after a label, and whether that label was taken as running text.
+pub data State { reference: Reference = [], is_text: Bool = false }
+
+pub data Step { to: State, cost: Cost }
 
 // Without this, a repeated (c) would be item one hundred, with 99 items deleted.
 const max_missing_before_rare = 5
 
-// Returns the ways to read a label with these places, in the paragraph after `from`. A label with
-// none is read as part of that paragraph.
-pub fn steps_from(from: [Place], places: [Place]) -> List<Step> {
+// Returns the ways to read a label that comes after `from`.
+pub fn steps_from(from: State, label: Label) -> List<Step> {
   // Every label can be read somehow, so a reading never comes to a dead end.
   claim not result.is_empty()
 
-  // No usual meaning of a label is left untried, and a label is never read as another.
-  claim every place in places {
-    place.meaning.is_rare or any step in result { step.to.last() == place }
+  // Text assumes nothing, and moves no reference.
+  claim every step in result {
+    if step.to.is_text { step.to.reference == from.reference and step.cost == Cost {} }
   }
 
-  claim if places.any(place => not place.meaning.is_rare) {
-    every step in result { step.to.last() is some(own) and places.has(own) }
+  // Only a line that may be running text is read as text, and then all its labels are.
+  claim match label.setting {
+    :fresh_line => every step in result { not step.to.is_text }
+    :same_line => every step in result { step.to.is_text == from.is_text }
+    :may_be_running_text => any step in result { step.to.is_text }
   }
+
+  // Otherwise no usual meaning of a label is left untried, and a label is never read as another.
+  claim (label.setting == :same_line and from.is_text) or every place in label.places {
+    place.meaning.is_rare
+      or any step in result { not step.to.is_text and step.to.reference.last() == place }
+  }
+
+  claim if label.places.any(place => not place.meaning.is_rare) {
+    every step in result {
+      step.to.is_text or (step.to.reference.last() is some(own) and label.places.has(own))
+    }
+  }
+
+  if label.setting == :same_line and from.is_text { return [as_text(from)] }
 
   var steps = List<Step>()
-  for place in places {
-    cost = cost_of(from, place)
-    if not is_far_fetched(from, place, cost) { steps.push(Step { to: enter(from, place), cost }) }
+  for place in label.places {
+    cost = cost_of(from.reference, place)
+    if not is_far_fetched(from.reference, place, cost) {
+      steps.push(Step { to: State { reference: enter(from.reference, place) }, cost })
+    }
   }
 
-  if steps.is_empty() { steps.push(Step { to: from, cost: Cost {} }) }
+  // A label that isn't in the scheme leaves the reference as it was.
+  if steps.is_empty() {
+    steps.push(Step { to: State { reference: from.reference }, cost: Cost {} })
+  }
+
+  if label.setting == :may_be_running_text { steps.push(as_text(from)) }
   steps
 }
+
+fn as_text(from: State) -> Step { Step { to: State { ..from, is_text: true }, cost: Cost {} } }
 
 // A rare meaning counts only in a list that has nearly reached it, or is already among rare ones.
 fn is_far_fetched(from: [Place], place: Place, cost: Cost) -> Bool {

@@ -3,11 +3,11 @@ import ./helpers
 // Takes each earlier label at its first place, and describes the steps for the last one.
 fn last_steps(labels: Str) -> Text {
   declared = helpers.usual_scheme()
-  var places = helpers.places_of(declared, labels), from = Reference()
-  last = places.pop() else panic("there's no label")
-  for earlier in places { from = enter(from, earlier[0]) }
-  steps_from(from, last)
-    .map(step => "{declared.say(step.to)} {step.cost.out_of_order}/{step.cost.missing}")
+  var all = helpers.labels_in(declared, labels), from = Reference()
+  last = all.pop() else panic("there's no label")
+  for earlier in all { from = enter(from, earlier.places[0]) }
+  steps_from(State { reference: from }, last)
+    .map(step => "{declared.say(step.to.reference)} {step.cost.out_of_order}/{step.cost.missing}")
     .join("; ")
 }
 

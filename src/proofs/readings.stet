@@ -12,8 +12,8 @@ spec fn add(a: Total, b: Total) -> Total {
 
 spec fn both(a: Cost, b: Cost) -> Total { add(exact(a), exact(b)) }
 
-spec fn has_at_most(costs: Costs, reference: Reference, bound: Total) -> Bool {
-  costs.get(reference) is some(cost) and is_within(exact(cost), bound, 0)
+spec fn has_at_most(costs: Costs, state: State, bound: Total) -> Bool {
+  costs.get(state) is some(cost) and is_within(exact(cost), bound, 0)
 }
 
 spec fn is_least(costs: Costs, best: Cost) -> Bool {
@@ -24,30 +24,24 @@ spec fn is_least(costs: Costs, best: Cost) -> Bool {
 // The forward pass.
 
 spec fn is_start(costs: Costs) -> Bool {
-  costs.get([]) == Cost {} and every reference, _ in costs { reference.is_empty() }
+  costs.get(State {}) == Cost {} and every state, _ in costs { state == State {} }
 }
 
-spec fn leads_to(
-  from: Reference,
-  spent: Cost,
-  places: List<Place>,
-  to: Reference,
-  cost: Cost,
-) -> Bool {
-  any step in options(from, places) { step.to == to and exact(cost) == both(spent, step.cost) }
+spec fn leads_to(from: State, spent: Cost, label: Label, to: State, cost: Cost) -> Bool {
+  any step in options(from, label) { step.to == to and exact(cost) == both(spent, step.cost) }
 }
 
-spec fn is_next(reached: Costs, places: List<Place>, next: Costs) -> Bool {
+spec fn is_next(reached: Costs, label: Label, next: Costs) -> Bool {
   opaque
   (every from, spent in reached {
-    every step in options(from, places) { has_at_most(next, step.to, both(spent, step.cost)) }
+    every step in options(from, label) { has_at_most(next, step.to, both(spent, step.cost)) }
   })
     and every to, cost in next {
-      any from, spent in reached { leads_to(from, spent, places, to, cost) }
+      any from, spent in reached { leads_to(from, spent, label, to, cost) }
     }
 }
 
-spec fn is_forward_pass(labels: [List<Place>], reached: [Costs]) -> Bool {
+spec fn is_forward_pass(labels: [Label], reached: [Costs]) -> Bool {
   reached.size == labels.size + 1
     and is_start(reached[0])
     and every index in 0..labels.size { is_next(reached[index], labels[index], reached[index + 1]) }
@@ -56,7 +50,7 @@ spec fn is_forward_pass(labels: [List<Place>], reached: [Costs]) -> Bool {
 // The backward pass.
 
 spec fn is_end(reached: Costs, remaining: Costs) -> Bool {
-  (every reference, _ in reached { remaining.has(reference) })
+  (every state, _ in reached { remaining.has(state) })
     and every _, cost in remaining { cost == Cost {} }
 }
 
@@ -65,26 +59,20 @@ spec fn can_finish(spent: Cost, step: Step, remaining: Costs, limit: Cost) -> Bo
     and is_within(add(exact(spent), both(step.cost, rest)), exact(limit), 0)
 }
 
-spec fn is_kept(
-  from: Reference,
-  step: Step,
-  remaining: Costs,
-  before: Costs,
-  found: [Step],
-) -> Bool {
+spec fn is_kept(from: State, step: Step, remaining: Costs, before: Costs, found: [Step]) -> Bool {
   found.has(step)
     and remaining.get(step.to) is some(rest)
     and has_at_most(before, from, both(step.cost, rest))
 }
 
-spec fn finishes_for(from: Reference, places: List<Place>, remaining: Costs, cost: Cost) -> Bool {
-  any step in options(from, places) {
+spec fn finishes_for(from: State, label: Label, remaining: Costs, cost: Cost) -> Bool {
+  any step in options(from, label) {
     remaining.get(step.to) is some(rest) and exact(cost) == both(step.cost, rest)
   }
 }
 
 spec fn keeps_all(
-  from: Reference,
+  from: State,
   spent: Cost,
   choices: [Step],
   remaining: Costs,
@@ -99,36 +87,36 @@ spec fn keeps_all(
 
 spec fn is_sound(
   reached: Costs,
-  places: List<Place>,
+  label: Label,
   remaining: Costs,
   limit: Cost,
   before: Costs,
   found: [Step],
 ) -> Bool {
-  (every from, cost in before { finishes_for(from, places, remaining, cost) })
+  (every from, cost in before { finishes_for(from, label, remaining, cost) })
     and every step in found {
       any from, spent in reached {
-        options(from, places).has(step) and can_finish(spent, step, remaining, limit)
+        options(from, label).has(step) and can_finish(spent, step, remaining, limit)
       }
     }
 }
 
 spec fn is_previous(
   reached: Costs,
-  places: List<Place>,
+  label: Label,
   remaining: Costs,
   limit: Cost,
   before: Costs,
   found: [Step],
 ) -> Bool {
   opaque
-  is_sound(reached, places, remaining, limit, before, found) and every from, spent in reached {
-    keeps_all(from, spent, options(from, places), remaining, limit, before, found)
+  is_sound(reached, label, remaining, limit, before, found) and every from, spent in reached {
+    keeps_all(from, spent, options(from, label), remaining, limit, before, found)
   }
 }
 
 spec fn is_backward_pass(
-  labels: [List<Place>],
+  labels: [Label],
   reached: [Costs],
   limit: Cost,
   remaining: [Costs],
@@ -152,21 +140,21 @@ spec fn is_backward_pass(
 
 // No reading beats the costs.
 
-proof fn start_is_bounded(labels: [List<Place>], reached: [Costs], path: [Step], index: Int) {
+proof fn start_is_bounded(labels: [Label], reached: [Costs], path: [Step], index: Int) {
   require is_forward_pass(labels, reached), reads(labels, path), 0 <= index <= labels.size
-  claim has_at_most(reached[index], reference_before(path, index), total(path[..index]))
+  claim has_at_most(reached[index], state_before(path, index), total(path[..index]))
   decreases index
 
   if index > 0 {
     start_is_bounded(labels, reached, path, index - 1)
     prove is_next(reached[index - 1], labels[index - 1], reached[index])
-    prove options(reference_before(path, index - 1), labels[index - 1]).has(path[index - 1])
+    prove options(state_before(path, index - 1), labels[index - 1]).has(path[index - 1])
     prove total(path[..index]) == add(total(path[..index - 1]), exact(path[index - 1].cost))
   }
 }
 
 proof fn end_is_bounded(
-  labels: [List<Place>],
+  labels: [Label],
   reached: [Costs],
   limit: Cost,
   remaining: [Costs],
@@ -177,14 +165,14 @@ proof fn end_is_bounded(
   require is_forward_pass(labels, reached),
     is_backward_pass(labels, reached, limit, remaining, fitting)
   require reads(labels, path), is_within(total(path), exact(limit), 0), 0 <= index <= labels.size
-  claim has_at_most(remaining[index], reference_before(path, index), total(path[index..]))
+  claim has_at_most(remaining[index], state_before(path, index), total(path[index..]))
   claim if index < labels.size { fitting[index].has(path[index]) }
   decreases labels.size - index
 
   start_is_bounded(labels, reached, path, index)
   if index < labels.size {
     end_is_bounded(labels, reached, limit, remaining, fitting, path, index + 1)
-    from = reference_before(path, index)
+    from = state_before(path, index)
     prove options(from, labels[index]).has(path[index])
     prove can_finish(reached[index][from], path[index], remaining[index + 1], limit)
     prove is_kept(from, path[index], remaining[index + 1], remaining[index], fitting[index])
@@ -193,24 +181,18 @@ proof fn end_is_bounded(
 
 // Some reading meets each cost.
 
-spec fn is_start_of(
-  labels: [List<Place>],
-  path: [Step],
-  index: Int,
-  to: Reference,
-  cost: Total,
-) -> Bool {
+spec fn is_start_of(labels: [Label], path: [Step], index: Int, to: State, cost: Total) -> Bool {
   0 <= index <= labels.size
     and reads(labels[..index], path)
-    and reference_before(path, index) == to
+    and state_before(path, index) == to
     and total(path) == cost
 }
 
 proof fn one_more_step(
-  labels: [List<Place>],
+  labels: [Label],
   path: [Step],
   index: Int,
-  from: Reference,
+  from: State,
   cost: Total,
   step: Step,
 ) {
@@ -219,28 +201,16 @@ proof fn one_more_step(
   claim is_start_of(labels, path + [step], index + 1, step.to, add(cost, exact(step.cost)))
 }
 
-spec fn is_reachable(labels: [List<Place>], index: Int, to: Reference, cost: Total) -> Bool {
+spec fn is_reachable(labels: [Label], index: Int, to: State, cost: Total) -> Bool {
   any start: Reading { is_start_of(labels, start.steps, index, to, cost) }
 }
 
-proof fn shows_reachable(
-  labels: [List<Place>],
-  start: Reading,
-  index: Int,
-  to: Reference,
-  cost: Total,
-) {
+proof fn shows_reachable(labels: [Label], start: Reading, index: Int, to: State, cost: Total) {
   require is_start_of(labels, start.steps, index, to, cost)
   claim is_reachable(labels, index, to, cost)
 }
 
-proof fn reach_further(
-  labels: [List<Place>],
-  index: Int,
-  from: Reference,
-  cost: Total,
-  step: Step,
-) {
+proof fn reach_further(labels: [Label], index: Int, from: State, cost: Total, step: Step) {
   require is_reachable(labels, index, from, cost), 0 <= index < labels.size
   require options(from, labels[index]).has(step)
   claim is_reachable(labels, index + 1, step.to, add(cost, exact(step.cost)))
@@ -255,13 +225,13 @@ proof fn reach_further(
   }
 }
 
-proof fn start_is_met(labels: [List<Place>], reached: [Costs], index: Int) {
+proof fn start_is_met(labels: [Label], reached: [Costs], index: Int) {
   require is_forward_pass(labels, reached), 0 <= index <= labels.size
   claim every to, cost in reached[index] { is_reachable(labels, index, to, exact(cost)) }
   decreases index
 
   if index == 0 {
-    shows_reachable(labels, Reading { steps: [] }, 0, [], exact(Cost {}))
+    shows_reachable(labels, Reading { steps: [] }, 0, State {}, exact(Cost {}))
   } else {
     start_is_met(labels, reached, index - 1)
     prove is_next(reached[index - 1], labels[index - 1], reached[index])
@@ -275,7 +245,7 @@ proof fn start_is_met(labels: [List<Place>], reached: [Costs], index: Int) {
   }
 }
 
-spec fn has_reading(labels: [List<Place>], at: Int, step: Step, bound: Total) -> Bool {
+spec fn has_reading(labels: [Label], at: Int, step: Step, bound: Total) -> Bool {
   any whole: Reading {
     reads(labels, whole.steps)
       and 0 <= at < labels.size
@@ -286,13 +256,13 @@ spec fn has_reading(labels: [List<Place>], at: Int, step: Step, bound: Total) ->
 
 // Any start that can be finished within the limit is, whichever of its steps is asked about.
 proof fn end_is_met(
-  labels: [List<Place>],
+  labels: [Label],
   reached: [Costs],
   limit: Cost,
   remaining: [Costs],
   fitting: [List<Step>],
   path: [Step],
-  from: Reference,
+  from: State,
   at: Int,
 ) {
   require is_backward_pass(labels, reached, limit, remaining, fitting)
@@ -325,7 +295,7 @@ proof fn end_is_met(
 }
 
 proof fn step_is_met(
-  labels: [List<Place>],
+  labels: [Label],
   reached: [Costs],
   limit: Cost,
   remaining: [Costs],
@@ -366,7 +336,7 @@ proof fn step_is_met(
 
 // The readings that fit are just those within the limit.
 
-proof fn best_is_least(labels: [List<Place>], reached: [Costs], best: Cost) {
+proof fn best_is_least(labels: [Label], reached: [Costs], best: Cost) {
   require is_forward_pass(labels, reached), is_least(reached[labels.size], best)
   claim every other: Reading {
     if reads(labels, other.steps) { is_within(exact(best), total(other.steps), 0) }
@@ -382,7 +352,7 @@ proof fn best_is_least(labels: [List<Place>], reached: [Costs], best: Cost) {
 }
 
 proof fn search_is_exact(
-  labels: [List<Place>],
+  labels: [Label],
   reached: [Costs],
   remaining: [Costs],
   fitting: [List<Step>],
