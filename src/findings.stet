@@ -4,32 +4,44 @@ import ./old_aid { Paragraph }
 import ./readings { Reading, fits }
 import ./scheme { Place, Scheme }
 import ./steps { Label, Reference, Step }
+import ./wrapping
 
 pub type Order = in_order | maybe_out_of_order | out_of_order
 
 pub data Finding {
   line: Int,
-  // Each reference that a fitting reading gives, in words. There are none if the label isn't in the
-  // scheme.
+  // Each reference that a fitting reading gives, in words, and whether one takes the label as
+  // running text. There's neither if the label isn't in the scheme.
   references: List<Text>,
+  may_be_text: Bool,
   old_reference: Text?,
   order: Order,
   missing_before: Int,  // how many paragraphs every fitting reading takes to be missing just before
 }
 
-pub fn Finding.is_outside_scheme(self) -> Bool { @references.is_empty() }
+pub fn Finding.is_outside_scheme(self) -> Bool { @references.is_empty() and not @may_be_text }
 
-pub fn Finding.is_in_doubt(self) -> Bool { @references.size > 1 }
+pub fn Finding.is_in_doubt(self) -> Bool {
+  @references.size > (if @may_be_text { 0 } else { 1 })
+}
 
-pub fn Finding.is_changed(self) -> Bool { @references is [only] and @old_reference != only }
+// The old aid took every label for a paragraph's.
+pub fn Finding.is_changed(self) -> Bool {
+  if @may_be_text { return @references.is_empty() }
+  @references is [only] and @old_reference != only
+}
 
 // Returns what each paragraph's label could be.
 pub fn labels_of(document: Document, declared: Scheme) -> List<Label> {
   claim result.size == document.paragraphs.size
 
-  document.paragraphs.map(it => Label {
-    places: declared.places(it.label, it.is_bracketed),
-    setting: :fresh_line,
+  settings = wrapping.settings(document, declared)
+  List.filled_by(settings.size, index => {
+    paragraph = document.paragraphs[index]
+    Label {
+      places: declared.places(paragraph.label, paragraph.is_bracketed),
+      setting: settings[index],
+    }
   })
 }
 
@@ -38,51 +50,65 @@ pub fn examine(document: Document, declared: Scheme, extra_deletions: u32) -> Li
   spec placed = labels_of(document, declared)
   claim result.size == document.paragraphs.size
   claim every index, finding in result {
-    finding.references.is_empty() == placed[index].places.is_empty()
+    finding.is_outside_scheme() == placed[index].places.is_empty()
   }
 
-  // **No doubt is hidden.** Each paragraph has the reference that each fitting reading gives it.
+  // **No doubt is hidden.** Each paragraph has what each fitting reading makes of it.
   claim every reading: Reading {
     if fits(placed, reading.steps, extra_deletions) {
       every index, finding in result {
         placed[index].places.is_empty()
-          or finding.references.has(declared.say(reading.steps[index].to.reference))
+          or if reading.steps[index].to.is_text {
+            finding.may_be_text
+          } else {
+            finding.references.has(declared.say(reading.steps[index].to.reference))
+          }
       }
     }
   }
 
-  // **Nothing is made up.** It has no other reference.
+  // **Nothing is made up.** It has no other reference, and is only text if a fitting reading says
+  // so.
   claim every index, finding in result {
     every reference in finding.references {
       any reading: Reading {
         fits(placed, reading.steps, extra_deletions)
+          and not reading.steps[index].to.is_text
           and declared.say(reading.steps[index].to.reference) == reference
       }
     }
   }
 
-  // **One reading is chosen.** If just one fits, each paragraph has only its reference.
+  claim every index, finding in result {
+    if finding.may_be_text {
+      any reading: Reading {
+        fits(placed, reading.steps, extra_deletions) and reading.steps[index].to.is_text
+      }
+    }
+  }
+
+  // **One reading is chosen.** If just one fits, each paragraph has only what it gives.
   claim every only: Reading {
     if every other: Reading {
       fits(placed, other.steps, extra_deletions) == (other == only)
     } {
       every index, finding in result {
-        placed[index].places.is_empty()
-          or finding.references == [declared.say(only.steps[index].to.reference)]
+        placed[index].places.is_empty() or is_only(declared, only.steps[index], finding)
       }
     }
   } by {
     prove every index, finding in result {
-      placed[index].places.is_empty()
-        or finding.references == [declared.say(only.steps[index].to.reference)]
+      placed[index].places.is_empty() or is_only(declared, only.steps[index], finding)
     } by {
       prove fits(placed, only.steps, extra_deletions)
       prove every reference in finding.references {
-        reference == declared.say(only.steps[index].to.reference)
+        not only.steps[index].to.is_text
+          and reference == declared.say(only.steps[index].to.reference)
       }
 
       prove if finding.references.size > 1 { finding.references[0] != finding.references[1] }
-      prove placed[index].places.is_empty() or finding.references.size == 1
+      prove placed[index].places.is_empty()
+        or finding.references.size == (if only.steps[index].to.is_text { 0 } else { 1 })
     }
   }
 
@@ -94,9 +120,10 @@ pub fn examine(document: Document, declared: Scheme, extra_deletions: u32) -> Li
     invariant findings.size == index
     invariant every done, finding in findings {
       if labels[done].places.is_empty() {
-        finding.references.is_empty()
+        finding.is_outside_scheme()
       } else {
         says_each(declared, fitting[done], finding.references)
+          and finding.may_be_text == fitting[done].any(step => step.to.is_text)
       }
     }
 
@@ -107,13 +134,11 @@ pub fn examine(document: Document, declared: Scheme, extra_deletions: u32) -> Li
     }
 
     found = fitting[index]
+    is_in_scheme = not labels[index].places.is_empty()
     findings.push(Finding {
       line,
-      references: if labels[index].places.is_empty() {
-        []
-      } else {
-        said_once_each(declared, found)
-      },
+      references: if is_in_scheme { said_once_each(declared, found) } else { [] },
+      may_be_text: is_in_scheme and found.any(step => step.to.is_text),
       old_reference,
       order: order_of(found),
       missing_before: found.map(step => step.cost.missing).min() else panic("no reading fits"),
@@ -130,13 +155,27 @@ fn guessed_place(paragraph: Paragraph, places: [Place]) -> read Place? {
   places.first_where(place => place.level == level)
 }
 
+spec fn is_only(declared: Scheme, step: Step, finding: Finding) -> Bool {
+  finding.may_be_text == step.to.is_text
+    and if step.to.is_text {
+      finding.references.is_empty()
+    } else {
+      declared.say(step.to.reference) returns _
+        and finding.references == [declared.say(step.to.reference)]
+    }
+}
+
 spec fn says_each(declared: Scheme, found: [Step], references: [Text]) -> Bool {
   (every step in found {
-    declared.say(step.to.reference) returns _ and references.has(declared.say(step.to.reference))
+    step.to.is_text
+      or (declared.say(step.to.reference) returns _
+        and references.has(declared.say(step.to.reference)))
   })
     and (every reference in references {
       any step in found {
-        declared.say(step.to.reference) returns _ and declared.say(step.to.reference) == reference
+        not step.to.is_text
+          and declared.say(step.to.reference) returns _
+          and declared.say(step.to.reference) == reference
       }
     })
     and every i in 0..references.size {
@@ -149,7 +188,9 @@ fn said_once_each(declared: Scheme, found: [Step]) -> List<Text> {
   claim says_each(declared, found, result)
 
   var references = List<Text>()
-  for step in found { references.push_unique(declared.say(step.to.reference)) }
+  for step in found {
+    if not step.to.is_text { references.push_unique(declared.say(step.to.reference)) }
+  }
 
   references
 }

@@ -7,15 +7,20 @@ import ./findings { Finding }
 import ./old_aid { Paragraph }
 
 const max_opening_words = 8
+const running_text = "part of the sentence before it"
 const label_punctuation = ascii_set(").:- \t")
 
 // Returns a summary, and then a line for each paragraph that needs attention, in order.
 pub fn changes(document: Document, found: [Finding]) -> List<Text> {
   require found.size == document.paragraphs.size
 
-  // A paragraph is only left out if it's in order, and has one reference, which the old aid gave.
+  // A paragraph is only left out if it's in order, can't be text, and has one reference, which the
+  // old aid gave.
   claim every index, finding in found {
-    (finding.references is [only] and finding.old_reference == only and finding.order == :in_order)
+    (finding.references is [only]
+        and finding.old_reference == only
+        and not finding.may_be_text
+        and finding.order == :in_order)
       or result.has(entry(document.paragraphs[index], finding))
   }
 
@@ -93,7 +98,9 @@ fn entry(paragraph: Paragraph, finding: Finding) -> Text {
 }
 
 fn announcement(paragraph: Paragraph, finding: Finding) -> Text {
-  claim if finding.references is [only] { result.starts_with("Line {finding.line} is {only}.") }
+  claim if finding.references is [only] and not finding.may_be_text {
+    result.starts_with("Line {finding.line} is {only}.")
+  }
 
   // **Doubt is said in words,** with every choice.
   claim if finding.references.size > 1 {
@@ -102,15 +109,30 @@ fn announcement(paragraph: Paragraph, finding: Finding) -> Text {
     )
   }
 
+  // **No label is taken as text in silence,** and if it could be a paragraph too, both are said.
+  claim if finding.may_be_text {
+    if finding.references.is_empty() {
+      result.starts_with("Line {finding.line} is {running_text}.")
+    } else {
+      result.starts_with(
+        "Line {finding.line} is in doubt. It could be {finding.references.join(". Or it could be ")}. Or it could be {running_text}."
+      )
+    }
+  }
+
   var text = "Line {finding.line} "
   match finding.references {
+    [] if finding.may_be_text => text.add("is {running_text}.")
     [] => {
       brackets = if paragraph.is_bracketed { "in brackets" } else { "without brackets" }
       text.add("has the label {printf.replace_control_chars(paragraph.label)} {brackets}, which")
       text.add(" is not in the numbering scheme. It has no reference of its own.")
     }
-    [only] => text.add("is {only}.")
-    else => text.add("is in doubt. It could be {finding.references.join(". Or it could be ")}.")
+    [only] if not finding.may_be_text => text.add("is {only}.")
+    else => {
+      text.add("is in doubt. It could be {finding.references.join(". Or it could be ")}.")
+      if finding.may_be_text { text.add(" Or it could be {running_text}.") }
+    }
   }
 
   if finding.old_reference is some(said) and (finding.is_changed() or finding.is_in_doubt()) {

@@ -46,6 +46,20 @@ test "the opening words are few, on one line, and safe for a terminal" {
 
 expect reported("(A) — Rent")[1].ends_with(" It begins: Rent.")
 
+test "text is the last choice of a doubt" {
+  expect reported("1. Rent\n(h) See item\n(i) above")[1]
+    == "Line 3 is in doubt. It could be section one, paragraph i. Or it could be section "
+      + "one, paragraph h, item one. Or it could be part of the sentence before it. The old aid "
+      + "said section one, paragraph h, item one. It begins: above."
+}
+
+test "a label outside the scheme is announced as that, even in running text" {
+  outside = "Line 2 has the label 5 in brackets, which is not in the numbering scheme. It has no reference of its own."
+  text = "Line 2 is part of the sentence before it. The old aid said section one, paragraph c."
+  expect reported("1. Within five\n(5)(c)\n(a)")[1..] == [outside, text]
+  expect reported("1. Under clause\n(c)(5)\n(a)")[1..] == [text, outside]
+}
+
 // The rest of this file draws well-numbered documents, whose true references are known.
 table Citation | lead_in: Str     | opening: Str | label_count: Int {
   heading      | "under section"  | "7."         | 1
@@ -62,7 +76,6 @@ type FewLines = List<Line> where it.size <= 12
 // `truths` has what each label really is, in the words that announce it.
 data Draft { source: Text, truths: List<Text> }
 
-const running_text = "part of the sentence before it"
 const numerals = "- i ii iii iv v vi vii viii ix x xi xii"
 
 // It starts with paragraphs a to g, so that the lines come where i is hard to tell.
