@@ -138,12 +138,12 @@ fn look_ahead(reached: Costs, label: Label) -> Costs {
 fn look_back(reached: Costs, label: Label, remaining: Costs, limit: Cost) -> (Costs, List<Step>) {
   claim is_previous(reached, label, remaining, limit, result.0, result.1)
 
-  var before = Costs(), found = List<Step>()
+  var before = Costs(), found = Set<Step>()
   for from, spent in reached {
-    invariant is_sound(reached, label, remaining, limit, before, found)
+    invariant is_sound(reached, label, remaining, limit, before, found.keys())
     invariant every done, cost in reached {
       _rest.has(done)
-        or keeps_all(done, cost, options(done, label), remaining, limit, before, found)
+        or keeps_all(done, cost, options(done, label), remaining, limit, before, found.keys())
     }
 
     if not spent.is_at_most(limit) { continue }
@@ -152,21 +152,21 @@ fn look_back(reached: Costs, label: Label, remaining: Costs, limit: Cost) -> (Co
     choices = steps_from(from, label)
     prove choices == options(from, label)
     for at, step in choices {
-      invariant is_sound(reached, label, remaining, limit, before, found)
+      invariant is_sound(reached, label, remaining, limit, before, found.keys())
       invariant every other: State { other == from or before.get(other) == earlier.get(other) }
       invariant every kept in found_earlier { found.has(kept) }
-      invariant keeps_all(from, spent, choices[..at], remaining, limit, before, found)
+      invariant keeps_all(from, spent, choices[..at], remaining, limit, before, found.keys())
 
       rest = remaining.get(step.to) else continue
       to_finish = step.cost.plus(rest)
       if spent.plus(to_finish).is_at_most(limit) {
         keep_least(edit before, from, to_finish)
-        found.push_unique(step)
+        found.add(step)
       }
     }
   }
 
-  (before, found)
+  (before, found.keys())
 }
 
 fn keep_least(edit costs: Costs, state: State, cost: Cost) {

@@ -31,6 +31,13 @@ def paragraphs(rng, levels, outer):
             yield from paragraphs(rng, inner_levels, reference)
 
 
+def run(document, *arguments):
+    return subprocess.run(
+        [os.environ["PROGRAM"], *arguments],
+        input=document, encoding="utf-8", stdout=subprocess.PIPE, check=True, timeout=120,
+    ).stdout.splitlines()
+
+
 def check(levels, size):
     rng, truth, section = random.Random(1), [], 0
     while len(truth) < size:
@@ -38,11 +45,7 @@ def check(levels, size):
         truth += [(f"{section}. Title", ""), *paragraphs(rng, levels, "")]
 
     scheme = ", ".join(["section 1."] + [f"{name} ({kind})" for name, kind in levels])
-    output = subprocess.run(
-        [os.environ["PROGRAM"], "--all", "--scheme", scheme],
-        input="".join(f"{text}\n" for text, _ in truth),
-        encoding="utf-8", stdout=subprocess.PIPE, check=True, timeout=120,
-    ).stdout.splitlines()
+    output = run("".join(f"{text}\n" for text, _ in truth), "--all", "--scheme", scheme)
 
     assert output[2::2] == [text for text, _ in truth], "the text or its order changed"
     doubts = 0
@@ -59,3 +62,14 @@ check([("paragraph", "a"), ("item", "i")], 200_000)
 # United States regulations use both numbers and numerals twice.
 check([("paragraph", "a"), ("rule", "1"), ("item", "i"), ("part", "A"), ("clause", "1"), ("point", "i")],
       10_000)
+
+# Every section has a heading that could run on, and a cross-reference that does.
+section = "{}. Savings Clause\n(a) See paragraph\n(x) above.\n(b) Pay.\n"
+entries = run("".join(section.format(number) for number in range(1, 50_001)))[1:]
+assert [entry.split(".")[0] for entry in entries] == [
+    f"Line {line} is part of the sentence before it" for line in range(3, 200_000, 4)
+]
+
+# The worst case for the search: any of these sections could be the last real one.
+summary = run("".join(f"{number}. Savings Clause\n" for number in range(1, 1001)))[0]
+assert summary.endswith("No reference has changed. 999 references are in doubt."), summary
