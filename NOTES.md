@@ -1,7 +1,8 @@
 # Notes
 
 ## Open questions about the spec
-None.
+- **Which labels are "a number in brackets"?** I took those in digits, whole or decimal: (45), 45) and
+  (2.5). So "five" doesn't lead into (v). The number's word can be in any case, but takes no added s.
 
 ## Rules that must always hold
 1. Every labeled paragraph keeps its text and its place in the order.
@@ -10,6 +11,7 @@ None.
 4. I never hear a reference that no fitting reading gives.
 5. If the old aid told me a different reference, I hear about it.
 6. A label that's out of order, or isn't in the scheme, is never passed over in silence.
+7. No label is taken as text without my being told, and if it could be either, I hear both.
 
 ## Other rules
 - A reading fits when no other needs fewer missing paragraphs, since otherwise even (h) (i) (j) would
@@ -25,8 +27,13 @@ None.
 - The older Python module is legacy/reading_aid.py, which was written here.
 - A label starts a line, or follows another label at the start of one. It looks like (h), h), h., 4.,
   4.1, Section 4, Sec. 4 or § 4. The first two are "in brackets". "Article 4" and a bare 4 aren't labels.
-- A cross-reference that happens to start a wrapped line is taken for a label.
-- Only the labels decide a level. Indentation, wording and sharing a line don't.
+- A level's name of several words leads into running text only if they all end the line before, with
+  spaces or hyphens between them.
+- A label taken as text still counts among the paragraphs checked, and as a changed reference. I hear
+  what the old aid said of it, and of the paragraphs that it then got wrong.
+- In a doubt, "part of the sentence before it" is the last choice.
+- Only the labels decide a level. Indentation, wording and sharing a line don't, though the last two
+  decide what may be running text.
 - An inserted label adds up to two letters, or numbers, to the one before: (ha), (h-1), (h.1), (iia),
   4A, 4AB and 4.1. (za) comes before (a), and 4ZA before 4A. Letters go on from z to aa and bb.
 - Each label that a list skips is one missing paragraph, even at its start. So is each skipped level,
@@ -34,6 +41,6 @@ None.
 - A gap isn't reported by itself. It's mentioned when the paragraph after it is announced.
 - A label out of order keeps its face value, and its list goes on from there.
 - A label that isn't in the scheme, or has a number over 999,999,999, gets no reference, and doesn't
-  affect any other.
+  affect any other. It's announced in the same way on a line of running text.
 - Readings that sound the same aren't a doubt. Two levels can't have the same name.
 - The old aid is given the declared scheme, and picks the outermost level that suits its guess.

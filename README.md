@@ -31,31 +31,57 @@ It exits with 0 after a report, even one with doubts. It exits with 1 if the Pyt
 the text, 2 for a bad option or a document that can't be read, and 3 if output was lost.
 
 ## Which readings fit
-A reading gives every label a level. It fits if no other has fewer labels out of order, or has as
+A reading gives every label a level, or takes a wrapped line's labels as text. It fits if no other has fewer labels out of order, or has as
 many and needs fewer missing paragraphs. So in h, i, j the i is a letter, in h, i, ii it's a numeral,
 and in h, i alone it's in doubt. NOTES.md has the details.
 
 Be warned that (g) then (i), at a section's end, is read as item one, with no doubt announced. It
 could be paragraph i with h deleted, and `--extra-deletions 1` says so.
 
+## Wrapped lines
+A sentence can wrap just before something that looks like a label, as in "added under section" and
+then "7. This requirement". A line may be running text when the line directly before it, ignoring
+trailing spaces, ends with:
+- §, or the whole word section, subsection, paragraph, subparagraph, clause, subclause, item or
+  article, or a level's name in the scheme. Any case counts, and so does an added s.
+- the last word of this line's first label, if that's a number in brackets: "five" before (45).
+
+A hyphen separates words. Punctuation after the word, or a blank line between, rules it out.
+
+Such a line has one more reading, in which all the labels that open it are just text. That needs
+nothing missing or out of order, and is weighed with the other readings. If only it fits, you hear
+"Line 4 is part of the sentence before it." If a reference fits too, you hear both, as a doubt. So a
+real (a) under the heading "Savings Clause" stays a paragraph when (b) follows. But a real label on
+such a line is announced as text if that needs fewer missing paragraphs, as for a last (c) after (a).
+
+Other wrapped lines are still taken for labels, such as "(b) above" after "paragraphs (a) and".
+
 ## How sure it is
 Proved, for any labels and any scheme:
 - Some reading always fits. Each paragraph whose label is in the scheme gets every reference that a
-  fitting reading gives it, and no other. So if exactly one reading fits, it's the one chosen.
-- A paragraph with several references is announced as "in doubt", with all of them.
-- The report leaves a paragraph out only if it was found to be in order, with one reference, which
-  is the same as the one worked out from the old aid's guess.
+  fitting reading gives it, and no other. It's called text just when a fitting reading takes it as
+  text. So if exactly one reading fits, it's the one chosen.
+- Only a line that was found to be possible running text is read as text, and then all its labels
+  are. That changes no reference, and counts nothing as missing or out of order.
+- A paragraph with several references is announced as "in doubt", with all of them. A label in the
+  scheme that may be text is announced as that, after any references that it could have.
+- The report leaves a paragraph out only if it was found to be in order, and not text, with one
+  reference, which is the same as the one worked out from the old aid's guess.
 - `--all` gives every paragraph's text unchanged and in order, each after its announcement.
 
 Checked on every run: the pieces that the Python module returns add up to exactly the document.
 
-Only tested, though the proofs take them as given: finding the labels, what each label can mean, the
-reference that it leads to, counting what's missing or out of order, the old aid's references, and
-putting references in words. Line numbers, the summary, the notes on gaps and order, and the final
-printing are only tested too. The search is also compared with a model that tries every reading.
+Only tested, though the proofs take them as given: finding the labels, finding the lines that may be
+running text, what each label can mean, the reference that it leads to, counting what's missing or
+out of order, the old aid's references, and putting references in words. Line numbers, the summary,
+the notes on gaps and order, and the final printing are only tested too. The search is also compared
+with a model that tries every reading.
 
 ## Size
 With the default scheme, 200,000 paragraphs take about 2 seconds and 200 MB. A scheme that uses one
 kind of label at several levels costs far more, and more again as its sections get longer. With the
 seven levels of United States regulations, 20,000 paragraphs in ordinary sections take about 700 MB,
 and 3,000 in just two sections take 1 GB.
+
+Wrapped lines cost little, unless section after section starts on a line that may be running text.
+The cost then grows with the square of that run, and 2,000 such sections in a row take about 600 MB.
