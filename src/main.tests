@@ -192,3 +192,44 @@ test "a level's name can lead into running text" with scenarios {
     """
   expect_report("--scheme 'rule 1., limb (a), point (i)'", input, expected)
 }
+
+test "a label needs no space after it" with scenarios {
+  input = """
+    4. Duties
+    (g)keep order,
+    (h)"Insure" the house,
+    (i)pay rent, and
+    (j)£5 a week for water.
+
+    """
+  expected = """
+    Checked 5 labeled paragraphs. 1 reference has changed. No reference is in doubt.
+    Line 4 is section four, paragraph i. The old aid said section four, paragraph h, item one. It begins: pay rent, and.
+
+    """
+  expect_report("", input, expected)
+}
+
+test "a word that starts with brackets stays text" with scenarios {
+  input = """
+    1. Rent
+    (a)pay each
+    (sub)contractor that
+    (s)he hires,
+    (aa)keep receipts.
+
+    """
+  expected = """
+    Checked 3 labeled paragraphs. No reference has changed. No reference is in doubt.
+    Line 1 is section one.
+    1. Rent
+    Line 2 is section one, paragraph a.
+    (a)pay each
+    (sub)contractor that
+    (s)he hires,
+    Line 5 is section one, paragraph a a.
+    (aa)keep receipts.
+
+    """
+  expect_report("--all", input, expected)
+}
