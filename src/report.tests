@@ -60,7 +60,7 @@ test "a label outside the scheme is announced as that, even in running text" {
   expect reported("1. Under clause\n(c)(5)\n(a)")[1..] == [text, outside]
 }
 
-// The rest of this file draws well-numbered documents, whose true references are known.
+// The next test draws well-numbered documents, whose true references are known.
 table Citation | lead_in: Str     | opening: Str | label_count: Int {
   heading      | "under section"  | "7."         | 1
   next_heading | "in ARTICLE "    | "2."         | 1
@@ -131,4 +131,43 @@ test "wherever a sentence wraps, I hear what each label really is" (lines: FewLi
     expect heard.contains(" is {truth}.") or heard.contains("could be {truth}.")
     expect heard.contains(running_text) == (truth == running_text)
   }
+}
+
+table Opener     | text: Str {
+  letter         | "(h)"
+  numeral        | "(i)"
+  like_a_word    | "(s)"
+  inserted       | "  (h-1)"
+  outside_scheme | "(45)"
+  after_section  | "4. (a)"
+  nested         | "(h)(ii)"
+}
+
+table Wording  | text: Str {
+  small        | "pay rent,"
+  capital      | "Pay under section"
+  like_he      | "heat it for forty-five"
+  accented     | "éviter"
+  greek        | "Ω"
+  digit        | "30 days"
+  double_quote | "\"Rent\""
+  single_quote | "'Rent'"
+  curly_double | "“Rent”"
+  curly_single | "‘Rent’"
+  pounds       | "£5"
+  dollars      | "$5"
+  euros        | "€5"
+}
+
+type FewOpenings = List<(Opener, Wording)> where it.size <= 12
+
+test "the space after a label makes no difference to what I hear" (lines: FewOpenings) {
+  spaced = lines.map(((opener, wording)) => "{opener.text} {wording.text}\n").join("")
+  tight = lines.map(((opener, wording)) => "{opener.text}{wording.text}\n").join("")
+  expect reported(tight) == reported(spaced)
+
+  // With --all, the announcements are the same, and the text between them is as written.
+  heard = read_out(tight, 0).chunks(2).list()
+  expect heard.map(pair => pair[0]) == read_out(spaced, 0).chunks(2).map(pair => pair[0])
+  expect heard.map(pair => pair[1]).join("") == tight
 }
