@@ -3,6 +3,8 @@
 ## Open questions about the spec
 - **Which labels are "a number in brackets"?** I took those in digits, whole or decimal: (45), 45) and
   (2.5). So "five" doesn't lead into (v). The number's word can be in any case, but takes no added s.
+- **Should "(S)he" and "(Re)insurance" stay text too?** The ticket lists those words in small letters
+  only. So with a capital they're labels, which at least are heard.
 
 ## Rules that must always hold
 1. Every labeled paragraph keeps its text and its place in the order.
@@ -27,6 +29,10 @@
 - The older Python module is legacy/reading_aid.py, which was written here.
 - A label starts a line, or follows another label at the start of one. It looks like (h), h), h., 4.,
   4.1, Section 4, Sec. 4 or § 4. The first two are "in brackets". "Article 4" and a bare 4 aren't labels.
+- A label in a pair of brackets needs no space before a letter or digit of any alphabet, an opening
+  quotation mark, £, $ or €. I hear the same as with a space, even of the old aid. The word "(s)he"
+  stays text, and so do (re), (un), (in), (de), (co), (non), (pre) and (sub) before a small letter,
+  "(a), and" and "b)pay".
 - A level's name of several words leads into running text only if they all end the line before, with
   spaces or hyphens between them.
 - A label taken as text still counts among the paragraphs checked, and as a changed reference. I hear

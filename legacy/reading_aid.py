@@ -22,26 +22,48 @@ _SPACE = r"[^\S\r\n]"
 # from "4.1 million".
 _TITLE = rf"(?=\.?{_SPACE}*(?:[\r\n]|\Z)|\.?{_SPACE}+[A-Z\[(\"“]|\.\s|\.?{_SPACE}*[:–—]|{_SPACE}+-)"
 
-_BRACKETED = rf"(?P<bracketed>{_NUMBER}|{_LETTERS})\)(?=[\s(\[–—-]|[A-Z]|\Z)"
+_BRACKETED = rf"(?P<bracketed>{_NUMBER}|{_LETTERS})\)"
 _FIRST_LABEL = re.compile(
     rf"(?:\A\ufeff?|(?<=[\r\n])){_SPACE}*(?:"
-    rf"(?:\(|(?={_NUMBER}\)|[A-Za-z]\)|[ivx]+\)|[IVX]+\))){_BRACKETED}"  # "b)", but not "any)"
+    rf"(?:(?P<open>\()|(?={_NUMBER}\)|[A-Za-z]\)|[ivx]+\)|[IVX]+\)))"  # "b)", but not "any)"
+    rf"{_BRACKETED}"
     rf"|(?:Section|SECTION|Sec\.|SEC\.|§){_SPACE}*(?P<heading>{_NUMBER}){_TITLE}"
     rf"|(?P<decimal>[0-9]+(?:\.[0-9]+)+){_TITLE}"
     rf"|(?P<dotted>{_NUMBER}|[A-Za-z]|[ivx]+|[IVX]+)(?=\.(?:[\s(–—]|\Z))"
     r")"
 )
-_NEXT_LABEL = re.compile(rf"(?:[.–—-]|{_SPACE})*(?P<start>\(){_BRACKETED}")
+_NEXT_LABEL = re.compile(rf"(?:[.–—-]|{_SPACE})*(?P<open>\(){_BRACKETED}")
+
+_AFTER_ANY_BRACKET = re.compile(r"[\s(\[–—-]|[A-Z]|\Z")
+_QUOTES_AND_CURRENCIES = "\"'“‘£$€"
+_PREFIXES = {"re", "un", "in", "de", "co", "non", "pre", "sub"}  # as in "(sub)contractor"
+_SHE_OR_HE = re.compile(r"\(s\)he(?![^\W_])")
+
+
+def _is_label(document, match):
+    """Tells a label in brackets from prose such as "(a), and", by what comes straight after it."""
+    if not match["bracketed"] or _AFTER_ANY_BRACKET.match(document, match.end()):
+        return True
+
+    # The wording may follow a pair of brackets with no space, unless they're part of its first word.
+    after = document[match.end()]
+    if not match["open"] or _SHE_OR_HE.match(document, match.start("open")):
+        return False
+    if match["bracketed"] in _PREFIXES and after.islower():
+        return False
+    return after.isalpha() or after.isdecimal() or after in _QUOTES_AND_CURRENCIES
 
 
 def _find_labels(document):
     """Yields where each label starts, its spelling, and whether it's in brackets."""
     for match in _FIRST_LABEL.finditer(document):
+        if not _is_label(document, match):
+            continue
         yield match.start(), match[match.lastgroup], match.lastgroup == "bracketed"
 
         # A line can open with several labels, as "4. (a)(i) The tenant" does.
-        while match := _NEXT_LABEL.match(document, match.end()):
-            yield match.start("start"), match["bracketed"], True
+        while (match := _NEXT_LABEL.match(document, match.end())) and _is_label(document, match):
+            yield match.start("open"), match["bracketed"], True
 
 
 def extract_paragraphs(document):

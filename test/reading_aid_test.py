@@ -35,6 +35,22 @@ class Extraction(unittest.TestCase):
         self.assertEqual(labels("4.—(1) (a)(i) x (b) y"), ["4.", "(1)", "(a)", "(i)"])
         self.assertEqual(labels("(f)-(h) [Repealed]"), ["(f)", "(h)"])
 
+    def test_a_pair_of_brackets_needs_no_space_after_it(self):
+        for line in ["(s)hedge", "(s)her", "(s)He", "(t)he", "(S)he", "(re)5", "(in)É", "(co)£5",
+                     "(dis)honest", "(Re)insure"]:
+            self.assertEqual(labels(line), [line[: line.index(")") + 1]], line)
+        self.assertEqual(labels("4.(a)(i)pay (b)x"), ["4.", "(a)", "(i)"])
+
+    def test_a_word_that_starts_with_brackets_is_text(self):
+        for word in ["(s)he", "(s)he pays", "(s)he's", "(s)he,", "(re)pay", "(re)élu", "(un)paid",
+                     "(in)direct", "(de)merge", "(co)owner", "(non)payment", "(pre)pay", "(sub)let"]:
+            self.assertEqual(labels(word), [], word)
+            self.assertEqual(labels(f"(a){word}"), ["(a)"], word)
+
+    def test_nothing_else_may_follow_without_a_space(self):
+        for line in ["b)pay", "4)5", "b)£5", "(a)’s", "(a)”", "(a).", "(a)_", "(a)²", "(a)¥5", "4.pay"]:
+            self.assertEqual(labels(line), [], line)
+
     def test_prose_has_no_labels(self):
         for line in ["", "Section 4 of the Act", "Section 4(a) applies", "4.1 million", "30 days",
                      "(which) is", "(a), and", "i.e. rent", "see (a) above", "any) of it"]:
