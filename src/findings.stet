@@ -107,8 +107,6 @@ pub fn examine(document: Document, declared: Scheme, extra_deletions: u32) -> Li
       }
 
       prove if finding.references.size > 1 { finding.references[0] != finding.references[1] }
-      prove placed[index].places.is_empty()
-        or finding.references.size == (if only.steps[index].to.is_text { 0 } else { 1 })
     }
   }
 

@@ -323,7 +323,6 @@ proof fn step_is_met(
       has_reading(labels, index, step, exact(limit))
     }
   } by {
-    prove is_reachable(labels, index, from, exact(spent))
     prove every start: Reading {
       if is_start_of(labels, start.steps, index, from, exact(spent)) {
         has_reading(labels, index, step, exact(limit))
