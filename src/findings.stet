@@ -50,7 +50,7 @@ pub fn examine(document: Document, declared: Scheme, extra_deletions: u32) -> Li
   spec placed = labels_of(document, declared)
   claim result.size == document.paragraphs.size
   claim every index, finding in result {
-    finding.is_outside_scheme() == placed[index].places.is_empty()
+    (finding.references.is_empty() and not finding.may_be_text) == placed[index].places.is_empty()
   }
 
   // **No doubt is hidden.** Each paragraph has what each fitting reading makes of it.
