@@ -56,6 +56,9 @@ test "inserted and deleted paragraphs are allowed for" {
 test "letters go on after z, even past a long gap" {
   expect levels("z aa hh ii jj") == "P P P P P"
   expect levels("z aa hh i ii ii jj") == "P P P I I P P"
+
+  // Every meaning of jj is rare, and its list is among rare labels all the same.
+  expect levels("z aa jj xx yy") == "P P P P P"
 }
 
 test "extra deletions widen the doubt" {

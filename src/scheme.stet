@@ -61,19 +61,12 @@ pub fn Scheme.styles(self) -> List<Text> {
 
 // Returns every place that a label could have. It's empty if the label isn't in this scheme.
 pub fn Scheme.places(self, label: Str, is_bracketed: Bool) -> List<Place> {
-  claim result.is_empty() or result.any(place => not place.meaning.is_rare)
-
   var places = List<Place>()
   for index, level in @levels {
     if level.is_bracketed != is_bracketed { continue }
     for meaning in labels.meanings(label, level.counter) {
       places.push(Place { level: index, meaning: Frozen.of(meaning) })
     }
-  }
-
-  // A meaning is only rare beside a commoner one.
-  if places.all(place => place.meaning.is_rare) {
-    for edit place in places { place.meaning.edit_value(meaning => meaning.is_rare = false) }
   }
 
   places

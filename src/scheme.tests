@@ -22,8 +22,8 @@ test "a label has a place at each level that could have written it" {
   expect said("rule 1., sub rule (1), item (1)", "2", true) == "sub rule two, item two"
 }
 
-test "a label's only meanings aren't rare" {
-  expect Scheme.parse("item (i)").places("c", true).map(it => it.meaning.is_rare) == [false]
+test "a meaning is rare whether or not the label has a commoner one" {
+  expect Scheme.parse("item (i)").places("c", true).map(it => it.meaning.is_rare) == [true]
   expect Scheme.parse(default_declaration).places("c", true).map(it => it.meaning.is_rare)
     == [false, true]
 }

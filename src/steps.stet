@@ -54,7 +54,7 @@ pub fn steps_from(from: State, label: Label) -> List<Step> {
       or any step in result { not step.to.is_text and step.to.reference.last() == place }
   }
 
-  claim if label.places.any(place => not place.meaning.is_rare) {
+  claim if not label.places.is_empty() {
     every step in result {
       step.to.is_text or (step.to.reference.last() is some(own) and label.places.has(own))
     }
@@ -62,10 +62,11 @@ pub fn steps_from(from: State, label: Label) -> List<Step> {
 
   if label.setting == :same_line and from.is_text { return [as_text(from)] }
 
+  has_common_meaning = label.places.any(place => not place.meaning.is_rare)
   var steps = List<Step>()
   for place in label.places {
     cost = cost_of(from.reference, place)
-    if not is_far_fetched(from.reference, place, cost) {
+    if not (has_common_meaning and is_far_fetched(from.reference, place, cost)) {
       steps.push(Step { to: State { reference: enter(from.reference, place) }, cost })
     }
   }
@@ -81,7 +82,8 @@ pub fn steps_from(from: State, label: Label) -> List<Step> {
 
 fn as_text(from: State) -> Step { Step { to: State { ..from, is_text: true }, cost: Cost {} } }
 
-// A rare meaning counts only in a list that has nearly reached it, or is already among rare ones.
+// Beside a commoner meaning, a rare one counts only in a list that has nearly reached it, or is
+// already among rare ones.
 fn is_far_fetched(from: [Place], place: Place, cost: Cost) -> Bool {
   if not place.meaning.is_rare { return false }
   follows_rare = from.any(other => other.level == place.level and other.meaning.is_rare)

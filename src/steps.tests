@@ -39,6 +39,13 @@ test "a rare meaning counts only where the list has nearly reached it" {
   expect last_steps("u aa") == "paragraph a a 0/5; paragraph a a 1/0"
 }
 
+test "a label's only meanings count, however rare" {
+  expect last_steps("a lxxx")
+    == "paragraph a, item eighty 0/79; paragraph a, item seventy x 0/93; "
+      + "paragraph a, item sixty x x 0/107"
+  expect last_steps("kk jj") == "paragraph j j 1/0; paragraph j j 1/0"
+}
+
 test "a label that isn't in the scheme changes nothing" {
   expect last_steps("4. h A") == "section four, paragraph h 0/0"
 }
