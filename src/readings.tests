@@ -1,13 +1,6 @@
 import ./helpers
+import ./model { Family, Layout, Mark, Picks, Verdict }
 import ./scheme { Scheme }
-
-// Returns each label's possible references, sorted. One of them may be "text".
-fn references(declared: Scheme, labels: Str, extra_deletions: u32 = 0) -> List<List<Text>> {
-  fitting_steps(helpers.labels_in(declared, labels), extra_deletions).map(found => {
-    said = found.map(step => if step.to.is_text { "text" } else { declared.say(step.to.reference) })
-    Set.of(said).keys().sorted()
-  })
-}
 
 // Calls a paragraph P, an item I and text T, and puts a bar between the choices of a label in
 // doubt.
@@ -88,147 +81,70 @@ test "a line's labels are all text, or none is" {
 
 expect levels("") == ""
 
-// The rest of this file is a model, which tries every level for every label, and text for each line
-// that may be. The labels' numbers are written out here, and are 0 where a label isn't of that
-// kind.
-table Sample | text: Str | digit: Int | letter: Int | numeral: Int {
-  one        | "1"       | 1          | 0           | 0
-  two        | "2"       | 2          | 0           | 0
-  a          | "a"       | 0          | 1           | 0
-  g          | "g"       | 0          | 7           | 0
-  h          | "h"       | 0          | 8           | 0
-  i          | "i"       | 0          | 9           | 1
-  j          | "j"       | 0          | 10          | 0
-  u          | "u"       | 0          | 21          | 0
-  v          | "v"       | 0          | 22          | 5
-  x          | "x"       | 0          | 24          | 10
-  viii       | "viii"    | 0          | 0           | 8
-}
-
-table Layout | declaration: Str                       | kinds: Str {
-  usual      | "section (1), paragraph (a), item (i)" | "1ai"
-  repeating  | "paragraph (a), rule (1), item (i), clause (1), point (a)" | "a1i1a"
-}
-
-table Mark  | text: Str {
-  fresh     | ""
-  wrapped   | "?"
-  same_line | "+"
-}
-
-const text_level = -1
-
-data ModelReading { references: List<Text>, out_of_order: Int, missing: Int }
-
-fn number_as(label: Sample, kind: u8) -> Int {
-  if kind == '1' { label.digit } else if kind == 'a' { label.letter } else { label.numeral }
-}
-
-fn model_reading(layout: Layout, labels: [Sample], chosen_levels: [Int]) -> ModelReading {
-  names = layout.declaration.split(',').map(part => part.trim().cut(' ').0)
-  var reading = ModelReading { references: [], out_of_order: 0, missing: 0 }
-  var counters = List.filled(names.size, 0), spoken: List<Text> = List.filled(names.size, "")
-  for index, label in labels {
-    level = chosen_levels[index]
-    if level == text_level {
-      reading.references.push("text")
-      continue
-    }
-
-    number = number_as(label, layout.kinds[level])
-    if number <= counters[level] {
-      reading.out_of_order += 1
-    } else {
-      reading.missing += number - counters[level] - 1
-    }
-
-    if counters[level] == 0 {
-      for outer in reverse 0..level {
-        if counters[outer] > 0 { break }
-        reading.missing += 1
-      }
-    }
-
-    for inner in level..names.size {
-      counters[inner] = 0
-      spoken[inner] = ""
-    }
-
-    counters[level] = number
-    words = ["", "one", "two", "", "", "five", "", "", "eight", "", "ten"]
-    spoken[level] =
-      "{names[level]} {if layout.kinds[level] == 'a' { label.text } else { words[number] }}"
-    reading.references.push(spoken.filter(part => part != "").join(", "))
-  }
-
-  reading
-}
-
-// Text has to be the whole of a line that's marked as wrapped.
-fn is_allowed(marks: [Mark], chosen_levels: [Int]) -> Bool {
-  var is_text = false
-  for index, mark in marks {
-    if mark != :same_line {
-      is_text = mark == :wrapped and chosen_levels[index] == text_level
-    }
-
-    if is_text != (chosen_levels[index] == text_level) { return false }
-  }
-
-  true
-}
-
-fn model(
-  layout: Layout,
-  labels: [Sample],
-  marks: [Mark],
-  extra_deletions: Int,
-) -> List<List<Text>> {
-  var choices: List<List<Int>> = [[]]
-  for index, label in labels {
-    var longer = choices.map(chosen => chosen + [text_level])
-    for level, kind in layout.kinds.bytes {
-      if number_as(label, kind) > 0 { longer.append(choices.map(chosen => chosen + [level])) }
-    }
-
-    choices = longer.filter(chosen => is_allowed(marks[..index + 1], chosen))
-  }
-
-  all = choices.map(chosen => model_reading(layout, labels, chosen))
-  best = all.min_by(it => (it.out_of_order, it.missing)) else panic("there's no reading")
-  fitting = all.filter(it => {
-    it.out_of_order == best.out_of_order and it.missing <= best.missing + extra_deletions
+// The rest of this file compares each label's references and costs with the model's.
+fn expect_as_model(layout: Layout, labels: Str, extra_deletions: u32) {
+  declared = Scheme.parse(layout.declaration)
+  verdicts = fitting_steps(helpers.labels_in(declared, labels), extra_deletions).map(found => {
+    Set.of(found.map(step => Verdict {
+      reference: if step.to.is_text { "text" } else { declared.say(step.to.reference) },
+      out_of_order: step.cost.out_of_order,
+      missing: step.cost.missing,
+    }))
   })
 
-  List.filled_by(labels.size, at => Set.of(fitting.map(it => it.references[at])).keys().sorted())
+  // The labels are there to be shown if it fails.
+  expect (labels, verdicts) == (labels, model.verdicts(layout, labels, extra_deletions))
 }
 
-fn expect_as_model(layout: Layout, labels: [Sample], marks: [Mark], extra_deletions: u32) {
-  line = List.filled_by(labels.size, at => "{marks[at].text}{labels[at].text}").join(" ")
-  expect references(Scheme.parse(layout.declaration), line, extra_deletions)
-    == model(layout, labels, marks, extra_deletions)
+table Sample | text: Str {
+  one        | "1"
+  two        | "2"
+  a          | "a"
+  g          | "g"
+  h          | "h"
+  i          | "i"
+  j          | "j"
+  u          | "u"
+  v          | "v"
+  x          | "x"
+  viii       | "viii"
 }
 
 type FewLabels = List<Sample> where it.size <= 8
 type FewMarked = List<(Mark, Sample)> where it.size <= 7
 
-test "the search agrees with trying every reading" (layout: Layout, labels: FewLabels, extra: u8) {
-  marks = labels.map(_ => Mark.fresh)
-  expect_as_model(layout, labels, marks, u32(extra))
-  expect_as_model(layout, labels, marks, 0)
+fn expect_as_model_in_any_layout(labels: Str, extra_deletions: u32) {
+  for layout in Layout.all {
+    expect_as_model(layout, labels, extra_deletions)
+    expect_as_model(layout, labels, 0)
+  }
 }
 
-test "it agrees when lines may be running text" (layout: Layout, marked: FewMarked, extra: u8) {
-  labels = marked.map(it => it.1)
-  marks = marked.map(it => it.0)
-  expect_as_model(layout, labels, marks, u32(extra))
-  expect_as_model(layout, labels, marks, 0)
+test "the search agrees with trying every reading" (labels: FewLabels, extra: u8) {
+  expect_as_model_in_any_layout(labels.map(label => "{label.text}").join(" "), u32(extra))
+}
+
+test "it agrees when lines may be running text" (marked: FewMarked, extra: u8) {
+  line = marked.map(((mark, label)) => "{mark.text}{label.text}").join(" ")
+  expect_as_model_in_any_layout(line, u32(extra))
 }
 
 test "the search agrees on every sequence of five labels around i" {
-  around = [Sample.one, Sample.g, Sample.h, Sample.i, Sample.j]
-  for code in 0..around.size.pow(5) {
-    labels = List.filled_by(5, at => around[code / around.size.pow(at) % around.size])
-    expect_as_model(:usual, labels, labels.map(_ => Mark.fresh), u32(code % 2))
+  for index, line in model.sequences("1 g h i j", 5) {
+    expect_as_model(:usual, line, u32(index % 2))
+  }
+}
+
+test "it agrees on inserted, rare, capital and outside labels" (picks: Picks, extra: u8) {
+  for family in Family.all {
+    expect_as_model_in_any_layout(model.picked(family, picks), u32(extra))
+  }
+}
+
+test "it agrees on every sequence of three labels from one family" {
+  layout = each(Layout.all)
+  for line in model.sequences(each(Family.all).labels, 3) {
+    expect_as_model(layout, line, 0)
+    expect_as_model(layout, line, 1000)
   }
 }

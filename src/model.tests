@@ -1,0 +1,223 @@
+// A slow, plain model of the rules in NOTES.md, which lists every reading. It calls none of the
+// program's code, so that a slip there can't change both.
+
+// Every meaning of the labels that the model knows. `kind` is the first label of such a list. A
+// label stands at `number` in it, and then at an insertion or two.
+table Sense | label: Str | kind: Str | number: Int | first: Int | second: Int | spoken: Str
+    | is_rare: Bool {
+  zero          | "0"    | "1" | 0   | 0  | 0  | "zero"          | false
+  one           | "1"    | "1" | 1   | 0  | 0  | "one"           | false
+  one_za        | "1ZA"  | "1" | 1   | 0  | 1  | "one Z A"       | false
+  one_a         | "1A"   | "1" | 1   | 1  | 0  | "one A"         | false
+  one_ab        | "1AB"  | "1" | 1   | 1  | 2  | "one A B"       | false
+  two           | "2"    | "1" | 2   | 0  | 0  | "two"           | false
+  two_point_2   | "2.2"  | "1" | 2   | 2  | 0  | "two point two" | false
+  a             | "a"    | "a" | 1   | 0  | 0  | "a"             | false
+  aa            | "aa"   | "a" | 27  | 0  | 0  | "a a"           | true
+  a_a           | "aa"   | "a" | 1   | 1  | 0  | "a a"           | false
+  c             | "c"    | "a" | 3   | 0  | 0  | "c"             | false
+  roman_c       | "c"    | "i" | 100 | 0  | 0  | "one hundred"   | true
+  g             | "g"    | "a" | 7   | 0  | 0  | "g"             | false
+  h             | "h"    | "a" | 8   | 0  | 0  | "h"             | false
+  h_a           | "ha"   | "a" | 8   | 1  | 0  | "h a"           | false
+  h_dash_2      | "h-2"  | "a" | 8   | 2  | 0  | "h dash two"    | false
+  h_i           | "hi"   | "a" | 8   | 9  | 0  | "h i"           | true
+  i             | "i"    | "a" | 9   | 0  | 0  | "i"             | false
+  roman_i       | "i"    | "i" | 1   | 0  | 0  | "one"           | false
+  i_a           | "ia"   | "a" | 9   | 1  | 0  | "i a"           | false
+  roman_i_a     | "ia"   | "i" | 1   | 1  | 0  | "one a"         | false
+  ii            | "ii"   | "a" | 35  | 0  | 0  | "i i"           | true
+  i_i           | "ii"   | "a" | 9   | 9  | 0  | "i i"           | true
+  roman_ii      | "ii"   | "i" | 2   | 0  | 0  | "two"           | false
+  roman_i_i     | "ii"   | "i" | 1   | 9  | 0  | "one i"         | true
+  j             | "j"    | "a" | 10  | 0  | 0  | "j"             | false
+  jj            | "jj"   | "a" | 36  | 0  | 0  | "j j"           | true
+  j_j           | "jj"   | "a" | 10  | 10 | 0  | "j j"           | true
+  l             | "l"    | "a" | 12  | 0  | 0  | "l"             | false
+  roman_l       | "l"    | "i" | 50  | 0  | 0  | "fifty"         | true
+  t             | "t"    | "a" | 20  | 0  | 0  | "t"             | false
+  u             | "u"    | "a" | 21  | 0  | 0  | "u"             | false
+  v             | "v"    | "a" | 22  | 0  | 0  | "v"             | false
+  roman_v       | "v"    | "i" | 5   | 0  | 0  | "five"          | false
+  roman_viii    | "viii" | "i" | 8   | 0  | 0  | "eight"         | false
+  roman_vii_i   | "viii" | "i" | 7   | 9  | 0  | "seven i"       | true
+  roman_vi_ii   | "viii" | "i" | 6   | 9  | 9  | "six i i"       | true
+  x             | "x"    | "a" | 24  | 0  | 0  | "x"             | false
+  roman_x       | "x"    | "i" | 10  | 0  | 0  | "ten"           | false
+  roman_xlix    | "xlix" | "i" | 49  | 0  | 0  | "forty nine"    | false
+  roman_xli_x   | "xlix" | "i" | 41  | 24 | 0  | "forty one x"   | true
+  roman_xl_ix   | "xlix" | "i" | 40  | 9  | 24 | "forty i x"     | true
+  xx            | "xx"   | "a" | 50  | 0  | 0  | "x x"           | true
+  x_x           | "xx"   | "a" | 24  | 24 | 0  | "x x"           | true
+  roman_xx      | "xx"   | "i" | 20  | 0  | 0  | "twenty"        | false
+  roman_x_x     | "xx"   | "i" | 10  | 24 | 0  | "ten x"         | true
+  z             | "z"    | "a" | 26  | 0  | 0  | "z"             | false
+  z_a           | "za"   | "a" | 26  | 1  | 0  | "z a"           | false
+  before_a      | "za"   | "a" | 0   | 1  | 0  | "z a"           | false
+  big_a         | "A"    | "A" | 1   | 0  | 0  | "A"             | false
+  big_h         | "H"    | "A" | 8   | 0  | 0  | "H"             | false
+  big_i         | "I"    | "A" | 9   | 0  | 0  | "I"             | false
+  big_roman_i   | "I"    | "I" | 1   | 0  | 0  | "one"           | false
+  big_i_a       | "IA"   | "A" | 9   | 1  | 0  | "I A"           | false
+  big_roman_i_a | "IA"   | "I" | 1   | 1  | 0  | "one A"         | false
+  big_l         | "L"    | "A" | 12  | 0  | 0  | "L"             | false
+  big_roman_l   | "L"    | "I" | 50  | 0  | 0  | "fifty"         | true
+}
+
+// Labels that get in each other's way, written as helpers.labels_in takes them.
+pub table Family | labels: Str {
+  inserted       | "h i j ha h-2 ia a za z"
+  numbered       | "1. 1A. 1ZA. 1AB. 2. 2.2. 0. 1 1A a"
+  doubled        | "a t u z aa hi ii jj xx i"
+  high_numerals  | "a c l i viii xlix x xx"
+  capital        | "A H I IA L a h i 1."
+  outside_scheme | "h i j 1. 1 A h. i. 1000000000"
+}
+
+pub table Layout | declaration: Str {
+  usual          | "section (1), paragraph (a), item (i)"
+  repeating      | "paragraph (a), rule (1), item (i), clause (1), point (a)"
+  dotted         | "section 1., paragraph (a), item (i)"
+  capitals       | "part (I), section 1., paragraph (a), rule (A), item (i)"
+  numerals       | "article 1., item (i)"
+}
+
+pub table Mark | text: Str {
+  fresh        | ""
+  wrapped      | "?"
+  same_line    | "+"
+}
+
+// What a reading makes of one label. The reference is "text" for running text.
+pub data Verdict { reference: Text, out_of_order: Int = 0, missing: Int = 0 }
+
+// `open` has the latest paragraph at each level, until one at an outer level closes it.
+data Reading { open: List<Sense?>, verdicts: List<Verdict> }
+
+data Level { name: Str, first_label: Str }
+
+fn levels_of(layout: Layout) -> List<Level> {
+  layout.declaration.split(',').map(part => {
+    (name, first_label) = part.trim().cut(' ')
+    Level { name, first_label: first_label else panic("a level has a first label") }
+  })
+}
+
+// Returns each level that could have written the word, with what it would mean there.
+fn senses_of(levels: [Level], word: Str) -> List<(Int, Sense)> {
+  var found = List<(Int, Sense)>()
+  for index, level in levels {
+    for sense in Sense.all {
+      first_label = if word.ends_with(".") { "{sense.kind}." } else { "({sense.kind})" }
+      if sense.label == word.trim_chars(ascii_set("?+.")) and first_label == level.first_label {
+        found.push((index, sense))
+      }
+    }
+  }
+
+  found
+}
+
+fn position_of(sense: Sense?) -> (Int, Int, Int) {
+  if sense is some(it) { (it.number, it.first, it.second) } else { (0, 0, 0) }
+}
+
+// Returns the labels that a full list has up to this one. For 2B they're 1, 2, 2A and 2B.
+fn labels_up_to(sense: Sense) -> List<(Int, Int, Int)> {
+  List.filled_by(sense.number, at => (at + 1, 0, 0))
+    + List.filled_by(sense.first, at => (sense.number, at + 1, 0))
+    + List.filled_by(sense.second, at => (sense.number, sense.first, at + 1))
+}
+
+fn opened(open: [Sense?], level: Int, sense: Sense) -> List<Sense?> {
+  var after = List<Sense?>()
+  after.extend(open[..level])
+  after.push(sense)
+  after.grow_to(open.size, none)
+  after
+}
+
+fn said(levels: [Level], open: [Sense?]) -> Text {
+  var parts = List<Text>()
+  for index, level in levels {
+    if open[index] is some(sense) { parts.push("{level.name} {sense.spoken}") }
+  }
+
+  parts.join(", ")
+}
+
+fn verdict_on(levels: [Level], open: [Sense?], level: Int, sense: Sense) -> Verdict {
+  previous = position_of(open[level])
+  own = position_of(sense)
+  var missing = labels_up_to(sense).count(other => previous < other and other < own)
+  for outer in reverse 0..=level {
+    if open[outer] is not none { break }
+    if outer < level { missing += 1 }
+  }
+
+  out_of_order = if own <= previous { 1 } else { 0 }
+  Verdict { reference: said(levels, opened(open, level, sense)), out_of_order, missing }
+}
+
+// Returns every way for a reading to take one more label.
+fn continued(levels: [Level], reading: Reading, word: Str) -> List<Reading> {
+  Reading { open, verdicts } = reading
+  as_text = Reading { open, verdicts: verdicts + [Verdict { reference: "text" }] }
+  if word.starts_with("+") and verdicts.last()?.reference == "text" { return [as_text] }
+
+  var longer: List<Reading> = if word.starts_with("?") { [as_text] } else { [] }
+  senses = senses_of(levels, word)
+  if senses.is_empty() {
+    longer.push(Reading { open, verdicts: verdicts + [Verdict { reference: said(levels, open) }] })
+  }
+
+  for (level, sense) in senses {
+    verdict = verdict_on(levels, open, level, sense)
+    if sense.is_rare and senses.any(other => not other.1.is_rare) {
+      is_among_rare = open[level]?.is_rare == true
+      if verdict.out_of_order > 0 or not (verdict.missing <= 5 or is_among_rare) { continue }
+    }
+
+    longer.push(Reading { open: opened(open, level, sense), verdicts: verdicts + [verdict] })
+  }
+
+  longer
+}
+
+fn Reading.cost(self) -> (Int, Int) {
+  (@verdicts.sum(it => it.out_of_order), @verdicts.sum(it => it.missing))
+}
+
+// Returns what the fitting readings make of each label in a line such as "4. h ?a +i".
+pub fn verdicts(layout: Layout, labels: Str, extra_deletions: Int) -> List<Set<Verdict>> {
+  levels = levels_of(layout)
+  var open = List<Sense?>()
+  open.grow_to(levels.size, none)
+
+  var all: List<Reading> = [Reading { open, verdicts: [] }]
+  for word in labels.words() {
+    all = all.flat_map(reading => continued(levels, reading, word))
+  }
+
+  best = all.map(it => it.cost()).min() else panic("there's no reading")
+  fitting = all.filter(it => it.cost().0 == best.0 and it.cost().1 <= best.1 + extra_deletions)
+  List.filled_by(labels.words().count(), at => Set.of(fitting.map(it => it.verdicts[at])))
+}
+
+pub type Picks = List<(Mark, u8)> where it.size <= 6
+
+// Returns a line of labels from a family.
+pub fn picked(family: Family, picks: Picks) -> Text {
+  words = family.labels.words().list()
+  picks.map(((mark, pick)) => "{mark.text}{words[Int(pick) % words.size]}").join(" ")
+}
+
+// Returns every line of `size` labels from these.
+pub fn sequences(labels: Str, size: Int) -> List<Text> {
+  var lines: List<Text> = [""]
+  for _ in 0..size {
+    lines = lines.flat_map(line => labels.words().map(word => "{line} {word}"))
+  }
+
+  lines
+}
