@@ -3,6 +3,7 @@
 // There can be exponentially many, so they aren't listed. What a label can do depends only on the
 // state before it. So one pass finds the least cost of reaching each state, and a pass
 // backward finds the least cost of going on from it to the end.
+import ./step_rules { Total, exact, is_step }
 import ./steps { Cost, Label, State, Step, steps_from }
 
 part proofs/readings
@@ -11,20 +12,11 @@ type Costs = Map<State, Cost>
 
 pub spec data Reading { steps: List<Step> }
 
-// A cost with no limit on its size.
-pub spec data Total { out_of_order: Int, missing: Int }
-
 pub spec fn total(path: [Step]) -> Total {
   Total {
     out_of_order: path.sum(step => step.cost.out_of_order),
     missing: path.sum(step => step.cost.missing),
   }
-}
-
-pub spec fn options(from: State, label: Label) -> [Step] {
-  opaque
-  if steps_from(from, label) returns all { return all }
-  []
 }
 
 pub spec fn state_before(path: [Step], index: Int) -> State {
@@ -34,7 +26,7 @@ pub spec fn state_before(path: [Step], index: Int) -> State {
 // Each step is one way to read its label, given the step before.
 pub spec fn reads(labels: [Label], path: [Step]) -> Bool {
   path.size == labels.size and every index in 0..path.size {
-    options(state_before(path, index), labels[index]).has(path[index])
+    is_step(state_before(path, index), labels[index], path[index])
   }
 }
 
@@ -127,7 +119,20 @@ fn look_ahead(reached: Costs, label: Label) -> Costs {
 
   var next = Costs()
   for from, spent in reached {
-    for step in steps_from(from, label) { keep_least(edit next, step.to, spent.plus(step.cost)) }
+    invariant is_reached(reached, label, next)
+    invariant every done, cost in reached {
+      _rest.has(done) or reaches_all(done, cost, label, next)
+    }
+
+    spec earlier = next
+    choices = steps_from(from, label)
+    for at, step in choices {
+      invariant is_reached(reached, label, next)
+      invariant every to, cost in earlier { has_at_most(next, to, exact(cost)) }
+      invariant every done in choices[..at] { has_at_most(next, done.to, both(spent, done.cost)) }
+
+      keep_least(edit next, step.to, spent.plus(step.cost))
+    }
   }
 
   next
@@ -142,20 +147,22 @@ fn look_back(reached: Costs, label: Label, remaining: Costs, limit: Cost) -> (Co
   for from, spent in reached {
     invariant is_sound(reached, label, remaining, limit, before, found.keys())
     invariant every done, cost in reached {
-      _rest.has(done)
-        or keeps_all(done, cost, options(done, label), remaining, limit, before, found.keys())
+      _rest.has(done) or keeps_all(done, cost, label, remaining, limit, before, found.keys())
     }
 
     if not spent.is_at_most(limit) { continue }
     spec earlier = before
     spec found_earlier = found
     choices = steps_from(from, label)
-    prove choices == options(from, label)
     for at, step in choices {
       invariant is_sound(reached, label, remaining, limit, before, found.keys())
       invariant every other: State { other == from or before.get(other) == earlier.get(other) }
       invariant every kept in found_earlier { found.has(kept) }
-      invariant keeps_all(from, spent, choices[..at], remaining, limit, before, found.keys())
+      invariant every done in choices[..at] {
+        if can_finish(spent, done, remaining, limit) {
+          is_kept(from, done, remaining, before, found.keys())
+        }
+      }
 
       rest = remaining.get(step.to) else continue
       to_finish = step.cost.plus(rest)

@@ -1,6 +1,7 @@
 // How one label takes a reader from one reference to the next, and what that has to assume.
 import ./numbers { Number }
 import ./scheme { Place }
+import ./step_rules { cost_at, cost_in_list, entered, exact, is_step, is_step_to, counts }
 import ./wrapping { Setting }
 
 // A label has no places if it isn't in the scheme.
@@ -33,6 +34,12 @@ const max_missing_before_rare = 5
 
 // Returns the ways to read a label that comes after `from`.
 pub fn steps_from(from: State, label: Label) -> List<Step> {
+  // They're just those that the rules allow, with the reference and the cost that the rules give.
+  claim every step in result { is_step(from, label, step) }
+  claim every step: Step {
+    if is_step(from, label, step) { result.has(step) }
+  }
+
   // Every label can be read somehow, so a reading never comes to a dead end.
   claim not result.is_empty()
 
@@ -64,8 +71,20 @@ pub fn steps_from(from: State, label: Label) -> List<Step> {
 
   has_common_meaning = label.places.any(place => not place.meaning.is_rare)
   var steps = List<Step>()
-  for place in label.places {
+  for at, place in label.places {
+    invariant every step in steps {
+      any done in label.places { is_step_to(from.reference, label, done, step) }
+    }
+
+    invariant every done in label.places[..at] {
+      if counts(from.reference, label, done) {
+        any step in steps { is_step_to(from.reference, label, done, step) }
+      }
+    }
+
     cost = cost_of(from.reference, place)
+    prove counts(from.reference, label, place)
+      == not (has_common_meaning and is_far_fetched(from.reference, place, cost))
     if not (has_common_meaning and is_far_fetched(from.reference, place, cost)) {
       steps.push(Step { to: State { reference: enter(from.reference, place) }, cost })
     }
@@ -92,12 +111,16 @@ fn is_far_fetched(from: [Place], place: Place, cost: Cost) -> Bool {
 
 // Returns the reference of a paragraph at `place` that comes after `from`.
 pub fn enter(from: [Place], place: Place) -> Reference {
+  claim result == entered(from, place)
+
   var reference = from.filter(outer => outer.level < place.level)
   reference.push(place)
   reference
 }
 
 fn cost_of(from: [Place], place: Place) -> Cost {
+  claim exact(result) == cost_at(from, place)
+
   if from.first_where(other => other.level == place.level) is some(sibling) {
     return cost_between(sibling.meaning.position, place.meaning.position)
   }
@@ -110,7 +133,12 @@ fn cost_of(from: [Place], place: Place) -> Cost {
 
 // Compares two positions in one list. From g to ib, the missing ones are h, i and ia.
 fn cost_between(previous: [Number], next: [Number]) -> Cost {
+  claim exact(result) == cost_in_list(previous, next)
+
   for index, number in next {
+    invariant cost_in_list(previous, next)
+      == cost_in_list(previous[min(index, previous.size)..], next[index..])
+
     before = previous.get(index) else 0  // h is h's insertion number 0.
     if number < before { break }
     if number > before {

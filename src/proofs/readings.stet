@@ -2,10 +2,6 @@
 // By induction, no reading beats those costs, and some reading meets each of them.
 part of readings
 
-spec fn exact(cost: Cost) -> Total {
-  Total { out_of_order: cost.out_of_order, missing: cost.missing }
-}
-
 spec fn add(a: Total, b: Total) -> Total {
   Total { out_of_order: a.out_of_order + b.out_of_order, missing: a.missing + b.missing }
 }
@@ -28,17 +24,27 @@ spec fn is_start(costs: Costs) -> Bool {
 }
 
 spec fn leads_to(from: State, spent: Cost, label: Label, to: State, cost: Cost) -> Bool {
-  any step in options(from, label) { step.to == to and exact(cost) == both(spent, step.cost) }
+  any step: Step {
+    is_step(from, label, step) and step.to == to and exact(cost) == both(spent, step.cost)
+  }
+}
+
+spec fn reaches_all(from: State, spent: Cost, label: Label, next: Costs) -> Bool {
+  every step: Step {
+    if is_step(from, label, step) { has_at_most(next, step.to, both(spent, step.cost)) }
+  }
+}
+
+spec fn is_reached(reached: Costs, label: Label, next: Costs) -> Bool {
+  every to, cost in next {
+    any from, spent in reached { leads_to(from, spent, label, to, cost) }
+  }
 }
 
 spec fn is_next(reached: Costs, label: Label, next: Costs) -> Bool {
   opaque
-  (every from, spent in reached {
-    every step in options(from, label) { has_at_most(next, step.to, both(spent, step.cost)) }
-  })
-    and every to, cost in next {
-      any from, spent in reached { leads_to(from, spent, label, to, cost) }
-    }
+  is_reached(reached, label, next)
+    and every from, spent in reached { reaches_all(from, spent, label, next) }
 }
 
 spec fn is_forward_pass(labels: [Label], reached: [Costs]) -> Bool {
@@ -66,22 +72,26 @@ spec fn is_kept(from: State, step: Step, remaining: Costs, before: Costs, found:
 }
 
 spec fn finishes_for(from: State, label: Label, remaining: Costs, cost: Cost) -> Bool {
-  any step in options(from, label) {
-    remaining.get(step.to) is some(rest) and exact(cost) == both(step.cost, rest)
+  any step: Step {
+    is_step(from, label, step)
+      and remaining.get(step.to) is some(rest)
+      and exact(cost) == both(step.cost, rest)
   }
 }
 
 spec fn keeps_all(
   from: State,
   spent: Cost,
-  choices: [Step],
+  label: Label,
   remaining: Costs,
   limit: Cost,
   before: Costs,
   found: [Step],
 ) -> Bool {
-  every step in choices {
-    if can_finish(spent, step, remaining, limit) { is_kept(from, step, remaining, before, found) }
+  every step: Step {
+    if is_step(from, label, step) and can_finish(spent, step, remaining, limit) {
+      is_kept(from, step, remaining, before, found)
+    }
   }
 }
 
@@ -96,7 +106,7 @@ spec fn is_sound(
   (every from, cost in before { finishes_for(from, label, remaining, cost) })
     and every step in found {
       any from, spent in reached {
-        options(from, label).has(step) and can_finish(spent, step, remaining, limit)
+        is_step(from, label, step) and can_finish(spent, step, remaining, limit)
       }
     }
 }
@@ -111,7 +121,7 @@ spec fn is_previous(
 ) -> Bool {
   opaque
   is_sound(reached, label, remaining, limit, before, found) and every from, spent in reached {
-    keeps_all(from, spent, options(from, label), remaining, limit, before, found)
+    keeps_all(from, spent, label, remaining, limit, before, found)
   }
 }
 
@@ -148,7 +158,7 @@ proof fn start_is_bounded(labels: [Label], reached: [Costs], path: [Step], index
   if index > 0 {
     start_is_bounded(labels, reached, path, index - 1)
     prove is_next(reached[index - 1], labels[index - 1], reached[index])
-    prove options(state_before(path, index - 1), labels[index - 1]).has(path[index - 1])
+    prove is_step(state_before(path, index - 1), labels[index - 1], path[index - 1])
     prove total(path[..index]) == add(total(path[..index - 1]), exact(path[index - 1].cost))
   }
 }
@@ -173,7 +183,7 @@ proof fn end_is_bounded(
   if index < labels.size {
     end_is_bounded(labels, reached, limit, remaining, fitting, path, index + 1)
     from = state_before(path, index)
-    prove options(from, labels[index]).has(path[index])
+    prove is_step(from, labels[index], path[index])
     prove can_finish(reached[index][from], path[index], remaining[index + 1], limit)
     prove is_kept(from, path[index], remaining[index + 1], remaining[index], fitting[index])
   }
@@ -197,7 +207,7 @@ proof fn one_more_step(
   step: Step,
 ) {
   require is_start_of(labels, path, index, from, cost), index < labels.size
-  require options(from, labels[index]).has(step)
+  require is_step(from, labels[index], step)
   claim is_start_of(labels, path + [step], index + 1, step.to, add(cost, exact(step.cost)))
 }
 
@@ -212,7 +222,7 @@ proof fn shows_reachable(labels: [Label], start: Reading, index: Int, to: State,
 
 proof fn reach_further(labels: [Label], index: Int, from: State, cost: Total, step: Step) {
   require is_reachable(labels, index, from, cost), 0 <= index < labels.size
-  require options(from, labels[index]).has(step)
+  require is_step(from, labels[index], step)
   claim is_reachable(labels, index + 1, step.to, add(cost, exact(step.cost)))
 
   further = add(cost, exact(step.cost))
@@ -236,8 +246,10 @@ proof fn start_is_met(labels: [Label], reached: [Costs], index: Int) {
     start_is_met(labels, reached, index - 1)
     prove is_next(reached[index - 1], labels[index - 1], reached[index])
     prove every from, spent in reached[index - 1] {
-      every step in options(from, labels[index - 1]) {
-        is_reachable(labels, index, step.to, both(spent, step.cost))
+      every step: Step {
+        if is_step(from, labels[index - 1], step) {
+          is_reachable(labels, index, step.to, both(spent, step.cost))
+        }
       }
     } by {
       reach_further(labels, index - 1, from, exact(spent), step)
@@ -283,8 +295,9 @@ proof fn end_is_met(
       remaining[index],
       fitting[index],
     )
-    prove every step in options(from, labels[index]) {
-      if remaining[index + 1].get(step.to) is some(after)
+    prove every step: Step {
+      if is_step(from, labels[index], step)
+          and remaining[index + 1].get(step.to) is some(after)
           and exact(cost) == both(step.cost, after) {
         has_reading(labels, at, path[at], exact(limit))
       }
@@ -318,8 +331,7 @@ proof fn step_is_met(
     fitting[index],
   )
   prove every from, spent in reached[index] {
-    if options(from, labels[index]).has(step)
-        and can_finish(spent, step, remaining[index + 1], limit) {
+    if is_step(from, labels[index], step) and can_finish(spent, step, remaining[index + 1], limit) {
       has_reading(labels, index, step, exact(limit))
     }
   } by {

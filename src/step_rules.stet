@@ -1,0 +1,79 @@
+// The rules in NOTES.md for reading one label, which steps.stet is proved to follow. They call none
+// of its code, so that a slip there can't change both.
+import ./numbers { Number }
+import ./scheme { Place }
+import ./steps { Cost, Label, State, Step }
+
+// A cost with no limit on its size.
+pub spec data Total { out_of_order: Int, missing: Int }
+
+pub spec fn exact(cost: Cost) -> Total {
+  Total { out_of_order: cost.out_of_order, missing: cost.missing }
+}
+
+// Says whether `step` is one way to read a label that comes after `from`.
+pub spec fn is_step(from: State, label: Label, step: Step) -> Bool {
+  opaque
+  is_in_text = label.setting == :same_line and from.is_text
+  changes_nothing = step.to.reference == from.reference and step.cost == Cost {}
+  if step.to.is_text {
+    changes_nothing and (is_in_text or label.setting == :may_be_running_text)
+  } else if is_in_text {
+    false
+  } else if label.places.is_empty() {
+    changes_nothing
+  } else {
+    any place in label.places { is_step_to(from.reference, label, place, step) }
+  }
+}
+
+pub spec fn is_step_to(from: [Place], label: Label, place: Place, step: Step) -> Bool {
+  not step.to.is_text
+    and counts(from, label, place)
+    and step.to.reference == entered(from, place)
+    and exact(step.cost) == cost_at(from, place)
+}
+
+// A paragraph's reference keeps the levels outside its own, and drops the rest.
+pub spec fn entered(from: [Place], place: Place) -> [Place] {
+  from.filter(outer => outer.level < place.level) + [place]
+}
+
+// Every meaning of a label counts, except a rare one that's far-fetched and has a commoner rival.
+pub spec fn counts(from: [Place], label: Label, place: Place) -> Bool {
+  cost = cost_at(from, place)
+  is_among_rare = any other in from { other.level == place.level and other.meaning.is_rare }
+  not place.meaning.is_rare
+    or (every other in label.places { other.meaning.is_rare })
+    or (cost.out_of_order == 0 and (cost.missing <= 5 or is_among_rare))
+}
+
+// A paragraph continues the list at its level. If there's none it starts one, and each level
+// between it and the paragraph that it's in is missing too.
+pub spec fn cost_at(from: [Place], place: Place) -> Total {
+  opaque
+  if from.find_where(other => other.level == place.level) is some(at) {
+    return cost_in_list(from[at].meaning.position, place.meaning.position)
+  }
+
+  outer = from.filter(other => other.level < place.level)
+  first_free_level = if outer.last() is some(parent) { parent.level + 1 } else { 0 }
+  start = cost_in_list([], place.meaning.position)
+  Total { ..start, missing: start.missing + place.level - first_free_level }
+}
+
+// A label is in order if it's ahead of the one before, where they first differ. Each 1 that it's
+// ahead by, there or in a later insertion, is a paragraph, and all but itself are missing.
+pub spec fn cost_in_list(previous: [Number], next: [Number]) -> Total {
+  decreases next.size
+
+  number = next.first() else return Total { out_of_order: 1, missing: 0 }
+  before = previous.first() else 0
+  if number < before {
+    Total { out_of_order: 1, missing: 0 }
+  } else if number > before {
+    Total { out_of_order: 0, missing: next.sum() - before - 1 }
+  } else {
+    cost_in_list(previous[min(1, previous.size)..], next[1..])
+  }
+}
