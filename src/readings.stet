@@ -3,6 +3,7 @@
 // There can be exponentially many, so they aren't listed. What a label can do depends only on the
 // state before it. So one pass finds the least cost of reaching each state, and a pass
 // backward finds the least cost of going on from it to the end.
+import ./scheme { Place }
 import ./step_rules { Total, exact, is_step }
 import ./steps { Cost, Label, State, Step, steps_from }
 
@@ -41,6 +42,41 @@ pub spec fn fits(labels: [Label], path: [Step], extra_deletions: Int) -> Bool {
   reads(labels, path) and every other: Reading {
     if reads(labels, other.steps) { is_within(total(path), total(other.steps), extra_deletions) }
   }
+}
+
+// Returns the place that a reading gives a label, unless that's text or isn't in the scheme.
+pub spec fn own_place(labels: [Label], path: [Step], index: Int) -> Place? {
+  label = try labels.get(index)
+  step = try path.get(index)
+  if step.to.is_text or label.places.is_empty() { none } else { step.to.reference.last() }
+}
+
+// A paragraph stays open until there's another at its level, or at one outside it.
+pub spec fn is_open(labels: [Label], path: [Step], opened: Int, index: Int, place: Place) -> Bool {
+  own_place(labels, path, opened) == place and every later in opened + 1..index + 1 {
+    if own_place(labels, path, later) is some(other) { other.level > place.level }
+  }
+}
+
+// **No paragraph is put inside the wrong one.** In any reading, a reference names just the
+// paragraphs that are still open there, from the outermost in, with one at most at each level.
+pub proof fn references_name_what_is_open(labels: [Label], path: [Step], index: Int) {
+  require reads(labels, path), 0 <= index < path.size
+
+  spec reference = path[index].to.reference
+  claim every place: Place {
+    reference.has(place)
+      == any opened in 0..index + 1 { is_open(labels, path, opened, index, place) }
+  }
+
+  claim every inner in 0..reference.size {
+    every outer in 0..inner { reference[outer].level < reference[inner].level }
+  }
+
+  decreases index
+
+  if index > 0 { references_name_what_is_open(labels, path, index - 1) }
+  prove is_step(state_before(path, index), labels[index], path[index])
 }
 
 // Returns, for each label, the steps that the fitting readings take there.

@@ -77,3 +77,31 @@ pub spec fn cost_in_list(previous: [Number], next: [Number]) -> Total {
     cost_in_list(previous[min(1, previous.size)..], next[1..])
   }
 }
+
+// The rest is what a listener relies on, worded without looking at the rules above.
+
+// A label that repeats the one before, or has a lower number, is out of order. Of two labels, at
+// most one can follow the other.
+pub proof fn going_back_is_out_of_order(previous: [Number], next: [Number]) {
+  claim cost_in_list(next, next).out_of_order == 1
+  claim if previous is [before, ..] and next is [number, ..] and number < before {
+    cost_in_list(previous, next).out_of_order == 1
+  }
+
+  claim cost_in_list(previous, next).out_of_order + cost_in_list(next, previous).out_of_order >= 1
+}
+
+// A higher number is in order, with the numbers between them missing, whatever was inserted there.
+pub proof fn each_skipped_number_is_missing(previous: [Number], number: Number) {
+  claim if previous is [before, ..] and number > before {
+    cost_in_list(previous, [number]) == Total { out_of_order: 0, missing: number - before - 1 }
+  }
+}
+
+// Inserted paragraphs leave no gap, as in h, ha, hb and then i.
+pub proof fn an_insertion_leaves_no_gap(base: [Number], rank: Number, next_rank: Number) {
+  claim cost_in_list(base, base + [1]) == Total { out_of_order: 0, missing: 0 }
+  claim if next_rank == rank + 1 {
+    cost_in_list(base + [rank], base + [next_rank]) == Total { out_of_order: 0, missing: 0 }
+  }
+}
