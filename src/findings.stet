@@ -34,6 +34,10 @@ pub fn Finding.is_changed(self) -> Bool {
 // Returns what each paragraph's label could be.
 pub fn labels_of(document: Document, declared: Scheme) -> List<Label> {
   claim result.size == document.paragraphs.size
+  claim every index, paragraph in document.paragraphs {
+    result[index].places == declared.places(paragraph.label, paragraph.is_bracketed)
+      and result[index].setting == wrapping.settings(document, declared)[index]
+  }
 
   settings = wrapping.settings(document, declared)
   List.filled_by(settings.size, index => {
@@ -61,7 +65,9 @@ pub fn examine(document: Document, declared: Scheme, extra_deletions: u32) -> Li
           or if reading.steps[index].to.is_text {
             finding.may_be_text
           } else {
-            finding.references.has(declared.say(reading.steps[index].to.reference))
+            any reference in finding.references {
+              reference == declared.in_words(reading.steps[index].to.reference)
+            }
           }
       }
     }
@@ -74,7 +80,7 @@ pub fn examine(document: Document, declared: Scheme, extra_deletions: u32) -> Li
       any reading: Reading {
         fits(placed, reading.steps, extra_deletions)
           and not reading.steps[index].to.is_text
-          and declared.say(reading.steps[index].to.reference) == reference
+          and declared.in_words(reading.steps[index].to.reference) == reference
       }
     }
   }
@@ -103,7 +109,7 @@ pub fn examine(document: Document, declared: Scheme, extra_deletions: u32) -> Li
       prove fits(placed, only.steps, extra_deletions)
       prove every reference in finding.references {
         not only.steps[index].to.is_text
-          and reference == declared.say(only.steps[index].to.reference)
+          and reference == declared.in_words(only.steps[index].to.reference)
       }
 
       prove if finding.references.size > 1 { finding.references[0] != finding.references[1] }
@@ -158,22 +164,18 @@ spec fn is_only(declared: Scheme, step: Step, finding: Finding) -> Bool {
     and if step.to.is_text {
       finding.references.is_empty()
     } else {
-      declared.say(step.to.reference) returns _
-        and finding.references == [declared.say(step.to.reference)]
+      finding.references is [only] and only == declared.in_words(step.to.reference)
     }
 }
 
 spec fn says_each(declared: Scheme, found: [Step], references: [Text]) -> Bool {
   (every step in found {
     step.to.is_text
-      or (declared.say(step.to.reference) returns _
-        and references.has(declared.say(step.to.reference)))
+      or any reference in references { reference == declared.in_words(step.to.reference) }
   })
     and (every reference in references {
       any step in found {
-        not step.to.is_text
-          and declared.say(step.to.reference) returns _
-          and declared.say(step.to.reference) == reference
+        not step.to.is_text and declared.in_words(step.to.reference) == reference
       }
     })
     and every i in 0..references.size {

@@ -61,6 +61,21 @@ pub fn Scheme.styles(self) -> List<Text> {
 
 // Returns every place that a label could have. It's empty if the label isn't in this scheme.
 pub fn Scheme.places(self, label: Str, is_bracketed: Bool) -> List<Place> {
+  // A label is only given a level whose labels are written that way, and it's tried at each.
+  claim every place in result {
+    @levels.get(place.level) is some(level)
+      and level.is_bracketed == is_bracketed
+      and labels.meanings(label, level.counter).has(place.meaning)
+  }
+
+  claim every index, level in @levels {
+    if level.is_bracketed == is_bracketed {
+      every meaning in labels.meanings(label, level.counter) {
+        any place in result { place.level == index and place.meaning == meaning }
+      }
+    }
+  }
+
   var places = List<Place>()
   for index, level in @levels {
     if level.is_bracketed != is_bracketed { continue }
@@ -74,5 +89,15 @@ pub fn Scheme.places(self, label: Str, is_bracketed: Bool) -> List<Place> {
 
 // Says a reference, as in "section four, paragraph h, item one".
 pub fn Scheme.say(self, reference: [Place]) -> Text {
+  claim result == @in_words(reference)
+
   reference.map(place => "{@levels[place.level].name} {place.meaning.spoken}").join(", ")
+}
+
+// Every level of a reference is said, by its name and then its label.
+pub spec fn Scheme.in_words(self, reference: [Place]) -> [u8] {
+  own = reference.last() else return []
+  level = @levels.get(own.level) else return []
+  outer = if reference.size > 1 { @in_words(reference[..reference.size - 1]) + ", " } else { [] }
+  outer + level.name + " " + own.meaning.spoken
 }
