@@ -3,6 +3,7 @@ import ./document { Document }
 import ./old_aid { Paragraph }
 import ./readings { Reading, fits }
 import ./scheme { Place, Scheme }
+import ./step_rules { entered }
 import ./steps { Label, Reference, Step }
 import ./wrapping
 
@@ -47,6 +48,36 @@ pub fn labels_of(document: Document, declared: Scheme) -> List<Label> {
       setting: settings[index],
     }
   })
+}
+
+// The old aid reads a label by its first meaning at the level that it guessed, if it has one there.
+pub spec fn old_place(paragraph: Paragraph, label: Label) -> Place? {
+  label.places.get(try label.places.find_where(place => paragraph.guessed_level == place.level))
+}
+
+// Returns where the old aid is after the first `count` paragraphs.
+pub spec fn old_path(paragraphs: [Paragraph], labels: [Label], count: Int) -> [Place] {
+  decreases count
+
+  if not (0 < count <= min(paragraphs.size, labels.size)) { return [] }
+  before = old_path(paragraphs, labels, count - 1)
+  place = old_place(paragraphs[count - 1], labels[count - 1]) else return before
+  entered(before, place)
+}
+
+// Says whether `said` is the old aid's reference for a paragraph, or none if it has none.
+pub spec fn is_old_reference(
+  declared: Scheme,
+  paragraphs: [Paragraph],
+  labels: [Label],
+  index: Int,
+  said: Text?,
+) -> Bool {
+  0 <= index < min(paragraphs.size, labels.size)
+    and (said is none) == (old_place(paragraphs[index], labels[index]) is none)
+    and if said is some(words) {
+      words == declared.in_words(old_path(paragraphs, labels, index + 1))
+    }
 }
 
 // Returns a finding for each paragraph, in order.
@@ -116,6 +147,45 @@ pub fn examine(document: Document, declared: Scheme, extra_deletions: u32) -> Li
     }
   }
 
+  // The old reference comes from the old aid's guesses alone, whatever the readings are.
+  claim every index, finding in result {
+    is_old_reference(declared, document.paragraphs, placed, index, finding.old_reference)
+  }
+
+  // A label that isn't in the scheme has no old reference either.
+  claim every index, finding in result {
+    if placed[index].places.is_empty() { finding.old_reference is none }
+  }
+
+  // **No label out of order is missed.** One is in order just if every fitting reading has it so,
+  // and out of order just if none does.
+  claim every index, finding in result {
+    (finding.order == :in_order) == every reading: Reading {
+      if fits(placed, reading.steps, extra_deletions) {
+        reading.steps[index].cost.out_of_order == 0
+      }
+    }
+  }
+
+  claim every index, finding in result {
+    (finding.order == :out_of_order) == every reading: Reading {
+      if fits(placed, reading.steps, extra_deletions) { reading.steps[index].cost.out_of_order > 0 }
+    }
+  }
+
+  // The gap before a paragraph is the least that a fitting reading has there.
+  claim every index, finding in result {
+    (every reading: Reading {
+      if fits(placed, reading.steps, extra_deletions) {
+        finding.missing_before <= reading.steps[index].cost.missing
+      }
+    })
+      and any reading: Reading {
+        fits(placed, reading.steps, extra_deletions)
+          and finding.missing_before == reading.steps[index].cost.missing
+      }
+  }
+
   labels = labels_of(document, declared)
   fitting = readings.fitting_steps(labels, extra_deletions)
 
@@ -130,6 +200,13 @@ pub fn examine(document: Document, declared: Scheme, extra_deletions: u32) -> Li
           and finding.may_be_text == fitting[done].any(step => step.to.is_text)
       }
     }
+
+    invariant guess == old_path(document.paragraphs, labels, index)
+    invariant every done, finding in findings {
+      is_old_reference(declared, document.paragraphs, labels, done, finding.old_reference)
+    }
+
+    invariant every done, finding in findings { sums_up_costs(fitting[done], finding) }
 
     var old_reference: Text? = none
     if guessed_place(paragraph, labels[index].places) is some(place) {
@@ -166,6 +243,13 @@ spec fn is_only(declared: Scheme, step: Step, finding: Finding) -> Bool {
     } else {
       finding.references is [only] and only == declared.in_words(step.to.reference)
     }
+}
+
+spec fn sums_up_costs(found: [Step], finding: Finding) -> Bool {
+  (finding.order == :in_order) == (every step in found { step.cost.out_of_order == 0 })
+    and (finding.order == :out_of_order) == (every step in found { step.cost.out_of_order > 0 })
+    and (every step in found { finding.missing_before <= step.cost.missing })
+    and any step in found { finding.missing_before == step.cost.missing }
 }
 
 spec fn says_each(declared: Scheme, found: [Step], references: [Text]) -> Bool {
