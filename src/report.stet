@@ -5,6 +5,10 @@ import unicode
 import ./document { Document }
 import ./findings { Finding }
 import ./old_aid { Paragraph }
+import ./report_rules {
+  announced, choice_count, is_as_old_aid_said, what_it_is, old_aid_note, order_note, gap_note,
+  amount,
+}
 
 const max_opening_words = 8
 const running_text = "part of the sentence before it"
@@ -88,6 +92,8 @@ fn summary(found: [Finding]) -> Text {
 }
 
 fn counted(count: Int, one: Str, many: Str) -> Text {
+  claim if not many.is_empty() { result == amount(count, one, many) }
+
   if count == 0 { "No {one}" } else { count.with_noun(one, many) }
 }
 
@@ -98,6 +104,8 @@ fn entry(paragraph: Paragraph, finding: Finding) -> Text {
 }
 
 fn announcement(paragraph: Paragraph, finding: Finding) -> Text {
+  claim result == announced(paragraph, finding)
+
   claim if finding.references is [only] and not finding.may_be_text {
     result.starts_with("Line {finding.line} is {only}.")
   }
@@ -120,6 +128,19 @@ fn announcement(paragraph: Paragraph, finding: Finding) -> Text {
     }
   }
 
+  // **If the old aid told me something else, I hear what it was.**
+  claim if finding.old_reference is some(said) and choice_count(finding) > 0 {
+    is_as_old_aid_said(finding) or result.contains("The old aid said {said}.")
+  }
+
+  // **No label that's out of order, or outside the scheme, is passed over in silence.**
+  claim if finding.order == :out_of_order { result.contains("Its label is out of order.") }
+  claim if finding.order == :maybe_out_of_order {
+    result.contains("Its label may be out of order.")
+  }
+
+  claim if choice_count(finding) == 0 { result.contains("is not in the numbering scheme.") }
+
   var text = "Line {finding.line} "
   match finding.references {
     [] if finding.may_be_text => text.add("is {running_text}.")
@@ -135,16 +156,19 @@ fn announcement(paragraph: Paragraph, finding: Finding) -> Text {
     }
   }
 
+  prove text == what_it_is(paragraph, finding)
   if finding.old_reference is some(said) and (finding.is_changed() or finding.is_in_doubt()) {
     text.add(" The old aid said {said}.")
   }
 
+  prove text == what_it_is(paragraph, finding) + old_aid_note(finding)
   match finding.order {
     :in_order => {}
     :maybe_out_of_order => text.add(" Its label may be out of order.")
     :out_of_order => text.add(" Its label is out of order.")
   }
 
+  prove text == what_it_is(paragraph, finding) + old_aid_note(finding) + order_note(finding)
   if finding.missing_before > 0 {
     missing = counted(finding.missing_before, "paragraph is", "paragraphs are")
     text.add(" This assumes that {missing} missing before it.")

@@ -1,0 +1,74 @@
+// What a listener has to hear about a finding, which report.stet is proved to say. These call none
+// of its code, and none of Finding's methods, so that a slip there can't change both.
+import printf
+import ./findings { Finding }
+import ./old_aid { Paragraph }
+
+// How many things a label could be. It's 0 if the label isn't in the scheme.
+pub spec fn choice_count(finding: Finding) -> Int {
+  finding.references.size + if finding.may_be_text { 1 } else { 0 }
+}
+
+// The label can only be what the old aid said.
+pub spec fn is_as_old_aid_said(finding: Finding) -> Bool {
+  finding.references is [only] and finding.old_reference == only and not finding.may_be_text
+}
+
+// An announcement is these four parts, and nothing else. All but the first may be empty.
+pub spec fn announced(paragraph: Paragraph, finding: Finding) -> [u8] {
+  what_it_is(paragraph, finding) + old_aid_note(finding) + order_note(finding) + gap_note(finding)
+}
+
+pub spec fn what_it_is(paragraph: Paragraph, finding: Finding) -> [u8] {
+  opaque
+  line = "Line " + signed_decimal(finding.line)
+  text = "part of the sentence before it"
+  if choice_count(finding) == 0 {
+    label = printf.replace_control_chars(paragraph.label)
+    brackets = if paragraph.is_bracketed { " in brackets" } else { " without brackets" }
+    line
+      + " has the label "
+      + label
+      + brackets
+      + ", which is not in the numbering scheme. It has no reference of its own."
+  } else if choice_count(finding) == 1 {
+    line + " is " + (finding.references.first() else text) + "."
+  } else {
+    line
+      + " is in doubt. It could be "
+      + finding.references.join(". Or it could be ")
+      + "."
+      + if finding.may_be_text { " Or it could be " + text + "." } else { "" }
+  }
+}
+
+pub spec fn old_aid_note(finding: Finding) -> [u8] {
+  said = finding.old_reference else return ""
+  if is_as_old_aid_said(finding) or choice_count(finding) == 0 { return "" }
+  " The old aid said " + said + "."
+}
+
+pub spec fn order_note(finding: Finding) -> [u8] {
+  match finding.order {
+    :in_order => ""
+    :maybe_out_of_order => " Its label may be out of order."
+    :out_of_order => " Its label is out of order."
+  }
+}
+
+pub spec fn gap_note(finding: Finding) -> [u8] {
+  if finding.missing_before <= 0 { return "" }
+  " This assumes that "
+    + amount(finding.missing_before, "paragraph is", "paragraphs are")
+    + " missing before it."
+}
+
+pub spec fn amount(count: Int, one: [u8], many: [u8]) -> [u8] {
+  if count == 0 {
+    "No " + one
+  } else if count == 1 {
+    "1 " + one
+  } else {
+    decimal_with_commas(count) + " " + many
+  }
+}
