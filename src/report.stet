@@ -6,8 +6,8 @@ import ./document { Document }
 import ./findings { Finding }
 import ./old_aid { Paragraph }
 import ./report_rules {
-  announced, choice_count, is_as_old_aid_said, what_it_is, old_aid_note, order_note, gap_note,
-  amount,
+  announced, choice_count, is_a_change, is_as_old_aid_said, is_listed, summed_up, what_it_is,
+  old_aid_note, order_note, gap_note, amount,
 }
 
 const max_opening_words = 8
@@ -28,6 +28,17 @@ pub fn changes(document: Document, found: [Finding]) -> List<Text> {
       or result.has(entry(document.paragraphs[index], finding))
   }
 
+  // The entries come once each and in the document's order, and there's nothing else.
+  spec listed = range_list(0, found.size).filter(index => is_listed(found[index]))
+  claim result.size == 1 + listed.size
+  claim every at, index in listed {
+    result[1 + at] == entry(document.paragraphs[index], found[index])
+  }
+
+  // The summary counts those same entries.
+  claim result[0] == summed_up(found.size, listed.map(index => found[index]))
+
+  proof listed_by_index(found, found.size)
   var lines: List<Text> = [summary(found)]
   for index, finding in found {
     if needs_attention(finding) { lines.push(entry(document.paragraphs[index], finding)) }
@@ -44,9 +55,11 @@ pub fn read_through(document: Document, found: [Finding]) -> List<Text> {
   // **Nothing lost.** Every paragraph is there as written, in order, just after its announcement.
   claim result.size == 2 + 2 * found.size and result[1] == document.preamble
   claim every index, paragraph in document.paragraphs {
-    result[2 + 2 * index].contains(announcement(paragraph, found[index]))
+    is_line_of(result[2 + 2 * index], announced(paragraph, found[index]))
       and result[3 + 2 * index] == paragraph.text
   }
+
+  claim result[0] == summed_up(found.size, found.filter(it => is_listed(it))) + "\n"
 
   var pieces: List<Text> = ["{summary(found)}\n", document.preamble]
   for index, finding in found {
@@ -61,7 +74,26 @@ pub fn read_through(document: Document, found: [Finding]) -> List<Text> {
   pieces
 }
 
+proof fn listed_by_index(found: [Finding], count: Int) {
+  require 0 <= count <= found.size
+  claim range_list(0, count).filter(index => is_listed(found[index])).map(index => found[index])
+    == found[..count].filter(it => is_listed(it))
+  decreases count
+
+  if count > 0 {
+    listed_by_index(found, count - 1)
+    prove range_list(0, count) == range_list(0, count - 1) + [count - 1]
+    prove found[..count] == found[..count - 1] + [found[count - 1]]
+  }
+}
+
+spec fn is_line_of(piece: [u8], words: [u8]) -> Bool {
+  piece == words + "\n" or piece == "\n" + words + "\n"
+}
+
 fn needs_attention(finding: Finding) -> Bool {
+  claim result == is_listed(finding)
+
   finding.is_changed()
     or finding.is_in_doubt()
     or finding.is_outside_scheme()
@@ -70,11 +102,18 @@ fn needs_attention(finding: Finding) -> Bool {
 
 // It comes first, so that the listener knows how much follows.
 fn summary(found: [Finding]) -> Text {
+  claim result == summed_up(found.size, found.filter(it => is_listed(it)))
+
   if found.is_empty() { return "Found no labeled paragraphs." }
   changed = found.count(it => it.is_changed())
   in_doubt = found.count(it => it.is_in_doubt())
   out_of_order = found.count(it => it.order != :in_order)
   outside = found.count(it => it.is_outside_scheme())
+  spec listed = found.filter(it => is_listed(it))
+  prove changed == listed.count(it => is_a_change(it))
+  prove in_doubt == listed.count(it => choice_count(it) > 1)
+  prove out_of_order == listed.count(it => it.order != :in_order)
+  prove outside == listed.count(it => choice_count(it) == 0)
 
   var text = "Checked {counted(found.size, "labeled paragraph", "labeled paragraphs")}."
   text.add(" {counted(changed, "reference has", "references have")} changed.")

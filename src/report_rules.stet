@@ -14,6 +14,10 @@ pub spec fn is_as_old_aid_said(finding: Finding) -> Bool {
   finding.references is [only] and finding.old_reference == only and not finding.may_be_text
 }
 
+pub spec fn is_a_change(finding: Finding) -> Bool {
+  choice_count(finding) == 1 and not is_as_old_aid_said(finding)
+}
+
 // An announcement is these four parts, and nothing else. All but the first may be empty.
 pub spec fn announced(paragraph: Paragraph, finding: Finding) -> [u8] {
   what_it_is(paragraph, finding) + old_aid_note(finding) + order_note(finding) + gap_note(finding)
@@ -71,4 +75,44 @@ pub spec fn amount(count: Int, one: [u8], many: [u8]) -> [u8] {
   } else {
     decimal_with_commas(count) + " " + many
   }
+}
+
+// A paragraph is only left out of the report if it's in order, and just what the old aid said.
+pub spec fn is_listed(finding: Finding) -> Bool {
+  not is_as_old_aid_said(finding) or finding.order != :in_order
+}
+
+// A summary gives the number of paragraphs checked, and counts the listed ones by what's said of
+// them.
+pub spec fn summed_up(checked: Int, listed: [Finding]) -> [u8] {
+  opaque
+  if checked == 0 { return "Found no labeled paragraphs." }
+  changed = listed.count(it => is_a_change(it))
+  in_doubt = listed.count(it => choice_count(it) > 1)
+  out_of_order = listed.count(it => it.order != :in_order)
+  outside = listed.count(it => choice_count(it) == 0)
+
+  always = "Checked "
+    + amount(checked, "labeled paragraph", "labeled paragraphs")
+    + ". "
+    + amount(changed, "reference has", "references have")
+    + " changed. "
+    + amount(in_doubt, "reference is", "references are")
+    + " in doubt."
+  on_order = " "
+    + amount(out_of_order, "label", "labels")
+    + " may be out of order, so the references nearby may be wrong."
+  on_scheme = " " + amount(outside, "label is", "labels are") + " not in the numbering scheme."
+  always
+    + (if out_of_order > 0 { on_order } else { "" })
+    + (if outside > 0 { on_scheme } else { "" })
+}
+
+// The summary's counts leave out no entry, so if they're all 0, nothing follows.
+pub proof fn every_entry_is_counted(finding: Finding) {
+  claim is_listed(finding)
+    == (is_a_change(finding)
+      or choice_count(finding) > 1
+      or finding.order != :in_order
+      or choice_count(finding) == 0)
 }
