@@ -33,6 +33,29 @@ fn read_source(file: cli.FileOrDash?) -> Text {
 }
 
 fn run(options: Options) {
+  // What's printed is the whole report on the text that was read, by the options that were given.
+  claim if succeeds {
+    any read_source(file) returned source {
+      file == options.file
+        and any Document.split(_, _) returned split {
+          split.source == source and Scheme.parse(options.scheme) returns declared and {
+            found = findings.examine(split, declared, options.extra_deletions)
+            io.printed()
+              == if options.all {
+                report.read_through(split, found).join("")
+              } else {
+                report.changes(split, found).join("\n") + "\n"
+              }
+          }
+        }
+    }
+  }
+
+  // The old aid guesses by the declared scheme.
+  claim before Document.split(_, styles) {
+    Scheme.parse(options.scheme) returns declared and styles == declared.styles()
+  }
+
   declared = Scheme.parse(options.scheme) catch e {
     fail Failure { exit_code: 2, message: e.message }
   }

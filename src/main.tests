@@ -1,5 +1,6 @@
 // These tests run the real main on a simulated machine.
 import server/scenarios { CommandResult, run_command, start_command }
+import ./old_aid { Extraction, OldAid }
 
 const lease = "4. Duties\n(h) Insure.\n(i) Pay rent.\n(j) Repair.\n"
 
@@ -64,6 +65,16 @@ test "bad input is refused" with scenarios {
     expect run_command("lease --scheme 'item (a), item (i)'")
       == CommandResult { exit_code: 2, stderr: "Two levels of the scheme are called item.\n" }
     expect run_command("lease --extra-deletions -1").exit_code == 2
+  })
+}
+
+test "nothing is reported if the old aid loses a paragraph" with scenarios {
+  OldAid.extract.answer_next(Extraction { preamble: "4. Duties\n", paragraphs: [] })
+  with_tool(() => {
+    expect run_command(each("lease", "lease --all")) == CommandResult {
+      exit_code: 1,
+      stderr: "The old aid altered the text, so nothing is reported.\n",
+    }
   })
 }
 
