@@ -1,4 +1,5 @@
 import ./helpers
+import ./model { Family, Layout, Picks }
 
 fn examined(source: Str) -> List<Finding> {
   declared = helpers.usual_scheme()
@@ -37,4 +38,88 @@ test "the old aid is only contradicted about labels that look Roman" {
     "4.", "(a)", "(aa)", "(b)", "(i)", "(ia)", "(ii)", "(c)", "(ca)", "(d)", "4A.", "(l)", "(m)",
   ]
   expect examined(labels.join("\n")).all(it => it.references == [it.old_reference else ""])
+}
+
+// The rest of this file writes documents, and compares all that's found in them with the model. So
+// it covers what the proofs take as given, from finding the labels to the old aid's guesses.
+table Ending | text: Str {
+  unix       | "\n"
+  windows    | "\r\n"
+  old_mac    | "\r"
+}
+
+// `words` has the labels as the model takes them, and `lines` has each one's line number.
+data Draft { source: Text, words: List<Text>, lines: List<Int> }
+
+fn draft(labels: Str, ending: Ending) -> Draft {
+  var written = Draft { source: "Lease", words: [], lines: [] }, line = 1
+  for word in labels.words() {
+    // Only a label in brackets can follow another on its line.
+    shares_line = word.starts_with("+") and not word.ends_with(".") and line > 1
+    if word.starts_with("?") {
+      written.source.add(" See paragraph{ending.text}")
+      line += 1
+    } else if not shares_line {
+      written.source.add(" Pay.{ending.text}{ending.text}")
+      line += 2
+    }
+
+    written.source.add(model.written_like(word, word.trim_chars(ascii_set("?+."))))
+    written.words.push(if shares_line { word } else { word.trim_prefix("+") })
+    written.lines.push(line)
+  }
+
+  written
+}
+
+fn expect_as_model(layout: Layout, labels: Str, ending: Ending, extra_deletions: u32) {
+  Draft { source, words, lines } = draft(labels, ending)
+  declared = Scheme.parse(layout.declaration)
+  found = examine(Document.split(source, declared.styles()), declared, extra_deletions)
+  expect found.size == words.size
+
+  old_references = model.old_references(layout, words.join(" "))
+  for index, choices in model.verdicts(layout, words.join(" "), extra_deletions) {
+    verdicts = choices.keys()
+    heard = if model.is_in_scheme(layout, words[index]) {
+      Set.of(verdicts.map(it => it.reference)).keys().sorted()
+    } else {
+      []
+    }
+
+    expected = Finding {
+      line: lines[index],
+      references: heard.filter(it => it != "text"),
+      may_be_text: heard.has("text"),
+      old_reference: old_references[index],
+      order: match (
+        verdicts.any(it => it.out_of_order == 0),
+        verdicts.any(it => it.out_of_order > 0),
+      ) {
+        (_, false) => :in_order
+        (true, true) => :maybe_out_of_order
+        (false, true) => :out_of_order
+      },
+      missing_before: verdicts.map(it => it.missing).min() else panic("no reading fits"),
+    }
+
+    // The source is there to be shown if it fails.
+    expect (source, Finding { ..found[index], references: found[index].references.sorted() })
+      == (source, expected)
+  }
+}
+
+test "a document's findings agree with the model" (picks: Picks, ending: Ending, extra: u8) {
+  for layout in Layout.all {
+    for family in Family.all {
+      expect_as_model(layout, model.picked(family, picks), ending, u32(extra % 3))
+    }
+  }
+}
+
+test "they agree for every pair of labels from one family" {
+  layout = each(Layout.all)
+  for labels in model.sequences(each(Family.all).labels, 2) {
+    expect_as_model(layout, labels, :unix, 0)
+  }
 }

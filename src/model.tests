@@ -103,12 +103,17 @@ fn levels_of(layout: Layout) -> List<Level> {
   })
 }
 
+// Puts a label before a dot or in brackets, as `word` is.
+pub fn written_like(word: Str, label: Str) -> Text {
+  if word.ends_with(".") { "{label}." } else { "({label})" }
+}
+
 // Returns each level that could have written the word, with what it would mean there.
 fn senses_of(levels: [Level], word: Str) -> List<(Int, Sense)> {
   var found = List<(Int, Sense)>()
   for index, level in levels {
     for sense in Sense.all {
-      first_label = if word.ends_with(".") { "{sense.kind}." } else { "({sense.kind})" }
+      first_label = written_like(word, sense.kind)
       if sense.label == word.trim_chars(ascii_set("?+.")) and first_label == level.first_label {
         found.push((index, sense))
       }
@@ -128,6 +133,8 @@ fn labels_up_to(sense: Sense) -> List<(Int, Int, Int)> {
     + List.filled_by(sense.first, at => (sense.number, at + 1, 0))
     + List.filled_by(sense.second, at => (sense.number, sense.first, at + 1))
 }
+
+fn none_open(levels: [Level]) -> List<Sense?> { List.filled_by(levels.size, _ => none) }
 
 fn opened(open: [Sense?], level: Int, sense: Sense) -> List<Sense?> {
   var after = List<Sense?>()
@@ -191,10 +198,7 @@ fn Reading.cost(self) -> (Int, Int) {
 // Returns what the fitting readings make of each label in a line such as "4. h ?a +i".
 pub fn verdicts(layout: Layout, labels: Str, extra_deletions: Int) -> List<Set<Verdict>> {
   levels = levels_of(layout)
-  var open = List<Sense?>()
-  open.grow_to(levels.size, none)
-
-  var all: List<Reading> = [Reading { open, verdicts: [] }]
+  var all: List<Reading> = [Reading { open: none_open(levels), verdicts: [] }]
   for word in labels.words() {
     all = all.flat_map(reading => continued(levels, reading, word))
   }
@@ -202,6 +206,40 @@ pub fn verdicts(layout: Layout, labels: Str, extra_deletions: Int) -> List<Set<V
   best = all.map(it => it.cost()).min() else panic("there's no reading")
   fitting = all.filter(it => it.cost().0 == best.0 and it.cost().1 <= best.1 + extra_deletions)
   List.filled_by(labels.words().count(), at => Set.of(fitting.map(it => it.verdicts[at])))
+}
+
+// Returns the old aid's reference for each label. It looks at one label at a time, and takes any
+// that's short and starts with i, v or x for a Roman numeral if it can.
+pub fn old_references(layout: Layout, labels: Str) -> List<Text?> {
+  levels = levels_of(layout)
+  var open = none_open(levels), references = List<Text?>()
+  for word in labels.words() {
+    label = word.trim_chars(ascii_set("?+."))
+    kinds = match label[0] {
+      '0'..='9' => "1"
+      'i' | 'v' | 'x' if label != "xlix" => "ia"
+      'I' => "IA"
+      'A'..='Z' => "AI"
+      else => "ai"
+    }
+
+    guesses = kinds.char_list().filter_map(kind => {
+      levels.find_where(level => level.first_label == written_like(word, "{kind}"))
+    })
+
+    if senses_of(levels, word).first_where(it => guesses.first() == it.0) is some((level, sense)) {
+      open = opened(open, level, sense)
+      references.push(said(levels, open))
+    } else {
+      references.push(none)
+    }
+  }
+
+  references
+}
+
+pub fn is_in_scheme(layout: Layout, word: Str) -> Bool {
+  not senses_of(levels_of(layout), word).is_empty()
 }
 
 pub type Picks = List<(Mark, u8)> where it.size <= 6

@@ -39,6 +39,18 @@ test "labels that don't fit are announced" {
   ]
 }
 
+test "a label that only some readings have out of order is announced too" {
+  // One i has to go back or repeat, and it could be either.
+  lines = reported("1.\n(j)\n(i)\n(i)")
+  expect lines[0].contains(" 2 labels may be out of order,")
+  expect lines.map(line => line.ends_with(" Its label may be out of order.")) == [false, true, true]
+}
+
+test "a label outside the scheme is told from one that differs only in its brackets" {
+  expect reported("1.\n(a)\nb.")[1]
+    == "Line 3 has the label b without brackets, which is not in the numbering scheme. It has no reference of its own."
+}
+
 test "the opening words are few, on one line, and safe for a terminal" {
   expect reported("(A) one\u{1b} two\nthree four five six seven eight nine")[1]
     .ends_with(" It begins: one\u{fffd} two three four five six seven eight.")
