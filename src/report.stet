@@ -80,11 +80,7 @@ proof fn listed_by_index(found: [Finding], count: Int) {
     == found[..count].filter(it => is_listed(it))
   decreases count
 
-  if count > 0 {
-    listed_by_index(found, count - 1)
-    prove range_list(0, count) == range_list(0, count - 1) + [count - 1]
-    prove found[..count] == found[..count - 1] + [found[count - 1]]
-  }
+  if count > 0 { listed_by_index(found, count - 1) }
 }
 
 spec fn is_line_of(piece: [u8], words: [u8]) -> Bool {

@@ -83,8 +83,6 @@ pub fn steps_from(from: State, label: Label) -> List<Step> {
     }
 
     cost = cost_of(from.reference, place)
-    prove counts(from.reference, label, place)
-      == not (has_common_meaning and is_far_fetched(from.reference, place, cost))
     if not (has_common_meaning and is_far_fetched(from.reference, place, cost)) {
       steps.push(Step { to: State { reference: enter(from.reference, place) }, cost })
     }

@@ -183,7 +183,6 @@ proof fn end_is_bounded(
   if index < labels.size {
     end_is_bounded(labels, reached, limit, remaining, fitting, path, index + 1)
     from = state_before(path, index)
-    prove is_step(from, labels[index], path[index])
     prove can_finish(reached[index][from], path[index], remaining[index + 1], limit)
     prove is_kept(from, path[index], remaining[index + 1], remaining[index], fitting[index])
   }
@@ -322,14 +321,6 @@ proof fn step_is_met(
   claim has_reading(labels, index, step, exact(limit))
 
   start_is_met(labels, reached, index)
-  prove is_previous(
-    reached[index],
-    labels[index],
-    remaining[index + 1],
-    limit,
-    remaining[index],
-    fitting[index],
-  )
   prove every from, spent in reached[index] {
     if is_step(from, labels[index], step) and can_finish(spent, step, remaining[index + 1], limit) {
       has_reading(labels, index, step, exact(limit))
