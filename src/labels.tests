@@ -26,7 +26,9 @@ test "an inserted label comes after the one that it's named for" {
 
 test "z marks an insertion before the first" {
   expect described("za", :letters) == "[26, 1] z a; [0, 1] z a"
+  expect described("ZA", :capital_letters) == "[26, 1] Z A; [0, 1] Z A"
   expect described("4ZA", :digits) == "[4, 0, 1] four Z A"
+  expect described("hza", :letters) == "[8, 0, 1] h z a"
   expect described("4Z", :digits) == "[4, 26] four Z, rare"
 }
 
@@ -34,6 +36,13 @@ test "meanings that few lists reach are rare" {
   expect described("c", :roman) == "[100] one hundred, rare"
   expect described("aa", :letters) == "[27] a a, rare; [1, 1] a a"
   expect described("ii", :letters) == "[35] i i, rare; [9, 9] i i, rare"
+}
+
+test "they start at numeral fifty, and at the inserted letter i" {
+  expect described("xlix", :roman).starts_with("[49] forty nine;")
+  expect described("l", :roman) == "[50] fifty, rare"
+  expect described("gh", :letters) == "[7, 8] g h"
+  expect described("gi", :letters) == "[7, 9] g i, rare"
 }
 
 expect described(each("", "-1", "4-", "4 a", "4a4a", "é", "1000000000"), each(Counter.all)) == ""
