@@ -1,6 +1,11 @@
 # Notes
 
 ## Open questions about the spec
+- **What did the old aid say of a label that has no meaning at the level that it guessed?** It takes
+  (xlviii) for a letter, and 1000000000. for a section. I give no old reference for such a label, and
+  work out the later ones as if it weren't there. The label itself is always announced, but a change
+  to a paragraph inside it can be misquoted or go unreported, against rule 5.
+- **Can a list start at 0?** I kept it as it was, so "0. Definitions" is out of order, as is 4.0 after 4.
 - **Which labels are "a number in brackets"?** I took those in digits, whole or decimal: (45), 45) and
   (2.5). So "five" doesn't lead into (v). The number's word can be in any case, but takes no added s.
 - **Should "(S)he" and "(Re)insurance" stay text too?** The ticket lists those words in small letters
@@ -23,7 +28,8 @@
 - Some meanings are rare: Roman numerals from 50, doubled letters, and inserted letters from i on, as
   in (hi). Beside a commoner meaning of the same label, one counts only if it's in order, and either
   at most five paragraphs are missing before it or its list is already among rare labels. So a
-  repeated (c) isn't item one hundred, and (aa) straight after (p) is called out of order.
+  repeated (c) isn't item one hundred, and (aa) straight after (p) is called out of order. A list is
+  among rare labels when its latest one was read by a rare meaning, even if it had no other, like (jj).
 - The scheme is declared by `--scheme`. Without it, it's the brief's example: numbered sections,
   lettered paragraphs and Roman items.
 - The older Python module is legacy/reading_aid.py, which was written here.
@@ -37,6 +43,7 @@
   spaces or hyphens between them.
 - A label taken as text still counts among the paragraphs checked, and as a changed reference. I hear
   what the old aid said of it, and of the paragraphs that it then got wrong.
+- A label with one reference, and none from the old aid, counts as a changed reference.
 - In a doubt, "part of the sentence before it" is the last choice.
 - Only the labels decide a level. Indentation, wording and sharing a line don't, though the last two
   decide what may be running text.

@@ -58,7 +58,13 @@ such a line is announced as text if that needs fewer missing paragraphs, as for 
 Other wrapped lines are still taken for labels, such as "(b) above" after "paragraphs (a) and".
 
 ## How sure it is
-Proved, for any labels and any scheme:
+Proved, for any document and any scheme, on a run that finishes:
+- A label is tried at every level whose labels are written that way, and at no other. What's missing
+  or out of order before it, and whether a rare meaning counts, follow the rules in NOTES.md, as
+  src/step_rules.stet states them. So a repeated label is out of order, each skipped number is one
+  missing paragraph, and h, ha, hb, i has no gap.
+- A reference names just the paragraph and those that it's still inside, from the outermost in. Each
+  is said by its level's name and its label.
 - Some reading always fits. Each paragraph whose label is in the scheme gets every reference that a
   fitting reading gives it, and no other. It's called text just when a fitting reading takes it as
   text. So if exactly one reading fits, it's the one chosen.
@@ -66,17 +72,31 @@ Proved, for any labels and any scheme:
   are. That changes no reference, and counts nothing as missing or out of order.
 - A paragraph with several references is announced as "in doubt", with all of them. A label in the
   scheme that may be text is announced as that, after any references that it could have.
-- The report leaves a paragraph out only if it was found to be in order, and not text, with one
-  reference, which is the same as the one worked out from the old aid's guess.
+- A label "is out of order" just when every fitting reading has it so, and "may be" just when some do
+  and some don't. A label that isn't in the scheme is announced as that. The gap that's announced is
+  the least that a fitting reading has there.
+- The old aid's reference is built from its guesses alone. You hear it unless it's the label's only
+  reading. There's none for a label that has no meaning at the level that it guessed.
+- The report leaves a paragraph out just when it's in order, and not text, with one reference, which
+  is the old aid's. The others come once each, in the document's order. The summary's counts are of
+  those entries, and leave none out.
 - `--all` gives every paragraph's text unchanged and in order, each after its announcement.
+- When the command succeeds in making a report, it has printed all of it, for the text that it read
+  and the options that it was given.
 
 Checked on every run: the pieces that the Python module returns add up to exactly the document.
 
-Only tested, though the proofs take them as given: finding the labels, finding the lines that may be
-running text, what each label can mean, the reference that it leads to, counting what's missing or
-out of order, the old aid's references, and putting references in words. Line numbers, the summary,
-the notes on gaps and order, and the final printing are only tested too. The search is also compared
-with a model that tries every reading.
+Only tested, though the proofs take them as given:
+- reading the scheme, finding the labels, and finding the lines that may be running text
+- what each label can mean: its number, its words, whether it's rare, and which meaning comes first
+- the level that the old aid guesses, and line numbers
+
+The words after "It begins", the error messages and the exit codes are only tested too. It isn't
+proved that every run finishes, and a large one can run out of memory.
+
+The search, and all that's found in a whole document, are also compared with a model that lists every
+reading, src/model.tests. It has inserted, rare, capital and out-of-scheme labels, in five schemes,
+and its documents have at most eight labels.
 
 ## Size
 With the default scheme, 200,000 paragraphs take about 2 seconds and 200 MB. A scheme that uses one
