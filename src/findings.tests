@@ -40,6 +40,19 @@ test "the old aid is only contradicted about labels that look Roman" {
   expect examined(labels.join("\n")).all(it => it.references == [it.old_reference else ""])
 }
 
+test "the old aid stays where it guessed, even if the label means nothing there" {
+  declared = Scheme.parse("paragraph (a), item (i), limb (A)")
+  found = examine(Document.split("(a) x\n(xli) x\n(xlii) x\n(A) x", declared.styles()), declared, 0)
+  expect found[2].old_reference == "paragraph x l i i"
+  expect found[3].old_reference == "paragraph x l i i, limb A"
+}
+
+test "a label outside the scheme can lead the old aid astray" {
+  last = examined("1. Pay to account\n1000000000. Then:\n(a) tell us")[2]
+  expect last.references == ["section one, paragraph a"] and last.is_changed()
+  expect last.old_reference == "section one{" zero".repeat(9)}, paragraph a"
+}
+
 // The rest of this file writes documents, and compares all that's found in them with the model. So
 // it covers what the proofs take as given, from finding the labels to the old aid's guesses.
 table Ending | text: Str {
