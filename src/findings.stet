@@ -152,6 +152,11 @@ pub fn examine(document: Document, declared: Scheme, extra_deletions: u32) -> Li
     is_old_reference(declared, document.paragraphs, placed, index, finding.old_reference)
   }
 
+  // **No guess is forgotten.** Wherever the old aid guessed a level, it gave a reference.
+  claim every index, finding in result {
+    (finding.old_reference is none) == (document.paragraphs[index].guessed_level is none)
+  }
+
   // A label that isn't in the scheme has no old reference either.
   claim every index, finding in result {
     if placed[index].places.is_empty() { finding.old_reference is none }
