@@ -2,9 +2,7 @@
 
 ## Open questions about the spec
 - **What did the old aid say of a label that has no meaning at the level that it guessed?** It takes
-  (xlviii) for a letter, and 1000000000. for a section. I give no old reference for such a label, and
-  work out the later ones as if it weren't there. The label itself is always announced, but a change
-  to a paragraph inside it can be misquoted or go unreported, against rule 5.
+  (xlviii) for a letter. Nothing gives its words, so I spell the label: "paragraph x l v i i i".
 - **Can a list start at 0?** I kept it as it was, so "0. Definitions" is out of order, as is 4.0 after 4.
 - **Which labels are "a number in brackets"?** I took those in digits, whole or decimal: (45), 45) and
   (2.5). So "five" doesn't lead into (v). The number's word can be in any case, but takes no added s.
@@ -54,6 +52,7 @@
 - A gap isn't reported by itself. It's mentioned when the paragraph after it is announced.
 - A label out of order keeps its face value, and its list goes on from there.
 - A label that isn't in the scheme, or has a number over 999,999,999, gets no reference, and doesn't
-  affect any other. It's announced in the same way on a line of running text.
+  affect any other. It's announced in the same way on a line of running text. If the old aid gave it
+  a level, I hear of that in the paragraphs that it then got wrong.
 - Readings that sound the same aren't a doubt. Two levels can't have the same name.
 - The old aid is given the declared scheme, and picks the outermost level that suits its guess.

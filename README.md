@@ -75,8 +75,8 @@ Proved, for any document and any scheme, on a run that finishes:
 - A label "is out of order" just when every fitting reading has it so, and "may be" just when some do
   and some don't. A label that isn't in the scheme is announced as that. The gap that's announced is
   the least that a fitting reading has there.
-- The old aid's reference is built from its guesses alone. You hear it unless it's the label's only
-  reading. There's none for a label that has no meaning at the level that it guessed.
+- The old aid's reference is built from its guesses alone. It has one wherever it guessed a level.
+  You hear it unless it's the label's only reading, or the label isn't in the scheme.
 - The report leaves a paragraph out just when it's in order, and not text, with one reference, which
   is the old aid's. The others come once each, in the document's order. The summary's counts are of
   those entries, and leave none out.

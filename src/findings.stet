@@ -1,5 +1,6 @@
 // What's known of each paragraph's reference, beside what the old aid said.
 import ./document { Document }
+import ./labels { spelled_out }
 import ./old_aid { Paragraph }
 import ./readings { Reading, fits }
 import ./scheme { Place, Scheme }
@@ -50,9 +51,12 @@ pub fn labels_of(document: Document, declared: Scheme) -> List<Label> {
   })
 }
 
-// The old aid reads a label by its first meaning at the level that it guessed, if it has one there.
+// The old aid reads a label by its first meaning at the level that it guessed, or else spells it.
 pub spec fn old_place(paragraph: Paragraph, label: Label) -> Place? {
-  label.places.get(try label.places.find_where(place => paragraph.guessed_level == place.level))
+  level = try paragraph.guessed_level
+  at = label.places.find_where(place => place.level == level)
+    else return Place { level, meaning: Frozen.of(spelled_out(paragraph.label)) }
+  label.places[at]
 }
 
 // Returns where the old aid is after the first `count` paragraphs.
@@ -157,11 +161,6 @@ pub fn examine(document: Document, declared: Scheme, extra_deletions: u32) -> Li
     (finding.old_reference is none) == (document.paragraphs[index].guessed_level is none)
   }
 
-  // A label that isn't in the scheme has no old reference either.
-  claim every index, finding in result {
-    if placed[index].places.is_empty() { finding.old_reference is none }
-  }
-
   // **No label out of order is missed.** One is in order just if every fitting reading has it so,
   // and out of order just if none does.
   claim every index, finding in result {
@@ -236,9 +235,10 @@ pub fn examine(document: Document, declared: Scheme, extra_deletions: u32) -> Li
   findings
 }
 
-fn guessed_place(paragraph: Paragraph, places: [Place]) -> read Place? {
+fn guessed_place(paragraph: Paragraph, places: [Place]) -> Place? {
   level = try paragraph.guessed_level
   places.first_where(place => place.level == level)
+    else Place { level, meaning: Frozen.of(spelled_out(paragraph.label)) }
 }
 
 spec fn is_only(declared: Scheme, step: Step, finding: Finding) -> Bool {

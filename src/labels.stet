@@ -48,6 +48,17 @@ pub fn meanings(label: Str, counter: Counter) -> List<Meaning> {
   found
 }
 
+// Says a label one character at a time, for a list in which it means nothing and has no position.
+pub fn spelled_out(label: Str) -> Meaning {
+  words: List<Text> = label.char_list().map(c => match c {
+    '-' => "dash"
+    '.' => "point"
+    else => if c.to_digit(10) is some(digit) { numbers.in_words(digit) } else { "{c}" }
+  })
+
+  Meaning { position: [], spoken: words.join(" "), is_rare: false }
+}
+
 fn read_base(base: Str, counter: Counter) -> Meaning? {
   lower = base.lower_ascii()
   if base != (if counter.is_capital { base.upper_ascii() } else { lower }) { return none }

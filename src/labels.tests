@@ -47,6 +47,8 @@ test "they start at numeral fifty, and at the inserted letter i" {
 
 expect described(each("", "-1", "4-", "4 a", "4a4a", "é", "1000000000"), each(Counter.all)) == ""
 
+expect spelled_out("xlii-1.20").spoken == "x l i i dash one point two zero"
+
 test "whatever a label means can be said in letters and spaces" (label: Text, counter: Counter) {
   for meaning in meanings(label, counter) {
     expect not meaning.spoken.is_blank()

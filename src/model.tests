@@ -209,33 +209,47 @@ pub fn verdicts(layout: Layout, labels: Str, extra_deletions: Int) -> List<Set<V
 }
 
 // Returns the old aid's reference for each label. It looks at one label at a time, and takes any
-// that's short and starts with i, v or x for a Roman numeral if it can.
+// that's short and starts with i, v or x for a Roman numeral if it can. It spells a label that
+// means nothing at that level.
 pub fn old_references(layout: Layout, labels: Str) -> List<Text?> {
   levels = levels_of(layout)
-  var open = none_open(levels), references = List<Text?>()
+  var open = List<(Int, Text)>(), references = List<Text?>()
   for word in labels.words() {
     label = word.trim_chars(ascii_set("?+."))
     kinds = match label[0] {
       '0'..='9' => "1"
       'i' | 'v' | 'x' if label != "xlix" => "ia"
       'I' => "IA"
-      'A'..='Z' => "AI"
-      else => "ai"
+      'L' => "AI"
+      'A'..='Z' => "A"
+      'c' | 'l' | 'x' => "ai"
+      else => "a"
     }
 
     guesses = kinds.char_list().filter_map(kind => {
       levels.find_where(level => level.first_label == written_like(word, "{kind}"))
     })
 
-    if senses_of(levels, word).first_where(it => guesses.first() == it.0) is some((level, sense)) {
-      open = opened(open, level, sense)
-      references.push(said(levels, open))
+    if guesses.first() is some(level) {
+      sense = senses_of(levels, word).first_where(it => it.0 == level)
+      spoken = if sense is some(it) { it.1.spoken } else { spelling(label) }
+      open.retain(outer => outer.0 < level)
+      open.push((level, "{levels[level].name} {spoken}"))
+      references.push(open.map(it => it.1).join(", "))
     } else {
       references.push(none)
     }
   }
 
   references
+}
+
+fn spelling(label: Str) -> Str {
+  match label {
+    "xlix" => "x l i x"
+    "1000000000" => "one zero zero zero zero zero zero zero zero zero"
+    else => panic("every other label has a meaning at the level that's guessed")
+  }
 }
 
 pub fn is_in_scheme(layout: Layout, word: Str) -> Bool {
