@@ -53,6 +53,19 @@ test "a label outside the scheme can lead the old aid astray" {
   expect last.old_reference == "section one{" zero".repeat(9)}, paragraph a"
 }
 
+test "an inserted label, or one late in a long list, has its own paragraphs" {
+  expect examined("1. Rent\n1.1 Pay\n1.1A Interest\n(a) x").last()?.references
+    == ["section one point one A, paragraph a"]
+  expect examined("4A. Rent\n4A.1 Pay\n(a) x").last()?.references
+    == ["section four A point one, paragraph a"]
+  expect examined("§ 2.10b-5 Fraud\n(a) x").last()?.references
+    == ["section two point ten b dash five, paragraph a"]
+  expect examined("z) x\naa) x\ni) x").last()?.references == ["paragraph a a, item one"]
+  expect examined("(zzz) x\n(aaaa) x\n(i) x").last()?.references == ["paragraph a a a a, item one"]
+  expect examined("(a) x\n(i) x\n(ii) x\n(iiza) x").last()?.references
+    == ["paragraph a, item two z a"]
+}
+
 // The rest of this file writes documents, and compares all that's found in them with the model. So
 // it covers what the proofs take as given, from finding the labels to the old aid's guesses.
 table Ending | text: Str {
