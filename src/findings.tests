@@ -1,4 +1,5 @@
 import ./helpers
+import ./labels { Counter }
 import ./model { Family, Layout, Picks }
 
 fn examined(source: Str) -> List<Finding> {
@@ -64,6 +65,88 @@ test "an inserted label, or one late in a long list, has its own paragraphs" {
   expect examined("(zzz) x\n(aaaa) x\n(i) x").last()?.references == ["paragraph a a a a, item one"]
   expect examined("(a) x\n(i) x\n(ii) x\n(iiza) x").last()?.references
     == ["paragraph a, item two z a"]
+}
+
+// The next tests write lists in each way that NOTES.md allows, to see that no label is passed over.
+table Form | before: Str | after: Str {
+  pair     | "("         | ")"
+  closing  | ""          | ")"
+  dotted   | ""          | "."
+}
+
+fn Form.line(self, label: Str) -> Text { "{@before}{label}{@after} Pay.\n" }
+
+// `number` is from 1 to 99.
+fn nth_label(counter: Counter, number: Int) -> Text {
+  tens = ",x,xx,xxx,xl,l,lx,lxx,lxxx,xc".split(',').list()
+  units = ",i,ii,iii,iv,v,vi,vii,viii,ix".split(',').list()
+  small = match counter {
+    :digits => "{number}"
+    :letters | :capital_letters => "{Char(u8(97 + (number - 1) % 26))}".repeat(number.ceil_div(26))
+    :roman | :capital_roman => tens[number / 10] + units[number % 10]
+  }
+
+  if counter.is_capital { small.upper_ascii() } else { small }
+}
+
+// Expects `source` to be one list, with just these labels, each in order and with its own
+// reference.
+fn expect_list(source: Str, first_label: Str, labels: [Text]) {
+  declared = Scheme.parse("rule {first_label}")
+  split = Document.split(source, declared.styles())
+  expect split.paragraphs.map(it => it.label) == labels
+
+  found = examine(split, declared, 0)
+  expect found.all(it => it.order == :in_order and not it.references.is_empty())
+  expect Set.of(found.map(it => it.references)).size == labels.size
+}
+
+test "each label of a long list is found, however it counts and is written" {
+  counter = each(Counter.all)
+  form = each(Form.all)
+  labels = List.filled_by(99, at => nth_label(counter, at + 1))
+  source = labels.map(label => form.line(label)).join("")
+  expect_list(source, "{form.before}{counter.first}{form.after}", labels)
+}
+
+// What successive insertions add to a label.
+table Insertion | endings: Str {
+  letter        | "a"
+  two_letters   | "a b"
+  before_a      | "za"
+  dashed        | "-1"
+  pointed       | ".2"
+  then_a_number | "b .1 .1"
+  then_letters  | ".1 a b"
+  both_twice    | "-10 b -5 a"
+}
+
+// Returns a label, and then those that are inserted after it.
+fn with_insertions(label: Str, endings: Str) -> List<Text> {
+  var labels: List<Text> = [label]
+  for ending in endings.words() { labels.push(labels[labels.size - 1] + ending) }
+  labels
+}
+
+test "each inserted label in a pair of brackets is found" {
+  counter = each(Counter.all)
+  endings = each(Insertion.all).endings
+  for number in 1..40 {
+    labels = with_insertions(nth_label(counter, number), endings)
+    expect_list(labels.map(label => Form.pair.line(label)).join(""), "({counter.first})", labels)
+  }
+}
+
+test "so is each inserted section" {
+  (before, after) = each(("", "."), ("Section ", ""), ("§ ", "."))
+  endings = each(Insertion.all).endings
+  labels = with_insertions("4", if before.is_empty() { endings.upper_ascii() } else { "{endings}" })
+  expect_list(labels.map(label => "{before}{label}{after} Pay.\n").join(""), "1.", labels)
+}
+
+test "so is one with a point in it, and no dot after it" {
+  labels = with_insertions(each("4.1", "4A.1", "4.1.1"), each("A B", "ZA", "A .1"))
+  expect_list(labels.map(label => "{label} Pay.\n").join(""), "1.", labels)
 }
 
 // The rest of this file writes documents, and compares all that's found in them with the model. So
