@@ -46,7 +46,11 @@
 - Only the labels decide a level. Indentation, wording and sharing a line don't, though the last two
   decide what may be running text.
 - An inserted label adds up to two letters, or numbers, to the one before: (ha), (h-1), (h.1), (iia),
-  4A, 4AB and 4.1. (za) comes before (a), and 4ZA before 4A. Letters go on from z to aa and bb.
+  4A, 4AB, 4.1 and 4.1A. (za) comes before (a), and 4ZA before 4A. Letters go on from z to aa and bb.
+- A label that could be a word or an amount is text. So one with no opening bracket, Section or §
+  is a number, a letter or a repeated one, or a numeral below 100. Of those, only a number takes
+  insertions, and only capitals after its point. "pp. 4" and "ss. 4" are text. In a pair of brackets, a
+  numeral from 40 on takes just one inserted letter, which keeps out "(lien)".
 - Each label that a list skips is one missing paragraph, even at its start. So is each skipped level,
   as when (i) comes straight after a section's heading. "(h) [Repealed]" is an ordinary paragraph.
 - A gap isn't reported by itself. It's mentioned when the paragraph after it is announced.

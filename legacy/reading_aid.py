@@ -5,6 +5,7 @@ it is: the command compares its own answers with this guess, to say which refere
 """
 
 import re
+import string
 from typing import NamedTuple
 
 
@@ -14,9 +15,23 @@ class Paragraph(NamedTuple):
     text: str  # as written, from the label up to the next one
 
 
-_NUMBER = r"[0-9]+[A-Za-z]{0,2}(?:[-.][0-9]+)*"
-_LETTERS = r"(?:[ivxlcdm]+[A-Za-z]?|[IVXLCDM]+[A-Z]?|[A-Za-z]{1,3})(?:[-.]?[0-9]+)?"
 _SPACE = r"[^\S\r\n]"
+_REPEATED_LETTER = "|".join(f"{letter}+" for letter in string.ascii_letters)  # b, bb, bbb and so on
+
+# A label, with any letters and numbers that insertions have added to it.
+_NUMBER = r"[0-9]++(?:[A-Za-z]{0,2}[-.]?[0-9]++)*[A-Za-z]{0,2}"
+_LETTERS = (
+    rf"(?:(?:{_REPEATED_LETTER}|[ivx]+|[IVX]+)[A-Za-z]{{0,2}}|[ivxlcdm]+[A-Za-z]?|[IVXLCDM]+[A-Z]?)"
+    rf"(?:[-.]?{_NUMBER})?"
+)
+
+# With nothing before it, a label mustn't look like the end of a sentence: "any)", "it.", "5.30pm."
+# or the "pp." of "pp. 4".
+_BARE_LABEL = (
+    r"(?:[0-9]+[A-Za-z]{0,2}(?:[-.][0-9]+[A-Z]{0,2})*"
+    rf"|(?!(?:pp|ss)\.\s+[0-9])(?:{_REPEATED_LETTER})"
+    r"|(?:x[lc]?|[ivl])[ivx]*|(?:X[LC]?|[IVL])[IVX]*)"
+)
 
 # What follows a heading. It tells "Section 4 Rent" from "Section 4 of the Act", and "4.1 Rent"
 # from "4.1 million".
@@ -25,11 +40,10 @@ _TITLE = rf"(?=\.?{_SPACE}*(?:[\r\n]|\Z)|\.?{_SPACE}+[A-Z\[(\"“]|\.\s|\.?{_SPA
 _BRACKETED = rf"(?P<bracketed>{_NUMBER}|{_LETTERS})\)"
 _FIRST_LABEL = re.compile(
     rf"(?:\A\ufeff?|(?<=[\r\n])){_SPACE}*(?:"
-    rf"(?:(?P<open>\()|(?={_NUMBER}\)|[A-Za-z]\)|[ivx]+\)|[IVX]+\)))"  # "b)", but not "any)"
-    rf"{_BRACKETED}"
+    rf"(?:(?P<open>\()|(?={_BARE_LABEL}\))){_BRACKETED}"
     rf"|(?:Section|SECTION|Sec\.|SEC\.|§){_SPACE}*(?P<heading>{_NUMBER}){_TITLE}"
-    rf"|(?P<decimal>[0-9]+(?:\.[0-9]+)+){_TITLE}"
-    rf"|(?P<dotted>{_NUMBER}|[A-Za-z]|[ivx]+|[IVX]+)(?=\.(?:[\s(–—]|\Z))"
+    rf"|(?P<decimal>[0-9]+[A-Z]{{0,2}}(?:\.[0-9]+[A-Z]{{0,2}})+){_TITLE}"
+    rf"|(?P<dotted>{_BARE_LABEL})(?=\.(?:[\s(–—]|\Z))"
     r")"
 )
 _NEXT_LABEL = re.compile(rf"(?:[.–—-]|{_SPACE})*(?P<open>\(){_BRACKETED}")

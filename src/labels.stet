@@ -92,7 +92,8 @@ fn Meaning.add_letters(edit self, letters: Str) {
   }
 }
 
-// Adds an ending such as the "-1" of h-1 or the ".01" of 4.01. Returns false if it's anything else.
+// Adds an ending such as the "-1" of h-1 or the ".01A" of 4.01A. Returns false if it's anything
+// else.
 fn Meaning.add_numbers(edit self, ending: Str) -> Bool {
   var at = 0
   while at < ending.size {
@@ -106,7 +107,10 @@ fn Meaning.add_numbers(edit self, ending: Str) -> Bool {
     leading_zeros = end - at - "{rank}".size
     @position.push(rank)
     @spoken.add("{" zero".repeat(leading_zeros)} {numbers.in_words(rank)}")
-    at = end
+
+    at = ending.skip(end, alphabet)
+    if at - end > max_inserted_letters { return false }
+    @add_letters(ending[end..at])
   }
 
   true

@@ -22,6 +22,8 @@ test "an inserted label comes after the one that it's named for" {
   expect described("4AB", :digits) == "[4, 1, 2] four A B"
   expect described("4.01", :digits) == "[4, 1] four point zero one"
   expect described("4.10.2", :digits) == "[4, 10, 2] four point ten point two"
+  expect described("4.1A", :digits) == "[4, 1, 1] four point one A"
+  expect described("4.10b5-1", :digits) == "[4, 10, 2, 5, 1] four point ten b five dash one"
 }
 
 test "z marks an insertion before the first" {
@@ -45,7 +47,7 @@ test "they start at numeral fifty, and at the inserted letter i" {
   expect described("gi", :letters) == "[7, 9] g i, rare"
 }
 
-expect described(each("", "-1", "4-", "4 a", "4a4a", "é", "1000000000"), each(Counter.all)) == ""
+expect described(each("", "-1", "4-", "4 a", "4a4abc", "é", "1000000000"), each(Counter.all)) == ""
 
 expect spelled_out("xlii-1.20").spoken == "x l i i dash one point two zero"
 

@@ -53,7 +53,9 @@ class Extraction(unittest.TestCase):
 
     def test_prose_has_no_labels(self):
         for line in ["", "Section 4 of the Act", "Section 4(a) applies", "4.1 million", "30 days",
-                     "(which) is", "(a), and", "i.e. rent", "see (a) above", "any) of it"]:
+                     "(which) is", "(a), and", "i.e. rent", "see (a) above", "any) of it",
+                     "it. Then", "ill. Then", "5.30pm. Then", "2.5kg Sugar", "pp. 4", "ss. 4 and 5",
+                     "(lien) or"]:
             self.assertEqual(labels(line), [], line)
 
 
