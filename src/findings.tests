@@ -67,6 +67,11 @@ test "an inserted label, or one late in a long list, has its own paragraphs" {
     == ["paragraph a, item two z a"]
 }
 
+test "a list can start on its section's line, without an opening bracket" {
+  expect examined("4. a) Pay:\ni) rent").last()?.references
+    == ["section four, paragraph a, item one"]
+}
+
 // The next tests write lists in each way that NOTES.md allows, to see that no label is passed over.
 table Form | before: Str | after: Str {
   pair     | "("         | ")"
