@@ -154,6 +154,20 @@ test "so is one with a point in it, and no dot after it" {
   expect_list(labels.map(label => "{label} Pay.\n").join(""), "1.", labels)
 }
 
+test "a list's first label means the same on its parent's line as on its own" {
+  outer = each("4.", "4.1", "Section 4.", "§ 4", "(4)", "4)", "B.")
+  (middle, inner) = (each(Form.all), each(Form.all))
+  letter = "{middle.before}a{middle.after}"
+  numeral = "{inner.before}i{inner.after}"
+  declared = Scheme.parse("part A., section 1., rule (1), paragraph {letter}, item {numeral}")
+  heard = ["\n", " "].map(gap => {
+    source = "{outer}{gap}{letter}{gap}{numeral} Pay.\n{inner.line("ii")}{middle.line("b")}"
+    examine(Document.split(source, declared.styles()), declared, 0).map(it => it.references)
+  })
+
+  expect heard[0].size == 5 and heard[1] == heard[0]
+}
+
 // The rest of this file writes documents, and compares all that's found in them with the model. So
 // it covers what the proofs take as given, from finding the labels to the old aid's guesses.
 table Ending | text: Str {
