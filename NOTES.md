@@ -33,6 +33,7 @@
 - The older Python module is legacy/reading_aid.py, which was written here.
 - A label starts a line, or follows another label at the start of one. It looks like (h), h), h., 4.,
   4.1, Section 4, Sec. 4 or § 4. The first two are "in brackets". "Article 4" and a bare 4 aren't labels.
+  One that follows another is in brackets, or is "a." or "i.", so "(a) A. Smith" has just one.
 - A label in a pair of brackets needs no space before a letter or digit of any alphabet, an opening
   quotation mark, £, $ or €. I hear the same as with a space, even of the old aid. The word "(s)he"
   stays text, and so do (re), (un), (in), (de), (co), (non), (pre) and (sub) before a small letter,

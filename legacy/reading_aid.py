@@ -35,18 +35,22 @@ _BARE_LABEL = (
 
 # What follows a heading. It tells "Section 4 Rent" from "Section 4 of the Act", and "4.1 Rent"
 # from "4.1 million".
-_TITLE = rf"(?=\.?{_SPACE}*(?:[\r\n]|\Z)|\.?{_SPACE}+[A-Z\[(\"“]|\.\s|\.?{_SPACE}*[:–—]|{_SPACE}+-)"
+_TITLE_START = r"(?:[A-Z\[(\"“]|[ai][.)]\s)"
+_TITLE = rf"(?=\.?{_SPACE}*(?:[\r\n]|\Z)|\.?{_SPACE}+{_TITLE_START}|\.\s|\.?{_SPACE}*[:–—]|{_SPACE}+-)"
 
-_BRACKETED = rf"(?P<bracketed>{_NUMBER}|{_LETTERS})\)"
+_BRACKETED = rf"(?:(?P<open>\()|(?={_BARE_LABEL}\)))(?P<bracketed>{_NUMBER}|{_LETTERS})\)"
+_DOT = r"(?=\.(?:[\s(–—]|\Z))"
 _FIRST_LABEL = re.compile(
     rf"(?:\A\ufeff?|(?<=[\r\n])){_SPACE}*(?:"
-    rf"(?:(?P<open>\()|(?={_BARE_LABEL}\))){_BRACKETED}"
+    rf"{_BRACKETED}"
     rf"|(?:Section|SECTION|Sec\.|SEC\.|§){_SPACE}*(?P<heading>{_NUMBER}){_TITLE}"
     rf"|(?P<decimal>[0-9]+[A-Z]{{0,2}}(?:\.[0-9]+[A-Z]{{0,2}})+){_TITLE}"
-    rf"|(?P<dotted>{_BARE_LABEL})(?=\.(?:[\s(–—]|\Z))"
+    rf"|(?P<dotted>{_BARE_LABEL}){_DOT}"
     r")"
 )
-_NEXT_LABEL = re.compile(rf"(?:[.–—-]|{_SPACE})*(?P<open>\(){_BRACKETED}")
+
+# Any other word before a dot is likelier to be wording there, as in "(a) A. Smith" or "(b) 30."
+_NEXT_LABEL = re.compile(rf"(?:[.–—-]|{_SPACE})*(?P<start>)(?:{_BRACKETED}|(?P<dotted>[ai]){_DOT})")
 
 _AFTER_ANY_BRACKET = re.compile(r"[\s(\[–—-]|[A-Z]|\Z")
 _QUOTES_AND_CURRENCIES = "\"'“‘£$€"
@@ -77,7 +81,7 @@ def _find_labels(document):
 
         # A line can open with several labels, as "4. (a)(i) The tenant" does.
         while (match := _NEXT_LABEL.match(document, match.end())) and _is_label(document, match):
-            yield match.start("open"), match["bracketed"], True
+            yield match.start("start"), match[match.lastgroup], match.lastgroup == "bracketed"
 
 
 def extract_paragraphs(document):

@@ -182,7 +182,7 @@ data Draft { source: Text, words: List<Text>, lines: List<Int> }
 fn draft(labels: Str, ending: Ending) -> Draft {
   var written = Draft { source: "Lease", words: [], lines: [] }, line = 1
   for word in labels.words() {
-    // Only a label in brackets can follow another on its line.
+    // Any label in brackets can follow another on its line, but few before a dot can.
     shares_line = word.starts_with("+") and not word.ends_with(".") and line > 1
     if word.starts_with("?") {
       written.source.add(" See paragraph{ending.text}")

@@ -35,6 +35,11 @@ class Extraction(unittest.TestCase):
         self.assertEqual(labels("4.—(1) (a)(i) x (b) y"), ["4.", "(1)", "(a)", "(i)"])
         self.assertEqual(labels("(f)-(h) [Repealed]"), ["(f)", "(h)"])
 
+    def test_wording_after_a_label_is_not_another(self):
+        for wording in ["A. Smith", "30.", "s. 4", "i.e. rent", "a.m. only", "any) of it", "b)pay",
+                        "Section 4. Rent", "4.1 Rent"]:
+            self.assertEqual(labels(f"(a) {wording}"), ["(a)"], wording)
+
     def test_a_pair_of_brackets_needs_no_space_after_it(self):
         for line in ["(s)hedge", "(s)her", "(s)He", "(t)he", "(S)he", "(re)5", "(in)É", "(co)£5",
                      "(dis)honest", "(Re)insure"]:
