@@ -72,6 +72,13 @@ test "a list can start on its section's line, without an opening bracket" {
     == ["section four, paragraph a, item one"]
 }
 
+test "a clause can begin with a single quotation mark or an accented capital" {
+  for wording in ["‘Rent’ means", "Échéance"] {
+    expect examined("1.1 Terms\n1.2 {wording}\n(a) x").last()?.references
+      == ["section one point two, paragraph a"]
+  }
+}
+
 // The next tests write lists in each way that NOTES.md allows, to see that no label is passed over.
 table Form | before: Str | after: Str {
   pair     | "("         | ")"
