@@ -2,6 +2,7 @@
 """Tests the older Python module by itself."""
 
 import sys
+import unicodedata
 import unittest
 from pathlib import Path
 
@@ -25,6 +26,14 @@ class Extraction(unittest.TestCase):
         for line in ["4. Rent", "4.", "Section 4", "Section 4. Rent", "SEC. 4. RENT", "§ 4 Rent",
                      "Section 4: rent", "Section 4 - Rent", "\ufeff4. Rent", "\f4. Rent"]:
             self.assertEqual(labels(line), ["4."], line)
+
+    def test_any_capital_or_opening_quotation_mark_does_as_well_as_another(self):
+        capitals = [c for c in map(chr, range(sys.maxunicode + 1)) if unicodedata.category(c) == "Lu"]
+        for before in ["4.1 ", "Section 4 ", "§ 4 ", "4. ", "(b) ", "(b)", "b) "]:
+            for start in capitals + list("\"'“‘"):
+                self.assertEqual(len(labels(f"{before}{start}ent")), 1, before + start)
+        for capital in capitals:
+            self.assertEqual(labels(f"b){capital}ent"), ["(b)"], capital)
 
     def test_inserted_labels(self):
         document = "4A. x\n4.1 Rent\n4.2. x\n(ha) x\n(h-1) x\n(h.1) x\n(viiia) x\nb) x\nc. x"
