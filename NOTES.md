@@ -34,6 +34,9 @@
 - A label starts a line, or follows another label at the start of one. It looks like (h), h), h., 4.,
   4.1, Section 4, Sec. 4 or § 4. The first two are "in brackets". "Article 4" and a bare 4 aren't labels.
   One that follows another is in brackets, or is "a." or "i.", so "(a) A. Smith" has just one.
+- 4.1 and Section 4 are labels only at a line's end, or before a capital of any alphabet, an opening
+  bracket or quotation mark, a dot, colon or dash, or the a or i that starts a list. So "4.1 million"
+  and "Section 4 of the Act" are text.
 - A label in a pair of brackets needs no space before a letter or digit of any alphabet, an opening
   quotation mark, £, $ or €. I hear the same as with a space, even of the old aid. The word "(s)he"
   stays text, and so do (re), (un), (in), (de), (co), (non), (pre) and (sub) before a small letter,

@@ -16,6 +16,8 @@ class Paragraph(NamedTuple):
 
 
 _SPACE = r"[^\S\r\n]"
+_CAPITALS = "".join(filter(str.isupper, map(chr, range(0x20000))))  # Unicode has none above that.
+_QUOTES = "\"'“‘"
 _REPEATED_LETTER = "|".join(f"{letter}+" for letter in string.ascii_letters)  # b, bb, bbb and so on
 
 # A label, with any letters and numbers that insertions have added to it.
@@ -35,7 +37,7 @@ _BARE_LABEL = (
 
 # What follows a heading. It tells "Section 4 Rent" from "Section 4 of the Act", and "4.1 Rent"
 # from "4.1 million".
-_TITLE_START = r"(?:[A-Z\[(\"“]|[ai][.)]\s)"
+_TITLE_START = rf"(?:[{_CAPITALS}{_QUOTES}\[(]|[ai][.)]\s)"
 _TITLE = rf"(?=\.?{_SPACE}*(?:[\r\n]|\Z)|\.?{_SPACE}+{_TITLE_START}|\.\s|\.?{_SPACE}*[:–—]|{_SPACE}+-)"
 
 _BRACKETED = rf"(?:(?P<open>\()|(?={_BARE_LABEL}\)))(?P<bracketed>{_NUMBER}|{_LETTERS})\)"
@@ -52,8 +54,8 @@ _FIRST_LABEL = re.compile(
 # Any other word before a dot is likelier to be wording there, as in "(a) A. Smith" or "(b) 30."
 _NEXT_LABEL = re.compile(rf"(?:[.–—-]|{_SPACE})*(?P<start>)(?:{_BRACKETED}|(?P<dotted>[ai]){_DOT})")
 
-_AFTER_ANY_BRACKET = re.compile(r"[\s(\[–—-]|[A-Z]|\Z")
-_QUOTES_AND_CURRENCIES = "\"'“‘£$€"
+_AFTER_ANY_BRACKET = re.compile(rf"[\s(\[–—-]|[{_CAPITALS}]|\Z")
+_QUOTES_AND_CURRENCIES = _QUOTES + "£$€"
 _PREFIXES = {"re", "un", "in", "de", "co", "non", "pre", "sub"}  # as in "(sub)contractor"
 _SHE_OR_HE = re.compile(r"\(s\)he(?![^\W_])")
 
