@@ -58,6 +58,11 @@ test "the opening words are few, on one line, and safe for a terminal" {
 
 expect reported("(A) — Rent")[1].ends_with(" It begins: Rent.")
 
+test "the opening words keep an amount's point and sign" {
+  expect reported("(A) .5% of the rent")[1].ends_with(" It begins: .5% of the rent.")
+  expect reported("(A) -5 degrees")[1].ends_with(" It begins: -5 degrees.")
+}
+
 test "text is the last choice of a doubt" {
   expect reported("1. Rent\n(h) See item\n(i) above")[1]
     == "Line 3 is in doubt. It could be section one, paragraph i. Or it could be section "
