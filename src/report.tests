@@ -63,6 +63,26 @@ test "the opening words keep an amount's point and sign" {
   expect reported("(A) -5 degrees")[1].ends_with(" It begins: -5 degrees.")
 }
 
+// It starts with whatever could be mistaken for a label's punctuation.
+table Lead | text: Str {
+  point    | "."
+  hyphen   | "-"
+  en_dash  | "–"
+  em_dash  | "—"
+  colon    | ":"
+  bracket  | ")"
+  comma    | ","
+}
+
+type FewLeads = List<Lead> where it.size <= 3
+
+test "the first word is quoted whole, whatever comes before it" (leads: FewLeads, number: u8) {
+  word = "{leads.map(lead => "{lead.text}").join("")}{number}"
+  for label in ["(A) ", "B) ", "C. ", "(A) - ", "D.— ", "(A) – ", "Section 1000000000: "] {
+    expect reported("{label}{word} is due.")[1].ends_with(" It begins: {word} is due.")
+  }
+}
+
 test "text is the last choice of a doubt" {
   expect reported("1. Rent\n(h) See item\n(i) above")[1]
     == "Line 3 is in doubt. It could be section one, paragraph i. Or it could be section "
