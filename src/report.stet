@@ -12,7 +12,6 @@ import ./report_rules {
 
 const max_opening_words = 8
 const running_text = "part of the sentence before it"
-const label_punctuation = ascii_set(").:- \t")
 
 // Returns a summary, and then a line for each paragraph that needs attention, in order.
 pub fn changes(document: Document, found: [Finding]) -> List<Text> {
@@ -214,10 +213,15 @@ fn announcement(paragraph: Paragraph, finding: Finding) -> Text {
 
 // Returns a sentence with the first words after the label, to tell the paragraph by.
 fn opening(paragraph: Paragraph) -> Text {
-  (_, some(rest)) = paragraph.text.cut_text(paragraph.label) else return ""
-  body = rest[rest.skip(0, label_punctuation)..].trim_prefix("—").trim_prefix("–")
-  all_words = unicode.words(body)
-  words = all_words.first_items(max_opening_words).join(" ")
-  shown = printf.replace_control_chars(words.trim_chars(ascii_set(".,;: ")))
-  if shown.is_empty() { "" } else { " It begins: {shown}." }
+  (_, some(rest)) =
+    paragraph.text.cut_text(paragraph.label) else panic("a paragraph's text has its label")
+
+  // Punctuation is left out where it ends the label or stands alone, but not from a word like .5%.
+  (_, body) = unicode.split_prefix_where(rest, is_separator)
+  words = unicode.words(body)
+  start = words.find_where(word => not word.chars.all(is_separator)) else return ""
+  quoted = words[start..].first_items(max_opening_words).join(" ")
+  " It begins: {printf.replace_control_chars(quoted.trim_end_chars(ascii_set(".,;: ")))}."
 }
+
+fn is_separator(c: Char) -> Bool { c is ')' | '.' | ',' | ';' | ':' | '-' | '–' | '—' }
