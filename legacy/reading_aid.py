@@ -18,7 +18,9 @@ class Paragraph(NamedTuple):
 _SPACE = r"[^\S\r\n]"
 _CAPITALS = "".join(filter(str.isupper, map(chr, range(0x20000))))  # Unicode has none above that.
 _QUOTES = "\"'“‘"
-_REPEATED_LETTER = "|".join(f"{letter}+" for letter in string.ascii_letters)  # b, bb, bbb and so on
+
+# b, bb, bbb and so on. "bb*" is quicker to rule out than "b+".
+_REPEATED_LETTER = "|".join(f"{letter}{letter}*" for letter in string.ascii_letters)
 
 # A label, with any letters and numbers that insertions have added to it.
 _NUMBER = r"[0-9]++(?:[A-Za-z]{0,2}[-.]?[0-9]++)*[A-Za-z]{0,2}"
@@ -38,7 +40,9 @@ _BARE_LABEL = (
 # What follows a heading. It tells "Section 4 Rent" from "Section 4 of the Act", and "4.1 Rent"
 # from "4.1 million".
 _TITLE_START = rf"(?:[{_CAPITALS}{_QUOTES}\[(]|[ai][.)]\s)"
-_TITLE = rf"(?=\.?{_SPACE}*(?:[\r\n]|\Z)|\.?{_SPACE}+{_TITLE_START}|\.\s|\.?{_SPACE}*[:–—]|{_SPACE}+-)"
+_TITLE = (
+    rf"(?=\.?{_SPACE}*(?:[\r\n]|\Z)|\.?{_SPACE}+{_TITLE_START}|\.\s|\.?{_SPACE}*[:–—]|{_SPACE}+-)"
+)
 
 _BRACKETED = rf"(?:(?P<open>\()|(?={_BARE_LABEL}\)))(?P<bracketed>{_NUMBER}|{_LETTERS})\)"
 _DOT = r"(?=\.(?:[\s(–—]|\Z))"
@@ -51,7 +55,8 @@ _FIRST_LABEL = re.compile(
     r")"
 )
 
-# Any other word before a dot is likelier to be wording there, as in "(a) A. Smith" or "(b) 30."
+# After another label, only a. and i. count before a dot. The rest are often wording, as in
+# "(a) A. Smith" or "(b) 30."
 _NEXT_LABEL = re.compile(rf"(?:[.–—-]|{_SPACE})*(?P<start>)(?:{_BRACKETED}|(?P<dotted>[ai]){_DOT})")
 
 _AFTER_ANY_BRACKET = re.compile(rf"[\s(\[–—-]|[{_CAPITALS}]|\Z")
