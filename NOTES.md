@@ -1,6 +1,17 @@
 # Notes
 
 ## Open questions about the spec
+- **Should "3.1 to pay the rent" be a clause?** It's passed over in silence, like "3.1 million", so its
+  (a) is "section three, paragraph a". So are ha), "(h)." and the A of "4. A. Rent", and a label after an
+  invisible character or an unusual line break. Each could instead be a line that may be running
+  text, which is always heard, but that widens your one rule for such lines.
+- **Should a list that starts again be a doubt?** Where two definitions each have (i) and (ii), the
+  second (i) is announced as paragraph i, with eight paragraphs missing and no doubt. That's because
+  any gap is believed before a label out of order. A limit on the gap would change that.
+- **Does 4A come after 4.2?** Letters and numbers share one count of insertions, so 4A ranks with 4.1,
+  and is called out of order there. Putting every 4.n first would call 4.2 out of order after 4A.
+- **How long can one list be, in a scheme that repeats a kind of label?** Memory grows with the square
+  of its length (README.md, "Size"). The search could drop unlikely readings, but might hide a doubt.
 - **What did the old aid say of a label that has no meaning at the level that it guessed?** It takes
   (xlviii) for a letter. Nothing gives its words, so I spell the label: "paragraph x l v i i i".
 - **Can a list start at 0?** I kept it as it was, so "0. Definitions" is out of order, as is 4.0 after 4.
@@ -31,6 +42,7 @@
 - The scheme is declared by `--scheme`. Without it, it's the brief's example: numbered sections,
   lettered paragraphs and Roman items.
 - The older Python module is legacy/reading_aid.py, which was written here.
+- A line ends with LF, CR or both. Only white space may come before its first label.
 - A label starts a line, or follows another label at the start of one. It looks like (h), h), h., 4.,
   4.1, Section 4, Sec. 4 or § 4. The first two are "in brackets". "Article 4" and a bare 4 aren't labels.
   One that follows another is in brackets, or is "a." or "i.", so "(a) A. Smith" has just one.
@@ -62,5 +74,6 @@
 - A label that isn't in the scheme, or has a number over 999,999,999, gets no reference, and doesn't
   affect any other. It's announced in the same way on a line of running text. If the old aid gave it
   a level, I hear of that in the paragraphs that it then got wrong.
+- "It begins" quotes up to eight words, each whole, without the punctuation that ends the label.
 - Readings that sound the same aren't a doubt. Two levels can't have the same name.
 - The old aid is given the declared scheme, and picks the outermost level that suits its guess.

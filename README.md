@@ -39,6 +39,15 @@ and in h, i alone it's in doubt. NOTES.md has the details.
 Be warned that (g) then (i), at a section's end, is read as item one, with no doubt announced. It
 could be paragraph i with h deleted, and `--extra-deletions 1` says so.
 
+A list that starts again can mislead too. If two definitions each have items (i) and (ii), you hear
+that the second (i) is paragraph i, and how many missing paragraphs that assumes.
+
+## Labels that are missed
+A label that looks like ordinary wording is passed over without a warning, and the paragraphs inside
+it get the wrong reference. The likeliest is a decimal clause that begins with a small letter, a digit
+or a currency sign, as in "3.1 to pay the rent". Others are "ha)", "(h)." and a label in the middle of
+a line, as in "4. Rent. (a) Pay". With `--all`, you can hear that it has no announcement.
+
 ## Wrapped lines
 A sentence can wrap just before something that looks like a label, as in "added under section" and
 then "7. This requirement". A line may be running text when the line directly before it, ignoring
@@ -58,7 +67,7 @@ such a line is announced as text if that needs fewer missing paragraphs, as for 
 Other wrapped lines are still taken for labels, such as "(b) above" after "paragraphs (a) and".
 
 ## How sure it is
-Proved, for any document and any scheme, on a run that finishes:
+Proved, for the labels that were found in any document, in any scheme, on a run that finishes:
 - A label is tried at every level whose labels are written that way, and at no other. What's missing
   or out of order before it, and whether a rare meaning counts, follow the rules in NOTES.md, as
   src/step_rules.stet states them. So a repeated label is out of order, each skipped number is one
@@ -89,7 +98,7 @@ Checked on every run: the pieces that the Python module returns add up to exactl
 Only tested, though the proofs take them as given:
 - reading the scheme, finding the labels, and finding the lines that may be running text
 - what each label can mean: its number, its words, whether it's rare, and which meaning comes first
-- the level that the old aid guesses, and line numbers
+- the level that the old aid guesses, how it spells a label that it can't read, and line numbers
 
 The words after "It begins", the error messages and the exit codes are only tested too. It isn't
 proved that every run finishes, and a large one can run out of memory.
@@ -102,7 +111,8 @@ and its documents have at most eight labels.
 With the default scheme, 200,000 paragraphs take about 2 seconds and 200 MB. A scheme that uses one
 kind of label at several levels costs far more, and more again as its sections get longer. With the
 seven levels of United States regulations, 20,000 paragraphs in ordinary sections take about 700 MB,
-and 3,000 in just two sections take 1 GB.
+and 3,000 in just two sections take 1 GB. The cost there grows with the square of a list's length: 100
+numbered paragraphs of five items each take 130 MB, and 400 take 2 GB.
 
 Wrapped lines cost little, unless section after section starts on a line that may be running text.
 The cost then grows with the square of that run, and 2,000 such sections in a row take about 600 MB.
