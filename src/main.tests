@@ -244,3 +244,48 @@ test "a word that starts with brackets stays text" with scenarios {
     """
   expect_report("--all", input, expected)
 }
+
+test "a list that starts again stays in its paragraph, and is out of order" with scenarios {
+  input = """
+    1. Definitions
+    (a) In this lease:
+    "Rent" means:
+    (i) the base rent; and
+    (ii) the service charge.
+    "Term" means:
+    (i) five years; or
+    (ii) any extension.
+    2. Rent
+
+    """
+  expected = """
+    Checked 7 labeled paragraphs. No reference has changed. No reference is in doubt. 1 label may be out of order, so the references nearby may be wrong.
+    Line 7 is section one, paragraph a, item one. Its label is out of order. It begins: five years; or.
+
+    """
+  expect_report("", input, expected)
+}
+
+test "starting again is weighed against a gap, and can tie with one" with scenarios {
+  input = """
+    1. Duties
+    (a) Pay:
+    (i) rent;
+    (ii) rates.
+    (i) Insure.
+    (j) Repair.
+    2. Rights
+    (g) Enter:
+    (i) by day;
+    (ii) on notice.
+    (i) Inspect.
+
+    """
+  expected = """
+    Checked 11 labeled paragraphs. 1 reference has changed. 1 reference is in doubt. 1 label may be out of order, so the references nearby may be wrong.
+    Line 5 is section one, paragraph i. The old aid said section one, paragraph a, item one. This assumes that 7 paragraphs are missing before it. It begins: Insure.
+    Line 11 is in doubt. It could be section two, paragraph i. Or it could be section two, paragraph g, item one. The old aid said section two, paragraph g, item one. Its label may be out of order. It begins: Inspect.
+
+    """
+  expect_report("", input, expected)
+}
