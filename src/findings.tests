@@ -121,6 +121,29 @@ test "each label of a long list is found, however it counts and is written" {
   expect_list(source, "{form.before}{counter.first}{form.after}", labels)
 }
 
+type Length = Int where 2 <= it <= 12
+type Lengths = List<Length> where it.size <= 5
+
+// The old aid is right about these documents.
+test "lists that start again stay where they are, and each start is heard" (lengths: Lengths) {
+  counter = each(Counter.digits, Counter.roman, Counter.capital_roman)
+  paragraphs = each(1..8)  // Under (h), an (i) could just as well be a paragraph.
+  var labels = List.filled_by(paragraphs, at => nth_label(:letters, at + 1))
+  var orders = List.filled(paragraphs, Order.in_order)
+  for at, length in lengths {
+    for item in 1..=length {
+      labels.push(nth_label(counter, item))
+      orders.push(if at > 0 and item == 1 { :out_of_order } else { :in_order })
+    }
+  }
+
+  declared = Scheme.parse("paragraph (a), item ({counter.first})")
+  source = labels.map(label => Form.pair.line(label)).join("")
+  found = examine(Document.split(source, declared.styles()), declared, 0)
+  expect found.map(it => it.order) == orders
+  expect found.all(it => it.references == [it.old_reference else ""] and it.missing_before == 0)
+}
+
 // What successive insertions add to a label.
 table Insertion | endings: Str {
   letter        | "a"

@@ -92,7 +92,8 @@ pub table Mark | text: Str {
 pub data Verdict { reference: Text, out_of_order: Int = 0, missing: Int = 0 }
 
 // `open` has the latest paragraph at each level, until one at an outer level closes it.
-data Reading { open: List<Sense?>, verdicts: List<Verdict> }
+// `restarts` counts the times that a list went back to its first label from a later one.
+data Reading { open: List<Sense?>, verdicts: List<Verdict>, restarts: Int = 0 }
 
 data Level { name: Str, first_label: Str }
 
@@ -168,14 +169,17 @@ fn verdict_on(levels: [Level], open: [Sense?], level: Int, sense: Sense) -> Verd
 
 // Returns every way for a reading to take one more label.
 fn continued(levels: [Level], reading: Reading, word: Str) -> List<Reading> {
-  Reading { open, verdicts } = reading
-  as_text = Reading { open, verdicts: verdicts + [Verdict { reference: "text" }] }
+  Reading { open, verdicts, restarts } = reading
+  as_text = Reading { ..reading, verdicts: verdicts + [Verdict { reference: "text" }] }
   if word.starts_with("+") and verdicts.last()?.reference == "text" { return [as_text] }
 
   var longer: List<Reading> = if word.starts_with("?") { [as_text] } else { [] }
   senses = senses_of(levels, word)
   if senses.is_empty() {
-    longer.push(Reading { open, verdicts: verdicts + [Verdict { reference: said(levels, open) }] })
+    longer.push(Reading {
+      ..reading,
+      verdicts: verdicts + [Verdict { reference: said(levels, open) }],
+    })
   }
 
   for (level, sense) in senses {
@@ -185,14 +189,20 @@ fn continued(levels: [Level], reading: Reading, word: Str) -> List<Reading> {
       if verdict.out_of_order > 0 or not (verdict.missing <= 5 or is_among_rare) { continue }
     }
 
-    longer.push(Reading { open: opened(open, level, sense), verdicts: verdicts + [verdict] })
+    is_restart = sense.label == sense.kind and position_of(open[level]) > position_of(sense)
+    longer.push(Reading {
+      open: opened(open, level, sense),
+      verdicts: verdicts + [verdict],
+      restarts: restarts + if is_restart { 1 } else { 0 },
+    })
   }
 
   longer
 }
 
+// A restart is weighed as one missing paragraph, instead of as a label out of order.
 fn Reading.cost(self) -> (Int, Int) {
-  (@verdicts.sum(it => it.out_of_order), @verdicts.sum(it => it.missing))
+  (@verdicts.sum(it => it.out_of_order) - @restarts, @verdicts.sum(it => it.missing) + @restarts)
 }
 
 // Returns what the fitting readings make of each label in a line such as "4. h ?a +i".
