@@ -5,9 +5,6 @@
   (a) is "section three, paragraph a". So are ha), "(h)." and the A of "4. A. Rent", and a label after an
   invisible character or an unusual line break. Each could instead be a line that may be running
   text, which is always heard, but that widens your one rule for such lines.
-- **Should a list that starts again be a doubt?** Where two definitions each have (i) and (ii), the
-  second (i) is announced as paragraph i, with eight paragraphs missing and no doubt. That's because
-  any gap is believed before a label out of order. A limit on the gap would change that.
 - **Does 4A come after 4.2?** Letters and numbers share one count of insertions, so 4A ranks with 4.1,
   and is called out of order there. Putting every 4.n first would call 4.2 out of order after 4A.
 - **How long can one list be, in a scheme that repeats a kind of label?** Memory grows with the square
@@ -28,12 +25,16 @@
 5. If the old aid told me a different reference, I hear about it.
 6. A label that's out of order, or isn't in the scheme, is never passed over in silence.
 7. No label is taken as text without my being told, and if it could be either, I hear both.
+8. A list that starts again is never passed over in silence.
 
 ## Other rules
 - A reading fits when no other needs fewer missing paragraphs, since otherwise even (h) (i) (j) would
   be in doubt. `--extra-deletions` widens the doubt, and is 0 by default.
-- If no reading keeps the labels in order, as with a repeated label or a table of contents, the
-  readings with the fewest labels out of order are used, and those labels are announced.
+- If no reading keeps the labels in order, as with a repeated label, the readings with the fewest
+  labels out of order are used, and those labels are announced.
+- A list starts again when it goes back to 1, a, A, i or I from any later label, even an inserted one
+  such as (ia). That's weighed as one missing paragraph, for `--extra-deletions` too. But I hear that
+  the label is out of order, and of no gap. (i) straight after (i) is an ordinary repeat.
 - Some meanings are rare: Roman numerals from 50, doubled letters, and inserted letters from i on, as
   in (hi). Beside a commoner meaning of the same label, one counts only if it's in order, and either
   at most five paragraphs are missing before it or its list is already among rare labels. So a

@@ -39,8 +39,9 @@ and in h, i alone it's in doubt. NOTES.md has the details.
 Be warned that (g) then (i), at a section's end, is read as item one, with no doubt announced. It
 could be paragraph i with h deleted, and `--extra-deletions 1` says so.
 
-A list that starts again can mislead too. If two definitions each have items (i) and (ii), you hear
-that the second (i) is paragraph i, and how many missing paragraphs that assumes.
+A list that goes back to its first label (1, a or i, in either case) from a later one is weighed as
+one missing paragraph, instead of as a label out of order. So if two definitions under (a) each have
+(i) and (ii), the second (i) is item one again. You still hear that its label is out of order.
 
 ## Labels that are missed
 A label that looks like ordinary wording is passed over without a warning, and the paragraphs inside

@@ -2,9 +2,9 @@
 import ./document { Document }
 import ./labels { spelled_out }
 import ./old_aid { Paragraph }
-import ./readings { Reading, fits }
+import ./readings { Reading, fits, state_before }
 import ./scheme { Place, Scheme }
-import ./step_rules { entered }
+import ./step_rules { entered, starts_again }
 import ./steps { Label, Reference, Step }
 import ./wrapping
 
@@ -188,6 +188,31 @@ pub fn examine(document: Document, declared: Scheme, extra_deletions: u32) -> Li
         fits(placed, reading.steps, extra_deletions)
           and finding.missing_before == reading.steps[index].cost.missing
       }
+  }
+
+  // **No list starts again in silence,** in any fitting reading, and that's never told as a gap.
+  claim every reading: Reading {
+    if fits(placed, reading.steps, extra_deletions) {
+      every index, finding in result {
+        if readings.own_place(placed, reading.steps, index) is some(place)
+            and starts_again(state_before(reading.steps, index).reference, place) {
+          finding.order != :in_order and finding.missing_before == 0
+        }
+      }
+    }
+  } by {
+    prove every index, finding in result {
+      if readings.own_place(placed, reading.steps, index) is some(place)
+          and starts_again(state_before(reading.steps, index).reference, place) {
+        finding.order != :in_order and finding.missing_before == 0
+      }
+    } by {
+      step_rules.starting_again_is_out_of_order(
+        state_before(reading.steps, index),
+        placed[index],
+        reading.steps[index],
+      )
+    }
   }
 
   labels = labels_of(document, declared)

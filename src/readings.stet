@@ -2,7 +2,7 @@
 //
 // There can be exponentially many, so they aren't listed. What a label can do depends only on the
 // state before it. So one pass finds the least cost of reaching each state, and a pass
-// backward finds the least cost of going on from it to the end.
+// backward finds the least cost of going on from it to the end. A cost here is a sum of weights.
 import ./scheme { Place }
 import ./step_rules { Total, exact, is_step }
 import ./steps { Cost, Label, State, Step, steps_from }
@@ -15,8 +15,8 @@ pub spec data Reading { steps: List<Step> }
 
 pub spec fn total(path: [Step]) -> Total {
   Total {
-    out_of_order: path.sum(step => step.cost.out_of_order),
-    missing: path.sum(step => step.cost.missing),
+    out_of_order: path.sum(step => step.weight.out_of_order),
+    missing: path.sum(step => step.weight.missing),
   }
 }
 
@@ -165,9 +165,9 @@ fn look_ahead(reached: Costs, label: Label) -> Costs {
     for at, step in choices {
       invariant is_reached(reached, label, next)
       invariant every to, cost in earlier { has_at_most(next, to, exact(cost)) }
-      invariant every done in choices[..at] { has_at_most(next, done.to, both(spent, done.cost)) }
+      invariant every done in choices[..at] { has_at_most(next, done.to, both(spent, done.weight)) }
 
-      keep_least(edit next, step.to, spent.plus(step.cost))
+      keep_least(edit next, step.to, spent.plus(step.weight))
     }
   }
 
@@ -201,7 +201,7 @@ fn look_back(reached: Costs, label: Label, remaining: Costs, limit: Cost) -> (Co
       }
 
       rest = remaining.get(step.to) else continue
-      to_finish = step.cost.plus(rest)
+      to_finish = step.weight.plus(rest)
       if spent.plus(to_finish).is_at_most(limit) {
         keep_least(edit before, from, to_finish)
         found.add(step)

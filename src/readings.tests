@@ -64,6 +64,17 @@ test "a label out of order doesn't spoil the rest" {
   expect levels("1. 2. 1. a b c c d h i j") == "S S S P P P P P P P P"
 }
 
+test "only a return to a list's first label weighs as little as one gap" {
+  expect levels("a i ii i") == "P I I I"
+  expect levels("a i ia i") == "P I I I"
+  expect levels("g i ii i") == "P I I I|P"
+  expect levels("f i ii i") == "P I I I"
+  expect levels("f i ii i", 1) == "P I I I|P"
+  expect levels("a i i") == "P I|P I|P"
+  expect levels("a iv v v") == "P I I P"
+  expect levels("a v vi v") == "P I I P"
+}
+
 test "running text is weighed with the other readings" {
   expect levels("1. a ?7. b") == "S P T P"
   expect levels("1. ?a b") == "S P P"

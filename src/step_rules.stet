@@ -15,7 +15,9 @@ pub spec fn exact(cost: Cost) -> Total {
 pub spec fn is_step(from: State, label: Label, step: Step) -> Bool {
   opaque
   is_in_text = label.setting == :same_line and from.is_text
-  changes_nothing = step.to.reference == from.reference and step.cost == Cost {}
+  changes_nothing = step.to.reference == from.reference
+    and step.cost == Cost {}
+    and step.weight == Cost {}
   if step.to.is_text {
     changes_nothing and (is_in_text or label.setting == :may_be_running_text)
   } else if is_in_text {
@@ -32,6 +34,7 @@ pub spec fn is_step_to(from: [Place], label: Label, place: Place, step: Step) ->
     and counts(from, label, place)
     and step.to.reference == entered(from, place)
     and exact(step.cost) == cost_at(from, place)
+    and exact(step.weight) == weight_at(from, place)
 }
 
 // A paragraph's reference keeps the levels outside its own, and drops the rest.
@@ -62,6 +65,23 @@ pub spec fn cost_at(from: [Place], place: Place) -> Total {
   Total { ..start, missing: start.missing + place.level - first_free_level }
 }
 
+// A list starts again when it goes back to its first label from a later one.
+pub spec fn starts_again(from: [Place], place: Place) -> Bool {
+  at = from.find_where(other => other.level == place.level) else return false
+  place.meaning.position is [1]
+    and from[at].meaning.position is [number, ..]
+    and (number > 1 or (number == 1 and from[at].meaning.position.size > 1))
+}
+
+pub spec fn weight_at(from: [Place], place: Place) -> Total {
+  opaque
+  if starts_again(from, place) {
+    Total { out_of_order: 0, missing: 1 }
+  } else {
+    cost_at(from, place)
+  }
+}
+
 // A label is in order if it's ahead of the one before, where they first differ. Each 1 that it's
 // ahead by, there or in a later insertion, is a paragraph, and all but itself are missing.
 pub spec fn cost_in_list(previous: [Number], next: [Number]) -> Total {
@@ -89,6 +109,14 @@ pub proof fn going_back_is_out_of_order(previous: [Number], next: [Number]) {
   }
 
   claim cost_in_list(previous, next).out_of_order + cost_in_list(next, previous).out_of_order >= 1
+}
+
+// However little it weighs, a list's new start is out of order, with nothing missing.
+pub proof fn starting_again_is_out_of_order(from: State, label: Label, step: Step) {
+  require is_step(from, label, step), not step.to.is_text, not label.places.is_empty()
+  claim if step.to.reference.last() is some(own) and starts_again(from.reference, own) {
+    step.cost == Cost { out_of_order: 1 }
+  }
 }
 
 // A higher number is in order, with the numbers between them missing, whatever was inserted there.

@@ -1,7 +1,9 @@
 // How one label takes a reader from one reference to the next, and what that has to assume.
 import ./numbers { Number }
 import ./scheme { Place }
-import ./step_rules { cost_at, cost_in_list, entered, exact, is_step, is_step_to, counts }
+import ./step_rules {
+  cost_at, cost_in_list, entered, exact, is_step, is_step_to, counts, weight_at,
+}
 import ./wrapping { Setting }
 
 // A label has no places if it isn't in the scheme.
@@ -27,7 +29,9 @@ pub fn Cost.is_at_most(self, other: Cost) -> Bool {
 // Where a reader is after a label, and whether that label was taken as running text.
 pub data State { reference: Reference = [], is_text: Bool = false }
 
-pub data Step { to: State, cost: Cost }
+// The listener is told of `cost`, while `weight` decides which readings fit. They differ only where
+// a list starts again.
+pub data Step { to: State, cost: Cost = Cost {}, weight: Cost = Cost {} }
 
 // Without this, a repeated (c) would be item one hundred, with 99 items deleted.
 const max_missing_before_rare = 5
@@ -45,7 +49,9 @@ pub fn steps_from(from: State, label: Label) -> List<Step> {
 
   // Text assumes nothing, and moves no reference.
   claim every step in result {
-    if step.to.is_text { step.to.reference == from.reference and step.cost == Cost {} }
+    if step.to.is_text {
+      step.to.reference == from.reference and step.cost == Cost {} and step.weight == Cost {}
+    }
   }
 
   // Only a line that may be running text is read as text, and then all its labels are.
@@ -84,20 +90,19 @@ pub fn steps_from(from: State, label: Label) -> List<Step> {
 
     cost = cost_of(from.reference, place)
     if not (has_common_meaning and is_far_fetched(from.reference, place, cost)) {
-      steps.push(Step { to: State { reference: enter(from.reference, place) }, cost })
+      weight = weight_of(from.reference, place, cost)
+      steps.push(Step { to: State { reference: enter(from.reference, place) }, cost, weight })
     }
   }
 
   // A label that isn't in the scheme leaves the reference as it was.
-  if steps.is_empty() {
-    steps.push(Step { to: State { reference: from.reference }, cost: Cost {} })
-  }
+  if steps.is_empty() { steps.push(Step { to: State { reference: from.reference } }) }
 
   if label.setting == :may_be_running_text { steps.push(as_text(from)) }
   steps
 }
 
-fn as_text(from: State) -> Step { Step { to: State { ..from, is_text: true }, cost: Cost {} } }
+fn as_text(from: State) -> Step { Step { to: State { ..from, is_text: true } } }
 
 // Beside a commoner meaning, a rare one counts only in a list that has nearly reached it, or is
 // already among rare ones.
@@ -127,6 +132,15 @@ fn cost_of(from: [Place], place: Place) -> Cost {
   parent = from.last_where(outer => outer.level < place.level)
   skipped_levels = place.level - (parent?.level else -1) - 1
   cost_between([], place.meaning.position).plus(Cost { missing: skipped_levels })
+}
+
+// Lists often start again, as under each of several definitions, so that weighs just one gap.
+fn weight_of(from: [Place], place: Place, cost: Cost) -> Cost {
+  claim if exact(cost) == cost_at(from, place) { exact(result) == weight_at(from, place) }
+
+  if cost.out_of_order == 0 or place.meaning.position is not [1] { return cost }
+  sibling = from.first_where(other => other.level == place.level) else return cost
+  if sibling.meaning.position is [1] { cost } else { Cost { missing: 1 } }
 }
 
 // Compares two positions in one list. From g to ib, the missing ones are h, i and ia.

@@ -25,13 +25,13 @@ spec fn is_start(costs: Costs) -> Bool {
 
 spec fn leads_to(from: State, spent: Cost, label: Label, to: State, cost: Cost) -> Bool {
   any step: Step {
-    is_step(from, label, step) and step.to == to and exact(cost) == both(spent, step.cost)
+    is_step(from, label, step) and step.to == to and exact(cost) == both(spent, step.weight)
   }
 }
 
 spec fn reaches_all(from: State, spent: Cost, label: Label, next: Costs) -> Bool {
   every step: Step {
-    if is_step(from, label, step) { has_at_most(next, step.to, both(spent, step.cost)) }
+    if is_step(from, label, step) { has_at_most(next, step.to, both(spent, step.weight)) }
   }
 }
 
@@ -62,20 +62,20 @@ spec fn is_end(reached: Costs, remaining: Costs) -> Bool {
 
 spec fn can_finish(spent: Cost, step: Step, remaining: Costs, limit: Cost) -> Bool {
   remaining.get(step.to) is some(rest)
-    and is_within(add(exact(spent), both(step.cost, rest)), exact(limit), 0)
+    and is_within(add(exact(spent), both(step.weight, rest)), exact(limit), 0)
 }
 
 spec fn is_kept(from: State, step: Step, remaining: Costs, before: Costs, found: [Step]) -> Bool {
   found.has(step)
     and remaining.get(step.to) is some(rest)
-    and has_at_most(before, from, both(step.cost, rest))
+    and has_at_most(before, from, both(step.weight, rest))
 }
 
 spec fn finishes_for(from: State, label: Label, remaining: Costs, cost: Cost) -> Bool {
   any step: Step {
     is_step(from, label, step)
       and remaining.get(step.to) is some(rest)
-      and exact(cost) == both(step.cost, rest)
+      and exact(cost) == both(step.weight, rest)
   }
 }
 
@@ -159,7 +159,7 @@ proof fn start_is_bounded(labels: [Label], reached: [Costs], path: [Step], index
     start_is_bounded(labels, reached, path, index - 1)
     prove is_next(reached[index - 1], labels[index - 1], reached[index])
     prove is_step(state_before(path, index - 1), labels[index - 1], path[index - 1])
-    prove total(path[..index]) == add(total(path[..index - 1]), exact(path[index - 1].cost))
+    prove total(path[..index]) == add(total(path[..index - 1]), exact(path[index - 1].weight))
   }
 }
 
@@ -207,7 +207,7 @@ proof fn one_more_step(
 ) {
   require is_start_of(labels, path, index, from, cost), index < labels.size
   require is_step(from, labels[index], step)
-  claim is_start_of(labels, path + [step], index + 1, step.to, add(cost, exact(step.cost)))
+  claim is_start_of(labels, path + [step], index + 1, step.to, add(cost, exact(step.weight)))
 }
 
 spec fn is_reachable(labels: [Label], index: Int, to: State, cost: Total) -> Bool {
@@ -222,9 +222,9 @@ proof fn shows_reachable(labels: [Label], start: Reading, index: Int, to: State,
 proof fn reach_further(labels: [Label], index: Int, from: State, cost: Total, step: Step) {
   require is_reachable(labels, index, from, cost), 0 <= index < labels.size
   require is_step(from, labels[index], step)
-  claim is_reachable(labels, index + 1, step.to, add(cost, exact(step.cost)))
+  claim is_reachable(labels, index + 1, step.to, add(cost, exact(step.weight)))
 
-  further = add(cost, exact(step.cost))
+  further = add(cost, exact(step.weight))
   prove every start: Reading {
     if is_start_of(labels, start.steps, index, from, cost) {
       is_reachable(labels, index + 1, step.to, further)
@@ -247,7 +247,7 @@ proof fn start_is_met(labels: [Label], reached: [Costs], index: Int) {
     prove every from, spent in reached[index - 1] {
       every step: Step {
         if is_step(from, labels[index - 1], step) {
-          is_reachable(labels, index, step.to, both(spent, step.cost))
+          is_reachable(labels, index, step.to, both(spent, step.weight))
         }
       }
     } by {
@@ -297,7 +297,7 @@ proof fn end_is_met(
     prove every step: Step {
       if is_step(from, labels[index], step)
           and remaining[index + 1].get(step.to) is some(after)
-          and exact(cost) == both(step.cost, after) {
+          and exact(cost) == both(step.weight, after) {
         has_reading(labels, at, path[at], exact(limit))
       }
     } by {
