@@ -289,3 +289,53 @@ test "starting again is weighed against a gap, and can tie with one" with scenar
     """
   expect_report("", input, expected)
 }
+
+test "a decimal of the section that it's in is a clause, whatever follows" with scenarios {
+  input = """
+    1. The Tenant agrees:
+    1.1 to pay:
+    (a) interest at
+    4.5 per cent;
+    1.2 £50 for each key:
+    (a) on demand.
+    2. Term
+
+    """
+  expected = """
+    Checked 6 labeled paragraphs. No reference has changed. No reference is in doubt.
+    Line 1 is section one.
+    1. The Tenant agrees:
+    Line 2 is section one point one.
+    1.1 to pay:
+    Line 3 is section one point one, paragraph a.
+    (a) interest at
+    4.5 per cent;
+    Line 5 is section one point two.
+    1.2 £50 for each key:
+    Line 6 is section one point two, paragraph a.
+    (a) on demand.
+    Line 7 is section two.
+    2. Term
+
+    """
+  expect_report("--all", input, expected)
+}
+
+test "such a decimal may still be running text" with scenarios {
+  input = """
+    1. The Tenant agrees:
+    1.1 to pay:
+    (a) the sums in clause
+    1.4 of the old lease;
+    (b) the rates;
+    1.2 to repair.
+
+    """
+  expected = """
+    Checked 6 labeled paragraphs. 2 references have changed. No reference is in doubt.
+    Line 4 is part of the sentence before it. The old aid said section one point four. It begins: of the old lease.
+    Line 5 is section one point one, paragraph b. The old aid said section one point four, paragraph b. It begins: the rates.
+
+    """
+  expect_report("", input, expected)
+}
