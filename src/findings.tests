@@ -198,6 +198,33 @@ test "a list's first label means the same on its parent's line as on its own" {
   expect heard[0].size == 5 and heard[1] == heard[0]
 }
 
+// Each clause is a step through a well-numbered document, and has any wording at all.
+type Move = next_section | next_clause | subclause
+type Clauses = List<(Move, Text)> where it.size <= 8
+
+test "every decimal clause is found, however it's worded" (clauses: Clauses) {
+  (before, after) = each(("", "."), ("Section ", ""), ("§ ", ":"))
+  var source = "{before}9{after} Rent\n", numbers: List<Int> = [9], labels: List<Text> = ["9"]
+  for (move, wording) in clauses {
+    match move {
+      :next_section => numbers = [numbers[0] + 1]
+      :next_clause if numbers.size > 1 => numbers[numbers.size - 1] += 1
+      :next_clause | :subclause => numbers.push(1)
+    }
+
+    label = numbers.map(number => "{number}").join(".")
+    opening = if numbers.size == 1 { "{before}{label}{after} Rent" } else { label }
+    source.add("{opening} {wording.replace("\n", " ").replace("\r", " ")}\n(7) at\n")
+    source.add("{numbers[0] + 1}.5 per cent\n")
+    labels.push(label)
+  }
+
+  // The wording may open with labels of its own, but none that's a number without brackets.
+  found = Document.split(source, []).paragraphs
+  expect found.filter(it => not it.is_bracketed and it.label[0].is_digit()).map(it => it.label)
+    == labels
+}
+
 // The rest of this file writes documents, and compares all that's found in them with the model. So
 // it covers what the proofs take as given, from finding the labels to the old aid's guesses.
 table Ending | text: Str {
