@@ -1,10 +1,8 @@
 # Notes
 
 ## Open questions about the spec
-- **Should "3.1 to pay the rent" be a clause?** It's passed over in silence, like "3.1 million", so its
-  (a) is "section three, paragraph a". So are ha), "(h)." and the A of "4. A. Rent", and a label after an
-  invisible character or an unusual line break. Each could instead be a line that may be running
-  text, which is always heard, but that widens your one rule for such lines.
+- **Should ha), "(h)." and the A of "4. A. Rent" be labels?** They're passed over in silence, and so is
+  a label after an invisible character or an unusual line break.
 - **Does 4A come after 4.2?** Letters and numbers share one count of insertions, so 4A ranks with 4.1,
   and is called out of order there. Putting every 4.n first would call 4.2 out of order after 4A.
 - **How long can one list be, in a scheme that repeats a kind of label?** Memory grows with the square
@@ -49,7 +47,9 @@
   One that follows another is in brackets, or is "a." or "i.", so "(a) A. Smith" has just one.
 - 4.1 and Section 4 are labels only at a line's end, or before a capital of any alphabet, an opening
   bracket or quotation mark, a dot, colon or dash, or the a or i that starts a list. So "4.1 million"
-  and "Section 4 of the Act" are text.
+  and "Section 4 of the Act" are text. The exception is a decimal with a space after it, whose part
+  before the first point is written just as in the nearest earlier number label without brackets. So
+  "4.1 to pay" is a label after 4 or 4.3, but not after 4A or 04.
 - A label in a pair of brackets needs no space before a letter or digit of any alphabet, an opening
   quotation mark, £, $ or €. I hear the same as with a space, even of the old aid. The word "(s)he"
   stays text, and so do (re), (un), (in), (de), (co), (non), (pre) and (sub) before a small letter,

@@ -43,11 +43,16 @@ A list that goes back to its first label (1, a or i, in either case) from a late
 one missing paragraph, instead of as a label out of order. So if two definitions under (a) each have
 (i) and (ii), the second (i) is item one again. You still hear that its label is out of order.
 
-## Labels that are missed
+## Finding the labels
+A decimal that starts a line, with a space after it, is a label whatever follows, if its part before
+the first point is that of the nearest earlier number label without brackets. So "3.1 to pay the
+rent" is a clause after 3 or 3.4, and "4.5 per cent" there is text. This is a guess: "3.5 per cent"
+in section 3 is taken for a label.
+
 A label that looks like ordinary wording is passed over without a warning, and the paragraphs inside
-it get the wrong reference. The likeliest is a decimal clause that begins with a small letter, a digit
-or a currency sign, as in "3.1 to pay the rent". Others are "ha)", "(h)." and a label in the middle of
-a line, as in "4. Rent. (a) Pay". With `--all`, you can hear that it has no announcement.
+it get the wrong reference. With `--all`, you can hear that it has no announcement. These stay text:
+- "3.1 to pay" where that nearest number isn't a 3, even if it's just a wrapped "7." in section 3
+- "ha)", "(h)." and a label in the middle of a line, as in "4. Rent. (a) Pay"
 
 ## Wrapped lines
 A sentence can wrap just before something that looks like a label, as in "added under section" and

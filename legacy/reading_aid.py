@@ -45,12 +45,14 @@ _TITLE = (
 )
 
 _BRACKETED = rf"(?:(?P<open>\()|(?={_BARE_LABEL}\)))(?P<bracketed>{_NUMBER}|{_LETTERS})\)"
+_DECIMAL = r"[0-9]+[A-Z]{0,2}(?:\.[0-9]+[A-Z]{0,2})+"
 _DOT = r"(?=\.(?:[\s(–—]|\Z))"
 _FIRST_LABEL = re.compile(
     rf"(?:\A\ufeff?|(?<=[\r\n])){_SPACE}*(?:"
     rf"{_BRACKETED}"
     rf"|(?:Section|SECTION|Sec\.|SEC\.|§){_SPACE}*(?P<heading>{_NUMBER}){_TITLE}"
-    rf"|(?P<decimal>[0-9]+[A-Z]{{0,2}}(?:\.[0-9]+[A-Z]{{0,2}})+){_TITLE}"
+    rf"|(?P<decimal>{_DECIMAL}){_TITLE}"
+    rf"|(?P<untitled>{_DECIMAL})(?={_SPACE})"
     rf"|(?P<dotted>{_BARE_LABEL}){_DOT}"
     r")"
 )
@@ -81,10 +83,18 @@ def _is_label(document, match):
 
 def _find_labels(document):
     """Yields where each label starts, its spelling, and whether it's in brackets."""
+    section = None  # the latest number without brackets, up to its first point
     for match in _FIRST_LABEL.finditer(document):
         if not _is_label(document, match):
             continue
-        yield match.start(), match[match.lastgroup], match.lastgroup == "bracketed"
+        label, is_bracketed = match[match.lastgroup], match.lastgroup == "bracketed"
+        if not is_bracketed and label[0].isdigit():
+            # In section 3, "3.1 to pay" is a clause, and "4.5 per cent" is text.
+            whole = label.partition(".")[0]
+            if match["untitled"] and whole != section:
+                continue
+            section = whole
+        yield match.start(), label, is_bracketed
 
         # A line can open with several labels, as "4. (a)(i) The tenant" does.
         while (match := _NEXT_LABEL.match(document, match.end())) and _is_label(document, match):

@@ -40,6 +40,16 @@ class Extraction(unittest.TestCase):
         expected = ["4A.", "4.1.", "4.2.", "(ha)", "(h-1)", "(h.1)", "(viiia)", "(b)", "c."]
         self.assertEqual(labels(document), expected)
 
+    def test_a_decimal_goes_by_the_nearest_number_without_brackets(self):
+        for before in ["3.", "3.4", "3.9.1 Rent", "Section 3", "3.\n(4) x\n4) x\nb. x", "3.\n4.5 per cent"]:
+            for line in ["3.5 to pay", "3.5\tto pay", " 3.5.1 £5", "3.5A 30 days"]:
+                self.assertEqual(labels(f"{before}\n{line}"), labels(before) + [line.split()[0] + "."])
+            for line in ["3.5% of it", "3.5, and", "3.5kg of it", "33.5 x", "03.5 x", "3A.5 x", "x 3.5 x"]:
+                self.assertEqual(labels(f"{before}\n{line}"), labels(before), line)
+        for before in ["", "(3)", "3)", "3A.", "33.", "4.3", "3.\n4."]:
+            self.assertEqual(labels(f"{before}\n3.5 to pay"), labels(before), before)
+        self.assertEqual(labels("3A. Rent\n3A.1 to pay"), ["3A.", "3A.1."])
+
     def test_several_labels_on_a_line(self):
         self.assertEqual(labels("4.—(1) (a)(i) x (b) y"), ["4.", "(1)", "(a)", "(i)"])
         self.assertEqual(labels("(f)-(h) [Repealed]"), ["(f)", "(h)"])
