@@ -339,3 +339,27 @@ test "such a decimal may still be running text" with scenarios {
     """
   expect_report("", input, expected)
 }
+
+test "a list can start after a heading on its line" with scenarios {
+  input = """
+    Section 1. Rent. (a) Amount. (i) Pay monthly.
+    (ii) Pay in advance.
+    (b) See para. (a) above.
+
+    """
+  expected = """
+    Checked 5 labeled paragraphs. No reference has changed. No reference is in doubt.
+    Line 1 is section one.
+    Section 1. Rent.\u{20}
+    Line 1 is section one, paragraph a.
+    (a) Amount.\u{20}
+    Line 1 is section one, paragraph a, item one.
+    (i) Pay monthly.
+    Line 2 is section one, paragraph a, item two.
+    (ii) Pay in advance.
+    Line 3 is section one, paragraph b.
+    (b) See para. (a) above.
+
+    """
+  expect_report("--all", input, expected)
+}
