@@ -45,6 +45,9 @@
 - A label starts a line, or follows another label at the start of one. It looks like (h), h), h., 4.,
   4.1, Section 4, Sec. 4 or § 4. The first two are "in brackets". "Article 4" and a bare 4 aren't labels.
   One that follows another is in brackets, or is "a." or "i.", so "(a) A. Smith" has just one.
+- The heading before a list's first label, as in "4. Rent. (a) Pay", ends at its first dot, even one in
+  "3.1" or "Mr.". Only spaces may come between that label and the capital, quotation mark or label
+  after it, so "See paras. (a)-(c)" has none.
 - 4.1 and Section 4 are labels only at a line's end, or before a capital of any alphabet, an opening
   bracket or quotation mark, a dot, colon or dash, or the a or i that starts a list. So "4.1 million"
   and "Section 4 of the Act" are text. The exception is a decimal with a space after it, whose part

@@ -49,10 +49,15 @@ the first point is that of the nearest earlier number label without brackets. So
 rent" is a clause after 3 or 3.4, and "4.5 per cent" there is text. This is a guess: "3.5 per cent"
 in section 3 is taken for a label.
 
+A list can start after a heading, as in "4. Rent. (a) Pay". After the heading's first full stop, (a),
+(i), (1), (A) or (I) is a label if a capital, an opening quotation mark or another label comes next.
+It's one of the labels that open that line, and more can follow it.
+
 A label that looks like ordinary wording is passed over without a warning, and the paragraphs inside
 it get the wrong reference. With `--all`, you can hear that it has no announcement. These stay text:
 - "3.1 to pay" where that nearest number isn't a 3, even if it's just a wrapped "7." in section 3
-- "ha)", "(h)." and a label in the middle of a line, as in "4. Rent. (a) Pay"
+- any other label in the middle of a line, as in "4. Rent. (a) pay" or "4. Rent: (a) Pay"
+- "ha)" and "(h)."
 
 ## Wrapped lines
 A sentence can wrap just before something that looks like a label, as in "added under section" and

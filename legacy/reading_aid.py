@@ -61,6 +61,13 @@ _FIRST_LABEL = re.compile(
 # "(a) A. Smith" or "(b) 30."
 _NEXT_LABEL = re.compile(rf"(?:[.–—-]|{_SPACE})*(?P<start>)(?:{_BRACKETED}|(?P<dotted>[ai]){_DOT})")
 
+# A list can start after a heading's first full stop, as in "4. Rent. (a) Pay". The dot of "4." isn't
+# that stop, and an unusual line break isn't a space after it.
+_AFTER_HEADING = re.compile(
+    r"\.?+[^.\r\n]++\.[^\S\n-\r\x1c-\x1e\x85\u2028\u2029]*(?P<start>)\((?P<bracketed>[aiAI1])\)"
+    rf"(?={_SPACE}*+(?P<wording>[{_CAPITALS}{_QUOTES}]?))"
+)
+
 _AFTER_ANY_BRACKET = re.compile(rf"[\s(\[–—-]|[{_CAPITALS}]|\Z")
 _QUOTES_AND_CURRENCIES = _QUOTES + "£$€"
 _PREFIXES = {"re", "un", "in", "de", "co", "non", "pre", "sub"}  # as in "(sub)contractor"
@@ -81,6 +88,20 @@ def _is_label(document, match):
     return after.isalpha() or after.isdecimal() or after in _QUOTES_AND_CURRENCIES
 
 
+def _next_label(document, at):
+    match = _NEXT_LABEL.match(document, at)
+    return match if match and _is_label(document, match) else None
+
+
+def _label_after_heading(document, at):
+    """Tells "Rent. (a) Pay" from "See para. (a) above", by what comes after the label."""
+    match = _AFTER_HEADING.match(document, at)
+    if not match or match["wording"]:
+        return match
+    following = _next_label(document, match.end())
+    return match if following and following.start("start") == match.start("wording") else None
+
+
 def _find_labels(document):
     """Yields where each label starts, its spelling, and whether it's in brackets."""
     section = None  # the latest number without brackets, up to its first point
@@ -97,8 +118,11 @@ def _find_labels(document):
         yield match.start(), label, is_bracketed
 
         # A line can open with several labels, as "4. (a)(i) The tenant" does.
-        while (match := _NEXT_LABEL.match(document, match.end())) and _is_label(document, match):
-            yield match.start("start"), match[match.lastgroup], match.lastgroup == "bracketed"
+        while match := (
+            _next_label(document, match.end()) or _label_after_heading(document, match.end())
+        ):
+            label = match["bracketed"] or match["dotted"]
+            yield match.start("start"), label, bool(match["bracketed"])
 
 
 def extract_paragraphs(document):

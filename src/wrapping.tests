@@ -71,6 +71,8 @@ test "so can the last word of a number in brackets" {
 }
 
 test "only a line's first label decides" {
+  expect settings_in("see section\n7. Savings Clause. (a) Pay")
+    == [:may_be_running_text, :same_line]
   expect settings_in("1. (a) five\n(b)(5) five\n(5)(c) x")
     == [:fresh_line, :same_line, :fresh_line, :same_line, :may_be_running_text, :same_line]
 }

@@ -32,6 +32,8 @@ class Extraction(unittest.TestCase):
         for before in ["4.1 ", "Section 4 ", "§ 4 ", "4. ", "(b) ", "(b)", "b) "]:
             for start in capitals + list("\"'“‘"):
                 self.assertEqual(len(labels(f"{before}{start}ent")), 1, before + start)
+        for start in capitals + list("\"'“‘"):
+            self.assertEqual(labels(f"4. Rent. (a) {start}ent"), ["4.", "(a)"], start)
         for capital in capitals:
             self.assertEqual(labels(f"b){capital}ent"), ["(b)"], capital)
 
@@ -53,6 +55,20 @@ class Extraction(unittest.TestCase):
     def test_several_labels_on_a_line(self):
         self.assertEqual(labels("4.—(1) (a)(i) x (b) y"), ["4.", "(1)", "(a)", "(i)"])
         self.assertEqual(labels("(f)-(h) [Repealed]"), ["(f)", "(h)"])
+
+    def test_a_list_can_start_after_a_heading(self):
+        self.assertEqual(labels("4. (a) Rent. (i) (A) Base. (1) Pay"), ["4.", "(a)", "(i)", "(A)", "(1)"])
+        self.assertEqual(labels("4. (s)he pays. (a) Rent"), ["4.", "(a)"])
+        self.assertEqual(labels("4. A. (i) Pay"), ["4.", "(i)"])
+
+    def test_other_labels_among_the_words_are_text(self):
+        for wording in ["See para. (a) above", "See paras. (a)-(c)", "See para. (a). Then", "Rent. (a)",
+                        "Rent. (a)\nPay", "Rent. (a) £5", "Rent. (a) [Repealed]", "Rent. (a) (s)he",
+                        "Rent. (b) Pay", "Rent. (ii) Pay", "Rent. a) Pay", "Rent. a. Pay", "Rent (a) Pay",
+                        "Rent: (a) Pay", "Rent. Rates. (a) Pay", "Under 3.1. (a) Pay",
+                        "Rent\nand rates. (a) Pay", "Rent.\u2028(a) Pay", "Rent.\f(a) Pay"]:
+            self.assertEqual(labels(f"4. {wording}"), ["4."], wording)
+        self.assertEqual(labels("Rent. (a) Pay"), [])
 
     def test_wording_after_a_label_is_not_another(self):
         for wording in ["A. Smith", "30.", "s. 4", "i.e. rent", "a.m. only", "any) of it", "b)pay",
