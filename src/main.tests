@@ -363,3 +363,28 @@ test "a list can start after a heading on its line" with scenarios {
     """
   expect_report("--all", input, expected)
 }
+
+test "a stray full stop or invisible character doesn't hide a label" with scenarios {
+  input = """
+    1. Duties
+    (a). Pay as in (c) and
+    (d).
+    \u{200b}(b) Repair:
+    (i) the roof.
+
+    """
+  expected = """
+    Checked 4 labeled paragraphs. No reference has changed. No reference is in doubt.
+    Line 1 is section one.
+    1. Duties
+    Line 2 is section one, paragraph a.
+    (a). Pay as in (c) and
+    (d).
+    Line 4 is section one, paragraph b.
+    \u{200b}(b) Repair:
+    Line 5 is section one, paragraph b, item one.
+    (i) the roof.
+
+    """
+  expect_report("--all", input, expected)
+}
