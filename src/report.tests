@@ -208,3 +208,32 @@ test "the space after a label makes no difference to what I hear" (lines: FewOpe
   expect heard.map(pair => pair[0]) == read_out(spaced, 0).chunks(2).map(pair => pair[0])
   expect heard.map(pair => pair[1]).join("") == tight
 }
+
+table Invisible   | text: Str {
+  zero_width      | "\u{200b}"
+  soft_hyphen     | "\u{ad}"
+  byte_order_mark | "\u{feff}"
+  direction       | "\u{200e}"
+  tag             | "\u{e0041}"
+  among_spaces    | " \u{2060}\t"
+}
+
+type FewInvisibles = List<Invisible> where it.size <= 3
+type StrayOpenings = List<(FewInvisibles, Opener, Bool, Wording)> where it.size <= 8
+
+test "stray characters around a label make no difference to what I hear" (lines: StrayOpenings) {
+  clean = lines.map(((_, opener, _, wording)) => "{opener.text} {wording.text}\n").join("")
+  written = lines.map(((invisibles, opener, has_stop, wording)) => {
+    before = invisibles.map(it => "{it.text}").join("")
+    "{before}{opener.text}{if has_stop { "." } else { "" }} {wording.text}\n"
+  })
+
+  stray = written.join("")
+  expect reported(stray) == reported(clean)
+
+  // With --all, each of those characters is still there, in the paragraph whose line it's on.
+  pieces = read_out(stray, 0)
+  expect pieces.chunks(2).map(pair => pair[0]) == read_out(clean, 0).chunks(2).map(pair => pair[0])
+  expect pieces[1].is_empty() and pieces.chunks(2).map(pair => pair[1]).join("") == stray
+  expect pieces[2..].chunks(2).all(pair => not pair[1].trim_suffix("\n").has('\n'))
+}

@@ -37,6 +37,16 @@ class Extraction(unittest.TestCase):
         for capital in capitals:
             self.assertEqual(labels(f"b){capital}ent"), ["(b)"], capital)
 
+    def test_any_invisible_character_is_white_space_before_a_line_s_first_label(self):
+        for c in map(chr, range(sys.maxunicode + 1)):
+            if unicodedata.category(c) != "Cf":
+                continue
+            for label in ["(b)", "b)", "b.", "4.", "4.1", "Section 4", "§ 4"]:
+                lines = [f"{c}{label} Rent\r", f" {c}\t{c}{label} Rent\n", f"{c} {label} Rent"]
+                preamble, paragraphs = extract_paragraphs("".join(lines))
+                self.assertEqual([preamble] + [p.text for p in paragraphs], [""] + lines)
+            self.assertEqual(labels(f"x{c}(a) Pay\n4. {c}(a) Pay"), ["4."])
+
     def test_inserted_labels(self):
         document = "4A. x\n4.1 Rent\n4.2. x\n(ha) x\n(h-1) x\n(h.1) x\n(viiia) x\nb) x\nc. x"
         expected = ["4A.", "4.1.", "4.2.", "(ha)", "(h-1)", "(h.1)", "(viiia)", "(b)", "c."]
