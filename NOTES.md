@@ -1,8 +1,10 @@
 # Notes
 
 ## Open questions about the spec
-- **Should ha), "(h)." and the A of "4. A. Rent" be labels?** They're passed over in silence, and so is
-  a label after an invisible character or an unusual line break.
+- **Should "4. Rent. (a). Pay" have an (a)?** After a heading, you ask for a capital, a quotation mark
+  or a label to come next, and here a full stop does. So it stays text, like "See para. (a). Then".
+- **Should ha) and the A of "4. A. Rent" be labels?** They're passed over in silence, and so is a label
+  after an unusual line break.
 - **Does 4A come after 4.2?** Letters and numbers share one count of insertions, so 4A ranks with 4.1,
   and is called out of order there. Putting every 4.n first would call 4.2 out of order after 4A.
 - **How long can one list be, in a scheme that repeats a kind of label?** Memory grows with the square
@@ -16,7 +18,7 @@
   only. So with a capital they're labels, which at least are heard.
 
 ## Rules that must always hold
-1. Every labeled paragraph keeps its text and its place in the order.
+1. Every labeled paragraph keeps its text, invisible characters included, and its place in the order.
 2. If exactly one reading fits the declared scheme, I hear that reading.
 3. If several readings fit, I'm told so in words, and I hear every reference that they give.
 4. I never hear a reference that no fitting reading gives.
@@ -41,7 +43,8 @@
 - The scheme is declared by `--scheme`. Without it, it's the brief's example: numbered sections,
   lettered paragraphs and Roman items.
 - The older Python module is legacy/reading_aid.py, which was written here.
-- A line ends with LF, CR or both. Only white space may come before its first label.
+- A line ends with LF, CR or both. Only white space and invisible formatting characters (Unicode's
+  category Cf) may come before its first label. They're part of that paragraph's text.
 - A label starts a line, or follows another label at the start of one. It looks like (h), h), h., 4.,
   4.1, Section 4, Sec. 4 or § 4. The first two are "in brackets". "Article 4" and a bare 4 aren't labels.
   One that follows another is in brackets, or is "a." or "i.", so "(a) A. Smith" has just one.

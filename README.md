@@ -53,11 +53,15 @@ A list can start after a heading, as in "4. Rent. (a) Pay". After the heading's 
 (i), (1), (A) or (I) is a label if a capital, an opening quotation mark or another label comes next.
 It's one of the labels that open that line, and more can follow it.
 
+A label in a pair of brackets may have a full stop after it, as in "(b). Repair". Invisible formatting
+characters, such as a zero-width space, count as white space before a line's first label.
+
 A label that looks like ordinary wording is passed over without a warning, and the paragraphs inside
 it get the wrong reference. With `--all`, you can hear that it has no announcement. These stay text:
 - "3.1 to pay" where that nearest number isn't a 3, even if it's just a wrapped "7." in section 3
 - any other label in the middle of a line, as in "4. Rent. (a) pay" or "4. Rent: (a) Pay"
-- "ha)" and "(h)."
+- "(b)." with no space and visible text after it on its line
+- "ha)"
 
 ## Wrapped lines
 A sentence can wrap just before something that looks like a label, as in "added under section" and

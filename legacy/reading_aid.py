@@ -6,6 +6,7 @@ it is: the command compares its own answers with this guess, to say which refere
 
 import re
 import string
+import unicodedata
 from typing import NamedTuple
 
 
@@ -17,6 +18,10 @@ class Paragraph(NamedTuple):
 
 _SPACE = r"[^\S\r\n]"
 _CAPITALS = "".join(filter(str.isupper, map(chr, range(0x20000))))  # Unicode has none above that.
+_INVISIBLES = "".join(  # Unicode has none in its other planes.
+    c for c in map(chr, [*range(0x20000), *range(0xE0000, 0xE1000)]) if unicodedata.category(c) == "Cf"
+)
+_BLANKS = rf"(?:{_SPACE}|[{_INVISIBLES}])*+"
 _QUOTES = "\"'“‘"
 
 # b, bb, bbb and so on. "bb*" is quicker to rule out than "b+".
@@ -48,7 +53,7 @@ _BRACKETED = rf"(?:(?P<open>\()|(?={_BARE_LABEL}\)))(?P<bracketed>{_NUMBER}|{_LE
 _DECIMAL = r"[0-9]+[A-Z]{0,2}(?:\.[0-9]+[A-Z]{0,2})+"
 _DOT = r"(?=\.(?:[\s(–—]|\Z))"
 _FIRST_LABEL = re.compile(
-    rf"(?:\A\ufeff?|(?<=[\r\n])){_SPACE}*(?:"
+    rf"(?:\A|(?<=[\r\n])){_BLANKS}(?:"
     rf"{_BRACKETED}"
     rf"|(?:Section|SECTION|Sec\.|SEC\.|§){_SPACE}*(?P<heading>{_NUMBER}){_TITLE}"
     rf"|(?P<decimal>{_DECIMAL}){_TITLE}"
@@ -69,6 +74,7 @@ _AFTER_HEADING = re.compile(
 )
 
 _AFTER_ANY_BRACKET = re.compile(rf"[\s(\[–—-]|[{_CAPITALS}]|\Z")
+_STOP_AND_TEXT = re.compile(rf"\.{_SPACE}{_BLANKS}\S")  # as in "(b). Repair"
 _QUOTES_AND_CURRENCIES = _QUOTES + "£$€"
 _PREFIXES = {"re", "un", "in", "de", "co", "non", "pre", "sub"}  # as in "(sub)contractor"
 _SHE_OR_HE = re.compile(r"\(s\)he(?![^\W_])")
@@ -85,6 +91,8 @@ def _is_label(document, match):
         return False
     if match["bracketed"] in _PREFIXES and after.islower():
         return False
+    if after == ".":
+        return bool(_STOP_AND_TEXT.match(document, match.end()))
     return after.isalpha() or after.isdecimal() or after in _QUOTES_AND_CURRENCIES
 
 

@@ -101,6 +101,12 @@ class Extraction(unittest.TestCase):
         for line in ["b)pay", "4)5", "b)£5", "(a)’s", "(a)”", "(a).", "(a)_", "(a)²", "(a)¥5", "4.pay"]:
             self.assertEqual(labels(line), [], line)
 
+    def test_a_full_stop_needs_a_pair_of_brackets_and_more_text_on_its_line(self):
+        self.assertEqual(labels("(b).\t(i). 5"), ["(b)", "(i)"])
+        for line in ["(b). ", "(b). \r\nPay", "(b).\nPay", "(b). \u200b", "(b).Pay", "(b).(i) Pay",
+                     "(b).. Pay", "b). Pay"]:
+            self.assertEqual(labels(line), [], line)
+
     def test_prose_has_no_labels(self):
         for line in ["", "Section 4 of the Act", "Section 4(a) applies", "4.1 million", "30 days",
                      "(which) is", "(a), and", "i.e. rent", "see (a) above", "any) of it",
