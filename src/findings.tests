@@ -79,6 +79,10 @@ test "a clause can begin with a single quotation mark or an accented capital" {
   }
 }
 
+test "a word that starts with brackets is text at the start of a sentence too" {
+  expect examined("1. Rent\n(a) x\n(S)he pays.\n(Re)insurance is extra.").size == 2
+}
+
 // The next tests write lists in each way that NOTES.md allows, to see that no label is passed over.
 table Form | before: Str | after: Str {
   pair     | "("         | ")"
