@@ -5,6 +5,7 @@ import sys
 import unicodedata
 import unittest
 from pathlib import Path
+from string import ascii_lowercase
 
 sys.dont_write_bytecode = True
 sys.path.insert(0, str(Path(__file__).resolve().parent.parent / "legacy"))
@@ -86,8 +87,8 @@ class Extraction(unittest.TestCase):
             self.assertEqual(labels(f"(a) {wording}"), ["(a)"], wording)
 
     def test_a_pair_of_brackets_needs_no_space_after_it(self):
-        for line in ["(s)hedge", "(s)her", "(s)He", "(t)he", "(S)he", "(re)5", "(in)É", "(co)£5",
-                     "(dis)honest", "(Re)insure"]:
+        for line in ["(s)hedge", "(s)her", "(s)He", "(t)he", "(re)5", "(in)É", "(co)£5",
+                     "(dis)honest", "(RE)insure", "(rE)insure", "(S)HE"]:
             self.assertEqual(labels(line), [line[: line.index(")") + 1]], line)
         self.assertEqual(labels("4.(a)(i)pay (b)x"), ["4.", "(a)", "(i)"])
 
@@ -96,6 +97,14 @@ class Extraction(unittest.TestCase):
                      "(in)direct", "(de)merge", "(co)owner", "(non)payment", "(pre)pay", "(sub)let"]:
             self.assertEqual(labels(word), [], word)
             self.assertEqual(labels(f"(a){word}"), ["(a)"], word)
+
+    def test_a_capital_first_letter_never_decides_whether_brackets_are_a_label(self):
+        starts = list(ascii_lowercase) + [a + b for a in ascii_lowercase for b in ascii_lowercase]
+        for start in starts + ["non", "pre", "sub", "dis"]:
+            for rest in ["he", "he's", "hedge", "He", "pay", "élu", "Pay", "5", " pay", ". pay"]:
+                for before in ["", "(a)", "4. Rent. (a) "]:
+                    small, capital = (f"{before}({s}){rest}" for s in [start, start.capitalize()])
+                    self.assertEqual([label.lower() for label in labels(capital)], labels(small), capital)
 
     def test_nothing_else_may_follow_without_a_space(self):
         for line in ["b)pay", "4)5", "b)£5", "(a)’s", "(a)”", "(a).", "(a)_", "(a)²", "(a)¥5", "4.pay"]:
