@@ -14,8 +14,6 @@
 - **Can a list start at 0?** I kept it as it was, so "0. Definitions" is out of order, as is 4.0 after 4.
 - **Which labels are "a number in brackets"?** I took those in digits, whole or decimal: (45), 45) and
   (2.5). So "five" doesn't lead into (v). The number's word can be in any case, but takes no added s.
-- **Should "(S)he" and "(Re)insurance" stay text too?** The ticket lists those words in small letters
-  only. So with a capital they're labels, which at least are heard.
 
 ## Rules that must always hold
 1. Every labeled paragraph keeps its text, invisible characters included, and its place in the order.
@@ -59,7 +57,7 @@
 - A label in a pair of brackets needs no space before a letter or digit of any alphabet, an opening
   quotation mark, £, $ or €. I hear the same as with a space, even of the old aid. The word "(s)he"
   stays text, and so do (re), (un), (in), (de), (co), (non), (pre) and (sub) before a small letter,
-  "(a), and" and "b)pay".
+  "(a), and" and "b)pay". Those words may start with a capital, but "(RE)pay" and "(S)HE" are labels.
 - A level's name of several words leads into running text only if they all end the line before, with
   spaces or hyphens between them.
 - A label taken as text still counts among the paragraphs checked, and as a changed reference. I hear

@@ -19,7 +19,7 @@ That prints:
     Line 7 is in doubt. It could be section five, paragraph i. Or it could be section five, paragraph h, item one. The old aid said section five, paragraph h, item one. It begins: Inspect.
 
 The document is UTF-8 text. With no file, it's read from standard input. A label in a pair of brackets
-needs no space after it, as in "(i)pay rent", though words such as "(s)he" and "(sub)let" stay text.
+needs no space after it, as in "(i)pay rent", though words such as "(s)he" and "(Sub)let" stay text.
 
 - `--all` reads out the whole document as written, with each paragraph's reference before it.
 - `--scheme 'section 1., subsection (1), paragraph (a), item (i)'` declares the levels, outermost

@@ -77,7 +77,8 @@ _AFTER_ANY_BRACKET = re.compile(rf"[\s(\[–—-]|[{_CAPITALS}]|\Z")
 _STOP_AND_TEXT = re.compile(rf"\.{_SPACE}{_BLANKS}\S")  # as in "(b). Repair"
 _QUOTES_AND_CURRENCIES = _QUOTES + "£$€"
 _PREFIXES = {"re", "un", "in", "de", "co", "non", "pre", "sub"}  # as in "(sub)contractor"
-_SHE_OR_HE = re.compile(r"\(s\)he(?![^\W_])")
+_PREFIXES |= {prefix.capitalize() for prefix in _PREFIXES}
+_SHE_OR_HE = re.compile(r"\([sS]\)he(?![^\W_])")
 
 
 def _is_label(document, match):
