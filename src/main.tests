@@ -388,3 +388,25 @@ test "a stray full stop or invisible character doesn't hide a label" with scenar
     """
   expect_report("--all", input, expected)
 }
+
+test "a list may start at 0, and added numbers come before added letters" with scenarios {
+  input = """
+    0. Definitions
+    1. Rent
+    1.0 General
+    1.1 Amount
+    1.2 Dates
+    1A. Deposit
+    (S)he must pay it.
+    (Re)insurance is extra.
+    1B. Interest
+    1.3 Late payment
+
+    """
+  expected = """
+    Checked 8 labeled paragraphs. No reference has changed. No reference is in doubt. 1 label may be out of order, so the references nearby may be wrong.
+    Line 10 is section one point three. Its label is out of order. It begins: Late payment.
+
+    """
+  expect_report("", input, expected)
+}
