@@ -188,6 +188,26 @@ test "so is one with a point in it, and no dot after it" {
   expect_list(labels.map(label => "{label} Pay.\n").join(""), "1.", labels)
 }
 
+type FewAdded = Int where 0 <= it <= 4
+
+// Each is a section, with whether it has a point zero, and how many numbers and letters it adds.
+type Sections = List<(Bool, FewAdded, FewAdded)> where it.size <= 4
+
+test "a full list has no false alarm, from 0 or from 1" (sections: Sections) {
+  first = each(0, 1)
+  var labels = List<Text>()
+  for at, (has_zero, numbers, letters) in sections {
+    labels.push("{first + at}")
+    for number in (if has_zero { 0 } else { 1 })..=numbers { labels.push("{first + at}.{number}") }
+    for letter in 1..=letters {
+      labels.push("{first + at}{nth_label(:capital_letters, letter)}")
+    }
+  }
+
+  found = examined(labels.map(label => Form.dotted.line(label)).join(""))
+  expect found.map(it => (it.order, it.missing_before)) == labels.map(_ => (Order.in_order, 0))
+}
+
 test "a list's first label means the same on its parent's line as on its own" {
   outer = each("4.", "4.1", "Section 4.", "§ 4", "(4)", "4)", "B.")
   (middle, inner) = (each(Form.all), each(Form.all))

@@ -2,72 +2,79 @@
 // program's code, so that a slip there can't change both.
 
 // Every meaning of the labels that the model knows. `kind` is the first label of such a list. A
-// label stands at `number` in it, and then at an insertion or two.
-table Sense | label: Str | kind: Str | number: Int | first: Int | second: Int | spoken: Str
-    | is_rare: Bool {
-  zero          | "0"    | "1" | 0   | 0  | 0  | "zero"          | false
-  one           | "1"    | "1" | 1   | 0  | 0  | "one"           | false
-  one_za        | "1ZA"  | "1" | 1   | 0  | 1  | "one Z A"       | false
-  one_a         | "1A"   | "1" | 1   | 1  | 0  | "one A"         | false
-  one_ab        | "1AB"  | "1" | 1   | 1  | 2  | "one A B"       | false
-  two           | "2"    | "1" | 2   | 0  | 0  | "two"           | false
-  two_point_2   | "2.2"  | "1" | 2   | 2  | 0  | "two point two" | false
-  a             | "a"    | "a" | 1   | 0  | 0  | "a"             | false
-  aa            | "aa"   | "a" | 27  | 0  | 0  | "a a"           | true
-  a_a           | "aa"   | "a" | 1   | 1  | 0  | "a a"           | false
-  c             | "c"    | "a" | 3   | 0  | 0  | "c"             | false
-  roman_c       | "c"    | "i" | 100 | 0  | 0  | "one hundred"   | true
-  g             | "g"    | "a" | 7   | 0  | 0  | "g"             | false
-  h             | "h"    | "a" | 8   | 0  | 0  | "h"             | false
-  h_a           | "ha"   | "a" | 8   | 1  | 0  | "h a"           | false
-  h_dash_2      | "h-2"  | "a" | 8   | 2  | 0  | "h dash two"    | false
-  h_i           | "hi"   | "a" | 8   | 9  | 0  | "h i"           | true
-  i             | "i"    | "a" | 9   | 0  | 0  | "i"             | false
-  roman_i       | "i"    | "i" | 1   | 0  | 0  | "one"           | false
-  i_a           | "ia"   | "a" | 9   | 1  | 0  | "i a"           | false
-  roman_i_a     | "ia"   | "i" | 1   | 1  | 0  | "one a"         | false
-  ii            | "ii"   | "a" | 35  | 0  | 0  | "i i"           | true
-  i_i           | "ii"   | "a" | 9   | 9  | 0  | "i i"           | true
-  roman_ii      | "ii"   | "i" | 2   | 0  | 0  | "two"           | false
-  roman_i_i     | "ii"   | "i" | 1   | 9  | 0  | "one i"         | true
-  j             | "j"    | "a" | 10  | 0  | 0  | "j"             | false
-  jj            | "jj"   | "a" | 36  | 0  | 0  | "j j"           | true
-  j_j           | "jj"   | "a" | 10  | 10 | 0  | "j j"           | true
-  l             | "l"    | "a" | 12  | 0  | 0  | "l"             | false
-  roman_l       | "l"    | "i" | 50  | 0  | 0  | "fifty"         | true
-  t             | "t"    | "a" | 20  | 0  | 0  | "t"             | false
-  u             | "u"    | "a" | 21  | 0  | 0  | "u"             | false
-  v             | "v"    | "a" | 22  | 0  | 0  | "v"             | false
-  roman_v       | "v"    | "i" | 5   | 0  | 0  | "five"          | false
-  roman_viii    | "viii" | "i" | 8   | 0  | 0  | "eight"         | false
-  roman_vii_i   | "viii" | "i" | 7   | 9  | 0  | "seven i"       | true
-  roman_vi_ii   | "viii" | "i" | 6   | 9  | 9  | "six i i"       | true
-  x             | "x"    | "a" | 24  | 0  | 0  | "x"             | false
-  roman_x       | "x"    | "i" | 10  | 0  | 0  | "ten"           | false
-  roman_xlix    | "xlix" | "i" | 49  | 0  | 0  | "forty nine"    | false
-  roman_xli_x   | "xlix" | "i" | 41  | 24 | 0  | "forty one x"   | true
-  roman_xl_ix   | "xlix" | "i" | 40  | 9  | 24 | "forty i x"     | true
-  xx            | "xx"   | "a" | 50  | 0  | 0  | "x x"           | true
-  x_x           | "xx"   | "a" | 24  | 24 | 0  | "x x"           | true
-  roman_xx      | "xx"   | "i" | 20  | 0  | 0  | "twenty"        | false
-  roman_x_x     | "xx"   | "i" | 10  | 24 | 0  | "ten x"         | true
-  z             | "z"    | "a" | 26  | 0  | 0  | "z"             | false
-  z_a           | "za"   | "a" | 26  | 1  | 0  | "z a"           | false
-  before_a      | "za"   | "a" | 0   | 1  | 0  | "z a"           | false
-  big_a         | "A"    | "A" | 1   | 0  | 0  | "A"             | false
-  big_h         | "H"    | "A" | 8   | 0  | 0  | "H"             | false
-  big_i         | "I"    | "A" | 9   | 0  | 0  | "I"             | false
-  big_roman_i   | "I"    | "I" | 1   | 0  | 0  | "one"           | false
-  big_i_a       | "IA"   | "A" | 9   | 1  | 0  | "I A"           | false
-  big_roman_i_a | "IA"   | "I" | 1   | 1  | 0  | "one A"         | false
-  big_l         | "L"    | "A" | 12  | 0  | 0  | "L"             | false
-  big_roman_l   | "L"    | "I" | 50  | 0  | 0  | "fifty"         | true
+// label stands at `number` in it, and then at what insertions have `added`, where _ comes before a.
+table Sense     | label: Str | kind: Str | number: Int | added: Str | spoken: Str                | is_rare: Bool {
+  zero          | "0"        | "1"       | 0           | ""         | "zero"                     | false
+  one           | "1"        | "1"       | 1           | ""         | "one"                      | false
+  one_0         | "1.0"      | "1"       | 1           | "0"        | "one point zero"           | false
+  one_0_2       | "1.0.2"    | "1"       | 1           | "0 2"      | "one point zero point two" | false
+  one_1         | "1.1"      | "1"       | 1           | "1"        | "one point one"            | false
+  one_1_a       | "1.1A"     | "1"       | 1           | "1 a"      | "one point one A"          | false
+  one_3         | "1.3"      | "1"       | 1           | "3"        | "one point three"          | false
+  one_za        | "1ZA"      | "1"       | 1           | "_ a"      | "one Z A"                  | false
+  one_a         | "1A"       | "1"       | 1           | "a"        | "one A"                    | false
+  one_ab        | "1AB"      | "1"       | 1           | "a b"      | "one A B"                  | false
+  one_b         | "1B"       | "1"       | 1           | "b"        | "one B"                    | false
+  two           | "2"        | "1"       | 2           | ""         | "two"                      | false
+  two_point_0   | "2.0"      | "1"       | 2           | "0"        | "two point zero"           | false
+  two_point_2   | "2.2"      | "1"       | 2           | "2"        | "two point two"            | false
+  a             | "a"        | "a"       | 1           | ""         | "a"                        | false
+  aa            | "aa"       | "a"       | 27          | ""         | "a a"                      | true
+  a_a           | "aa"       | "a"       | 1           | "a"        | "a a"                      | false
+  c             | "c"        | "a"       | 3           | ""         | "c"                        | false
+  roman_c       | "c"        | "i"       | 100         | ""         | "one hundred"              | true
+  g             | "g"        | "a"       | 7           | ""         | "g"                        | false
+  h             | "h"        | "a"       | 8           | ""         | "h"                        | false
+  h_a           | "ha"       | "a"       | 8           | "a"        | "h a"                      | false
+  h_dash_2      | "h-2"      | "a"       | 8           | "2"        | "h dash two"               | false
+  h_i           | "hi"       | "a"       | 8           | "i"        | "h i"                      | true
+  i             | "i"        | "a"       | 9           | ""         | "i"                        | false
+  roman_i       | "i"        | "i"       | 1           | ""         | "one"                      | false
+  i_a           | "ia"       | "a"       | 9           | "a"        | "i a"                      | false
+  roman_i_a     | "ia"       | "i"       | 1           | "a"        | "one a"                    | false
+  ii            | "ii"       | "a"       | 35          | ""         | "i i"                      | true
+  i_i           | "ii"       | "a"       | 9           | "i"        | "i i"                      | true
+  roman_ii      | "ii"       | "i"       | 2           | ""         | "two"                      | false
+  roman_i_i     | "ii"       | "i"       | 1           | "i"        | "one i"                    | true
+  j             | "j"        | "a"       | 10          | ""         | "j"                        | false
+  jj            | "jj"       | "a"       | 36          | ""         | "j j"                      | true
+  j_j           | "jj"       | "a"       | 10          | "j"        | "j j"                      | true
+  l             | "l"        | "a"       | 12          | ""         | "l"                        | false
+  roman_l       | "l"        | "i"       | 50          | ""         | "fifty"                    | true
+  t             | "t"        | "a"       | 20          | ""         | "t"                        | false
+  u             | "u"        | "a"       | 21          | ""         | "u"                        | false
+  v             | "v"        | "a"       | 22          | ""         | "v"                        | false
+  roman_v       | "v"        | "i"       | 5           | ""         | "five"                     | false
+  roman_viii    | "viii"     | "i"       | 8           | ""         | "eight"                    | false
+  roman_vii_i   | "viii"     | "i"       | 7           | "i"        | "seven i"                  | true
+  roman_vi_ii   | "viii"     | "i"       | 6           | "i i"      | "six i i"                  | true
+  x             | "x"        | "a"       | 24          | ""         | "x"                        | false
+  roman_x       | "x"        | "i"       | 10          | ""         | "ten"                      | false
+  roman_xlix    | "xlix"     | "i"       | 49          | ""         | "forty nine"               | false
+  roman_xli_x   | "xlix"     | "i"       | 41          | "x"        | "forty one x"              | true
+  roman_xl_ix   | "xlix"     | "i"       | 40          | "i x"      | "forty i x"                | true
+  xx            | "xx"       | "a"       | 50          | ""         | "x x"                      | true
+  x_x           | "xx"       | "a"       | 24          | "x"        | "x x"                      | true
+  roman_xx      | "xx"       | "i"       | 20          | ""         | "twenty"                   | false
+  roman_x_x     | "xx"       | "i"       | 10          | "x"        | "ten x"                    | true
+  z             | "z"        | "a"       | 26          | ""         | "z"                        | false
+  z_a           | "za"       | "a"       | 26          | "a"        | "z a"                      | false
+  before_a      | "za"       | "a"       | 0           | "a"        | "z a"                      | false
+  big_a         | "A"        | "A"       | 1           | ""         | "A"                        | false
+  big_h         | "H"        | "A"       | 8           | ""         | "H"                        | false
+  big_i         | "I"        | "A"       | 9           | ""         | "I"                        | false
+  big_roman_i   | "I"        | "I"       | 1           | ""         | "one"                      | false
+  big_i_a       | "IA"       | "A"       | 9           | "a"        | "I A"                      | false
+  big_roman_i_a | "IA"       | "I"       | 1           | "a"        | "one A"                    | false
+  big_l         | "L"        | "A"       | 12          | ""         | "L"                        | false
+  big_roman_l   | "L"        | "I"       | 50          | ""         | "fifty"                    | true
 }
 
 // Labels that get in each other's way, written as helpers.labels_in takes them.
 pub table Family | labels: Str {
   inserted       | "h i j ha h-2 ia a za z"
   numbered       | "1. 1A. 1ZA. 1AB. 2. 2.2. 0. 1 1A a"
+  pointed        | "0. 1. 1.0. 1.0.2. 1.1. 1.1A. 1.3. 1ZA. 1B. 2.0."
   doubled        | "a t u z aa hi ii jj xx i"
   high_numerals  | "a c l i viii xlix x xx"
   capital        | "A H I IA L a h i 1."
@@ -124,15 +131,30 @@ fn senses_of(levels: [Level], word: Str) -> List<(Int, Sense)> {
   found
 }
 
-fn position_of(sense: Sense?) -> (Int, Int, Int) {
-  if sense is some(it) { (it.number, it.first, it.second) } else { (0, 0, 0) }
+// Each part says whether it's an added letter, and then gives its count. So positions sort as
+// labels do, with added numbers first.
+type Position = List<(Bool, Int)>
+
+fn position_of(sense: Sense?) -> Position {
+  known = sense else return []
+  var position: Position = [(false, known.number)]
+  for part in known.added.words() {
+    letter = "_abcdefghijklmnopqrstuvwxyz".find(part[0])
+    position.push((letter is not none, letter else part.to_int() else panic("it's a number")))
+  }
+
+  position
 }
 
-// Returns the labels that a full list has up to this one. For 2B they're 1, 2, 2A and 2B.
-fn labels_up_to(sense: Sense) -> List<(Int, Int, Int)> {
-  List.filled_by(sense.number, at => (at + 1, 0, 0))
-    + List.filled_by(sense.first, at => (sense.number, at + 1, 0))
-    + List.filled_by(sense.second, at => (sense.number, sense.first, at + 1))
+// Returns the labels that a full list has up to this one. For 2B they're 1, 2, 2A and 2B. A list
+// needn't have a 0, so for 2.0 they're just 1 and 2, and the last stands for it.
+fn labels_up_to(own: Position) -> List<Position> {
+  var labels = List<Position>()
+  for at, (is_letter, count) in own {
+    for earlier in 1..=count { labels.push(own[..at] + [(is_letter, earlier)]) }
+  }
+
+  labels
 }
 
 fn none_open(levels: [Level]) -> List<Sense?> { List.filled_by(levels.size, _ => none) }
@@ -157,7 +179,7 @@ fn said(levels: [Level], open: [Sense?]) -> Text {
 fn verdict_on(levels: [Level], open: [Sense?], level: Int, sense: Sense) -> Verdict {
   previous = position_of(open[level])
   own = position_of(sense)
-  var missing = labels_up_to(sense).count(other => previous < other and other < own)
+  var missing = max(labels_up_to(own).count(other => previous < other) - 1, 0)
   for outer in reverse 0..=level {
     if open[outer] is not none { break }
     if outer < level { missing += 1 }
