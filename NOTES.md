@@ -5,13 +5,10 @@
   or a label to come next, and here a full stop does. So it stays text, like "See para. (a). Then".
 - **Should ha) and the A of "4. A. Rent" be labels?** They're passed over in silence, and so is a label
   after an unusual line break.
-- **Does 4A come after 4.2?** Letters and numbers share one count of insertions, so 4A ranks with 4.1,
-  and is called out of order there. Putting every 4.n first would call 4.2 out of order after 4A.
 - **How long can one list be, in a scheme that repeats a kind of label?** Memory grows with the square
   of its length (README.md, "Size"). The search could drop unlikely readings, but might hide a doubt.
 - **What did the old aid say of a label that has no meaning at the level that it guessed?** It takes
   (xlviii) for a letter. Nothing gives its words, so I spell the label: "paragraph x l v i i i".
-- **Can a list start at 0?** I kept it as it was, so "0. Definitions" is out of order, as is 4.0 after 4.
 - **Which labels are "a number in brackets"?** I took those in digits, whole or decimal: (45), 45) and
   (2.5). So "five" doesn't lead into (v). The number's word can be in any case, but takes no added s.
 
@@ -68,6 +65,11 @@
   decide what may be running text.
 - An inserted label adds up to two letters, or numbers, to the one before: (ha), (h-1), (h.1), (iia),
   4A, 4AB, 4.1 and 4.1A. (za) comes before (a), and 4ZA before 4A. Letters go on from z to aa and bb.
+- After the same label, added numbers come before added letters, even 4ZA, and each kind counts its own
+  gaps. So 4, 4.0, 4.1, 4.2, 4A, 4B has no gap, 4B after 4.2 has one, and 4.2 after 4A is out of order.
+  The same goes for (h-1) and (ha).
+- A list of numbers, or of added numbers, may start at 0 or at 1. 4.0 can also stand for 4, so nothing
+  is missing between 3.2 and 4.0. Going back to 0 is an ordinary label out of order.
 - A label that could be a word or an amount is text. So one with no opening bracket, Section or §
   is a number, a letter or a repeated one, or a numeral below 100. Of those, only a number takes
   insertions, and only capitals after its point. "pp. 4" and "ss. 4" are text. In a pair of brackets, a

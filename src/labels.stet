@@ -10,10 +10,12 @@ pub table Counter | first: Str | is_capital: Bool {
   capital_roman   | "I"        | true
 }
 
+// One part of a label's position. Added letters are counted apart from added numbers.
+pub data Rank { number: Number, is_added_letter: Bool = false }
+
 pub data Meaning {
-  // Its number in the list, and then a number for each insertion: h is [8], and ha or h-1 is [8,
-  // 1].
-  position: List<Number>,
+  // Its rank in the list, and then one for each insertion: h is 8, and h-1 and ha are 8 and then 1.
+  position: List<Rank>,
   spoken: Text,
   // Few lists get this far. Roman c, the letters ii, and h's ninth insertion hi are all rare.
   is_rare: Bool,
@@ -41,7 +43,9 @@ pub fn meanings(label: Str, counter: Counter) -> List<Meaning> {
   // British statutes insert za before a.
   if counter is :letters | :capital_letters and label.size == 2 {
     for meaning in copy found {
-      if meaning.position is [26, rank] { found.push(Meaning { ..meaning, position: [0, rank] }) }
+      if meaning.position is [base, added] and base.number == 26 {
+        found.push(Meaning { ..meaning, position: [Rank { number: 0 }, added] })
+      }
     }
   }
 
@@ -78,17 +82,17 @@ fn read_base(base: Str, counter: Counter) -> Meaning? {
     numbers.in_words(number)
   }
 
-  Meaning { position: [number], spoken, is_rare }
+  Meaning { position: [Rank { number }], spoken, is_rare }
 }
 
 fn Meaning.add_letters(edit self, letters: Str) {
   for index, letter in letters.bytes {
     // In 4ZA, the Z puts it before 4A.
     is_before_a = letter is 'z' | 'Z' and index + 1 < letters.size
-    rank = if is_before_a { 0 } else { Int(letter.lower_ascii() - 'a') + 1 }
-    @position.push(rank)
+    number = if is_before_a { 0 } else { Int(letter.lower_ascii() - 'a') + 1 }
+    @position.push(Rank { number, is_added_letter: true })
     @spoken.add(" {Char(letter)}")
-    if rank >= 9 { @is_rare = true }
+    if number >= 9 { @is_rare = true }
   }
 }
 
@@ -103,10 +107,10 @@ fn Meaning.add_numbers(edit self, ending: Str) -> Bool {
     }
 
     end = ending.skip(at, digits)
-    rank = numbers.from_digits(ending[at..end]) else return false
-    leading_zeros = end - at - "{rank}".size
-    @position.push(rank)
-    @spoken.add("{" zero".repeat(leading_zeros)} {numbers.in_words(rank)}")
+    number = numbers.from_digits(ending[at..end]) else return false
+    leading_zeros = end - at - "{number}".size
+    @position.push(Rank { number })
+    @spoken.add("{" zero".repeat(leading_zeros)} {numbers.in_words(number)}")
 
     at = ending.skip(end, alphabet)
     if at - end > max_inserted_letters { return false }

@@ -1,5 +1,6 @@
 // The rules in NOTES.md for reading one label, which steps.stet is proved to follow. They call none
 // of its code, so that a slip there can't change both.
+import ./labels { Rank }
 import ./numbers { Number }
 import ./scheme { Place }
 import ./steps { Cost, Label, State, Step }
@@ -68,9 +69,10 @@ pub spec fn cost_at(from: [Place], place: Place) -> Total {
 // A list starts again when it goes back to its first label from a later one.
 pub spec fn starts_again(from: [Place], place: Place) -> Bool {
   at = from.find_where(other => other.level == place.level) else return false
-  place.meaning.position is [1]
-    and from[at].meaning.position is [number, ..]
-    and (number > 1 or (number == 1 and from[at].meaning.position.size > 1))
+  first = Rank { number: 1 }
+  place.meaning.position == [first]
+    and from[at].meaning.position is [rank, ..]
+    and (is_ahead(rank, first) or (rank == first and from[at].meaning.position.size > 1))
 }
 
 pub spec fn weight_at(from: [Place], place: Place) -> Total {
@@ -82,19 +84,32 @@ pub spec fn weight_at(from: [Place], place: Place) -> Total {
   }
 }
 
-// A label is in order if it's ahead of the one before, where they first differ. Each 1 that it's
-// ahead by, there or in a later insertion, is a paragraph, and all but itself are missing.
-pub spec fn cost_in_list(previous: [Number], next: [Number]) -> Total {
+// Added letters come after all added numbers.
+pub spec fn is_ahead(rank: Rank, other: Rank) -> Bool {
+  if rank.is_added_letter == other.is_added_letter {
+    rank.number > other.number
+  } else {
+    rank.is_added_letter
+  }
+}
+
+// A label is in order if it adds to the one before, or is ahead of it where they first differ. Each
+// 1 that it's ahead by, there or in a later insertion, is a paragraph, and all but itself are
+// missing. Letters and numbers each count from nothing, and a 0 is never missed.
+pub spec fn cost_in_list(previous: [Rank], next: [Rank]) -> Total {
   decreases next.size
 
-  number = next.first() else return Total { out_of_order: 1, missing: 0 }
-  before = previous.first() else 0
-  if number < before {
+  rank = next.first() else return Total { out_of_order: 1, missing: 0 }
+  paragraphs = next.sum(it => it.number)
+  before = previous.first() else return Total { out_of_order: 0, missing: max(paragraphs - 1, 0) }
+  if rank == before {
+    cost_in_list(previous[1..], next[1..])
+  } else if not is_ahead(rank, before) {
     Total { out_of_order: 1, missing: 0 }
-  } else if number > before {
-    Total { out_of_order: 0, missing: next.sum() - before - 1 }
+  } else if rank.is_added_letter == before.is_added_letter {
+    Total { out_of_order: 0, missing: paragraphs - before.number - 1 }
   } else {
-    cost_in_list(previous[min(1, previous.size)..], next[1..])
+    Total { out_of_order: 0, missing: max(paragraphs - 1, 0) }
   }
 }
 
@@ -102,9 +117,12 @@ pub spec fn cost_in_list(previous: [Number], next: [Number]) -> Total {
 
 // A label that repeats the one before, or has a lower number, is out of order. Of two labels, at
 // most one can follow the other.
-pub proof fn going_back_is_out_of_order(previous: [Number], next: [Number]) {
+pub proof fn going_back_is_out_of_order(previous: [Rank], next: [Rank]) {
   claim cost_in_list(next, next).out_of_order == 1
-  claim if previous is [before, ..] and next is [number, ..] and number < before {
+  claim if previous is [before, ..]
+      and next is [rank, ..]
+      and rank.is_added_letter == before.is_added_letter
+      and rank.number < before.number {
     cost_in_list(previous, next).out_of_order == 1
   }
 
@@ -120,16 +138,34 @@ pub proof fn starting_again_is_out_of_order(from: State, label: Label, step: Ste
 }
 
 // A higher number is in order, with the numbers between them missing, whatever was inserted there.
-pub proof fn each_skipped_number_is_missing(previous: [Number], number: Number) {
-  claim if previous is [before, ..] and number > before {
-    cost_in_list(previous, [number]) == Total { out_of_order: 0, missing: number - before - 1 }
+pub proof fn each_skipped_number_is_missing(previous: [Rank], rank: Rank) {
+  claim if previous is [before, ..]
+      and before.is_added_letter == rank.is_added_letter
+      and rank.number > before.number {
+    cost_in_list(previous, [rank])
+      == Total { out_of_order: 0, missing: rank.number - before.number - 1 }
   }
 }
 
-// Inserted paragraphs leave no gap, as in h, ha, hb and then i.
-pub proof fn an_insertion_leaves_no_gap(base: [Number], rank: Number, next_rank: Number) {
-  claim cost_in_list(base, base + [1]) == Total { out_of_order: 0, missing: 0 }
-  claim if next_rank == rank + 1 {
+// Inserted paragraphs leave no gap, as in h, ha, hb and then i. Nor does a list that starts at 0,
+// or 4.0 after 4.
+pub proof fn an_insertion_leaves_no_gap(base: [Rank], rank: Rank, next_rank: Rank) {
+  claim if rank.number <= 1 {
+    cost_in_list(base, base + [rank]) == Total { out_of_order: 0, missing: 0 }
+  }
+
+  claim if next_rank.is_added_letter == rank.is_added_letter
+      and next_rank.number == rank.number + 1 {
     cost_in_list(base + [rank], base + [next_rank]) == Total { out_of_order: 0, missing: 0 }
   }
+}
+
+// After any 4.n, 4A leaves no gap and 4B leaves one, but no 4.n can follow either.
+pub proof fn added_numbers_come_before_letters(base: [Rank], number: Number, letter: Number) {
+  require letter >= 1
+
+  spec pointed = base + [Rank { number }]
+  spec lettered = base + [Rank { number: letter, is_added_letter: true }]
+  claim cost_in_list(pointed, lettered) == Total { out_of_order: 0, missing: letter - 1 }
+  claim cost_in_list(lettered, pointed).out_of_order == 1
 }

@@ -1,5 +1,5 @@
 // How one label takes a reader from one reference to the next, and what that has to assume.
-import ./numbers { Number }
+import ./labels { Rank }
 import ./scheme { Place }
 import ./step_rules {
   cost_at, cost_in_list, entered, exact, is_step, is_step_to, counts, weight_at,
@@ -138,24 +138,30 @@ fn cost_of(from: [Place], place: Place) -> Cost {
 fn weight_of(from: [Place], place: Place, cost: Cost) -> Cost {
   claim if exact(cost) == cost_at(from, place) { exact(result) == weight_at(from, place) }
 
-  if cost.out_of_order == 0 or place.meaning.position is not [1] { return cost }
+  if cost.out_of_order == 0 or not is_first(place) { return cost }
   sibling = from.first_where(other => other.level == place.level) else return cost
-  if sibling.meaning.position is [1] { cost } else { Cost { missing: 1 } }
+  if is_first(sibling) { cost } else { Cost { missing: 1 } }
 }
 
+fn is_first(place: Place) -> Bool { place.meaning.position == [Rank { number: 1 }] }
+
 // Compares two positions in one list. From g to ib, the missing ones are h, i and ia.
-fn cost_between(previous: [Number], next: [Number]) -> Cost {
+fn cost_between(previous: [Rank], next: [Rank]) -> Cost {
   claim exact(result) == cost_in_list(previous, next)
 
-  for index, number in next {
-    invariant cost_in_list(previous, next)
-      == cost_in_list(previous[min(index, previous.size)..], next[index..])
+  for index, rank in next {
+    invariant index <= previous.size
+    invariant cost_in_list(previous, next) == cost_in_list(previous[index..], next[index..])
 
-    before = previous.get(index) else 0  // h is h's insertion number 0.
-    if number < before { break }
-    if number > before {
-      return Cost { missing: number - before - 1 + next[index + 1..].sum() }
+    var passed = 0
+    if previous.get(index) is some(before) {
+      if rank == before { continue }
+      if (rank.is_added_letter, rank.number) < (before.is_added_letter, before.number) { break }
+      if rank.is_added_letter == before.is_added_letter { passed = before.number }
     }
+
+    // A count may start at 0 or at 1, with nothing missing.
+    return Cost { missing: max(next[index..].sum(it => it.number) - passed - 1, 0) }
   }
 
   Cost { out_of_order: 1 }

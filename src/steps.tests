@@ -29,6 +29,20 @@ test "an inserted paragraph leaves no gap" {
   expect last_steps(labels).ends_with(" 0/0")
 }
 
+test "added numbers come before added letters, and each kind counts its own gaps" {
+  expect last_steps(each("4.2. 4A.", "4.2. 4ZA.", "4.1.3. 4.1A.", "h-2 ha")).ends_with(" 0/0")
+  expect last_steps("4.2. 4B.") == "section four B 0/1"
+  expect last_steps(each("4A. 4.2.", "4ZA. 4.1.", "ha h-2")).ends_with(" 1/0")
+}
+
+test "a count may start at 0, which is never missed" {
+  labels =
+    each("0.", "0. 1.", "4. 4.0.", "4.0. 4.1.", "4.0. 4.0.0.", "4. 4.0.1.", "3.2. 4.0.", "h h-0")
+  expect last_steps(labels).ends_with(" 0/0")
+  expect last_steps(each("0. 2.", "4.0. 4.2.")).ends_with(" 0/1")
+  expect last_steps(each("0. 0.", "1. 0.", "4.0. 4.", "4.0. 4.0.", "4.1. 4.0.")).ends_with(" 1/0")
+}
+
 test "a label that repeats or goes back is out of order" {
   expect last_steps(each("b b", "e b", "ba b")) == "paragraph b 1/0"
 }
