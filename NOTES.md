@@ -3,14 +3,6 @@
 ## Open questions about the spec
 - **Should "4. Rent. (a). Pay" have an (a)?** After a heading, you ask for a capital, a quotation mark
   or a label to come next, and here a full stop does. So it stays text, like "See para. (a). Then".
-- **Should ha) and the A of "4. A. Rent" be labels?** They're passed over in silence, and so is a label
-  after an unusual line break.
-- **How long can one list be, in a scheme that repeats a kind of label?** Memory grows with the square
-  of its length (README.md, "Size"). The search could drop unlikely readings, but might hide a doubt.
-- **What did the old aid say of a label that has no meaning at the level that it guessed?** It takes
-  (xlviii) for a letter. Nothing gives its words, so I spell the label: "paragraph x l v i i i".
-- **Which labels are "a number in brackets"?** I took those in digits, whole or decimal: (45), 45) and
-  (2.5). So "five" doesn't lead into (v). The number's word can be in any case, but takes no added s.
 
 ## Rules that must always hold
 1. Every labeled paragraph keeps its text, invisible characters included, and its place in the order.
@@ -25,6 +17,7 @@
 ## Other rules
 - A reading fits when no other needs fewer missing paragraphs, since otherwise even (h) (i) (j) would
   be in doubt. `--extra-deletions` widens the doubt, and is 0 by default.
+- No fitting reading is dropped to save memory, however long a list is.
 - If no reading keeps the labels in order, as with a repeated label, the readings with the fewest
   labels out of order are used, and those labels are announced.
 - A list starts again when it goes back to 1, a, A, i or I from any later label, even an inserted one
@@ -57,6 +50,8 @@
   "(a), and" and "b)pay". Those words may start with a capital, but "(RE)pay" and "(S)HE" are labels.
 - A level's name of several words leads into running text only if they all end the line before, with
   spaces or hyphens between them.
+- "A number in brackets" is one in digits, whole or decimal: (45), 45) and (2.5). So "five" doesn't lead
+  into (v). The number's word can be in any case, but takes no added s.
 - A label taken as text still counts among the paragraphs checked, and as a changed reference. I hear
   what the old aid said of it, and of the paragraphs that it then got wrong.
 - A label with one reference, and none from the old aid, counts as a changed reference.
@@ -83,4 +78,5 @@
   a level, I hear of that in the paragraphs that it then got wrong.
 - "It begins" quotes up to eight words, each whole, without the punctuation that ends the label.
 - Readings that sound the same aren't a doubt. Two levels can't have the same name.
-- The old aid is given the declared scheme, and picks the outermost level that suits its guess.
+- The old aid finds the same labels. It's given the declared scheme, and picks the outermost level that
+  suits its guess. It spells a label that it can't read there, as in "paragraph x l v i i i".

@@ -32,9 +32,9 @@ It exits with 0 after a report, even one with doubts. It exits with 1 if the Pyt
 the text, 2 for a bad option or a document that can't be read, and 3 if output was lost.
 
 ## Which readings fit
-A reading gives every label a level, or takes a wrapped line's labels as text. It fits if no other has fewer labels out of order, or has as
-many and needs fewer missing paragraphs. So in h, i, j the i is a letter, in h, i, ii it's a numeral,
-and in h, i alone it's in doubt. NOTES.md has the details.
+A reading gives every label a level, or takes a wrapped line's labels as text. It fits if no other
+has fewer labels out of order, or has as many and needs fewer missing paragraphs. So in h, i, j the i
+is a letter, in h, i, ii it's a numeral, and in h, i alone it's in doubt. NOTES.md has the details.
 
 Be warned that (g) then (i), at a section's end, is read as item one, with no doubt announced. It
 could be paragraph i with h deleted, and `--extra-deletions 1` says so.
@@ -61,7 +61,8 @@ it get the wrong reference. With `--all`, you can hear that it has no announceme
 - "3.1 to pay" where that nearest number isn't a 3, even if it's just a wrapped "7." in section 3
 - any other label in the middle of a line, as in "4. Rent. (a) pay" or "4. Rent: (a) Pay"
 - "(b)." with no space and visible text after it on its line
-- "ha)"
+- "ha)", and the A of "4. A. Rent"
+- a label after an unusual line break, such as U+2028 or a form feed, since only LF and CR end a line
 
 ## Wrapped lines
 A sentence can wrap just before something that looks like a label, as in "added under section" and
@@ -69,7 +70,7 @@ then "7. This requirement". A line may be running text when the line directly be
 trailing spaces, ends with:
 - §, or the whole word section, subsection, paragraph, subparagraph, clause, subclause, item or
   article, or a level's name in the scheme. Any case counts, and so does an added s.
-- the last word of this line's first label, if that's a number in brackets: "five" before (45).
+- the last word of this line's first label, if that's digits in brackets: "five" before (45).
 
 A hyphen separates words. Punctuation after the word, or a blank line between, rules it out.
 
@@ -86,7 +87,10 @@ Proved, for the labels that were found in any document, in any scheme, on a run 
 - A label is tried at every level whose labels are written that way, and at no other. What's missing
   or out of order before it, and whether a rare meaning counts, follow the rules in NOTES.md, as
   src/step_rules.stet states them. So a repeated label is out of order, each skipped number is one
-  missing paragraph, and h, ha, hb, i has no gap.
+  missing paragraph, and h, ha, hb, i has no gap. Nor has 0, 1, 1.0, 1.1, 1A, but 1.2 after 1A is out
+  of order.
+- A list that starts again is weighed as one missing paragraph. If any fitting reading has it start
+  again at a label, you hear that the label is or may be out of order, and of no gap before it.
 - A reference names just the paragraph and those that it's still inside, from the outermost in. Each
   is said by its level's name and its label.
 - Some reading always fits. Each paragraph whose label is in the scheme gets every reference that a
@@ -112,7 +116,7 @@ Checked on every run: the pieces that the Python module returns add up to exactl
 
 Only tested, though the proofs take them as given:
 - reading the scheme, finding the labels, and finding the lines that may be running text
-- what each label can mean: its number, its words, whether it's rare, and which meaning comes first
+- what each label can mean: its number, what was added to it, its words, whether it's rare, and which meaning comes first
 - the level that the old aid guesses, how it spells a label that it can't read, and line numbers
 
 The words after "It begins", the error messages and the exit codes are only tested too. It isn't
