@@ -73,3 +73,10 @@ assert [entry.split(".")[0] for entry in entries] == [
 # The worst case for the search: any of these sections could be the last real one.
 summary = run("".join(f"{number}. Savings Clause\n" for number in range(1, 1001)))[0]
 assert summary.endswith("No reference has changed. 999 references are in doubt."), summary
+
+# Every section has a decimal clause, a list after a heading, stray characters and a list that starts again.
+section = "{0}. Terms\n{0}.1 to pay. (a) Rent. (i) Base\n(ii). more\n\u200b(i) again\n(ii) more\n"
+entries = run("".join(section.format(number) for number in range(30_000)))
+assert entries[0].startswith("Checked 210,000 labeled paragraphs. No reference has changed. No "), entries[0]
+assert [entry.split()[1] for entry in entries[1:]] == [str(line) for line in range(4, 150_000, 5)]
+assert all(entry.endswith("item one. Its label is out of order. It begins: again.") for entry in entries[1:])
