@@ -10,7 +10,7 @@ pub table Counter | first: Str | is_capital: Bool {
   capital_roman   | "I"        | true
 }
 
-// One part of a label's position. Added letters are counted apart from added numbers.
+// One part of a label's position. Added letters come after added numbers, and are counted apart.
 pub data Rank { number: Number, is_added_letter: Bool = false }
 
 pub data Meaning {

@@ -78,6 +78,7 @@ pub fn steps_from(from: State, label: Label) -> List<Step> {
   has_common_meaning = label.places.any(place => not place.meaning.is_rare)
   var steps = List<Step>()
   for at, place in label.places {
+    // The steps so far are all allowed, and none that's allowed has been left out.
     invariant every step in steps {
       any done in label.places { is_step_to(from.reference, label, done, step) }
     }
@@ -150,6 +151,7 @@ fn cost_between(previous: [Rank], next: [Rank]) -> Cost {
   claim exact(result) == cost_in_list(previous, next)
 
   for index, rank in next {
+    // The ranks so far are the same in both, so only the rest decide.
     invariant index <= previous.size
     invariant cost_in_list(previous, next) == cost_in_list(previous[index..], next[index..])
 
