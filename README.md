@@ -59,7 +59,7 @@ characters, such as a zero-width space, count as white space before a line's fir
 A label that looks like ordinary wording is passed over without a warning, and the paragraphs inside
 it get the wrong reference. With `--all`, you can hear that it has no announcement. These stay text:
 - "3.1 to pay" where that nearest number isn't a 3, even if it's just a wrapped "7." in section 3
-- any other label in the middle of a line, as in "4. Rent. (a) pay" or "4. Rent: (a) Pay"
+- any other label after words on its line, as in "4. Rent. (a) pay" or "4. Rent: (a) Pay"
 - "(b)." with no space and visible text after it on its line
 - "ha)", and the A of "4. A. Rent"
 - a label after an unusual line break, such as U+2028 or a form feed, since only LF and CR end a line
