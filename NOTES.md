@@ -1,8 +1,11 @@
 # Notes
 
 ## Open questions about the spec
-- **Should "4. Rent. (a). Pay" have an (a)?** After a heading, you ask for a capital, a quotation mark
-  or a label to come next, and here a full stop does. So it stays text, like "See para. (a). Then".
+- **Should a heading of the wrong kind close the attachment before it?** With `schedule 1`, "Schedule B"
+  is outside the scheme, and like any such label it moves no reference. So you're told of it, but its
+  paragraphs are still said to be in the schedule before.
+- **Should "PART IIA" and "EXHIBIT AA" be headings?** I took a numeral for letters, which never have
+  letters inserted after them, and "capital letter" for just one. So both stay text, with no warning.
 
 ## Rules that must always hold
 1. Every labeled paragraph keeps its text, invisible characters included, and its place in the order.
@@ -13,6 +16,11 @@
 6. A label that's out of order, or isn't in the scheme, is never passed over in silence.
 7. No label is taken as text without my being told, and if it could be either, I hear both.
 8. A list that starts again is never passed over in silence.
+9. A reference names the attachment and divisions that its paragraph is in, and nothing from before
+   that attachment's heading.
+10. If a heading could be running text, and both readings fit, I hear both references for each
+    paragraph that it would move.
+11. Without `--attachments`, `--divisions` and `--start`, no line is a heading and none is skipped.
 
 ## Other rules
 - A reading fits when no other needs fewer missing paragraphs, since otherwise even (h) (i) (j) would
@@ -34,11 +42,12 @@
 - A line ends with LF, CR or both. Only white space and invisible formatting characters (Unicode's
   category Cf) may come before its first label. They're part of that paragraph's text.
 - A label starts a line, or follows another label at the start of one. It looks like (h), h), h., 4.,
-  4.1, Section 4, Sec. 4 or § 4. The first two are "in brackets". "Article 4" and a bare 4 aren't labels.
-  One that follows another is in brackets, or is "a." or "i.", so "(a) A. Smith" has just one.
-- The heading before a list's first label, as in "4. Rent. (a) Pay", ends at its first dot, even one in
+  4.1, Section 4, Sec. 4 or § 4. The first two are "in brackets". A bare 4 isn't a label, and nor is
+  "Article 4" unless that word is declared. One that follows another is in brackets, or is "a." or
+  "i.", so "(a) A. Smith" has just one.
+- The title before a list's first label, as in "4. Rent. (a) Pay", ends at its first dot, even one in
   "3.1" or "Mr.". Only spaces may come between that label and the capital, quotation mark or label
-  after it, so "See paras. (a)-(c)" has none.
+  after it, so "See paras. (a)-(c)" and "4. Rent. (a). Pay" have none.
 - 4.1 and Section 4 are labels only at a line's end, or before a capital of any alphabet, an opening
   bracket or quotation mark, a dot, colon or dash, or the a or i that starts a list. So "4.1 million"
   and "Section 4 of the Act" are text. The exception is a decimal with a space after it, whose part
@@ -69,8 +78,9 @@
   is a number, a letter or a repeated one, or a numeral below 100. Of those, only a number takes
   insertions, and only capitals after its point. "pp. 4" and "ss. 4" are text. In a pair of brackets, a
   numeral from 40 on takes just one inserted letter, which keeps out "(lien)".
-- Each label that a list skips is one missing paragraph, even at its start. So is each skipped level,
-  as when (i) comes straight after a section's heading. "(h) [Repealed]" is an ordinary paragraph.
+- Each label that a list skips is one missing paragraph, even at its start. So is each skipped level
+  of the scheme, as when (i) comes straight after a section's label, or (a) after a heading. A skipped
+  level of headings never is. "(h) [Repealed]" is an ordinary paragraph.
 - A gap isn't reported by itself. It's mentioned when the paragraph after it is announced.
 - A label out of order keeps its face value, and its list goes on from there.
 - A label that isn't in the scheme, or has a number over 999,999,999, gets no reference, and doesn't
@@ -80,3 +90,25 @@
 - Readings that sound the same aren't a doubt. Two levels can't have the same name.
 - The old aid finds the same labels. It's given the declared scheme, and picks the outermost level that
   suits its guess. It spells a label that it can't read there, as in "paragraph x l v i i i".
+- A heading's word is declared by `--attachments` or `--divisions`, in letters of any alphabet and in
+  any case, and is said in small letters. An empty declaration is refused, and so is a word that's
+  "section", a level's name, or declared twice, even once in each option.
+- A heading is that word, written like Schedule or SCHEDULE at a line's start, then spaces and a label,
+  and then whatever may follow "Section 4". The label is a number, one capital letter, or a capital
+  numeral in its standard spelling. A number takes the insertions that a section's does. A letter or
+  numeral takes only one that starts with a number, as in A-1, A1 or II.2A.
+- A heading's label counts only as its word's kind, so under `exhibit A`, Exhibit I is a letter and
+  Exhibit II is outside the scheme. Under `article I`, Article C is one hundred.
+- A heading is never a decimal's nearest number label, and doesn't hide the one before it.
+- An attachment closes everything, and lasts until the next one. Each word's list goes on across the
+  other attachments, and can have gaps, be out of order or start again like any other.
+- Divisions nest in the declared order, inside any attachment and outside the scheme's levels. Inside a
+  division, a list of inner divisions, or of digits at the scheme's outermost level, may start anywhere
+  with nothing missing. So a section that's skipped or repeated across two divisions isn't mentioned.
+- A heading's line may also be running text after a comma, or a word wholly in small letters. A word
+  there is a run of letters and digits, so "Sub-lease" and "Tenant's" end with one, and "4a" doesn't.
+  A declared word leads into running text, as a level's name does.
+- The old aid gives a heading no reference and carries on past it, but finds the labels after it on its
+  line. "It begins" quotes from after the heading's label.
+- Lines before `--start` have no labels, even for the old aid or as a decimal's nearest number. The last
+  of them can still lead into running text.
