@@ -13,13 +13,29 @@ pub type Document {
 // The Python module's pieces don't add up to the document.
 pub data AlteredText {}
 
-pub fn Document.split(source: Str, styles: [Text]) -> Document {
+pub type LineNumber = Int where it >= 1, "lines count from 1"
+
+// The old aid isn't shown the lines before `start`, so they're all in the preamble.
+pub fn Document.split(source: Str, styles: [Text], start: LineNumber = 1) -> Document {
   claim if succeeds { result.source == source }
 
-  extraction = OldAid.extract(source, styles)
-  var joined = copy extraction.preamble.bytes
+  skipped = line_offset(source, start)
+  extraction = OldAid.extract(source[skipped..], styles)
+  preamble = source[..skipped] + extraction.preamble
+  var joined = copy preamble.bytes
   joined.append(extraction.paragraphs.flat_map(paragraph => paragraph.text.bytes))
   if joined != source.bytes { fail AlteredText {} }
 
-  Document { source, preamble: extraction.preamble, paragraphs: extraction.paragraphs }
+  Document { source, preamble, paragraphs: extraction.paragraphs }
+}
+
+// Returns where a line starts, or the text's size if it has no such line.
+fn line_offset(source: Str, line: LineNumber) -> Int {
+  var at = 0
+  for _ in 1..line {
+    at += source[at..].find_in(ascii_set("\r\n")) else return source.size
+    at += if source[at..].starts_with("\r\n") { 2 } else { 1 }
+  }
+
+  at
 }

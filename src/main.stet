@@ -1,11 +1,11 @@
-// which-paragraph [--all] [--scheme LEVELS] [--extra-deletions N] [FILE]
+// which-paragraph [--all] [--scheme LEVELS] [--start LINE] [--extra-deletions N] [FILE]
 //
 // Reads a legal document, and reports the references that the old reading aid got wrong, and those
 // that are in doubt.
 import cli
 import io
 import system
-import ./document { Document }
+import ./document { Document, LineNumber }
 import ./findings
 import ./report
 import ./scheme { Scheme }
@@ -15,11 +15,15 @@ data Options {
   file: cli.FileOrDash?,  // a document in UTF-8. Without one, standard input is read
   all: Bool,  // read out the whole document, with every paragraph's reference
   scheme: Text = scheme.default_declaration,  // each level's name and first label, outermost first
+  start: LineNumber = 1,  // find no labels before this line, as in a table of contents
   extra_deletions: u32 = 0,  // also count readings that need up to N more deleted paragraphs
 }
 
 Options is cli.Cli {
-  file as "FILE", scheme as "--scheme LEVELS", extra_deletions as "--extra-deletions N"
+  file as "FILE",
+  scheme as "--scheme LEVELS",
+  start as "--start LINE",
+  extra_deletions as "--extra-deletions N"
 }
 
 data Failure { exit_code: u8, message: Text }
@@ -37,7 +41,7 @@ fn run(options: Options) {
   claim if succeeds {
     any read_source(file) returned source {
       file == options.file
-        and any Document.split(_, _) returned split {
+        and any Document.split(_, _, _) returned split {
           split.source == source and Scheme.parse(options.scheme) returns declared and {
             found = findings.examine(split, declared, options.extra_deletions)
             io.printed()
@@ -51,9 +55,11 @@ fn run(options: Options) {
     }
   }
 
-  // The old aid guesses by the declared scheme.
-  claim before Document.split(_, styles) {
-    Scheme.parse(options.scheme) returns declared and styles == declared.styles()
+  // The old aid guesses by the declared scheme, and starts at the line that was asked for.
+  claim before Document.split(_, styles, start) {
+    Scheme.parse(options.scheme) returns declared
+      and styles == declared.styles()
+      and start == options.start
   }
 
   declared = Scheme.parse(options.scheme) catch e {
@@ -61,7 +67,7 @@ fn run(options: Options) {
   }
 
   source = read_source(options.file)
-  split = Document.split(source, declared.styles()) catch _ {
+  split = Document.split(source, declared.styles(), options.start) catch _ {
     fail Failure { exit_code: 1, message: "The old aid altered the text, so nothing is reported." }
   }
 

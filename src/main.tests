@@ -410,3 +410,25 @@ test "a list may start at 0, and added numbers come before added letters" with s
     """
   expect_report("", input, expected)
 }
+
+test "--start hides earlier labels from the old aid too, but not their lines" with scenarios {
+  input = "9. Contents\n\n(h) Insure.\n(i) Pay rent.\n(j) Repair.\n"
+  expected = """
+    Checked 3 labeled paragraphs. 1 reference has changed. No reference is in doubt.
+    Line 4 is paragraph i. The old aid said paragraph h, item one. It begins: Pay rent.
+
+    """
+  expect_report("--start 2", input, expected)
+}
+
+test "--start past the end finds no labels, and below 1 is refused" with scenarios {
+  with_tool(() => {
+    expect run_command("lease --start 5")
+      == CommandResult { stdout: "Found no labeled paragraphs.\n" }
+    expect run_command("lease --all --start 99")
+      == CommandResult { stdout: "Found no labeled paragraphs.\n{lease}" }
+    for line in ["0", "-1", "x", "1.5"] {
+      expect run_command("lease --start {line}").exit_code == 2
+    }
+  })
+}

@@ -76,3 +76,9 @@ test "only a line's first label decides" {
   expect settings_in("1. (a) five\n(b)(5) five\n(5)(c) x")
     == [:fresh_line, :same_line, :fresh_line, :same_line, :may_be_running_text, :same_line]
 }
+
+test "a line before the start can still lead into running text" {
+  declared = Scheme.parse(scheme.default_declaration)
+  split = Document.split("1. See section\n7. x", declared.styles(), start: 2)
+  expect settings(split, declared) == [:may_be_running_text]
+}
