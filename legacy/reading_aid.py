@@ -10,10 +10,16 @@ import unicodedata
 from typing import NamedTuple
 
 
+class Heading(NamedTuple):
+    word: str  # as declared, such as "schedule"
+    written: str  # the word and its label, such as "SCHEDULE 1"
+
+
 class Paragraph(NamedTuple):
     label: str  # without its punctuation, such as "h" or "4A"
     is_bracketed: bool  # true for "(h)" and "h)", and false for "4." and "Section 4"
     text: str  # as written, from the label up to the next one
+    heading: Heading | None = None
 
 
 _SPACE = r"[^\S\r\n]"
@@ -42,6 +48,10 @@ _BARE_LABEL = (
     r"|(?:x[lc]?|[ivl])[ivx]*|(?:X[LC]?|[IVL])[IVX]*)"
 )
 
+# After a declared word, letters are never inserted after letters, as in "SCHEDULE OF RATES".
+_NUMERAL = r"(?=[IVXLCDM])M*+(?:CM|CD|D?C{0,3})(?:XC|XL|L?X{0,3})(?:IX|IV|V?I{0,3})"
+_HEADING_LABEL = rf"{_NUMBER}|(?:[A-Z]|{_NUMERAL})(?:[-.]?{_NUMBER})?"
+
 # What follows a heading. It tells "Section 4 Rent" from "Section 4 of the Act", and "4.1 Rent"
 # from "4.1 million".
 _TITLE_START = rf"(?:[{_CAPITALS}{_QUOTES}\[(]|[ai][.)]\s)"
@@ -52,14 +62,12 @@ _TITLE = (
 _BRACKETED = rf"(?:(?P<open>\()|(?={_BARE_LABEL}\)))(?P<bracketed>{_NUMBER}|{_LETTERS})\)"
 _DECIMAL = r"[0-9]+[A-Z]{0,2}(?:\.[0-9]+[A-Z]{0,2})+"
 _DOT = r"(?=\.(?:[\s(–—]|\Z))"
-_FIRST_LABEL = re.compile(
-    rf"(?:\A|(?<=[\r\n])){_BLANKS}(?:"
+_FIRST_LABEL = (
     rf"{_BRACKETED}"
-    rf"|(?:Section|SECTION|Sec\.|SEC\.|§){_SPACE}*(?P<heading>{_NUMBER}){_TITLE}"
+    rf"|(?:Section|SECTION|Sec\.|SEC\.|§){_SPACE}*(?P<section>{_NUMBER}){_TITLE}"
     rf"|(?P<decimal>{_DECIMAL}){_TITLE}"
     rf"|(?P<untitled>{_DECIMAL})(?={_SPACE})"
     rf"|(?P<dotted>{_BARE_LABEL}){_DOT}"
-    r")"
 )
 
 # After another label, only a. and i. count before a dot. The rest are often wording, as in
@@ -111,36 +119,49 @@ def _label_after_heading(document, at):
     return match if following and following.start("start") == match.start("wording") else None
 
 
-def _find_labels(document):
-    """Yields where each label starts, its spelling, and whether it's in brackets."""
+def _first_labels(document, spellings):
+    """Finds what could be each line's first label. `spellings` are the words of headings."""
+    label = _FIRST_LABEL
+    if spellings:
+        word = "|".join(map(re.escape, spellings))
+        label += rf"|(?P<word>{word}){_SPACE}++(?P<heading>{_HEADING_LABEL}){_TITLE}"
+    return re.finditer(rf"(?:\A|(?<=[\r\n])){_BLANKS}(?:{label})", document)
+
+
+def _find_labels(document, heading_words):
+    """Yields where each label starts, its spelling, whether it's in brackets, and any heading."""
+    words = {written: word for word in heading_words for written in [word.capitalize(), word.upper()]}
     section = None  # the latest number without brackets, up to its first point
-    for match in _FIRST_LABEL.finditer(document):
+    for match in _first_labels(document, words):
         if not _is_label(document, match):
             continue
         label, is_bracketed = match[match.lastgroup], match.lastgroup == "bracketed"
-        if not is_bracketed and label[0].isdigit():
+        heading = None
+        if match.lastgroup == "heading":
+            heading = Heading(words[match["word"]], document[match.start("word") : match.end()])
+        elif not is_bracketed and label[0].isdigit():
             # In section 3, "3.1 to pay" is a clause, and "4.5 per cent" is text.
             whole = label.partition(".")[0]
             if match["untitled"] and whole != section:
                 continue
             section = whole
-        yield match.start(), label, is_bracketed
+        yield match.start(), label, is_bracketed, heading
 
         # A line can open with several labels, as "4. (a)(i) The tenant" does.
         while match := (
             _next_label(document, match.end()) or _label_after_heading(document, match.end())
         ):
             label = match["bracketed"] or match["dotted"]
-            yield match.start("start"), label, bool(match["bracketed"])
+            yield match.start("start"), label, bool(match["bracketed"]), None
 
 
-def extract_paragraphs(document):
+def extract_paragraphs(document, heading_words=()):
     """Returns the text before the first label, and the labeled paragraphs."""
-    labels = list(_find_labels(document))
-    starts = [start for start, _, _ in labels] + [len(document)]
+    labels = list(_find_labels(document, heading_words))
+    starts = [start for start, *_ in labels] + [len(document)]
     paragraphs = [
-        Paragraph(label, is_bracketed, document[start:end])
-        for (start, label, is_bracketed), end in zip(labels, starts[1:])
+        Paragraph(label, is_bracketed, document[start:end], heading)
+        for (start, label, is_bracketed, heading), end in zip(labels, starts[1:])
     ]
     return document[: starts[0]], paragraphs
 
@@ -161,6 +182,8 @@ def _possible_styles(paragraph):
 
 def guess_level(paragraph, styles):
     """Returns a position in `styles`, a list such as ["1.", "(a)", "(i)"], or None if none suits."""
+    if paragraph.heading:  # The old aid knows none.
+        return None
     for style in _possible_styles(paragraph):
         if style in styles:
             return styles.index(style)

@@ -16,11 +16,16 @@ pub data AlteredText {}
 pub type LineNumber = Int where it >= 1, "lines count from 1"
 
 // The old aid isn't shown the lines before `start`, so they're all in the preamble.
-pub fn Document.split(source: Str, styles: [Text], start: LineNumber = 1) -> Document {
+pub fn Document.split(
+  source: Str,
+  styles: [Text],
+  heading_words: [Text] = [],
+  start: LineNumber = 1,
+) -> Document {
   claim if succeeds { result.source == source }
 
   skipped = line_offset(source, start)
-  extraction = OldAid.extract(source[skipped..], styles)
+  extraction = OldAid.extract(source[skipped..], styles, heading_words)
   preamble = source[..skipped] + extraction.preamble
   var joined = copy preamble.bytes
   joined.append(extraction.paragraphs.flat_map(paragraph => paragraph.text.bytes))

@@ -1,4 +1,4 @@
-import ./old_aid { Extraction }
+import ./old_aid { Extraction, Heading }
 
 fn bracketed(label: Str, text: Str, guessed_level: Size?) -> Paragraph {
   Paragraph { label, is_bracketed: true, text, guessed_level }
@@ -11,6 +11,18 @@ test "the Python module splits a document, and takes i for a Roman numeral" {
     bracketed("h", "(h) £5\r\n", 0),
     bracketed("i", "(i) rent\n", 1),
     bracketed("A", "(A) tax", none),
+  ]
+}
+
+test "it finds a declared heading, and guesses no level for it" {
+  expect Document.split(" PART  1 Rent", ["1."], ["part"]).paragraphs == [
+    Paragraph {
+      label: "1",
+      is_bracketed: false,
+      text: " PART  1 Rent",
+      guessed_level: none,
+      heading: Heading { word: "part", written: "PART  1" },
+    },
   ]
 }
 

@@ -41,7 +41,7 @@ fn run(options: Options) {
   claim if succeeds {
     any read_source(file) returned source {
       file == options.file
-        and any Document.split(_, _, _) returned split {
+        and any Document.split(_, _, _, _) returned split {
           split.source == source and Scheme.parse(options.scheme) returns declared and {
             found = findings.examine(split, declared, options.extra_deletions)
             io.printed()
@@ -56,7 +56,7 @@ fn run(options: Options) {
   }
 
   // The old aid guesses by the declared scheme, and starts at the line that was asked for.
-  claim before Document.split(_, styles, start) {
+  claim before Document.split(_, styles, _, start) {
     Scheme.parse(options.scheme) returns declared
       and styles == declared.styles()
       and start == options.start
@@ -67,7 +67,7 @@ fn run(options: Options) {
   }
 
   source = read_source(options.file)
-  split = Document.split(source, declared.styles(), options.start) catch _ {
+  split = Document.split(source, declared.styles(), start: options.start) catch _ {
     fail Failure { exit_code: 1, message: "The old aid altered the text, so nothing is reported." }
   }
 

@@ -1,11 +1,11 @@
 """The Python side of old_aid.stet."""
 
 import reading_aid
-from stet import Extraction, Paragraph
+from stet import Extraction, Heading, Paragraph
 
 
-def extract(document, styles):
-    preamble, paragraphs = reading_aid.extract_paragraphs(document)
+def extract(document, styles, heading_words):
+    preamble, paragraphs = reading_aid.extract_paragraphs(document, heading_words)
     return Extraction(
         preamble,
         [
@@ -14,6 +14,7 @@ def extract(document, styles):
                 is_bracketed=paragraph.is_bracketed,
                 text=paragraph.text,
                 guessed_level=reading_aid.guess_level(paragraph, styles),
+                heading=paragraph.heading and Heading(*paragraph.heading),
             )
             for paragraph in paragraphs
         ],

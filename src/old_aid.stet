@@ -1,15 +1,21 @@
 // The reading aid's older Python module, legacy/reading_aid.py. old_aid.py answers the port.
 
+pub data Heading {
+  word: Text,     // as declared, such as "schedule"
+  written: Text,  // the word and its label, such as "SCHEDULE 1"
+}
+
 pub data Paragraph {
   label: Text,  // without its punctuation, such as "h" or "4A"
   is_bracketed: Bool,
   text: Text,            // as written, from the label up to the next one
   guessed_level: Size?,  // a position in `styles`
+  heading: Heading? = none,
 }
 
 pub data Extraction { preamble: Text, paragraphs: List<Paragraph> }
 
 pub port OldAid {
   // `styles` has the first label of each level, as in ["1.", "(a)", "(i)"].
-  extract(document: Str, styles: [Text]) readonly -> Extraction
+  extract(document: Str, styles: [Text], heading_words: [Text]) readonly -> Extraction
 }
