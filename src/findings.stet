@@ -37,18 +37,23 @@ pub fn Finding.is_changed(self) -> Bool {
 pub fn labels_of(document: Document, declared: Scheme) -> List<Label> {
   claim result.size == document.paragraphs.size
   claim every index, paragraph in document.paragraphs {
-    result[index].places == declared.places(paragraph.label, paragraph.is_bracketed)
+    result[index].places == places_of(paragraph, declared)
       and result[index].setting == wrapping.settings(document, declared)[index]
   }
 
   settings = wrapping.settings(document, declared)
   List.filled_by(settings.size, index => {
     paragraph = document.paragraphs[index]
-    Label {
-      places: declared.places(paragraph.label, paragraph.is_bracketed),
-      setting: settings[index],
-    }
+    Label { places: places_of(paragraph, declared), setting: settings[index] }
   })
+}
+
+fn places_of(paragraph: Paragraph, declared: Scheme) -> List<Place> {
+  if paragraph.heading is some(heading) {
+    declared.heading_places(heading.word, paragraph.label)
+  } else {
+    declared.places(paragraph.label, paragraph.is_bracketed)
+  }
 }
 
 // The old aid reads a label by its first meaning at the level that it guessed, or else spells it.

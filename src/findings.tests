@@ -1,6 +1,7 @@
 import ./helpers
 import ./labels { Counter }
 import ./model { Family, Layout, Picks }
+import ./scheme
 
 fn examined(source: Str) -> List<Finding> {
   declared = helpers.usual_scheme()
@@ -81,6 +82,24 @@ test "a clause can begin with a single quotation mark or an accented capital" {
 
 test "a word that starts with brackets is text at the start of a sentence too" {
   expect examined("1. Rent\n(a) x\n(S)he pays.\n(Re)insurance is extra.").size == 2
+}
+
+// Returns how many paragraphs are missing before each of these lines, which commas separate.
+fn gaps(lines: Str, declaration: Str = scheme.default_declaration) -> List<Int> {
+  declared = helpers.with_headings(declaration)
+  examine(helpers.split(lines.replace(",", "\n"), declared), declared, 0)
+    .map(it => it.missing_before)
+}
+
+test "inside a division, only inner divisions and outermost digits may start anywhere" {
+  expect gaps("Part 3, Article V, 7.2, 7.4, Article VII, 2., (c)") == [2, 0, 0, 1, 1, 0, 2]
+  expect gaps("Article V, Part 3, 7.") == [4, 2, 0]
+  expect gaps("Part 1, C., (3)", "rule A., limb (1)") == [0, 2, 2]
+  expect gaps("Part 1, (3)", "rule (1), limb (a)") == [0, 0]
+}
+
+test "a skipped level of headings isn't missing, but one of the scheme is" {
+  expect gaps("1., Article I, (a), Part 1, (i), (ii)") == [0, 0, 1, 0, 2, 0]
 }
 
 // The next tests write lists in each way that NOTES.md allows, to see that no label is passed over.

@@ -52,6 +52,15 @@ pub fn meanings(label: Str, counter: Counter) -> List<Meaning> {
   found
 }
 
+// A heading has no doubled letters, and none inserted after letters, so II is only a numeral.
+pub fn heading_meaning(label: Str, counter: Counter) -> Meaning? {
+  meanings(label, counter).first_where(meaning => {
+    is_doubled = counter == :capital_letters and meaning.position[0].number > 26
+    adds_letters = counter != :digits and meaning.position.get(1)?.is_added_letter == true
+    not is_doubled and not adds_letters
+  })
+}
+
 // Says a label one character at a time, for a list in which it means nothing and has no position.
 pub fn spelled_out(label: Str) -> Meaning {
   words: List<Text> = label.char_list().map(c => match c {

@@ -62,3 +62,27 @@ test "whatever a label means can be said in letters and spaces" (label: Text, co
     expect meaning.spoken.bytes.all(byte => byte.is_letter() or byte == ' ')
   }
 }
+
+test "a heading's label has one meaning at most, of its word's kind" {
+  kinds = [Counter.digits, Counter.capital_letters, Counter.capital_roman]
+  for (label, expected) in [
+    ("1A", "1, +1||"),
+    ("2.1", "2, 1||"),
+    ("A-1B", "|1, 1, +2|"),
+    ("Z", "|26|"),
+    ("I", "|9|1"),
+    ("C", "|3|100"),
+    ("II", "||2"),
+    ("IV-1", "||4, 1"),
+    ("XX", "||20"),
+    ("1000000000", "||"),
+  ] {
+    found = kinds.map(kind => if heading_meaning(label, kind) is some(it) {
+      ranks(it.position)
+    } else {
+      ""
+    })
+
+    expect found.join("|") == expected
+  }
+}

@@ -1,4 +1,5 @@
-// which-paragraph [--all] [--scheme LEVELS] [--start LINE] [--extra-deletions N] [FILE]
+// which-paragraph [--all] [--scheme LEVELS] [--divisions HEADINGS] [--start LINE]
+//   [--extra-deletions N] [FILE]
 //
 // Reads a legal document, and reports the references that the old reading aid got wrong, and those
 // that are in doubt.
@@ -15,6 +16,7 @@ data Options {
   file: cli.FileOrDash?,  // a document in UTF-8. Without one, standard input is read
   all: Bool,  // read out the whole document, with every paragraph's reference
   scheme: Text = scheme.default_declaration,  // each level's name and first label, outermost first
+  divisions: Text?,  // the headings above those levels, outermost first, as in 'part 1, article I'
   start: LineNumber = 1,  // find no labels before this line, as in a table of contents
   extra_deletions: u32 = 0,  // also count readings that need up to N more deleted paragraphs
 }
@@ -22,6 +24,7 @@ data Options {
 Options is cli.Cli {
   file as "FILE",
   scheme as "--scheme LEVELS",
+  divisions as "--divisions HEADINGS",
   start as "--start LINE",
   extra_deletions as "--extra-deletions N"
 }
@@ -42,32 +45,40 @@ fn run(options: Options) {
     any read_source(file) returned source {
       file == options.file
         and any Document.split(_, _, _, _) returned split {
-          split.source == source and Scheme.parse(options.scheme) returns declared and {
-            found = findings.examine(split, declared, options.extra_deletions)
-            io.printed()
-              == if options.all {
-                report.read_through(split, found).join("")
-              } else {
-                report.changes(split, found).join("\n") + "\n"
-              }
-          }
+          split.source == source
+            and Scheme.parse(options.scheme, options.divisions) returns declared
+            and {
+              found = findings.examine(split, declared, options.extra_deletions)
+              io.printed()
+                == if options.all {
+                  report.read_through(split, found).join("")
+                } else {
+                  report.changes(split, found).join("\n") + "\n"
+                }
+            }
         }
     }
   }
 
   // The old aid guesses by the declared scheme, and starts at the line that was asked for.
-  claim before Document.split(_, styles, _, start) {
-    Scheme.parse(options.scheme) returns declared
+  claim before Document.split(_, styles, heading_words, start) {
+    Scheme.parse(options.scheme, options.divisions) returns declared
       and styles == declared.styles()
+      and heading_words == declared.heading_words()
       and start == options.start
   }
 
-  declared = Scheme.parse(options.scheme) catch e {
+  declared = Scheme.parse(options.scheme, options.divisions) catch e {
     fail Failure { exit_code: 2, message: e.message }
   }
 
   source = read_source(options.file)
-  split = Document.split(source, declared.styles(), start: options.start) catch _ {
+  split = Document.split(
+    source,
+    declared.styles(),
+    declared.heading_words(),
+    options.start,
+  ) catch _ {
     fail Failure { exit_code: 1, message: "The old aid altered the text, so nothing is reported." }
   }
 

@@ -432,3 +432,44 @@ test "--start past the end finds no labels, and below 1 is refused" with scenari
     }
   })
 }
+
+test "divisions nest, and numbering runs on through them" with scenarios {
+  input = """
+    PART 1 LOANS
+    ARTICLE I
+    AMOUNT
+    Section 1.01 Limit.
+    PART 2 SECURITY
+    ARTICLE II
+    Section 2.01 Charge.
+    Article III. Release. (a) Ask in writing.
+
+    """
+  expected = """
+    Checked 8 labeled paragraphs. 8 references have changed. No reference is in doubt.
+    Line 1 is part one. It begins: LOANS.
+    Line 2 is part one, article one. It begins: AMOUNT.
+    Line 4 is part one, article one, section one point zero one. The old aid said section one point zero one. It begins: Limit.
+    Line 5 is part two. It begins: SECURITY.
+    Line 6 is part two, article two.
+    Line 7 is part two, article two, section two point zero one. The old aid said section two point zero one. It begins: Charge.
+    Line 8 is part two, article three. It begins: Release.
+    Line 8 is part two, article three, paragraph a. The old aid said section two point zero one, paragraph a. This assumes that 1 paragraph is missing before it. It begins: Ask in writing.
+
+    """
+  expect_report("--divisions 'part 1, article I'", input, expected)
+}
+
+test "a heading can't have a level's name" with scenarios {
+  with_tool(() => {
+    expect run_command("--divisions 'part 1, Item A'", input: "1. Rent\n") == CommandResult {
+      exit_code: 2,
+      stderr: "The word item is already in use, so it can't be declared as a heading.\n",
+    }
+
+    expect run_command("lease --divisions ''") == CommandResult {
+      exit_code: 2,
+      stderr: "Each division needs one word of letters and then its first label, which is 1, A or I.\n",
+    }
+  })
+}

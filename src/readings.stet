@@ -4,7 +4,7 @@
 // state before it. So one pass finds the least cost of reaching each state, and a pass
 // backward finds the least cost of going on from it to the end. A cost here is a sum of weights.
 import ./scheme { Place }
-import ./step_rules { Total, exact, is_step }
+import ./step_rules { Total, can_hold, exact, is_step }
 import ./steps { Cost, Label, State, Step, steps_from }
 
 part proofs/readings
@@ -54,7 +54,7 @@ pub spec fn own_place(labels: [Label], path: [Step], index: Int) -> Place? {
 // A paragraph stays open until there's another at its level, or at one outside it.
 pub spec fn is_open(labels: [Label], path: [Step], opened: Int, index: Int, place: Place) -> Bool {
   own_place(labels, path, opened) == place and every later in opened + 1..index + 1 {
-    if own_place(labels, path, later) is some(other) { other.level > place.level }
+    if own_place(labels, path, later) is some(other) { can_hold(place, other) }
   }
 }
 
@@ -70,7 +70,7 @@ pub proof fn references_name_what_is_open(labels: [Label], path: [Step], index: 
   }
 
   claim every inner in 0..reference.size {
-    every outer in 0..inner { reference[outer].level < reference[inner].level }
+    every outer in 0..inner { can_hold(reference[outer], reference[inner]) }
   }
 
   decreases index

@@ -179,8 +179,7 @@ fn announcement(paragraph: Paragraph, finding: Finding) -> Text {
   match finding.references {
     [] if finding.may_be_text => text.add("is {running_text}.")
     [] => {
-      brackets = if paragraph.is_bracketed { "in brackets" } else { "without brackets" }
-      text.add("has the label {printf.replace_control_chars(paragraph.label)} {brackets}, which")
+      text.add("has the label {described_label(paragraph)}, which")
       text.add(" is not in the numbering scheme. It has no reference of its own.")
     }
     [only] if not finding.may_be_text => text.add("is {only}.")
@@ -211,10 +210,20 @@ fn announcement(paragraph: Paragraph, finding: Finding) -> Text {
   text
 }
 
+fn described_label(paragraph: Paragraph) -> Text {
+  if paragraph.heading is some(heading) {
+    return printf.replace_control_chars(heading.written.replace("\t", " "))
+  }
+
+  brackets = if paragraph.is_bracketed { "in brackets" } else { "without brackets" }
+  "{printf.replace_control_chars(paragraph.label)} {brackets}"
+}
+
 // Returns a sentence with the first words after the label, to tell the paragraph by.
 fn opening(paragraph: Paragraph) -> Text {
-  (_, some(rest)) =
-    paragraph.text.cut_text(paragraph.label) else panic("a paragraph's text has its label")
+  // A heading's word can have its label in it, as ARTICLE I does.
+  label = paragraph.heading?.written else paragraph.label
+  (_, some(rest)) = paragraph.text.cut_text(label) else panic("a paragraph's text has its label")
 
   // Punctuation is left out where it ends the label or stands alone, but not from a word like .5%.
   (_, body) = unicode.split_prefix_where(rest, is_separator)

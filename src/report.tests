@@ -63,6 +63,19 @@ test "the opening words keep an amount's point and sign" {
   expect reported("(A) -5 degrees")[1].ends_with(" It begins: -5 degrees.")
 }
 
+fn reported_with_headings(source: Str) -> List<Text> {
+  declared = helpers.with_headings()
+  split = helpers.split(source, declared)
+  changes(split, findings.examine(split, declared, 0))
+}
+
+test "a heading of the wrong kind is quoted as written, and moves nothing" {
+  expect reported_with_headings("Part 1\n \u{200b}PART \tA: Rent\n1. Pay")[2..] == [
+    "Line 2 has the label PART  A, which is not in the numbering scheme. It has no reference of its own. It begins: Rent.",
+    "Line 3 is part one, section one. The old aid said section one. It begins: Pay.",
+  ]
+}
+
 // It starts with whatever could be mistaken for a label's punctuation.
 table Lead | text: Str {
   point    | "."

@@ -28,12 +28,9 @@ pub spec fn what_it_is(paragraph: Paragraph, finding: Finding) -> [u8] {
   line = "Line " + signed_decimal(finding.line)
   text = "part of the sentence before it"
   if choice_count(finding) == 0 {
-    label = printf.replace_control_chars(paragraph.label)
-    brackets = if paragraph.is_bracketed { " in brackets" } else { " without brackets" }
     line
       + " has the label "
-      + label
-      + brackets
+      + quoted_label(paragraph)
       + ", which is not in the numbering scheme. It has no reference of its own."
   } else if choice_count(finding) == 1 {
     line + " is " + (finding.references.first() else text) + "."
@@ -43,6 +40,16 @@ pub spec fn what_it_is(paragraph: Paragraph, finding: Finding) -> [u8] {
       + finding.references.join(". Or it could be ")
       + "."
       + if finding.may_be_text { " Or it could be " + text + "." } else { "" }
+  }
+}
+
+// A heading is quoted as written, with a space for any tab.
+pub spec fn quoted_label(paragraph: Paragraph) -> [u8] {
+  if paragraph.heading is some(heading) {
+    printf.replace_control_chars(heading.written.replace("\t", " ")).bytes
+  } else {
+    printf.replace_control_chars(paragraph.label)
+      + if paragraph.is_bracketed { " in brackets" } else { " without brackets" }
   }
 }
 

@@ -4,19 +4,28 @@ import ./labels { Counter, Meaning }
 
 pub const default_declaration = "section 1., paragraph (a), item (i)"
 
-data Level { name: Text, counter: Counter, is_bracketed: Bool }
+// The kinds of level, from the outermost. All but the last are levels of headings.
+pub type Tier = division | paragraph
 
-// The levels are in order, from the outermost.
+data Level { name: Text, counter: Counter, is_bracketed: Bool = false, tier: Tier = :paragraph }
+
+// Each tier's levels are in order, from the outermost. Those of paragraphs come first, since the
+// old aid's guesses are positions among them.
 pub type Scheme { levels: List<Level> }
 
 // A label's meaning at one level of the scheme. The search keeps many references with the same
 // places, so they share the meaning.
-pub data Place { level: Size, meaning: Frozen<Meaning> }
+pub data Place {
+  level: Size,
+  meaning: Frozen<Meaning>,
+  tier: Tier = :paragraph,
+  is_in_digits: Bool = false,
+}
 
 pub data BadScheme { message: Text }
 
-// Reads a declaration, which has a name and a first label for each level.
-pub fn Scheme.parse(declaration: Str) -> Scheme {
+// Reads the declarations, which have a name and a first label for each level.
+pub fn Scheme.parse(declaration: Str, divisions: Str? = none) -> Scheme {
   var levels = List<Level>()
   for part in declaration.split(',') {
     level = parse_level(part.trim()) else fail BadScheme {
@@ -32,7 +41,33 @@ pub fn Scheme.parse(declaration: Str) -> Scheme {
     levels.push(level)
   }
 
+  if divisions is some(entries) { add_headings(edit levels, entries, :division) }
   Scheme { levels }
+}
+
+fn add_headings(edit levels: List<Level>, entries: Str, tier: Tier) {
+  for entry in entries.split(',') {
+    level = parse_heading(entry, tier) else fail BadScheme {
+      message: "Each {tier.name} needs one word of letters and then its first label, which is 1, A or I.",
+    }
+
+    // "Section 4" is already a label, whatever the scheme calls it.
+    word = unicode.fold_full(level.name)
+    if word == "section" or levels.any(other => unicode.fold_full(other.name) == word) {
+      fail BadScheme {
+        message: "The word {level.name} is already in use, so it can't be declared as a heading.",
+      }
+    }
+
+    levels.push(level)
+  }
+}
+
+fn parse_heading(text: Str, tier: Tier) -> Level? {
+  [word, first] = text.words().list() else return none
+  if not word.chars.all(c => unicode.is_letter(c)) or first is not "1" | "A" | "I" { return none }
+  counter = try Counter.all.first_where(counter => counter.first == first)
+  Level { name: unicode.lower(word), counter, tier }
 }
 
 fn parse_level(text: Str) -> Level? {
@@ -52,9 +87,13 @@ fn parse_level(text: Str) -> Level? {
 
 pub fn Scheme.names(self) -> List<Text> { @levels.map(level => level.name) }
 
-// Returns each level's first label, as the Python module takes them.
+pub fn Scheme.heading_words(self) -> List<Text> {
+  @levels.filter(level => level.tier != :paragraph).map(level => level.name)
+}
+
+// Returns the first label of each level of paragraphs, as the Python module takes them.
 pub fn Scheme.styles(self) -> List<Text> {
-  @levels.map(level => {
+  @levels.filter(level => level.tier == :paragraph).map(level => {
     if level.is_bracketed { "({level.counter.first})" } else { "{level.counter.first}." }
   })
 }
@@ -64,12 +103,15 @@ pub fn Scheme.places(self, label: Str, is_bracketed: Bool) -> List<Place> {
   // A label is only given a level whose labels are written that way, and it's tried at each.
   claim every place in result {
     @levels.get(place.level) is some(level)
+      and level.tier == :paragraph
+      and place.tier == :paragraph
+      and place.is_in_digits == (level.counter == :digits)
       and level.is_bracketed == is_bracketed
       and labels.meanings(label, level.counter).has(place.meaning)
   }
 
   claim every index, level in @levels {
-    if level.is_bracketed == is_bracketed {
+    if level.tier == :paragraph and level.is_bracketed == is_bracketed {
       every meaning in labels.meanings(label, level.counter) {
         any place in result { place.level == index and place.meaning == meaning }
       }
@@ -78,13 +120,33 @@ pub fn Scheme.places(self, label: Str, is_bracketed: Bool) -> List<Place> {
 
   var places = List<Place>()
   for index, level in @levels {
-    if level.is_bracketed != is_bracketed { continue }
+    if level.tier != :paragraph or level.is_bracketed != is_bracketed { continue }
     for meaning in labels.meanings(label, level.counter) {
-      places.push(Place { level: index, meaning: Frozen.of(meaning) })
+      places.push(Place {
+        level: index,
+        meaning: Frozen.of(meaning),
+        is_in_digits: level.counter == :digits,
+      })
     }
   }
 
   places
+}
+
+// Returns a heading's place, or nothing if its label isn't of its word's kind.
+pub fn Scheme.heading_places(self, word: Str, label: Str) -> List<Place> {
+  index =
+    @levels.find_where(level => level.name == word) else panic("only declared words are found")
+  level = @levels[index]
+  meaning = labels.heading_meaning(label, level.counter) else return []
+  [
+    Place {
+      level: index,
+      meaning: Frozen.of(meaning),
+      tier: level.tier,
+      is_in_digits: level.counter == :digits,
+    },
+  ]
 }
 
 // Says a reference, as in "section four, paragraph h, item one".

@@ -27,3 +27,25 @@ test "a meaning is rare whether or not the label has a commoner one" {
   expect Scheme.parse(default_declaration).places("c", true).map(it => it.meaning.is_rare)
     == [false, true]
 }
+
+test "a heading is declared by one word of letters, and 1, A or I" {
+  declared = Scheme.parse(default_declaration, divisions: " PART  1,Règle\tA , article I")
+  expect declared.heading_words() == ["part", "règle", "article"]
+  expect declared.styles() == ["1.", "(a)", "(i)"]
+
+  for entries in [
+    "", "part", "1", "part 1,", "part a", "part i", "part 2", "part 1.", "part (1)", "part A)",
+    "sub part 1", "sub-part 1", "part2 1", "§ 1", "part 1 article I",
+  ] {
+    expect Scheme.parse(default_declaration, divisions: entries) fails BadScheme { .. }
+  }
+}
+
+test "its word can't be section, a level's name or another heading's, in any case" {
+  entries = each("SECTION 1", "Rule A", "MASS 1", "part 1, Part A")
+  expect Scheme.parse("rule 1., maß (a)", divisions: entries) fails BadScheme { .. }
+}
+
+test "a heading's level takes no other label" {
+  expect Scheme.parse(default_declaration, divisions: "part A").places("A", false).is_empty()
+}

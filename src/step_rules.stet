@@ -38,9 +38,17 @@ pub spec fn is_step_to(from: [Place], label: Label, place: Place, step: Step) ->
     and exact(step.weight) == weight_at(from, place)
 }
 
+// Divisions are outside the scheme's levels, and each kind nests in the declared order.
+pub spec fn can_hold(outer: Place, inner: Place) -> Bool {
+  match inner.tier {
+    :division => outer.tier == :division and outer.level < inner.level
+    :paragraph => outer.tier != :paragraph or outer.level < inner.level
+  }
+}
+
 // A paragraph's reference keeps the levels outside its own, and drops the rest.
 pub spec fn entered(from: [Place], place: Place) -> [Place] {
-  from.filter(outer => outer.level < place.level) + [place]
+  from.filter(outer => can_hold(outer, place)) + [place]
 }
 
 // Every meaning of a label counts, except a rare one that's far-fetched and has a commoner rival.
@@ -52,18 +60,28 @@ pub spec fn counts(from: [Place], label: Label, place: Place) -> Bool {
     or (cost.out_of_order == 0 and (cost.missing <= 5 or is_among_rare))
 }
 
-// A paragraph continues the list at its level. If there's none it starts one, and each level
-// between it and the paragraph that it's in is missing too.
+// A paragraph continues the list at its level. If there's none it starts one, and each of the
+// scheme's levels between it and what it's in is missing too.
 pub spec fn cost_at(from: [Place], place: Place) -> Total {
   opaque
   if from.find_where(other => other.level == place.level) is some(at) {
     return cost_in_list(from[at].meaning.position, place.meaning.position)
   }
 
-  outer = from.filter(other => other.level < place.level)
-  first_free_level = if outer.last() is some(parent) { parent.level + 1 } else { 0 }
+  if may_start_anywhere(from, place) { return Total { out_of_order: 0, missing: 0 } }
   start = cost_in_list([], place.meaning.position)
+  if place.tier != :paragraph { return start }
+
+  outer = from.filter(other => other.tier == :paragraph and other.level < place.level)
+  first_free_level = if outer.last() is some(parent) { parent.level + 1 } else { 0 }
   Total { ..start, missing: start.missing + place.level - first_free_level }
+}
+
+// Inside a division, a list of inner divisions may, and so may one of digits at the outermost
+// level.
+pub spec fn may_start_anywhere(from: [Place], place: Place) -> Bool {
+  (any outer in from { outer.tier == :division and can_hold(outer, place) })
+    and (place.tier == :division or (place.level == 0 and place.is_in_digits))
 }
 
 // A list starts again when it goes back to its first label from a later one.

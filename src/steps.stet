@@ -117,9 +117,13 @@ fn is_far_fetched(from: [Place], place: Place, cost: Cost) -> Bool {
 pub fn enter(from: [Place], place: Place) -> Reference {
   claim result == entered(from, place)
 
-  var reference = from.filter(outer => outer.level < place.level)
+  var reference = from.filter(outer => is_outside(outer, place))
   reference.push(place)
   reference
+}
+
+fn is_outside(outer: Place, place: Place) -> Bool {
+  (Int(outer.tier), outer.level) < (Int(place.tier), place.level)
 }
 
 fn cost_of(from: [Place], place: Place) -> Cost {
@@ -129,9 +133,20 @@ fn cost_of(from: [Place], place: Place) -> Cost {
     return cost_between(sibling.meaning.position, place.meaning.position)
   }
 
-  // It starts a list. Each level that it skips counts as a missing paragraph.
-  parent = from.last_where(outer => outer.level < place.level)
-  skipped_levels = place.level - (parent?.level else -1) - 1
+  // It starts a list, which needn't be from 1 if its numbering can run on through divisions.
+  can_run_on = place.tier == :division or (place.level == 0 and place.is_in_digits)
+  if can_run_on and from.any(outer => outer.tier == :division and is_outside(outer, place)) {
+    return Cost {}
+  }
+
+  // Each level of paragraphs that it skips counts as a missing one.
+  parent = from.last_where(outer => outer.tier == :paragraph and outer.level < place.level)
+  skipped_levels = if place.tier == :paragraph {
+    place.level - (parent?.level else -1) - 1
+  } else {
+    0
+  }
+
   cost_between([], place.meaning.position).plus(Cost { missing: skipped_levels })
 }
 
