@@ -4,7 +4,7 @@ import ./labels { spelled_out }
 import ./old_aid { Paragraph }
 import ./readings { Reading, fits, state_before }
 import ./scheme { Place, Scheme }
-import ./step_rules { entered, starts_again }
+import ./step_rules { entered, latest_for, starts_again }
 import ./steps { Label, Reference, Step }
 import ./wrapping
 
@@ -200,7 +200,7 @@ pub fn examine(document: Document, declared: Scheme, extra_deletions: u32) -> Li
     if fits(placed, reading.steps, extra_deletions) {
       every index, finding in result {
         if readings.own_place(placed, reading.steps, index) is some(place)
-            and starts_again(state_before(reading.steps, index).reference, place) {
+            and starts_again(latest_for(state_before(reading.steps, index), place), place) {
           finding.order != :in_order and finding.missing_before == 0
         }
       }
@@ -208,7 +208,7 @@ pub fn examine(document: Document, declared: Scheme, extra_deletions: u32) -> Li
   } by {
     prove every index, finding in result {
       if readings.own_place(placed, reading.steps, index) is some(place)
-          and starts_again(state_before(reading.steps, index).reference, place) {
+          and starts_again(latest_for(state_before(reading.steps, index), place), place) {
         finding.order != :in_order and finding.missing_before == 0
       }
     } by {

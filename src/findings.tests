@@ -98,6 +98,11 @@ test "inside a division, only inner divisions and outermost digits may start any
   expect gaps("Part 1, (3)", "rule (1), limb (a)") == [0, 0]
 }
 
+test "nothing runs on into an attachment, but its own list outlasts the others" {
+  expect gaps("Part 1, 1., Schedule 1, 2., Exhibit A, Article II, Schedule 3, Part 2, Exhibit B")
+    == [0, 0, 0, 1, 0, 1, 1, 1, 0]
+}
+
 test "a skipped level of headings isn't missing, but one of the scheme is" {
   expect gaps("1., Article I, (a), Part 1, (i), (ii)") == [0, 0, 1, 0, 2, 0]
 }

@@ -5,7 +5,7 @@ import ./steps { Label }
 pub fn usual_scheme() -> Scheme { Scheme.parse(scheme.default_declaration) }
 
 pub fn with_headings(declaration: Str = scheme.default_declaration) -> Scheme {
-  Scheme.parse(declaration, divisions: "part 1, article I")
+  Scheme.parse(declaration, attachments: "schedule 1, exhibit A", divisions: "part 1, article I")
 }
 
 pub fn split(source: Str, declared: Scheme) -> Document {

@@ -1,5 +1,5 @@
-// which-paragraph [--all] [--scheme LEVELS] [--divisions HEADINGS] [--start LINE]
-//   [--extra-deletions N] [FILE]
+// which-paragraph [--all] [--scheme LEVELS] [--attachments HEADINGS] [--divisions HEADINGS]
+//   [--start LINE] [--extra-deletions N] [FILE]
 //
 // Reads a legal document, and reports the references that the old reading aid got wrong, and those
 // that are in doubt.
@@ -16,7 +16,8 @@ data Options {
   file: cli.FileOrDash?,  // a document in UTF-8. Without one, standard input is read
   all: Bool,  // read out the whole document, with every paragraph's reference
   scheme: Text = scheme.default_declaration,  // each level's name and first label, outermost first
-  divisions: Text?,  // the headings above those levels, outermost first, as in 'part 1, article I'
+  attachments: Text?,  // the headings that close everything, as in 'schedule 1, exhibit A'
+  divisions: Text?,  // the headings that group sections, outermost first, as in 'part 1, article I'
   start: LineNumber = 1,  // find no labels before this line, as in a table of contents
   extra_deletions: u32 = 0,  // also count readings that need up to N more deleted paragraphs
 }
@@ -24,6 +25,7 @@ data Options {
 Options is cli.Cli {
   file as "FILE",
   scheme as "--scheme LEVELS",
+  attachments as "--attachments HEADINGS",
   divisions as "--divisions HEADINGS",
   start as "--start LINE",
   extra_deletions as "--extra-deletions N"
@@ -46,7 +48,9 @@ fn run(options: Options) {
       file == options.file
         and any Document.split(_, _, _, _) returned split {
           split.source == source
-            and Scheme.parse(options.scheme, options.divisions) returns declared
+            and Scheme.parse(
+              options.scheme, options.attachments, options.divisions,
+            ) returns declared
             and {
               found = findings.examine(split, declared, options.extra_deletions)
               io.printed()
@@ -62,13 +66,13 @@ fn run(options: Options) {
 
   // The old aid guesses by the declared scheme, and starts at the line that was asked for.
   claim before Document.split(_, styles, heading_words, start) {
-    Scheme.parse(options.scheme, options.divisions) returns declared
+    Scheme.parse(options.scheme, options.attachments, options.divisions) returns declared
       and styles == declared.styles()
       and heading_words == declared.heading_words()
       and start == options.start
   }
 
-  declared = Scheme.parse(options.scheme, options.divisions) catch e {
+  declared = Scheme.parse(options.scheme, options.attachments, options.divisions) catch e {
     fail Failure { exit_code: 2, message: e.message }
   }
 

@@ -473,3 +473,155 @@ test "a heading can't have a level's name" with scenarios {
     }
   })
 }
+
+test "an attachment closes everything, and each word keeps its own list" with scenarios {
+  input = """
+    1. Rent
+    2. Repair
+    (a) Paint.
+    SCHEDULE 1
+    THE PREMISES
+    1. Yard
+    (h) Gate.
+    (i) Bins.
+    (j) Shed.
+    EXHIBIT A - Notice
+    (a) Date.
+    Schedule 2: Review
+    1. Dates
+
+    """
+  expected = """
+    Checked 12 labeled paragraphs. 9 references have changed. No reference is in doubt.
+    Line 4 is schedule one. It begins: THE PREMISES.
+    Line 6 is schedule one, section one. The old aid said section one. It begins: Yard.
+    Line 7 is schedule one, section one, paragraph h. The old aid said section one, paragraph h. This assumes that 7 paragraphs are missing before it. It begins: Gate.
+    Line 8 is schedule one, section one, paragraph i. The old aid said section one, paragraph h, item one. It begins: Bins.
+    Line 9 is schedule one, section one, paragraph j. The old aid said section one, paragraph j. It begins: Shed.
+    Line 10 is exhibit A. It begins: Notice.
+    Line 11 is exhibit A, paragraph a. The old aid said section one, paragraph a. This assumes that 1 paragraph is missing before it. It begins: Date.
+    Line 12 is schedule two. It begins: Review.
+    Line 13 is schedule two, section one. The old aid said section one. It begins: Dates.
+
+    """
+  expect_report("--attachments 'schedule 1, exhibit A'", input, expected)
+}
+
+test "divisions go inside an attachment, where every list starts afresh" with scenarios {
+  input = """
+    1. Rent
+    Schedule 2 of the Act applies.
+    SCHEDULE OF RATES
+    SCHEDULE 1
+    Part A
+    1. Dates
+    2. Sums
+    Part B
+    1. Expert
+    Part C
+    2. Costs
+    SCHEDULE 2
+    2. Plans
+
+    """
+  expected = """
+    Checked 11 labeled paragraphs. 10 references have changed. No reference is in doubt.
+    Line 1 is section one.
+    1. Rent
+    Schedule 2 of the Act applies.
+    SCHEDULE OF RATES
+    Line 4 is schedule one.
+    SCHEDULE 1
+    Line 5 is schedule one, part A.
+    Part A
+    Line 6 is schedule one, part A, section one. The old aid said section one.
+    1. Dates
+    Line 7 is schedule one, part A, section two. The old aid said section two.
+    2. Sums
+    Line 8 is schedule one, part B.
+    Part B
+    Line 9 is schedule one, part B, section one. The old aid said section one.
+    1. Expert
+    Line 10 is schedule one, part C.
+    Part C
+    Line 11 is schedule one, part C, section two. The old aid said section two.
+    2. Costs
+    Line 12 is schedule two.
+    SCHEDULE 2
+    Line 13 is schedule two, section two. The old aid said section two. This assumes that 1 paragraph is missing before it.
+    2. Plans
+
+    """
+  expect_report("--all --attachments 'schedule 1' --divisions 'part A'", input, expected)
+}
+
+test "a heading's gaps, order and kind are announced as for any label" with scenarios {
+  input = """
+    1. Rent
+    SCHEDULE 2 Plans
+    SCHEDULE 2A Photographs
+    SCHEDULE 1 Rates
+    Schedule B Keys
+    EXHIBIT H Notice
+    EXHIBIT I Reply
+    EXHIBIT I-1 Receipt
+
+    """
+  expected = """
+    Checked 8 labeled paragraphs. 6 references have changed. No reference is in doubt. 1 label may be out of order, so the references nearby may be wrong. 1 label is not in the numbering scheme.
+    Line 2 is schedule two. This assumes that 1 paragraph is missing before it. It begins: Plans.
+    Line 3 is schedule two A. It begins: Photographs.
+    Line 4 is schedule one. Its label is out of order. It begins: Rates.
+    Line 5 has the label Schedule B, which is not in the numbering scheme. It has no reference of its own. It begins: Keys.
+    Line 6 is exhibit H. This assumes that 7 paragraphs are missing before it. It begins: Notice.
+    Line 7 is exhibit I. It begins: Reply.
+    Line 8 is exhibit I dash one. It begins: Receipt.
+
+    """
+  expect_report("--attachments 'schedule 1, exhibit A'", input, expected)
+}
+
+test "--start keeps a table of contents from opening a schedule" with scenarios {
+  input = """
+    CONTENTS
+    1. Rent
+    Schedule 1 Rates
+
+    1. Rent
+    (a) Pay.
+    Schedule 1 Rates
+    1. Water
+
+    """
+  expected = """
+    Checked 4 labeled paragraphs. 2 references have changed. No reference is in doubt.
+    CONTENTS
+    1. Rent
+    Schedule 1 Rates
+
+    Line 5 is section one.
+    1. Rent
+    Line 6 is section one, paragraph a.
+    (a) Pay.
+    Line 7 is schedule one.
+    Schedule 1 Rates
+    Line 8 is schedule one, section one. The old aid said section one.
+    1. Water
+
+    """
+  expect_report("--all --start 5 --attachments 'schedule 1, exhibit A'", input, expected)
+}
+
+test "a heading is text unless its word is declared" with scenarios {
+  input = """
+    1. Rent
+    SCHEDULE 1
+    2. Term. (a). Pay
+
+    """
+  expected = """
+    Checked 2 labeled paragraphs. No reference has changed. No reference is in doubt.
+
+    """
+  expect_report("", input, expected)
+}

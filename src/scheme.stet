@@ -5,7 +5,7 @@ import ./labels { Counter, Meaning }
 pub const default_declaration = "section 1., paragraph (a), item (i)"
 
 // The kinds of level, from the outermost. All but the last are levels of headings.
-pub type Tier = division | paragraph
+pub type Tier = attachment | division | paragraph
 
 data Level { name: Text, counter: Counter, is_bracketed: Bool = false, tier: Tier = :paragraph }
 
@@ -25,7 +25,7 @@ pub data Place {
 pub data BadScheme { message: Text }
 
 // Reads the declarations, which have a name and a first label for each level.
-pub fn Scheme.parse(declaration: Str, divisions: Str? = none) -> Scheme {
+pub fn Scheme.parse(declaration: Str, attachments: Str? = none, divisions: Str? = none) -> Scheme {
   var levels = List<Level>()
   for part in declaration.split(',') {
     level = parse_level(part.trim()) else fail BadScheme {
@@ -41,6 +41,7 @@ pub fn Scheme.parse(declaration: Str, divisions: Str? = none) -> Scheme {
     levels.push(level)
   }
 
+  if attachments is some(entries) { add_headings(edit levels, entries, :attachment) }
   if divisions is some(entries) { add_headings(edit levels, entries, :division) }
   Scheme { levels }
 }

@@ -44,6 +44,8 @@ test "a heading is declared by one word of letters, and 1, A or I" {
 test "its word can't be section, a level's name or another heading's, in any case" {
   entries = each("SECTION 1", "Rule A", "MASS 1", "part 1, Part A")
   expect Scheme.parse("rule 1., maß (a)", divisions: entries) fails BadScheme { .. }
+  expect Scheme.parse("rule 1., maß (a)", attachments: entries) fails BadScheme { .. }
+  expect Scheme.parse("rule 1.", attachments: "Part A", divisions: "part 1") fails BadScheme { .. }
 }
 
 test "a heading's level takes no other label" {

@@ -17,6 +17,7 @@ pub spec fn is_step(from: State, label: Label, step: Step) -> Bool {
   opaque
   is_in_text = label.setting == :same_line and from.is_text
   changes_nothing = step.to.reference == from.reference
+    and step.to.attachments == from.attachments
     and step.cost == Cost {}
     and step.weight == Cost {}
   if step.to.is_text {
@@ -26,22 +27,40 @@ pub spec fn is_step(from: State, label: Label, step: Step) -> Bool {
   } else if label.places.is_empty() {
     changes_nothing
   } else {
-    any place in label.places { is_step_to(from.reference, label, place, step) }
+    any place in label.places { is_step_to(from, label, place, step) }
   }
 }
 
-pub spec fn is_step_to(from: [Place], label: Label, place: Place, step: Step) -> Bool {
+pub spec fn is_step_to(from: State, label: Label, place: Place, step: Step) -> Bool {
   not step.to.is_text
-    and counts(from, label, place)
-    and step.to.reference == entered(from, place)
-    and exact(step.cost) == cost_at(from, place)
-    and exact(step.weight) == weight_at(from, place)
+    and counts(latest_for(from, place), label, place)
+    and step.to.reference == entered(from.reference, place)
+    and step.to.attachments == remembered(from.attachments, place)
+    and exact(step.cost) == cost_at(latest_for(from, place), place)
+    and exact(step.weight) == weight_at(latest_for(from, place), place)
 }
 
-// Divisions are outside the scheme's levels, and each kind nests in the declared order.
+// Returns the latest place in each list that this one could continue. An attachment's list goes on
+// after it's closed, and no other does.
+pub spec fn latest_for(from: State, place: Place) -> [Place] {
+  if place.tier == :attachment { from.attachments } else { from.reference }
+}
+
+// An attachment takes the place of the last one with its word.
+pub spec fn remembered(attachments: [Place], place: Place) -> [Place] {
+  if place.tier != :attachment { return attachments }
+  attachments.filter(other => other.level < place.level)
+    + [place]
+    + attachments.filter(other => other.level > place.level)
+}
+
+// Nothing holds an attachment. Divisions come next, and then the scheme's levels, each in the
+// declared order.
 pub spec fn can_hold(outer: Place, inner: Place) -> Bool {
   match inner.tier {
-    :division => outer.tier == :division and outer.level < inner.level
+    :attachment => false
+    :division =>
+      outer.tier == :attachment or (outer.tier == :division and outer.level < inner.level)
     :paragraph => outer.tier != :paragraph or outer.level < inner.level
   }
 }
@@ -150,7 +169,7 @@ pub proof fn going_back_is_out_of_order(previous: [Rank], next: [Rank]) {
 // However little it weighs, a list's new start is out of order, with nothing missing.
 pub proof fn starting_again_is_out_of_order(from: State, label: Label, step: Step) {
   require is_step(from, label, step), not step.to.is_text, not label.places.is_empty()
-  claim if step.to.reference.last() is some(own) and starts_again(from.reference, own) {
+  claim if step.to.reference.last() is some(own) and starts_again(latest_for(from, own), own) {
     step.cost == Cost { out_of_order: 1 }
   }
 }

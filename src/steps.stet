@@ -2,7 +2,8 @@
 import ./labels { Rank }
 import ./scheme { Place }
 import ./step_rules {
-  cost_at, cost_in_list, entered, exact, is_step, is_step_to, counts, weight_at,
+  cost_at, cost_in_list, entered, exact, is_step, is_step_to, counts, latest_for, remembered,
+  weight_at,
 }
 import ./wrapping { Setting }
 
@@ -27,7 +28,11 @@ pub fn Cost.is_at_most(self, other: Cost) -> Bool {
 }
 
 // Where a reader is after a label, and whether that label was taken as running text.
-pub data State { reference: Reference = [], is_text: Bool = false }
+pub data State {
+  reference: Reference = [],
+  attachments: List<Place> = [],  // the latest heading of each word, whose list outlasts it
+  is_text: Bool = false,
+}
 
 // The listener is told of `cost`, while `weight` decides which readings fit. They differ only where
 // a list starts again.
@@ -50,7 +55,7 @@ pub fn steps_from(from: State, label: Label) -> List<Step> {
   // Text assumes nothing, and moves no reference.
   claim every step in result {
     if step.to.is_text {
-      step.to.reference == from.reference and step.cost == Cost {} and step.weight == Cost {}
+      step.to == State { ..from, is_text: true } and step.cost == Cost {} and step.weight == Cost {}
     }
   }
 
@@ -80,24 +85,29 @@ pub fn steps_from(from: State, label: Label) -> List<Step> {
   for at, place in label.places {
     // The steps so far are all allowed, and none that's allowed has been left out.
     invariant every step in steps {
-      any done in label.places { is_step_to(from.reference, label, done, step) }
+      any done in label.places { is_step_to(from, label, done, step) }
     }
 
     invariant every done in label.places[..at] {
-      if counts(from.reference, label, done) {
-        any step in steps { is_step_to(from.reference, label, done, step) }
+      if counts(latest_for(from, done), label, done) {
+        any step in steps { is_step_to(from, label, done, step) }
       }
     }
 
-    cost = cost_of(from.reference, place)
-    if not (has_common_meaning and is_far_fetched(from.reference, place, cost)) {
-      weight = weight_of(from.reference, place, cost)
-      steps.push(Step { to: State { reference: enter(from.reference, place) }, cost, weight })
+    latest = if place.tier == :attachment { from.attachments[..] } else { from.reference[..] }
+    cost = cost_of(latest, place)
+    if not (has_common_meaning and is_far_fetched(latest, place, cost)) {
+      to = State {
+        reference: enter(from.reference, place),
+        attachments: remember(from.attachments, place),
+      }
+
+      steps.push(Step { to, cost, weight: weight_of(latest, place, cost) })
     }
   }
 
   // A label that isn't in the scheme leaves the reference as it was.
-  if steps.is_empty() { steps.push(Step { to: State { reference: from.reference } }) }
+  if steps.is_empty() { steps.push(Step { to: State { ..from, is_text: false } }) }
 
   if label.setting == :may_be_running_text { steps.push(as_text(from)) }
   steps
@@ -123,7 +133,17 @@ pub fn enter(from: [Place], place: Place) -> Reference {
 }
 
 fn is_outside(outer: Place, place: Place) -> Bool {
-  (Int(outer.tier), outer.level) < (Int(place.tier), place.level)
+  place.tier != :attachment and (Int(outer.tier), outer.level) < (Int(place.tier), place.level)
+}
+
+// They're kept in the declared order, so that readings with the same headings share a state.
+fn remember(attachments: [Place], place: Place) -> List<Place> {
+  claim result == remembered(attachments, place)
+
+  if place.tier != :attachment { return attachments }
+  var kept = attachments.filter(other => other.level < place.level)
+  kept.push(place)
+  kept + attachments.filter(other => other.level > place.level)
 }
 
 fn cost_of(from: [Place], place: Place) -> Cost {
