@@ -625,3 +625,25 @@ test "a heading is text unless its word is declared" with scenarios {
     """
   expect_report("", input, expected)
 }
+
+test "a heading's line may be running text" with scenarios {
+  input = """
+    1. Rent
+    (a) Pay the sums set out in
+    Schedule 1 (Rates) each month.
+    (b) Pay those in Schedule
+    7. Then stop.
+    2. Term
+    (a) Give notice in the form of
+    Exhibit A.
+
+    """
+  expected = """
+    Checked 8 labeled paragraphs. 2 references have changed. 1 reference is in doubt.
+    Line 3 is part of the sentence before it. It begins: (Rates) each month.
+    Line 5 is part of the sentence before it. The old aid said section seven. It begins: Then stop.
+    Line 8 is in doubt. It could be exhibit A. Or it could be part of the sentence before it.
+
+    """
+  expect_report("--attachments 'schedule 1, exhibit A'", input, expected)
+}

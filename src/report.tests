@@ -76,6 +76,18 @@ test "a heading of the wrong kind is quoted as written, and moves nothing" {
   ]
 }
 
+test "a heading in doubt puts each paragraph that it would move in doubt" {
+  expect reported_with_headings(
+    "Part 1\n1. Pay as in\nPart 2.\n2. Term\n(a) Five.\nSchedule 1"
+  )[3..]
+    == [
+      "Line 3 is in doubt. It could be part two. Or it could be part of the sentence before it.",
+      "Line 4 is in doubt. It could be part two, section two. Or it could be part one, section two. The old aid said section two. It begins: Term.",
+      "Line 5 is in doubt. It could be part two, section two, paragraph a. Or it could be part one, section two, paragraph a. The old aid said section two, paragraph a. It begins: Five.",
+      "Line 6 is schedule one.",
+    ]
+}
+
 // It starts with whatever could be mistaken for a label's punctuation.
 table Lead | text: Str {
   point    | "."

@@ -27,7 +27,7 @@ pub fn settings(document: Document, declared: Scheme) -> List<Setting> {
 
     if not before.is_empty() and not before.ends_with("\n") and not before.ends_with("\r") {
       :same_line
-    } else if leads_into(comparable(last_line(before)), document.paragraphs[index], names) {
+    } else if leads_into(last_line(before), document.paragraphs[index], names) {
       :may_be_running_text
     } else {
       :fresh_line
@@ -35,11 +35,19 @@ pub fn settings(document: Document, declared: Scheme) -> List<Setting> {
   })
 }
 
-fn leads_into(line: Str, next: Paragraph, names: [Text]) -> Bool {
+fn leads_into(written: Str, next: Paragraph, names: [Text]) -> Bool {
+  if next.heading is not none and ends_mid_sentence(written) { return true }
+
+  line = comparable(written)
   singular = line.trim_suffix("s")
   singular.ends_with("§")
     or names.any(name => ends_with_word(line, name) or ends_with_word(singular, name))
     or (last_number_word(next) is some(word) and ends_with_word(line, word))
+}
+
+fn ends_mid_sentence(line: Str) -> Bool {
+  word = last_word(line)
+  line.ends_with(",") or (not word.is_empty() and word.chars.all(c => unicode.is_lower(c)))
 }
 
 // Returns the line that `text` has just ended, without its trailing spaces.
@@ -65,8 +73,12 @@ fn comparable(text: Str) -> Text {
 
 fn ends_with_word(line: Str, word: Str) -> Bool {
   before = line.strip_suffix(word) else return false
-  (_, joined) = unicode.split_suffix_where(before, c => unicode.is_letter(c) or unicode.is_digit(c))
-  joined.is_empty()
+  last_word(before).is_empty()
+}
+
+// It's empty unless the text ends with a letter or a digit.
+fn last_word(text: Str) -> Str {
+  unicode.split_suffix_where(text, c => unicode.is_letter(c) or unicode.is_digit(c)).1
 }
 
 // Returns "five" for (45) or (2.5), and none unless the label is a number in brackets.

@@ -1,3 +1,5 @@
+import ./helpers
+
 fn settings_in(source: Str, declaration: Str = scheme.default_declaration) -> List<Setting> {
   declared = Scheme.parse(declaration)
   settings(Document.split(source, declared.styles()), declared)
@@ -81,4 +83,36 @@ test "a line before the start can still lead into running text" {
   declared = Scheme.parse(scheme.default_declaration)
   split = Document.split("1. See section\n7. x", declared.styles(), start: 2)
   expect settings(split, declared) == [:may_be_running_text]
+}
+
+fn may_run_on_with_headings(source: Str) -> Bool {
+  declared = helpers.with_headings()
+  settings(helpers.split(source, declared), declared).last() == :may_be_running_text
+}
+
+test "a comma or a word in small letters leads into a heading, and into no other label" {
+  end = each("\n", " \t\u{a0}\r\n", "\r")
+  for line in [
+    "set out in", "1. Rent,", ",", "a", "(a)voir à", "Sub-lease", "the Tenant's", "A and/or",
+  ] {
+    expect may_run_on_with_headings("{line}{end}Schedule 1.")
+    expect not may_run_on_with_headings("{line}{end}{end}Schedule 1.")
+    expect not may_run_on_with_headings("{line}{end}Section 1.")
+  }
+
+  for line in [
+    "", "the Lease", "IN", "iN", "État", "4a", "rent.", "rent;", "in:", "in-", "(a)", "表",
+  ] {
+    expect not may_run_on_with_headings("{line}{end}Schedule 1.")
+  }
+}
+
+test "a declared word leads into any label, and a citing word into a heading" {
+  for source in ["see Schedule\n7. x", "EXHIBITS\n(a) x", "Part\nPart 1", "this Section\nPart 1"] {
+    expect may_run_on_with_headings(source)
+  }
+
+  expect not may_run_on_with_headings("Counterpart\nPart 1")
+  expect not may_run_on_with_headings("One\nPart 1")
+  expect not may_run_on("see Schedule\n7. x")
 }
