@@ -1,6 +1,6 @@
 import ./old_aid { Extraction, Heading }
 
-fn bracketed(label: Str, text: Str, guessed_level: Size?) -> Paragraph {
+fn bracketed(label: Str, text: Str, guessed_level: u32?) -> Paragraph {
   Paragraph { label, is_bracketed: true, text, guessed_level }
 }
 

@@ -8,8 +8,8 @@ pub data Heading {
 pub data Paragraph {
   label: Text,  // without its punctuation, such as "h" or "4A"
   is_bracketed: Bool,
-  text: Text,            // as written, from the label up to the next one
-  guessed_level: Size?,  // a position in `styles`
+  text: Text,           // as written, from the label up to the next one
+  guessed_level: u32?,  // a position in `styles`
   heading: Heading? = none,
 }
 

@@ -14,9 +14,9 @@ data Level { name: Text, counter: Counter, is_bracketed: Bool = false, tier: Tie
 pub type Scheme { levels: List<Level> }
 
 // A label's meaning at one level of the scheme. The search keeps many references with the same
-// places, so they share the meaning.
+// places, so they share the meaning, and the rest is small.
 pub data Place {
-  level: Size,
+  level: u32,
   meaning: Frozen<Meaning>,
   tier: Tier = :paragraph,
   is_in_digits: Bool = false,
@@ -124,7 +124,7 @@ pub fn Scheme.places(self, label: Str, is_bracketed: Bool) -> List<Place> {
     if level.tier != :paragraph or level.is_bracketed != is_bracketed { continue }
     for meaning in labels.meanings(label, level.counter) {
       places.push(Place {
-        level: index,
+        level: u32(index),
         meaning: Frozen.of(meaning),
         is_in_digits: level.counter == :digits,
       })
@@ -142,7 +142,7 @@ pub fn Scheme.heading_places(self, word: Str, label: Str) -> List<Place> {
   meaning = labels.heading_meaning(label, level.counter) else return []
   [
     Place {
-      level: index,
+      level: u32(index),
       meaning: Frozen.of(meaning),
       tier: level.tier,
       is_in_digits: level.counter == :digits,

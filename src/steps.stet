@@ -30,7 +30,8 @@ pub fn Cost.is_at_most(self, other: Cost) -> Bool {
 // Where a reader is after a label, and whether that label was taken as running text.
 pub data State {
   reference: Reference = [],
-  attachments: List<Place> = [],  // the latest heading of each word, whose list outlasts it
+  // The latest heading of each word, whose list outlasts it. Most steps leave it as it was.
+  attachments: Frozen<List<Place>> = Frozen.of([]),
   is_text: Bool = false,
 }
 
@@ -137,13 +138,13 @@ fn is_outside(outer: Place, place: Place) -> Bool {
 }
 
 // They're kept in the declared order, so that readings with the same headings share a state.
-fn remember(attachments: [Place], place: Place) -> List<Place> {
+fn remember(attachments: Frozen<List<Place>>, place: Place) -> Frozen<List<Place>> {
   claim result == remembered(attachments, place)
 
   if place.tier != :attachment { return attachments }
   var kept = attachments.filter(other => other.level < place.level)
   kept.push(place)
-  kept + attachments.filter(other => other.level > place.level)
+  Frozen.of(kept + attachments.filter(other => other.level > place.level))
 }
 
 fn cost_of(from: [Place], place: Place) -> Cost {
@@ -159,15 +160,13 @@ fn cost_of(from: [Place], place: Place) -> Cost {
     return Cost {}
   }
 
+  start = cost_between([], place.meaning.position)
+  if place.tier != :paragraph { return start }
+
   // Each level of paragraphs that it skips counts as a missing one.
   parent = from.last_where(outer => outer.tier == :paragraph and outer.level < place.level)
-  skipped_levels = if place.tier == :paragraph {
-    place.level - (parent?.level else -1) - 1
-  } else {
-    0
-  }
-
-  cost_between([], place.meaning.position).plus(Cost { missing: skipped_levels })
+  skipped_levels = if parent is some(outer) { place.level - outer.level - 1 } else { place.level }
+  start.plus(Cost { missing: skipped_levels })
 }
 
 // Lists often start again, as under each of several definitions, so that weighs just one gap.
