@@ -318,8 +318,10 @@ data Draft { source: Text, words: List<Text>, lines: List<Int> }
 fn draft(labels: Str, ending: Ending) -> Draft {
   var written = Draft { source: "Lease", words: [], lines: [] }, line = 1
   for word in labels.words() {
-    // Any label in brackets can follow another on its line, but few before a dot can.
-    shares_line = word.starts_with("+") and not word.ends_with(".") and line > 1
+    // Any label in brackets can follow another on its line, but few before a dot can, and no
+    // heading.
+    is_heading = word.has('_')
+    shares_line = word.starts_with("+") and not word.ends_with(".") and not is_heading and line > 1
     if word.starts_with("?") {
       written.source.add(" See paragraph{ending.text}")
       line += 1
@@ -328,7 +330,8 @@ fn draft(labels: Str, ending: Ending) -> Draft {
       line += 2
     }
 
-    written.source.add(model.written_like(word, word.trim_chars(ascii_set("?+."))))
+    written.source.add(model.written_like(word, model.label_of(word)).replace("_", " "))
+    if is_heading { written.source.add(" ") }
     written.words.push(if shares_line { word } else { word.trim_prefix("+") })
     written.lines.push(line)
   }
@@ -338,8 +341,8 @@ fn draft(labels: Str, ending: Ending) -> Draft {
 
 fn expect_as_model(layout: Layout, labels: Str, ending: Ending, extra_deletions: u32) {
   Draft { source, words, lines } = draft(labels, ending)
-  declared = Scheme.parse(layout.declaration)
-  found = examine(Document.split(source, declared.styles()), declared, extra_deletions)
+  declared = helpers.scheme_for(layout.declaration, labels)
+  found = examine(helpers.split(source, declared), declared, extra_deletions)
   expect found.size == words.size
 
   old_references = model.old_references(layout, words.join(" "))

@@ -8,15 +8,24 @@ pub fn with_headings(declaration: Str = scheme.default_declaration) -> Scheme {
   Scheme.parse(declaration, attachments: "schedule 1, exhibit A", divisions: "part 1, article I")
 }
 
+// Declares the headings only if a line of labels has one, so that the others are tried without.
+pub fn scheme_for(declaration: Str, labels: Str) -> Scheme {
+  if labels.has('_') { with_headings(declaration) } else { Scheme.parse(declaration) }
+}
+
 pub fn split(source: Str, declared: Scheme) -> Document {
   Document.split(source, declared.styles(), declared.heading_words())
 }
 
-// Returns the labels in a line such as "4. h ?a +i". One with no dot is in brackets. A question
-// mark starts a line that may be running text, and a plus sign stays on the same line.
+// Returns the labels in a line such as "Part_1 4. h ?a +i". One with no dot or heading's word is in
+// brackets. A question mark starts a line that may be running text, and a plus sign stays on the
+// same line.
 pub fn labels_in(declared: Scheme, labels: Str) -> List<Label> {
   labels.words().map(word => Label {
-    places: declared.places(word.trim_chars(ascii_set("?+.")), not word.ends_with(".")),
+    places: match word.trim_chars(ascii_set("?+.")).cut('_') {
+      (name, some(label)) => declared.heading_places(name.lower_ascii(), label)
+      (label, none) => declared.places(label, not word.ends_with("."))
+    },
     setting: match word[0] {
       '?' => :may_be_running_text
       '+' => :same_line

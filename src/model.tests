@@ -61,11 +61,17 @@ table Sense     | label: Str | kind: Str | number: Int | added: Str | spoken: St
   z_a           | "za"       | "a"       | 26          | "a"        | "z a"                      | false
   before_a      | "za"       | "a"       | 0           | "a"        | "z a"                      | false
   big_a         | "A"        | "A"       | 1           | ""         | "A"                        | false
+  big_a_dash_1  | "A-1"      | "A"       | 1           | "1"        | "A dash one"               | false
+  big_b         | "B"        | "A"       | 2           | ""         | "B"                        | false
   big_h         | "H"        | "A"       | 8           | ""         | "H"                        | false
   big_i         | "I"        | "A"       | 9           | ""         | "I"                        | false
   big_roman_i   | "I"        | "I"       | 1           | ""         | "one"                      | false
   big_i_a       | "IA"       | "A"       | 9           | "a"        | "I A"                      | false
   big_roman_i_a | "IA"       | "I"       | 1           | "a"        | "one A"                    | false
+  big_ii        | "II"       | "A"       | 35          | ""         | "I I"                      | true
+  big_i_i       | "II"       | "A"       | 9           | "i"        | "I I"                      | true
+  big_roman_ii  | "II"       | "I"       | 2           | ""         | "two"                      | false
+  big_roman_i_i | "II"       | "I"       | 1           | "i"        | "one I"                    | true
   big_l         | "L"        | "A"       | 12          | ""         | "L"                        | false
   big_roman_l   | "L"        | "I"       | 50          | ""         | "fifty"                    | true
 }
@@ -79,14 +85,16 @@ pub table Family | labels: Str {
   high_numerals  | "a c l i viii xlix x xx"
   capital        | "A H I IA L a h i 1."
   outside_scheme | "h i j 1. 1 A h. i. 1000000000"
+  attached       | "Schedule_1 Schedule_1A Schedule_2 Exhibit_A Exhibit_A-1 Exhibit_I Exhibit_II Part_2 2. a"
+  divided        | "Part_1 Part_2 Part_B Article_I Article_II Article_L Schedule_1 2.2. 2 i"
 }
 
 pub table Layout | declaration: Str {
   usual          | "section (1), paragraph (a), item (i)"
   repeating      | "paragraph (a), rule (1), item (i), clause (1), point (a)"
   dotted         | "section 1., paragraph (a), item (i)"
-  capitals       | "part (I), section 1., paragraph (a), rule (A), item (i)"
-  numerals       | "article 1., item (i)"
+  capitals       | "title (I), section 1., paragraph (a), rule (A), item (i)"
+  numerals       | "regulation 1., item (i)"
 }
 
 pub table Mark | text: Str {
@@ -100,29 +108,46 @@ pub data Verdict { reference: Text, out_of_order: Int = 0, missing: Int = 0 }
 
 // `open` has the latest paragraph at each level, until one at an outer level closes it.
 // `restarts` counts the times that a list went back to its first label from a later one.
-data Reading { open: List<Sense?>, verdicts: List<Verdict>, restarts: Int = 0 }
+// `latest` has the same, but is never closed, since an attachment's list goes on from there.
+data Reading {
+  open: List<Sense?>,
+  latest: List<Sense?>,
+  verdicts: List<Verdict>,
+  restarts: Int = 0,
+}
 
 data Level { name: Str, first_label: Str }
 
+// Every layout starts with two levels of attachments, and then two of divisions.
+const headings = "schedule Schedule_1, exhibit Exhibit_A, part Part_1, article Article_I"
+const first_division = 2
+const outermost = 4
+
 fn levels_of(layout: Layout) -> List<Level> {
-  layout.declaration.split(',').map(part => {
+  (headings.split(',').list() + layout.declaration.split(',').list()).map(part => {
     (name, first_label) = part.trim().cut(' ')
     Level { name, first_label: first_label else panic("a level has a first label") }
   })
 }
 
-// Puts a label before a dot or in brackets, as `word` is.
+pub fn label_of(word: Str) -> Str { word.cut('_').1 else word.trim_chars(ascii_set("?+.")) }
+
+// Puts a label after a heading's word, before a dot or in brackets, as `word` is.
 pub fn written_like(word: Str, label: Str) -> Text {
+  if word.cut('_') is (name, some(_)) { return "{name.trim_chars(ascii_set("?+"))}_{label}" }
   if word.ends_with(".") { "{label}." } else { "({label})" }
 }
 
 // Returns each level that could have written the word, with what it would mean there.
 fn senses_of(levels: [Level], word: Str) -> List<(Int, Sense)> {
+  label = label_of(word)
   var found = List<(Int, Sense)>()
   for index, level in levels {
     for sense in Sense.all {
-      first_label = written_like(word, sense.kind)
-      if sense.label == word.trim_chars(ascii_set("?+.")) and first_label == level.first_label {
+      if sense.label != label or written_like(word, sense.kind) != level.first_label { continue }
+
+      // In a heading, II is the numeral two or nothing.
+      if index >= outermost or label != "II" or sense == :big_roman_ii {
         found.push((index, sense))
       }
     }
@@ -161,7 +186,7 @@ fn none_open(levels: [Level]) -> List<Sense?> { List.filled_by(levels.size, _ =>
 
 fn opened(open: [Sense?], level: Int, sense: Sense) -> List<Sense?> {
   var after = List<Sense?>()
-  after.extend(open[..level])
+  if level < first_division { after.grow_to(level, none) } else { after.extend(open[..level]) }
   after.push(sense)
   after.grow_to(open.size, none)
   after
@@ -176,14 +201,24 @@ fn said(levels: [Level], open: [Sense?]) -> Text {
   parts.join(", ")
 }
 
-fn verdict_on(levels: [Level], open: [Sense?], level: Int, sense: Sense) -> Verdict {
-  previous = position_of(open[level])
+fn verdict_on(
+  levels: [Level],
+  open: [Sense?],
+  before: Sense?,
+  level: Int,
+  sense: Sense,
+) -> Verdict {
+  previous = position_of(before)
   own = position_of(sense)
   var missing = max(labels_up_to(own).count(other => previous < other) - 1, 0)
-  for outer in reverse 0..=level {
+  for outer in reverse outermost..=level {
     if open[outer] is not none { break }
     if outer < level { missing += 1 }
   }
+
+  is_in_division = any outer in first_division..min(level, outermost) { open[outer] is not none }
+  runs_on = level < outermost or (level == outermost and sense.kind == "1")
+  if before is none and is_in_division and runs_on { missing = 0 }
 
   out_of_order = if own <= previous { 1 } else { 0 }
   Verdict { reference: said(levels, opened(open, level, sense)), out_of_order, missing }
@@ -191,7 +226,7 @@ fn verdict_on(levels: [Level], open: [Sense?], level: Int, sense: Sense) -> Verd
 
 // Returns every way for a reading to take one more label.
 fn continued(levels: [Level], reading: Reading, word: Str) -> List<Reading> {
-  Reading { open, verdicts, restarts } = reading
+  Reading { open, latest, verdicts, restarts } = reading
   as_text = Reading { ..reading, verdicts: verdicts + [Verdict { reference: "text" }] }
   if word.starts_with("+") and verdicts.last()?.reference == "text" { return [as_text] }
 
@@ -205,15 +240,19 @@ fn continued(levels: [Level], reading: Reading, word: Str) -> List<Reading> {
   }
 
   for (level, sense) in senses {
-    verdict = verdict_on(levels, open, level, sense)
+    before = if level < first_division { latest[level] } else { open[level] }
+    verdict = verdict_on(levels, open, before, level, sense)
     if sense.is_rare and senses.any(other => not other.1.is_rare) {
-      is_among_rare = open[level]?.is_rare == true
+      is_among_rare = before?.is_rare == true
       if verdict.out_of_order > 0 or not (verdict.missing <= 5 or is_among_rare) { continue }
     }
 
-    is_restart = sense.label == sense.kind and position_of(open[level]) > position_of(sense)
+    is_restart = sense.label == sense.kind and position_of(before) > position_of(sense)
+    var now_latest = copy latest
+    now_latest[level] = sense
     longer.push(Reading {
       open: opened(open, level, sense),
+      latest: now_latest,
       verdicts: verdicts + [verdict],
       restarts: restarts + if is_restart { 1 } else { 0 },
     })
@@ -230,7 +269,9 @@ fn Reading.cost(self) -> (Int, Int) {
 // Returns what the fitting readings make of each label in a line such as "4. h ?a +i".
 pub fn verdicts(layout: Layout, labels: Str, extra_deletions: Int) -> List<Set<Verdict>> {
   levels = levels_of(layout)
-  var all: List<Reading> = [Reading { open: none_open(levels), verdicts: [] }]
+  var all: List<Reading> = [
+    Reading { open: none_open(levels), latest: none_open(levels), verdicts: [] },
+  ]
   for word in labels.words() {
     all = all.flat_map(reading => continued(levels, reading, word))
   }
@@ -242,13 +283,14 @@ pub fn verdicts(layout: Layout, labels: Str, extra_deletions: Int) -> List<Set<V
 
 // Returns the old aid's reference for each label. It looks at one label at a time, and takes any
 // that's short and starts with i, v or x for a Roman numeral if it can. It spells a label that
-// means nothing at that level.
+// means nothing at that level, and knows no headings.
 pub fn old_references(layout: Layout, labels: Str) -> List<Text?> {
   levels = levels_of(layout)
   var open = List<(Int, Text)>(), references = List<Text?>()
   for word in labels.words() {
-    label = word.trim_chars(ascii_set("?+."))
+    label = label_of(word)
     kinds = match label[0] {
+      _ if word.has('_') => ""
       '0'..='9' => "1"
       'i' | 'v' | 'x' if label != "xlix" => "ia"
       'I' => "IA"

@@ -1,6 +1,5 @@
 import ./helpers
 import ./model { Family, Layout, Mark, Picks, Verdict }
-import ./scheme { Scheme }
 
 // Calls a paragraph P, an item I and text T, and puts a bar between the choices of a label in
 // doubt.
@@ -94,7 +93,7 @@ expect levels("") == ""
 
 // The rest of this file compares each label's references and costs with the model's.
 fn expect_as_model(layout: Layout, labels: Str, extra_deletions: u32) {
-  declared = Scheme.parse(layout.declaration)
+  declared = helpers.scheme_for(layout.declaration, labels)
   verdicts = fitting_steps(helpers.labels_in(declared, labels), extra_deletions).map(found => {
     Set.of(found.map(step => Verdict {
       reference: if step.to.is_text { "text" } else { declared.say(step.to.reference) },
@@ -158,4 +157,9 @@ test "it agrees on every sequence of three labels from one family" {
     expect_as_model(layout, line, 0)
     expect_as_model(layout, line, 1000)
   }
+}
+
+test "it agrees on every sequence of four headings and sections, wrapped or not" {
+  labels = "Schedule_1 ?Schedule_1 ?Schedule_2 ?Exhibit_A ?Part_1 Article_II 1. 2."
+  for index, line in model.sequences(labels, 4) { expect_as_model(:dotted, line, u32(index % 2)) }
 }
