@@ -37,8 +37,12 @@ pub fn Finding.is_changed(self) -> Bool {
 pub fn labels_of(document: Document, declared: Scheme) -> List<Label> {
   claim result.size == document.paragraphs.size
   claim every index, paragraph in document.paragraphs {
-    result[index].places == places_of(paragraph, declared)
-      and result[index].setting == wrapping.settings(document, declared)[index]
+    result[index].setting == wrapping.settings(document, declared)[index]
+      and if paragraph.heading is some(heading) {
+        result[index].places == declared.heading_places(heading.word, paragraph.label)
+      } else {
+        result[index].places == declared.places(paragraph.label, paragraph.is_bracketed)
+      }
   }
 
   settings = wrapping.settings(document, declared)

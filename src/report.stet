@@ -7,7 +7,7 @@ import ./findings { Finding }
 import ./old_aid { Paragraph }
 import ./report_rules {
   announced, choice_count, is_a_change, is_as_old_aid_said, is_listed, summed_up, what_it_is,
-  old_aid_note, order_note, gap_note, amount,
+  old_aid_note, order_note, gap_note, amount, quoted_label,
 }
 
 const max_opening_words = 8
@@ -211,6 +211,8 @@ fn announcement(paragraph: Paragraph, finding: Finding) -> Text {
 }
 
 fn described_label(paragraph: Paragraph) -> Text {
+  claim result == quoted_label(paragraph)
+
   if paragraph.heading is some(heading) {
     return printf.replace_control_chars(heading.written.replace("\t", " "))
   }

@@ -45,6 +45,7 @@ pub spec fn what_it_is(paragraph: Paragraph, finding: Finding) -> [u8] {
 
 // A heading is quoted as written, with a space for any tab.
 pub spec fn quoted_label(paragraph: Paragraph) -> [u8] {
+  opaque
   if paragraph.heading is some(heading) {
     printf.replace_control_chars(heading.written.replace("\t", " ")).bytes
   } else {

@@ -136,6 +136,12 @@ pub fn Scheme.places(self, label: Str, is_bracketed: Bool) -> List<Place> {
 
 // Returns a heading's place, or nothing if its label isn't of its word's kind.
 pub fn Scheme.heading_places(self, word: Str, label: Str) -> List<Place> {
+  // It's at its own word's level, and has a place just if it has a meaning there.
+  claim result.size <= 1
+  claim @levels.find_where(level => level.name == word) is some(at)
+    and result.first()?.meaning == labels.heading_meaning(label, @levels[at].counter)
+    and every place in result { place.level == at and place.tier == @levels[at].tier }
+
   index =
     @levels.find_where(level => level.name == word) else panic("only declared words are found")
   level = @levels[index]

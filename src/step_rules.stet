@@ -206,3 +206,17 @@ pub proof fn added_numbers_come_before_letters(base: [Rank], number: Number, let
   claim cost_in_list(pointed, lettered) == Total { out_of_order: 0, missing: letter - 1 }
   claim cost_in_list(lettered, pointed).out_of_order == 1
 }
+
+// A list's first heading leaves no gap, whatever levels it skips. Outside any division, a list that
+// starts at a later number always leaves one.
+pub proof fn only_a_division_excuses_a_late_start(from: [Place], place: Place, number: Number) {
+  require place.meaning.position == [Rank { number }], number >= 1
+  require every other in from { other.level != place.level }
+  claim if place.tier != :paragraph and number == 1 {
+    cost_at(from, place) == Total { out_of_order: 0, missing: 0 }
+  }
+
+  claim if (every other in from { other.tier != :division }) {
+    cost_at(from, place).missing >= number - 1
+  }
+}
