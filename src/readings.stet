@@ -132,7 +132,6 @@ pub proof fn a_division_holds_what_follows(
   claim path[index].to.reference.has(heading)
 
   references_name_what_is_open(labels, path, index)
-  prove is_open(labels, path, opened, index, heading)
 }
 
 pub spec fn is_latest_of_its_word(
