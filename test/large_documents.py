@@ -80,3 +80,23 @@ entries = run("".join(section.format(number) for number in range(30_000)))
 assert entries[0].startswith("Checked 210,000 labeled paragraphs. No reference has changed. No "), entries[0]
 assert [entry.split()[1] for entry in entries[1:]] == [str(line) for line in range(4, 150_000, 5)]
 assert all(entry.endswith("item one. Its label is out of order. It begins: again.") for entry in entries[1:])
+
+# A table of contents, and then attachments with divisions, a wrapped cross-reference and a doubt in each.
+headings = ["--attachments", "schedule 1, exhibit A", "--divisions", "part 1, article I"]
+schedule = ("SCHEDULE {0}\nPART 1\nARTICLE I\n1. Rent\n(a) Pay as in\nSchedule 1.\n(b) Repair as in\nPart 2.\n"
+            "2. Term\nEXHIBIT A-{0}\n1. Date.\n")
+document = "Schedule 9\n" * 1000 + "EXHIBIT A\n" + "".join(map(schedule.format, range(1, 20_001)))
+entries = run(document, "--start", "1001", *headings)
+assert entries[0] == ("Checked 220,001 labeled paragraphs. 180,001 references have changed. "
+                      "40,000 references are in doubt."), entries[0]
+assert entries[-3:] == [
+    "Line 220999 is in doubt. It could be schedule twenty thousand, part two, section two. Or it could be "
+    "schedule twenty thousand, part one, article one, section two. The old aid said section two. It begins: Term.",
+    "Line 221000 is exhibit A dash twenty thousand.",
+    "Line 221001 is exhibit A dash twenty thousand, section one. The old aid said section one. It begins: Date.",
+], entries[-3:]
+
+# The worst case for attachments: two lists take turns, and each heading could be running text.
+pair = "SCHEDULE {0}\n1. The rent\nEXHIBIT A-{0}\n1. The date\n"
+summary = run("EXHIBIT A\n" + "".join(map(pair.format, range(1, 101))), *headings)[0]
+assert summary.endswith("401 references have changed. No reference is in doubt."), summary
