@@ -25,6 +25,12 @@ needs no space after it, as in "(i)pay rent", though words such as "(s)he" and "
 - `--scheme 'section 1., subsection (1), paragraph (a), item (i)'` declares the levels, outermost
   first. Each has a name and its first label, which is 1, a, A, i or I, in brackets or before a dot.
   The default is `section 1., paragraph (a), item (i)`.
+- `--attachments 'schedule 1, exhibit A'` and `--divisions 'part 1, article I'` declare headings, so
+  that you hear "schedule one, part two, section three". Each has one word of letters and its first
+  label, which is 1, A or I. The word can't be "section", a level's name, or declared twice.
+- `--start 40` finds no labels before line 40. Use it to pass a table of contents, whose "Schedule 2"
+  would otherwise put the whole lease inside that schedule. `--all` still reads those lines out, and
+  line numbers still count from the top.
 - `--extra-deletions 1` is more cautious. It also counts the readings that need one more deleted
   paragraph than the best does.
 
@@ -49,7 +55,7 @@ the first point is that of the nearest earlier number label without brackets. So
 rent" is a clause after 3 or 3.4, and "4.5 per cent" there is text. This is a guess: "3.5 per cent"
 in section 3 is taken for a label.
 
-A list can start after a heading, as in "4. Rent. (a) Pay". After the heading's first full stop, (a),
+A list can start after a title, as in "4. Rent. (a) Pay". After the title's first full stop, (a),
 (i), (1), (A) or (I) is a label if a capital, an opening quotation mark or another label comes next.
 It's one of the labels that open that line, and more can follow it.
 
@@ -64,38 +70,76 @@ it get the wrong reference. With `--all`, you can hear that it has no announceme
 - "ha)", and the A of "4. A. Rent"
 - a label after an unusual line break, such as U+2028 or a form feed, since only LF and CR end a line
 
+## Headings
+A heading starts a line. It's a declared word, written like Schedule or SCHEDULE, then spaces and a
+number, capital letter or capital Roman numeral, perhaps with an insertion, as in 1A, 2.1 or A-1. What
+may follow is as for "Section 4".
+
+An attachment closes everything, and lasts until the next one. Each word keeps its own list, so
+Schedule 1, Exhibit A, Schedule 2 has no gap. Divisions nest in the declared order, inside any
+attachment. Numbering often runs on through them. So inside a division, a list of inner divisions, or
+of digits at the scheme's outermost level, may start anywhere with nothing missing.
+
+The old aid knows no headings, so each heading, and each paragraph under it, is reported. A heading
+of the wrong kind, such as Schedule B under `schedule 1`, is announced as outside the scheme. It
+closes nothing, so the paragraphs after it are still said to be in the schedule before.
+
+These headings stay text, without a warning, and the paragraphs under them get the wrong reference:
+- a word that isn't declared, is written another way ("schedule 1", "Schedules 1", "Sch. 1"), or isn't
+  first on its line ("THE SCHEDULE 1", the Part of "Schedule 1 Part 2")
+- no label, or another kind: "SCHEDULE", "FIRST SCHEDULE", "Part One", "Part ii", "Schedule No. 1",
+  "Schedule1", or a label in brackets or quotation marks
+- letters after letters, as in "SCHEDULE OF RATES", "EXHIBIT AA" and "PART IIA", or after a dash or
+  point, as in "Schedule 1-A"
+- a label before a small word or a comma, as in "Schedule 2 of the Act" and "Exhibit A to the Lease",
+  or with a bracket straight after it, as in "Schedule 1(a)"
+
 ## Wrapped lines
 A sentence can wrap just before something that looks like a label, as in "added under section" and
 then "7. This requirement". A line may be running text when the line directly before it, ignoring
 trailing spaces, ends with:
 - §, or the whole word section, subsection, paragraph, subparagraph, clause, subclause, item or
-  article, or a level's name in the scheme. Any case counts, and so does an added s.
+  article, a level's name in the scheme, or a heading's declared word. Any case counts, and so does
+  an added s.
 - the last word of this line's first label, if that's digits in brackets: "five" before (45).
+- a comma, or a word wholly in small letters, if this line starts with a heading: "set out in" before
+  "Schedule 1."
 
-A hyphen separates words. Punctuation after the word, or a blank line between, rules it out.
+A hyphen separates words. Other punctuation after the word, or a blank line between, rules it out.
 
 Such a line has one more reading, in which all the labels that open it are just text. That needs
 nothing missing or out of order, and is weighed with the other readings. If only it fits, you hear
 "Line 4 is part of the sentence before it." If a reference fits too, you hear both, as a doubt. So a
-real (a) under the heading "Savings Clause" stays a paragraph when (b) follows. But a real label on
+real (a) under the title "Savings Clause" stays a paragraph when (b) follows. But a real label on
 such a line is announced as text if that needs fewer missing paragraphs, as for a last (c) after (a).
 
 Other wrapped lines are still taken for labels, such as "(b) above" after "paragraphs (a) and".
 
+The rule for headings is a guess, and can be wrong both ways. A wrapped "Schedule 1." after "the Lease"
+or "as follows:", or after a blank line, is taken for a real heading with no doubt announced, and moves
+the paragraphs after it. A real heading straight after a line such as "Form of notice" is announced as
+text if that needs fewer missing paragraphs, as a last Schedule 3 after Schedule 1 can. A blank line
+before a real heading settles it.
+
 ## How sure it is
 Proved, for the labels that were found in any document, in any scheme, on a run that finishes:
-- A label is tried at every level whose labels are written that way, and at no other. What's missing
-  or out of order before it, and whether a rare meaning counts, follow the rules in NOTES.md, as
-  src/step_rules.stet states them. So a repeated label is out of order, each skipped number is one
-  missing paragraph, and h, ha, hb, i has no gap. Nor has 0, 1, 1.0, 1.1, 1A, but 1.2 after 1A is out
-  of order.
+- A label is tried at every level whose labels are written that way, and at no other, and a heading
+  only at its word's. What's missing or out of order before it, and whether a rare meaning counts,
+  follow the rules in NOTES.md, as src/step_rules.stet states them. So within one list, a repeated
+  label is out of order, each skipped number is one missing paragraph, and h, ha, hb, i has no gap.
+  Nor has 0, 1, 1.0, 1.1, 1A, but 1.2 after 1A is out of order.
+- An attachment is weighed against the latest one with its word, whatever came between them. A skipped
+  level of headings is never missing, and only inside a division can a list start late with no gap.
 - A list that starts again is weighed as one missing paragraph. If any fitting reading has it start
   again at a label, you hear that the label is or may be out of order, and of no gap before it.
 - A reference names just the paragraph and those that it's still inside, from the outermost in. Each
   is said by its level's name and its label.
+- In a reading that takes a line for an attachment's heading, every reference from there to the next
+  attachment starts with it, and names nothing from before it. Only another heading closes a division.
 - Some reading always fits. Each paragraph whose label is in the scheme gets every reference that a
   fitting reading gives it, and no other. It's called text just when a fitting reading takes it as
-  text. So if exactly one reading fits, it's the one chosen.
+  text. So if exactly one reading fits, it's the one chosen. And if a heading fits both
+  as a heading and as text, each paragraph that it would move gets both references.
 - Only a line that was found to be possible running text is read as text, and then all its labels
   are. That changes no reference, and counts nothing as missing or out of order.
 - A paragraph with several references is announced as "in doubt", with all of them. A label in the
@@ -115,16 +159,19 @@ Proved, for the labels that were found in any document, in any scheme, on a run 
 Checked on every run: the pieces that the Python module returns add up to exactly the document.
 
 Only tested, though the proofs take them as given:
-- reading the scheme, finding the labels, and finding the lines that may be running text
+- reading the scheme and the declared headings, finding the labels and headings, skipping the lines
+  before `--start`, and finding the lines that may be running text
 - what each label can mean: its number, what was added to it, its words, whether it's rare, and which meaning comes first
-- the level that the old aid guesses, how it spells a label that it can't read, and line numbers
+- the level that the old aid guesses, that it guesses none for a heading, how it spells a label that
+  it can't read, and line numbers
 
-The words after "It begins", the error messages and the exit codes are only tested too. It isn't
+The words after "It begins", the error messages and the exit codes are only tested too. So is
+that the answers without `--attachments`, `--divisions` and `--start` are as they were. It isn't
 proved that every run finishes, and a large one can run out of memory.
 
 The search, and all that's found in a whole document, are also compared with a model that lists every
-reading, src/model.tests. It has inserted, rare, capital and out-of-scheme labels, in five schemes,
-and its documents have at most eight labels.
+reading, src/model.tests. It has inserted, rare, capital and out-of-scheme labels, and headings,
+in five schemes, and its documents have at most eight labels.
 
 ## Size
 With the default scheme, 200,000 paragraphs take about 2 seconds and 200 MB. A scheme that uses one
@@ -135,3 +182,8 @@ numbered paragraphs of five items each take 130 MB, and 400 take 2 GB.
 
 Wrapped lines cost little, unless section after section starts on a line that may be running text.
 The cost then grows with the square of that run, and 2,000 such sections in a row take about 600 MB.
+
+Headings cost little too, unless many attachments with different words may be running text. The cost
+then multiplies for each word. 100 schedules and 100 exhibits that take turns, all on such lines, take
+160 MB, and 200 of each take 1.2 GB. A lease of 2,300 paragraphs with 120 wrapped mentions of ten
+schedules, ten exhibits and ten annexes takes about 550 MB.
