@@ -1,18 +1,15 @@
 # Notes
 
 ## Open questions about the spec
-- **Should a heading of the wrong kind close the attachment before it?** With `schedule 1`, "Schedule B"
-  is outside the scheme, and like any such label it moves no reference. So you're told of it, but its
-  paragraphs are still said to be in the schedule before.
-- **Should "PART IIA" and "EXHIBIT AA" be headings?** I took a numeral for letters, which never have
-  letters inserted after them, and "capital letter" for just one. So both stay text, with no warning.
+None.
 
 ## Rules that must always hold
 1. Every labeled paragraph keeps its text, invisible characters included, and its place in the order.
 2. If exactly one reading fits the declared scheme, I hear that reading.
 3. If several readings fit, I'm told so in words, and I hear every reference that they give.
 4. I never hear a reference that no fitting reading gives.
-5. If the old aid told me a different reference, I hear about it.
+5. If the old aid told me a different reference, I hear about it. With `--brief`, one that only lacked
+   its headings may just be counted.
 6. A label that's out of order, or isn't in the scheme, is never passed over in silence.
 7. No label is taken as text without my being told, and if it could be either, I hear both.
 8. A list that starts again is never passed over in silence.
@@ -21,6 +18,8 @@
 10. If a heading could be running text, and both readings fit, I hear both references for each
     paragraph that it would move.
 11. Without `--attachments`, `--divisions` and `--start`, no line is a heading and none is skipped.
+12. Each entry that `--brief` drops is counted exactly once, and nothing else is.
+13. Without `--brief`, no entry is dropped, and no heading has a count.
 
 ## Other rules
 - A reading fits when no other needs fewer missing paragraphs, since otherwise even (h) (i) (j) would
@@ -112,3 +111,8 @@
   line. "It begins" quotes from after the heading's label.
 - Lines before `--start` have no labels, even for the old aid or as a decimal's nearest number. The last
   of them can still lead into running text.
+- `--brief` drops a paragraph's entry if its one reference is its headings and then exactly what the old
+  aid said, even after a gap. By rules 3, 6, 7, 8 and 10, the entry stays, and isn't counted, if the
+  paragraph is in doubt or may be text, or its label is or may be out of order.
+- A dropped entry is counted at the nearest earlier heading that has a reference. That can be one that's
+  out of order, or in doubt because it may be text, but not one that's only text or outside the scheme.
