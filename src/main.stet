@@ -1,5 +1,5 @@
-// which-paragraph [--all] [--scheme LEVELS] [--attachments HEADINGS] [--divisions HEADINGS]
-//   [--start LINE] [--extra-deletions N] [FILE]
+// which-paragraph [--all] [--brief] [--scheme LEVELS] [--attachments HEADINGS]
+//   [--divisions HEADINGS] [--start LINE] [--extra-deletions N] [FILE]
 //
 // Reads a legal document, and reports the references that the old reading aid got wrong, and those
 // that are in doubt.
@@ -15,6 +15,7 @@ import ./scheme { Scheme }
 data Options {
   file: cli.FileOrDash?,  // a document in UTF-8. Without one, standard input is read
   all: Bool,  // read out the whole document, with every paragraph's reference
+  brief: Bool,  // just count the paragraphs that only add headings to what the old aid said
   scheme: Text = scheme.default_declaration,  // each level's name and first label, outermost first
   attachments: Text?,  // the headings that close everything, as in 'schedule 1, exhibit A'
   divisions: Text?,  // the headings that group sections, outermost first, as in 'part 1, article I'
@@ -57,7 +58,7 @@ fn run(options: Options) {
                 == if options.all {
                   report.read_through(split, found).join("")
                 } else {
-                  report.changes(split, found).join("\n") + "\n"
+                  report.changes(split, found, options.brief).join("\n") + "\n"
                 }
             }
         }
@@ -90,7 +91,7 @@ fn run(options: Options) {
   output = if options.all {
     report.read_through(split, found).join("")
   } else {
-    report.changes(split, found).join("\n") + "\n"
+    report.changes(split, found, options.brief).join("\n") + "\n"
   }
 
   io.with_stdout(add => add(output)) catch e {

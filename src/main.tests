@@ -647,3 +647,135 @@ test "a heading's line may be running text" with scenarios {
     """
   expect_report("--attachments 'schedule 1, exhibit A'", input, expected)
 }
+
+test "--brief counts the paragraphs that only add their headings" with scenarios {
+  input = """
+    1. Rent
+    2. Repair
+    SCHEDULE 1
+    THE PREMISES
+    1. Yard
+    (a) Gate.
+    (b) Bins.
+    EXHIBIT A - Notice
+    (a) Date.
+
+    """
+  expected = """
+    Checked 8 labeled paragraphs. 6 references have changed. No reference is in doubt.
+    Line 3 is schedule one. Under it, 3 paragraphs only add headings to what the old aid said. It begins: THE PREMISES.
+    Line 8 is exhibit A. It begins: Notice.
+    Line 9 is exhibit A, paragraph a. The old aid said section one, paragraph a. This assumes that 1 paragraph is missing before it. It begins: Date.
+
+    """
+  expect_report("--brief --attachments 'schedule 1, exhibit A'", input, expected)
+}
+
+test "a schedule doesn't count what its parts count" with scenarios {
+  input = """
+    1. Rent
+    SCHEDULE 1
+    PART 1 Rights
+    1. Yard
+    2. Lift
+    PART 2
+    3. Signs
+    SCHEDULE 2 Rates
+    1. Water
+    PART 1 Review
+    2. Dates
+
+    """
+  expected = """
+    Checked 11 labeled paragraphs. 10 references have changed. No reference is in doubt.
+    Line 2 is schedule one.
+    Line 3 is schedule one, part one. Under it, 2 paragraphs only add headings to what the old aid said. It begins: Rights.
+    Line 6 is schedule one, part two. Under it, 1 paragraph only adds headings to what the old aid said.
+    Line 8 is schedule two. Under it, 1 paragraph only adds headings to what the old aid said. It begins: Rates.
+    Line 10 is schedule two, part one. Under it, 1 paragraph only adds headings to what the old aid said. It begins: Review.
+
+    """
+  expect_report(
+    "--brief --attachments 'schedule 1, exhibit A' --divisions 'part 1'",
+    input,
+    expected,
+  )
+}
+
+test "a paragraph is counted even after a gap, but not if it moved" with scenarios {
+  input = """
+    1. Rent
+    SCHEDULE 2 Services
+    1. Works
+    (h) Clean.
+    (i) Light:
+    (i) halls;
+    (ii) stairs.
+    (j) Heat.
+    3. Costs
+
+    """
+  expected = """
+    Checked 9 labeled paragraphs. 8 references have changed. No reference is in doubt.
+    Line 2 is schedule two. This assumes that 1 paragraph is missing before it. Under it, 4 paragraphs only add headings to what the old aid said. It begins: Services.
+    Line 5 is schedule two, section one, paragraph i. The old aid said section one, paragraph h, item one. It begins: Light.
+    Line 6 is schedule two, section one, paragraph i, item one. The old aid said section one, paragraph h, item one. It begins: halls.
+    Line 7 is schedule two, section one, paragraph i, item two. The old aid said section one, paragraph h, item two. It begins: stairs.
+
+    """
+  expect_report("--brief --attachments 'schedule 1, exhibit A'", input, expected)
+}
+
+test "a heading with no reference counts nothing" with scenarios {
+  input = """
+    SCHEDULE 1 Rates
+    1. Pay the sums set out in
+    Schedule 4 (Tables) each month.
+    2. Review.
+    Schedule B Keys
+    3. Locks
+
+    """
+  expected = """
+    Checked 6 labeled paragraphs. 5 references have changed. No reference is in doubt. 1 label is not in the numbering scheme.
+    Line 1 is schedule one. Under it, 3 paragraphs only add headings to what the old aid said. It begins: Rates.
+    Line 3 is part of the sentence before it. It begins: (Tables) each month.
+    Line 5 has the label Schedule B, which is not in the numbering scheme. It has no reference of its own. It begins: Keys.
+
+    """
+  expect_report("--brief --attachments 'schedule 1, exhibit A'", input, expected)
+}
+
+test "--brief changes nothing with --all" with scenarios {
+  input = """
+    ARTICLE I LOANS
+    1. Limit
+
+    """
+  expected = """
+    Checked 2 labeled paragraphs. 2 references have changed. No reference is in doubt.
+    Line 1 is article one.
+    ARTICLE I LOANS
+    Line 2 is article one, section one. The old aid said section one.
+    1. Limit
+
+    """
+  expect_report("--brief --all --divisions 'article I'", input, expected)
+}
+
+test "--brief changes nothing where no heading is found" with scenarios {
+  input = """
+    4. Duties
+    (h) Insure.
+    (i) Pay rent.
+    (j) Repair.
+    SCHEDULE 1
+
+    """
+  expected = """
+    Checked 4 labeled paragraphs. 1 reference has changed. No reference is in doubt.
+    Line 3 is section four, paragraph i. The old aid said section four, paragraph h, item one. It begins: Pay rent.
+
+    """
+  expect_report("--brief", input, expected)
+}

@@ -7,43 +7,80 @@ import ./findings { Finding }
 import ./old_aid { Paragraph }
 import ./report_rules {
   announced, choice_count, is_a_change, is_as_old_aid_said, is_listed, summed_up, what_it_is,
-  old_aid_note, order_note, gap_note, amount, quoted_label,
+  old_aid_note, order_note, gap_note, amount, quoted_label, counted_at, count_at, count_note,
 }
 
 const max_opening_words = 8
 const running_text = "part of the sentence before it"
 
-// Returns a summary, and then a line for each paragraph that needs attention, in order.
-pub fn changes(document: Document, found: [Finding]) -> List<Text> {
+// For each paragraph, whether its entry is dropped, and how many dropped ones are counted at it.
+data Routine { is_dropped: List<Bool>, counts: List<Int> }
+
+// Returns a summary, and then a line for each paragraph that needs attention, in order. A brief
+// report only counts those that just add their headings to what the old aid said.
+pub fn changes(document: Document, found: [Finding], is_brief: Bool = false) -> List<Text> {
   require found.size == document.paragraphs.size
+  spec paragraphs = document.paragraphs
 
   // A paragraph is only left out if it's in order, can't be text, and has one reference, which the
-  // old aid gave.
+  // old aid gave, or which is counted in a brief report.
   claim every index, finding in found {
     (finding.references is [only]
-        and finding.old_reference == only
+        and (finding.old_reference == only
+          or counted_at(paragraphs, found, is_brief, index) is not none)
         and not finding.may_be_text
         and finding.order == :in_order)
-      or result.has(entry(document.paragraphs[index], finding))
+      or result.has(entry(paragraphs[index], finding, count_at(paragraphs, found, is_brief, index)))
   }
 
   // The entries come once each and in the document's order, and there's nothing else.
   spec listed = range_list(0, found.size).filter(index => is_listed(found[index]))
-  claim result.size == 1 + listed.size
-  claim every at, index in listed {
-    result[1 + at] == entry(document.paragraphs[index], found[index])
+  spec kept = listed.filter(index => counted_at(paragraphs, found, is_brief, index) is none)
+  claim result.size == 1 + kept.size
+  claim every at, index in kept {
+    result[1 + at]
+      == entry(paragraphs[index], found[index], count_at(paragraphs, found, is_brief, index))
   }
 
-  // The summary counts those same entries.
+  // The summary counts those same entries, and any that were dropped.
   claim result[0] == summed_up(found.size, listed.map(index => found[index]))
 
   proof listed_by_index(found, found.size)
+  routine = routine_changes(document.paragraphs, found, is_brief)
   var lines: List<Text> = [summary(found)]
   for index, finding in found {
-    if needs_attention(finding) { lines.push(entry(document.paragraphs[index], finding)) }
+    if needs_attention(finding) and not routine.is_dropped[index] {
+      lines.push(entry(document.paragraphs[index], finding, routine.counts[index]))
+    }
   }
 
   lines
+}
+
+fn routine_changes(paragraphs: [Paragraph], found: [Finding], is_brief: Bool) -> Routine {
+  require found.size == paragraphs.size
+
+  var is_dropped = List.filled(found.size, false), counts = List.filled(found.size, 0)
+  var latest_heading: Int? = none
+  for index, finding in found {
+    if paragraphs[index].heading is not none {
+      if not finding.references.is_empty() { latest_heading = index }
+    } else if is_brief and latest_heading is some(at) and only_adds_headings(finding, found[at]) {
+      is_dropped[index] = true
+      counts[at] += 1
+    }
+  }
+
+  Routine { is_dropped, counts }
+}
+
+// The heading's own reference names all the headings that the paragraph is under. A count can't
+// tell of a doubt or of a label out of order, so those keep their entries.
+fn only_adds_headings(finding: Finding, heading: Finding) -> Bool {
+  if finding.may_be_text or finding.order != :in_order { return false }
+  finding.references is [only]
+    and finding.old_reference is some(said)
+    and heading.references.any(headings => only == "{headings}, {said}")
 }
 
 // Returns the whole document as written, with a line before each paragraph that gives its
@@ -131,10 +168,18 @@ fn counted(count: Int, one: Str, many: Str) -> Text {
   if count == 0 { "No {one}" } else { count.with_noun(one, many) }
 }
 
-fn entry(paragraph: Paragraph, finding: Finding) -> Text {
-  claim result.starts_with(announcement(paragraph, finding))
+fn entry(paragraph: Paragraph, finding: Finding, routine_count: Int) -> Text {
+  claim result == announcement(paragraph, finding) + count_note(routine_count) + opening(paragraph)
 
-  announcement(paragraph, finding) + opening(paragraph)
+  announcement(paragraph, finding) + routine_note(routine_count) + opening(paragraph)
+}
+
+fn routine_note(count: Int) -> Text {
+  claim result == count_note(count)
+
+  if count == 0 { return "" }
+  paragraphs = counted(count, "paragraph only adds", "paragraphs only add")
+  " Under it, {paragraphs} headings to what the old aid said."
 }
 
 fn announcement(paragraph: Paragraph, finding: Finding) -> Text {

@@ -90,6 +90,50 @@ pub spec fn is_listed(finding: Finding) -> Bool {
   not is_as_old_aid_said(finding) or finding.order != :in_order
 }
 
+// Returns the nearest heading before `index` that has a reference.
+pub spec fn heading_before(paragraphs: [Paragraph], found: [Finding], index: Int) -> Int? {
+  decreases index
+
+  if not (0 < index <= min(paragraphs.size, found.size)) { return none }
+  if paragraphs[index - 1].heading is not none and found[index - 1].references.size > 0 {
+    return index - 1
+  }
+
+  heading_before(paragraphs, found, index - 1)
+}
+
+// Returns the heading that counts a paragraph in place of its entry, or none if that isn't dropped.
+pub spec fn counted_at(
+  paragraphs: [Paragraph],
+  found: [Finding],
+  is_brief: Bool,
+  index: Int,
+) -> Int? {
+  paragraph = try paragraphs.get(index)
+  finding = try found.get(index)
+  at = try heading_before(paragraphs, found, index)
+  heading = try found.get(at)
+  said = try finding.old_reference
+  is_routine = paragraph.heading is none
+    and choice_count(finding) == 1
+    and finding.order == :in_order
+    and finding.references is [only]
+    and any headings in heading.references { only == headings + ", " + said }
+  if is_brief and is_routine { at } else { none }
+}
+
+// Returns how many paragraphs are counted at this one.
+pub spec fn count_at(paragraphs: [Paragraph], found: [Finding], is_brief: Bool, at: Int) -> Int {
+  range_list(0, found.size).count(index => counted_at(paragraphs, found, is_brief, index) == at)
+}
+
+pub spec fn count_note(count: Int) -> [u8] {
+  if count == 0 { return "" }
+  " Under it, "
+    + amount(count, "paragraph only adds", "paragraphs only add")
+    + " headings to what the old aid said."
+}
+
 // A summary gives the number of paragraphs checked, and counts the listed ones by what's said of
 // them.
 pub spec fn summed_up(checked: Int, listed: [Finding]) -> [u8] {
