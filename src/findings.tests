@@ -1,6 +1,7 @@
 import ./helpers
 import ./labels { Counter }
 import ./model { Family, Layout, Picks }
+import ./report
 import ./scheme
 
 fn examined(source: Str) -> List<Finding> {
@@ -388,5 +389,54 @@ test "they agree for every pair of labels from one family" {
   layout = each(Layout.all)
   for labels in model.sequences(each(Family.all).labels, 2) {
     expect_as_model(layout, labels, :unix, 0)
+  }
+}
+
+// Expects the brief report to be the full one, with the model's entries dropped and its counts
+// added.
+fn expect_brief_as_model(layout: Layout, labels: Str, extra_deletions: u32) {
+  Draft { source, words, .. } = draft(labels, :unix)
+  declared = helpers.with_headings(layout.declaration)
+  split = helpers.split(source, declared)
+  found = examine(split, declared, extra_deletions)
+  full = report.changes(split, found)
+  listed = List.filled_by(found.size, index => index).filter(index => {
+    it = found[index]
+    it.is_changed() or it.is_in_doubt() or it.is_outside_scheme() or it.order != :in_order
+  })
+
+  headings = model.counting_headings(layout, words.join(" "), extra_deletions)
+  var expected: List<Text> = [full[0]], total = 0
+  for at, index in listed {
+    if headings[index] is not none { continue }
+    count = headings.count(heading => heading == index)
+    note = match count {
+      0 => ""
+      1 => " Under it, 1 paragraph only adds headings to what the old aid said."
+      else => " Under it, {count} paragraphs only add headings to what the old aid said."
+    }
+
+    (before, opening) = full[1 + at].cut_text(" It begins")
+    expected.push(before + note + if opening is some(rest) { " It begins{rest}" } else { "" })
+    total += count
+  }
+
+  brief = report.changes(split, found, is_brief: true)
+  expect (source, brief) == (source, expected)
+  expect brief.size + total == full.size
+}
+
+test "a brief report agrees with the model" (picks: Picks, extra: u8) {
+  opening = each("", "Schedule_1 ", "?Part_1 ")
+  for layout in Layout.all {
+    for family in Family.all {
+      expect_brief_as_model(layout, opening + model.picked(family, picks), u32(extra % 3))
+    }
+  }
+}
+
+test "it agrees for every short run of headings and paragraphs" {
+  for labels in model.sequences("Schedule_1 ?Schedule_1 Schedule_B ?Part_1 1. ?1. h i", 4) {
+    expect_brief_as_model(:dotted, labels, 0)
   }
 }

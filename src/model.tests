@@ -326,6 +326,29 @@ fn spelling(label: Str) -> Str {
   }
 }
 
+// Returns, for each label whose entry --brief drops, the heading that counts it.
+pub fn counting_headings(layout: Layout, labels: Str, extra_deletions: Int) -> List<Int?> {
+  words = labels.words().list()
+  heading_levels = levels_of(layout).first_items(outermost).map(level => "{level.name} ")
+  all = verdicts(layout, labels, extra_deletions).map(choices => choices.keys())
+  old_aid = old_references(layout, labels)
+  List.filled_by(words.size, index => {
+    [only] = Set.of(all[index].map(it => it.reference)).keys() else return none
+    parts = only.split_text(", ").list()
+    own = parts.filter(part => not heading_levels.any(name => part.starts_with(name)))
+    if own.size == parts.size or old_aid[index] != own.join(", ") { return none }
+    if not is_in_scheme(layout, words[index]) { return none }
+    if all[index].any(it => it.out_of_order > 0) { return none }
+
+    for at in reverse 0..index {
+      has_reference = is_in_scheme(layout, words[at]) and all[at].any(it => it.reference != "text")
+      if words[at].has('_') and has_reference { return at }
+    }
+
+    panic("a reference with headings comes after one")
+  })
+}
+
 pub fn is_in_scheme(layout: Layout, word: Str) -> Bool {
   not senses_of(levels_of(layout), word).is_empty()
 }
