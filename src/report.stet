@@ -8,6 +8,7 @@ import ./old_aid { Paragraph }
 import ./report_rules {
   announced, choice_count, is_a_change, is_as_old_aid_said, is_listed, summed_up, what_it_is,
   old_aid_note, order_note, gap_note, amount, quoted_label, counted_at, count_at, count_note,
+  heading_before,
 }
 
 const max_opening_words = 8
@@ -59,10 +60,25 @@ pub fn changes(document: Document, found: [Finding], is_brief: Bool = false) -> 
 
 fn routine_changes(paragraphs: [Paragraph], found: [Finding], is_brief: Bool) -> Routine {
   require found.size == paragraphs.size
+  claim result.is_dropped.size == found.size and result.counts.size == found.size
+  claim every index in 0..found.size {
+    result.is_dropped[index] == (counted_at(paragraphs, found, is_brief, index) is not none)
+      and result.counts[index] == count_at(paragraphs, found, is_brief, index)
+  }
 
   var is_dropped = List.filled(found.size, false), counts = List.filled(found.size, 0)
   var latest_heading: Int? = none
   for index, finding in found {
+    invariant latest_heading == heading_before(paragraphs, found, index)
+    invariant every at, dropped in is_dropped {
+      dropped == (at < index and counted_at(paragraphs, found, is_brief, at) is not none)
+    }
+
+    invariant every at, count in counts {
+      count
+        == range_list(0, index).count(done => counted_at(paragraphs, found, is_brief, done) == at)
+    }
+
     if paragraphs[index].heading is not none {
       if not finding.references.is_empty() { latest_heading = index }
     } else if is_brief and latest_heading is some(at) and only_adds_headings(finding, found[at]) {

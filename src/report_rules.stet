@@ -92,6 +92,12 @@ pub spec fn is_listed(finding: Finding) -> Bool {
 
 // Returns the nearest heading before `index` that has a reference.
 pub spec fn heading_before(paragraphs: [Paragraph], found: [Finding], index: Int) -> Int? {
+  claim if result is some(at) {
+    0 <= at < index <= min(paragraphs.size, found.size)
+      and paragraphs[at].heading is not none
+      and found[at].references.size > 0
+  }
+
   decreases index
 
   if not (0 < index <= min(paragraphs.size, found.size)) { return none }
