@@ -34,6 +34,17 @@ pub fn changes(document: Document, found: [Finding], is_brief: Bool = false) -> 
       or result.has(entry(paragraphs[index], finding, count_at(paragraphs, found, is_brief, index)))
   }
 
+  // **No move is hidden in a count.** I still hear of each heading, and of each reference that
+  // doesn't end with all that the old aid said.
+  claim every index, finding in found {
+    is_kept = paragraphs[index].heading is not none
+      or not (finding.old_reference is some(said)
+        and finding.references.all(it => it.ends_with(said)))
+    if is_listed(finding) and is_kept {
+      result.has(entry(paragraphs[index], finding, count_at(paragraphs, found, is_brief, index)))
+    }
+  }
+
   // The entries come once each and in the document's order, and there's nothing else.
   spec listed = range_list(0, found.size).filter(index => is_listed(found[index]))
   spec kept = listed.filter(index => counted_at(paragraphs, found, is_brief, index) is none)

@@ -140,6 +140,67 @@ pub spec fn count_note(count: Int) -> [u8] {
     + " headings to what the old aid said."
 }
 
+// **Each entry that's dropped is counted exactly once, and nothing else is.** The counts in the
+// entries that are kept add up to the number that went. The old aid gives no heading a reference.
+pub proof fn counts_add_up(paragraphs: [Paragraph], found: [Finding], is_brief: Bool) {
+  require found.size == paragraphs.size
+  require every index, finding in found {
+    paragraphs[index].heading is none or finding.old_reference is none
+  }
+
+  spec listed = range_list(0, found.size).filter(index => is_listed(found[index]))
+  spec kept = listed.filter(index => counted_at(paragraphs, found, is_brief, index) is none)
+  claim kept.sum(at => count_at(paragraphs, found, is_brief, at)) == listed.size - kept.size
+
+  spec indexes = range_list(0, found.size)
+  prove every index in indexes {
+    if counted_at(paragraphs, found, is_brief, index) is some(at) {
+      is_listed(found[index]) and kept.count(other => other == at) == 1
+    }
+  } by {
+    if counted_at(paragraphs, found, is_brief, index) is some(at) {
+      prove is_listed(found[index])
+      prove is_listed(found[at])
+      prove counted_at(paragraphs, found, is_brief, at) is none
+      kept_once(paragraphs, found, is_brief, found.size, at)
+    }
+  }
+
+  // A table has a row for each entry that's kept, and a 1 in the column of each that it counts.
+  sum_by_rows_or_columns(
+    kept,
+    indexes,
+    (at, index) => if counted_at(paragraphs, found, is_brief, index) == at { 1 } else { 0 },
+    at => count_at(paragraphs, found, is_brief, at),
+    index => if counted_at(paragraphs, found, is_brief, index) is none { 0 } else { 1 },
+  )
+}
+
+proof fn kept_once(paragraphs: [Paragraph], found: [Finding], is_brief: Bool, size: Int, at: Int) {
+  require 0 <= size <= found.size, 0 <= at < found.size
+  require is_listed(found[at]), counted_at(paragraphs, found, is_brief, at) is none
+
+  spec listed = range_list(0, size).filter(index => is_listed(found[index]))
+  spec kept = listed.filter(index => counted_at(paragraphs, found, is_brief, index) is none)
+  claim kept.count(other => other == at) == if at < size { 1 } else { 0 }
+
+  decreases size
+
+  if size > 0 { kept_once(paragraphs, found, is_brief, size - 1, at) }
+}
+
+// **Nothing is dropped or counted without --brief,** or where there's no heading.
+pub proof fn only_brief_drops(
+  paragraphs: [Paragraph],
+  found: [Finding],
+  is_brief: Bool,
+  index: Int,
+) {
+  require not is_brief or every paragraph in paragraphs { paragraph.heading is none }
+  claim counted_at(paragraphs, found, is_brief, index) is none
+  claim count_at(paragraphs, found, is_brief, index) == 0
+}
+
 // A summary gives the number of paragraphs checked, and counts the listed ones by what's said of
 // them.
 pub spec fn summed_up(checked: Int, listed: [Finding]) -> [u8] {
