@@ -96,6 +96,14 @@ assert entries[-3:] == [
     "Line 221001 is exhibit A dash twenty thousand, section one. The old aid said section one. It begins: Date.",
 ], entries[-3:]
 
+# With --brief, three paragraphs in each schedule are counted, and one in each exhibit. The doubts stay.
+brief = run(document, "--brief", "--start", "1001", *headings)
+notes = re.compile(r" Under it, (\d+) paragraphs? only adds? headings to what the old aid said\.")
+assert [int(count) for count in notes.findall("\n".join(brief))] == [3, 1] * 20_000
+routine = re.compile(r"Line \d+ is [^.]*, (section [^.]*)\. The old aid said \1\.")
+assert [notes.sub("", entry) for entry in brief] == [entry for entry in entries if not routine.match(entry)]
+assert len(entries) - len(brief) == 80_000
+
 # The worst case for attachments: two lists take turns, and each heading could be running text.
 pair = "SCHEDULE {0}\n1. The rent\nEXHIBIT A-{0}\n1. The date\n"
 summary = run("EXHIBIT A\n" + "".join(map(pair.format, range(1, 101))), *headings)[0]
