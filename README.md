@@ -28,6 +28,8 @@ needs no space after it, as in "(i)pay rent", though words such as "(s)he" and "
 - `--attachments 'schedule 1, exhibit A'` and `--divisions 'part 1, article I'` declare headings, so
   that you hear "schedule one, part two, section three". Each has one word of letters and its first
   label, which is 1, A or I. The word can't be "section", a level's name, or declared twice.
+- `--brief` counts the paragraphs that only add headings to what the old aid said, instead of listing
+  them. See Headings, below.
 - `--start 40` finds no labels before line 40. Use it to pass a table of contents, whose "Schedule 2"
   would otherwise put the whole lease inside that schedule. `--all` still reads those lines out, and
   line numbers still count from the top.
@@ -83,6 +85,15 @@ of digits at the scheme's outermost level, may start anywhere with nothing missi
 The old aid knows no headings, so each heading, and each paragraph under it, is reported. A heading
 of the wrong kind, such as Schedule B under `schedule 1`, is announced as outside the scheme. It
 closes nothing, so the paragraphs after it are still said to be in the schedule before.
+
+`--brief` drops the entry of each paragraph whose reference is just its headings and then exactly what
+the old aid said, even after a gap. The nearest earlier heading that has a reference counts it, so a
+schedule doesn't count what its parts count:
+
+    Line 3 is schedule one. Under it, 3 paragraphs only add headings to what the old aid said. It begins: THE PREMISES.
+
+You still hear each heading, each doubt, and each label that is or may be out of order. The summary
+stays the same. With `--all`, or where no heading is found, `--brief` changes nothing.
 
 These headings stay text, without a warning, and the paragraphs under them get the wrong reference:
 - a word that isn't declared, is written another way ("schedule 1", "Schedules 1", "Sch. 1"), or isn't
@@ -148,10 +159,15 @@ Proved, for the labels that were found in any document, in any scheme, on a run 
   and some don't. A label that isn't in the scheme is announced as that. The gap that's announced is
   the least that a fitting reading has there.
 - The old aid's reference is built from its guesses alone. It has one wherever it guessed a level.
-  You hear it unless it's the label's only reading, or the label isn't in the scheme.
-- The report leaves a paragraph out just when it's in order, and not text, with one reference, which
-  is the old aid's. The others come once each, in the document's order. The summary's counts are of
-  those entries, and leave none out.
+  You hear it unless it's the label's only reading, the label isn't in the scheme, or `--brief` drops
+  the entry.
+- Without `--brief`, the report leaves a paragraph out just when it's in order, and not text, with one
+  reference, which is the old aid's. The others come once each, in the document's order, and none has
+  a count. The summary's counts are of those entries, and leave none out.
+- `--brief` drops an entry just when it isn't a heading's, is in order, can't be text, and has one
+  reference, which is that of the nearest earlier heading that has any, followed by the old aid's. Each
+  is counted once, in that heading's entry, and the counts add up to the number dropped. The summary
+  and the other entries stay the same, but for the counts.
 - `--all` gives every paragraph's text unchanged and in order, each after its announcement.
 - When the command succeeds in making a report, it has printed all of it, for the text that it read
   and the options that it was given.
@@ -165,13 +181,14 @@ Only tested, though the proofs take them as given:
 - the level that the old aid guesses, that it guesses none for a heading, how it spells a label that
   it can't read, and line numbers
 
-The words after "It begins", the error messages and the exit codes are only tested too. So is
-that the answers without `--attachments`, `--divisions` and `--start` are as they were. It isn't
-proved that every run finishes, and a large one can run out of memory.
+The words after "It begins", the error messages and the exit codes are only tested too. So is that
+the heading's reference that `--brief` goes by names just the paragraph's headings, and that the
+answers without `--attachments`, `--divisions` and `--start` are as they were. It isn't proved that
+every run finishes, and a large one can run out of memory.
 
-The search, and all that's found in a whole document, are also compared with a model that lists every
-reading, src/model.tests. It has inserted, rare, capital and out-of-scheme labels, and headings,
-in five schemes, and its documents have at most eight labels.
+The search, all that's found in a whole document, and what `--brief` drops and counts, are also
+compared with a model that lists every reading, src/model.tests. It has inserted, rare, capital and
+out-of-scheme labels, and headings, in five schemes, and its documents have at most eight labels.
 
 ## Size
 With the default scheme, 200,000 paragraphs take about 2 seconds and 200 MB. A scheme that uses one
