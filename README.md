@@ -133,58 +133,76 @@ text if that needs fewer missing paragraphs, as a last Schedule 3 after Schedule
 before a real heading settles it.
 
 ## How sure it is
-Proved, for the labels that were found in any document, in any scheme, on a run that finishes:
-- A label is tried at every level whose labels are written that way, and at no other, and a heading
-  only at its word's. What's missing or out of order before it, and whether a rare meaning counts,
-  follow the rules in NOTES.md, as src/step_rules.stet states them. So within one list, a repeated
-  label is out of order, each skipped number is one missing paragraph, and h, ha, hb, i has no gap.
-  Nor has 0, 1, 1.0, 1.1, 1A, but 1.2 after 1A is out of order.
-- An attachment is weighed against the latest one with its word, whatever came between them. A skipped
-  level of headings is never missing, and only inside a division can a list start late with no gap.
-- A list that starts again is weighed as one missing paragraph. If any fitting reading has it start
-  again at a label, you hear that the label is or may be out of order, and of no gap before it.
-- A reference names just the paragraph and those that it's still inside, from the outermost in. Each
-  is said by its level's name and its label.
-- In a reading that takes a line for an attachment's heading, every reference from there to the next
-  attachment starts with it, and names nothing from before it. Only another heading closes a division.
-- Some reading always fits. Each paragraph whose label is in the scheme gets every reference that a
-  fitting reading gives it, and no other. It's called text just when a fitting reading takes it as
-  text. So if exactly one reading fits, it's the one chosen. And if a heading fits both
-  as a heading and as text, each paragraph that it would move gets both references.
-- Only a line that was found to be possible running text is read as text, and then all its labels
-  are. That changes no reference, and counts nothing as missing or out of order.
-- A paragraph with several references is announced as "in doubt", with all of them. A label in the
-  scheme that may be text is announced as that, after any references that it could have.
-- A label "is out of order" just when every fitting reading has it so, and "may be" just when some do
-  and some don't. A label that isn't in the scheme is announced as that. The gap that's announced is
-  the least that a fitting reading has there.
-- The old aid's reference is built from its guesses alone. It has one wherever it guessed a level.
-  You hear it unless it's the label's only reading, the label isn't in the scheme, or `--brief` drops
-  the entry.
-- Without `--brief`, the report leaves a paragraph out just when it's in order, and not text, with one
-  reference, which is the old aid's. The others come once each, in the document's order, and none has
-  a count. The summary's counts are of those entries, and leave none out.
-- `--brief` drops an entry just when it isn't a heading's, is in order, can't be text, and has one
-  reference, which is that of the nearest earlier heading that has any, followed by the old aid's. Each
-  is counted once, in that heading's entry, and the counts add up to the number dropped. The summary
-  and the other entries stay the same, but for the counts.
+The proofs start from the labels that were found, and show that the answers follow the rules above.
+They can't show that a label wasn't missed, or that a reading that fits is what the author meant.
+They hold for any document and scheme, on a run that finishes. A large one can run out of memory.
+
+### Proved
+Weighing a label:
+- A label is tried at every level whose labels are written that way, and at no other. A heading is
+  tried only at its word's level.
+- What's missing or out of order, and when a rare meaning counts, follow the rules in NOTES.md, as
+  src/step_rules.stet states them.
+- Within one list, a repeated label is out of order, and each skipped number is one missing paragraph.
+  But a repeat that can be read at another level, as in (a), (i), (i), may get no warning.
+- There's no gap in h, ha, hb, i, or in 0, 1, 1.0, 1.1, 1A. But 1.2 after 1A is out of order.
+- A list that starts again is weighed as one missing paragraph.
+- An attachment is weighed against the latest one with the same word, whatever came between them.
+- A skipped level of headings is never a gap. Outside a division, a list that starts late, as at 3,
+  always has a gap.
+- A label is only taken as text on a line that may be running text, and then so are all that line's
+  labels. They open and close no paragraph, and count nothing as missing or out of order.
+
+The references:
+- Some reading always fits. A label in the scheme gets every reference that a fitting reading gives it,
+  and no other. So if exactly one reading fits, it's the one chosen.
+- If a heading fits both as a heading and as text, each paragraph that it would move gets both references.
+- A reference names just the paragraph and those that it's still inside, from the outermost in, each by
+  its level's name and its label.
+- From an attachment's heading to the next attachment, every reference starts with it, and names nothing
+  from before it. Only another heading closes a division.
+
+What you hear about a label:
+- If it has several references, you hear "in doubt", and all of them.
+- If it isn't in the scheme, you hear that. Otherwise you hear that it is, or could be, part of the
+  sentence before it just when a fitting reading takes it as text.
+- You hear "is out of order" when every fitting reading has it so, and "may be" when only some do.
+  Where a fitting reading starts a list again, you hear one of those, and nothing about a gap.
+- Any gap that you hear of is the smallest that a fitting reading has there. A gap alone, however large,
+  doesn't put a paragraph in the report.
+- You hear the old aid's reference if it gave one, unless that's the only thing that the label can be,
+  the label isn't in the scheme, or `--brief` drops the entry. It comes from the old aid's guesses alone.
+
+The report:
+- Without `--brief`, it leaves out just the paragraphs that are in order, can't be text, and have one
+  reference, which is the old aid's. The rest come once each, in the document's order. The summary
+  counts all of them, and no heading has a count.
+- `--brief` also drops each paragraph that's in order, can't be text, and has one reference, if that's
+  its heading's reference followed by the old aid's. Its heading is the nearest earlier one that has a
+  reference. No heading is dropped.
+- Each entry that's dropped is counted once, at that heading, and nothing else is. The summary and the
+  other entries stay the same, but for those counts.
 - `--all` gives every paragraph's text unchanged and in order, each after its announcement.
-- When the command succeeds in making a report, it has printed all of it, for the text that it read
-  and the options that it was given.
+- If the command succeeds in making a report, it has printed all of it.
 
-Checked on every run: the pieces that the Python module returns add up to exactly the document.
+### Checked on every run
+The pieces that the Python module returns add up to exactly the document.
 
-Only tested, though the proofs take them as given:
-- reading the scheme and the declared headings, finding the labels and headings, skipping the lines
-  before `--start`, and finding the lines that may be running text
-- what each label can mean: its number, what was added to it, its words, whether it's rare, and which meaning comes first
-- the level that the old aid guesses, that it guesses none for a heading, how it spells a label that
-  it can't read, and line numbers
+### Only tested
+The proofs take these as given:
+- reading the document, the options, the scheme and the declared headings
+- finding the labels and headings, skipping the lines before `--start`, and finding the lines that may
+  be running text
+- what each label can mean: its number, what was added to it, its words, whether it's rare, and which
+  meaning comes first
+- the level that the old aid guesses, that it guesses none for a heading, and how it spells a label
+  that it can't read
+- line numbers
 
-The words after "It begins", the error messages and the exit codes are only tested too. So is that
-the heading's reference that `--brief` goes by names just the paragraph's headings, and that the
-answers without `--attachments`, `--divisions` and `--start` are as they were. It isn't proved that
-every run finishes, and a large one can run out of memory.
+These are only tested too:
+- the words after "It begins", the error messages and the exit codes
+- that what `--brief` takes for a paragraph's headings is all of them, and nothing else
+- that the answers without `--attachments`, `--divisions` and `--start` are as they were
 
 The search, all that's found in a whole document, and what `--brief` drops and counts, are also
 compared with a model that lists every reading, src/model.tests. It has inserted, rare, capital and
