@@ -73,3 +73,74 @@ These follow the rules as written, but each gave a wrong reference with no doubt
 The limits that README.md already warns of are as it says: (g) then (i) is item one, "EXHIBIT AA" stays
 text, a last Schedule 3 after "Form of notice" is announced as text, and other wrapped lines are taken
 for labels. The Mozilla Public License 1.1 has two of those, "Section 2.2." and "Section 3.5.".
+
+## 2027-01-09, a second look at the same program
+I tried what the review above didn't: dashes, repealed and quoted provisions, odd schemes, repeated
+options, lines of 100,000 characters, large `--extra-deletions`, divisions in wrapped lines, and running
+with an empty or misleading environment. I also built 1,000 documents from known answers, in five
+schemes, with inserted labels and lists of up to 130. The true reference was always among those given.
+Line endings, indentation and no-break spaces changed no report, `--start` matched blanking the earlier
+lines, and `--extra-deletions 2` lost no choice. Nothing panicked. The bugs above are still open.
+
+### Bugs, worst first
+**4. A label with an en dash in it is cut short, and announced as another provision.**
+
+    printf '§ 78i. Prices\n§ 78j–1. Audits\n(a) Duty\n' | tmp/main --all
+
+The dash is U+2013, as the United States Code prints it. Line 2 should be "section seventy eight j dash
+one", as it is with a plain hyphen. The program says "section seventy eight j", which is a different
+section, and puts (a) in it. The summary says that nothing has changed or is in doubt.
+
+With `--attachments 'exhibit A'`, "EXHIBIT A–1" gives "Line 3 is exhibit A. It begins: 1." "§ 2–201."
+and "§ 2–202." are both "section two", the second out of order. In brackets the label is lost instead:
+in `1. Rent\n(h) Pay\n(h–1) Insure\n(i) roof\n(ii) walls\n`, the items are put in paragraph h with no
+warning. "(h‑1)" and "EXHIBIT A‑1" with a no-break hyphen, U+2011, are lost in the same way.
+
+**5. A heading or section is missed before some dashes, with no warning.**
+
+    printf '1. Rent\n\nSCHEDULE 1--PREMISES\n2. Yard\n' | tmp/main --attachments 'schedule 1'
+    printf 'Section 1. Rent\nSection 2--Term\n(a) Leave\n' | tmp/main --all
+
+These should give "schedule one, section two" and "section two, paragraph a". NOTES.md says that a dash
+may follow "Section 4" or a heading, and they work with "—", " - " and " -- ". Two hyphens are the usual
+dash of plain text.
+
+For the first, the whole report is that nothing has changed or is in doubt. The second says "Line 3 is
+section one, paragraph a." The same happens with ".--", with "Section 2-Term", and with U+2010, U+2011,
+U+2012 or U+2015 between spaces, as in "SCHEDULE 1 ‑ PREMISES".
+
+**6. Wrapped headings take gigabytes with just one attachment word.** This is a milder relative of bug 2.
+
+    for n in range(1000):
+        if n % 100 == 0: print(f"\nPART {n // 100 + 1}")
+        if n % 20 == 0: print(f"\nCHAPTER {n % 100 // 20 + 1}")
+        print(f"{n + 1}. Title\n(a) Pay as set out in")
+        print(["Schedule", "Part", "Chapter"][n % 3], f"{n // 3 % 20 + 1}.")
+        for letter in "bcdefg": print(f"({letter}) Repair.")
+
+Give that Python's output to `tmp/main --attachments 'schedule 1' --divisions 'part 1, chapter 1'`.
+README.md says that headings cost little "unless many attachments with different words may be running
+text", and here there's one word. This 116 KB act takes 1.9 GB and 4 s, against 14 MB and 0.1 s when
+those lines aren't wrapped. With 300 sections it takes 500 MB. Both runs finish, and find no doubt.
+
+### For the owner to decide
+These follow the rules as written, or no rule covers them. Each gave a wrong reference with no doubt
+announced.
+- **Two common ways to mark a repeal turn paragraph i into item one.** After "(g) Pay" and
+  "[(h) Repealed]", the (i) is item one of g. After "(b) to (h) [Repealed]", it's item one of b. Both
+  reports say that all is well, though the document itself says where h went. An insertion in square
+  brackets, as in "[F1(aa) Insure", is missed too. Should these be read as labels?
+- **Quoted provisions are taken for the document's own.** For
+  `1. Variation\nThe lease gains:\n“7. Repair\n(a) the roof\n8. Insurance\n(a) fire”\n`, the quoted (a)
+  of 7 is "section one, paragraph a", and the quoted 8 is "section eight". The report says that all is
+  well. README.md doesn't warn of amending documents.
+- **A repeated option replaces the earlier one in silence.** With `--attachments 'schedule 1'
+  --attachments 'exhibit A'`, no schedule is found. Add them together, or refuse?
+- **A scheme can't tell "i)" from "(i)", and doesn't say so.** Under `section 1., paragraph (a), item i)`,
+  an (i) after (g) is item one, though it's written as a paragraph. Under `section 1), subsection (1)`,
+  a last (2) after 1) and (1) "could be section two". Word's default outline uses both forms.
+- **A level that the document skips can rename every section.** Under `clause 1., subclause 1.,
+  paragraph (a)`, both clauses of `1. Rent\n(a) Pay\n2. Term\n(a) Stay\n` are called subclauses, where
+  the old aid was right. Should skipping the outermost level weigh so little?
+- **A heading whose title starts with a number stays text,** as in "SCHEDULE 1 2027 PREMISES". So does
+  "APÉNDICE 1" under `apéndice 1`, if its accent is a separate character. README.md lists neither.
