@@ -779,3 +779,65 @@ test "--brief changes nothing where no heading is found" with scenarios {
     """
   expect_report("--brief", input, expected)
 }
+
+test "an en dash before a digit, or a no-break hyphen, is part of the label" with scenarios {
+  input = """
+    § 78j. Fraud
+    § 78j–1. Audits
+    (h) Report.
+    (h\u{2011}1) Keep records.
+    (i) Define.
+    (j) Apply.
+    Section 2–201 of the Code stands.
+
+    """
+  expected = """
+    Checked 6 labeled paragraphs. 1 reference has changed. No reference is in doubt.
+    Line 1 is section seventy eight j. This assumes that 87 paragraphs are missing before it.
+    § 78j. Fraud
+    Line 2 is section seventy eight j dash one.
+    § 78j–1. Audits
+    Line 3 is section seventy eight j dash one, paragraph h. This assumes that 7 paragraphs are missing before it.
+    (h) Report.
+    Line 4 is section seventy eight j dash one, paragraph h dash one.
+    (h\u{2011}1) Keep records.
+    Line 5 is section seventy eight j dash one, paragraph i. The old aid said section seventy eight j dash one, paragraph h dash one, item one.
+    (i) Define.
+    Line 6 is section seventy eight j dash one, paragraph j.
+    (j) Apply.
+    Section 2–201 of the Code stands.
+
+    """
+  expect_report("--all", input, expected)
+}
+
+test "any dash may follow a heading or a section's label" with scenarios {
+  input = """
+    1. Rent
+
+    SCHEDULE 1--PREMISES
+    1.-(a) Yard
+
+    SCHEDULE 2 \u{2011} RATES
+    Section 1-Water
+
+    EXHIBIT A\u{2015}Notice
+
+    EXHIBIT A–1
+
+    Schedule 3-A
+
+    """
+  expected = """
+    Checked 8 labeled paragraphs. 7 references have changed. No reference is in doubt.
+    Line 3 is schedule one. It begins: PREMISES.
+    Line 4 is schedule one, section one. The old aid said section one.
+    Line 4 is schedule one, section one, paragraph a. The old aid said section one, paragraph a. It begins: Yard.
+    Line 6 is schedule two. It begins: RATES.
+    Line 7 is schedule two, section one. The old aid said section one. It begins: Water.
+    Line 9 is exhibit A. It begins: Notice.
+    Line 11 is exhibit A dash one. It begins: Schedule 3-A.
+
+    """
+  expect_report("--attachments 'schedule 1, exhibit A'", input, expected)
+}
