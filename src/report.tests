@@ -320,3 +320,80 @@ test "stray characters around a label make no difference to what I hear" (lines:
   expect pieces[1].is_empty() and pieces.chunks(2).map(pair => pair[1]).join("") == stray
   expect pieces[2..].chunks(2).all(pair => not pair[1].trim_suffix("\n").has('\n'))
 }
+
+// Returns the report, and then what --all announces, once it's seen to keep the text.
+fn all_heard(source: Str) -> List<Text> {
+  declared = helpers.with_headings()
+  split = helpers.split(source, declared)
+  found = findings.examine(split, declared, 0)
+  pairs = read_through(split, found).chunks(2).map(pair => (pair[0], pair[1]))
+  expect pairs.map(pair => pair.1).join("") == source
+  changes(split, found) + pairs.map(pair => pair.0)
+}
+
+// Each has a place for a dash inside its label, and for one after it.
+table Dashed     | before: Str  | after: Str {
+  code_section   | "§ 78j"      | "1"
+  section        | "Section 2"  | "201A"
+  dotted         | "4"          | "1."
+  paragraph      | "(h"         | "1)"
+  item           | "(ii"        | "2)"
+  half_bracketed | "4"          | "1)"
+  schedule       | "SCHEDULE 1" | "2."
+  exhibit        | "Exhibit A"  | "1"
+  article        | "ARTICLE II" | "3"
+  wrong_kind     | "Part B"     | "1"
+}
+
+table Hyphen | text: Str {
+  plain      | "-"
+  unicode    | "\u{2010}"
+  no_break   | "\u{2011}"
+  figure     | "\u{2012}"
+}
+
+table Title  | text: Str {
+  word       | "Fee"
+  capitals   | "PREMISES"
+  accented   | "Été"
+  like_roman | "CIVIL"
+  label      | "(a) Pay"
+  remark     | "(Spent)"
+}
+
+type DashedLines = List<(Dashed, Hyphen, Title)> where it.size <= 6
+
+test "a label is the same with any hyphen in it, or an en dash" (lines: DashedLines) {
+  plain = lines.map(((label, _, title)) => "{label.before}-{label.after} {title.text}\n").join("")
+  expect all_heard(plain).count(it => it.starts_with("Line ")) >= lines.size
+
+  written = lines.map(((label, hyphen, title)) => {
+    dash = if hyphen == :plain { "–" } else { hyphen.text }
+    "{label.before}{dash}{label.after} {title.text}\n"
+  })
+
+  expect all_heard(written.join("")) == all_heard(plain)
+}
+
+test "any dash after a label is heard as an em dash is" {
+  label = each(Dashed.all)
+  written = "{label.before}-{label.after}"
+  hyphens = Hyphen.all.flat_map(it => ["{it.text}", "{it.text}{it.text}", " {it.text} "][..])
+  for title in Title.all {
+    expected = all_heard("1. Rent\n\n{written}—{title.text}\n(b) Pay")
+    expect expected.any(it => it.starts_with("Line 3 "))
+    for dash in hyphens + ["–", "\u{2015}", " \u{2015} ", " -- ", "---"] {
+      expect (dash, all_heard("1. Rent\n\n{written}{dash}{title.text}\n(b) Pay"))
+        == (dash, expected)
+    }
+  }
+}
+
+test "before anything else, two hyphens are a dash, and one isn't" {
+  label = each("Section 2", "Schedule 1", "4.1", "2.")
+  hyphen = each(Hyphen.all).text
+  for rest in ["A", "Aa", "AB", "III", "XLIX", "MIX", "year", "été", "[Spent]", "“Fee”", ""] {
+    expect reported_with_headings("{label}{hyphen}{rest}") == ["Found no labeled paragraphs."]
+    expect all_heard("{label}{hyphen}{hyphen}{rest}") == all_heard("{label}—{rest}")
+  }
+}
