@@ -52,6 +52,11 @@ None.
   and "Section 4 of the Act" are text. The exception is a decimal with a space after it, whose part
   before the first point is written just as in the nearest earlier number label without brackets. So
   "4.1 to pay" is a label after 4 or 4.3, but not after 4A or 04.
+- In a label or a heading, or after it, U+2010, U+2011 and U+2012 count as a hyphen. So does an en dash
+  between a label's last letter or digit and a digit, as in "78j–1", but not in "4.–30 days".
+- U+2015 and two hyphens count as an em dash. So does one hyphen straight before an opening round bracket,
+  or a word of three or more letters that starts with a capital, unless it's a numeral in capitals and in
+  its standard spelling. So "Section 2-CIVIL" is a label, and "Section 2-III" is text.
 - A label in a pair of brackets needs no space before a letter or digit of any alphabet, an opening
   quotation mark, £, $ or €. I hear the same as with a space, even of the old aid. The word "(s)he"
   stays text, and so do (re), (un), (in), (de), (co), (non), (pre) and (sub) before a small letter,

@@ -64,6 +64,11 @@ It's one of the labels that open that line, and more can follow it.
 A label in a pair of brackets may have a full stop after it, as in "(b). Repair". Invisible formatting
 characters, such as a zero-width space, count as white space before a line's first label.
 
+Any hyphen can be part of a label, and so can an en dash before a digit, as in "§ 78j–1". This is a
+guess: "Section 2–3 Months' Notice" is section two dash three. Two hyphens are a dash, and so is one
+before a round bracket or a capitalized word of three or more letters that isn't a numeral. So "2.-(1)"
+and "Section 2-Term" are found, while "Schedule 1-A" and "Section 2-In Default" stay text.
+
 A label that looks like ordinary wording is passed over without a warning, and the paragraphs inside
 it get the wrong reference. With `--all`, you can hear that it has no announcement. These stay text:
 - "3.1 to pay" where that nearest number isn't a 3, even if it's just a wrapped "7." in section 3

@@ -12,14 +12,15 @@ from typing import NamedTuple
 
 class Heading(NamedTuple):
     word: str  # as declared, such as "schedule"
-    written: str  # the word and its label, such as "SCHEDULE 1"
+    written: str  # the word and its label, such as "SCHEDULE 1", with plain hyphens
 
 
 class Paragraph(NamedTuple):
-    label: str  # without its punctuation, such as "h" or "4A"
+    label: str  # without its punctuation, such as "h" or "4A", with plain hyphens
     is_bracketed: bool  # true for "(h)" and "h)", and false for "4." and "Section 4"
     text: str  # as written, from the label up to the next one
     heading: Heading | None = None
+    label_end: int = 0  # where the label ends in the text, before its punctuation
 
 
 _SPACE = r"[^\S\r\n]"
@@ -52,16 +53,22 @@ _BARE_LABEL = (
 _NUMERAL = r"(?=[IVXLCDM])M*+(?:CM|CD|D?C{0,3})(?:XC|XL|L?X{0,3})(?:IX|IV|V?I{0,3})"
 _HEADING_LABEL = rf"{_NUMBER}|(?:[A-Z]|{_NUMERAL})(?:[-.]?{_NUMBER})?"
 
+# Plain text writes a dash as two hyphens. One may join an insertion, as in "Schedule 1-A" or
+# "Part 2-III", so it's only a dash before a bracket or a title's first word.
+_LETTER = r"[^\W\d_]"
+_DASH = rf"(?:[–—]|-(?=[-(]|(?!{_NUMERAL}(?!{_LETTER}))[{_CAPITALS}]{_LETTER}{{2}}))"
+
 # What follows a heading. It tells "Section 4 Rent" from "Section 4 of the Act", and "4.1 Rent"
 # from "4.1 million".
 _TITLE_START = rf"(?:[{_CAPITALS}{_QUOTES}\[(]|[ai][.)]\s)"
 _TITLE = (
-    rf"(?=\.?{_SPACE}*(?:[\r\n]|\Z)|\.?{_SPACE}+{_TITLE_START}|\.\s|\.?{_SPACE}*[:–—]|{_SPACE}+-)"
+    rf"(?=\.?{_SPACE}*(?:[\r\n]|\Z)|\.?{_SPACE}+{_TITLE_START}|\.\s"
+    rf"|\.?{_SPACE}*(?::|{_DASH})|{_SPACE}+-)"
 )
 
 _BRACKETED = rf"(?:(?P<open>\()|(?={_BARE_LABEL}\)))(?P<bracketed>{_NUMBER}|{_LETTERS})\)"
 _DECIMAL = r"[0-9]+[A-Z]{0,2}(?:\.[0-9]+[A-Z]{0,2})+"
-_DOT = r"(?=\.(?:[\s(–—]|\Z))"
+_DOT = rf"(?=\.(?:[\s(]|{_DASH}|\Z))"
 _FIRST_LABEL = (
     rf"{_BRACKETED}"
     rf"|(?:Section|SECTION|Sec\.|SEC\.|§){_SPACE}*(?P<section>{_NUMBER}){_TITLE}"
@@ -87,6 +94,12 @@ _QUOTES_AND_CURRENCIES = _QUOTES + "£$€"
 _PREFIXES = {"re", "un", "in", "de", "co", "non", "pre", "sub"}  # as in "(sub)contractor"
 _PREFIXES |= {prefix.capitalize() for prefix in _PREFIXES}
 _SHE_OR_HE = re.compile(r"\([sS]\)he(?![^\W_])")
+
+
+def _with_plain_dashes(document):
+    """Leaves just the hyphen and the en and em dashes, and moves no character."""
+    document = re.sub(r"[\u2010-\u2012]", "-", document.replace("\u2015", "—"))
+    return re.sub(r"–(?<=[0-9A-Za-z]–)(?=[0-9])", "-", document)  # as in "§ 78j–1"
 
 
 def _is_label(document, match):
@@ -129,7 +142,7 @@ def _first_labels(document, spellings):
 
 
 def _find_labels(document, heading_words):
-    """Yields where each label starts, its spelling, whether it's in brackets, and any heading."""
+    """Yields each label's start and end, its spelling, whether it's in brackets, and any heading."""
     words = {written: word for word in heading_words for written in [word.capitalize(), word.upper()]}
     section = None  # the latest number without brackets, up to its first point
     for match in _first_labels(document, words):
@@ -145,23 +158,23 @@ def _find_labels(document, heading_words):
             if match["untitled"] and whole != section:
                 continue
             section = whole
-        yield match.start(), label, is_bracketed, heading
+        yield match.start(), match.end(match.lastgroup), label, is_bracketed, heading
 
         # A line can open with several labels, as "4. (a)(i) The tenant" does.
         while match := (
             _next_label(document, match.end()) or _label_after_heading(document, match.end())
         ):
-            label = match["bracketed"] or match["dotted"]
-            yield match.start("start"), label, bool(match["bracketed"]), None
+            kind = "bracketed" if match["bracketed"] else "dotted"
+            yield match.start("start"), match.end(kind), match[kind], kind == "bracketed", None
 
 
 def extract_paragraphs(document, heading_words=()):
     """Returns the text before the first label, and the labeled paragraphs."""
-    labels = list(_find_labels(document, heading_words))
+    labels = list(_find_labels(_with_plain_dashes(document), heading_words))
     starts = [start for start, *_ in labels] + [len(document)]
     paragraphs = [
-        Paragraph(label, is_bracketed, document[start:end], heading)
-        for (start, label, is_bracketed, heading), end in zip(labels, starts[1:])
+        Paragraph(label, is_bracketed, document[start:end], heading, label_end - start)
+        for (start, label_end, label, is_bracketed, heading), end in zip(labels, starts[1:])
     ]
     return document[: starts[0]], paragraphs
 

@@ -1,7 +1,7 @@
 import ./old_aid { Extraction, Heading }
 
 fn bracketed(label: Str, text: Str, guessed_level: u32?) -> Paragraph {
-  Paragraph { label, is_bracketed: true, text, guessed_level }
+  Paragraph { label, is_bracketed: true, text, label_end: 1 + label.size, guessed_level }
 }
 
 test "the Python module splits a document, and takes i for a Roman numeral" {
@@ -20,6 +20,7 @@ test "it finds a declared heading, and guesses no level for it" {
       label: "1",
       is_bracketed: false,
       text: " PART  1 Rent",
+      label_end: 8,
       guessed_level: none,
       heading: Heading { word: "part", written: "PART  1" },
     },

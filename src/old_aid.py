@@ -13,6 +13,7 @@ def extract(document, styles, heading_words):
                 label=paragraph.label,
                 is_bracketed=paragraph.is_bracketed,
                 text=paragraph.text,
+                label_end=len(paragraph.text[: paragraph.label_end].encode()),
                 guessed_level=reading_aid.guess_level(paragraph, styles),
                 heading=paragraph.heading and Heading(*paragraph.heading),
             )

@@ -2,13 +2,14 @@
 
 pub data Heading {
   word: Text,     // as declared, such as "schedule"
-  written: Text,  // the word and its label, such as "SCHEDULE 1"
+  written: Text,  // the word and its label, such as "SCHEDULE 1", with plain hyphens
 }
 
 pub data Paragraph {
-  label: Text,  // without its punctuation, such as "h" or "4A"
+  label: Text,  // without its punctuation, such as "h" or "4A", with plain hyphens
   is_bracketed: Bool,
   text: Text,           // as written, from the label up to the next one
+  label_end: Int,       // the byte of `text` where the label ends, before its punctuation
   guessed_level: u32?,  // a position in `styles`
   heading: Heading? = none,
 }

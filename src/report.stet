@@ -295,16 +295,14 @@ fn described_label(paragraph: Paragraph) -> Text {
 
 // Returns a sentence with the first words after the label, to tell the paragraph by.
 fn opening(paragraph: Paragraph) -> Text {
-  // A heading's word can have its label in it, as ARTICLE I does.
-  label = paragraph.heading?.written else paragraph.label
-  (_, some(rest)) = paragraph.text.cut_text(label) else panic("a paragraph's text has its label")
-
   // Punctuation is left out where it ends the label or stands alone, but not from a word like .5%.
-  (_, body) = unicode.split_prefix_where(rest, is_separator)
+  (_, body) = unicode.split_prefix_where(paragraph.text[paragraph.label_end..], is_separator)
   words = unicode.words(body)
   start = words.find_where(word => not word.chars.all(is_separator)) else return ""
   quoted = words[start..].first_items(max_opening_words).join(" ")
   " It begins: {printf.replace_control_chars(quoted.trim_end_chars(ascii_set(".,;: ")))}."
 }
 
-fn is_separator(c: Char) -> Bool { c is ')' | '.' | ',' | ';' | ':' | '-' | '–' | '—' }
+fn is_separator(c: Char) -> Bool {
+  c is ')' | '.' | ',' | ';' | ':' | '-' | '\u{2010}'..='\u{2015}'  // every hyphen and dash
+}
