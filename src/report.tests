@@ -397,3 +397,53 @@ test "before anything else, two hyphens are a dash, and one isn't" {
     expect all_heard("{label}{hyphen}{hyphen}{rest}") == all_heard("{label}—{rest}")
   }
 }
+
+// Returns what --all announces, without the text.
+fn announcements(source: Str) -> List<Text> { read_out(source, 0).chunks(2).map(pair => pair[0]) }
+
+test "a square bracket before a line's first label changes nothing that I hear" {
+  indent = each("", " \t")
+  for label in Dashed.all.map(it => "{it.before}-{it.after}")
+      + Opener.all.map(it => it.text.trim()) {
+    for before in ["", "1. Rent\n(g) Pay.\n", "1. Rent\n(g) Pay under paragraph\n"] {
+      rest = "{label} Repealed]\n(i) Insure."
+      expect all_heard("{before}{indent}[{rest}") == all_heard("{before}{indent}{rest}")
+    }
+  }
+
+  expect read_out("1. Rent\n{indent}[(a) Repealed]", 0).last() == "{indent}[(a) Repealed]"
+}
+
+table Joiner | text: Str {
+  comma      | ", "
+  tight      | ","
+  with_and   | " and "
+  to         | " to "
+  tight_to   | "to"
+  through    | "\tthrough\u{a0}"
+}
+
+table Repeal | text: Str {
+  repealed   | " [Repealed]"
+  revoked    | " revoked by the deed"
+  reserved   | "[RESERVED]"
+  omitted    | " (oMitted)"
+  deleted    | ". Deleted."
+  dashed     | " — Repealed"
+}
+
+type Letter = u8 where it < 26
+type Repeals = List<(Letter, Joiner, Letter, Repeal)> where it.size <= 4
+
+test "repealed labels are read the same however they're joined" (repeals: Repeals) {
+  lead = each("", "[", "2. ", "see paragraph\n")
+  var joined = "1. Rent\n", ranged = "1. Rent\n"
+  for (first, joiner, last, repeal) in repeals {
+    (from, to) = ("({Char('a' + first)})", "({Char('a' + last)})")
+    joined.add("{lead}{from}{joiner.text}{to}{repeal.text}\n(i) Pay.\n")
+    ranged.add("{lead}{from}-{to}{repeal.text}\n(i) Pay.\n")
+  }
+
+  expect announcements(joined) == announcements(ranged)
+  expect announcements(joined).size > 3 * repeals.size + 1
+}
