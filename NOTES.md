@@ -39,11 +39,17 @@ None.
   lettered paragraphs and Roman items.
 - The older Python module is legacy/reading_aid.py, which was written here.
 - A line ends with LF, CR or both. Only white space and invisible formatting characters (Unicode's
-  category Cf) may come before its first label. They're part of that paragraph's text.
+  category Cf) may come before its first label or heading, and then one opening square bracket. They're
+  part of that paragraph's text.
 - A label starts a line, or follows another label at the start of one. It looks like (h), h), h., 4.,
   4.1, Section 4, Sec. 4 or § 4. The first two are "in brackets". A bare 4 isn't a label, and nor is
   "Article 4" unless that word is declared. One that follows another is in brackets, or is "a." or
   "i.", so "(a) A. Smith" has just one.
+- Two labels, each in a pair of brackets and joined by a comma, "and", "to" or "through", both count if
+  the next word on their line is Repealed, Revoked, Reserved, Omitted or Deleted. They may follow other
+  labels, as in "4. (a) to (c) Repealed". The joining word is in small letters, and is the first
+  paragraph's text. The last may be in any case, and may follow a full stop, a dash or an opening round
+  or square bracket. The labels between the two are missing paragraphs.
 - The title before a list's first label, as in "4. Rent. (a) Pay", ends at its first dot, even one in
   "3.1" or "Mr.". Only spaces may come between that label and the capital, quotation mark or label
   after it, so "See paras. (a)-(c)" and "4. Rent. (a). Pay" have none.

@@ -69,6 +69,11 @@ guess: "Section 2–3 Months' Notice" is section two dash three. Two hyphens are
 before a round bracket or a capitalized word of three or more letters that isn't a numeral. So "2.-(1)"
 and "Section 2-Term" are found, while "Schedule 1-A" and "Section 2-In Default" stay text.
 
+A square bracket may come straight before a line's first label or heading, as in "[(h) Repealed]". In
+"(b) to (h) [Repealed]" both labels count, as in "(b)-(h)", and those between them are missing. They can
+be joined by a comma, "and", "to" or "through", and the next word on the line has to be Repealed, Revoked,
+Reserved, Omitted or Deleted. In "(a) to (c) above", only (a) is a label.
+
 A label that looks like ordinary wording is passed over without a warning, and the paragraphs inside
 it get the wrong reference. With `--all`, you can hear that it has no announcement. These stay text:
 - "3.1 to pay" where that nearest number isn't a 3, even if it's just a wrapped "7." in section 3

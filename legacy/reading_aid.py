@@ -79,13 +79,20 @@ _FIRST_LABEL = (
 
 # After another label, only a. and i. count before a dot. The rest are often wording, as in
 # "(a) A. Smith" or "(b) 30."
-_NEXT_LABEL = re.compile(rf"(?:[.–—-]|{_SPACE})*(?P<start>)(?:{_BRACKETED}|(?P<dotted>[ai]){_DOT})")
+_BETWEEN = rf"(?:[.–—-]|{_SPACE})*"
+_NEXT_LABEL = re.compile(rf"{_BETWEEN}(?P<start>)(?:{_BRACKETED}|(?P<dotted>[ai]){_DOT})")
+
+# The rest of "(b) to (h) [Repealed]". Without its last word, that's more likely a cross-reference.
+_REST_OF_REPEAL = re.compile(
+    rf"{_SPACE}*+(?:,|and|to|through){_SPACE}*+(?P<start>)(?=\(){_BRACKETED}"
+    rf"(?={_BETWEEN}(?:[(\[]{_SPACE}*)?(?ai:repealed|revoked|reserved|omitted|deleted)(?![^\W_]))"
+)
 
 # A list can start after a heading's first full stop, as in "4. Rent. (a) Pay". The dot of "4." isn't
 # that stop, and an unusual line break isn't a space after it.
 _AFTER_HEADING = re.compile(
-    r"\.?+[^.\r\n]++\.[^\S\n-\r\x1c-\x1e\x85\u2028\u2029]*(?P<start>)\((?P<bracketed>[aiAI1])\)"
-    rf"(?={_SPACE}*+(?P<wording>[{_CAPITALS}{_QUOTES}]?))"
+    r"\.?+[^.\r\n]++\.[^\S\n-\r\x1c-\x1e\x85\u2028\u2029]*(?P<start>)"
+    rf"(?P<open>\()(?P<bracketed>[aiAI1])\)(?={_SPACE}*+(?P<wording>[{_CAPITALS}{_QUOTES}]?))"
 )
 
 _AFTER_ANY_BRACKET = re.compile(rf"[\s(\[–—-]|[{_CAPITALS}]|\Z")
@@ -113,6 +120,8 @@ def _is_label(document, match):
         return False
     if match["bracketed"] in _PREFIXES and after.islower():
         return False
+    if after == ",":
+        return bool(_rest_of_repeal(document, match))
     if after == ".":
         return bool(_STOP_AND_TEXT.match(document, match.end()))
     return after.isalpha() or after.isdecimal() or after in _QUOTES_AND_CURRENCIES
@@ -120,6 +129,11 @@ def _is_label(document, match):
 
 def _next_label(document, at):
     match = _NEXT_LABEL.match(document, at)
+    return match if match and _is_label(document, match) else None
+
+
+def _rest_of_repeal(document, first):
+    match = first["open"] and _REST_OF_REPEAL.match(document, first.end())
     return match if match and _is_label(document, match) else None
 
 
@@ -138,7 +152,7 @@ def _first_labels(document, spellings):
     if spellings:
         word = "|".join(map(re.escape, spellings))
         label += rf"|(?P<word>{word}){_SPACE}++(?P<heading>{_HEADING_LABEL}){_TITLE}"
-    return re.finditer(rf"(?:\A|(?<=[\r\n])){_BLANKS}(?:{label})", document)
+    return re.finditer(rf"(?:\A|(?<=[\r\n])){_BLANKS}\[?(?:{label})", document)
 
 
 def _find_labels(document, heading_words):
@@ -162,7 +176,9 @@ def _find_labels(document, heading_words):
 
         # A line can open with several labels, as "4. (a)(i) The tenant" does.
         while match := (
-            _next_label(document, match.end()) or _label_after_heading(document, match.end())
+            _next_label(document, match.end())
+            or _rest_of_repeal(document, match)
+            or _label_after_heading(document, match.end())
         ):
             kind = "bracketed" if match["bracketed"] else "dotted"
             yield match.start("start"), match.end(kind), match[kind], kind == "bracketed", None
