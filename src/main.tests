@@ -894,3 +894,30 @@ test "two joined labels both count if they're repealed" with scenarios {
     """
   expect_report("--all", input, expected)
 }
+
+test "an invisible character after a label, or at a line's end, changes no reference"
+    with scenarios {
+  input = """
+    1. Rent
+    (a) Pay.
+    (b)\u{200b} Insure:
+    (i) the roof, as in section\u{200e}
+    7. Then stop.
+    2.\u{200e} \u{200b}(h) Enter.
+    (i)\u{200b} Inspect.
+    (j) Leave.
+
+    SCHEDULE 1\u{200b}
+    1. Yard
+
+    """
+  expected = """
+    Checked 11 labeled paragraphs. 4 references have changed. No reference is in doubt.
+    Line 5 is part of the sentence before it. The old aid said section seven. It begins: Then stop.
+    Line 7 is section two, paragraph i. The old aid said section two, paragraph h, item one. It begins: Inspect.
+    Line 10 is schedule one.
+    Line 11 is schedule one, section one. The old aid said section one. It begins: Yard.
+
+    """
+  expect_report("--attachments 'schedule 1, exhibit A'", input, expected)
+}
