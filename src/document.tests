@@ -47,7 +47,7 @@ test "an answer that drops, rewords or reorders a paragraph is refused" {
 }
 
 test "labels are found from the starting line on, however lines end" {
-  (first, second) = (each("\n", "\r\n", "\r"), each("\r\n", "\r"))
+  (first, second) = (each("\n", "\r\n", "\r", "\r\u{200b}\n"), each("\r\n", "\r"))
   source = "1. £{first}{second}3. é{first}4. x"
   found = [1, 2, 3, 4, 5, Int.max_value()].map(start => {
     Document.split(source, [], start: start).paragraphs.map(it => it.label).join(" ")

@@ -1,3 +1,4 @@
+import unicode
 import ./helpers
 import ./numbers
 
@@ -446,4 +447,66 @@ test "repealed labels are read the same however they're joined" (repeals: Repeal
 
   expect announcements(joined) == announcements(ranged)
   expect announcements(joined).size > 3 * repeals.size + 1
+}
+
+// Each depends on some characters being next to each other, or last on a line.
+table Passage  | text: Str {
+  section      | "2. (h) Pay.\n"
+  titled       | "Section 3. Rent. (a) Pay\r\n"
+  decimal      | "3.1 to pay\r"
+  dashed       | "§ 78j–1--Audits\n"
+  item         | "(i)pay;\r\n"
+  full_stop    | "(ii). .5% a b c d e f g h\n"
+  repeal       | "[(b), (h) Repealed]\n"
+  outside      | "(A) — é\n"
+  heading      | "SCHEDULE 1-Rates\n"
+  wrong_kind   | "Part B\n"
+  cited        | "as in section \r\n7. Then\n"
+  number_word  | "forty-five\n(45) days\n"
+  mid_sentence | "set out in\nExhibit A.\n"
+  blank_line   | "an item\n \n(c)\n"
+  prose        | "(s)he and\n(re)pay and\n(b). \nSection 4 of it\npp. 4\n"
+}
+
+fn without_invisibles(text: Str) -> Text {
+  text.char_list().filter(c => unicode.category(c) != :format).map(c => "{c}").join("")
+}
+
+// A quotation may keep invisible characters, and shows a direction mark as U+FFFD.
+fn expect_heard_as_clean(source: Str) {
+  heard = all_heard(source)
+  for words in heard {
+    (announcement, quotation) = words.cut_text(" It begins: ")
+    start = announcement + "{(quotation else ".").char_list()[0]}"
+    expect start == without_invisibles(start) and not start.contains("\u{fffd}")
+  }
+
+  expect (source, heard.map(words => without_invisibles(words.replace("\u{fffd}", ""))))
+    == (source, all_heard(without_invisibles(source)))
+}
+
+type Passages = List<Passage> where it.size <= 6
+
+test "invisible characters change nothing that I hear, wherever they are" (
+  passages: Passages,
+  strays: List<(u8, Invisible)>,
+) {
+  var pieces: List<Text> = passages.flat_map(it => it.text.char_list()).map(c => "{c}")
+  for (at, invisible) in strays { pieces.insert(Int(at) % (pieces.size + 1), invisible.text) }
+  expect_heard_as_clean(pieces.join(""))
+}
+
+test "nor does any of them between every two characters" {
+  clean = Passage.all.flat_map(it => it.text.char_list())
+  for range in (unicode.category_ranges("Cf") else panic("it's a category")).chunks(2) {
+    for code in range[0]..=range[1] {
+      invisible = Char.of(u32(code)) else panic("it's a character")
+      expect_heard_as_clean(clean.map(c => "{invisible}{c}").join("") + "{invisible}")
+    }
+  }
+}
+
+test "a quotation keeps the invisible characters in its words, and at their ends" {
+  expect reported("(A)\u{200b} \u{200b}Re\u{ad}pair\u{200b} \u{200b} it\u{2060}.\u{200b}")[1]
+    .ends_with(" It begins: Re\u{ad}pair\u{200b} it\u{2060}.")
 }

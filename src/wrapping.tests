@@ -59,6 +59,12 @@ test "so can the name of a declared level" {
   }
 }
 
+test "an invisible character in that name needn't be in the document" {
+  for line in ["sub\u{200c}rule", "subrule"] {
+    expect may_run_on("see {line}\n(a) x", "sub\u{200c}rule (a)")
+  }
+}
+
 test "so can the last word of a number in brackets" {
   for source in ["forty-five\n(45)", "FIVE\n5) x", "two hundred\n(200)", "two point five\n(2.5)"] {
     expect may_run_on(source)
