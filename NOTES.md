@@ -20,6 +20,7 @@ None.
 11. Without `--attachments`, `--divisions` and `--start`, no line is a heading and none is skipped.
 12. Each entry that `--brief` drops is counted exactly once, and nothing else is.
 13. Without `--brief`, no entry is dropped, and no heading has a count.
+14. An invisible character never changes a reference, a doubt or a warning.
 
 ## Other rules
 - A reading fits when no other needs fewer missing paragraphs, since otherwise even (h) (i) (j) would
@@ -38,9 +39,11 @@ None.
 - The scheme is declared by `--scheme`. Without it, it's the brief's example: numbered sections,
   lettered paragraphs and Roman items.
 - The older Python module is legacy/reading_aid.py, which was written here.
-- A line ends with LF, CR or both. Only white space and invisible formatting characters (Unicode's
-  category Cf) may come before its first label or heading, and then one opening square bracket. They're
-  part of that paragraph's text.
+- The invisible characters are those of Unicode's category Cf. The rules here read the document as if
+  they weren't in it, even between a CR and its LF. At a line's start they're part of its first label's
+  paragraph, and between two labels they're part of the earlier one's.
+- A line ends with LF, CR or both. Only white space, and then one opening square bracket, may come before
+  its first label or heading. They're part of that paragraph's text.
 - A label starts a line, or follows another label at the start of one. It looks like (h), h), h., 4.,
   4.1, Section 4, Sec. 4 or § 4. The first two are "in brackets". A bare 4 isn't a label, and nor is
   "Article 4" unless that word is declared. One that follows another is in brackets, or is "a." or
@@ -96,7 +99,8 @@ None.
 - A label that isn't in the scheme, or has a number over 999,999,999, gets no reference, and doesn't
   affect any other. It's announced in the same way on a line of running text. If the old aid gave it
   a level, I hear of that in the paragraphs that it then got wrong.
-- "It begins" quotes up to eight words, each whole, without the punctuation that ends the label.
+- "It begins" quotes up to eight words, each whole, without the punctuation that ends the label. It never
+  starts with an invisible character, but keeps those in its words, with U+FFFD for a direction mark.
 - Readings that sound the same aren't a doubt. Two levels can't have the same name.
 - The old aid finds the same labels. It's given the declared scheme, and picks the outermost level that
   suits its guess. It spells a label that it can't read there, as in "paragraph x l v i i i".

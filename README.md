@@ -62,7 +62,8 @@ A list can start after a title, as in "4. Rent. (a) Pay". After the title's firs
 It's one of the labels that open that line, and more can follow it.
 
 A label in a pair of brackets may have a full stop after it, as in "(b). Repair". Invisible formatting
-characters, such as a zero-width space, count as white space before a line's first label.
+characters, such as a zero-width space, change no reference, doubt or warning, wherever they are in the
+document. The text keeps them.
 
 Any hyphen can be part of a label, and so can an en dash before a digit, as in "§ 78j–1". This is a
 guess: "Section 2–3 Months' Notice" is section two dash three. Two hyphens are a dash, and so is one

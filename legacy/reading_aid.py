@@ -7,16 +7,17 @@ it is: the command compares its own answers with this guess, to say which refere
 import re
 import string
 import unicodedata
+from bisect import bisect_left, bisect_right
 from typing import NamedTuple
 
 
 class Heading(NamedTuple):
     word: str  # as declared, such as "schedule"
-    written: str  # the word and its label, such as "SCHEDULE 1", with plain hyphens
+    written: str  # the word and its label, such as "SCHEDULE 1", spelled plainly as `label` is
 
 
 class Paragraph(NamedTuple):
-    label: str  # without its punctuation, such as "h" or "4A", with plain hyphens
+    label: str  # without its punctuation, such as "h" or "4A", with plain hyphens and nothing invisible
     is_bracketed: bool  # true for "(h)" and "h)", and false for "4." and "Section 4"
     text: str  # as written, from the label up to the next one
     heading: Heading | None = None
@@ -28,7 +29,8 @@ _CAPITALS = "".join(filter(str.isupper, map(chr, range(0x20000))))  # Unicode ha
 _INVISIBLES = "".join(  # Unicode has none in its other planes.
     c for c in map(chr, [*range(0x20000), *range(0xE0000, 0xE1000)]) if unicodedata.category(c) == "Cf"
 )
-_BLANKS = rf"(?:{_SPACE}|[{_INVISIBLES}])*+"
+_INVISIBLES += "\U00013439-\U0001343f"  # These are newer than Python 3.11, but the command knows them.
+_INVISIBLE_RUN = re.compile(f"[{_INVISIBLES}]+")
 _QUOTES = "\"'“‘"
 
 # b, bb, bbb and so on. "bb*" is quicker to rule out than "b+".
@@ -96,11 +98,28 @@ _AFTER_HEADING = re.compile(
 )
 
 _AFTER_ANY_BRACKET = re.compile(rf"[\s(\[–—-]|[{_CAPITALS}]|\Z")
-_STOP_AND_TEXT = re.compile(rf"\.{_SPACE}{_BLANKS}\S")  # as in "(b). Repair"
+_STOP_AND_TEXT = re.compile(rf"\.{_SPACE}++\S")  # as in "(b). Repair"
 _QUOTES_AND_CURRENCIES = _QUOTES + "£$€"
 _PREFIXES = {"re", "un", "in", "de", "co", "non", "pre", "sub"}  # as in "(sub)contractor"
 _PREFIXES |= {prefix.capitalize() for prefix in _PREFIXES}
 _SHE_OR_HE = re.compile(r"\([sS]\)he(?![^\W_])")
+
+
+class _Visible:
+    """A document's text without its invisible characters, and the way back to its positions."""
+
+    def __init__(self, document):
+        self.text = _INVISIBLE_RUN.sub("", document)
+        self._runs = []  # where each run of them was taken out of that text
+        self._removed = [0]  # how many had gone before each run, and after the last
+        for run in _INVISIBLE_RUN.finditer(document):
+            self._runs.append(run.start() - self._removed[-1])
+            self._removed.append(self._removed[-1] + len(run[0]))
+
+    def in_document(self, at):
+        """Invisible characters there go with what's before them, unless they start a line."""
+        starts_line = at == 0 or self.text[at - 1] in "\r\n"
+        return at + self._removed[(bisect_left if starts_line else bisect_right)(self._runs, at)]
 
 
 def _with_plain_dashes(document):
@@ -152,7 +171,7 @@ def _first_labels(document, spellings):
     if spellings:
         word = "|".join(map(re.escape, spellings))
         label += rf"|(?P<word>{word}){_SPACE}++(?P<heading>{_HEADING_LABEL}){_TITLE}"
-    return re.finditer(rf"(?:\A|(?<=[\r\n])){_BLANKS}\[?(?:{label})", document)
+    return re.finditer(rf"(?:\A|(?<=[\r\n])){_SPACE}*+\[?(?:{label})", document)
 
 
 def _find_labels(document, heading_words):
@@ -186,7 +205,11 @@ def _find_labels(document, heading_words):
 
 def extract_paragraphs(document, heading_words=()):
     """Returns the text before the first label, and the labeled paragraphs."""
-    labels = list(_find_labels(_with_plain_dashes(document), heading_words))
+    visible = _Visible(document)
+    labels = [
+        (visible.in_document(start), visible.in_document(end), *rest)
+        for start, end, *rest in _find_labels(_with_plain_dashes(visible.text), heading_words)
+    ]
     starts = [start for start, *_ in labels] + [len(document)]
     paragraphs = [
         Paragraph(label, is_bracketed, document[start:end], heading, label_end - start)

@@ -1,5 +1,7 @@
 // A document, split into its labeled paragraphs. Nothing can be proved about the Python that splits
 // it, so its answer is checked here, and no Document can skip the check.
+import unicode
+import ./invisibles { is_invisible }
 import ./old_aid { OldAid, Paragraph }
 
 pub type Document {
@@ -39,7 +41,12 @@ fn line_offset(source: Str, line: LineNumber) -> Int {
   var at = 0
   for _ in 1..line {
     at += source[at..].find_in(ascii_set("\r\n")) else return source.size
-    at += if source[at..].starts_with("\r\n") { 2 } else { 1 }
+    (_, rest) = unicode.split_prefix_where(source[at + 1..], is_invisible)
+    at = if source[at] == '\r' and rest.starts_with("\n") {
+      source.size - rest.size + 1
+    } else {
+      at + 1
+    }
   }
 
   at

@@ -1,5 +1,6 @@
 // What's known of each paragraph's reference, beside what the old aid said.
 import ./document { Document }
+import ./invisibles { visible }
 import ./labels { spelled_out }
 import ./old_aid { Paragraph }
 import ./readings { Reading, fits, state_before }
@@ -329,4 +330,6 @@ fn order_of(found: [Step]) -> Order {
   }
 }
 
-fn line_breaks(text: Str) -> Int { text.count("\n") + text.count("\r") - text.count("\r\n") }
+fn line_breaks(text: Str) -> Int {
+  text.count("\n") + text.count("\r") - visible(text).count("\r\n")
+}

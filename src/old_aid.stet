@@ -2,11 +2,12 @@
 
 pub data Heading {
   word: Text,     // as declared, such as "schedule"
-  written: Text,  // the word and its label, such as "SCHEDULE 1", with plain hyphens
+  written: Text,  // the word and its label, such as "SCHEDULE 1", spelled plainly as a label is
 }
 
 pub data Paragraph {
-  label: Text,  // without its punctuation, such as "h" or "4A", with plain hyphens
+  // It's without its punctuation, such as "h" or "4A", with plain hyphens and nothing invisible.
+  label: Text,
   is_bracketed: Bool,
   text: Text,           // as written, from the label up to the next one
   label_end: Int,       // the byte of `text` where the label ends, before its punctuation

@@ -4,6 +4,7 @@ import printf
 import unicode
 import ./document { Document }
 import ./findings { Finding }
+import ./invisibles { is_invisible }
 import ./old_aid { Paragraph }
 import ./report_rules {
   announced, choice_count, is_a_change, is_as_old_aid_said, is_listed, summed_up, what_it_is,
@@ -297,12 +298,21 @@ fn described_label(paragraph: Paragraph) -> Text {
 fn opening(paragraph: Paragraph) -> Text {
   // Punctuation is left out where it ends the label or stands alone, but not from a word like .5%.
   (_, body) = unicode.split_prefix_where(paragraph.text[paragraph.label_end..], is_separator)
-  words = unicode.words(body)
+  words = unicode.words(body).filter(word => not word.chars.all(is_invisible))
   start = words.find_where(word => not word.chars.all(is_separator)) else return ""
   quoted = words[start..].first_items(max_opening_words).join(" ")
-  " It begins: {printf.replace_control_chars(quoted.trim_end_chars(ascii_set(".,;: ")))}."
+  " It begins: {printf.replace_control_chars(trimmed(quoted))}."
+}
+
+// Drops any invisible characters at the start, and the punctuation at the end with those in it.
+fn trimmed(quoted: Str) -> Text {
+  (_, started) = unicode.split_prefix_where(quoted, is_invisible)
+  (words, end) =
+    unicode.split_suffix_where(started, c => c is '.' | ',' | ';' | ':' | ' ' or is_invisible(c))
+  words + unicode.split_prefix_where(end, is_invisible).0
 }
 
 fn is_separator(c: Char) -> Bool {
-  c is ')' | '.' | ',' | ';' | ':' | '-' | '\u{2010}'..='\u{2015}'  // every hyphen and dash
+  is_dash = c is '-' | '\u{2010}'..='\u{2015}'
+  is_dash or c is ')' | '.' | ',' | ';' | ':' or is_invisible(c)
 }

@@ -2,6 +2,7 @@
 // label, as in "under section" and then "7. This". Whether it is one is left to the search.
 import unicode
 import ./document { Document }
+import ./invisibles { visible }
 import ./labels
 import ./old_aid { Paragraph }
 import ./scheme { Scheme }
@@ -17,7 +18,7 @@ const citing_words: List<Text> = [
 pub fn settings(document: Document, declared: Scheme) -> List<Setting> {
   claim result.size == document.paragraphs.size
 
-  names = citing_words + declared.names().map(name => comparable(name))
+  names = citing_words + declared.names().map(name => comparable(visible(name)))
   List.filled_by(document.paragraphs.size, index => {
     before = if index == 0 {
       document.preamble[..]
@@ -27,7 +28,7 @@ pub fn settings(document: Document, declared: Scheme) -> List<Setting> {
 
     if not before.is_empty() and not before.ends_with("\n") and not before.ends_with("\r") {
       :same_line
-    } else if leads_into(last_line(before), document.paragraphs[index], names) {
+    } else if leads_into(last_line(visible(before)), document.paragraphs[index], names) {
       :may_be_running_text
     } else {
       :fresh_line

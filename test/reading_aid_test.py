@@ -39,7 +39,7 @@ class Extraction(unittest.TestCase):
         for capital in capitals:
             self.assertEqual(labels(f"b){capital}ent"), ["(b)"], capital)
 
-    def test_any_invisible_character_is_white_space_before_a_line_s_first_label(self):
+    def test_any_invisible_character_before_a_line_s_first_label_is_in_its_paragraph(self):
         for c in map(chr, range(sys.maxunicode + 1)):
             if unicodedata.category(c) != "Cf":
                 continue
@@ -47,7 +47,12 @@ class Extraction(unittest.TestCase):
                 lines = [f"{c}{label} Rent\r", f" {c}\t{c}{label} Rent\n", f"{c} {label} Rent"]
                 preamble, paragraphs = extract_paragraphs("".join(lines))
                 self.assertEqual([preamble] + [p.text for p in paragraphs], [""] + lines)
-            self.assertEqual(labels(f"x{c}(a) Pay\n4. {c}(a) Pay"), ["4."])
+            self.assertEqual(labels(f"x{c}(a) Pay\n4. {c}(a) Pay"), ["4.", "(a)"])
+
+    def test_an_invisible_character_between_two_labels_stays_with_the_first(self):
+        _, paragraphs = extract_paragraphs("4\u200b. \u200b(\u200ba)\u200b(i)\r\u200b\n\u200b(b)\u200b")
+        self.assertEqual([p.text for p in paragraphs],
+                         ["4\u200b. \u200b", "(\u200ba)\u200b", "(i)\r\u200b\n", "\u200b(b)\u200b"])
 
     def test_inserted_labels(self):
         document = "4A. x\n4.1 Rent\n4.2. x\n(ha) x\n(h-1) x\n(h.1) x\n(viiia) x\nb) x\nc. x"
