@@ -921,3 +921,43 @@ test "an invisible character after a label, or at a line's end, changes no refer
     """
   expect_report("--attachments 'schedule 1, exhibit A'", input, expected)
 }
+
+test "a great leap gets an entry, unless it's the first label" with scenarios {
+  input = """
+    40. Rent
+    (a) Pay any duty
+    (tax) due:
+    (i) monthly.
+    60. Term
+    81. Breaks
+    (a) From 1 January
+    2019. Give notice.
+
+    """
+  expected = """
+    Checked 8 labeled paragraphs. No reference has changed. No reference is in doubt.
+    Line 3 is section forty, paragraph t a x. This assumes that 43 paragraphs are missing before it. It begins: due.
+    Line 6 is section eighty one. This assumes that 20 paragraphs are missing before it. It begins: Breaks.
+    Line 8 is section two thousand nineteen. This assumes that 1,937 paragraphs are missing before it. It begins: Give notice.
+
+    """
+  expect_report("", input, expected)
+}
+
+test "--brief keeps the entry of a great leap, and doesn't count it" with scenarios {
+  input = """
+    SCHEDULE 1
+    1. Yard
+    3. Gate
+    30. Bins
+    (a) Empty them.
+
+    """
+  expected = """
+    Checked 5 labeled paragraphs. 5 references have changed. No reference is in doubt.
+    Line 1 is schedule one. Under it, 3 paragraphs only add headings to what the old aid said.
+    Line 4 is schedule one, section thirty. The old aid said section thirty. This assumes that 26 paragraphs are missing before it. It begins: Bins.
+
+    """
+  expect_report("--brief --attachments 'schedule 1, exhibit A'", input, expected)
+}
