@@ -46,6 +46,14 @@ pub fn changes(document: Document, found: [Finding], is_brief: Bool = false) -> 
     }
   }
 
+  // **No great leap is silent.** After the first label, I hear of each one with twenty or more
+  // paragraphs missing before it, even in a brief report.
+  claim every index, finding in found {
+    if index > 0 and finding.missing_before >= 20 {
+      result.has(entry(paragraphs[index], finding, count_at(paragraphs, found, is_brief, index)))
+    }
+  }
+
   // The entries come once each and in the document's order, and there's nothing else.
   spec listed = range_list(0, found.size).filter(index => is_listed(found[index]))
   spec kept = listed.filter(index => counted_at(paragraphs, found, is_brief, index) is none)

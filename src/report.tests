@@ -510,3 +510,32 @@ test "a quotation keeps the invisible characters in its words, and at their ends
   expect reported("(A)\u{200b} \u{200b}Re\u{ad}pair\u{200b} \u{200b} it\u{2060}.\u{200b}")[1]
     .ends_with(" It begins: Re\u{ad}pair\u{200b} it\u{2060}.")
 }
+
+type Gaps = List<u8> where it.size <= 8
+
+test "I hear of just the gaps of twenty or more, after the first label" (gaps: Gaps) {
+  (heading, is_brief) = each(("", false), ("", true), ("Schedule 1\n", true))
+  var source = "{heading}", number = 0, expected = List<Text>()
+  for drawn in gaps {
+    gap = Int(drawn % 40)
+    number += gap + 1
+    line = source.count("\n") + 1
+    source.add("{number}.\n")
+    if gap >= 20 and line > 1 { expected.push("{line} {gap}") }
+  }
+
+  heard = reported_with_headings(source, is_brief).filter_map(entry => {
+    gap = try entry.cut_text("This assumes that ").1
+    "{entry.words().list()[1]} {gap.cut(' ').0}"
+  })
+
+  expect heard == expected
+}
+
+test "a heading's great leap is heard with its count, and a second label's on the first line" {
+  expect brief_entries("Schedule 1\nSchedule 30\n1.")[1]
+    == "Line 2 is schedule thirty. This assumes that 28 paragraphs are missing before it. Under it, 1 paragraph only adds headings to what the old aid said."
+  expect reported("40. (u)")[1..] == [
+    "Line 1 is section forty, paragraph u. This assumes that 20 paragraphs are missing before it.",
+  ]
+}
