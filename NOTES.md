@@ -94,7 +94,9 @@ None.
 - Each label that a list skips is one missing paragraph, even at its start. So is each skipped level
   of the scheme, as when (i) comes straight after a section's label, or (a) after a heading. A skipped
   level of headings never is. "(h) [Repealed]" is an ordinary paragraph.
-- A gap isn't reported by itself. It's mentioned when the paragraph after it is announced.
+- A gap is mentioned when the paragraph after it is announced. It only gives that paragraph an entry if
+  it's a great leap: twenty or more missing in every fitting reading, before any label but the first one
+  found. The summary doesn't count a leap.
 - A label out of order keeps its face value, and its list goes on from there.
 - A label that isn't in the scheme, or has a number over 999,999,999, gets no reference, and doesn't
   affect any other. It's announced in the same way on a line of running text. If the old aid gave it
@@ -127,7 +129,8 @@ None.
 - Lines before `--start` have no labels, even for the old aid or as a decimal's nearest number. The last
   of them can still lead into running text.
 - `--brief` drops a paragraph's entry if its one reference is its headings and then exactly what the old
-  aid said, even after a gap. By rules 3, 6, 7, 8 and 10, the entry stays, and isn't counted, if the
-  paragraph is in doubt or may be text, or its label is or may be out of order.
+  aid said, even after a small gap. The entry stays, and isn't counted, after a great leap. By rules 3,
+  6, 7, 8 and 10, so it does if the paragraph is in doubt or may be text, or its label is or may be out
+  of order.
 - A dropped entry is counted at the nearest earlier heading that has a reference. That can be one that's
   out of order, or in doubt because it may be text, but not one that's only text or outside the scheme.

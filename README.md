@@ -51,6 +51,11 @@ A list that goes back to its first label (1, a or i, in either case) from a late
 one missing paragraph, instead of as a label out of order. So if two definitions under (a) each have
 (i) and (ii), the second (i) is item one again. You still hear that its label is out of order.
 
+A paragraph or heading with twenty or more paragraphs missing before it gets an entry, though the summary
+doesn't count it. Such a great leap is often a wrapped "(tax) due" or "2019.", which is still read as a
+label and takes the paragraphs after it. A gap alone doesn't list the document's first label, since an
+excerpt can start anywhere.
+
 ## Finding the labels
 A decimal that starts a line, with a space after it, is a label whatever follows, if its part before
 the first point is that of the nearest earlier number label without brackets. So "3.1 to pay the
@@ -98,13 +103,13 @@ of the wrong kind, such as Schedule B under `schedule 1`, is announced as outsid
 closes nothing, so the paragraphs after it are still said to be in the schedule before.
 
 `--brief` drops the entry of each paragraph whose reference is just its headings and then exactly what
-the old aid said, even after a gap. The nearest earlier heading that has a reference counts it, so a
-schedule doesn't count what its parts count:
+the old aid said, even after a small gap. The nearest earlier heading that has a reference counts it, so
+a schedule doesn't count what its parts count:
 
     Line 3 is schedule one. Under it, 3 paragraphs only add headings to what the old aid said. It begins: THE PREMISES.
 
-You still hear each heading, each doubt, and each label that is or may be out of order. The summary
-stays the same. With `--all`, or where no heading is found, `--brief` changes nothing.
+You still hear each heading, each doubt, each great leap, and each label that is or may be out of order.
+The summary stays the same. With `--all`, or where no heading is found, `--brief` changes nothing.
 
 These headings stay text, without a warning, and the paragraphs under them get the wrong reference:
 - a word that isn't declared, is written another way ("schedule 1", "Schedules 1", "Sch. 1"), or isn't
@@ -179,18 +184,18 @@ What you hear about a label:
   sentence before it just when a fitting reading takes it as text.
 - You hear "is out of order" when every fitting reading has it so, and "may be" when only some do.
   Where a fitting reading starts a list again, you hear one of those, and nothing about a gap.
-- Any gap that you hear of is the smallest that a fitting reading has there. A gap alone, however large,
-  doesn't put a paragraph in the report.
+- Any gap that you hear of is the smallest that a fitting reading has there. A gap of twenty or more puts any
+  label but the first in the report, even with `--brief`.
 - You hear the old aid's reference if it gave one, unless that's the only thing that the label can be,
   the label isn't in the scheme, or `--brief` drops the entry. It comes from the old aid's guesses alone.
 
 The report:
-- Without `--brief`, it leaves out just the paragraphs that are in order, can't be text, and have one
-  reference, which is the old aid's. The rest come once each, in the document's order. The summary
-  counts all of them, and no heading has a count.
-- `--brief` also drops each paragraph that's in order, can't be text, and has one reference, if that's
-  its heading's reference followed by the old aid's. Its heading is the nearest earlier one that has a
-  reference. No heading is dropped.
+- Without `--brief`, it leaves out just the paragraphs that are in order, make no great leap, can't be
+  text, and have one reference, which is the old aid's. The rest come once each, in the document's order.
+  The summary counts all but those listed for a leap alone, and no heading has a count.
+- `--brief` also drops each paragraph that's in order, makes no great leap, can't be text, and has one
+  reference, if that's its heading's reference followed by the old aid's. Its heading is the nearest
+  earlier one that has a reference. No heading is dropped.
 - Each entry that's dropped is counted once, at that heading, and nothing else is. The summary and the
   other entries stay the same, but for those counts.
 - `--all` gives every paragraph's text unchanged and in order, each after its announcement.

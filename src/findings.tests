@@ -402,7 +402,12 @@ fn expect_brief_as_model(layout: Layout, labels: Str, extra_deletions: u32) {
   full = report.changes(split, found)
   listed = List.filled_by(found.size, index => index).filter(index => {
     it = found[index]
-    it.is_changed() or it.is_in_doubt() or it.is_outside_scheme() or it.order != :in_order
+    is_leap = index > 0 and it.missing_before >= 20
+    is_leap
+      or it.is_changed()
+      or it.is_in_doubt()
+      or it.is_outside_scheme()
+      or it.order != :in_order
   })
 
   headings = model.counting_headings(layout, words.join(" "), extra_deletions)

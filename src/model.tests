@@ -339,6 +339,7 @@ pub fn counting_headings(layout: Layout, labels: Str, extra_deletions: Int) -> L
     if own.size == parts.size or old_aid[index] != own.join(", ") { return none }
     if not is_in_scheme(layout, words[index]) { return none }
     if all[index].any(it => it.out_of_order > 0) { return none }
+    if index > 0 and all[index].all(it => it.missing >= 20) { return none }
 
     for at in reverse 0..index {
       has_reference = is_in_scheme(layout, words[at]) and all[at].any(it => it.reference != "text")

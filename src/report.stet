@@ -9,10 +9,11 @@ import ./old_aid { Paragraph }
 import ./report_rules {
   announced, choice_count, is_a_change, is_as_old_aid_said, is_listed, summed_up, what_it_is,
   old_aid_note, order_note, gap_note, amount, quoted_label, counted_at, count_at, count_note,
-  heading_before,
+  heading_before, is_in_summary,
 }
 
 const max_opening_words = 8
+const min_great_leap = 20  // in missing paragraphs
 const running_text = "part of the sentence before it"
 
 // For each paragraph, whether its entry is dropped, and how many dropped ones are counted at it.
@@ -41,7 +42,7 @@ pub fn changes(document: Document, found: [Finding], is_brief: Bool = false) -> 
     is_kept = paragraphs[index].heading is not none
       or not (finding.old_reference is some(said)
         and finding.references.all(it => it.ends_with(said)))
-    if is_listed(finding) and is_kept {
+    if is_listed(finding, index) and is_kept {
       result.has(entry(paragraphs[index], finding, count_at(paragraphs, found, is_brief, index)))
     }
   }
@@ -55,7 +56,7 @@ pub fn changes(document: Document, found: [Finding], is_brief: Bool = false) -> 
   }
 
   // The entries come once each and in the document's order, and there's nothing else.
-  spec listed = range_list(0, found.size).filter(index => is_listed(found[index]))
+  spec listed = range_list(0, found.size).filter(index => is_listed(found[index], index))
   spec kept = listed.filter(index => counted_at(paragraphs, found, is_brief, index) is none)
   claim result.size == 1 + kept.size
   claim every at, index in kept {
@@ -63,14 +64,13 @@ pub fn changes(document: Document, found: [Finding], is_brief: Bool = false) -> 
       == entry(paragraphs[index], found[index], count_at(paragraphs, found, is_brief, index))
   }
 
-  // The summary counts those same entries, and any that were dropped.
-  claim result[0] == summed_up(found.size, listed.map(index => found[index]))
+  // The summary counts those same entries, and any that were dropped, but none for a leap alone.
+  claim result[0] == summed_up(found.size, found.filter(it => is_in_summary(it)))
 
-  proof listed_by_index(found, found.size)
   routine = routine_changes(document.paragraphs, found, is_brief)
   var lines: List<Text> = [summary(found)]
   for index, finding in found {
-    if needs_attention(finding) and not routine.is_dropped[index] {
+    if needs_attention(finding, index) and not routine.is_dropped[index] {
       lines.push(entry(document.paragraphs[index], finding, routine.counts[index]))
     }
   }
@@ -111,9 +111,9 @@ fn routine_changes(paragraphs: [Paragraph], found: [Finding], is_brief: Bool) ->
 }
 
 // The heading's own reference names all the headings that the paragraph is under. A count can't
-// tell of a doubt or of a label out of order, so those keep their entries.
+// tell of a doubt, a label out of order or a great leap, so those keep their entries.
 fn only_adds_headings(finding: Finding, heading: Finding) -> Bool {
-  if finding.may_be_text or finding.order != :in_order { return false }
+  if finding.may_be_text or finding.order != :in_order or has_great_gap(finding) { return false }
   finding.references is [only]
     and finding.old_reference is some(said)
     and heading.references.any(headings => only == "{headings}, {said}")
@@ -131,7 +131,7 @@ pub fn read_through(document: Document, found: [Finding]) -> List<Text> {
       and result[3 + 2 * index] == paragraph.text
   }
 
-  claim result[0] == summed_up(found.size, found.filter(it => is_listed(it))) + "\n"
+  claim result[0] == summed_up(found.size, found.filter(it => is_in_summary(it))) + "\n"
 
   var pieces: List<Text> = ["{summary(found)}\n", document.preamble]
   for index, finding in found {
@@ -146,38 +146,33 @@ pub fn read_through(document: Document, found: [Finding]) -> List<Text> {
   pieces
 }
 
-proof fn listed_by_index(found: [Finding], count: Int) {
-  require 0 <= count <= found.size
-  claim range_list(0, count).filter(index => is_listed(found[index])).map(index => found[index])
-    == found[..count].filter(it => is_listed(it))
-  decreases count
-
-  if count > 0 { listed_by_index(found, count - 1) }
-}
-
 spec fn is_line_of(piece: [u8], words: [u8]) -> Bool {
   piece == words + "\n" or piece == "\n" + words + "\n"
 }
 
-fn needs_attention(finding: Finding) -> Bool {
-  claim result == is_listed(finding)
+fn needs_attention(finding: Finding, index: Int) -> Bool {
+  claim result == is_listed(finding, index)
 
   finding.is_changed()
     or finding.is_in_doubt()
     or finding.is_outside_scheme()
     or finding.order != :in_order
+    or (index != 0 and has_great_gap(finding))  // An excerpt can start anywhere.
 }
+
+// It's often a wrapped "(tax)" or "2019.", which has taken the paragraphs after it.
+fn has_great_gap(finding: Finding) -> Bool { finding.missing_before >= min_great_leap }
 
 // It comes first, so that the listener knows how much follows.
 fn summary(found: [Finding]) -> Text {
-  claim result == summed_up(found.size, found.filter(it => is_listed(it)))
+  claim result == summed_up(found.size, found.filter(it => is_in_summary(it)))
 
   if found.is_empty() { return "Found no labeled paragraphs." }
   changed = found.count(it => it.is_changed())
   in_doubt = found.count(it => it.is_in_doubt())
   out_of_order = found.count(it => it.order != :in_order)
   outside = found.count(it => it.is_outside_scheme())
-  spec listed = found.filter(it => is_listed(it))
+  spec listed = found.filter(it => is_in_summary(it))
   prove changed == listed.count(it => is_a_change(it))
   prove in_doubt == listed.count(it => choice_count(it) > 1)
   prove out_of_order == listed.count(it => it.order != :in_order)

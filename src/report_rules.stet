@@ -85,9 +85,18 @@ pub spec fn amount(count: Int, one: [u8], many: [u8]) -> [u8] {
   }
 }
 
-// A paragraph is only left out of the report if it's in order, and just what the old aid said.
-pub spec fn is_listed(finding: Finding) -> Bool {
+// The summary counts a paragraph unless it's in order, and just what the old aid said.
+pub spec fn is_in_summary(finding: Finding) -> Bool {
   not is_as_old_aid_said(finding) or finding.order != :in_order
+}
+
+// An excerpt can start anywhere, so the first label never makes one.
+pub spec fn makes_great_leap(finding: Finding, index: Int) -> Bool {
+  index != 0 and finding.missing_before >= 20
+}
+
+pub spec fn is_listed(finding: Finding, index: Int) -> Bool {
+  is_in_summary(finding) or makes_great_leap(finding, index)
 }
 
 // Returns the nearest heading before `index` that has a reference.
@@ -123,6 +132,7 @@ pub spec fn counted_at(
   is_routine = paragraph.heading is none
     and choice_count(finding) == 1
     and finding.order == :in_order
+    and not makes_great_leap(finding, index)
     and finding.references is [only]
     and any headings in heading.references { only == headings + ", " + said }
   if is_brief and is_routine { at } else { none }
@@ -148,19 +158,19 @@ pub proof fn counts_add_up(paragraphs: [Paragraph], found: [Finding], is_brief: 
     paragraphs[index].heading is none or finding.old_reference is none
   }
 
-  spec listed = range_list(0, found.size).filter(index => is_listed(found[index]))
+  spec listed = range_list(0, found.size).filter(index => is_listed(found[index], index))
   spec kept = listed.filter(index => counted_at(paragraphs, found, is_brief, index) is none)
   claim kept.sum(at => count_at(paragraphs, found, is_brief, at)) == listed.size - kept.size
 
   spec indexes = range_list(0, found.size)
   prove every index in indexes {
     if counted_at(paragraphs, found, is_brief, index) is some(at) {
-      is_listed(found[index]) and kept.count(other => other == at) == 1
+      is_listed(found[index], index) and kept.count(other => other == at) == 1
     }
   } by {
     if counted_at(paragraphs, found, is_brief, index) is some(at) {
-      prove is_listed(found[index])
-      prove is_listed(found[at])
+      prove is_listed(found[index], index)
+      prove is_listed(found[at], at)
       prove counted_at(paragraphs, found, is_brief, at) is none
       kept_once(paragraphs, found, is_brief, found.size, at)
     }
@@ -178,9 +188,9 @@ pub proof fn counts_add_up(paragraphs: [Paragraph], found: [Finding], is_brief: 
 
 proof fn kept_once(paragraphs: [Paragraph], found: [Finding], is_brief: Bool, size: Int, at: Int) {
   require 0 <= size <= found.size, 0 <= at < found.size
-  require is_listed(found[at]), counted_at(paragraphs, found, is_brief, at) is none
+  require is_listed(found[at], at), counted_at(paragraphs, found, is_brief, at) is none
 
-  spec listed = range_list(0, size).filter(index => is_listed(found[index]))
+  spec listed = range_list(0, size).filter(index => is_listed(found[index], index))
   spec kept = listed.filter(index => counted_at(paragraphs, found, is_brief, index) is none)
   claim kept.count(other => other == at) == if at < size { 1 } else { 0 }
 
@@ -227,9 +237,10 @@ pub spec fn summed_up(checked: Int, listed: [Finding]) -> [u8] {
     + (if outside > 0 { on_scheme } else { "" })
 }
 
-// The summary's counts leave out no entry, so if they're all 0, nothing follows.
+// The summary's counts leave out no entry but a great leap's, so if they're all 0, only those
+// follow.
 pub proof fn every_entry_is_counted(finding: Finding) {
-  claim is_listed(finding)
+  claim is_in_summary(finding)
     == (is_a_change(finding)
       or choice_count(finding) > 1
       or finding.order != :in_order
