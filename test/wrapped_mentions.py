@@ -1,0 +1,42 @@
+#!/usr/bin/env python3
+"""Runs the built program, $PROGRAM, on leases whose wrapped lines mention many attachments."""
+
+import os
+import subprocess
+
+WORDS = "Schedule Exhibit Annex Appendix Attachment".split()
+NUMBERS = "one two three four five six seven eight".split()
+
+
+def lease(sections, words, mention=lambda n: (n, n // 5)):
+    """Returns its paragraphs. `mention` picks the word and number that each section mentions."""
+    paragraphs = []
+    for n in range(sections):
+        word, number = mention(n)
+        paragraphs += [f"{n + 1}. Title\n"]
+        paragraphs += [f"(a) Pay as set out in\n{words[word % len(words)]} {number % 8 + 1}.\n"]
+        paragraphs += [f"({letter}) Repair.\n" for letter in "bcdefg"]
+    for word in words:
+        for number in range(1, 9):
+            paragraphs += [f"\n{word.upper()} {number}\n", "1. Form.\n"]
+    return paragraphs
+
+
+def run(document, words, *arguments):
+    """Each run should take well under a second. The limit leaves room for a busy machine."""
+    attachments = ", ".join(f"{word} 1" for word in words)
+    return subprocess.run(
+        [os.environ["PROGRAM"], "--attachments", attachments, *arguments],
+        input=document, encoding="utf-8", stdout=subprocess.PIPE, check=True, timeout=8,
+    ).stdout.splitlines()
+
+
+for sections in [60, 160]:
+    headings = [f"{word.lower()} {number}" for word in WORDS for number in NUMBERS]
+    assert run("".join(lease(sections, WORDS)), WORDS, "--brief") == [
+        f"Checked {9 * sections + 80:,} labeled paragraphs. {sections + 80} references have changed. "
+        "No reference is in doubt.",
+        *(f"Line {9 * n + 3} is part of the sentence before it." for n in range(sections)),
+        *(f"Line {9 * sections + 3 * n + 2} is {heading}. Under it, 1 paragraph only adds headings to "
+          "what the old aid said." for n, heading in enumerate(headings)),
+    ]
