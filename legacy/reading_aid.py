@@ -29,8 +29,7 @@ _CAPITALS = "".join(filter(str.isupper, map(chr, range(0x20000))))  # Unicode ha
 _INVISIBLES = "".join(  # Unicode has none in its other planes.
     c for c in map(chr, [*range(0x20000), *range(0xE0000, 0xE1000)]) if unicodedata.category(c) == "Cf"
 )
-_INVISIBLES += "\U00013439-\U0001343f"  # These are newer than Python 3.11, but the command knows them.
-_INVISIBLE_RUN = re.compile(f"[{_INVISIBLES}]+")
+_INVISIBLES += "".join(map(chr, range(0x13439, 0x13440)))  # These are newer than Python 3.11.
 _QUOTES = "\"'“‘"
 
 # b, bb, bbb and so on. "bb*" is quicker to rule out than "b+".
@@ -58,19 +57,19 @@ _HEADING_LABEL = rf"{_NUMBER}|(?:[A-Z]|{_NUMERAL})(?:[-.]?{_NUMBER})?"
 # Plain text writes a dash as two hyphens. One may join an insertion, as in "Schedule 1-A" or
 # "Part 2-III", so it's only a dash before a bracket or a title's first word.
 _LETTER = r"[^\W\d_]"
-_DASH = rf"(?:[–—]|-(?=[-(]|(?!{_NUMERAL}(?!{_LETTER}))[{_CAPITALS}]{_LETTER}{{2}}))"
+_HYPHEN_AS_DASH = re.compile(rf"-(?=[-(]|(?!{_NUMERAL}(?!{_LETTER}))[{_CAPITALS}]{_LETTER}{{2}})")
+_EN_DASH_AS_HYPHEN = re.compile(r"–(?<=[0-9A-Za-z]–)(?=[0-9])")  # as in "§ 78j–1"
 
 # What follows a heading. It tells "Section 4 Rent" from "Section 4 of the Act", and "4.1 Rent"
 # from "4.1 million".
 _TITLE_START = rf"(?:[{_CAPITALS}{_QUOTES}\[(]|[ai][.)]\s)"
 _TITLE = (
-    rf"(?=\.?{_SPACE}*(?:[\r\n]|\Z)|\.?{_SPACE}+{_TITLE_START}|\.\s"
-    rf"|\.?{_SPACE}*(?::|{_DASH})|{_SPACE}+-)"
+    rf"(?=\.?{_SPACE}*(?:[\r\n]|\Z)|\.?{_SPACE}+{_TITLE_START}|\.\s|\.?{_SPACE}*[:–—]|{_SPACE}+-)"
 )
 
 _BRACKETED = rf"(?:(?P<open>\()|(?={_BARE_LABEL}\)))(?P<bracketed>{_NUMBER}|{_LETTERS})\)"
 _DECIMAL = r"[0-9]+[A-Z]{0,2}(?:\.[0-9]+[A-Z]{0,2})+"
-_DOT = rf"(?=\.(?:[\s(]|{_DASH}|\Z))"
+_DOT = r"(?=\.(?:[\s(–—]|\Z))"
 _FIRST_LABEL = (
     rf"{_BRACKETED}"
     rf"|(?:Section|SECTION|Sec\.|SEC\.|§){_SPACE}*(?P<section>{_NUMBER}){_TITLE}"
@@ -109,12 +108,17 @@ class _Visible:
     """A document's text without its invisible characters, and the way back to its positions."""
 
     def __init__(self, document):
-        self.text = _INVISIBLE_RUN.sub("", document)
+        self.text = document
         self._runs = []  # where each run of them was taken out of that text
         self._removed = [0]  # how many had gone before each run, and after the last
-        for run in _INVISIBLE_RUN.finditer(document):
-            self._runs.append(run.start() - self._removed[-1])
-            self._removed.append(self._removed[-1] + len(run[0]))
+
+        # A pattern for all of them would take several times as long as finding the labels.
+        if present := "".join(c for c in _INVISIBLES if c in document):
+            runs = re.compile(f"[{present}][{present}]*")
+            self.text = runs.sub("", document)
+            for run in runs.finditer(document):
+                self._runs.append(run.start() - self._removed[-1])
+                self._removed.append(self._removed[-1] + len(run[0]))
 
     def in_document(self, at):
         """Invisible characters there go with what's before them, unless they start a line."""
@@ -123,9 +127,10 @@ class _Visible:
 
 
 def _with_plain_dashes(document):
-    """Leaves just the hyphen and the en and em dashes, and moves no character."""
-    document = re.sub(r"[\u2010-\u2012]", "-", document.replace("\u2015", "—"))
-    return re.sub(r"–(?<=[0-9A-Za-z]–)(?=[0-9])", "-", document)  # as in "§ 78j–1"
+    """Writes each as the hyphen, en dash or em dash that it counts as, and moves no character."""
+    for dash, plain in [("\u2010", "-"), ("\u2011", "-"), ("\u2012", "-"), ("\u2015", "—")]:
+        document = document.replace(dash, plain)
+    return _HYPHEN_AS_DASH.sub("—", _EN_DASH_AS_HYPHEN.sub("-", document))
 
 
 def _is_label(document, match):
@@ -206,10 +211,10 @@ def _find_labels(document, heading_words):
 def extract_paragraphs(document, heading_words=()):
     """Returns the text before the first label, and the labeled paragraphs."""
     visible = _Visible(document)
-    labels = [
-        (visible.in_document(start), visible.in_document(end), *rest)
-        for start, end, *rest in _find_labels(_with_plain_dashes(visible.text), heading_words)
-    ]
+    labels = list(_find_labels(_with_plain_dashes(visible.text), heading_words))
+    if visible.text != document:
+        moved = visible.in_document
+        labels = [(moved(start), moved(end), *rest) for start, end, *rest in labels]
     starts = [start for start, *_ in labels] + [len(document)]
     paragraphs = [
         Paragraph(label, is_bracketed, document[start:end], heading, label_end - start)

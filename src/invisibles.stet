@@ -2,7 +2,7 @@
 // decides a reference or a line number reads it without them.
 import unicode
 
-pub fn is_invisible(c: Char) -> Bool { unicode.category(c) == :format }
+pub fn is_invisible(c: Char) -> Bool { c.utf8_size() > 1 and unicode.category(c) == :format }
 
 pub fn visible(text: Str) -> Text {
   if text.is_ascii() { return text }
