@@ -2,6 +2,8 @@
 """Runs the built program, $PROGRAM, on leases whose wrapped lines mention many attachments."""
 
 import os
+import random
+import re
 import subprocess
 
 WORDS = "Schedule Exhibit Annex Appendix Attachment".split()
@@ -40,3 +42,29 @@ for sections in [60, 160]:
         *(f"Line {9 * sections + 3 * n + 2} is {heading}. Under it, 1 paragraph only adds headings to "
           "what the old aid said." for n, heading in enumerate(headings)),
     ]
+
+
+def announcements(document, words):
+    return [line for line in run(document, words, "--all") if line.startswith("Line ")]
+
+
+# However many words there are, and whichever paragraphs are deleted or repeated, each mention is just
+# text. So all the rest is heard as it is where the mentions can't be headings.
+rng = random.Random(1)
+for count in [3, 4, 5, 6, 7, 8] * 4:
+    words = (WORDS + ["Rider", "Addendum", "Plan"])[:count]
+    paragraphs = lease(rng.randint(60, 160), words, lambda n: (rng.randrange(count), rng.randrange(8)))
+    for _ in range(rng.randint(0, 8)):
+        del paragraphs[rng.randrange(len(paragraphs))]
+
+    # One of the attachments loses its heading, and a later heading or a paragraph (d) is repeated.
+    del paragraphs[rng.choice([at for at, text in enumerate(paragraphs) if text[0] == "\n"][1:])]
+    pattern = rng.choice([r"\n\w+ [2-8]", r"\(d\)"])
+    at = rng.choice([at for at, text in enumerate(paragraphs) if re.match(pattern, text)])
+    paragraphs.insert(len(paragraphs) if paragraphs[at][0] == "\n" else at, paragraphs[at])
+
+    document = "".join(paragraphs)
+    mentions = [f"Line {at + 2} is part of the sentence before it."
+                for at, line in enumerate(document.splitlines()) if line.endswith("set out in")]
+    expected = announcements(document.replace("set out in\n", "set out in\nthe "), words) + mentions
+    assert sorted(announcements(document, words)) == sorted(expected), document
