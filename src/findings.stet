@@ -1,5 +1,6 @@
 // What's known of each paragraph's reference, beside what the old aid said.
 import ./document { Document }
+import ./floors
 import ./invisibles { visible }
 import ./labels { spelled_out }
 import ./old_aid { Paragraph }
@@ -226,7 +227,7 @@ pub fn examine(document: Document, declared: Scheme, extra_deletions: u32) -> Li
   }
 
   labels = labels_of(document, declared)
-  fitting = readings.fitting_steps(labels, extra_deletions)
+  fitting = readings.fitting_steps(labels, extra_deletions, floors.are_worthwhile(labels))
 
   var findings = List<Finding>(), guess = Reference(), line = 1 + line_breaks(document.preamble)
   for index, paragraph in document.paragraphs {

@@ -3,6 +3,7 @@
 // There can be exponentially many, so they aren't listed. What a label can do depends only on the
 // state before it. So one pass finds the least cost of reaching each state, and a pass
 // backward finds the least cost of going on from it to the end. A cost here is a sum of weights.
+import ./floors { Floors, no_reading_beats_a_floor }
 import ./scheme { Place, Tier }
 import ./step_rules { Total, can_hold, exact, is_step }
 import ./steps { Cost, Label, State, Step, steps_from }
@@ -10,6 +11,11 @@ import ./steps { Cost, Label, State, Step, steps_from }
 part proofs/readings
 
 type Costs = Map<State, Cost>
+
+// No reading that fits costs more than the ceiling.
+data Bounds { floors: Floors, ceiling: Cost }
+
+const states_per_guess = 16
 
 pub spec data Reading { steps: List<Step> }
 
@@ -165,8 +171,13 @@ pub proof fn each_word_keeps_its_list(labels: [Label], path: [Step], index: Int)
   prove is_step(state_before(path, index), labels[index], path[index])
 }
 
-// Returns, for each label, the steps that the fitting readings take there.
-pub fn fitting_steps(labels: [Label], extra_deletions: u32) -> List<List<Step>> {
+// Returns, for each label, the steps that the fitting readings take there. They're the same with
+// `is_pruned`, which does more work first so as to keep fewer states.
+pub fn fitting_steps(
+  labels: [Label],
+  extra_deletions: u32,
+  is_pruned: Bool = false,
+) -> List<List<Step>> {
   claim result.size == labels.size
 
   // **No doubt is hidden.** Every step of every reading that fits is there.
@@ -188,25 +199,85 @@ pub fn fitting_steps(labels: [Label], extra_deletions: u32) -> List<List<Step>> 
   // Some reading always fits.
   claim any reading: Reading { fits(labels, reading.steps, extra_deletions) }
 
-  reached = costs_from_start(labels)
+  bounds: Bounds? = if is_pruned { bounds_on(labels, extra_deletions) } else { none }
+  reached = costs_from_start(labels, bounds)
   best = least(reached[labels.size])
   limit = best.plus(Cost { missing: extra_deletions })
   (remaining, fitting) = costs_to_end(labels, reached, limit)
-  proof search_is_exact(labels, reached, remaining, fitting, best, limit, extra_deletions)
+  proof search_is_exact(labels, bounds, reached, remaining, fitting, best, limit, extra_deletions)
   fitting
 }
 
-// Returns the least cost of each state that can come before each label, and after the last.
-fn costs_from_start(labels: [Label]) -> List<Costs> {
-  claim is_forward_pass(labels, result)
+// Any reading gives a ceiling, and following the most promising states usually finds the best.
+fn bounds_on(labels: [Label], extra_deletions: u32) -> Bounds {
+  claim result.floors.are_for(labels) and has_room(labels, result, extra_deletions)
+
+  floors = Floors.new(labels)
+  var reached = at_start()
+  proof shows_reachable(labels, Reading { steps: [] }, 0, State {}, exact(Cost {}))
+  for index, label in labels {
+    invariant are_reachable(labels, index, reached)
+
+    next = look_ahead(reached, label)
+    proof next_is_met(labels, index, reached, next)
+    reached = most_promising(next, floors, index + 1)
+  }
+
+  Bounds { floors, ceiling: least(reached).plus(Cost { missing: extra_deletions }) }
+}
+
+fn most_promising(reached: Costs, floors: Floors, index: Int) -> Costs {
+  claim every state, spent in result { reached.get(state) == spent }
+
+  ranked = reached
+    .map((state, spent) => (state, spent, spent.plus(floors.at(index, state))))
+    .sorted_by(it => (it.2.out_of_order, it.2.missing))
+  Map.of(ranked.first_items(states_per_guess), it => (it.0, it.1))
+}
+
+fn at_start() -> Costs {
+  claim is_start(result)
 
   var start = Costs()
   start[State {}] = Cost {}
+  start
+}
 
-  var reached: List<Costs> = [start]
-  for index, label in labels { reached.push(look_ahead(reached[index], label)) }
+// Returns the least cost of each state that can come before each label, and after the last. It
+// leaves out those that can't finish within the bounds.
+fn costs_from_start(labels: [Label], bounds: Bounds?) -> List<Costs> {
+  claim is_forward_pass(labels, bounds, result)
+
+  var reached: List<Costs> = [at_start()]
+  for index, label in labels {
+    invariant is_forward_pass(labels[..index], bounds, reached)
+
+    next = look_ahead(reached[index], label)
+    spec all = next
+    kept = in_bounds(next, bounds, index + 1)
+    proof stays_in_bounds(reached[index], label, all, kept, bounds, index + 1)
+    reached.push(kept)
+  }
 
   reached
+}
+
+fn in_bounds(take reached: Costs, bounds: Bounds?, index: Int) -> Costs {
+  claim drops_only_hopeless(old reached, result, bounds, index)
+
+  known = bounds else return reached
+  var kept = Costs()
+  for state, spent in reached {
+    invariant every done, cost in kept { reached.get(done) == cost }
+    invariant every done, cost in reached {
+      _rest.has(done) or kept.get(done) == cost or is_hopeless(bounds, index, done, exact(cost))
+    }
+
+    floor = known.floors.at(index, state)
+    if spent.plus(floor).is_at_most(known.ceiling) { kept[state] = spent }
+  }
+
+  kept
 }
 
 // Returns the least cost of finishing from each state, and each label's steps. Both leave out

@@ -94,16 +94,20 @@ expect levels("") == ""
 // The rest of this file compares each label's references and costs with the model's.
 fn expect_as_model(layout: Layout, labels: Str, extra_deletions: u32) {
   declared = helpers.scheme_for(layout.declaration, labels)
-  verdicts = fitting_steps(helpers.labels_in(declared, labels), extra_deletions).map(found => {
-    Set.of(found.map(step => Verdict {
-      reference: if step.to.is_text { "text" } else { declared.say(step.to.reference) },
-      out_of_order: step.cost.out_of_order,
-      missing: step.cost.missing,
-    }))
-  })
+  expected = model.verdicts(layout, labels, extra_deletions)
+  for is_pruned in [false, true] {
+    fitting = fitting_steps(helpers.labels_in(declared, labels), extra_deletions, is_pruned)
+    verdicts = fitting.map(found => {
+      Set.of(found.map(step => Verdict {
+        reference: if step.to.is_text { "text" } else { declared.say(step.to.reference) },
+        out_of_order: step.cost.out_of_order,
+        missing: step.cost.missing,
+      }))
+    })
 
-  // The labels are there to be shown if it fails.
-  expect (labels, verdicts) == (labels, model.verdicts(layout, labels, extra_deletions))
+    // The labels are there to be shown if it fails.
+    expect (labels, verdicts) == (labels, expected)
+  }
 }
 
 table Sample | text: Str {
@@ -162,4 +166,20 @@ test "it agrees on every sequence of three labels from one family" {
 test "it agrees on every sequence of four headings and sections, wrapped or not" {
   labels = "Schedule_1 ?Schedule_1 ?Schedule_2 ?Exhibit_A ?Part_1 Article_II 1. 2."
   for index, line in model.sequences(labels, 4) { expect_as_model(:dotted, line, u32(index % 2)) }
+}
+
+type Mentions = List<u8> where it.size <= 16
+
+// The model can't list enough readings to have more states than a guess at the best one keeps.
+test "pruning drops no step from a longer run of mentions" (picks: Mentions, extra: u8) {
+  declared =
+    scheme.Scheme.parse(scheme.default_declaration, attachments: "rider 1, plan 1, annex 1")
+  words =
+    "?Rider_1 ?Rider_2 ?Plan_1 ?Plan_3 ?Annex_1 ?Annex_2 Rider_1 Plan_2 Annex_3 1. 2. a b".words()
+      .list()
+  line = "?Rider_3 ?Plan_2 ?Annex_3 " + picks.map(pick => words[Int(pick) % words.size]).join(" ")
+  labels = helpers.labels_in(declared, line)
+  (pruned, plain) =
+    (fitting_steps(labels, u32(extra % 4), true), fitting_steps(labels, u32(extra % 4)))
+  expect (line, pruned.map(found => Set.of(found))) == (line, plain.map(found => Set.of(found)))
 }

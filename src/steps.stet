@@ -50,6 +50,12 @@ pub fn steps_from(from: State, label: Label) -> List<Step> {
     if is_step(from, label, step) { result.has(step) }
   }
 
+  claim (label.setting == :same_line and from.is_text) or every place in label.places {
+    if counts(latest_for(from, place), label, place) {
+      any step in result { is_step_to(from, label, place, step) }
+    }
+  }
+
   // Every label can be read somehow, so a reading never comes to a dead end.
   claim not result.is_empty()
 
@@ -138,7 +144,7 @@ fn is_outside(outer: Place, place: Place) -> Bool {
 }
 
 // They're kept in the declared order, so that readings with the same headings share a state.
-fn remember(attachments: Frozen<List<Place>>, place: Place) -> Frozen<List<Place>> {
+pub fn remember(attachments: Frozen<List<Place>>, place: Place) -> Frozen<List<Place>> {
   claim result == remembered(attachments, place)
 
   if place.tier != :attachment { return attachments }

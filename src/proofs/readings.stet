@@ -47,10 +47,77 @@ spec fn is_next(reached: Costs, label: Label, next: Costs) -> Bool {
     and every from, spent in reached { reaches_all(from, spent, label, next) }
 }
 
-spec fn is_forward_pass(labels: [Label], reached: [Costs]) -> Bool {
-  reached.size == labels.size + 1
-    and is_start(reached[0])
-    and every index in 0..labels.size { is_next(reached[index], labels[index], reached[index + 1]) }
+spec fn is_under_ceiling(bounds: Bounds?, cost: Total) -> Bool {
+  if bounds is some(known) { is_within(cost, exact(known.ceiling), 0) } else { true }
+}
+
+spec fn is_hopeless(bounds: Bounds?, index: Int, state: State, spent: Total) -> Bool {
+  bounds is some(known) and any floor: Cost {
+    known.floors.give(index, state, floor)
+      and not is_under_ceiling(bounds, add(spent, exact(floor)))
+  }
+}
+
+spec fn is_next_in_bounds(
+  reached: Costs,
+  label: Label,
+  next: Costs,
+  bounds: Bounds?,
+  index: Int,
+) -> Bool {
+  opaque
+  is_reached(reached, label, next) and every from, spent in reached {
+    every step: Step {
+      if is_step(from, label, step) {
+        has_at_most(next, step.to, both(spent, step.weight))
+          or is_hopeless(bounds, index, step.to, both(spent, step.weight))
+      }
+    }
+  }
+}
+
+spec fn drops_only_hopeless(next: Costs, kept: Costs, bounds: Bounds?, index: Int) -> Bool {
+  (every state, spent in kept { next.get(state) == spent }) and every state, spent in next {
+    kept.get(state) == spent or is_hopeless(bounds, index, state, exact(spent))
+  }
+}
+
+proof fn more_is_hopeless(bounds: Bounds?, index: Int, state: State, spent: Total, more: Total) {
+  require is_hopeless(bounds, index, state, spent), is_within(spent, more, 0)
+  claim is_hopeless(bounds, index, state, more)
+}
+
+proof fn stays_in_bounds(
+  reached: Costs,
+  label: Label,
+  next: Costs,
+  kept: Costs,
+  bounds: Bounds?,
+  index: Int,
+) {
+  require is_next(reached, label, next), drops_only_hopeless(next, kept, bounds, index)
+  claim is_next_in_bounds(reached, label, kept, bounds, index)
+
+  prove is_reached(reached, label, kept)
+  prove every from, spent in reached {
+    every step: Step {
+      if is_step(from, label, step) {
+        has_at_most(kept, step.to, both(spent, step.weight))
+          or is_hopeless(bounds, index, step.to, both(spent, step.weight))
+      }
+    }
+  } by {
+    prove has_at_most(next, step.to, both(spent, step.weight))
+    if kept.get(step.to) != next[step.to] {
+      more_is_hopeless(bounds, index, step.to, exact(next[step.to]), both(spent, step.weight))
+    }
+  }
+}
+
+spec fn is_forward_pass(labels: [Label], bounds: Bounds?, reached: [Costs]) -> Bool {
+  reached.size == labels.size + 1 and is_start(reached[0]) and every index in 0..labels.size {
+    is_next_in_bounds(reached[index], labels[index], reached[index + 1], bounds, index + 1)
+  }
 }
 
 // The backward pass.
@@ -148,23 +215,60 @@ spec fn is_backward_pass(
     }
 }
 
-// No reading beats the costs.
+// No reading that's under the ceiling beats the costs, or is ever dropped.
 
-proof fn start_is_bounded(labels: [Label], reached: [Costs], path: [Step], index: Int) {
-  require is_forward_pass(labels, reached), reads(labels, path), 0 <= index <= labels.size
+spec fn has_true_floors(labels: [Label], bounds: Bounds?) -> Bool {
+  if bounds is some(known) { known.floors.are_for(labels) } else { true }
+}
+
+proof fn is_never_hopeless(
+  labels: [Label],
+  bounds: Bounds?,
+  path: [Step],
+  index: Int,
+  spent: Total,
+) {
+  require has_true_floors(labels, bounds), reads(labels, path), 0 <= index <= labels.size
+  require is_under_ceiling(bounds, total(path)), is_within(spent, total(path[..index]), 0)
+  claim not is_hopeless(bounds, index, state_before(path, index), spent)
+
+  if bounds is some(known) {
+    prove total(path) == add(total(path[..index]), total(path[index..]))
+    prove every floor: Cost {
+      if known.floors.give(index, state_before(path, index), floor) {
+        is_under_ceiling(bounds, add(spent, exact(floor)))
+      }
+    } by {
+      no_reading_beats_a_floor(known.floors, labels, path, index, floor)
+    }
+  }
+}
+
+proof fn start_is_bounded(
+  labels: [Label],
+  bounds: Bounds?,
+  reached: [Costs],
+  path: [Step],
+  index: Int,
+) {
+  require is_forward_pass(labels, bounds, reached), reads(labels, path), 0 <= index <= labels.size
+  require has_true_floors(labels, bounds), is_under_ceiling(bounds, total(path))
   claim has_at_most(reached[index], state_before(path, index), total(path[..index]))
   decreases index
 
   if index > 0 {
-    start_is_bounded(labels, reached, path, index - 1)
-    prove is_next(reached[index - 1], labels[index - 1], reached[index])
+    start_is_bounded(labels, bounds, reached, path, index - 1)
+    prove is_next_in_bounds(reached[index - 1], labels[index - 1], reached[index], bounds, index)
     prove is_step(state_before(path, index - 1), labels[index - 1], path[index - 1])
     prove total(path[..index]) == add(total(path[..index - 1]), exact(path[index - 1].weight))
+    spent = reached[index - 1][state_before(path, index - 1)]
+    is_never_hopeless(labels, bounds, path, index, both(spent, path[index - 1].weight))
   }
 }
 
 proof fn end_is_bounded(
   labels: [Label],
+  bounds: Bounds?,
   reached: [Costs],
   limit: Cost,
   remaining: [Costs],
@@ -172,16 +276,17 @@ proof fn end_is_bounded(
   path: [Step],
   index: Int,
 ) {
-  require is_forward_pass(labels, reached),
+  require is_forward_pass(labels, bounds, reached),
     is_backward_pass(labels, reached, limit, remaining, fitting)
   require reads(labels, path), is_within(total(path), exact(limit), 0), 0 <= index <= labels.size
+  require has_true_floors(labels, bounds), is_under_ceiling(bounds, total(path))
   claim has_at_most(remaining[index], state_before(path, index), total(path[index..]))
   claim if index < labels.size { fitting[index].has(path[index]) }
   decreases labels.size - index
 
-  start_is_bounded(labels, reached, path, index)
+  start_is_bounded(labels, bounds, reached, path, index)
   if index < labels.size {
-    end_is_bounded(labels, reached, limit, remaining, fitting, path, index + 1)
+    end_is_bounded(labels, bounds, reached, limit, remaining, fitting, path, index + 1)
     from = state_before(path, index)
     prove can_finish(reached[index][from], path[index], remaining[index + 1], limit)
     prove is_kept(from, path[index], remaining[index + 1], remaining[index], fitting[index])
@@ -234,25 +339,37 @@ proof fn reach_further(labels: [Label], index: Int, from: State, cost: Total, st
   }
 }
 
-proof fn start_is_met(labels: [Label], reached: [Costs], index: Int) {
-  require is_forward_pass(labels, reached), 0 <= index <= labels.size
-  claim every to, cost in reached[index] { is_reachable(labels, index, to, exact(cost)) }
+spec fn are_reachable(labels: [Label], index: Int, reached: Costs) -> Bool {
+  every to, cost in reached { is_reachable(labels, index, to, exact(cost)) }
+}
+
+proof fn next_is_met(labels: [Label], index: Int, reached: Costs, next: Costs) {
+  require 0 <= index < labels.size, are_reachable(labels, index, reached)
+  require is_reached(reached, labels[index], next)
+  claim are_reachable(labels, index + 1, next)
+
+  prove every from, spent in reached {
+    every step: Step {
+      if is_step(from, labels[index], step) {
+        is_reachable(labels, index + 1, step.to, both(spent, step.weight))
+      }
+    }
+  } by {
+    reach_further(labels, index, from, exact(spent), step)
+  }
+}
+
+proof fn start_is_met(labels: [Label], bounds: Bounds?, reached: [Costs], index: Int) {
+  require is_forward_pass(labels, bounds, reached), 0 <= index <= labels.size
+  claim are_reachable(labels, index, reached[index])
   decreases index
 
   if index == 0 {
     shows_reachable(labels, Reading { steps: [] }, 0, State {}, exact(Cost {}))
   } else {
-    start_is_met(labels, reached, index - 1)
-    prove is_next(reached[index - 1], labels[index - 1], reached[index])
-    prove every from, spent in reached[index - 1] {
-      every step: Step {
-        if is_step(from, labels[index - 1], step) {
-          is_reachable(labels, index, step.to, both(spent, step.weight))
-        }
-      }
-    } by {
-      reach_further(labels, index - 1, from, exact(spent), step)
-    }
+    start_is_met(labels, bounds, reached, index - 1)
+    prove is_next_in_bounds(reached[index - 1], labels[index - 1], reached[index], bounds, index)
+    next_is_met(labels, index - 1, reached[index - 1], reached[index])
   }
 }
 
@@ -308,6 +425,7 @@ proof fn end_is_met(
 
 proof fn step_is_met(
   labels: [Label],
+  bounds: Bounds?,
   reached: [Costs],
   limit: Cost,
   remaining: [Costs],
@@ -315,12 +433,12 @@ proof fn step_is_met(
   index: Int,
   step: Step,
 ) {
-  require is_forward_pass(labels, reached),
+  require is_forward_pass(labels, bounds, reached),
     is_backward_pass(labels, reached, limit, remaining, fitting)
   require 0 <= index < labels.size, fitting[index].has(step)
   claim has_reading(labels, index, step, exact(limit))
 
-  start_is_met(labels, reached, index)
+  start_is_met(labels, bounds, reached, index)
   prove every from, spent in reached[index] {
     if is_step(from, labels[index], step) and can_finish(spent, step, remaining[index + 1], limit) {
       has_reading(labels, index, step, exact(limit))
@@ -338,23 +456,59 @@ proof fn step_is_met(
 
 // The readings that fit are just those within the limit.
 
-proof fn best_is_least(labels: [Label], reached: [Costs], best: Cost) {
-  require is_forward_pass(labels, reached), is_least(reached[labels.size], best)
+// Some reading would still be under the ceiling with the extra deletions.
+spec fn has_room(labels: [Label], bounds: Bounds?, extra_deletions: Int) -> Bool {
+  bounds is none or any guess: Reading {
+    reads(labels, guess.steps) and is_under_ceiling(bounds, add(total(guess.steps), Total {
+      out_of_order: 0,
+      missing: extra_deletions,
+    }))
+  }
+}
+
+proof fn best_is_least(
+  labels: [Label],
+  bounds: Bounds?,
+  reached: [Costs],
+  best: Cost,
+  extra_deletions: Int,
+) {
+  require has_true_floors(labels, bounds),
+    has_room(labels, bounds, extra_deletions),
+    extra_deletions >= 0
+  require is_forward_pass(labels, bounds, reached), is_least(reached[labels.size], best)
   claim every other: Reading {
     if reads(labels, other.steps) { is_within(exact(best), total(other.steps), 0) }
-  } by {
-    start_is_bounded(labels, reached, other.steps, labels.size)
   }
+
+  claim is_under_ceiling(bounds, add(exact(best), Total {
+    out_of_order: 0,
+    missing: extra_deletions,
+  }))
 
   claim any cheapest: Reading {
     reads(labels, cheapest.steps) and total(cheapest.steps) == exact(best)
   }
 
-  start_is_met(labels, reached, labels.size)
+  prove every other: Reading {
+    if reads(labels, other.steps) and is_under_ceiling(bounds, total(other.steps)) {
+      is_within(exact(best), total(other.steps), 0)
+    }
+  } by {
+    start_is_bounded(labels, bounds, reached, other.steps, labels.size)
+  }
+
+  prove is_under_ceiling(bounds, add(exact(best), Total {
+    out_of_order: 0,
+    missing: extra_deletions,
+  }))
+
+  start_is_met(labels, bounds, reached, labels.size)
 }
 
 proof fn search_is_exact(
   labels: [Label],
+  bounds: Bounds?,
   reached: [Costs],
   remaining: [Costs],
   fitting: [List<Step>],
@@ -362,9 +516,10 @@ proof fn search_is_exact(
   limit: Cost,
   extra_deletions: Int,
 ) {
-  require is_forward_pass(labels, reached),
+  require is_forward_pass(labels, bounds, reached),
     is_backward_pass(labels, reached, limit, remaining, fitting)
   require is_least(reached[labels.size], best), extra_deletions >= 0
+  require has_true_floors(labels, bounds), has_room(labels, bounds, extra_deletions)
   require limit.out_of_order == best.out_of_order, limit.missing == best.missing + extra_deletions
   claim every reading: Reading {
     if fits(labels, reading.steps, extra_deletions) {
@@ -382,7 +537,7 @@ proof fn search_is_exact(
 
   claim any reading: Reading { fits(labels, reading.steps, extra_deletions) }
 
-  best_is_least(labels, reached, best)
+  best_is_least(labels, bounds, reached, best, extra_deletions)
 
   prove every reading: Reading {
     if fits(labels, reading.steps, extra_deletions) {
@@ -390,13 +545,13 @@ proof fn search_is_exact(
     }
   } by {
     prove every index in 0..labels.size { fitting[index].has(reading.steps[index]) } by {
-      end_is_bounded(labels, reached, limit, remaining, fitting, reading.steps, index)
+      end_is_bounded(labels, bounds, reached, limit, remaining, fitting, reading.steps, index)
     }
   }
 
   prove every index in 0..labels.size {
     every step in fitting[index] { has_reading(labels, index, step, exact(limit)) }
   } by {
-    step_is_met(labels, reached, limit, remaining, fitting, index, step)
+    step_is_met(labels, bounds, reached, limit, remaining, fitting, index, step)
   }
 }
