@@ -7,9 +7,7 @@
 // forgotten only affects the speed.
 import ./readings { is_within, reads, state_before, total }
 import ./scheme { Place }
-import ./step_rules {
-  Total, cost_at, counts, exact, is_step, is_step_to, latest_for, remembered, weight_at,
-}
+import ./step_rules { Total, counts, exact, is_step, is_step_to, latest_for, remembered, weight_at }
 import ./steps { Cost, Label, State, Step, remember, steps_from }
 
 part proofs/floors
@@ -48,8 +46,6 @@ pub fn Floors.new(labels: [Label]) -> Floors {
 
   var layers = outlines_reached(labels)
   for index in reverse 0..labels.size {
-    invariant layers.size == labels.size + 1
-    invariant every _, floor in layers[labels.size].floors { floor == Cost {} }
     invariant every done in index..labels.size {
       are_below(layers[done].floors, labels[done], layers[done + 1].floors)
     }
@@ -144,17 +140,11 @@ fn rough_steps(from: State, label: Label) -> List<Step> {
       }
     }
   } by {
-    prove has_exact_steps(from, label, result) and has_free_steps(from, label.places, result)
     has_rough_step(from, state, label, step, result)
   }
 
   var found = steps_from(from, label)
-  spec exact_steps = found
-  prove has_exact_steps(from, label, found)
-  for at, place in label.places {
-    invariant every step in exact_steps { found.has(step) }
-    invariant has_free_steps(from, label.places[..at], found)
-
+  for place in label.places {
     if place.tier == :attachment and not has_word(from.attachments, place) {
       to = State { reference: [place], attachments: remember(from.attachments, place) }
       found.push(Step { to })

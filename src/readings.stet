@@ -250,8 +250,6 @@ fn costs_from_start(labels: [Label], bounds: Bounds?) -> List<Costs> {
 
   var reached: List<Costs> = [at_start()]
   for index, label in labels {
-    invariant is_forward_pass(labels[..index], bounds, reached)
-
     next = look_ahead(reached[index], label)
     spec all = next
     kept = in_bounds(next, bounds, index + 1)

@@ -71,7 +71,6 @@ proof fn remembering_keeps_an_outline(rough: [Place], attachments: [Place], plac
           == with_word(remembered(attachments, place), level)
     } by {
       remembering_changes_one_word(rough, place, level)
-      remembering_changes_one_word(attachments, place, level)
     }
   }
 }
@@ -84,7 +83,6 @@ proof fn only_its_word_is_weighed(attachments: [Place], label: Label, place: Pla
   claim counts(attachments, label, place) == counts(own, label, place)
 
   first_with_word(attachments, place.level)
-  prove cost_at(attachments, place) == cost_at(own, place)
 }
 
 proof fn first_with_word(attachments: [Place], level: Int) {
@@ -134,7 +132,6 @@ proof fn has_rough_step(from: State, state: State, label: Label, step: Step, fou
 
   if step.to.is_text or label.places.is_empty() {
     rough = Step { to: State { ..from, is_text: step.to.is_text } }
-    prove is_step(from, label, rough)
     prove stands_for(rough, step)
   } else {
     prove not (label.setting == :same_line and from.is_text)
@@ -144,16 +141,14 @@ proof fn has_rough_step(from: State, state: State, label: Label, step: Step, fou
       }
     } by {
       remembering_keeps_an_outline(from.attachments, state.attachments, place)
-      if place.tier != :attachment {
-        prove counts(latest_for(from, place), label, place)
-      } else if every other in from.attachments { other.level != place.level } {
-        prove step.to.reference == [place]
-      } else {
-        prove not with_word(from.attachments, place.level).is_empty()
-        only_its_word_is_weighed(from.attachments, label, place)
-        only_its_word_is_weighed(state.attachments, label, place)
-        prove counts(latest_for(from, place), label, place)
-        prove weight_at(from.attachments, place) == weight_at(state.attachments, place)
+      if place.tier == :attachment {
+        // Its word is either forgotten, and has a free step, or weighs the same in both.
+        if every other in from.attachments { other.level != place.level } {
+          prove step.to.reference == [place]
+        } else {
+          only_its_word_is_weighed(from.attachments, label, place)
+          only_its_word_is_weighed(state.attachments, label, place)
+        }
       }
     }
   }
@@ -212,18 +207,13 @@ proof fn floors_bound_the_rest(layers: [Layer], labels: [Label], path: [Step], i
 
   decreases labels.size - index
 
-  prove total(path[index..]).out_of_order >= 0 and total(path[index..]).missing >= 0
-
   if index < labels.size {
     floors_bound_the_rest(layers, labels, path, index + 1)
-    prove are_below(layers[index].floors, labels[index], layers[index + 1].floors)
-    prove is_step(state_before(path, index), labels[index], path[index])
     prove every rough, floor in layers[index].floors {
       if is_outline(rough, state_before(path, index)) {
         is_within(exact(floor), total(path[index..]), 0)
       }
     } by {
-      prove is_below(rough, floor, labels[index], layers[index + 1].floors)
       prove is_below_step(floor, path[index], layers[index + 1].floors)
     }
   }

@@ -82,11 +82,6 @@ spec fn drops_only_hopeless(next: Costs, kept: Costs, bounds: Bounds?, index: In
   }
 }
 
-proof fn more_is_hopeless(bounds: Bounds?, index: Int, state: State, spent: Total, more: Total) {
-  require is_hopeless(bounds, index, state, spent), is_within(spent, more, 0)
-  claim is_hopeless(bounds, index, state, more)
-}
-
 proof fn stays_in_bounds(
   reached: Costs,
   label: Label,
@@ -98,7 +93,6 @@ proof fn stays_in_bounds(
   require is_next(reached, label, next), drops_only_hopeless(next, kept, bounds, index)
   claim is_next_in_bounds(reached, label, kept, bounds, index)
 
-  prove is_reached(reached, label, kept)
   prove every from, spent in reached {
     every step: Step {
       if is_step(from, label, step) {
@@ -108,9 +102,6 @@ proof fn stays_in_bounds(
     }
   } by {
     prove has_at_most(next, step.to, both(spent, step.weight))
-    if kept.get(step.to) != next[step.to] {
-      more_is_hopeless(bounds, index, step.to, exact(next[step.to]), both(spent, step.weight))
-    }
   }
 }
 
@@ -233,7 +224,6 @@ proof fn is_never_hopeless(
   claim not is_hopeless(bounds, index, state_before(path, index), spent)
 
   if bounds is some(known) {
-    prove total(path) == add(total(path[..index]), total(path[index..]))
     prove every floor: Cost {
       if known.floors.give(index, state_before(path, index), floor) {
         is_under_ceiling(bounds, add(spent, exact(floor)))
