@@ -4,33 +4,38 @@
 None.
 
 ## Rules that must always hold
-1. Every labeled paragraph keeps its text, invisible characters included, and its place in the order.
+They're about the labels and headings that are found. README.md lists those that stay text with no
+warning, and those that are wrongly found.
+
+1. Every labeled paragraph keeps its text, exactly as written, and its place in the order.
 2. If exactly one reading fits the declared scheme, I hear that reading.
 3. If several readings fit, I'm told so in words, and I hear every reference that they give.
 4. I never hear a reference that no fitting reading gives.
 5. If the old aid told me a different reference, I hear about it. With `--brief`, one that only lacked
    its headings may just be counted.
-6. A label that's out of order, or isn't in the scheme, is never passed over in silence.
-7. No label is taken as text without my being told, and if it could be either, I hear both.
-8. A list that starts again is never passed over in silence.
-9. A reference names the attachment and divisions that its paragraph is in, and nothing from before
-   that attachment's heading.
+6. A label that's out of order in a fitting reading, or isn't in the scheme, is never passed over in
+   silence.
+7. No label that's found is taken as text without my being told, and if it could be either, I hear both.
+8. A list that starts again in a fitting reading is never passed over in silence.
+9. A reference names the latest attachment, and the divisions that its paragraph is in, and nothing from
+   before that attachment's heading.
 10. If a heading could be running text, and both readings fit, I hear both references for each
     paragraph that it would move.
 11. Without `--attachments`, `--divisions` and `--start`, no line is a heading and none is skipped.
 12. Each entry that `--brief` drops is counted exactly once, and nothing else is.
 13. Without `--brief`, no entry is dropped, and no heading has a count.
 14. An invisible character never changes a reference, a doubt or a warning.
+15. No fitting reading is dropped to save memory.
 
 ## Other rules
 - A reading fits when no other needs fewer missing paragraphs, since otherwise even (h) (i) (j) would
   be in doubt. `--extra-deletions` widens the doubt, and is 0 by default.
-- No fitting reading is dropped to save memory, however long a list is.
 - If no reading keeps the labels in order, as with a repeated label, the readings with the fewest
   labels out of order are used, and those labels are announced.
 - A list starts again when it goes back to 1, a, A, i or I from any later label, even an inserted one
   such as (ia). That's weighed as one missing paragraph, for `--extra-deletions` too. But I hear that
-  the label is out of order, and of no gap. (i) straight after (i) is an ordinary repeat.
+  the label is out of order, and of no gap. (i) straight after (i) is an ordinary repeat, unless
+  one of them can be read at another level.
 - Some meanings are rare: Roman numerals from 50, doubled letters, and inserted letters from i on, as
   in (hi). Beside a commoner meaning of the same label, one counts only if it's in order, and either
   at most five paragraphs are missing before it or its list is already among rare labels. So a
@@ -47,7 +52,8 @@ None.
 - A label starts a line, or follows another label at the start of one. It looks like (h), h), h., 4.,
   4.1, Section 4, Sec. 4 or § 4. The first two are "in brackets". A bare 4 isn't a label, and nor is
   "Article 4" unless that word is declared. One that follows another is in brackets, or is "a." or
-  "i.", so "(a) A. Smith" has just one.
+  "i.", so "(a) A. Smith" has just one. After the dot of h. or 4. comes white space, a round bracket, a
+  dash or the document's end.
 - Two labels, each in a pair of brackets and joined by a comma, "and", "to" or "through", both count if
   the next word on their line is Repealed, Revoked, Reserved, Omitted or Deleted. They may follow other
   labels, as in "4. (a) to (c) Repealed". The joining word is in small letters, and is the first
@@ -56,11 +62,13 @@ None.
 - The title before a list's first label, as in "4. Rent. (a) Pay", ends at its first dot, even one in
   "3.1" or "Mr.". Only spaces may come between that label and the capital, quotation mark or label
   after it, so "See paras. (a)-(c)" and "4. Rent. (a). Pay" have none.
-- 4.1 and Section 4 are labels only at a line's end, or before a capital of any alphabet, an opening
-  bracket or quotation mark, a dot, colon or dash, or the a or i that starts a list. So "4.1 million"
-  and "Section 4 of the Act" are text. The exception is a decimal with a space after it, whose part
-  before the first point is written just as in the nearest earlier number label without brackets. So
-  "4.1 to pay" is a label after 4 or 4.3, but not after 4A or 04.
+- 4.1 and Section 4 are labels only at a line's end, or before a colon, an en or em dash, or a dot and a
+  space. Or else a space follows, and then a hyphen, a capital of any alphabet, an opening bracket or
+  quotation mark, or the a or i that starts a list. So "4.1 million" and "Section 4 of the Act" are text.
+  The exception is a decimal with a space after it, whose part before the first point is written just as
+  in the nearest earlier number label without brackets. So "4.1 to pay" is a label after 4 or 4.3, but not
+  after 4A or 04.
+- The only opening quotation marks are ", ', “ and ‘.
 - In a label or a heading, or after it, U+2010, U+2011 and U+2012 count as a hyphen. So does an en dash
   between a label's last letter or digit and a digit, as in "78j–1", but not in "4.–30 days".
 - U+2015 and two hyphens count as an em dash. So does one hyphen straight before an opening round bracket,
@@ -106,9 +114,10 @@ None.
 - Readings that sound the same aren't a doubt. Two levels can't have the same name.
 - The old aid finds the same labels. It's given the declared scheme, and picks the outermost level that
   suits its guess. It spells a label that it can't read there, as in "paragraph x l v i i i".
-- A heading's word is declared by `--attachments` or `--divisions`, in letters of any alphabet and in
-  any case, and is said in small letters. An empty declaration is refused, and so is a word that's
-  "section", a level's name, or declared twice, even once in each option.
+- A heading's word is declared by `--attachments` or `--divisions`, in any case, and is said in small
+  letters. It's only found with those same letters or their capitals, accents and all, and never if it was
+  declared with İ. An empty declaration is refused, and so is a word that has a separate accent or vowel
+  sign, or is "section", a level's name, or declared twice, even once in each option.
 - A heading is that word, written like Schedule or SCHEDULE at a line's start, then spaces and a label,
   and then whatever may follow "Section 4". The label is a number, one capital letter, or a capital
   numeral in its standard spelling. A number takes the insertions that a section's does. A letter or

@@ -85,7 +85,10 @@ it get the wrong reference. With `--all`, you can hear that it has no announceme
 - "3.1 to pay" where that nearest number isn't a 3, even if it's just a wrapped "7." in section 3
 - any other label after words on its line, as in "4. Rent. (a) pay" or "4. Rent: (a) Pay"
 - "(b)." with no space and visible text after it on its line
-- "ha)", and the A of "4. A. Rent"
+- "ha)", the A of "4. A. Rent", and "§ 1395aaa.", which adds three letters
+- "2.Term", "1.1(a) Insure", "(e): Pay", "(b)* Pay" and "Section 2 «Term»"
+- "[F1(aa) Insure", "[(h)]" and "[Section 4]", and the (a) of "4. [(a) Repealed]"
+- "(a), (b), (c) Repealed", and the (h) of "(b) TO (h) REPEALED"
 - a label after an unusual line break, such as U+2028 or a form feed, since only LF and CR end a line
 
 ## Headings
@@ -120,6 +123,11 @@ These headings stay text, without a warning, and the paragraphs under them get t
   point, as in "Schedule 1-A"
 - a label before a small word or a comma, as in "Schedule 2 of the Act" and "Exhibit A to the Lease",
   or with a bracket straight after it, as in "Schedule 1(a)"
+- a title that starts with a number, as in "SCHEDULE 1 2027 PREMISES"
+- a word declared with the Turkish İ, as in "LİSTE", or one whose capitals drop an accent, as "ΜΕΡΟΣ" does
+  under `μέρος 1`
+- a word whose accent is a separate character, as it can be in "APÉNDICE". A declared word with such a
+  mark is refused, and so are most words in Hindi and Tamil.
 
 ## Wrapped lines
 A sentence can wrap just before something that looks like a label, as in "added under section" and
@@ -148,6 +156,21 @@ the paragraphs after it. A real heading straight after a line such as "Form of n
 text if that needs fewer missing paragraphs, as a last Schedule 3 after Schedule 1 can. A blank line
 before a real heading settles it.
 
+## Other limits
+Each of these can give a wrong reference with no doubt announced.
+- A wrapped label with fewer than twenty paragraphs missing before it gets no entry for that, as with
+  "3.5 per cent" in section 3.
+- A repeated (i) or (v) may be read as a letter after a gap, and not called out of order. In (a), (i), (i),
+  (ii), the first (i) is paragraph i.
+- Quoted provisions, as in an amending act, are taken for the document's own, and one that starts with a
+  quotation mark is missed.
+- Attachments don't nest, so an exhibit's own Schedule 1 is just "schedule one".
+- `--brief` makes a wrong heading harder to notice, since all that it moves may just be counted.
+- A repeated option replaces the earlier one in silence, so give all the attachments in one.
+- A scheme can't tell "i)" from "(i)", or "1)" from "(1)".
+- If two levels are written the same way and the document skips one, the wrong one may be chosen. Under
+  `clause 1., subclause 1., paragraph (a)`, clauses that only have paragraphs are called subclauses.
+
 ## How sure it is
 The proofs start from the labels that were found, and show that the answers follow the rules above.
 They can't show that a label wasn't missed, or that a reading that fits is what the author meant.
@@ -171,7 +194,8 @@ Weighing a label:
 
 The references:
 - Some reading always fits. A label in the scheme gets every reference that a fitting reading gives it,
-  and no other. So if exactly one reading fits, it's the one chosen.
+  and no other. So if exactly one reading fits, it's the one chosen. None that fits is dropped to save
+  memory.
 - If a heading fits both as a heading and as text, each paragraph that it would move gets both references.
 - A reference names just the paragraph and those that it's still inside, from the outermost in, each by
   its level's name and its label.
@@ -207,8 +231,8 @@ The pieces that the Python module returns add up to exactly the document.
 ### Only tested
 The proofs take these as given:
 - reading the document, the options, the scheme and the declared headings
-- finding the labels and headings, skipping the lines before `--start`, and finding the lines that may
-  be running text
+- finding the labels and headings, whatever their dashes and in repeals too, skipping the lines before
+  `--start`, and finding the lines that may be running text
 - what each label can mean: its number, what was added to it, its words, whether it's rare, and which
   meaning comes first
 - the level that the old aid guesses, that it guesses none for a heading, and how it spells a label
@@ -216,6 +240,8 @@ The proofs take these as given:
 - line numbers
 
 These are only tested too:
+- that invisible characters change nothing
+- that leases with many wrapped mentions are quick. The memory in Size, below, was measured by hand.
 - the words after "It begins", the error messages and the exit codes
 - that what `--brief` takes for a paragraph's headings is all of them, and nothing else
 - that the answers without `--attachments`, `--divisions` and `--start` are as they were
@@ -234,7 +260,16 @@ numbered paragraphs of five items each take 130 MB, and 400 take 2 GB.
 Wrapped lines cost little, unless section after section starts on a line that may be running text.
 The cost then grows with the square of that run, and 2,000 such sections in a row take about 600 MB.
 
-Headings cost little too, unless many attachments with different words may be running text. The cost
-then multiplies for each word. 100 schedules and 100 exhibits that take turns, all on such lines, take
-160 MB, and 200 of each take 1.2 GB. A lease of 2,300 paragraphs with 120 wrapped mentions of ten
-schedules, ten exhibits and ten annexes takes about 550 MB.
+Wrapped mentions of attachments usually cost little, however many words there are. A lease of 160
+sections that each mention one of 40 attachments, in five words, takes about 0.2 seconds and 20 MB, also
+with a few paragraphs deleted. These still cost a lot:
+- Many different headings that may all be running text, where the cost grows with the square of their
+  number. 1,000 schedules and 1,000 exhibits that take turns take 4 seconds and 1 GB.
+- Wrapped mentions of divisions, which multiply with each other and with those of attachments. An act of
+  1,000 sections that each mention a schedule, a part or a chapter takes 5 seconds and 1.9 GB.
+- A label out of order that a wrapped mention such as "Schedule 1." could put right, though that
+  schedule's real heading comes later. With a section's number repeated just there, that lease takes 15
+  seconds and 2 GB in four words, and far more in five.
+- A large `--extra-deletions`. That lease takes 400 MB with 50, and several gigabytes with 100.
+- A table of contents that isn't passed by `--start`. One that lists a single attachment of each word
+  takes that lease to 1 second and 200 MB, and each further word doubles that.

@@ -1,4 +1,6 @@
 # Reviews
+Each describes the program as it was. Bugs 1, 2, 4 and 5 have since been fixed, repeals are read, and a
+great leap is reported. README.md gives the rest as limits.
 
 ## 2027-01-09, after `--brief` was added
 I tried headings, wrapped lines, repeats, rare labels, odd characters and line endings, the limits of
