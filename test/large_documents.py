@@ -108,3 +108,13 @@ assert len(entries) - len(brief) == 80_000
 pair = "SCHEDULE {0}\n1. The rent\nEXHIBIT A-{0}\n1. The date\n"
 summary = run("EXHIBIT A\n" + "".join(map(pair.format, range(1, 101))), *headings)[0]
 assert summary.endswith("401 references have changed. No reference is in doubt."), summary
+
+# Every section has an en dash, two repeals, invisible characters and a great leap.
+section = "§ {}–1--Audits\n(a)\u200b Pay.\n[(b) Repealed]\n(c) to (h) [Re\u00adpealed]\n(i) Keep.\n(j) File any\n(tax) due.\n"
+entries = run("".join(section.format(number) for number in range(1, 25_001)))
+assert entries[0] == ("Checked 200,000 labeled paragraphs. 25,000 references have changed. "
+                      "No reference is in doubt."), entries[0]
+assert all("dash one, paragraph i. The old aid said" in entry for entry in entries[1::2])
+assert [entry.partition("dash one, ")[2] for entry in entries[2::2]] == 25_000 * [
+    "paragraph t a x. This assumes that 34 paragraphs are missing before it. It begins: due."
+]
