@@ -961,3 +961,114 @@ test "--brief keeps the entry of a great leap, and doesn't count it" with scenar
     """
   expect_report("--brief --attachments 'schedule 1, exhibit A'", input, expected)
 }
+
+test "one extra deletion puts an i after g in doubt" with scenarios {
+  input = "1. Duties\n(g) Pay.\n(i) Insure.\n2. Term\n"
+  expected = """
+    Checked 4 labeled paragraphs. No reference has changed. 1 reference is in doubt.
+    Line 3 is in doubt. It could be section one, paragraph i. Or it could be section one, paragraph g, item one. The old aid said section one, paragraph g, item one. It begins: Insure.
+
+    """
+  with_tool(() => {
+    scenarios.write_file("lease.txt", input)
+    expect run_command("--extra-deletions 1 lease.txt") == CommandResult { stdout: expected }
+  })
+}
+
+test "--all reads out a document that has no labels" with scenarios {
+  input = "Dear Ann,\nSee (a) above.\n"
+  expect_report("--all", input, "Found no labeled paragraphs.\n{input}")
+}
+
+test "labels outside the scheme are counted, described and quoted" with scenarios {
+  input = """
+    1. Rent
+    (a) Pay.
+    (A) — .5% of the rent is due on each quarter day.
+    b. Repair;
+    (b) Insure.
+
+    """
+  expected = """
+    Checked 5 labeled paragraphs. No reference has changed. No reference is in doubt. 2 labels are not in the numbering scheme.
+    Line 3 has the label A in brackets, which is not in the numbering scheme. It has no reference of its own. It begins: .5% of the rent is due on each.
+    Line 4 has the label b without brackets, which is not in the numbering scheme. It has no reference of its own. It begins: Repair.
+
+    """
+  expect_report("", input, expected)
+}
+
+test "--start, line numbers and running text agree on where lines end" with scenarios {
+  input =
+    "1. Contents\r\u{200b}\n2. Index\r1. Rent\r(h) Pay under section\r7. Then stop.\r\u{200b}\n"
+      + "(i) Insure.\r\n(j) Keep.\n"
+  expected = """
+    Checked 5 labeled paragraphs. 3 references have changed. No reference is in doubt.
+    Line 5 is part of the sentence before it. The old aid said section seven. It begins: Then stop.
+    Line 6 is section one, paragraph i. The old aid said section seven, item one. It begins: Insure.
+    Line 7 is section one, paragraph j. The old aid said section seven, paragraph j. It begins: Keep.
+
+    """
+  expect_report("--start 3", input, expected)
+}
+
+test "a level's name of two words only leads into running text with both" with scenarios {
+  input = """
+    1. Costs
+    (a) Pay as in Sub\u{2011}Limbs
+    (e) and (f).
+    (b) Repair under this limb
+    (d) Insure.
+
+    """
+  expected = """
+    Checked 5 labeled paragraphs. 1 reference has changed. No reference is in doubt.
+    Line 3 is part of the sentence before it. The old aid said section one, sub limb e. It begins: and (f).
+
+    """
+  expect_report("--scheme 'section 1., sub limb (a)'", input, expected)
+}
+
+test "aa follows z, za comes before a, and a repeated c is out of order" with scenarios {
+  input = """
+    1. Terms
+    (y) Pay.
+    (z) Keep.
+    (aa) Mend.
+    (bb) Paint.
+    2. Duties
+    (za) Ask.
+    (a) Pay.
+    (c) Mend.
+    (c) Paint.
+
+    """
+  expected = """
+    Checked 10 labeled paragraphs. No reference has changed. No reference is in doubt. 1 label may be out of order, so the references nearby may be wrong.
+    Line 2 is section one, paragraph y. This assumes that 24 paragraphs are missing before it. It begins: Pay.
+    Line 10 is section two, paragraph c. Its label is out of order. It begins: Paint.
+
+    """
+  expect_report("", input, expected)
+}
+
+test "--brief counts the paragraphs around a label out of order and a doubt" with scenarios {
+  input = """
+    SCHEDULE 1
+    1. Yard
+    (a) Gate.
+    (a) Bins.
+    2. Roof
+    (h) Tiles.
+    (i) Gutters.
+
+    """
+  expected = """
+    Checked 7 labeled paragraphs. 6 references have changed. 1 reference is in doubt. 1 label may be out of order, so the references nearby may be wrong.
+    Line 1 is schedule one. Under it, 4 paragraphs only add headings to what the old aid said.
+    Line 4 is schedule one, section one, paragraph a. The old aid said section one, paragraph a. Its label is out of order. It begins: Bins.
+    Line 7 is in doubt. It could be schedule one, section two, paragraph i. Or it could be schedule one, section two, paragraph h, item one. The old aid said section two, paragraph h, item one. It begins: Gutters.
+
+    """
+  expect_report("--brief --attachments 'schedule 1'", input, expected)
+}
