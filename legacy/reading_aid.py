@@ -2,6 +2,12 @@
 
 The guess looks at one label at a time, so it always takes (i) for a Roman numeral. Leave that as
 it is: the command compares its own answers with this guess, to say which references have changed.
+
+A line's first label has one of the forms under "The forms of a label", below. Another can follow it
+on its line in three ways, which are under "Later labels on a line".
+
+Here a heading is always a declared word and its label, as in "SCHEDULE 1". "Section 4" is an ordinary
+label, and the words that name a paragraph, such as the "Rent." of "4. Rent. (a) Pay", are its title.
 """
 
 import re
@@ -24,13 +30,18 @@ class Paragraph(NamedTuple):
     label_end: int = 0  # where the label ends in the text, before its punctuation
 
 
+# Characters.
+
 _SPACE = r"[^\S\r\n]"
+_LETTER = r"[^\W\d_]"
 _CAPITALS = "".join(filter(str.isupper, map(chr, range(0x20000))))  # Unicode has none above that.
 _INVISIBLES = "".join(  # Unicode has none in its other planes.
     c for c in map(chr, [*range(0x20000), *range(0xE0000, 0xE1000)]) if unicodedata.category(c) == "Cf"
 )
 _INVISIBLES += "".join(map(chr, range(0x13439, 0x13440)))  # These are newer than Python 3.11.
 _QUOTES = "\"'“‘"
+
+# How a label is spelled, without its punctuation.
 
 # b, bb, bbb and so on. "bb*" is quicker to rule out than "b+".
 _REPEATED_LETTER = "|".join(f"{letter}{letter}*" for letter in string.ascii_letters)
@@ -50,58 +61,98 @@ _BARE_LABEL = (
     r"|(?:x[lc]?|[ivl])[ivx]*|(?:X[LC]?|[IVL])[IVX]*)"
 )
 
+_DECIMAL = r"[0-9]+[A-Z]{0,2}(?:\.[0-9]+[A-Z]{0,2})+"
+
 # After a declared word, letters are never inserted after letters, as in "SCHEDULE OF RATES".
 _NUMERAL = r"(?=[IVXLCDM])M*+(?:CM|CD|D?C{0,3})(?:XC|XL|L?X{0,3})(?:IX|IV|V?I{0,3})"
 _HEADING_LABEL = rf"{_NUMBER}|(?:[A-Z]|{_NUMERAL})(?:[-.]?{_NUMBER})?"
 
-# Plain text writes a dash as two hyphens. One may join an insertion, as in "Schedule 1-A" or
-# "Part 2-III", so it's only a dash before a bracket or a title's first word.
-_LETTER = r"[^\W\d_]"
-_HYPHEN_AS_DASH = re.compile(rf"-(?=[-(]|(?!{_NUMERAL}(?!{_LETTER}))[{_CAPITALS}]{_LETTER}{{2}})")
-_EN_DASH_AS_HYPHEN = re.compile(r"–(?<=[0-9A-Za-z]–)(?=[0-9])")  # as in "§ 78j–1"
+# The forms of a label.
+#
+# Each has a group, named for the form, that holds the label's spelling. No group may close after that
+# one, since `match.lastgroup` is how the code tells which form a pattern has matched.
 
-# What follows a heading. It tells "Section 4 Rent" from "Section 4 of the Act", and "4.1 Rent"
-# from "4.1 million".
+# A title or the line's end. It tells "Section 4 Rent" from "Section 4 of the Act", and "4.1 Rent" from
+# "4.1 million".
 _TITLE_START = rf"(?:[{_CAPITALS}{_QUOTES}\[(]|[ai][.)]\s)"
-_TITLE = (
+_BEFORE_TITLE = (
     rf"(?=\.?{_SPACE}*(?:[\r\n]|\Z)|\.?{_SPACE}+{_TITLE_START}|\.\s|\.?{_SPACE}*[:–—]|{_SPACE}+-)"
 )
+_BEFORE_DOT = r"(?=\.(?:[\s(–—]|\Z))"
 
-_BRACKETED = rf"(?:(?P<open>\()|(?={_BARE_LABEL}\)))(?P<bracketed>{_NUMBER}|{_LETTERS})\)"
-_DECIMAL = r"[0-9]+[A-Z]{0,2}(?:\.[0-9]+[A-Z]{0,2})+"
-_DOT = r"(?=\.(?:[\s(–—]|\Z))"
-_FIRST_LABEL = (
-    rf"{_BRACKETED}"
-    rf"|(?:Section|SECTION|Sec\.|SEC\.|§){_SPACE}*(?P<section>{_NUMBER}){_TITLE}"
-    rf"|(?P<decimal>{_DECIMAL}){_TITLE}"
-    rf"|(?P<untitled>{_DECIMAL})(?={_SPACE})"
-    rf"|(?P<dotted>{_BARE_LABEL}){_DOT}"
+_PAIRED = rf"\((?P<paired>{_NUMBER}|{_LETTERS})\)"  # (h)
+_CLOSED = rf"(?P<closed>{_BARE_LABEL})\)"  # h)
+_BRACKETED_FORMS = {"paired", "closed"}
+
+# A line's first label has the first of these that matches, or else is a heading.
+_FIRST_FORMS = [
+    _PAIRED,
+    _CLOSED,
+    rf"(?:Section|SECTION|Sec\.|SEC\.|§){_SPACE}*(?P<section>{_NUMBER}){_BEFORE_TITLE}",  # § 4 Rent
+    rf"(?P<titled_decimal>{_DECIMAL}){_BEFORE_TITLE}",  # 4.1 Rent
+    rf"(?P<untitled_decimal>{_DECIMAL})(?={_SPACE})",  # 4.1 to pay
+    rf"(?P<dotted>{_BARE_LABEL}){_BEFORE_DOT}",  # h.
+]
+
+
+def _heading_form(written_words):  # SCHEDULE 1
+    word = "|".join(map(re.escape, written_words))
+    return rf"(?P<word>{word}){_SPACE}++(?P<heading>{_HEADING_LABEL}){_BEFORE_TITLE}"
+
+
+# Later labels on a line.
+#
+# Each pattern starts where the label before ends. Its `gap` is the rest of that label's paragraph.
+
+# "4. (a)(i)". Only a. and i. count before a dot here. The rest are often wording, as in "(a) A. Smith"
+# or "(b) 30."
+_PUNCTUATION = rf"(?:[.–—-]|{_SPACE})*"
+_STRAIGHT_AFTER = re.compile(
+    rf"(?P<gap>{_PUNCTUATION})(?:{_PAIRED}|{_CLOSED}|(?P<dotted>[ai]){_BEFORE_DOT})"
 )
 
-# After another label, only a. and i. count before a dot. The rest are often wording, as in
-# "(a) A. Smith" or "(b) 30."
-_BETWEEN = rf"(?:[.–—-]|{_SPACE})*"
-_NEXT_LABEL = re.compile(rf"{_BETWEEN}(?P<start>)(?:{_BRACKETED}|(?P<dotted>[ai]){_DOT})")
-
-# The rest of "(b) to (h) [Repealed]". Without its last word, that's more likely a cross-reference.
+# "(b) to (h) [Repealed]". Without its last word, that's more likely a cross-reference.
 _REST_OF_REPEAL = re.compile(
-    rf"{_SPACE}*+(?:,|and|to|through){_SPACE}*+(?P<start>)(?=\(){_BRACKETED}"
-    rf"(?={_BETWEEN}(?:[(\[]{_SPACE}*)?(?ai:repealed|revoked|reserved|omitted|deleted)(?![^\W_]))"
+    rf"(?P<gap>{_SPACE}*+(?:,|and|to|through){_SPACE}*+){_PAIRED}"
+    rf"(?={_PUNCTUATION}(?:[(\[]{_SPACE}*)?(?ai:repealed|revoked|reserved|omitted|deleted)(?![^\W_]))"
 )
 
-# A list can start after a heading's first full stop, as in "4. Rent. (a) Pay". The dot of "4." isn't
-# that stop, and an unusual line break isn't a space after it.
-_AFTER_HEADING = re.compile(
-    r"\.?+[^.\r\n]++\.[^\S\n-\r\x1c-\x1e\x85\u2028\u2029]*(?P<start>)"
-    rf"(?P<open>\()(?P<bracketed>[aiAI1])\)(?={_SPACE}*+(?P<wording>[{_CAPITALS}{_QUOTES}]?))"
+# "4. Rent. (a) Pay". A list can start after a title's first full stop. The dot of "4." isn't that stop,
+# and an unusual line break isn't a space after it.
+_AFTER_TITLE = re.compile(
+    r"(?P<gap>\.?+[^.\r\n]++\.[^\S\n-\r\x1c-\x1e\x85\u2028\u2029]*)\((?P<paired>[aiAI1])\)"
 )
+_SPACES_AND_CAPITAL = re.compile(rf"{_SPACE}*+(?P<capital_or_quote>[{_CAPITALS}{_QUOTES}])?")
+
+# What may come straight after a label's closing bracket.
 
 _AFTER_ANY_BRACKET = re.compile(rf"[\s(\[–—-]|[{_CAPITALS}]|\Z")
 _STOP_AND_TEXT = re.compile(rf"\.{_SPACE}++\S")  # as in "(b). Repair"
 _QUOTES_AND_CURRENCIES = _QUOTES + "£$€"
 _PREFIXES = {"re", "un", "in", "de", "co", "non", "pre", "sub"}  # as in "(sub)contractor"
 _PREFIXES |= {prefix.capitalize() for prefix in _PREFIXES}
-_SHE_OR_HE = re.compile(r"\([sS]\)he(?![^\W_])")
+_SHE_OR_HE = re.compile(r"[sS]\)he(?![^\W_])")
+
+# Dashes.
+
+# Plain text writes a dash as two hyphens. One may join an insertion, as in "Schedule 1-A" or
+# "Part 2-III", so it's only a dash before a bracket or a title's first word.
+_HYPHEN_AS_DASH = re.compile(rf"-(?=[-(]|(?!{_NUMERAL}(?!{_LETTER}))[{_CAPITALS}]{_LETTER}{{2}})")
+_EN_DASH_AS_HYPHEN = re.compile(r"–(?<=[0-9A-Za-z]–)(?=[0-9])")  # as in "§ 78j–1"
+
+
+class _Label:
+    """The label in a match of one of the forms."""
+
+    __slots__ = ["start", "end", "spelling", "is_bracketed", "heading"]
+
+    def __init__(self, match, start, heading=None):
+        form = match.lastgroup
+        self.start = start  # where its paragraph starts
+        self.end = match.end(form)  # where its spelling ends, before its punctuation
+        self.spelling = match[form]
+        self.is_bracketed = form in _BRACKETED_FORMS
+        self.heading = heading
 
 
 class _Visible:
@@ -120,7 +171,11 @@ class _Visible:
                 self._runs.append(run.start() - self._removed[-1])
                 self._removed.append(self._removed[-1] + len(run[0]))
 
-    def in_document(self, at):
+    def in_document(self, label):
+        label.start, label.end = self._position(label.start), self._position(label.end)
+        return label
+
+    def _position(self, at):
         """Invisible characters there go with what's before them, unless they start a line."""
         starts_line = at == 0 or self.text[at - 1] in "\r\n"
         return at + self._removed[(bisect_left if starts_line else bisect_right)(self._runs, at)]
@@ -133,94 +188,104 @@ def _with_plain_dashes(document):
     return _HYPHEN_AS_DASH.sub("—", _EN_DASH_AS_HYPHEN.sub("-", document))
 
 
-def _is_label(document, match):
-    """Tells a label in brackets from prose such as "(a), and", by what comes straight after it."""
-    if not match["bracketed"] or _AFTER_ANY_BRACKET.match(document, match.end()):
+def _stands_apart(text, match):
+    """Tells a label in brackets from prose such as "(s)he", by what comes straight after it."""
+    form = match.lastgroup
+    if form not in _BRACKETED_FORMS or _AFTER_ANY_BRACKET.match(text, match.end()):
         return True
 
     # The wording may follow a pair of brackets with no space, unless they're part of its first word.
-    after = document[match.end()]
-    if not match["open"] or _SHE_OR_HE.match(document, match.start("open")):
+    after = text[match.end()]
+    if form != "paired" or _SHE_OR_HE.match(text, match.start(form)):
         return False
-    if match["bracketed"] in _PREFIXES and after.islower():
+    if match[form] in _PREFIXES and after.islower():
         return False
-    if after == ",":
-        return bool(_rest_of_repeal(document, match))
     if after == ".":
-        return bool(_STOP_AND_TEXT.match(document, match.end()))
+        return bool(_STOP_AND_TEXT.match(text, match.end()))
     return after.isalpha() or after.isdecimal() or after in _QUOTES_AND_CURRENCIES
 
 
-def _next_label(document, at):
-    match = _NEXT_LABEL.match(document, at)
-    return match if match and _is_label(document, match) else None
+def _rest_of_repeal(text, previous):
+    match = previous.lastgroup == "paired" and _REST_OF_REPEAL.match(text, previous.end())
+    return match if match and _stands_apart(text, match) else None
 
 
-def _rest_of_repeal(document, first):
-    match = first["open"] and _REST_OF_REPEAL.match(document, first.end())
-    return match if match and _is_label(document, match) else None
+def _is_label(text, match):
+    """Before a comma, a label only counts in a repeal. So "(a), and" is prose."""
+    if _stands_apart(text, match):
+        return True
+    return text[match.end()] == "," and bool(_rest_of_repeal(text, match))
 
 
-def _label_after_heading(document, at):
-    """Tells "Rent. (a) Pay" from "See para. (a) above", by what comes after the label."""
-    match = _AFTER_HEADING.match(document, at)
-    if not match or match["wording"]:
+def _label_straight_after(text, previous):
+    match = _STRAIGHT_AFTER.match(text, previous.end())
+    return match if match and _is_label(text, match) else None
+
+
+def _label_after_title(text, previous):
+    """Tells "Rent. (a) Pay" and "Rent. (a) (i) pay" from "See para. (a) above" and "paras. (a)-(c)"."""
+    match = _AFTER_TITLE.match(text, previous.end())
+    if not match:
+        return None
+    spaces = _SPACES_AND_CAPITAL.match(text, match.end())
+    if spaces["capital_or_quote"]:
         return match
-    following = _next_label(document, match.end())
-    return match if following and following.start("start") == match.start("wording") else None
+    following = _label_straight_after(text, match)
+    return match if following and following.end("gap") == spaces.end() else None
 
 
-def _first_labels(document, spellings):
-    """Finds what could be each line's first label. `spellings` are the words of headings."""
-    label = _FIRST_LABEL
-    if spellings:
-        word = "|".join(map(re.escape, spellings))
-        label += rf"|(?P<word>{word}){_SPACE}++(?P<heading>{_HEADING_LABEL}){_TITLE}"
-    return re.finditer(rf"(?:\A|(?<=[\r\n])){_SPACE}*+\[?(?:{label})", document)
+def _line_openings(text, written_words):
+    """Finds what could be each line's first label."""
+    forms = _FIRST_FORMS + [_heading_form(written_words)] if written_words else _FIRST_FORMS
+    return re.finditer(rf"(?:\A|(?<=[\r\n])){_SPACE}*+\[?(?:{'|'.join(forms)})", text)
 
 
-def _find_labels(document, heading_words):
-    """Yields each label's start and end, its spelling, whether it's in brackets, and any heading."""
+def _find_labels(text, heading_words):
+    """Yields each label, in order. `text` has plain dashes, and nothing invisible."""
     words = {written: word for word in heading_words for written in [word.capitalize(), word.upper()]}
     section = None  # the latest number without brackets, up to its first point
-    for match in _first_labels(document, words):
-        if not _is_label(document, match):
+    for match in _line_openings(text, words):
+        if not _is_label(text, match):
             continue
-        label, is_bracketed = match[match.lastgroup], match.lastgroup == "bracketed"
-        heading = None
-        if match.lastgroup == "heading":
-            heading = Heading(words[match["word"]], document[match.start("word") : match.end()])
-        elif not is_bracketed and label[0].isdigit():
+        form, heading = match.lastgroup, None
+        if form == "heading":
+            heading = Heading(words[match["word"]], text[match.start("word") : match.end()])
+        elif form not in _BRACKETED_FORMS and match[form][0].isdigit():
             # In section 3, "3.1 to pay" is a clause, and "4.5 per cent" is text.
-            whole = label.partition(".")[0]
-            if match["untitled"] and whole != section:
+            whole = match[form].partition(".")[0]
+            if form == "untitled_decimal" and whole != section:
                 continue
             section = whole
-        yield match.start(), match.end(match.lastgroup), label, is_bracketed, heading
+        yield _Label(match, match.start(), heading)
 
-        # A line can open with several labels, as "4. (a)(i) The tenant" does.
         while match := (
-            _next_label(document, match.end())
-            or _rest_of_repeal(document, match)
-            or _label_after_heading(document, match.end())
+            _label_straight_after(text, match)
+            or _rest_of_repeal(text, match)
+            or _label_after_title(text, match)
         ):
-            kind = "bracketed" if match["bracketed"] else "dotted"
-            yield match.start("start"), match.end(kind), match[kind], kind == "bracketed", None
+            yield _Label(match, match.end("gap"))
 
 
 def extract_paragraphs(document, heading_words=()):
     """Returns the text before the first label, and the labeled paragraphs."""
     visible = _Visible(document)
-    labels = list(_find_labels(_with_plain_dashes(visible.text), heading_words))
+    labels = _find_labels(_with_plain_dashes(visible.text), heading_words)
     if visible.text != document:
-        moved = visible.in_document
-        labels = [(moved(start), moved(end), *rest) for start, end, *rest in labels]
-    starts = [start for start, *_ in labels] + [len(document)]
-    paragraphs = [
-        Paragraph(label, is_bracketed, document[start:end], heading, label_end - start)
-        for (start, label_end, label, is_bracketed, heading), end in zip(labels, starts[1:])
-    ]
-    return document[: starts[0]], paragraphs
+        labels = map(visible.in_document, labels)
+
+    # They're taken one at a time, since keeping them all slows Python's garbage collector.
+    label = next(labels, None)
+    preamble, paragraphs = document[: label.start if label else None], []
+    while label:
+        following = next(labels, None)
+        text = document[label.start : following.start if following else None]
+        label_end = label.end - label.start
+        paragraphs.append(Paragraph(label.spelling, label.is_bracketed, text, label.heading, label_end))
+        label = following
+    return preamble, paragraphs
+
+
+_LOOKS_ROMAN = re.compile(r"[ivx]+[a-z]?(?:[-.]?[0-9]+)?")
 
 
 def _possible_styles(paragraph):
@@ -228,7 +293,7 @@ def _possible_styles(paragraph):
     label = paragraph.label
     if label[0].isdigit():
         firsts = ["1"]
-    elif re.fullmatch(r"[ivx]+[a-z]?(?:[-.]?[0-9]+)?", label.lower()):
+    elif _LOOKS_ROMAN.fullmatch(label.lower()):
         firsts = ["i", "a"]
     else:
         firsts = ["a", "i"] if set(label.lower()) <= set("ivxlcdm") else ["a"]
