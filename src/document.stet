@@ -1,7 +1,6 @@
 // A document, split into its labeled paragraphs. Nothing can be proved about the Python that splits
 // it, so its answer is checked here, and no Document can skip the check.
-import unicode
-import ./invisibles { is_invisible }
+import ./lines
 import ./old_aid { OldAid, Paragraph }
 
 pub type Document {
@@ -26,7 +25,7 @@ pub fn Document.split(
 ) -> Document {
   claim if succeeds { result.source == source }
 
-  skipped = line_offset(source, start)
+  skipped = lines.start_of(source, start)
   extraction = OldAid.extract(source[skipped..], styles, heading_words)
   preamble = source[..skipped] + extraction.preamble
   var joined = copy preamble.bytes
@@ -34,20 +33,4 @@ pub fn Document.split(
   if joined != source.bytes { fail AlteredText {} }
 
   Document { source, preamble, paragraphs: extraction.paragraphs }
-}
-
-// Returns where a line starts, or the text's size if it has no such line.
-fn line_offset(source: Str, line: LineNumber) -> Int {
-  var at = 0
-  for _ in 1..line {
-    at += source[at..].find_in(ascii_set("\r\n")) else return source.size
-    (_, rest) = unicode.split_prefix_where(source[at + 1..], is_invisible)
-    at = if source[at] == '\r' and rest.starts_with("\n") {
-      source.size - rest.size + 1
-    } else {
-      at + 1
-    }
-  }
-
-  at
 }

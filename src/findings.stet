@@ -1,8 +1,8 @@
 // What's known of each paragraph's reference, beside what the old aid said.
 import ./document { Document }
 import ./floors
-import ./invisibles { visible }
 import ./labels { spelled_out }
+import ./lines
 import ./old_aid { Paragraph }
 import ./readings { Reading, fits, state_before }
 import ./scheme { Place, Scheme }
@@ -229,7 +229,9 @@ pub fn examine(document: Document, declared: Scheme, extra_deletions: u32) -> Li
   labels = labels_of(document, declared)
   fitting = readings.fitting_steps(labels, extra_deletions, floors.are_worthwhile(labels))
 
-  var findings = List<Finding>(), guess = Reference(), line = 1 + line_breaks(document.preamble)
+  var findings = List<Finding>()
+  var guess = Reference()
+  var line = 1 + lines.count_breaks(document.preamble)
   for index, paragraph in document.paragraphs {
     invariant findings.size == index
     invariant every done, finding in findings {
@@ -265,7 +267,7 @@ pub fn examine(document: Document, declared: Scheme, extra_deletions: u32) -> Li
       missing_before: found.map(step => step.cost.missing).min() else panic("no reading fits"),
     })
 
-    line += line_breaks(paragraph.text)
+    line += lines.count_breaks(paragraph.text)
   }
 
   findings
@@ -329,8 +331,4 @@ fn order_of(found: [Step]) -> Order {
   } else {
     :maybe_out_of_order
   }
-}
-
-fn line_breaks(text: Str) -> Int {
-  text.count("\n") + text.count("\r") - visible(text).count("\r\n")
 }

@@ -137,7 +137,8 @@ pub fn read_through(document: Document, found: [Finding]) -> List<Text> {
   for index, finding in found {
     paragraph = document.paragraphs[index]
 
-    // The previous paragraph is still open if two labels share a line.
+    // This is about the output's lines, and not the document's, so only an LF will do. There's none
+    // if two labels share a line, and after a lone CR a terminal would print over the text.
     is_mid_line = index > 0 and not document.paragraphs[index - 1].text.ends_with("\n")
     pieces.push("{if is_mid_line { "\n" } else { "" }}{announcement(paragraph, finding)}\n")
     pieces.push(paragraph.text)

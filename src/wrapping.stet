@@ -4,6 +4,7 @@ import unicode
 import ./document { Document }
 import ./invisibles { visible }
 import ./labels
+import ./lines
 import ./old_aid { Paragraph }
 import ./scheme { Scheme }
 
@@ -26,9 +27,8 @@ pub fn settings(document: Document, declared: Scheme) -> List<Setting> {
       document.paragraphs[index - 1].text[..]
     }
 
-    if not before.is_empty() and not before.ends_with("\n") and not before.ends_with("\r") {
-      :same_line
-    } else if leads_into(last_line(visible(before)), document.paragraphs[index], names) {
+    line = lines.just_ended(before) else return :same_line
+    if leads_into(unicode.trim(visible(line)), document.paragraphs[index], names) {
       :may_be_running_text
     } else {
       :fresh_line
@@ -49,13 +49,6 @@ fn leads_into(written: Str, next: Paragraph, names: [Text]) -> Bool {
 fn ends_mid_sentence(line: Str) -> Bool {
   word = last_word(line)
   line.ends_with(",") or (not word.is_empty() and word.chars.all(c => unicode.is_lower(c)))
-}
-
-// Returns the line that `text` has just ended, without its trailing spaces.
-fn last_line(text: Str) -> Str {
-  unended = text.trim_suffix("\n").trim_suffix("\r")
-  (_, line) = unicode.split_suffix_where(unended, c => c is not '\n' | '\r')
-  unicode.trim(line)
 }
 
 // Ignores case, and how words are separated, since a level's name can have several.
