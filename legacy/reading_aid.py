@@ -133,7 +133,14 @@ _PREFIXES = {"re", "un", "in", "de", "co", "non", "pre", "sub"}  # as in "(sub)c
 _PREFIXES |= {prefix.capitalize() for prefix in _PREFIXES}
 _SHE_OR_HE = re.compile(r"[sS]\)he(?![^\W_])")
 
-# Dashes.
+# Dashes. src/dashes.stet says why the rest of the program sorts them differently.
+
+_PLAIN_DASHES = {
+    "\N{HYPHEN}": "-",
+    "\N{NON-BREAKING HYPHEN}": "-",
+    "\N{FIGURE DASH}": "-",
+    "\N{HORIZONTAL BAR}": "—",
+}
 
 # Plain text writes a dash as two hyphens. One may join an insertion, as in "Schedule 1-A" or
 # "Part 2-III", so it's only a dash before a bracket or a title's first word.
@@ -183,7 +190,7 @@ class _Visible:
 
 def _with_plain_dashes(document):
     """Writes each as the hyphen, en dash or em dash that it counts as, and moves no character."""
-    for dash, plain in [("\u2010", "-"), ("\u2011", "-"), ("\u2012", "-"), ("\u2015", "—")]:
+    for dash, plain in _PLAIN_DASHES.items():
         document = document.replace(dash, plain)
     return _HYPHEN_AS_DASH.sub("—", _EN_DASH_AS_HYPHEN.sub("-", document))
 

@@ -2,6 +2,7 @@
 // reader would skip or spell out.
 import printf
 import unicode
+import ./dashes
 import ./document { Document }
 import ./findings { Finding }
 import ./invisibles { is_invisible }
@@ -317,6 +318,5 @@ fn trimmed(quoted: Str) -> Text {
 }
 
 fn is_separator(c: Char) -> Bool {
-  is_dash = c is '-' | '\u{2010}'..='\u{2015}'
-  is_dash or c is ')' | '.' | ',' | ';' | ':' or is_invisible(c)
+  dashes.is_dash(c) or c is ')' | '.' | ',' | ';' | ':' or is_invisible(c)
 }

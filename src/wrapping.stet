@@ -1,6 +1,7 @@
 // Tells which lines may be running text: a sentence that wrapped just before something like a
 // label, as in "under section" and then "7. This". Whether it is one is left to the search.
 import unicode
+import ./dashes
 import ./document { Document }
 import ./invisibles { visible }
 import ./labels
@@ -55,7 +56,7 @@ fn ends_mid_sentence(line: Str) -> Bool {
 fn comparable(text: Str) -> Text {
   var plain = ""
   for c in unicode.fold_full(text).chars {
-    if not c.is_space() and c is not '-' | '\u{2010}' | '\u{2011}' {
+    if not c.is_space() and not dashes.joins_words(c) {
       plain.push_char(c)
     } else if not plain.ends_with(" ") {
       plain.push(' ')
