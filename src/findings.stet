@@ -4,7 +4,9 @@ import ./floors
 import ./labels { spelled_out }
 import ./lines
 import ./old_aid { Paragraph }
-import ./readings { Reading, fits, state_before }
+import ./reading_rules { Reading, fits, state_before }
+import ./readings
+import ./reference_rules { own_place }
 import ./scheme { Place, Scheme }
 import ./step_rules { entered, latest_for, starts_again }
 import ./steps { Label, Reference, Step }
@@ -205,7 +207,7 @@ pub fn examine(document: Document, declared: Scheme, extra_deletions: u32) -> Li
   claim every reading: Reading {
     if fits(placed, reading.steps, extra_deletions) {
       every index, finding in result {
-        if readings.own_place(placed, reading.steps, index) is some(place)
+        if own_place(placed, reading.steps, index) is some(place)
             and starts_again(latest_for(state_before(reading.steps, index), place), place) {
           finding.order != :in_order and finding.missing_before == 0
         }
@@ -213,7 +215,7 @@ pub fn examine(document: Document, declared: Scheme, extra_deletions: u32) -> Li
     }
   } by {
     prove every index, finding in result {
-      if readings.own_place(placed, reading.steps, index) is some(place)
+      if own_place(placed, reading.steps, index) is some(place)
           and starts_again(latest_for(state_before(reading.steps, index), place), place) {
         finding.order != :in_order and finding.missing_before == 0
       }

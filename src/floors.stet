@@ -5,7 +5,7 @@
 // outline forgets most of those words, and takes the next heading of each to be free. So there are
 // few outlines, and finishing from a state never costs less than from its outline. Which words are
 // forgotten only affects the speed.
-import ./readings { is_within, reads, state_before, total }
+import ./reading_rules { is_within, reads, state_before, total }
 import ./scheme { Place }
 import ./step_rules { Total, counts, exact, is_step, is_step_to, latest_for, remembered, weight_at }
 import ./steps { Cost, Label, State, Step, remember, steps_from }

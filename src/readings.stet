@@ -1,11 +1,11 @@
-// Finds the readings that fit a whole sequence of labels. A reading has one step for each label.
+// Finds the readings that fit a whole sequence of labels.
 //
 // There can be exponentially many, so they aren't listed. What a label can do depends only on the
 // state before it. So one pass finds the least cost of reaching each state, and a pass
 // backward finds the least cost of going on from it to the end. A cost here is a sum of weights.
 import ./floors { Floors, no_reading_beats_a_floor }
-import ./scheme { Place, Tier }
-import ./step_rules { Total, can_hold, exact, is_step }
+import ./reading_rules { Reading, fits, is_within, reads, state_before, total }
+import ./step_rules { Total, exact, is_step }
 import ./steps { Cost, Label, State, Step, steps_from }
 
 part proofs/readings
@@ -16,160 +16,6 @@ type Costs = Map<State, Cost>
 data Bounds { floors: Floors, ceiling: Cost }
 
 const states_per_guess = 16
-
-pub spec data Reading { steps: List<Step> }
-
-pub spec fn total(path: [Step]) -> Total {
-  Total {
-    out_of_order: path.sum(step => step.weight.out_of_order),
-    missing: path.sum(step => step.weight.missing),
-  }
-}
-
-pub spec fn state_before(path: [Step], index: Int) -> State {
-  if 0 < index <= path.size { path[index - 1].to } else { State {} }
-}
-
-// Each step is one way to read its label, given the step before.
-pub spec fn reads(labels: [Label], path: [Step]) -> Bool {
-  path.size == labels.size and every index in 0..path.size {
-    is_step(state_before(path, index), labels[index], path[index])
-  }
-}
-
-pub spec fn is_within(cost: Total, other: Total, extra_deletions: Int) -> Bool {
-  cost.out_of_order < other.out_of_order
-    or (cost.out_of_order == other.out_of_order and cost.missing <= other.missing + extra_deletions)
-}
-
-// A reading fits if no other has fewer labels out of order, or has as many and needs more than
-// `extra_deletions` fewer missing paragraphs.
-pub spec fn fits(labels: [Label], path: [Step], extra_deletions: Int) -> Bool {
-  reads(labels, path) and every other: Reading {
-    if reads(labels, other.steps) { is_within(total(path), total(other.steps), extra_deletions) }
-  }
-}
-
-// Returns the place that a reading gives a label, unless that's text or isn't in the scheme.
-pub spec fn own_place(labels: [Label], path: [Step], index: Int) -> Place? {
-  label = try labels.get(index)
-  step = try path.get(index)
-  if step.to.is_text or label.places.is_empty() { none } else { step.to.reference.last() }
-}
-
-// A paragraph stays open until there's another at its level, or at one outside it, or an
-// attachment.
-pub spec fn is_open(labels: [Label], path: [Step], opened: Int, index: Int, place: Place) -> Bool {
-  own_place(labels, path, opened) == place and every later in opened + 1..index + 1 {
-    if own_place(labels, path, later) is some(other) { can_hold(place, other) }
-  }
-}
-
-// **No paragraph is put inside the wrong one.** In any reading, a reference names just the
-// paragraphs that are still open there, from the outermost in, with one at most at each level.
-pub proof fn references_name_what_is_open(labels: [Label], path: [Step], index: Int) {
-  require reads(labels, path), 0 <= index < path.size
-
-  spec reference = path[index].to.reference
-  claim every place: Place {
-    reference.has(place)
-      == any opened in 0..index + 1 { is_open(labels, path, opened, index, place) }
-  }
-
-  claim every inner in 0..reference.size {
-    every outer in 0..inner { can_hold(reference[outer], reference[inner]) }
-  }
-
-  decreases index
-
-  if index > 0 { references_name_what_is_open(labels, path, index - 1) }
-  prove is_step(state_before(path, index), labels[index], path[index])
-}
-
-// Says whether no label after `opened`, up to `index`, is read as a heading of this tier.
-pub spec fn has_no_later(
-  labels: [Label],
-  path: [Step],
-  opened: Int,
-  index: Int,
-  tier: Tier,
-) -> Bool {
-  every later in opened + 1..index + 1 { own_place(labels, path, later)?.tier != tier }
-}
-
-// **Nothing leaks into an attachment.** Until the next one, every reference starts with it, and
-// names nothing from before its heading.
-pub proof fn an_attachment_holds_what_follows(
-  labels: [Label],
-  path: [Step],
-  opened: Int,
-  index: Int,
-  heading: Place,
-) {
-  require reads(labels, path), 0 <= opened <= index < path.size
-  require own_place(labels, path, opened) == heading, heading.tier == :attachment
-  require has_no_later(labels, path, opened, index, :attachment)
-  claim path[index].to.reference.first() == heading
-  claim every place in path[index].to.reference {
-    any at in opened..index + 1 { own_place(labels, path, at) == place }
-  }
-
-  decreases index
-
-  if index > opened {
-    an_attachment_holds_what_follows(labels, path, opened, index - 1, heading)
-  }
-
-  prove is_step(state_before(path, index), labels[index], path[index])
-}
-
-// **No paragraph falls out of its division.** Only another heading can close one.
-pub proof fn a_division_holds_what_follows(
-  labels: [Label],
-  path: [Step],
-  opened: Int,
-  index: Int,
-  heading: Place,
-) {
-  require reads(labels, path), 0 <= opened <= index < path.size
-  require own_place(labels, path, opened) == heading, heading.tier == :division
-  require has_no_later(labels, path, opened, index, :attachment)
-  require has_no_later(labels, path, opened, index, :division)
-  claim path[index].to.reference.has(heading)
-
-  references_name_what_is_open(labels, path, index)
-}
-
-pub spec fn is_latest_of_its_word(
-  labels: [Label],
-  path: [Step],
-  opened: Int,
-  index: Int,
-  heading: Place,
-) -> Bool {
-  own_place(labels, path, opened) == heading
-    and heading.tier == :attachment
-    and every later in opened + 1..index + 1 {
-      if own_place(labels, path, later) is some(other) {
-        other.tier != :attachment or other.level != heading.level
-      }
-    }
-}
-
-// **Each word keeps its own list.** An attachment is weighed against the latest one with its word,
-// whatever came between them.
-pub proof fn each_word_keeps_its_list(labels: [Label], path: [Step], index: Int) {
-  require reads(labels, path), 0 <= index < path.size
-  claim every heading: Place {
-    path[index].to.attachments.has(heading)
-      == any opened in 0..index + 1 { is_latest_of_its_word(labels, path, opened, index, heading) }
-  }
-
-  decreases index
-
-  if index > 0 { each_word_keeps_its_list(labels, path, index - 1) }
-  prove is_step(state_before(path, index), labels[index], path[index])
-}
 
 // Returns, for each label, the steps that the fitting readings take there. They're the same with
 // `is_pruned`, which does more work first so as to keep fewer states.

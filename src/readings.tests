@@ -1,5 +1,6 @@
 import ./helpers
 import ./model { Family, Layout, Mark, Picks, Verdict }
+import ./scheme
 
 // Calls a paragraph P, an item I and text T, and puts a bar between the choices of a label in
 // doubt.
