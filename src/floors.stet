@@ -127,8 +127,7 @@ fn floor_before(from: State, label: Label, after: Layer) -> Cost {
   claim is_below(from, result, label, after.floors)
 
   costs = rough_steps(from, label).map(step => step.weight.plus(after.floor(step.to)))
-  costs.min_by(cost => (cost.out_of_order, cost.missing))
-    else panic("every label has at least one step")
+  costs.min() else panic("every label has at least one step")
 }
 
 // An outline can't tell what a forgotten word's next heading costs, so it may also be free.

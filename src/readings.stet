@@ -77,7 +77,7 @@ fn most_promising(reached: Costs, floors: Floors, index: Int) -> Costs {
 
   ranked = reached
     .map((state, spent) => (state, spent, spent.plus(floors.at(index, state))))
-    .sorted_by(it => (it.2.out_of_order, it.2.missing))
+    .sorted_by(it => it.2)
   Map.of(ranked.first_items(states_per_guess), it => (it.0, it.1))
 }
 
@@ -118,7 +118,7 @@ fn in_bounds(take reached: Costs, bounds: Bounds?, index: Int) -> Costs {
     }
 
     floor = known.floors.at(index, state)
-    if spent.plus(floor).is_at_most(known.ceiling) { kept[state] = spent }
+    if spent.plus(floor) <= known.ceiling { kept[state] = spent }
   }
 
   kept
@@ -187,7 +187,7 @@ fn look_back(reached: Costs, label: Label, remaining: Costs, limit: Cost) -> (Co
       _rest.has(done) or keeps_all(done, cost, label, remaining, limit, before, found.keys())
     }
 
-    if not spent.is_at_most(limit) { continue }
+    if spent > limit { continue }
     spec earlier = before
     spec found_earlier = found
     choices = steps_from(from, label)
@@ -203,7 +203,7 @@ fn look_back(reached: Costs, label: Label, remaining: Costs, limit: Cost) -> (Co
 
       rest = remaining.get(step.to) else continue
       to_finish = step.weight.plus(rest)
-      if spent.plus(to_finish).is_at_most(limit) {
+      if spent.plus(to_finish) <= limit {
         keep_least(edit before, from, to_finish)
         found.add(step)
       }
@@ -214,13 +214,12 @@ fn look_back(reached: Costs, label: Label, remaining: Costs, limit: Cost) -> (Co
 }
 
 fn keep_least(edit costs: Costs, state: State, cost: Cost) {
-  if costs.get(state) is some(known) and known.is_at_most(cost) { return }
+  if costs.get(state) is some(known) and known <= cost { return }
   costs[state] = cost
 }
 
 fn least(costs: Costs) -> Cost {
   claim is_least(costs, result)
 
-  costs.values().min_by(cost => (cost.out_of_order, cost.missing))
-    else panic("every label has at least one step")
+  costs.values().min() else panic("every label has at least one step")
 }

@@ -17,14 +17,12 @@ pub type Reference = List<Place>
 // than one more label out of order.
 pub data Cost { out_of_order: Count = 0, missing: Count = 0 }
 
+Cost is Ordered  // by its fields, in that order
+
 pub type Count = Int where it >= 0
 
 pub fn Cost.plus(self, other: Cost) -> Cost {
   Cost { out_of_order: @out_of_order + other.out_of_order, missing: @missing + other.missing }
-}
-
-pub fn Cost.is_at_most(self, other: Cost) -> Bool {
-  (@out_of_order, @missing) <= (other.out_of_order, other.missing)
 }
 
 // Where a reader is after a label, and whether that label was taken as running text.
