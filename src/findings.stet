@@ -1,6 +1,5 @@
 // What's known of each paragraph's reference, beside what the old aid said.
 import ./document { Document }
-import ./floors
 import ./labels { spelled_out }
 import ./lines
 import ./old_aid { Paragraph }
@@ -229,7 +228,7 @@ pub fn examine(document: Document, declared: Scheme, extra_deletions: u32) -> Li
   }
 
   labels = labels_of(document, declared)
-  fitting = readings.fitting_steps(labels, extra_deletions, floors.are_worthwhile(labels))
+  fitting = readings.fitting_steps(labels, extra_deletions)
 
   var findings = List<Finding>()
   var guess = Reference()

@@ -14,11 +14,11 @@ part proofs/floors
 
 pub type Floors { layers: List<Layer> }  // one for the start, and one for after each label
 
-data Layer { headings: Frozen<Headings>, floors: Map<State, Cost> = Map() }
+data Layer { attachments: Frozen<Attachments>, floors: Map<State, Cost> = Map() }
 
-// A heading is sure if its line can't be running text.
-data Headings {
-  mentions: List<Place>,         // the other attachments, since the last sure one of their word
+// These decide which words an outline forgets. One is sure if its line can't be running text.
+data Attachments {
+  mentions: List<Place>,         // those that aren't sure, since the last sure one of their word
   clashing: Frozen<Set<Place>>,  // every sure one whose word's next is out of order
 }
 
@@ -28,14 +28,14 @@ const passes = 4.0
 // Estimates whether the states outnumber their outlines by enough to pay for the floors.
 pub fn are_worthwhile(labels: [Label]) -> Bool {
   var states = 0.0, outlines = 0.0
-  for headings in headings_at_each(labels) {
+  for attachments in attachments_at_each(labels) {
     var choices = 1.0
-    for _, of_word in headings.mentions.group_by(place => place.level) {
+    for _, of_word in attachments.mentions.group_by(place => place.level) {
       choices *= F64(1 + of_word.size)
     }
 
     states += choices
-    outlines += F64(1 + headings.mentions.size)
+    outlines += F64(1 + attachments.mentions.size)
   }
 
   states > passes * outlines
@@ -89,7 +89,7 @@ pub spec fn Floors.give(self, index: Int, state: State, floor: Cost) -> Bool {
 fn Layer.floor(self, state: State) -> Cost {
   claim gives(@floors, state, result)
 
-  @floors.get(outline(state, @headings)) else Cost {}
+  @floors.get(outline(state, @attachments)) else Cost {}
 }
 
 // Each has a floor of nothing, so far.
@@ -99,13 +99,13 @@ fn outlines_reached(labels: [Label]) -> List<Layer> {
     every _, floor in layer.floors { floor == Cost {} }
   }
 
-  var layers: List<Layer> = headings_at_each(labels).map(headings => Layer { headings })
+  var layers: List<Layer> = attachments_at_each(labels).map(attachments => Layer { attachments })
   layers[0].floors[State {}] = Cost {}
   for index, label in labels {
     var next = Map<State, Cost>()
     for from, _ in layers[index].floors {
       for step in rough_steps(from, label) {
-        next[outline(step.to, layers[index + 1].headings)] = Cost {}
+        next[outline(step.to, layers[index + 1].attachments)] = Cost {}
       }
     }
 
@@ -155,12 +155,12 @@ fn rough_steps(from: State, label: Label) -> List<Step> {
 
 // Keeping a word adds no outlines if it has no mentions, or the reference names it. Forgetting a
 // heading that clashes would hide a label out of order, and leave the floor too low to be of use.
-fn outline(state: State, headings: Headings) -> State {
+fn outline(state: State, known: Attachments) -> State {
   claim is_outline(result, state)
 
-  clashing = state.attachments.filter(place => headings.clashing.has(place))
+  clashing = state.attachments.filter(place => known.clashing.has(place))
   forgotten = state.attachments.filter(it => {
-    has_word(headings.mentions, it)
+    has_word(known.mentions, it)
       and not has_word(state.reference, it)
       and not has_word(clashing, it)
   })
@@ -178,18 +178,18 @@ fn has_word(places: [Place], heading: Place) -> Bool {
 }
 
 // Returns them as they stand at the start, and after each label.
-fn headings_at_each(labels: [Label]) -> List<Frozen<Headings>> {
+fn attachments_at_each(labels: [Label]) -> List<Frozen<Attachments>> {
   claim result.size == labels.size + 1
 
-  var latest = Frozen.of(Headings { mentions: [], clashing: clashing_headings(labels) })
-  var all: List<Frozen<Headings>> = [latest]
+  var latest = Frozen.of(Attachments { mentions: [], clashing: clashing_attachments(labels) })
+  var all: List<Frozen<Attachments>> = [latest]
   for label in labels {
     if attachment_of(label) is some(heading) {
-      latest.edit_value(headings => {
+      latest.edit_value(attachments => {
         if label.setting == :fresh_line {
-          headings.mentions.retain(place => place.level != heading.level)
+          attachments.mentions.retain(place => place.level != heading.level)
         } else {
-          headings.mentions.push_unique(heading)
+          attachments.mentions.push_unique(heading)
         }
       })
     }
@@ -200,7 +200,7 @@ fn headings_at_each(labels: [Label]) -> List<Frozen<Headings>> {
   all
 }
 
-fn clashing_headings(labels: [Label]) -> Frozen<Set<Place>> {
+fn clashing_attachments(labels: [Label]) -> Frozen<Set<Place>> {
   var state = State {}, clashing = Set<Place>()
   for label in labels {
     if label.setting == :fresh_line and attachment_of(label) is some(heading) {

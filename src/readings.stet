@@ -3,6 +3,10 @@
 // There can be exponentially many, so they aren't listed. What a label can do depends only on the
 // state before it. So one pass finds the least cost of reaching each state, and a pass
 // backward finds the least cost of going on from it to the end. A cost here is a sum of weights.
+//
+// Where there would be too many states, the first pass is pruned. floors.stet gives the least that
+// it can cost to finish from each state, and one good reading gives a ceiling on those that fit. A
+// state is dropped if its cost so far and its floor together are over that ceiling.
 import ./floors { Floors, no_reading_beats_a_floor }
 import ./reading_rules { Reading, fits, is_within, reads, state_before, total }
 import ./step_rules { Total, exact, is_step }
@@ -15,14 +19,20 @@ type Costs = Map<State, Cost>
 // No reading that fits costs more than the ceiling.
 data Bounds { floors: Floors, ceiling: Cost }
 
-const states_per_guess = 16
+// Pruning does more work first, so as to keep fewer states. Only tests choose it for themselves.
+pub type Pruning = if_worthwhile | on | off
 
-// Returns, for each label, the steps that the fitting readings take there. They're the same with
-// `is_pruned`, which does more work first so as to keep fewer states.
+// How many states are followed from one label to the next, to find a ceiling. Any number gives the
+// same steps, though perhaps in another order. With too few, a floor that misleads can leave the
+// ceiling too high to prune by. So 16 is a margin that costs little: drawn leases were as quick
+// with 1, and about a fifth slower with 64.
+const beam_width = 16
+
+// Returns, for each label, the steps that the fitting readings take there.
 pub fn fitting_steps(
   labels: [Label],
   extra_deletions: u32,
-  is_pruned: Bool = false,
+  pruning: Pruning = :if_worthwhile,
 ) -> List<List<Step>> {
   claim result.size == labels.size
 
@@ -45,6 +55,12 @@ pub fn fitting_steps(
   // Some reading always fits.
   claim any reading: Reading { fits(labels, reading.steps, extra_deletions) }
 
+  is_pruned = match pruning {
+    :if_worthwhile => floors.are_worthwhile(labels)
+    :on => true
+    :off => false
+  }
+
   bounds: Bounds? = if is_pruned { bounds_on(labels, extra_deletions) } else { none }
   reached = costs_from_start(labels, bounds)
   best = least(reached[labels.size])
@@ -54,32 +70,7 @@ pub fn fitting_steps(
   fitting
 }
 
-// Any reading gives a ceiling, and following the most promising states usually finds the best.
-fn bounds_on(labels: [Label], extra_deletions: u32) -> Bounds {
-  claim result.floors.are_for(labels) and has_room(labels, result, extra_deletions)
-
-  floors = Floors.new(labels)
-  var reached = at_start()
-  proof shows_reachable(labels, Reading { steps: [] }, 0, State {}, exact(Cost {}))
-  for index, label in labels {
-    invariant are_reachable(labels, index, reached)
-
-    next = look_ahead(reached, label)
-    proof next_is_met(labels, index, reached, next)
-    reached = most_promising(next, floors, index + 1)
-  }
-
-  Bounds { floors, ceiling: least(reached).plus(Cost { missing: extra_deletions }) }
-}
-
-fn most_promising(reached: Costs, floors: Floors, index: Int) -> Costs {
-  claim every state, spent in result { reached.get(state) == spent }
-
-  ranked = reached
-    .map((state, spent) => (state, spent, spent.plus(floors.at(index, state))))
-    .sorted_by(it => it.2)
-  Map.of(ranked.first_items(states_per_guess), it => (it.0, it.1))
-}
+// The two passes.
 
 fn at_start() -> Costs {
   claim is_start(result)
@@ -104,24 +95,6 @@ fn costs_from_start(labels: [Label], bounds: Bounds?) -> List<Costs> {
   }
 
   reached
-}
-
-fn in_bounds(take reached: Costs, bounds: Bounds?, index: Int) -> Costs {
-  claim drops_only_hopeless(old reached, result, bounds, index)
-
-  known = bounds else return reached
-  var kept = Costs()
-  for state, spent in reached {
-    invariant every done, cost in kept { reached.get(done) == cost }
-    invariant every done, cost in reached {
-      _rest.has(done) or kept.get(done) == cost or is_hopeless(bounds, index, done, exact(cost))
-    }
-
-    floor = known.floors.at(index, state)
-    if spent.plus(floor) <= known.ceiling { kept[state] = spent }
-  }
-
-  kept
 }
 
 // Returns the least cost of finishing from each state, and each label's steps. Both leave out
@@ -222,4 +195,51 @@ fn least(costs: Costs) -> Cost {
   claim is_least(costs, result)
 
   costs.values().min() else panic("every label has at least one step")
+}
+
+// Pruning.
+
+// Any reading gives a ceiling, and following the most promising states usually finds the best.
+fn bounds_on(labels: [Label], extra_deletions: u32) -> Bounds {
+  claim result.floors.are_for(labels) and has_room(labels, result, extra_deletions)
+
+  floors = Floors.new(labels)
+  var reached = at_start()
+  proof shows_reachable(labels, Reading { steps: [] }, 0, State {}, exact(Cost {}))
+  for index, label in labels {
+    invariant are_reachable(labels, index, reached)
+
+    next = look_ahead(reached, label)
+    proof next_is_met(labels, index, reached, next)
+    reached = most_promising(next, floors, index + 1)
+  }
+
+  Bounds { floors, ceiling: least(reached).plus(Cost { missing: extra_deletions }) }
+}
+
+fn most_promising(reached: Costs, floors: Floors, index: Int) -> Costs {
+  claim every state, spent in result { reached.get(state) == spent }
+
+  ranked = reached
+    .map((state, spent) => (state, spent, spent.plus(floors.at(index, state))))
+    .sorted_by(it => it.2)
+  Map.of(ranked.first_items(beam_width), it => (it.0, it.1))
+}
+
+fn in_bounds(take reached: Costs, bounds: Bounds?, index: Int) -> Costs {
+  claim drops_only_hopeless(old reached, result, bounds, index)
+
+  known = bounds else return reached
+  var kept = Costs()
+  for state, spent in reached {
+    invariant every done, cost in kept { reached.get(done) == cost }
+    invariant every done, cost in reached {
+      _rest.has(done) or kept.get(done) == cost or is_hopeless(bounds, index, done, exact(cost))
+    }
+
+    floor = known.floors.at(index, state)
+    if spent.plus(floor) <= known.ceiling { kept[state] = spent }
+  }
+
+  kept
 }

@@ -96,8 +96,8 @@ expect levels("") == ""
 fn expect_as_model(layout: Layout, labels: Str, extra_deletions: u32) {
   declared = helpers.scheme_for(layout.declaration, labels)
   expected = model.verdicts(layout, labels, extra_deletions)
-  for is_pruned in [false, true] {
-    fitting = fitting_steps(helpers.labels_in(declared, labels), extra_deletions, is_pruned)
+  for pruning in [Pruning.off, :on] {
+    fitting = fitting_steps(helpers.labels_in(declared, labels), extra_deletions, pruning)
     verdicts = fitting.map(found => {
       Set.of(found.map(step => Verdict {
         reference: if step.to.is_text { "text" } else { declared.say(step.to.reference) },
@@ -171,7 +171,7 @@ test "it agrees on every sequence of four headings and sections, wrapped or not"
 
 type Mentions = List<u8> where it.size <= 16
 
-// The model can't list enough readings to have more states than a guess at the best one keeps.
+// The model can't list enough readings to have more states than `beam_width`.
 test "pruning drops no step from a longer run of mentions" (picks: Mentions, extra: u8) {
   declared =
     scheme.Scheme.parse(scheme.default_declaration, attachments: "rider 1, plan 1, annex 1")
@@ -181,6 +181,6 @@ test "pruning drops no step from a longer run of mentions" (picks: Mentions, ext
   line = "?Rider_3 ?Plan_2 ?Annex_3 " + picks.map(pick => words[Int(pick) % words.size]).join(" ")
   labels = helpers.labels_in(declared, line)
   (pruned, plain) =
-    (fitting_steps(labels, u32(extra % 4), true), fitting_steps(labels, u32(extra % 4)))
+    (fitting_steps(labels, u32(extra % 4), :on), fitting_steps(labels, u32(extra % 4), :off))
   expect (line, pruned.map(found => Set.of(found))) == (line, plain.map(found => Set.of(found)))
 }

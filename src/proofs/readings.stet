@@ -448,8 +448,8 @@ proof fn step_is_met(
 
 // Some reading would still be under the ceiling with the extra deletions.
 spec fn has_room(labels: [Label], bounds: Bounds?, extra_deletions: Int) -> Bool {
-  bounds is none or any guess: Reading {
-    reads(labels, guess.steps) and is_under_ceiling(bounds, add(total(guess.steps), Total {
+  bounds is none or any reading: Reading {
+    reads(labels, reading.steps) and is_under_ceiling(bounds, add(total(reading.steps), Total {
       out_of_order: 0,
       missing: extra_deletions,
     }))
