@@ -9,8 +9,8 @@ import ./invisibles { is_invisible }
 import ./old_aid { Paragraph }
 import ./report_rules {
   announced, choice_count, is_a_change, is_as_old_aid_said, is_listed, summed_up, what_it_is,
-  old_aid_note, order_note, gap_note, amount, quoted_label, counted_at, count_at, count_note,
-  heading_before, is_in_summary,
+  old_aid_note, order_note, gap_note, amount, quoted_label, counting_heading, dropped_under,
+  count_note, heading_before, is_in_summary,
 }
 
 const max_opening_words = 8
@@ -31,10 +31,12 @@ pub fn changes(document: Document, found: [Finding], is_brief: Bool = false) -> 
   claim every index, finding in found {
     (finding.references is [only]
         and (finding.old_reference == only
-          or counted_at(paragraphs, found, is_brief, index) is not none)
+          or counting_heading(paragraphs, found, is_brief, index) is not none)
         and not finding.may_be_text
         and finding.order == :in_order)
-      or result.has(entry(paragraphs[index], finding, count_at(paragraphs, found, is_brief, index)))
+      or result.has(
+        entry(paragraphs[index], finding, dropped_under(paragraphs, found, is_brief, index))
+      )
   }
 
   // **No move is hidden in a count.** I still hear of each heading, and of each reference that
@@ -44,7 +46,9 @@ pub fn changes(document: Document, found: [Finding], is_brief: Bool = false) -> 
       or not (finding.old_reference is some(said)
         and finding.references.all(it => it.ends_with(said)))
     if is_listed(finding, index) and is_kept {
-      result.has(entry(paragraphs[index], finding, count_at(paragraphs, found, is_brief, index)))
+      result.has(
+        entry(paragraphs[index], finding, dropped_under(paragraphs, found, is_brief, index))
+      )
     }
   }
 
@@ -52,21 +56,23 @@ pub fn changes(document: Document, found: [Finding], is_brief: Bool = false) -> 
   // paragraphs missing before it, even in a brief report.
   claim every index, finding in found {
     if index > 0 and finding.missing_before >= 20 {
-      result.has(entry(paragraphs[index], finding, count_at(paragraphs, found, is_brief, index)))
+      result.has(
+        entry(paragraphs[index], finding, dropped_under(paragraphs, found, is_brief, index))
+      )
     }
   }
 
   // The entries come once each and in the document's order, and there's nothing else.
   spec listed = range_list(0, found.size).filter(index => is_listed(found[index], index))
-  spec kept = listed.filter(index => counted_at(paragraphs, found, is_brief, index) is none)
+  spec kept = listed.filter(index => counting_heading(paragraphs, found, is_brief, index) is none)
   claim result.size == 1 + kept.size
   claim every at, index in kept {
     result[1 + at]
-      == entry(paragraphs[index], found[index], count_at(paragraphs, found, is_brief, index))
+      == entry(paragraphs[index], found[index], dropped_under(paragraphs, found, is_brief, index))
   }
 
   // The summary counts those same entries, and any that were dropped, but none for a leap alone.
-  claim result[0] == summed_up(found.size, found.filter(it => is_in_summary(it)))
+  claim result[0] == summed_up(found)
 
   routine = routine_changes(document.paragraphs, found, is_brief)
   var lines: List<Text> = [summary(found)]
@@ -83,8 +89,8 @@ fn routine_changes(paragraphs: [Paragraph], found: [Finding], is_brief: Bool) ->
   require found.size == paragraphs.size
   claim result.is_dropped.size == found.size and result.counts.size == found.size
   claim every index in 0..found.size {
-    result.is_dropped[index] == (counted_at(paragraphs, found, is_brief, index) is not none)
-      and result.counts[index] == count_at(paragraphs, found, is_brief, index)
+    result.is_dropped[index] == (counting_heading(paragraphs, found, is_brief, index) is not none)
+      and result.counts[index] == dropped_under(paragraphs, found, is_brief, index)
   }
 
   var is_dropped = List.filled(found.size, false), counts = List.filled(found.size, 0)
@@ -92,17 +98,19 @@ fn routine_changes(paragraphs: [Paragraph], found: [Finding], is_brief: Bool) ->
   for index, finding in found {
     invariant latest_heading == heading_before(paragraphs, found, index)
     invariant every at, dropped in is_dropped {
-      dropped == (at < index and counted_at(paragraphs, found, is_brief, at) is not none)
+      dropped == (at < index and counting_heading(paragraphs, found, is_brief, at) is not none)
     }
 
     invariant every at, count in counts {
-      count
-        == range_list(0, index).count(done => counted_at(paragraphs, found, is_brief, done) == at)
+      count == range_list(0, index)
+        .count(done => counting_heading(paragraphs, found, is_brief, done) == at)
     }
 
     if paragraphs[index].heading is not none {
       if not finding.references.is_empty() { latest_heading = index }
-    } else if is_brief and latest_heading is some(at) and only_adds_headings(finding, found[at]) {
+    } else if is_brief
+        and latest_heading is some(at)
+        and only_adds_headings(finding, index, found[at]) {
       is_dropped[index] = true
       counts[at] += 1
     }
@@ -113,8 +121,11 @@ fn routine_changes(paragraphs: [Paragraph], found: [Finding], is_brief: Bool) ->
 
 // The heading's own reference names all the headings that the paragraph is under. A count can't
 // tell of a doubt, a label out of order or a great leap, so those keep their entries.
-fn only_adds_headings(finding: Finding, heading: Finding) -> Bool {
-  if finding.may_be_text or finding.order != :in_order or has_great_gap(finding) { return false }
+fn only_adds_headings(finding: Finding, index: Int, heading: Finding) -> Bool {
+  if finding.may_be_text or finding.order != :in_order or is_great_leap(finding, index) {
+    return false
+  }
+
   finding.references is [only]
     and finding.old_reference is some(said)
     and heading.references.any(headings => only == "{headings}, {said}")
@@ -132,7 +143,7 @@ pub fn read_through(document: Document, found: [Finding]) -> List<Text> {
       and result[3 + 2 * index] == paragraph.text
   }
 
-  claim result[0] == summed_up(found.size, found.filter(it => is_in_summary(it))) + "\n"
+  claim result[0] == summed_up(found) + "\n"
 
   var pieces: List<Text> = ["{summary(found)}\n", document.preamble]
   for index, finding in found {
@@ -159,43 +170,46 @@ fn needs_attention(finding: Finding, index: Int) -> Bool {
     or finding.is_in_doubt()
     or finding.is_outside_scheme()
     or finding.order != :in_order
-    or (index != 0 and has_great_gap(finding))  // An excerpt can start anywhere.
+    or is_great_leap(finding, index)
 }
 
-// It's often a wrapped "(tax)" or "2019.", which has taken the paragraphs after it.
-fn has_great_gap(finding: Finding) -> Bool { finding.missing_before >= min_great_leap }
+// It's often a wrapped "(tax)" or "2019.", which has taken the paragraphs after it. The first label
+// makes none, since an excerpt can start anywhere.
+fn is_great_leap(finding: Finding, index: Int) -> Bool {
+  index != 0 and finding.missing_before >= min_great_leap
+}
 
 // It comes first, so that the listener knows how much follows.
 fn summary(found: [Finding]) -> Text {
-  claim result == summed_up(found.size, found.filter(it => is_in_summary(it)))
+  claim result == summed_up(found)
 
   if found.is_empty() { return "Found no labeled paragraphs." }
   changed = found.count(it => it.is_changed())
   in_doubt = found.count(it => it.is_in_doubt())
   out_of_order = found.count(it => it.order != :in_order)
   outside = found.count(it => it.is_outside_scheme())
-  spec listed = found.filter(it => is_in_summary(it))
-  prove changed == listed.count(it => is_a_change(it))
-  prove in_doubt == listed.count(it => choice_count(it) > 1)
-  prove out_of_order == listed.count(it => it.order != :in_order)
-  prove outside == listed.count(it => choice_count(it) == 0)
+  spec in_summary = found.filter(it => is_in_summary(it))
+  prove changed == in_summary.count(it => is_a_change(it))
+  prove in_doubt == in_summary.count(it => choice_count(it) > 1)
+  prove out_of_order == in_summary.count(it => it.order != :in_order)
+  prove outside == in_summary.count(it => choice_count(it) == 0)
 
-  var text = "Checked {counted(found.size, "labeled paragraph", "labeled paragraphs")}."
-  text.add(" {counted(changed, "reference has", "references have")} changed.")
-  text.add(" {counted(in_doubt, "reference is", "references are")} in doubt.")
+  var text = "Checked {how_many(found.size, "labeled paragraph", "labeled paragraphs")}."
+  text.add(" {how_many(changed, "reference has", "references have")} changed.")
+  text.add(" {how_many(in_doubt, "reference is", "references are")} in doubt.")
   if out_of_order > 0 {
-    text.add(" {counted(out_of_order, "label", "labels")} may be out of order, so the references")
+    text.add(" {how_many(out_of_order, "label", "labels")} may be out of order, so the references")
     text.add(" nearby may be wrong.")
   }
 
   if outside > 0 {
-    text.add(" {counted(outside, "label is", "labels are")} not in the numbering scheme.")
+    text.add(" {how_many(outside, "label is", "labels are")} not in the numbering scheme.")
   }
 
   text
 }
 
-fn counted(count: Int, one: Str, many: Str) -> Text {
+fn how_many(count: Int, one: Str, many: Str) -> Text {
   claim if not many.is_empty() { result == amount(count, one, many) }
 
   if count == 0 { "No {one}" } else { count.with_noun(one, many) }
@@ -211,7 +225,7 @@ fn routine_note(count: Int) -> Text {
   claim result == count_note(count)
 
   if count == 0 { return "" }
-  paragraphs = counted(count, "paragraph only adds", "paragraphs only add")
+  paragraphs = how_many(count, "paragraph only adds", "paragraphs only add")
   " Under it, {paragraphs} headings to what the old aid said."
 }
 
@@ -281,7 +295,7 @@ fn announcement(paragraph: Paragraph, finding: Finding) -> Text {
 
   prove text == what_it_is(paragraph, finding) + old_aid_note(finding) + order_note(finding)
   if finding.missing_before > 0 {
-    missing = counted(finding.missing_before, "paragraph is", "paragraphs are")
+    missing = how_many(finding.missing_before, "paragraph is", "paragraphs are")
     text.add(" This assumes that {missing} missing before it.")
   }
 

@@ -95,6 +95,7 @@ pub spec fn makes_great_leap(finding: Finding, index: Int) -> Bool {
   index != 0 and finding.missing_before >= 20
 }
 
+// The full report has an entry for just these paragraphs.
 pub spec fn is_listed(finding: Finding, index: Int) -> Bool {
   is_in_summary(finding) or makes_great_leap(finding, index)
 }
@@ -118,7 +119,7 @@ pub spec fn heading_before(paragraphs: [Paragraph], found: [Finding], index: Int
 }
 
 // Returns the heading that counts a paragraph in place of its entry, or none if that isn't dropped.
-pub spec fn counted_at(
+pub spec fn counting_heading(
   paragraphs: [Paragraph],
   found: [Finding],
   is_brief: Bool,
@@ -138,9 +139,15 @@ pub spec fn counted_at(
   if is_brief and is_routine { at } else { none }
 }
 
-// Returns how many paragraphs are counted at this one.
-pub spec fn count_at(paragraphs: [Paragraph], found: [Finding], is_brief: Bool, at: Int) -> Int {
-  range_list(0, found.size).count(index => counted_at(paragraphs, found, is_brief, index) == at)
+// Returns how many dropped entries this paragraph's entry counts.
+pub spec fn dropped_under(
+  paragraphs: [Paragraph],
+  found: [Finding],
+  is_brief: Bool,
+  at: Int,
+) -> Int {
+  range_list(0, found.size)
+    .count(index => counting_heading(paragraphs, found, is_brief, index) == at)
 }
 
 pub spec fn count_note(count: Int) -> [u8] {
@@ -159,19 +166,19 @@ pub proof fn counts_add_up(paragraphs: [Paragraph], found: [Finding], is_brief: 
   }
 
   spec listed = range_list(0, found.size).filter(index => is_listed(found[index], index))
-  spec kept = listed.filter(index => counted_at(paragraphs, found, is_brief, index) is none)
-  claim kept.sum(at => count_at(paragraphs, found, is_brief, at)) == listed.size - kept.size
+  spec kept = listed.filter(index => counting_heading(paragraphs, found, is_brief, index) is none)
+  claim kept.sum(at => dropped_under(paragraphs, found, is_brief, at)) == listed.size - kept.size
 
   spec indexes = range_list(0, found.size)
   prove every index in indexes {
-    if counted_at(paragraphs, found, is_brief, index) is some(at) {
+    if counting_heading(paragraphs, found, is_brief, index) is some(at) {
       is_listed(found[index], index) and kept.count(other => other == at) == 1
     }
   } by {
-    if counted_at(paragraphs, found, is_brief, index) is some(at) {
+    if counting_heading(paragraphs, found, is_brief, index) is some(at) {
       prove is_listed(found[index], index)
       prove is_listed(found[at], at)
-      prove counted_at(paragraphs, found, is_brief, at) is none
+      prove counting_heading(paragraphs, found, is_brief, at) is none
       kept_once(paragraphs, found, is_brief, found.size, at)
     }
   }
@@ -180,18 +187,18 @@ pub proof fn counts_add_up(paragraphs: [Paragraph], found: [Finding], is_brief: 
   sum_by_rows_or_columns(
     kept,
     indexes,
-    (at, index) => if counted_at(paragraphs, found, is_brief, index) == at { 1 } else { 0 },
-    at => count_at(paragraphs, found, is_brief, at),
-    index => if counted_at(paragraphs, found, is_brief, index) is none { 0 } else { 1 },
+    (at, index) => if counting_heading(paragraphs, found, is_brief, index) == at { 1 } else { 0 },
+    at => dropped_under(paragraphs, found, is_brief, at),
+    index => if counting_heading(paragraphs, found, is_brief, index) is none { 0 } else { 1 },
   )
 }
 
 proof fn kept_once(paragraphs: [Paragraph], found: [Finding], is_brief: Bool, size: Int, at: Int) {
   require 0 <= size <= found.size, 0 <= at < found.size
-  require is_listed(found[at], at), counted_at(paragraphs, found, is_brief, at) is none
+  require is_listed(found[at], at), counting_heading(paragraphs, found, is_brief, at) is none
 
   spec listed = range_list(0, size).filter(index => is_listed(found[index], index))
-  spec kept = listed.filter(index => counted_at(paragraphs, found, is_brief, index) is none)
+  spec kept = listed.filter(index => counting_heading(paragraphs, found, is_brief, index) is none)
   claim kept.count(other => other == at) == if at < size { 1 } else { 0 }
 
   decreases size
@@ -207,22 +214,22 @@ pub proof fn only_brief_drops(
   index: Int,
 ) {
   require not is_brief or every paragraph in paragraphs { paragraph.heading is none }
-  claim counted_at(paragraphs, found, is_brief, index) is none
-  claim count_at(paragraphs, found, is_brief, index) == 0
+  claim counting_heading(paragraphs, found, is_brief, index) is none
+  claim dropped_under(paragraphs, found, is_brief, index) == 0
 }
 
-// A summary gives the number of paragraphs checked, and counts the listed ones by what's said of
-// them.
-pub spec fn summed_up(checked: Int, listed: [Finding]) -> [u8] {
+// A summary gives the number of paragraphs checked, and counts them by what's said of them.
+pub spec fn summed_up(found: [Finding]) -> [u8] {
   opaque
-  if checked == 0 { return "Found no labeled paragraphs." }
-  changed = listed.count(it => is_a_change(it))
-  in_doubt = listed.count(it => choice_count(it) > 1)
-  out_of_order = listed.count(it => it.order != :in_order)
-  outside = listed.count(it => choice_count(it) == 0)
+  if found.is_empty() { return "Found no labeled paragraphs." }
+  in_summary = found.filter(it => is_in_summary(it))
+  changed = in_summary.count(it => is_a_change(it))
+  in_doubt = in_summary.count(it => choice_count(it) > 1)
+  out_of_order = in_summary.count(it => it.order != :in_order)
+  outside = in_summary.count(it => choice_count(it) == 0)
 
   always = "Checked "
-    + amount(checked, "labeled paragraph", "labeled paragraphs")
+    + amount(found.size, "labeled paragraph", "labeled paragraphs")
     + ". "
     + amount(changed, "reference has", "references have")
     + " changed. "
@@ -239,7 +246,7 @@ pub spec fn summed_up(checked: Int, listed: [Finding]) -> [u8] {
 
 // The summary's counts leave out no entry but a great leap's, so if they're all 0, only those
 // follow.
-pub proof fn every_entry_is_counted(finding: Finding) {
+pub proof fn the_summary_counts_all_but_leaps(finding: Finding) {
   claim is_in_summary(finding)
     == (is_a_change(finding)
       or choice_count(finding) > 1
