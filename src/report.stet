@@ -25,18 +25,27 @@ data Routine { is_dropped: List<Bool>, counts: List<Int> }
 pub fn changes(document: Document, found: [Finding], is_brief: Bool = false) -> List<Text> {
   require found.size == document.paragraphs.size
   spec paragraphs = document.paragraphs
+  spec indexes = range_list(0, found.size)
+  spec entries = indexes.map(index => {
+    entry(paragraphs[index], found[index], dropped_under(paragraphs, found, is_brief, index))
+  })
 
-  // A paragraph is only left out if it's in order, can't be text, and has one reference, which the
-  // old aid gave, or which is counted in a brief report.
+  // It's the summary, and then each entry that's listed and not dropped, once and in order.
+  spec listed = indexes.filter(index => is_listed(found[index], index))
+  spec kept = listed.filter(index => counting_heading(paragraphs, found, is_brief, index) is none)
+  claim result.size == 1 + kept.size
+  claim result[0] == summed_up(found)
+  claim every at, index in kept { result[1 + at] == entries[index] }
+
+  // The next three would still catch a mistake that was made both in those rules and in the code.
+
+  // **No doubt or warning is left out.** A paragraph only has no entry if it's in order, can't be
+  // text, and has one reference, which the old aid gave, or which is counted in a brief report.
   claim every index, finding in found {
-    (finding.references is [only]
-        and (finding.old_reference == only
-          or counting_heading(paragraphs, found, is_brief, index) is not none)
-        and not finding.may_be_text
-        and finding.order == :in_order)
-      or result.has(
-        entry(paragraphs[index], finding, dropped_under(paragraphs, found, is_brief, index))
-      )
+    is_counted = counting_heading(paragraphs, found, is_brief, index) is not none
+    is_settled = finding.references is [only] and (finding.old_reference == only or is_counted)
+    (is_settled and not finding.may_be_text and finding.order == :in_order)
+      or result.has(entries[index])
   }
 
   // **No move is hidden in a count.** I still hear of each heading, and of each reference that
@@ -45,34 +54,14 @@ pub fn changes(document: Document, found: [Finding], is_brief: Bool = false) -> 
     is_kept = paragraphs[index].heading is not none
       or not (finding.old_reference is some(said)
         and finding.references.all(it => it.ends_with(said)))
-    if is_listed(finding, index) and is_kept {
-      result.has(
-        entry(paragraphs[index], finding, dropped_under(paragraphs, found, is_brief, index))
-      )
-    }
+    if is_listed(finding, index) and is_kept { result.has(entries[index]) }
   }
 
   // **No great leap is silent.** After the first label, I hear of each one with twenty or more
   // paragraphs missing before it, even in a brief report.
   claim every index, finding in found {
-    if index > 0 and finding.missing_before >= 20 {
-      result.has(
-        entry(paragraphs[index], finding, dropped_under(paragraphs, found, is_brief, index))
-      )
-    }
+    if index > 0 and finding.missing_before >= 20 { result.has(entries[index]) }
   }
-
-  // The entries come once each and in the document's order, and there's nothing else.
-  spec listed = range_list(0, found.size).filter(index => is_listed(found[index], index))
-  spec kept = listed.filter(index => counting_heading(paragraphs, found, is_brief, index) is none)
-  claim result.size == 1 + kept.size
-  claim every at, index in kept {
-    result[1 + at]
-      == entry(paragraphs[index], found[index], dropped_under(paragraphs, found, is_brief, index))
-  }
-
-  // The summary counts those same entries, and any that were dropped, but none for a leap alone.
-  claim result[0] == summed_up(found)
 
   routine = routine_changes(document.paragraphs, found, is_brief)
   var lines: List<Text> = [summary(found)]
