@@ -34,3 +34,14 @@ pub fn Document.split(
 
   Document { source, preamble, paragraphs: extraction.paragraphs }
 }
+
+// Returns the line that each paragraph starts on.
+pub fn Document.line_numbers(self) -> List<Int> {
+  var numbers = List<Int>(), line = 1 + lines.count_breaks(@preamble)
+  for paragraph in @paragraphs {
+    numbers.push(line)
+    line += lines.count_breaks(paragraph.text)
+  }
+
+  numbers
+}

@@ -1,14 +1,14 @@
 // What's known of each paragraph's reference, beside what the old aid said.
 import ./document { Document }
-import ./labels { spelled_out }
-import ./lines
+import ./finding_rules { is_old_reference }
+import ./guesses
 import ./old_aid { Paragraph }
 import ./reading_rules { Reading, fits, state_before }
 import ./readings
 import ./reference_rules { own_place }
 import ./scheme { Place, Scheme }
-import ./step_rules { entered, latest_for, starts_again }
-import ./steps { Label, Reference, Step }
+import ./step_rules { latest_for, starts_again }
+import ./steps { Label, Step }
 import ./wrapping
 
 pub type Order = in_order | maybe_out_of_order | out_of_order
@@ -61,39 +61,6 @@ fn places_of(paragraph: Paragraph, declared: Scheme) -> List<Place> {
   } else {
     declared.places(paragraph.label, paragraph.is_bracketed)
   }
-}
-
-// The old aid reads a label by its first meaning at the level that it guessed, or else spells it.
-pub spec fn old_place(paragraph: Paragraph, label: Label) -> Place? {
-  level = try paragraph.guessed_level
-  at = label.places.find_where(place => place.level == level)
-    else return Place { level, meaning: Frozen.of(spelled_out(paragraph.label)) }
-  label.places[at]
-}
-
-// Returns where the old aid is after the first `count` paragraphs.
-pub spec fn old_path(paragraphs: [Paragraph], labels: [Label], count: Int) -> [Place] {
-  decreases count
-
-  if not (0 < count <= min(paragraphs.size, labels.size)) { return [] }
-  before = old_path(paragraphs, labels, count - 1)
-  place = old_place(paragraphs[count - 1], labels[count - 1]) else return before
-  entered(before, place)
-}
-
-// Says whether `said` is the old aid's reference for a paragraph, or none if it has none.
-pub spec fn is_old_reference(
-  declared: Scheme,
-  paragraphs: [Paragraph],
-  labels: [Label],
-  index: Int,
-  said: Text?,
-) -> Bool {
-  0 <= index < min(paragraphs.size, labels.size)
-    and (said is none) == (old_place(paragraphs[index], labels[index]) is none)
-    and if said is some(words) {
-      words == declared.in_words(old_path(paragraphs, labels, index + 1))
-    }
 }
 
 // Returns a finding for each paragraph, in order.
@@ -229,11 +196,12 @@ pub fn examine(document: Document, declared: Scheme, extra_deletions: u32) -> Li
 
   labels = labels_of(document, declared)
   fitting = readings.fitting_steps(labels, extra_deletions)
+  lines = document.line_numbers()
+  old_references = guesses.old_references(declared, document.paragraphs, labels)
+  spec old_aid_said = old_references
 
   var findings = List<Finding>()
-  var guess = Reference()
-  var line = 1 + lines.count_breaks(document.preamble)
-  for index, paragraph in document.paragraphs {
+  for index, old_reference in take old_references {
     invariant findings.size == index
     invariant every done, finding in findings {
       if labels[done].places.is_empty() {
@@ -244,40 +212,22 @@ pub fn examine(document: Document, declared: Scheme, extra_deletions: u32) -> Li
       }
     }
 
-    invariant guess == old_path(document.paragraphs, labels, index)
-    invariant every done, finding in findings {
-      is_old_reference(declared, document.paragraphs, labels, done, finding.old_reference)
-    }
-
+    invariant every done, finding in findings { finding.old_reference == old_aid_said[done] }
     invariant every done, finding in findings { sums_up_costs(fitting[done], finding) }
-
-    var old_reference: Text? = none
-    if guessed_place(paragraph, labels[index].places) is some(place) {
-      guess = steps.enter(guess, place)
-      old_reference = declared.say(guess)
-    }
 
     found = fitting[index]
     is_in_scheme = not labels[index].places.is_empty()
     findings.push(Finding {
-      line,
+      line: lines[index],
       references: if is_in_scheme { said_once_each(declared, found) } else { [] },
       may_be_text: is_in_scheme and found.any(step => step.to.is_text),
       old_reference,
       order: order_of(found),
       missing_before: found.map(step => step.cost.missing).min() else panic("no reading fits"),
     })
-
-    line += lines.count_breaks(paragraph.text)
   }
 
   findings
-}
-
-fn guessed_place(paragraph: Paragraph, places: [Place]) -> Place? {
-  level = try paragraph.guessed_level
-  places.first_where(place => place.level == level)
-    else Place { level, meaning: Frozen.of(spelled_out(paragraph.label)) }
 }
 
 spec fn is_only(declared: Scheme, step: Step, finding: Finding) -> Bool {
