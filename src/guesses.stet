@@ -1,5 +1,5 @@
 // The references that the old aid gave, worked out from the level that it guessed for each label.
-import ./finding_rules { is_old_reference, old_path }
+import ./guess_rules { is_old_reference, old_path }
 import ./labels as label_meanings { spelled_out }
 import ./old_aid { Paragraph }
 import ./scheme { Place, Scheme }
