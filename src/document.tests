@@ -1,3 +1,4 @@
+import ./helpers { split }
 import ./old_aid { Extraction, Heading }
 
 fn bracketed(label: Str, text: Str, guessed_level: u32?) -> Paragraph {
@@ -50,12 +51,12 @@ test "labels are found from the starting line on, however lines end" {
   (first, second) = (each("\n", "\r\n", "\r", "\r\u{200b}\n"), each("\r\n", "\r"))
   source = "1. £{first}{second}3. é{first}4. x"
   found = [1, 2, 3, 4, 5, Int.max_value()].map(start => {
-    Document.split(source, [], start: start).paragraphs.map(it => it.label).join(" ")
+    split(source, start: start).paragraphs.map(it => it.label).join(" ")
   })
 
   expect found == ["1 3 4", "3 4", "3 4", "4", "", ""]
 }
 
 test "a skipped line isn't a decimal's nearest number" {
-  expect Document.split("3. Rent\n3.1 to pay", [], start: 2).paragraphs.is_empty()
+  expect split("3. Rent\n3.1 to pay", start: 2).paragraphs.is_empty()
 }

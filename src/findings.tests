@@ -1,36 +1,31 @@
-import ./helpers
+import ./helpers { Examined, examined, split, with_headings }
 import ./labels { Counter }
 import ./model { Family, Layout, Picks }
-import ./report
 import ./scheme
 
-fn examined(source: Str) -> List<Finding> {
-  declared = helpers.usual_scheme()
-  examine(Document.split(source, declared.styles()), declared, 0)
-}
-
 test "a letter that the old aid took for a numeral changes, with what's inside it" {
-  found = examined("4. Rent\n(h) x\n(i) x\n(i) x\n(ii) x\n(j) x")
+  found = examined("4. Rent\n(h) x\n(i) x\n(i) x\n(ii) x\n(j) x").found
   expect found.map(it => it.is_changed()) == [false, false, true, true, true, false]
   expect found[4].references == ["section four, paragraph i, item two"]
   expect found[4].old_reference == "section four, paragraph h, item two"
 }
 
 test "a doubt is kept even if the old guess is one of the choices" {
-  last = examined("(h) x\n(i) x")[1]
+  last = examined("(h) x\n(i) x").found[1]
   expect last.is_in_doubt() and last.references == ["paragraph i", "paragraph h, item one"]
 }
 
 test "two readings that sound the same aren't a doubt" {
-  expect examined("(z) x\n(za) x\n(za) x").all(it => not it.is_in_doubt())
+  expect examined("(z) x\n(za) x\n(za) x").found.all(it => not it.is_in_doubt())
 }
 
 test "lines are counted however they end" {
-  expect examined("Lease\r\n\r\n4. (a) x\ny\r(b) x\r\n(c) x").map(it => it.line) == [3, 3, 5, 6]
+  expect examined("Lease\r\n\r\n4. (a) x\ny\r(b) x\r\n(c) x").found.map(it => it.line)
+    == [3, 3, 5, 6]
 }
 
 test "gaps, labels out of order and labels outside the scheme are noted" {
-  found = examined("(a) x\n(e) x\n(A) x\n(e) x")
+  found = examined("(a) x\n(e) x\n(A) x\n(e) x").found
   expect found.map(it => it.missing_before) == [1, 3, 0, 0]  // The first has no section.
   expect found.map(it => it.is_outside_scheme()) == [false, false, true, false]
   expect found.map(it => it.order) == [:in_order, :in_order, :in_order, :out_of_order]
@@ -40,56 +35,56 @@ test "the old aid is only contradicted about labels that look Roman" {
   labels = [
     "4.", "(a)", "(aa)", "(b)", "(i)", "(ia)", "(ii)", "(c)", "(ca)", "(d)", "4A.", "(l)", "(m)",
   ]
-  expect examined(labels.join("\n")).all(it => it.references == [it.old_reference else ""])
+  expect examined(labels.join("\n")).found.all(it => it.references == [it.old_reference else ""])
 }
 
 test "the old aid stays where it guessed, even if the label means nothing there" {
   declared = Scheme.parse("paragraph (a), item (i), limb (A)")
-  found = examine(Document.split("(a) x\n(xli) x\n(xlii) x\n(A) x", declared.styles()), declared, 0)
+  found = examined("(a) x\n(xli) x\n(xlii) x\n(A) x", declared).found
   expect found[2].old_reference == "paragraph x l i i"
   expect found[3].old_reference == "paragraph x l i i, limb A"
 }
 
 test "a label outside the scheme can lead the old aid astray" {
-  last = examined("1. Pay to account\n1000000000. Then:\n(a) tell us")[2]
+  last = examined("1. Pay to account\n1000000000. Then:\n(a) tell us").found[2]
   expect last.references == ["section one, paragraph a"] and last.is_changed()
   expect last.old_reference == "section one{" zero".repeat(9)}, paragraph a"
 }
 
 test "an inserted label, or one late in a long list, has its own paragraphs" {
-  expect examined("1. Rent\n1.1 Pay\n1.1A Interest\n(a) x").last()?.references
+  expect examined("1. Rent\n1.1 Pay\n1.1A Interest\n(a) x").found.last()?.references
     == ["section one point one A, paragraph a"]
-  expect examined("4A. Rent\n4A.1 Pay\n(a) x").last()?.references
+  expect examined("4A. Rent\n4A.1 Pay\n(a) x").found.last()?.references
     == ["section four A point one, paragraph a"]
-  expect examined("§ 2.10b-5 Fraud\n(a) x").last()?.references
+  expect examined("§ 2.10b-5 Fraud\n(a) x").found.last()?.references
     == ["section two point ten b dash five, paragraph a"]
-  expect examined("z) x\naa) x\ni) x").last()?.references == ["paragraph a a, item one"]
-  expect examined("(zzz) x\n(aaaa) x\n(i) x").last()?.references == ["paragraph a a a a, item one"]
-  expect examined("(a) x\n(i) x\n(ii) x\n(iiza) x").last()?.references
+  expect examined("z) x\naa) x\ni) x").found.last()?.references == ["paragraph a a, item one"]
+  expect examined("(zzz) x\n(aaaa) x\n(i) x").found.last()?.references
+    == ["paragraph a a a a, item one"]
+  expect examined("(a) x\n(i) x\n(ii) x\n(iiza) x").found.last()?.references
     == ["paragraph a, item two z a"]
 }
 
 test "a list can start on its section's line, without an opening bracket" {
-  expect examined("4. a) Pay:\ni) rent").last()?.references
+  expect examined("4. a) Pay:\ni) rent").found.last()?.references
     == ["section four, paragraph a, item one"]
 }
 
 test "a clause can begin with a single quotation mark or an accented capital" {
   for wording in ["‘Rent’ means", "Échéance"] {
-    expect examined("1.1 Terms\n1.2 {wording}\n(a) x").last()?.references
+    expect examined("1.1 Terms\n1.2 {wording}\n(a) x").found.last()?.references
       == ["section one point two, paragraph a"]
   }
 }
 
 test "a word that starts with brackets is text at the start of a sentence too" {
-  expect examined("1. Rent\n(a) x\n(S)he pays.\n(Re)insurance is extra.").size == 2
+  expect examined("1. Rent\n(a) x\n(S)he pays.\n(Re)insurance is extra.").found.size == 2
 }
 
 // Returns how many paragraphs are missing before each of these lines, which commas separate.
 fn gaps(lines: Str, declaration: Str = scheme.default_declaration) -> List<Int> {
-  declared = helpers.with_headings(declaration)
-  examine(helpers.split(lines.replace(",", "\n"), declared), declared, 0)
-    .map(it => it.missing_before)
+  declared = with_headings(declaration)
+  examined(lines.replace(",", "\n"), declared).found.map(it => it.missing_before)
 }
 
 test "inside a division, only inner divisions and outermost digits may start anywhere" {
@@ -134,10 +129,8 @@ fn nth_label(counter: Counter, number: Int) -> Text {
 // reference.
 fn expect_list(source: Str, first_label: Str, labels: [Text]) {
   declared = Scheme.parse("rule {first_label}")
-  split = Document.split(source, declared.styles())
-  expect split.paragraphs.map(it => it.label) == labels
-
-  found = examine(split, declared, 0)
+  Examined { document, found } = examined(source, declared)
+  expect document.paragraphs.map(it => it.label) == labels
   expect found.all(it => it.order == :in_order and not it.references.is_empty())
   expect Set.of(found.map(it => it.references)).size == labels.size
 }
@@ -168,7 +161,7 @@ test "lists that start again stay where they are, and each start is heard" (leng
 
   declared = Scheme.parse("paragraph (a), item ({counter.first})")
   source = labels.map(label => Form.pair.line(label)).join("")
-  found = examine(Document.split(source, declared.styles()), declared, 0)
+  found = examined(source, declared).found
   expect found.map(it => it.order) == orders
   expect found.all(it => it.references == [it.old_reference else ""] and it.missing_before == 0)
 }
@@ -229,7 +222,7 @@ test "a full list has no false alarm, from 0 or from 1" (sections: Sections) {
     }
   }
 
-  found = examined(labels.map(label => Form.dotted.line(label)).join(""))
+  found = examined(labels.map(label => Form.dotted.line(label)).join("")).found
   expect found.map(it => (it.order, it.missing_before)) == labels.map(_ => (Order.in_order, 0))
 }
 
@@ -241,7 +234,7 @@ test "a list's first label means the same on its parent's line as on its own" {
   declared = Scheme.parse("part A., section 1., rule (1), paragraph {letter}, item {numeral}")
   heard = ["\n", " "].map(gap => {
     source = "{outer}{gap}{letter}{gap}{numeral} Pay.\n{inner.line("ii")}{middle.line("b")}"
-    examine(Document.split(source, declared.styles()), declared, 0).map(it => it.references)
+    examined(source, declared).found.map(it => it.references)
   })
 
   expect heard[0].size == 5 and heard[1] == heard[0]
@@ -272,7 +265,7 @@ test "a list's first label means the same after a heading as on its own line" (s
     })
 
     source = "{outer}{openings.join("")}{wording}\n(b) Pay."
-    examine(Document.split(source, declared.styles()), declared, 0).map(it => it.references)
+    examined(source, declared).found.map(it => it.references)
   })
 
   expect heard[0].size > starts.size and heard[1] == heard[0]
@@ -300,7 +293,7 @@ test "every decimal clause is found, however it's worded" (clauses: Clauses) {
   }
 
   // The wording may open with labels of its own, but none that's a number without brackets.
-  found = Document.split(source, []).paragraphs
+  found = split(source).paragraphs
   expect found.filter(it => not it.is_bracketed and it.label[0].is_digit()).map(it => it.label)
     == labels
 }
@@ -343,7 +336,7 @@ fn draft(labels: Str, ending: Ending) -> Draft {
 fn expect_as_model(layout: Layout, labels: Str, ending: Ending, extra_deletions: u32) {
   Draft { source, words, lines } = draft(labels, ending)
   declared = helpers.scheme_for(layout.declaration, labels)
-  found = examine(helpers.split(source, declared), declared, extra_deletions)
+  found = examined(source, declared, extra_deletions).found
   expect found.size == words.size
 
   old_references = model.old_references(layout, words.join(" "))
@@ -396,10 +389,9 @@ test "they agree for every pair of labels from one family" {
 // added.
 fn expect_brief_as_model(layout: Layout, labels: Str, extra_deletions: u32) {
   Draft { source, words, .. } = draft(labels, :unix)
-  declared = helpers.with_headings(layout.declaration)
-  split = helpers.split(source, declared)
-  found = examine(split, declared, extra_deletions)
-  full = report.changes(split, found)
+  declared = with_headings(layout.declaration)
+  answer = examined(source, declared, extra_deletions)
+  (found, full) = (answer.found, answer.report())
   listed = List.filled_by(found.size, index => index).filter(index => {
     it = found[index]
     is_leap = index > 0 and it.missing_before >= 20
@@ -426,7 +418,7 @@ fn expect_brief_as_model(layout: Layout, labels: Str, extra_deletions: u32) {
     total += count
   }
 
-  brief = report.changes(split, found, is_brief: true)
+  brief = answer.report(is_brief: true)
   expect (source, brief) == (source, expected)
   expect brief.size + total == full.size
 }

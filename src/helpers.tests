@@ -1,4 +1,7 @@
-import ./document { Document }
+// What the other tests share.
+import ./document { Document, LineNumber }
+import ./findings { Finding }
+import ./report
 import ./scheme { Scheme }
 import ./steps { Label }
 
@@ -13,9 +16,36 @@ pub fn scheme_for(declaration: Str, labels: Str) -> Scheme {
   if labels.has('_') { with_headings(declaration) } else { Scheme.parse(declaration) }
 }
 
-pub fn split(source: Str, declared: Scheme) -> Document {
-  Document.split(source, declared.styles(), declared.heading_words())
+pub fn split(source: Str, declared: Scheme = usual_scheme(), start: LineNumber = 1) -> Document {
+  Document.split(source, declared.styles(), declared.heading_words(), start)
 }
+
+pub data Examined { document: Document, found: List<Finding> }
+
+pub fn examined(
+  source: Str,
+  declared: Scheme = usual_scheme(),
+  extra_deletions: u32 = 0,
+) -> Examined {
+  document = split(source, declared)
+  Examined { found: findings.examine(document, declared, extra_deletions), document }
+}
+
+pub fn Examined.report(self, is_brief: Bool = false) -> List<Text> {
+  report.changes(@document, @found, is_brief)
+}
+
+// Returns the pieces that --all prints.
+pub fn Examined.read_out(self) -> List<Text> { report.read_through(@document, @found) }
+
+// Returns what --all announces, once it's seen to keep the text.
+pub fn Examined.announcements(self) -> List<Text> {
+  pieces = @read_out()
+  expect pieces.chunks(2).map(pair => pair[1]).join("") == @document.source
+  pieces.chunks(2).map(pair => pair[0])
+}
+
+pub fn Examined.all_heard(self) -> List<Text> { @report() + @announcements() }
 
 // Returns the labels in a line such as "Part_1 4. h ?a +i". One with no dot or heading's word is in
 // brackets. A question mark starts a line that may be running text, and a plus sign stays on the

@@ -1,20 +1,14 @@
 import unicode
-import ./helpers
+import ./helpers { examined, with_headings }
 import ./numbers
 
-fn reported(source: Str) -> List<Text> {
-  declared = helpers.usual_scheme()
-  split = Document.split(source, declared.styles())
-  changes(split, findings.examine(split, declared, 0))
-}
+expect examined("Dear Ann,").report() == ["Found no labeled paragraphs."]
 
-expect reported("Dear Ann,") == ["Found no labeled paragraphs."]
-
-expect reported("1. Rent\n(a) is due\n(i) monthly")
+expect examined("1. Rent\n(a) is due\n(i) monthly").report()
   == ["Checked 3 labeled paragraphs. No reference has changed. No reference is in doubt."]
 
 test "a change gives both references, and any gap that it assumes" {
-  expect reported("4. Duties\n(g) x\n(i) pay the rent;\n(j) x") == [
+  expect examined("4. Duties\n(g) x\n(i) pay the rent;\n(j) x").report() == [
     "Checked 4 labeled paragraphs. 1 reference has changed. No reference is in doubt.",
     "Line 3 is section four, paragraph i. The old aid said section four, paragraph g, item one. "
       + "This assumes that 1 paragraph is missing before it. It begins: pay the rent.",
@@ -22,7 +16,7 @@ test "a change gives both references, and any gap that it assumes" {
 }
 
 test "a doubt gives every choice" {
-  expect reported("4. Duties\n(h) x\n(i)") == [
+  expect examined("4. Duties\n(h) x\n(i)").report() == [
     "Checked 3 labeled paragraphs. No reference has changed. 1 reference is in doubt.",
     "Line 3 is in doubt. It could be section four, paragraph i. Or it could be section four, "
       + "paragraph h, item one. The old aid said section four, paragraph h, item one.",
@@ -30,7 +24,7 @@ test "a doubt gives every choice" {
 }
 
 test "labels that don't fit are announced" {
-  expect reported("4.\n(a)\n(a)\n(A)") == [
+  expect examined("4.\n(a)\n(a)\n(A)").report() == [
     "Checked 4 labeled paragraphs. No reference has changed. No reference is in doubt. 1 label may "
       + "be out of order, so the references nearby may be wrong. 1 label is not in the numbering "
       + "scheme.",
@@ -42,45 +36,39 @@ test "labels that don't fit are announced" {
 
 test "a label that only some readings have out of order is announced too" {
   // One i has to go back or repeat, and it could be either.
-  lines = reported("1.\n(j)\n(i)\n(i)")
+  lines = examined("1.\n(j)\n(i)\n(i)").report()
   expect lines[0].contains(" 2 labels may be out of order,")
   expect lines.map(line => line.ends_with(" Its label may be out of order.")) == [false, true, true]
 }
 
 test "a label outside the scheme is told from one that differs only in its brackets" {
-  expect reported("1.\n(a)\nb.")[1]
+  expect examined("1.\n(a)\nb.").report()[1]
     == "Line 3 has the label b without brackets, which is not in the numbering scheme. It has no reference of its own."
 }
 
 test "the opening words are few, on one line, and safe for a terminal" {
-  expect reported("(A) one\u{1b} two\nthree four five six seven eight nine")[1]
+  expect examined("(A) one\u{1b} two\nthree four five six seven eight nine")
+    .report()[1]
     .ends_with(" It begins: one\u{fffd} two three four five six seven eight.")
 }
 
-expect reported("(A) — Rent")[1].ends_with(" It begins: Rent.")
+expect examined("(A) — Rent").report()[1].ends_with(" It begins: Rent.")
 
 test "the opening words keep an amount's point and sign" {
-  expect reported("(A) .5% of the rent")[1].ends_with(" It begins: .5% of the rent.")
-  expect reported("(A) -5 degrees")[1].ends_with(" It begins: -5 degrees.")
-}
-
-fn reported_with_headings(source: Str, is_brief: Bool = false) -> List<Text> {
-  declared = helpers.with_headings()
-  split = helpers.split(source, declared)
-  changes(split, findings.examine(split, declared, 0), is_brief)
+  expect examined("(A) .5% of the rent").report()[1].ends_with(" It begins: .5% of the rent.")
+  expect examined("(A) -5 degrees").report()[1].ends_with(" It begins: -5 degrees.")
 }
 
 test "a heading of the wrong kind is quoted as written, and moves nothing" {
-  expect reported_with_headings("Part 1\n \u{200b}PART \tA: Rent\n1. Pay")[2..] == [
+  expect examined("Part 1\n \u{200b}PART \tA: Rent\n1. Pay", with_headings()).report()[2..] == [
     "Line 2 has the label PART  A, which is not in the numbering scheme. It has no reference of its own. It begins: Rent.",
     "Line 3 is part one, section one. The old aid said section one. It begins: Pay.",
   ]
 }
 
 test "a heading in doubt puts each paragraph that it would move in doubt" {
-  expect reported_with_headings(
-    "Part 1\n1. Pay as in\nPart 2.\n2. Term\n(a) Five.\nSchedule 1"
-  )[3..]
+  expect examined("Part 1\n1. Pay as in\nPart 2.\n2. Term\n(a) Five.\nSchedule 1", with_headings())
+      .report()[3..]
     == [
       "Line 3 is in doubt. It could be part two. Or it could be part of the sentence before it.",
       "Line 4 is in doubt. It could be part two, section two. Or it could be part one, section two. The old aid said section two. It begins: Term.",
@@ -90,7 +78,7 @@ test "a heading in doubt puts each paragraph that it would move in doubt" {
 }
 
 fn brief_entries(source: Str) -> List<Text> {
-  copy reported_with_headings(source, is_brief: true)[1..]
+  copy examined(source, with_headings()).report(is_brief: true)[1..]
 }
 
 test "a brief report keeps a label that's out of order, or starts its list again" {
@@ -120,9 +108,8 @@ test "a brief report keeps a paragraph that adds more than headings to what the 
 }
 
 test "a brief report keeps a paragraph that the old aid said nothing of" {
-  declared = helpers.with_headings("item (i)")
-  split = helpers.split("Part 1\n(i)\n(iza)", declared)
-  expect changes(split, findings.examine(split, declared, 0), is_brief: true)[1..] == [
+  declared = with_headings("item (i)")
+  expect examined("Part 1\n(i)\n(iza)", declared).report(is_brief: true)[1..] == [
     "Line 1 is part one. Under it, 1 paragraph only adds headings to what the old aid said.",
     "Line 3 is part one, item one z a.",
   ]
@@ -163,12 +150,12 @@ type FewLeads = List<Lead> where it.size <= 3
 test "the first word is quoted whole, whatever comes before it" (leads: FewLeads, number: u8) {
   word = "{leads.map(lead => "{lead.text}").join("")}{number}"
   for label in ["(A) ", "B) ", "C. ", "(A) - ", "D.— ", "(A) – ", "Section 1000000000: "] {
-    expect reported("{label}{word} is due.")[1].ends_with(" It begins: {word} is due.")
+    expect examined("{label}{word} is due.").report()[1].ends_with(" It begins: {word} is due.")
   }
 }
 
 test "text is the last choice of a doubt" {
-  expect reported("1. Rent\n(h) See item\n(i) above")[1]
+  expect examined("1. Rent\n(h) See item\n(i) above").report()[1]
     == "Line 3 is in doubt. It could be section one, paragraph i. Or it could be section "
       + "one, paragraph h, item one. Or it could be part of the sentence before it. The old aid "
       + "said section one, paragraph h, item one. It begins: above."
@@ -177,8 +164,8 @@ test "text is the last choice of a doubt" {
 test "a label outside the scheme is announced as that, even in running text" {
   outside = "Line 2 has the label 5 in brackets, which is not in the numbering scheme. It has no reference of its own."
   text = "Line 2 is part of the sentence before it. The old aid said section one, paragraph c."
-  expect reported("1. Within five\n(5)(c)\n(a)")[1..] == [outside, text]
-  expect reported("1. Under clause\n(c)(5)\n(a)")[1..] == [text, outside]
+  expect examined("1. Within five\n(5)(c)\n(a)").report()[1..] == [outside, text]
+  expect examined("1. Under clause\n(c)(5)\n(a)").report()[1..] == [text, outside]
 }
 
 // The next test draws well-numbered documents, whose true references are known.
@@ -236,16 +223,9 @@ fn draft(lines: [Line]) -> Draft {
   Draft { source, truths }
 }
 
-// Returns the pieces that --all prints.
-fn read_out(source: Str, extra_deletions: u32) -> List<Text> {
-  declared = helpers.usual_scheme()
-  split = Document.split(source, declared.styles())
-  read_through(split, findings.examine(split, declared, extra_deletions))
-}
-
 test "wherever a sentence wraps, I hear what each label really is" (lines: FewLines, extra: u8) {
   Draft { source, truths } = draft(lines)
-  pieces = read_out(source, u32(extra % 3))
+  pieces = examined(source, extra_deletions: u32(extra % 3)).read_out()
   expect pieces.size == 2 + 2 * truths.size
   for index, truth in truths {
     heard = pieces[2 + 2 * index]
@@ -285,12 +265,10 @@ type FewOpenings = List<(Opener, Wording)> where it.size <= 12
 test "the space after a label makes no difference to what I hear" (lines: FewOpenings) {
   spaced = lines.map(((opener, wording)) => "{opener.text} {wording.text}\n").join("")
   tight = lines.map(((opener, wording)) => "{opener.text}{wording.text}\n").join("")
-  expect reported(tight) == reported(spaced)
+  expect examined(tight).report() == examined(spaced).report()
 
   // With --all, the announcements are the same, and the text between them is as written.
-  heard = read_out(tight, 0).chunks(2).list()
-  expect heard.map(pair => pair[0]) == read_out(spaced, 0).chunks(2).map(pair => pair[0])
-  expect heard.map(pair => pair[1]).join("") == tight
+  expect examined(tight).announcements() == examined(spaced).announcements()
 }
 
 table Invisible   | text: Str {
@@ -313,23 +291,13 @@ test "stray characters around a label make no difference to what I hear" (lines:
   })
 
   stray = written.join("")
-  expect reported(stray) == reported(clean)
+  expect examined(stray).report() == examined(clean).report()
 
   // With --all, each of those characters is still there, in the paragraph whose line it's on.
-  pieces = read_out(stray, 0)
-  expect pieces.chunks(2).map(pair => pair[0]) == read_out(clean, 0).chunks(2).map(pair => pair[0])
-  expect pieces[1].is_empty() and pieces.chunks(2).map(pair => pair[1]).join("") == stray
+  pieces = examined(stray).read_out()
+  expect examined(stray).announcements() == examined(clean).announcements()
+  expect pieces[1].is_empty()
   expect pieces[2..].chunks(2).all(pair => not pair[1].trim_suffix("\n").has('\n'))
-}
-
-// Returns the report, and then what --all announces, once it's seen to keep the text.
-fn all_heard(source: Str) -> List<Text> {
-  declared = helpers.with_headings()
-  split = helpers.split(source, declared)
-  found = findings.examine(split, declared, 0)
-  pairs = read_through(split, found).chunks(2).map(pair => (pair[0], pair[1]))
-  expect pairs.map(pair => pair.1).join("") == source
-  changes(split, found) + pairs.map(pair => pair.0)
 }
 
 // Each has a place for a dash inside its label, and for one after it.
@@ -366,14 +334,16 @@ type DashedLines = List<(Dashed, Hyphen, Title)> where it.size <= 6
 
 test "a label is the same with any hyphen in it, or an en dash" (lines: DashedLines) {
   plain = lines.map(((label, _, title)) => "{label.before}-{label.after} {title.text}\n").join("")
-  expect all_heard(plain).count(it => it.starts_with("Line ")) >= lines.size
+  expect examined(plain, with_headings()).all_heard().count(it => it.starts_with("Line "))
+    >= lines.size
 
   written = lines.map(((label, hyphen, title)) => {
     dash = if hyphen == :plain { "–" } else { hyphen.text }
     "{label.before}{dash}{label.after} {title.text}\n"
   })
 
-  expect all_heard(written.join("")) == all_heard(plain)
+  expect examined(written.join(""), with_headings()).all_heard()
+    == examined(plain, with_headings()).all_heard()
 }
 
 test "any dash after a label is heard as an em dash is" {
@@ -381,11 +351,13 @@ test "any dash after a label is heard as an em dash is" {
   written = "{label.before}-{label.after}"
   hyphens = Hyphen.all.flat_map(it => ["{it.text}", "{it.text}{it.text}", " {it.text} "][..])
   for title in Title.all {
-    expected = all_heard("1. Rent\n\n{written}—{title.text}\n(b) Pay")
+    expected = examined("1. Rent\n\n{written}—{title.text}\n(b) Pay", with_headings()).all_heard()
     expect expected.any(it => it.starts_with("Line 3 "))
     for dash in hyphens + ["–", "\u{2015}", " \u{2015} ", " -- ", "---"] {
-      expect (dash, all_heard("1. Rent\n\n{written}{dash}{title.text}\n(b) Pay"))
-        == (dash, expected)
+      expect (
+        dash,
+        examined("1. Rent\n\n{written}{dash}{title.text}\n(b) Pay", with_headings()).all_heard(),
+      ) == (dash, expected)
     }
   }
 }
@@ -394,13 +366,12 @@ test "before anything else, two hyphens are a dash, and one isn't" {
   label = each("Section 2", "Schedule 1", "4.1", "2.")
   hyphen = each(Hyphen.all).text
   for rest in ["A", "Aa", "AB", "III", "XLIX", "MIX", "year", "été", "[Spent]", "“Fee”", ""] {
-    expect reported_with_headings("{label}{hyphen}{rest}") == ["Found no labeled paragraphs."]
-    expect all_heard("{label}{hyphen}{hyphen}{rest}") == all_heard("{label}—{rest}")
+    expect examined("{label}{hyphen}{rest}", with_headings()).report()
+      == ["Found no labeled paragraphs."]
+    expect examined("{label}{hyphen}{hyphen}{rest}", with_headings()).all_heard()
+      == examined("{label}—{rest}", with_headings()).all_heard()
   }
 }
-
-// Returns what --all announces, without the text.
-fn announcements(source: Str) -> List<Text> { read_out(source, 0).chunks(2).map(pair => pair[0]) }
 
 test "a square bracket before a line's first label changes nothing that I hear" {
   indent = each("", " \t")
@@ -408,11 +379,12 @@ test "a square bracket before a line's first label changes nothing that I hear" 
       + Opener.all.map(it => it.text.trim()) {
     for before in ["", "1. Rent\n(g) Pay.\n", "1. Rent\n(g) Pay under paragraph\n"] {
       rest = "{label} Repealed]\n(i) Insure."
-      expect all_heard("{before}{indent}[{rest}") == all_heard("{before}{indent}{rest}")
+      expect examined("{before}{indent}[{rest}", with_headings()).all_heard()
+        == examined("{before}{indent}{rest}", with_headings()).all_heard()
     }
   }
 
-  expect read_out("1. Rent\n{indent}[(a) Repealed]", 0).last() == "{indent}[(a) Repealed]"
+  expect examined("1. Rent\n{indent}[(a) Repealed]").read_out().last() == "{indent}[(a) Repealed]"
 }
 
 table Joiner | text: Str {
@@ -445,8 +417,8 @@ test "repealed labels are read the same however they're joined" (repeals: Repeal
     ranged.add("{lead}{from}-{to}{repeal.text}\n(i) Pay.\n")
   }
 
-  expect announcements(joined) == announcements(ranged)
-  expect announcements(joined).size > 3 * repeals.size + 1
+  expect examined(joined).announcements() == examined(ranged).announcements()
+  expect examined(joined).announcements().size > 3 * repeals.size + 1
 }
 
 // Each depends on some characters being next to each other, or last on a line.
@@ -474,7 +446,7 @@ fn without_invisibles(text: Str) -> Text {
 
 // A quotation may keep invisible characters, and shows a direction mark as U+FFFD.
 fn expect_heard_as_clean(source: Str) {
-  heard = all_heard(source)
+  heard = examined(source, with_headings()).all_heard()
   for words in heard {
     (announcement, quotation) = words.cut_text(" It begins: ")
     start = announcement + "{(quotation else ".").char_list()[0]}"
@@ -482,7 +454,7 @@ fn expect_heard_as_clean(source: Str) {
   }
 
   expect (source, heard.map(words => without_invisibles(words.replace("\u{fffd}", ""))))
-    == (source, all_heard(without_invisibles(source)))
+    == (source, examined(without_invisibles(source), with_headings()).all_heard())
 }
 
 type Passages = List<Passage> where it.size <= 6
@@ -507,7 +479,8 @@ test "nor does any of them between every two characters" {
 }
 
 test "a quotation keeps the invisible characters in its words, and at their ends" {
-  expect reported("(A)\u{200b} \u{200b}Re\u{ad}pair\u{200b} \u{200b} it\u{2060}.\u{200b}")[1]
+  expect examined("(A)\u{200b} \u{200b}Re\u{ad}pair\u{200b} \u{200b} it\u{2060}.\u{200b}")
+    .report()[1]
     .ends_with(" It begins: Re\u{ad}pair\u{200b} it\u{2060}.")
 }
 
@@ -524,7 +497,7 @@ test "I hear of just the gaps of twenty or more, after the first label" (gaps: G
     if gap >= 20 and line > 1 { expected.push("{line} {gap}") }
   }
 
-  heard = reported_with_headings(source, is_brief).filter_map(entry => {
+  heard = examined(source, with_headings()).report(is_brief).filter_map(entry => {
     gap = try entry.cut_text("This assumes that ").1
     "{entry.words().list()[1]} {gap.cut(' ').0}"
   })
@@ -535,7 +508,7 @@ test "I hear of just the gaps of twenty or more, after the first label" (gaps: G
 test "a heading's great leap is heard with its count, and a second label's on the first line" {
   expect brief_entries("Schedule 1\nSchedule 30\n1.")[1]
     == "Line 2 is schedule thirty. This assumes that 28 paragraphs are missing before it. Under it, 1 paragraph only adds headings to what the old aid said."
-  expect reported("40. (u)")[1..] == [
+  expect examined("40. (u)").report()[1..] == [
     "Line 1 is section forty, paragraph u. This assumes that 20 paragraphs are missing before it.",
   ]
 }

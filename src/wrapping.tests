@@ -1,13 +1,12 @@
-import ./helpers
+import ./helpers { split, usual_scheme, with_headings }
 
-fn settings_in(source: Str, declaration: Str = scheme.default_declaration) -> List<Setting> {
-  declared = Scheme.parse(declaration)
-  settings(Document.split(source, declared.styles()), declared)
+fn settings_in(source: Str, declared: Scheme = usual_scheme()) -> List<Setting> {
+  settings(split(source, declared), declared)
 }
 
 // Says whether the last label's line may be running text.
-fn may_run_on(source: Str, declaration: Str = scheme.default_declaration) -> Bool {
-  settings_in(source, declaration).last() == :may_be_running_text
+fn may_run_on(source: Str, declared: Scheme = usual_scheme()) -> Bool {
+  settings_in(source, declared).last() == :may_be_running_text
 }
 
 test "a word that cites a paragraph can lead into running text, in any scheme" {
@@ -23,7 +22,7 @@ test "a word that cites a paragraph can lead into running text, in any scheme" {
     "article",
   )
   for written in ["{word}", "{word}s", word.upper_ascii() + "S"] {
-    expect may_run_on("see {written}\n(a) x", "rule 1.")
+    expect may_run_on("see {written}\n(a) x", Scheme.parse("rule 1."))
   }
 }
 
@@ -48,20 +47,20 @@ test "spaces don't matter, but a blank line does" {
 }
 
 test "so can the name of a declared level" {
-  declaration = "Règle 1., sub rule (a), sub-limb (i), class (A), no. (1)"
+  declared = Scheme.parse("Règle 1., sub rule (a), sub-limb (i), class (A), no. (1)")
   for line in ["RÈGLES", "sub  rule", "Sub-rules", "sub limb", "sub\u{2011}limb", "class", "No."] {
-    expect may_run_on("see {line}\n(a) x", declaration)
+    expect may_run_on("see {line}\n(a) x", declared)
     expect not may_run_on("see {line}\n(a) x")
   }
 
   for line in ["rule", "hub rule", "subclass", "clas", "no"] {
-    expect not may_run_on("see {line}\n(a) x", declaration)
+    expect not may_run_on("see {line}\n(a) x", declared)
   }
 }
 
 test "an invisible character in that name needn't be in the document" {
   for line in ["sub\u{200c}rule", "subrule"] {
-    expect may_run_on("see {line}\n(a) x", "sub\u{200c}rule (a)")
+    expect may_run_on("see {line}\n(a) x", Scheme.parse("sub\u{200c}rule (a)"))
   }
 }
 
@@ -86,14 +85,8 @@ test "only a line's first label decides" {
 }
 
 test "a line before the start can still lead into running text" {
-  declared = Scheme.parse(scheme.default_declaration)
-  split = Document.split("1. See section\n7. x", declared.styles(), start: 2)
-  expect settings(split, declared) == [:may_be_running_text]
-}
-
-fn may_run_on_with_headings(source: Str) -> Bool {
-  declared = helpers.with_headings()
-  settings(helpers.split(source, declared), declared).last() == :may_be_running_text
+  document = split("1. See section\n7. x", start: 2)
+  expect settings(document, usual_scheme()) == [:may_be_running_text]
 }
 
 test "a comma or a word in small letters leads into a heading, and into no other label" {
@@ -101,24 +94,24 @@ test "a comma or a word in small letters leads into a heading, and into no other
   for line in [
     "set out in", "1. Rent,", ",", "a", "(a)voir à", "Sub-lease", "the Tenant's", "A and/or",
   ] {
-    expect may_run_on_with_headings("{line}{end}Schedule 1.")
-    expect not may_run_on_with_headings("{line}{end}{end}Schedule 1.")
-    expect not may_run_on_with_headings("{line}{end}Section 1.")
+    expect may_run_on("{line}{end}Schedule 1.", with_headings())
+    expect not may_run_on("{line}{end}{end}Schedule 1.", with_headings())
+    expect not may_run_on("{line}{end}Section 1.", with_headings())
   }
 
   for line in [
     "", "the Lease", "IN", "iN", "État", "4a", "rent.", "rent;", "in:", "in-", "(a)", "表",
   ] {
-    expect not may_run_on_with_headings("{line}{end}Schedule 1.")
+    expect not may_run_on("{line}{end}Schedule 1.", with_headings())
   }
 }
 
 test "a declared word leads into any label, and a citing word into a heading" {
   for source in ["see Schedule\n7. x", "EXHIBITS\n(a) x", "Part\nPart 1", "this Section\nPart 1"] {
-    expect may_run_on_with_headings(source)
+    expect may_run_on(source, with_headings())
   }
 
-  expect not may_run_on_with_headings("Counterpart\nPart 1")
-  expect not may_run_on_with_headings("One\nPart 1")
+  expect not may_run_on("Counterpart\nPart 1", with_headings())
+  expect not may_run_on("One\nPart 1", with_headings())
   expect not may_run_on("see Schedule\n7. x")
 }
