@@ -1,6 +1,7 @@
-import ./helpers { Examined, examined, split, with_headings }
+import ./helpers { examined, split, with_headings }
 import ./labels { Counter }
 import ./model { Family, Layout, Picks }
+import ./samples { Form, nth_label }
 import ./scheme
 
 test "a letter that the old aid took for a numeral changes, with what's inside it" {
@@ -51,32 +52,6 @@ test "a label outside the scheme can lead the old aid astray" {
   expect last.old_reference == "section one{" zero".repeat(9)}, paragraph a"
 }
 
-test "an inserted label, or one late in a long list, has its own paragraphs" {
-  expect examined("1. Rent\n1.1 Pay\n1.1A Interest\n(a) x").found.last()?.references
-    == ["section one point one A, paragraph a"]
-  expect examined("4A. Rent\n4A.1 Pay\n(a) x").found.last()?.references
-    == ["section four A point one, paragraph a"]
-  expect examined("§ 2.10b-5 Fraud\n(a) x").found.last()?.references
-    == ["section two point ten b dash five, paragraph a"]
-  expect examined("z) x\naa) x\ni) x").found.last()?.references == ["paragraph a a, item one"]
-  expect examined("(zzz) x\n(aaaa) x\n(i) x").found.last()?.references
-    == ["paragraph a a a a, item one"]
-  expect examined("(a) x\n(i) x\n(ii) x\n(iiza) x").found.last()?.references
-    == ["paragraph a, item two z a"]
-}
-
-test "a list can start on its section's line, without an opening bracket" {
-  expect examined("4. a) Pay:\ni) rent").found.last()?.references
-    == ["section four, paragraph a, item one"]
-}
-
-test "a clause can begin with a single quotation mark or an accented capital" {
-  for wording in ["‘Rent’ means", "Échéance"] {
-    expect examined("1.1 Terms\n1.2 {wording}\n(a) x").found.last()?.references
-      == ["section one point two, paragraph a"]
-  }
-}
-
 test "a word that starts with brackets is text at the start of a sentence too" {
   expect examined("1. Rent\n(a) x\n(S)he pays.\n(Re)insurance is extra.").found.size == 2
 }
@@ -103,46 +78,6 @@ test "a skipped level of headings isn't missing, but one of the scheme is" {
   expect gaps("1., Article I, (a), Part 1, (i), (ii)") == [0, 0, 1, 0, 2, 0]
 }
 
-// The next tests write lists in each way that NOTES.md allows, to see that no label is passed over.
-table Form | before: Str | after: Str {
-  pair     | "("         | ")"
-  closing  | ""          | ")"
-  dotted   | ""          | "."
-}
-
-fn Form.line(self, label: Str) -> Text { "{@before}{label}{@after} Pay.\n" }
-
-// `number` is from 1 to 99.
-fn nth_label(counter: Counter, number: Int) -> Text {
-  tens = ",x,xx,xxx,xl,l,lx,lxx,lxxx,xc".split(',').list()
-  units = ",i,ii,iii,iv,v,vi,vii,viii,ix".split(',').list()
-  small = match counter {
-    :digits => "{number}"
-    :letters | :capital_letters => "{Char(u8(97 + (number - 1) % 26))}".repeat(number.ceil_div(26))
-    :roman | :capital_roman => tens[number / 10] + units[number % 10]
-  }
-
-  if counter.is_capital { small.upper_ascii() } else { small }
-}
-
-// Expects `source` to be one list, with just these labels, each in order and with its own
-// reference.
-fn expect_list(source: Str, first_label: Str, labels: [Text]) {
-  declared = Scheme.parse("rule {first_label}")
-  Examined { document, found } = examined(source, declared)
-  expect document.paragraphs.map(it => it.label) == labels
-  expect found.all(it => it.order == :in_order and not it.references.is_empty())
-  expect Set.of(found.map(it => it.references)).size == labels.size
-}
-
-test "each label of a long list is found, however it counts and is written" {
-  counter = each(Counter.all)
-  form = each(Form.all)
-  labels = List.filled_by(99, at => nth_label(counter, at + 1))
-  source = labels.map(label => form.line(label)).join("")
-  expect_list(source, "{form.before}{counter.first}{form.after}", labels)
-}
-
 type Length = Int where 2 <= it <= 12
 type Lengths = List<Length> where it.size <= 5
 
@@ -166,46 +101,6 @@ test "lists that start again stay where they are, and each start is heard" (leng
   expect found.all(it => it.references == [it.old_reference else ""] and it.missing_before == 0)
 }
 
-// What successive insertions add to a label.
-table Insertion | endings: Str {
-  letter        | "a"
-  two_letters   | "a b"
-  before_a      | "za"
-  dashed        | "-1"
-  pointed       | ".2"
-  then_a_number | "b .1 .1"
-  then_letters  | ".1 a b"
-  both_twice    | "-10 b -5 a"
-}
-
-// Returns a label, and then those that are inserted after it.
-fn with_insertions(label: Str, endings: Str) -> List<Text> {
-  var labels: List<Text> = [label]
-  for ending in endings.words() { labels.push(labels[labels.size - 1] + ending) }
-  labels
-}
-
-test "each inserted label in a pair of brackets is found" {
-  counter = each(Counter.all)
-  endings = each(Insertion.all).endings
-  for number in 1..40 {
-    labels = with_insertions(nth_label(counter, number), endings)
-    expect_list(labels.map(label => Form.pair.line(label)).join(""), "({counter.first})", labels)
-  }
-}
-
-test "so is each inserted section" {
-  (before, after) = each(("", "."), ("Section ", ""), ("§ ", "."))
-  endings = each(Insertion.all).endings
-  labels = with_insertions("4", if before.is_empty() { endings.upper_ascii() } else { "{endings}" })
-  expect_list(labels.map(label => "{before}{label}{after} Pay.\n").join(""), "1.", labels)
-}
-
-test "so is one with a point in it, and no dot after it" {
-  labels = with_insertions(each("4.1", "4A.1", "4.1.1"), each("A B", "ZA", "A .1"))
-  expect_list(labels.map(label => "{label} Pay.\n").join(""), "1.", labels)
-}
-
 type FewAdded = Int where 0 <= it <= 4
 
 // Each is a section, with whether it has a point zero, and how many numbers and letters it adds.
@@ -224,20 +119,6 @@ test "a full list has no false alarm, from 0 or from 1" (sections: Sections) {
 
   found = examined(labels.map(label => Form.dotted.line(label)).join("")).found
   expect found.map(it => (it.order, it.missing_before)) == labels.map(_ => (Order.in_order, 0))
-}
-
-test "a list's first label means the same on its parent's line as on its own" {
-  outer = each("4.", "4.1", "Section 4.", "§ 4", "(4)", "4)", "B.")
-  (middle, inner) = (each(Form.all), each(Form.all))
-  letter = "{middle.before}a{middle.after}"
-  numeral = "{inner.before}i{inner.after}"
-  declared = Scheme.parse("part A., section 1., rule (1), paragraph {letter}, item {numeral}")
-  heard = ["\n", " "].map(gap => {
-    source = "{outer}{gap}{letter}{gap}{numeral} Pay.\n{inner.line("ii")}{middle.line("b")}"
-    examined(source, declared).found.map(it => it.references)
-  })
-
-  expect heard[0].size == 5 and heard[1] == heard[0]
 }
 
 table Heading | text: Str {

@@ -20,6 +20,26 @@ pub fn split(source: Str, declared: Scheme = usual_scheme(), start: LineNumber =
   Document.split(source, declared.styles(), declared.heading_words(), start)
 }
 
+// Returns the labels that are found, as in "4. (a) SCHEDULE 1", whatever punctuation they had.
+pub fn labels_found(source: Str, declared: Scheme = usual_scheme()) -> Text {
+  split(source, declared).paragraphs
+    .map(it => {
+      if it.heading is some(heading) {
+        heading.written
+      } else if it.is_bracketed {
+        "({it.label})"
+      } else {
+        "{it.label}."
+      }
+    })
+    .join(" ")
+}
+
+// The source is there to be shown if it fails.
+pub fn expect_labels(source: Str, expected: Str, declared: Scheme = usual_scheme()) {
+  expect (source, labels_found(source, declared)) == (source, expected)
+}
+
 pub data Examined { document: Document, found: List<Finding> }
 
 pub fn examined(

@@ -1,4 +1,4 @@
-// These tests run the real main on a simulated machine.
+// The command's input, errors and exit codes. These tests run the real main on a simulated machine.
 import server/scenarios { CommandResult, run_command, start_command }
 import ./old_aid { Extraction, OldAid }
 
@@ -86,7 +86,8 @@ test "a reader that goes away ends the tool with 141" with scenarios {
   })
 }
 
-fn expect_report(arguments: Str, input: Str, expected: Str) {
+// Expects the command to succeed, and to print just this.
+pub fn expect_report(arguments: Str, input: Str, expected: Str) {
   with_tool(() => {
     expect run_command(arguments, input: input) == CommandResult { stdout: expected }
   })

@@ -24,21 +24,6 @@ class Extraction(unittest.TestCase):
         self.assertEqual(preamble, "Lease\r\n")
         self.assertEqual([p.text for p in paragraphs], ["4. Rent\r\n", "  (a) is due\r\nmonthly"])
 
-    def test_headings(self):
-        for line in ["4. Rent", "4.", "Section 4", "Section 4. Rent", "SEC. 4. RENT", "§ 4 Rent",
-                     "Section 4: rent", "Section 4 - Rent", "\ufeff4. Rent", "\f4. Rent"]:
-            self.assertEqual(labels(line), ["4."], line)
-
-    def test_any_capital_or_opening_quotation_mark_does_as_well_as_another(self):
-        capitals = [c for c in map(chr, range(sys.maxunicode + 1)) if unicodedata.category(c) == "Lu"]
-        for before in ["4.1 ", "Section 4 ", "§ 4 ", "4. ", "(b) ", "(b)", "b) "]:
-            for start in capitals + list("\"'“‘"):
-                self.assertEqual(len(labels(f"{before}{start}ent")), 1, before + start)
-        for start in capitals + list("\"'“‘"):
-            self.assertEqual(labels(f"4. Rent. (a) {start}ent"), ["4.", "(a)"], start)
-        for capital in capitals:
-            self.assertEqual(labels(f"b){capital}ent"), ["(b)"], capital)
-
     def test_any_invisible_character_before_a_line_s_first_label_is_in_its_paragraph(self):
         for c in map(chr, range(sys.maxunicode + 1)):
             if unicodedata.category(c) != "Cf":
@@ -54,11 +39,6 @@ class Extraction(unittest.TestCase):
         self.assertEqual([p.text for p in paragraphs],
                          ["4\u200b. \u200b", "(\u200ba)\u200b", "(i)\r\u200b\n", "\u200b(b)\u200b"])
 
-    def test_inserted_labels(self):
-        document = "4A. x\n4.1 Rent\n4.2. x\n(ha) x\n(h-1) x\n(h.1) x\n(viiia) x\nb) x\nc. x"
-        expected = ["4A.", "4.1.", "4.2.", "(ha)", "(h-1)", "(h.1)", "(viiia)", "(b)", "c."]
-        self.assertEqual(labels(document), expected)
-
     def test_a_decimal_goes_by_the_nearest_number_without_brackets(self):
         for before in ["3.", "3.4", "3.9.1 Rent", "Section 3", "3.\n(4) x\n4) x\nb. x", "3.\n4.5 per cent"]:
             for line in ["3.5 to pay", "3.5\tto pay", " 3.5.1 £5", "3.5A 30 days"]:
@@ -68,10 +48,6 @@ class Extraction(unittest.TestCase):
         for before in ["", "(3)", "3)", "3A.", "33.", "4.3", "3.\n4."]:
             self.assertEqual(labels(f"{before}\n3.5 to pay"), labels(before), before)
         self.assertEqual(labels("3A. Rent\n3A.1 to pay"), ["3A.", "3A.1."])
-
-    def test_several_labels_on_a_line(self):
-        self.assertEqual(labels("4.—(1) (a)(i) x (b) y"), ["4.", "(1)", "(a)", "(i)"])
-        self.assertEqual(labels("(f)-(h) [Repealed]"), ["(f)", "(h)"])
 
     def test_joined_labels_only_both_count_in_a_repeal(self):
         for rest in ["(c) above", "(c)", "(c) are repealed", "(c) Repealing", "(c) Reservedly", "(c)\nRepealed",
@@ -103,11 +79,6 @@ class Extraction(unittest.TestCase):
             self.assertEqual(labels(f"4. {wording}"), ["4."], wording)
         self.assertEqual(labels("Rent. (a) Pay"), [])
 
-    def test_wording_after_a_label_is_not_another(self):
-        for wording in ["A. Smith", "30.", "s. 4", "i.e. rent", "a.m. only", "any) of it", "b)pay",
-                        "Section 4. Rent", "4.1 Rent"]:
-            self.assertEqual(labels(f"(a) {wording}"), ["(a)"], wording)
-
     def test_a_pair_of_brackets_needs_no_space_after_it(self):
         for line in ["(s)hedge", "(s)her", "(s)He", "(t)he", "(re)5", "(in)É", "(co)£5",
                      "(dis)honest", "(RE)insure", "(rE)insure", "(S)HE"]:
@@ -136,13 +107,6 @@ class Extraction(unittest.TestCase):
         self.assertEqual(labels("(b).\t(i). 5"), ["(b)", "(i)"])
         for line in ["(b). ", "(b). \r\nPay", "(b).\nPay", "(b). \u200b", "(b).Pay", "(b).(i) Pay",
                      "(b).. Pay", "b). Pay"]:
-            self.assertEqual(labels(line), [], line)
-
-    def test_prose_has_no_labels(self):
-        for line in ["", "Section 4 of the Act", "Section 4(a) applies", "4.1 million", "30 days",
-                     "(which) is", "(a), and", "i.e. rent", "see (a) above", "any) of it",
-                     "it. Then", "ill. Then", "5.30pm. Then", "2.5kg Sugar", "pp. 4", "ss. 4 and 5",
-                     "(lien) or"]:
             self.assertEqual(labels(line), [], line)
 
 
