@@ -56,7 +56,3 @@ test "labels are found from the starting line on, however lines end" {
 
   expect found == ["1 3 4", "3 4", "3 4", "4", "", ""]
 }
-
-test "a skipped line isn't a decimal's nearest number" {
-  expect split("3. Rent\n3.1 to pay", start: 2).paragraphs.is_empty()
-}

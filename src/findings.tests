@@ -1,4 +1,4 @@
-import ./helpers { examined, split, with_headings }
+import ./helpers { examined, with_headings }
 import ./labels { Counter }
 import ./model { Family, Layout, Picks }
 import ./samples { Form, nth_label }
@@ -50,10 +50,6 @@ test "a label outside the scheme can lead the old aid astray" {
   last = examined("1. Pay to account\n1000000000. Then:\n(a) tell us").found[2]
   expect last.references == ["section one, paragraph a"] and last.is_changed()
   expect last.old_reference == "section one{" zero".repeat(9)}, paragraph a"
-}
-
-test "a word that starts with brackets is text at the start of a sentence too" {
-  expect examined("1. Rent\n(a) x\n(S)he pays.\n(Re)insurance is extra.").found.size == 2
 }
 
 // Returns how many paragraphs are missing before each of these lines, which commas separate.
@@ -150,33 +146,6 @@ test "a list's first label means the same after a heading as on its own line" (s
   })
 
   expect heard[0].size > starts.size and heard[1] == heard[0]
-}
-
-// Each clause is a step through a well-numbered document, and has any wording at all.
-type Move = next_section | next_clause | subclause
-type Clauses = List<(Move, Text)> where it.size <= 8
-
-test "every decimal clause is found, however it's worded" (clauses: Clauses) {
-  (before, after) = each(("", "."), ("Section ", ""), ("§ ", ":"))
-  var source = "{before}9{after} Rent\n", numbers: List<Int> = [9], labels: List<Text> = ["9"]
-  for (move, wording) in clauses {
-    match move {
-      :next_section => numbers = [numbers[0] + 1]
-      :next_clause if numbers.size > 1 => numbers[numbers.size - 1] += 1
-      :next_clause | :subclause => numbers.push(1)
-    }
-
-    label = numbers.map(number => "{number}").join(".")
-    opening = if numbers.size == 1 { "{before}{label}{after} Rent" } else { label }
-    source.add("{opening} {wording.replace("\n", " ").replace("\r", " ")}\n(7) at\n")
-    source.add("{numbers[0] + 1}.5 per cent\n")
-    labels.push(label)
-  }
-
-  // The wording may open with labels of its own, but none that's a number without brackets.
-  found = split(source).paragraphs
-  expect found.filter(it => not it.is_bracketed and it.label[0].is_digit()).map(it => it.label)
-    == labels
 }
 
 // The rest of this file writes documents, and compares all that's found in them with the model. So

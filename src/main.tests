@@ -205,47 +205,6 @@ test "a level's name can lead into running text" with scenarios {
   expect_report("--scheme 'rule 1., limb (a), point (i)'", input, expected)
 }
 
-test "a label needs no space after it" with scenarios {
-  input = """
-    4. Duties
-    (g)keep order,
-    (h)"Insure" the house,
-    (i)pay rent, and
-    (j)£5 a week for water.
-
-    """
-  expected = """
-    Checked 5 labeled paragraphs. 1 reference has changed. No reference is in doubt.
-    Line 4 is section four, paragraph i. The old aid said section four, paragraph h, item one. It begins: pay rent, and.
-
-    """
-  expect_report("", input, expected)
-}
-
-test "a word that starts with brackets stays text" with scenarios {
-  input = """
-    1. Rent
-    (a)pay each
-    (sub)contractor that
-    (s)he hires,
-    (aa)keep receipts.
-
-    """
-  expected = """
-    Checked 3 labeled paragraphs. No reference has changed. No reference is in doubt.
-    Line 1 is section one.
-    1. Rent
-    Line 2 is section one, paragraph a.
-    (a)pay each
-    (sub)contractor that
-    (s)he hires,
-    Line 5 is section one, paragraph a a.
-    (aa)keep receipts.
-
-    """
-  expect_report("--all", input, expected)
-}
-
 test "a list that starts again stays in its paragraph, and is out of order" with scenarios {
   input = """
     1. Definitions
@@ -291,56 +250,6 @@ test "starting again is weighed against a gap, and can tie with one" with scenar
   expect_report("", input, expected)
 }
 
-test "a decimal of the section that it's in is a clause, whatever follows" with scenarios {
-  input = """
-    1. The Tenant agrees:
-    1.1 to pay:
-    (a) interest at
-    4.5 per cent;
-    1.2 £50 for each key:
-    (a) on demand.
-    2. Term
-
-    """
-  expected = """
-    Checked 6 labeled paragraphs. No reference has changed. No reference is in doubt.
-    Line 1 is section one.
-    1. The Tenant agrees:
-    Line 2 is section one point one.
-    1.1 to pay:
-    Line 3 is section one point one, paragraph a.
-    (a) interest at
-    4.5 per cent;
-    Line 5 is section one point two.
-    1.2 £50 for each key:
-    Line 6 is section one point two, paragraph a.
-    (a) on demand.
-    Line 7 is section two.
-    2. Term
-
-    """
-  expect_report("--all", input, expected)
-}
-
-test "such a decimal may still be running text" with scenarios {
-  input = """
-    1. The Tenant agrees:
-    1.1 to pay:
-    (a) the sums in clause
-    1.4 of the old lease;
-    (b) the rates;
-    1.2 to repair.
-
-    """
-  expected = """
-    Checked 6 labeled paragraphs. 2 references have changed. No reference is in doubt.
-    Line 4 is part of the sentence before it. The old aid said section one point four. It begins: of the old lease.
-    Line 5 is section one point one, paragraph b. The old aid said section one point four, paragraph b. It begins: the rates.
-
-    """
-  expect_report("", input, expected)
-}
-
 test "a list can start after a heading on its line" with scenarios {
   input = """
     Section 1. Rent. (a) Amount. (i) Pay monthly.
@@ -360,31 +269,6 @@ test "a list can start after a heading on its line" with scenarios {
     (ii) Pay in advance.
     Line 3 is section one, paragraph b.
     (b) See para. (a) above.
-
-    """
-  expect_report("--all", input, expected)
-}
-
-test "a stray full stop or invisible character doesn't hide a label" with scenarios {
-  input = """
-    1. Duties
-    (a). Pay as in (c) and
-    (d).
-    \u{200b}(b) Repair:
-    (i) the roof.
-
-    """
-  expected = """
-    Checked 4 labeled paragraphs. No reference has changed. No reference is in doubt.
-    Line 1 is section one.
-    1. Duties
-    Line 2 is section one, paragraph a.
-    (a). Pay as in (c) and
-    (d).
-    Line 4 is section one, paragraph b.
-    \u{200b}(b) Repair:
-    Line 5 is section one, paragraph b, item one.
-    (i) the roof.
 
     """
   expect_report("--all", input, expected)

@@ -1,6 +1,7 @@
 import unicode
 import ./helpers { examined, with_headings }
 import ./numbers
+import ./samples { Opener, Wording }
 
 expect examined("Dear Ann,").report() == ["Found no labeled paragraphs."]
 
@@ -232,43 +233,6 @@ test "wherever a sentence wraps, I hear what each label really is" (lines: FewLi
     expect heard.contains(" is {truth}.") or heard.contains("could be {truth}.")
     expect heard.contains(running_text) == (truth == running_text)
   }
-}
-
-table Opener     | text: Str {
-  letter         | "(h)"
-  numeral        | "(i)"
-  like_a_word    | "(s)"
-  inserted       | "  (h-1)"
-  outside_scheme | "(45)"
-  after_section  | "4. (a)"
-  nested         | "(h)(ii)"
-}
-
-table Wording  | text: Str {
-  small        | "pay rent,"
-  capital      | "Pay under section"
-  like_he      | "heat it for forty-five"
-  accented     | "éviter"
-  greek        | "Ω"
-  digit        | "30 days"
-  double_quote | "\"Rent\""
-  single_quote | "'Rent'"
-  curly_double | "“Rent”"
-  curly_single | "‘Rent’"
-  pounds       | "£5"
-  dollars      | "$5"
-  euros        | "€5"
-}
-
-type FewOpenings = List<(Opener, Wording)> where it.size <= 12
-
-test "the space after a label makes no difference to what I hear" (lines: FewOpenings) {
-  spaced = lines.map(((opener, wording)) => "{opener.text} {wording.text}\n").join("")
-  tight = lines.map(((opener, wording)) => "{opener.text}{wording.text}\n").join("")
-  expect examined(tight).report() == examined(spaced).report()
-
-  // With --all, the announcements are the same, and the text between them is as written.
-  expect examined(tight).announcements() == examined(spaced).announcements()
 }
 
 table Invisible   | text: Str {

@@ -21,3 +21,29 @@ pub fn nth_label(counter: Counter, number: Int) -> Text {
 
   if counter.is_capital { small.upper_ascii() } else { small }
 }
+
+pub table Opener | text: Str {
+  letter         | "(h)"
+  numeral        | "(i)"
+  like_a_word    | "(s)"
+  inserted       | "  (h-1)"
+  outside_scheme | "(45)"
+  after_section  | "4. (a)"
+  nested         | "(h)(ii)"
+}
+
+pub table Wording | text: Str {
+  small           | "pay rent,"
+  capital         | "Pay under section"
+  like_he         | "heat it for forty-five"
+  accented        | "éviter"
+  greek           | "Ω"
+  digit           | "30 days"
+  double_quote    | "\"Rent\""
+  single_quote    | "'Rent'"
+  curly_double    | "“Rent”"
+  curly_single    | "‘Rent’"
+  pounds          | "£5"
+  dollars         | "$5"
+  euros           | "€5"
+}

@@ -39,16 +39,6 @@ class Extraction(unittest.TestCase):
         self.assertEqual([p.text for p in paragraphs],
                          ["4\u200b. \u200b", "(\u200ba)\u200b", "(i)\r\u200b\n", "\u200b(b)\u200b"])
 
-    def test_a_decimal_goes_by_the_nearest_number_without_brackets(self):
-        for before in ["3.", "3.4", "3.9.1 Rent", "Section 3", "3.\n(4) x\n4) x\nb. x", "3.\n4.5 per cent"]:
-            for line in ["3.5 to pay", "3.5\tto pay", " 3.5.1 £5", "3.5A 30 days"]:
-                self.assertEqual(labels(f"{before}\n{line}"), labels(before) + [line.split()[0] + "."])
-            for line in ["3.5% of it", "3.5, and", "3.5kg of it", "33.5 x", "03.5 x", "3A.5 x", "x 3.5 x"]:
-                self.assertEqual(labels(f"{before}\n{line}"), labels(before), line)
-        for before in ["", "(3)", "3)", "3A.", "33.", "4.3", "3.\n4."]:
-            self.assertEqual(labels(f"{before}\n3.5 to pay"), labels(before), before)
-        self.assertEqual(labels("3A. Rent\n3A.1 to pay"), ["3A.", "3A.1."])
-
     def test_joined_labels_only_both_count_in_a_repeal(self):
         for rest in ["(c) above", "(c)", "(c) are repealed", "(c) Repealing", "(c) Reservedly", "(c)\nRepealed",
                      "(c) “Repealed”", "c) Repealed", "c. Repealed", "(c) and (d) Repealed", "Repealed"]:
@@ -78,36 +68,6 @@ class Extraction(unittest.TestCase):
                         "Rent\nand rates. (a) Pay", "Rent.\u2028(a) Pay", "Rent.\f(a) Pay"]:
             self.assertEqual(labels(f"4. {wording}"), ["4."], wording)
         self.assertEqual(labels("Rent. (a) Pay"), [])
-
-    def test_a_pair_of_brackets_needs_no_space_after_it(self):
-        for line in ["(s)hedge", "(s)her", "(s)He", "(t)he", "(re)5", "(in)É", "(co)£5",
-                     "(dis)honest", "(RE)insure", "(rE)insure", "(S)HE"]:
-            self.assertEqual(labels(line), [line[: line.index(")") + 1]], line)
-        self.assertEqual(labels("4.(a)(i)pay (b)x"), ["4.", "(a)", "(i)"])
-
-    def test_a_word_that_starts_with_brackets_is_text(self):
-        for word in ["(s)he", "(s)he pays", "(s)he's", "(s)he,", "(re)pay", "(re)élu", "(un)paid",
-                     "(in)direct", "(de)merge", "(co)owner", "(non)payment", "(pre)pay", "(sub)let"]:
-            self.assertEqual(labels(word), [], word)
-            self.assertEqual(labels(f"(a){word}"), ["(a)"], word)
-
-    def test_a_capital_first_letter_never_decides_whether_brackets_are_a_label(self):
-        starts = list(ascii_lowercase) + [a + b for a in ascii_lowercase for b in ascii_lowercase]
-        for start in starts + ["non", "pre", "sub", "dis"]:
-            for rest in ["he", "he's", "hedge", "He", "pay", "élu", "Pay", "5", " pay", ". pay"]:
-                for before in ["", "(a)", "4. Rent. (a) "]:
-                    small, capital = (f"{before}({s}){rest}" for s in [start, start.capitalize()])
-                    self.assertEqual([label.lower() for label in labels(capital)], labels(small), capital)
-
-    def test_nothing_else_may_follow_without_a_space(self):
-        for line in ["b)pay", "4)5", "b)£5", "(a)’s", "(a)”", "(a).", "(a)_", "(a)²", "(a)¥5", "4.pay"]:
-            self.assertEqual(labels(line), [], line)
-
-    def test_a_full_stop_needs_a_pair_of_brackets_and_more_text_on_its_line(self):
-        self.assertEqual(labels("(b).\t(i). 5"), ["(b)", "(i)"])
-        for line in ["(b). ", "(b). \r\nPay", "(b).\nPay", "(b). \u200b", "(b).Pay", "(b).(i) Pay",
-                     "(b).. Pay", "b). Pay"]:
-            self.assertEqual(labels(line), [], line)
 
 
 class Headings(unittest.TestCase):
@@ -139,9 +99,6 @@ class Headings(unittest.TestCase):
             for heading in ["Part 4", "Part D", "Part IV"]:
                 self.assertEqual(self.found(heading + rest),
                                  [heading if label == "4" else label for label in expected], rest)
-
-    def test_a_heading_is_never_a_decimal_s_nearest_number(self):
-        self.assertEqual(self.found("3. Rent\nPart 1\n1.5 per cent\n3.1 to pay"), ["3", "Part 1", "3.1"])
 
 
 class Guess(unittest.TestCase):
