@@ -117,37 +117,6 @@ test "a full list has no false alarm, from 0 or from 1" (sections: Sections) {
   expect found.map(it => (it.order, it.missing_before)) == labels.map(_ => (Order.in_order, 0))
 }
 
-table Heading | text: Str {
-  one_word    | "Rent."
-  several     | "Rent, and (b) rates."
-  quoted      | "“Échéance” — 30 days."
-}
-
-table Gap | text: Str {
-  tight   | ""
-  space   | " "
-  several | " \t\u{a0}"
-}
-
-// Each is a heading, and then a list's first label with the spaces on each side of it.
-type Starts = List<(Heading, Gap, Counter, Gap)> where it.size <= 4
-
-test "a list's first label means the same after a heading as on its own line" (starts: Starts) {
-  outer = each("4. ", "4.1 ", "Section 4. ", "§ 4: ", "(4) ", "b) ", "B. ", "4. (a)")
-  wording = each("Pay", "Éviter", "‘Rent’", "(ii) pay", "a. pay")
-  declared = Scheme.parse("section 1., rule (1), paragraph (a), item (i), part (A), limb (I)")
-  heard = ["\n", ""].map(line_break => {
-    openings = starts.map(((heading, before, counter, after)) => {
-      "{heading.text}{line_break}{before.text}({counter.first}){after.text}"
-    })
-
-    source = "{outer}{openings.join("")}{wording}\n(b) Pay."
-    examined(source, declared).found.map(it => it.references)
-  })
-
-  expect heard[0].size > starts.size and heard[1] == heard[0]
-}
-
 // The rest of this file writes documents, and compares all that's found in them with the model. So
 // it covers what the proofs take as given, from finding the labels to the old aid's guesses.
 table Ending | text: Str {

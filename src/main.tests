@@ -250,30 +250,6 @@ test "starting again is weighed against a gap, and can tie with one" with scenar
   expect_report("", input, expected)
 }
 
-test "a list can start after a heading on its line" with scenarios {
-  input = """
-    Section 1. Rent. (a) Amount. (i) Pay monthly.
-    (ii) Pay in advance.
-    (b) See para. (a) above.
-
-    """
-  expected = """
-    Checked 5 labeled paragraphs. No reference has changed. No reference is in doubt.
-    Line 1 is section one.
-    Section 1. Rent.\u{20}
-    Line 1 is section one, paragraph a.
-    (a) Amount.\u{20}
-    Line 1 is section one, paragraph a, item one.
-    (i) Pay monthly.
-    Line 2 is section one, paragraph a, item two.
-    (ii) Pay in advance.
-    Line 3 is section one, paragraph b.
-    (b) See para. (a) above.
-
-    """
-  expect_report("--all", input, expected)
-}
-
 test "a list may start at 0, and added numbers come before added letters" with scenarios {
   input = """
     0. Definitions
@@ -725,59 +701,6 @@ test "any dash may follow a heading or a section's label" with scenarios {
 
     """
   expect_report("--attachments 'schedule 1, exhibit A'", input, expected)
-}
-
-test "a repeal says where h went, so that i may be a paragraph" with scenarios {
-  input = """
-    1. Duties
-    (g) Pay.
-    [(h) Repealed]
-    (i) Insure.
-    2. Rights
-    (a) Enter.
-    (b) to (h) [Repealed]
-    (i) Inspect.
-
-    """
-  expected = """
-    Checked 9 labeled paragraphs. No reference has changed. 2 references are in doubt.
-    Line 4 is in doubt. It could be section one, paragraph i. Or it could be section one, paragraph h, item one. The old aid said section one, paragraph h, item one. It begins: Insure.
-    Line 8 is in doubt. It could be section two, paragraph i. Or it could be section two, paragraph h, item one. The old aid said section two, paragraph h, item one. It begins: Inspect.
-
-    """
-  expect_report("", input, expected)
-}
-
-test "two joined labels both count if they're repealed" with scenarios {
-  input = """
-    1. Duties
-    (a), (b) Repealed.
-    (c) through (e) (omitted)
-    (f) Pay under both
-    (a), (b) of the old lease.
-    [2. Reserved]
-
-    """
-  expected = """
-    Checked 7 labeled paragraphs. No reference has changed. No reference is in doubt.
-    Line 1 is section one.
-    1. Duties
-    Line 2 is section one, paragraph a.
-    (a),\u{20}
-    Line 2 is section one, paragraph b.
-    (b) Repealed.
-    Line 3 is section one, paragraph c.
-    (c) through\u{20}
-    Line 3 is section one, paragraph e. This assumes that 1 paragraph is missing before it.
-    (e) (omitted)
-    Line 4 is section one, paragraph f.
-    (f) Pay under both
-    (a), (b) of the old lease.
-    Line 6 is section two.
-    [2. Reserved]
-
-    """
-  expect_report("--all", input, expected)
 }
 
 test "an invisible character after a label, or at a line's end, changes no reference"

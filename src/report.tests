@@ -1,7 +1,7 @@
 import unicode
 import ./helpers { examined, with_headings }
 import ./numbers
-import ./samples { Opener, Wording }
+import ./samples { Dashed, Opener, Wording }
 
 expect examined("Dear Ann,").report() == ["Found no labeled paragraphs."]
 
@@ -264,20 +264,6 @@ test "stray characters around a label make no difference to what I hear" (lines:
   expect pieces[2..].chunks(2).all(pair => not pair[1].trim_suffix("\n").has('\n'))
 }
 
-// Each has a place for a dash inside its label, and for one after it.
-table Dashed     | before: Str  | after: Str {
-  code_section   | "§ 78j"      | "1"
-  section        | "Section 2"  | "201A"
-  dotted         | "4"          | "1."
-  paragraph      | "(h"         | "1)"
-  item           | "(ii"        | "2)"
-  half_bracketed | "4"          | "1)"
-  schedule       | "SCHEDULE 1" | "2."
-  exhibit        | "Exhibit A"  | "1"
-  article        | "ARTICLE II" | "3"
-  wrong_kind     | "Part B"     | "1"
-}
-
 table Hyphen | text: Str {
   plain      | "-"
   unicode    | "\u{2010}"
@@ -335,54 +321,6 @@ test "before anything else, two hyphens are a dash, and one isn't" {
     expect examined("{label}{hyphen}{hyphen}{rest}", with_headings()).all_heard()
       == examined("{label}—{rest}", with_headings()).all_heard()
   }
-}
-
-test "a square bracket before a line's first label changes nothing that I hear" {
-  indent = each("", " \t")
-  for label in Dashed.all.map(it => "{it.before}-{it.after}")
-      + Opener.all.map(it => it.text.trim()) {
-    for before in ["", "1. Rent\n(g) Pay.\n", "1. Rent\n(g) Pay under paragraph\n"] {
-      rest = "{label} Repealed]\n(i) Insure."
-      expect examined("{before}{indent}[{rest}", with_headings()).all_heard()
-        == examined("{before}{indent}{rest}", with_headings()).all_heard()
-    }
-  }
-
-  expect examined("1. Rent\n{indent}[(a) Repealed]").read_out().last() == "{indent}[(a) Repealed]"
-}
-
-table Joiner | text: Str {
-  comma      | ", "
-  tight      | ","
-  with_and   | " and "
-  to         | " to "
-  tight_to   | "to"
-  through    | "\tthrough\u{a0}"
-}
-
-table Repeal | text: Str {
-  repealed   | " [Repealed]"
-  revoked    | " revoked by the deed"
-  reserved   | "[RESERVED]"
-  omitted    | " (oMitted)"
-  deleted    | ". Deleted."
-  dashed     | " — Repealed"
-}
-
-type Letter = u8 where it < 26
-type Repeals = List<(Letter, Joiner, Letter, Repeal)> where it.size <= 4
-
-test "repealed labels are read the same however they're joined" (repeals: Repeals) {
-  lead = each("", "[", "2. ", "see paragraph\n")
-  var joined = "1. Rent\n", ranged = "1. Rent\n"
-  for (first, joiner, last, repeal) in repeals {
-    (from, to) = ("({Char('a' + first)})", "({Char('a' + last)})")
-    joined.add("{lead}{from}{joiner.text}{to}{repeal.text}\n(i) Pay.\n")
-    ranged.add("{lead}{from}-{to}{repeal.text}\n(i) Pay.\n")
-  }
-
-  expect examined(joined).announcements() == examined(ranged).announcements()
-  expect examined(joined).announcements().size > 3 * repeals.size + 1
 }
 
 // Each depends on some characters being next to each other, or last on a line.

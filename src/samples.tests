@@ -47,3 +47,17 @@ pub table Wording | text: Str {
   dollars         | "$5"
   euros           | "€5"
 }
+
+// Each has a place for a dash inside its label, and for one after it.
+pub table Dashed | before: Str  | after: Str {
+  code_section   | "§ 78j"      | "1"
+  section        | "Section 2"  | "201A"
+  dotted         | "4"          | "1."
+  paragraph      | "(h"         | "1)"
+  item           | "(ii"        | "2)"
+  half_bracketed | "4"          | "1)"
+  schedule       | "SCHEDULE 1" | "2."
+  exhibit        | "Exhibit A"  | "1"
+  article        | "ARTICLE II" | "3"
+  wrong_kind     | "Part B"     | "1"
+}

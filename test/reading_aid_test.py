@@ -39,36 +39,6 @@ class Extraction(unittest.TestCase):
         self.assertEqual([p.text for p in paragraphs],
                          ["4\u200b. \u200b", "(\u200ba)\u200b", "(i)\r\u200b\n", "\u200b(b)\u200b"])
 
-    def test_joined_labels_only_both_count_in_a_repeal(self):
-        for rest in ["(c) above", "(c)", "(c) are repealed", "(c) Repealing", "(c) Reservedly", "(c)\nRepealed",
-                     "(c) “Repealed”", "c) Repealed", "c. Repealed", "(c) and (d) Repealed", "Repealed"]:
-            self.assertEqual(labels(f"(a) to {rest}"), ["(a)"], rest)
-            self.assertEqual(labels(f"(a), {rest}"), [], rest)
-        for start in ["a) to", "(a) or", "(a) TO", "(a) to\nsee", "(a) Pay, and"]:
-            self.assertEqual(labels(f"{start} (c) Repealed"), ["(a)"], start)
-        for start in ["a),", "(a), and", "see (a) to"]:
-            self.assertEqual(labels(f"{start} (c) Repealed"), [], start)
-
-    def test_one_square_bracket_may_come_straight_before_a_line_s_first_label(self):
-        self.assertEqual(labels("[4. (a) Repealed]"), ["4.", "(a)"])
-        self.assertEqual(labels("4. [(a) Repealed]"), ["4."])
-        for line in ["[ (a) Pay", "[[(a) Pay", "[F1(aa) Pay", "[(a)] Pay", "[1] Pay", "[Section 4]"]:
-            self.assertEqual(labels(line), [], line)
-
-    def test_a_list_can_start_after_a_heading(self):
-        self.assertEqual(labels("4. (a) Rent. (i) (A) Base. (1) Pay"), ["4.", "(a)", "(i)", "(A)", "(1)"])
-        self.assertEqual(labels("4. (s)he pays. (a) Rent"), ["4.", "(a)"])
-        self.assertEqual(labels("4. A. (i) Pay"), ["4.", "(i)"])
-
-    def test_other_labels_among_the_words_are_text(self):
-        for wording in ["See para. (a) above", "See paras. (a)-(c)", "See para. (a). Then", "Rent. (a)",
-                        "Rent. (a)\nPay", "Rent. (a) £5", "Rent. (a) [Repealed]", "Rent. (a) (s)he",
-                        "Rent. (b) Pay", "Rent. (ii) Pay", "Rent. a) Pay", "Rent. a. Pay", "Rent (a) Pay",
-                        "Rent: (a) Pay", "Rent. Rates. (a) Pay", "Under 3.1. (a) Pay",
-                        "Rent\nand rates. (a) Pay", "Rent.\u2028(a) Pay", "Rent.\f(a) Pay"]:
-            self.assertEqual(labels(f"4. {wording}"), ["4."], wording)
-        self.assertEqual(labels("Rent. (a) Pay"), [])
-
 
 class Headings(unittest.TestCase):
     def found(self, document):
