@@ -5,12 +5,12 @@
 // - In a label a figure dash is a hyphen too, since a label can have digits. An en dash or a hyphen
 //   is read by what's around it: `_with_plain_dashes` in legacy/reading_aid.py.
 
-const hyphen = '\u{2010}'
+const unicode_hyphen = '\u{2010}'
 const no_break_hyphen = '\u{2011}'
 const figure_dash = '\u{2012}'
 const horizontal_bar = '\u{2015}'
 
-pub fn joins_words(c: Char) -> Bool { c == '-' or c == hyphen or c == no_break_hyphen }
+pub fn joins_words(c: Char) -> Bool { c == '-' or c == unicode_hyphen or c == no_break_hyphen }
 
 pub fn is_dash(c: Char) -> Bool {
   joins_words(c) or c == figure_dash or c is '–' | '—' or c == horizontal_bar

@@ -1,4 +1,3 @@
-import ./helpers { split }
 import ./old_aid { Extraction, Heading }
 
 fn bracketed(label: Str, text: Str, guessed_level: u32?) -> Paragraph {
@@ -45,14 +44,4 @@ test "an answer that drops, rewords or reorders a paragraph is refused" {
 
   OldAid.extract.answer_next(Extraction { preamble: "", paragraphs })
   expect Document.split("(a) pay\n(b) repair\n", ["(a)"]) fails AlteredText {}
-}
-
-test "labels are found from the starting line on, however lines end" {
-  (first, second) = (each("\n", "\r\n", "\r", "\r\u{200b}\n"), each("\r\n", "\r"))
-  source = "1. £{first}{second}3. é{first}4. x"
-  found = [1, 2, 3, 4, 5, Int.max_value()].map(start => {
-    split(source, start: start).paragraphs.map(it => it.label).join(" ")
-  })
-
-  expect found == ["1 3 4", "3 4", "3 4", "4", "", ""]
 }

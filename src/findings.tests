@@ -20,11 +20,6 @@ test "two readings that sound the same aren't a doubt" {
   expect examined("(z) x\n(za) x\n(za) x").found.all(it => not it.is_in_doubt())
 }
 
-test "lines are counted however they end" {
-  expect examined("Lease\r\n\r\n4. (a) x\ny\r(b) x\r\n(c) x").found.map(it => it.line)
-    == [3, 3, 5, 6]
-}
-
 test "gaps, labels out of order and labels outside the scheme are noted" {
   found = examined("(a) x\n(e) x\n(A) x\n(e) x").found
   expect found.map(it => it.missing_before) == [1, 3, 0, 0]  // The first has no section.

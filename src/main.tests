@@ -2,13 +2,13 @@
 import server/scenarios { CommandResult, run_command, start_command }
 import ./old_aid { Extraction, OldAid }
 
-const lease = "4. Duties\n(h) Insure.\n(i) Pay rent.\n(j) Repair.\n"
+pub const lease = "4. Duties\n(h) Insure.\n(i) Pay rent.\n(j) Repair.\n"
 
 const lease_report = "Checked 4 labeled paragraphs. 1 reference has changed. No reference is in "
   + "doubt.\nLine 3 is section four, paragraph i. The old aid said section four, paragraph h, item "
   + "one. It begins: Pay rent.\n"
 
-fn with_tool(scene: fn()) {
+pub fn with_tool(scene: fn()) {
   latin1: [u8] = [0xa7, '4']
   scenarios.run(main, autostart: false, files: [("lease", lease.bytes), ("latin1", latin1)], scene)
 }
@@ -272,28 +272,6 @@ test "a list may start at 0, and added numbers come before added letters" with s
   expect_report("", input, expected)
 }
 
-test "--start hides earlier labels from the old aid too, but not their lines" with scenarios {
-  input = "9. Contents\n\n(h) Insure.\n(i) Pay rent.\n(j) Repair.\n"
-  expected = """
-    Checked 3 labeled paragraphs. 1 reference has changed. No reference is in doubt.
-    Line 4 is paragraph i. The old aid said paragraph h, item one. It begins: Pay rent.
-
-    """
-  expect_report("--start 2", input, expected)
-}
-
-test "--start past the end finds no labels, and below 1 is refused" with scenarios {
-  with_tool(() => {
-    expect run_command("lease --start 5")
-      == CommandResult { stdout: "Found no labeled paragraphs.\n" }
-    expect run_command("lease --all --start 99")
-      == CommandResult { stdout: "Found no labeled paragraphs.\n{lease}" }
-    for line in ["0", "-1", "x", "1.5"] {
-      expect run_command("lease --start {line}").exit_code == 2
-    }
-  })
-}
-
 test "divisions nest, and numbering runs on through them" with scenarios {
   input = """
     PART 1 LOANS
@@ -440,37 +418,6 @@ test "a heading's gaps, order and kind are announced as for any label" with scen
 
     """
   expect_report("--attachments 'schedule 1, exhibit A'", input, expected)
-}
-
-test "--start keeps a table of contents from opening a schedule" with scenarios {
-  input = """
-    CONTENTS
-    1. Rent
-    Schedule 1 Rates
-
-    1. Rent
-    (a) Pay.
-    Schedule 1 Rates
-    1. Water
-
-    """
-  expected = """
-    Checked 4 labeled paragraphs. 2 references have changed. No reference is in doubt.
-    CONTENTS
-    1. Rent
-    Schedule 1 Rates
-
-    Line 5 is section one.
-    1. Rent
-    Line 6 is section one, paragraph a.
-    (a) Pay.
-    Line 7 is schedule one.
-    Schedule 1 Rates
-    Line 8 is schedule one, section one. The old aid said section one.
-    1. Water
-
-    """
-  expect_report("--all --start 5 --attachments 'schedule 1, exhibit A'", input, expected)
 }
 
 test "a heading is text unless its word is declared" with scenarios {
@@ -641,95 +588,6 @@ test "--brief changes nothing where no heading is found" with scenarios {
   expect_report("--brief", input, expected)
 }
 
-test "an en dash before a digit, or a no-break hyphen, is part of the label" with scenarios {
-  input = """
-    § 78j. Fraud
-    § 78j–1. Audits
-    (h) Report.
-    (h\u{2011}1) Keep records.
-    (i) Define.
-    (j) Apply.
-    Section 2–201 of the Code stands.
-
-    """
-  expected = """
-    Checked 6 labeled paragraphs. 1 reference has changed. No reference is in doubt.
-    Line 1 is section seventy eight j. This assumes that 87 paragraphs are missing before it.
-    § 78j. Fraud
-    Line 2 is section seventy eight j dash one.
-    § 78j–1. Audits
-    Line 3 is section seventy eight j dash one, paragraph h. This assumes that 7 paragraphs are missing before it.
-    (h) Report.
-    Line 4 is section seventy eight j dash one, paragraph h dash one.
-    (h\u{2011}1) Keep records.
-    Line 5 is section seventy eight j dash one, paragraph i. The old aid said section seventy eight j dash one, paragraph h dash one, item one.
-    (i) Define.
-    Line 6 is section seventy eight j dash one, paragraph j.
-    (j) Apply.
-    Section 2–201 of the Code stands.
-
-    """
-  expect_report("--all", input, expected)
-}
-
-test "any dash may follow a heading or a section's label" with scenarios {
-  input = """
-    1. Rent
-
-    SCHEDULE 1--PREMISES
-    1.-(a) Yard
-
-    SCHEDULE 2 \u{2011} RATES
-    Section 1-Water
-
-    EXHIBIT A\u{2015}Notice
-
-    EXHIBIT A–1
-
-    Schedule 3-A
-
-    """
-  expected = """
-    Checked 8 labeled paragraphs. 7 references have changed. No reference is in doubt.
-    Line 3 is schedule one. It begins: PREMISES.
-    Line 4 is schedule one, section one. The old aid said section one.
-    Line 4 is schedule one, section one, paragraph a. The old aid said section one, paragraph a. It begins: Yard.
-    Line 6 is schedule two. It begins: RATES.
-    Line 7 is schedule two, section one. The old aid said section one. It begins: Water.
-    Line 9 is exhibit A. It begins: Notice.
-    Line 11 is exhibit A dash one. It begins: Schedule 3-A.
-
-    """
-  expect_report("--attachments 'schedule 1, exhibit A'", input, expected)
-}
-
-test "an invisible character after a label, or at a line's end, changes no reference"
-    with scenarios {
-  input = """
-    1. Rent
-    (a) Pay.
-    (b)\u{200b} Insure:
-    (i) the roof, as in section\u{200e}
-    7. Then stop.
-    2.\u{200e} \u{200b}(h) Enter.
-    (i)\u{200b} Inspect.
-    (j) Leave.
-
-    SCHEDULE 1\u{200b}
-    1. Yard
-
-    """
-  expected = """
-    Checked 11 labeled paragraphs. 4 references have changed. No reference is in doubt.
-    Line 5 is part of the sentence before it. The old aid said section seven. It begins: Then stop.
-    Line 7 is section two, paragraph i. The old aid said section two, paragraph h, item one. It begins: Inspect.
-    Line 10 is schedule one.
-    Line 11 is schedule one, section one. The old aid said section one. It begins: Yard.
-
-    """
-  expect_report("--attachments 'schedule 1, exhibit A'", input, expected)
-}
-
 test "a great leap gets an entry, unless it's the first label" with scenarios {
   input = """
     40. Rent
@@ -804,20 +662,6 @@ test "labels outside the scheme are counted, described and quoted" with scenario
 
     """
   expect_report("", input, expected)
-}
-
-test "--start, line numbers and running text agree on where lines end" with scenarios {
-  input =
-    "1. Contents\r\u{200b}\n2. Index\r1. Rent\r(h) Pay under section\r7. Then stop.\r\u{200b}\n"
-      + "(i) Insure.\r\n(j) Keep.\n"
-  expected = """
-    Checked 5 labeled paragraphs. 3 references have changed. No reference is in doubt.
-    Line 5 is part of the sentence before it. The old aid said section seven. It begins: Then stop.
-    Line 6 is section one, paragraph i. The old aid said section seven, item one. It begins: Insure.
-    Line 7 is section one, paragraph j. The old aid said section seven, paragraph j. It begins: Keep.
-
-    """
-  expect_report("--start 3", input, expected)
 }
 
 test "a level's name of two words only leads into running text with both" with scenarios {

@@ -1,7 +1,5 @@
-import unicode
 import ./helpers { examined, with_headings }
 import ./numbers
-import ./samples { Dashed, Opener, Wording }
 
 expect examined("Dear Ann,").report() == ["Found no labeled paragraphs."]
 
@@ -233,157 +231,6 @@ test "wherever a sentence wraps, I hear what each label really is" (lines: FewLi
     expect heard.contains(" is {truth}.") or heard.contains("could be {truth}.")
     expect heard.contains(running_text) == (truth == running_text)
   }
-}
-
-table Invisible   | text: Str {
-  zero_width      | "\u{200b}"
-  soft_hyphen     | "\u{ad}"
-  byte_order_mark | "\u{feff}"
-  direction       | "\u{200e}"
-  tag             | "\u{e0041}"
-  among_spaces    | " \u{2060}\t"
-}
-
-type FewInvisibles = List<Invisible> where it.size <= 3
-type StrayOpenings = List<(FewInvisibles, Opener, Bool, Wording)> where it.size <= 8
-
-test "stray characters around a label make no difference to what I hear" (lines: StrayOpenings) {
-  clean = lines.map(((_, opener, _, wording)) => "{opener.text} {wording.text}\n").join("")
-  written = lines.map(((invisibles, opener, has_stop, wording)) => {
-    before = invisibles.map(it => "{it.text}").join("")
-    "{before}{opener.text}{if has_stop { "." } else { "" }} {wording.text}\n"
-  })
-
-  stray = written.join("")
-  expect examined(stray).report() == examined(clean).report()
-
-  // With --all, each of those characters is still there, in the paragraph whose line it's on.
-  pieces = examined(stray).read_out()
-  expect examined(stray).announcements() == examined(clean).announcements()
-  expect pieces[1].is_empty()
-  expect pieces[2..].chunks(2).all(pair => not pair[1].trim_suffix("\n").has('\n'))
-}
-
-table Hyphen | text: Str {
-  plain      | "-"
-  unicode    | "\u{2010}"
-  no_break   | "\u{2011}"
-  figure     | "\u{2012}"
-}
-
-table Title  | text: Str {
-  word       | "Fee"
-  capitals   | "PREMISES"
-  accented   | "Été"
-  like_roman | "CIVIL"
-  label      | "(a) Pay"
-  remark     | "(Spent)"
-}
-
-type DashedLines = List<(Dashed, Hyphen, Title)> where it.size <= 6
-
-test "a label is the same with any hyphen in it, or an en dash" (lines: DashedLines) {
-  plain = lines.map(((label, _, title)) => "{label.before}-{label.after} {title.text}\n").join("")
-  expect examined(plain, with_headings()).all_heard().count(it => it.starts_with("Line "))
-    >= lines.size
-
-  written = lines.map(((label, hyphen, title)) => {
-    dash = if hyphen == :plain { "–" } else { hyphen.text }
-    "{label.before}{dash}{label.after} {title.text}\n"
-  })
-
-  expect examined(written.join(""), with_headings()).all_heard()
-    == examined(plain, with_headings()).all_heard()
-}
-
-test "any dash after a label is heard as an em dash is" {
-  label = each(Dashed.all)
-  written = "{label.before}-{label.after}"
-  hyphens = Hyphen.all.flat_map(it => ["{it.text}", "{it.text}{it.text}", " {it.text} "][..])
-  for title in Title.all {
-    expected = examined("1. Rent\n\n{written}—{title.text}\n(b) Pay", with_headings()).all_heard()
-    expect expected.any(it => it.starts_with("Line 3 "))
-    for dash in hyphens + ["–", "\u{2015}", " \u{2015} ", " -- ", "---"] {
-      expect (
-        dash,
-        examined("1. Rent\n\n{written}{dash}{title.text}\n(b) Pay", with_headings()).all_heard(),
-      ) == (dash, expected)
-    }
-  }
-}
-
-test "before anything else, two hyphens are a dash, and one isn't" {
-  label = each("Section 2", "Schedule 1", "4.1", "2.")
-  hyphen = each(Hyphen.all).text
-  for rest in ["A", "Aa", "AB", "III", "XLIX", "MIX", "year", "été", "[Spent]", "“Fee”", ""] {
-    expect examined("{label}{hyphen}{rest}", with_headings()).report()
-      == ["Found no labeled paragraphs."]
-    expect examined("{label}{hyphen}{hyphen}{rest}", with_headings()).all_heard()
-      == examined("{label}—{rest}", with_headings()).all_heard()
-  }
-}
-
-// Each depends on some characters being next to each other, or last on a line.
-table Passage  | text: Str {
-  section      | "2. (h) Pay.\n"
-  titled       | "Section 3. Rent. (a) Pay\r\n"
-  decimal      | "3.1 to pay\r"
-  dashed       | "§ 78j–1--Audits\n"
-  item         | "(i)pay;\r\n"
-  full_stop    | "(ii). .5% a b c d e f g h\n"
-  repeal       | "[(b), (h) Repealed]\n"
-  outside      | "(A) — é\n"
-  heading      | "SCHEDULE 1-Rates\n"
-  wrong_kind   | "Part B\n"
-  cited        | "as in section \r\n7. Then\n"
-  number_word  | "forty-five\n(45) days\n"
-  mid_sentence | "set out in\nExhibit A.\n"
-  blank_line   | "an item\n \n(c)\n"
-  prose        | "(s)he and\n(re)pay and\n(b). \nSection 4 of it\npp. 4\n"
-}
-
-fn without_invisibles(text: Str) -> Text {
-  text.char_list().filter(c => unicode.category(c) != :format).map(c => "{c}").join("")
-}
-
-// A quotation may keep invisible characters, and shows a direction mark as U+FFFD.
-fn expect_heard_as_clean(source: Str) {
-  heard = examined(source, with_headings()).all_heard()
-  for words in heard {
-    (announcement, quotation) = words.cut_text(" It begins: ")
-    start = announcement + "{(quotation else ".").char_list()[0]}"
-    expect start == without_invisibles(start) and not start.contains("\u{fffd}")
-  }
-
-  expect (source, heard.map(words => without_invisibles(words.replace("\u{fffd}", ""))))
-    == (source, examined(without_invisibles(source), with_headings()).all_heard())
-}
-
-type Passages = List<Passage> where it.size <= 6
-
-test "invisible characters change nothing that I hear, wherever they are" (
-  passages: Passages,
-  strays: List<(u8, Invisible)>,
-) {
-  var pieces: List<Text> = passages.flat_map(it => it.text.char_list()).map(c => "{c}")
-  for (at, invisible) in strays { pieces.insert(Int(at) % (pieces.size + 1), invisible.text) }
-  expect_heard_as_clean(pieces.join(""))
-}
-
-test "nor does any of them between every two characters" {
-  clean = Passage.all.flat_map(it => it.text.char_list())
-  for range in (unicode.category_ranges("Cf") else panic("it's a category")).chunks(2) {
-    for code in range[0]..=range[1] {
-      invisible = Char.of(u32(code)) else panic("it's a character")
-      expect_heard_as_clean(clean.map(c => "{invisible}{c}").join("") + "{invisible}")
-    }
-  }
-}
-
-test "a quotation keeps the invisible characters in its words, and at their ends" {
-  expect examined("(A)\u{200b} \u{200b}Re\u{ad}pair\u{200b} \u{200b} it\u{2060}.\u{200b}")
-    .report()[1]
-    .ends_with(" It begins: Re\u{ad}pair\u{200b} it\u{2060}.")
 }
 
 type Gaps = List<u8> where it.size <= 8

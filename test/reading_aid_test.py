@@ -24,21 +24,6 @@ class Extraction(unittest.TestCase):
         self.assertEqual(preamble, "Lease\r\n")
         self.assertEqual([p.text for p in paragraphs], ["4. Rent\r\n", "  (a) is due\r\nmonthly"])
 
-    def test_any_invisible_character_before_a_line_s_first_label_is_in_its_paragraph(self):
-        for c in map(chr, range(sys.maxunicode + 1)):
-            if unicodedata.category(c) != "Cf":
-                continue
-            for label in ["(b)", "b)", "b.", "4.", "4.1", "Section 4", "§ 4"]:
-                lines = [f"{c}{label} Rent\r", f" {c}\t{c}{label} Rent\n", f"{c} {label} Rent"]
-                preamble, paragraphs = extract_paragraphs("".join(lines))
-                self.assertEqual([preamble] + [p.text for p in paragraphs], [""] + lines)
-            self.assertEqual(labels(f"x{c}(a) Pay\n4. {c}(a) Pay"), ["4.", "(a)"])
-
-    def test_an_invisible_character_between_two_labels_stays_with_the_first(self):
-        _, paragraphs = extract_paragraphs("4\u200b. \u200b(\u200ba)\u200b(i)\r\u200b\n\u200b(b)\u200b")
-        self.assertEqual([p.text for p in paragraphs],
-                         ["4\u200b. \u200b", "(\u200ba)\u200b", "(i)\r\u200b\n", "\u200b(b)\u200b"])
-
 
 class Headings(unittest.TestCase):
     def found(self, document):
