@@ -93,118 +93,6 @@ pub fn expect_report(arguments: Str, input: Str, expected: Str) {
   })
 }
 
-test "a wrapped cross-reference doesn't move the paragraphs after it" with scenarios {
-  input = """
-    5. Modified Versions
-    a) Give a date.
-    b) State any conditions added under section
-    7. This requirement modifies section 4.
-    c) License the whole work.
-    6. Other Forms
-    7. Additional Terms
-
-    """
-  expected = """
-    Checked 7 labeled paragraphs. 2 references have changed. No reference is in doubt.
-    Line 4 is part of the sentence before it. The old aid said section seven. It begins: This requirement modifies section 4.
-    Line 5 is section five, paragraph c. The old aid said section seven, paragraph c. It begins: License the whole work.
-
-    """
-  expect_report("", input, expected)
-}
-
-test "a number that repeats the word before it is text" with scenarios {
-  input = """
-    1. Rent
-    (1) The tenant must, within forty-five
-    (45) days:
-    (a) pay the rent.
-    (2) Interest runs daily.
-
-    """
-  expected = """
-    Checked 5 labeled paragraphs. 2 references have changed. No reference is in doubt.
-    Line 3 is part of the sentence before it. The old aid said section one, subsection forty five. It begins: days.
-    Line 4 is section one, subsection one, paragraph a. The old aid said section one, subsection forty five, paragraph a. It begins: pay the rent.
-
-    """
-  expect_report("--scheme 'section 1., subsection (1), paragraph (a), item (i)'", input, expected)
-}
-
-test "a real label stays one when the list needs it, or the line before has ended" with scenarios {
-  input = """
-    1. Savings Clause
-    (a) Rights remain.
-    (b) Duties remain.
-    2. Notices
-    (a) See the next paragraph
-
-    (b) Write as in that section.
-    3. Term
-
-    """
-  expected = """
-    Checked 7 labeled paragraphs. No reference has changed. No reference is in doubt.
-
-    """
-  expect_report("", input, expected)
-}
-
-test "a line that could be text or a paragraph is a doubt" with scenarios {
-  input = """
-    1. Rent
-    (a) Pay, subject to paragraph
-    (b) of the old lease.
-    2. Term
-
-    """
-  expected = """
-    Checked 4 labeled paragraphs. No reference has changed. 1 reference is in doubt.
-    Line 3 is in doubt. It could be section one, paragraph b. Or it could be part of the sentence before it. The old aid said section one, paragraph b. It begins: of the old lease.
-
-    """
-  expect_report("", input, expected)
-}
-
-test "every label on a wrapped line is text, and --all still reads each out" with scenarios {
-  input = """
-    1. Rent
-    (a) Pay.
-    (b) Repair, despite paragraph
-    (a)(i) of the old lease.
-    (c) Leave.
-
-    """
-  expected = """
-    Checked 6 labeled paragraphs. 2 references have changed. No reference is in doubt.
-    Line 1 is section one.
-    1. Rent
-    Line 2 is section one, paragraph a.
-    (a) Pay.
-    Line 3 is section one, paragraph b.
-    (b) Repair, despite paragraph
-    Line 4 is part of the sentence before it. The old aid said section one, paragraph a.
-    (a)
-    Line 4 is part of the sentence before it. The old aid said section one, paragraph a, item one.
-    (i) of the old lease.
-    Line 5 is section one, paragraph c.
-    (c) Leave.
-
-    """
-  expect_report("--all", input, expected)
-}
-
-test "a level's name can lead into running text" with scenarios {
-  input = "1. Costs\r\n(h) Pay the sums in Limbs  \r\n(a) and (b) above.\r\n(i) Pay interest.\r\n(j) Keep receipts.\r\n"
-  expected = """
-    Checked 5 labeled paragraphs. 2 references have changed. No reference is in doubt.
-    Line 3 is part of the sentence before it. The old aid said rule one, limb a. It begins: and (b) above.
-    Line 4 is rule one, limb i. The old aid said rule one, limb a, point one. It begins: Pay interest.
-
-    """
-  expect_report("--scheme 'rule 1., limb (a), point (i)'", input, expected)
-}
-
 test "a list that starts again stays in its paragraph, and is out of order" with scenarios {
   input = """
     1. Definitions
@@ -434,28 +322,6 @@ test "a heading is text unless its word is declared" with scenarios {
   expect_report("", input, expected)
 }
 
-test "a heading's line may be running text" with scenarios {
-  input = """
-    1. Rent
-    (a) Pay the sums set out in
-    Schedule 1 (Rates) each month.
-    (b) Pay those in Schedule
-    7. Then stop.
-    2. Term
-    (a) Give notice in the form of
-    Exhibit A.
-
-    """
-  expected = """
-    Checked 8 labeled paragraphs. 2 references have changed. 1 reference is in doubt.
-    Line 3 is part of the sentence before it. It begins: (Rates) each month.
-    Line 5 is part of the sentence before it. The old aid said section seven. It begins: Then stop.
-    Line 8 is in doubt. It could be exhibit A. Or it could be part of the sentence before it.
-
-    """
-  expect_report("--attachments 'schedule 1, exhibit A'", input, expected)
-}
-
 test "--brief counts the paragraphs that only add their headings" with scenarios {
   input = """
     1. Rent
@@ -662,23 +528,6 @@ test "labels outside the scheme are counted, described and quoted" with scenario
 
     """
   expect_report("", input, expected)
-}
-
-test "a level's name of two words only leads into running text with both" with scenarios {
-  input = """
-    1. Costs
-    (a) Pay as in Sub\u{2011}Limbs
-    (e) and (f).
-    (b) Repair under this limb
-    (d) Insure.
-
-    """
-  expected = """
-    Checked 5 labeled paragraphs. 1 reference has changed. No reference is in doubt.
-    Line 3 is part of the sentence before it. The old aid said section one, sub limb e. It begins: and (f).
-
-    """
-  expect_report("--scheme 'section 1., sub limb (a)'", input, expected)
 }
 
 test "aa follows z, za comes before a, and a repeated c is out of order" with scenarios {

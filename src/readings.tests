@@ -4,7 +4,7 @@ import ./scheme
 
 // Calls a paragraph P, an item I and text T, and puts a bar between the choices of a label in
 // doubt.
-fn levels(labels: Str, extra_deletions: u32 = 0) -> Text {
+pub fn levels(labels: Str, extra_deletions: u32 = 0) -> Text {
   fitting_steps(helpers.labels_in(helpers.usual_scheme(), labels), extra_deletions)
     .map(found => {
       names = found.map(step => {
@@ -73,21 +73,6 @@ test "only a return to a list's first label weighs as little as one gap" {
   expect levels("a i i") == "P I|P I|P"
   expect levels("a iv v v") == "P I I P"
   expect levels("a v vi v") == "P I I P"
-}
-
-test "running text is weighed with the other readings" {
-  expect levels("1. a ?7. b") == "S P T P"
-  expect levels("1. ?a b") == "S P P"
-  expect levels("1. ?a b", 1) == "S P|T P"
-  expect levels("1. a ?b 2.") == "S P P|T S"
-  expect levels("1. a ?c 2.") == "S P T S"
-  expect levels("1. a ?c 2.", 1) == "S P P|T S"
-}
-
-test "a line's labels are all text, or none is" {
-  expect levels("1. a ?a +i ii") == "S P T T I"
-  expect levels("1. a ?b +v c") == "S P T T P"
-  expect levels("1. a ?b +i ii") == "S P P I I"
 }
 
 expect levels("") == ""

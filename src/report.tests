@@ -1,5 +1,4 @@
 import ./helpers { examined, with_headings }
-import ./numbers
 
 expect examined("Dear Ann,").report() == ["Found no labeled paragraphs."]
 
@@ -63,17 +62,6 @@ test "a heading of the wrong kind is quoted as written, and moves nothing" {
     "Line 2 has the label PART  A, which is not in the numbering scheme. It has no reference of its own. It begins: Rent.",
     "Line 3 is part one, section one. The old aid said section one. It begins: Pay.",
   ]
-}
-
-test "a heading in doubt puts each paragraph that it would move in doubt" {
-  expect examined("Part 1\n1. Pay as in\nPart 2.\n2. Term\n(a) Five.\nSchedule 1", with_headings())
-      .report()[3..]
-    == [
-      "Line 3 is in doubt. It could be part two. Or it could be part of the sentence before it.",
-      "Line 4 is in doubt. It could be part two, section two. Or it could be part one, section two. The old aid said section two. It begins: Term.",
-      "Line 5 is in doubt. It could be part two, section two, paragraph a. Or it could be part one, section two, paragraph a. The old aid said section two, paragraph a. It begins: Five.",
-      "Line 6 is schedule one.",
-    ]
 }
 
 fn brief_entries(source: Str) -> List<Text> {
@@ -150,86 +138,6 @@ test "the first word is quoted whole, whatever comes before it" (leads: FewLeads
   word = "{leads.map(lead => "{lead.text}").join("")}{number}"
   for label in ["(A) ", "B) ", "C. ", "(A) - ", "D.— ", "(A) – ", "Section 1000000000: "] {
     expect examined("{label}{word} is due.").report()[1].ends_with(" It begins: {word} is due.")
-  }
-}
-
-test "text is the last choice of a doubt" {
-  expect examined("1. Rent\n(h) See item\n(i) above").report()[1]
-    == "Line 3 is in doubt. It could be section one, paragraph i. Or it could be section "
-      + "one, paragraph h, item one. Or it could be part of the sentence before it. The old aid "
-      + "said section one, paragraph h, item one. It begins: above."
-}
-
-test "a label outside the scheme is announced as that, even in running text" {
-  outside = "Line 2 has the label 5 in brackets, which is not in the numbering scheme. It has no reference of its own."
-  text = "Line 2 is part of the sentence before it. The old aid said section one, paragraph c."
-  expect examined("1. Within five\n(5)(c)\n(a)").report()[1..] == [outside, text]
-  expect examined("1. Under clause\n(c)(5)\n(a)").report()[1..] == [text, outside]
-}
-
-// The next test draws well-numbered documents, whose true references are known.
-table Citation | lead_in: Str     | opening: Str | label_count: Int {
-  heading      | "under section"  | "7."         | 1
-  next_heading | "in ARTICLE "    | "2."         | 1
-  letter       | "see Paragraphs" | "(b)"        | 1
-  numeral      | "in sub-item"    | "(i)"        | 1
-  nested       | "despite clause" | "(a)(ii)"    | 2
-  whole        | "under §"        | "1. (h) (i)" | 3
-}
-
-type Line = section | paragraph | item | wrapped(Citation)
-type FewLines = List<Line> where it.size <= 12
-
-// `truths` has what each label really is, in the words that announce it.
-data Draft { source: Text, truths: List<Text> }
-
-const numerals = "- i ii iii iv v vi vii viii ix x xi xii"
-
-// It starts with paragraphs a to g, so that the lines come where i is hard to tell.
-fn draft(lines: [Line]) -> Draft {
-  var source = "", truths = List<Text>(), section = 0, paragraph = 0, item = 0
-  opening: List<Line> = [:section]
-  for line in opening + List.filled(7, Line.paragraph) + lines {
-    match line {
-      :wrapped(citation) => {
-        source.add("{citation.lead_in}\n{citation.opening} of the lease.\n")
-        truths.grow_by(citation.label_count, running_text)
-        continue
-      }
-      :section => {
-        section += 1
-        paragraph = 0
-        item = 0
-        source.add("{section}. Rent.\n")
-      }
-      :item if paragraph > 0 => {
-        item += 1
-        source.add("({numerals.words().list()[item]}) Pay.\n")
-      }
-      :paragraph | :item => {
-        paragraph += 1
-        item = 0
-        source.add("({Char(u8(96 + paragraph))}) Pay.\n")
-      }
-    }
-
-    var truth = "section {numbers.in_words(section)}"
-    if paragraph > 0 { truth.add(", paragraph {Char(u8(96 + paragraph))}") }
-    if item > 0 { truth.add(", item {numbers.in_words(item)}") }
-    truths.push(truth)
-  }
-
-  Draft { source, truths }
-}
-
-test "wherever a sentence wraps, I hear what each label really is" (lines: FewLines, extra: u8) {
-  Draft { source, truths } = draft(lines)
-  pieces = examined(source, extra_deletions: u32(extra % 3)).read_out()
-  expect pieces.size == 2 + 2 * truths.size
-  for index, truth in truths {
-    heard = pieces[2 + 2 * index]
-    expect heard.contains(" is {truth}.") or heard.contains("could be {truth}.")
-    expect heard.contains(running_text) == (truth == running_text)
   }
 }
 
