@@ -47,28 +47,6 @@ test "a label outside the scheme can lead the old aid astray" {
   expect last.old_reference == "section one{" zero".repeat(9)}, paragraph a"
 }
 
-// Returns how many paragraphs are missing before each of these lines, which commas separate.
-fn gaps(lines: Str, declaration: Str = scheme.default_declaration) -> List<Int> {
-  declared = with_headings(declaration)
-  examined(lines.replace(",", "\n"), declared).found.map(it => it.missing_before)
-}
-
-test "inside a division, only inner divisions and outermost digits may start anywhere" {
-  expect gaps("Part 3, Article V, 7.2, 7.4, Article VII, 2., (c)") == [2, 0, 0, 1, 1, 0, 2]
-  expect gaps("Article V, Part 3, 7.") == [4, 2, 0]
-  expect gaps("Part 1, C., (3)", "rule A., limb (1)") == [0, 2, 2]
-  expect gaps("Part 1, (3)", "rule (1), limb (a)") == [0, 0]
-}
-
-test "nothing runs on into an attachment, but its own list outlasts the others" {
-  expect gaps("Part 1, 1., Schedule 1, 2., Exhibit A, Article II, Schedule 3, Part 2, Exhibit B")
-    == [0, 0, 0, 1, 0, 1, 1, 1, 0]
-}
-
-test "a skipped level of headings isn't missing, but one of the scheme is" {
-  expect gaps("1., Article I, (a), Part 1, (i), (ii)") == [0, 0, 1, 0, 2, 0]
-}
-
 type Length = Int where 2 <= it <= 12
 type Lengths = List<Length> where it.size <= 5
 

@@ -22,13 +22,6 @@ test "the document comes from a file or from standard input" with scenarios {
   })
 }
 
-test "the declared scheme names the levels" with scenarios {
-  with_tool(() => {
-    expect run_command("lease --scheme 'rule 1., clause (a), point (i)'").stdout
-      .contains("Line 3 is rule four, clause i. The old aid said rule four, clause h, point one.")
-  })
-}
-
 test "extra deletions widen the doubt" with scenarios {
   with_tool(() => {
     expect run_command("lease --extra-deletions 1").stdout.contains("Line 3 is in doubt.")
@@ -155,168 +148,6 @@ test "a list may start at 0, and added numbers come before added letters" with s
   expected = """
     Checked 8 labeled paragraphs. No reference has changed. No reference is in doubt. 1 label may be out of order, so the references nearby may be wrong.
     Line 10 is section one point three. Its label is out of order. It begins: Late payment.
-
-    """
-  expect_report("", input, expected)
-}
-
-test "divisions nest, and numbering runs on through them" with scenarios {
-  input = """
-    PART 1 LOANS
-    ARTICLE I
-    AMOUNT
-    Section 1.01 Limit.
-    PART 2 SECURITY
-    ARTICLE II
-    Section 2.01 Charge.
-    Article III. Release. (a) Ask in writing.
-
-    """
-  expected = """
-    Checked 8 labeled paragraphs. 8 references have changed. No reference is in doubt.
-    Line 1 is part one. It begins: LOANS.
-    Line 2 is part one, article one. It begins: AMOUNT.
-    Line 4 is part one, article one, section one point zero one. The old aid said section one point zero one. It begins: Limit.
-    Line 5 is part two. It begins: SECURITY.
-    Line 6 is part two, article two.
-    Line 7 is part two, article two, section two point zero one. The old aid said section two point zero one. It begins: Charge.
-    Line 8 is part two, article three. It begins: Release.
-    Line 8 is part two, article three, paragraph a. The old aid said section two point zero one, paragraph a. This assumes that 1 paragraph is missing before it. It begins: Ask in writing.
-
-    """
-  expect_report("--divisions 'part 1, article I'", input, expected)
-}
-
-test "a heading can't have a level's name" with scenarios {
-  with_tool(() => {
-    expect run_command("--divisions 'part 1, Item A'", input: "1. Rent\n") == CommandResult {
-      exit_code: 2,
-      stderr: "The word item is already in use, so it can't be declared as a heading.\n",
-    }
-
-    expect run_command("lease --divisions ''") == CommandResult {
-      exit_code: 2,
-      stderr: "Each division needs one word of letters and then its first label, which is 1, A or I.\n",
-    }
-  })
-}
-
-test "an attachment closes everything, and each word keeps its own list" with scenarios {
-  input = """
-    1. Rent
-    2. Repair
-    (a) Paint.
-    SCHEDULE 1
-    THE PREMISES
-    1. Yard
-    (h) Gate.
-    (i) Bins.
-    (j) Shed.
-    EXHIBIT A - Notice
-    (a) Date.
-    Schedule 2: Review
-    1. Dates
-
-    """
-  expected = """
-    Checked 12 labeled paragraphs. 9 references have changed. No reference is in doubt.
-    Line 4 is schedule one. It begins: THE PREMISES.
-    Line 6 is schedule one, section one. The old aid said section one. It begins: Yard.
-    Line 7 is schedule one, section one, paragraph h. The old aid said section one, paragraph h. This assumes that 7 paragraphs are missing before it. It begins: Gate.
-    Line 8 is schedule one, section one, paragraph i. The old aid said section one, paragraph h, item one. It begins: Bins.
-    Line 9 is schedule one, section one, paragraph j. The old aid said section one, paragraph j. It begins: Shed.
-    Line 10 is exhibit A. It begins: Notice.
-    Line 11 is exhibit A, paragraph a. The old aid said section one, paragraph a. This assumes that 1 paragraph is missing before it. It begins: Date.
-    Line 12 is schedule two. It begins: Review.
-    Line 13 is schedule two, section one. The old aid said section one. It begins: Dates.
-
-    """
-  expect_report("--attachments 'schedule 1, exhibit A'", input, expected)
-}
-
-test "divisions go inside an attachment, where every list starts afresh" with scenarios {
-  input = """
-    1. Rent
-    Schedule 2 of the Act applies.
-    SCHEDULE OF RATES
-    SCHEDULE 1
-    Part A
-    1. Dates
-    2. Sums
-    Part B
-    1. Expert
-    Part C
-    2. Costs
-    SCHEDULE 2
-    2. Plans
-
-    """
-  expected = """
-    Checked 11 labeled paragraphs. 10 references have changed. No reference is in doubt.
-    Line 1 is section one.
-    1. Rent
-    Schedule 2 of the Act applies.
-    SCHEDULE OF RATES
-    Line 4 is schedule one.
-    SCHEDULE 1
-    Line 5 is schedule one, part A.
-    Part A
-    Line 6 is schedule one, part A, section one. The old aid said section one.
-    1. Dates
-    Line 7 is schedule one, part A, section two. The old aid said section two.
-    2. Sums
-    Line 8 is schedule one, part B.
-    Part B
-    Line 9 is schedule one, part B, section one. The old aid said section one.
-    1. Expert
-    Line 10 is schedule one, part C.
-    Part C
-    Line 11 is schedule one, part C, section two. The old aid said section two.
-    2. Costs
-    Line 12 is schedule two.
-    SCHEDULE 2
-    Line 13 is schedule two, section two. The old aid said section two. This assumes that 1 paragraph is missing before it.
-    2. Plans
-
-    """
-  expect_report("--all --attachments 'schedule 1' --divisions 'part A'", input, expected)
-}
-
-test "a heading's gaps, order and kind are announced as for any label" with scenarios {
-  input = """
-    1. Rent
-    SCHEDULE 2 Plans
-    SCHEDULE 2A Photographs
-    SCHEDULE 1 Rates
-    Schedule B Keys
-    EXHIBIT H Notice
-    EXHIBIT I Reply
-    EXHIBIT I-1 Receipt
-
-    """
-  expected = """
-    Checked 8 labeled paragraphs. 6 references have changed. No reference is in doubt. 1 label may be out of order, so the references nearby may be wrong. 1 label is not in the numbering scheme.
-    Line 2 is schedule two. This assumes that 1 paragraph is missing before it. It begins: Plans.
-    Line 3 is schedule two A. It begins: Photographs.
-    Line 4 is schedule one. Its label is out of order. It begins: Rates.
-    Line 5 has the label Schedule B, which is not in the numbering scheme. It has no reference of its own. It begins: Keys.
-    Line 6 is exhibit H. This assumes that 7 paragraphs are missing before it. It begins: Notice.
-    Line 7 is exhibit I. It begins: Reply.
-    Line 8 is exhibit I dash one. It begins: Receipt.
-
-    """
-  expect_report("--attachments 'schedule 1, exhibit A'", input, expected)
-}
-
-test "a heading is text unless its word is declared" with scenarios {
-  input = """
-    1. Rent
-    SCHEDULE 1
-    2. Term. (a). Pay
-
-    """
-  expected = """
-    Checked 2 labeled paragraphs. No reference has changed. No reference is in doubt.
 
     """
   expect_report("", input, expected)

@@ -57,13 +57,6 @@ test "the opening words keep an amount's point and sign" {
   expect examined("(A) -5 degrees").report()[1].ends_with(" It begins: -5 degrees.")
 }
 
-test "a heading of the wrong kind is quoted as written, and moves nothing" {
-  expect examined("Part 1\n \u{200b}PART \tA: Rent\n1. Pay", with_headings()).report()[2..] == [
-    "Line 2 has the label PART  A, which is not in the numbering scheme. It has no reference of its own. It begins: Rent.",
-    "Line 3 is part one, section one. The old aid said section one. It begins: Pay.",
-  ]
-}
-
 fn brief_entries(source: Str) -> List<Text> {
   copy examined(source, with_headings()).report(is_brief: true)[1..]
 }

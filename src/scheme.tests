@@ -1,3 +1,7 @@
+// Declaring the scheme and the headings.
+import server/scenarios { CommandResult, run_command }
+import ./main { with_tool }
+
 fn said(declaration: Str, label: Str, is_bracketed: Bool) -> Text {
   scheme = Scheme.parse(declaration)
   scheme.say(scheme.places(label, is_bracketed))
@@ -50,4 +54,25 @@ test "its word can't be section, a level's name or another heading's, in any cas
 
 test "a heading's level takes no other label" {
   expect Scheme.parse(default_declaration, divisions: "part A").places("A", false).is_empty()
+}
+
+test "the declared scheme names the levels" with scenarios {
+  with_tool(() => {
+    expect run_command("lease --scheme 'rule 1., clause (a), point (i)'").stdout
+      .contains("Line 3 is rule four, clause i. The old aid said rule four, clause h, point one.")
+  })
+}
+
+test "a heading can't have a level's name" with scenarios {
+  with_tool(() => {
+    expect run_command("--divisions 'part 1, Item A'", input: "1. Rent\n") == CommandResult {
+      exit_code: 2,
+      stderr: "The word item is already in use, so it can't be declared as a heading.\n",
+    }
+
+    expect run_command("lease --divisions ''") == CommandResult {
+      exit_code: 2,
+      stderr: "Each division needs one word of letters and then its first label, which is 1, A or I.\n",
+    }
+  })
 }
