@@ -92,16 +92,16 @@ test "a full list has no false alarm, from 0 or from 1" (sections: Sections) {
 
 // The rest of this file writes documents, and compares all that's found in them with the model. So
 // it covers what the proofs take as given, from finding the labels to the old aid's guesses.
-table Ending | text: Str {
-  unix       | "\n"
-  windows    | "\r\n"
-  old_mac    | "\r"
+pub table Ending | text: Str {
+  unix           | "\n"
+  windows        | "\r\n"
+  old_mac        | "\r"
 }
 
 // `words` has the labels as the model takes them, and `lines` has each one's line number.
-data Draft { source: Text, words: List<Text>, lines: List<Int> }
+pub data Draft { source: Text, words: List<Text>, lines: List<Int> }
 
-fn draft(labels: Str, ending: Ending) -> Draft {
+pub fn draft(labels: Str, ending: Ending) -> Draft {
   var written = Draft { source: "Lease", words: [], lines: [] }, line = 1
   for word in labels.words() {
     // Any label in brackets can follow another on its line, but few before a dot can, and no
@@ -174,58 +174,5 @@ test "they agree for every pair of labels from one family" {
   layout = each(Layout.all)
   for labels in model.sequences(each(Family.all).labels, 2) {
     expect_as_model(layout, labels, :unix, 0)
-  }
-}
-
-// Expects the brief report to be the full one, with the model's entries dropped and its counts
-// added.
-fn expect_brief_as_model(layout: Layout, labels: Str, extra_deletions: u32) {
-  Draft { source, words, .. } = draft(labels, :unix)
-  declared = with_headings(layout.declaration)
-  answer = examined(source, declared, extra_deletions)
-  (found, full) = (answer.found, answer.report())
-  listed = List.filled_by(found.size, index => index).filter(index => {
-    it = found[index]
-    is_leap = index > 0 and it.missing_before >= 20
-    is_leap
-      or it.is_changed()
-      or it.is_in_doubt()
-      or it.is_outside_scheme()
-      or it.order != :in_order
-  })
-
-  headings = model.counting_headings(layout, words.join(" "), extra_deletions)
-  var expected: List<Text> = [full[0]], total = 0
-  for at, index in listed {
-    if headings[index] is not none { continue }
-    count = headings.count(heading => heading == index)
-    note = match count {
-      0 => ""
-      1 => " Under it, 1 paragraph only adds headings to what the old aid said."
-      else => " Under it, {count} paragraphs only add headings to what the old aid said."
-    }
-
-    (before, opening) = full[1 + at].cut_text(" It begins")
-    expected.push(before + note + if opening is some(rest) { " It begins{rest}" } else { "" })
-    total += count
-  }
-
-  brief = answer.report(is_brief: true)
-  expect (source, brief) == (source, expected)
-  expect brief.size + total == full.size
-}
-
-test "a brief report agrees with the model" (picks: Picks, extra: u8) {
-  opening = each("", "Schedule_1 ", "?Part_1 ")
-  for layout in Layout.all {
-    for family in Family.all {
-      expect_brief_as_model(layout, opening + model.picked(family, picks), u32(extra % 3))
-    }
-  }
-}
-
-test "it agrees for every short run of headings and paragraphs" {
-  for labels in model.sequences("Schedule_1 ?Schedule_1 Schedule_B ?Part_1 1. ?1. h i", 4) {
-    expect_brief_as_model(:dotted, labels, 0)
   }
 }

@@ -153,178 +153,6 @@ test "a list may start at 0, and added numbers come before added letters" with s
   expect_report("", input, expected)
 }
 
-test "--brief counts the paragraphs that only add their headings" with scenarios {
-  input = """
-    1. Rent
-    2. Repair
-    SCHEDULE 1
-    THE PREMISES
-    1. Yard
-    (a) Gate.
-    (b) Bins.
-    EXHIBIT A - Notice
-    (a) Date.
-
-    """
-  expected = """
-    Checked 8 labeled paragraphs. 6 references have changed. No reference is in doubt.
-    Line 3 is schedule one. Under it, 3 paragraphs only add headings to what the old aid said. It begins: THE PREMISES.
-    Line 8 is exhibit A. It begins: Notice.
-    Line 9 is exhibit A, paragraph a. The old aid said section one, paragraph a. This assumes that 1 paragraph is missing before it. It begins: Date.
-
-    """
-  expect_report("--brief --attachments 'schedule 1, exhibit A'", input, expected)
-}
-
-test "a schedule doesn't count what its parts count" with scenarios {
-  input = """
-    1. Rent
-    SCHEDULE 1
-    PART 1 Rights
-    1. Yard
-    2. Lift
-    PART 2
-    3. Signs
-    SCHEDULE 2 Rates
-    1. Water
-    PART 1 Review
-    2. Dates
-
-    """
-  expected = """
-    Checked 11 labeled paragraphs. 10 references have changed. No reference is in doubt.
-    Line 2 is schedule one.
-    Line 3 is schedule one, part one. Under it, 2 paragraphs only add headings to what the old aid said. It begins: Rights.
-    Line 6 is schedule one, part two. Under it, 1 paragraph only adds headings to what the old aid said.
-    Line 8 is schedule two. Under it, 1 paragraph only adds headings to what the old aid said. It begins: Rates.
-    Line 10 is schedule two, part one. Under it, 1 paragraph only adds headings to what the old aid said. It begins: Review.
-
-    """
-  expect_report(
-    "--brief --attachments 'schedule 1, exhibit A' --divisions 'part 1'",
-    input,
-    expected,
-  )
-}
-
-test "a paragraph is counted even after a gap, but not if it moved" with scenarios {
-  input = """
-    1. Rent
-    SCHEDULE 2 Services
-    1. Works
-    (h) Clean.
-    (i) Light:
-    (i) halls;
-    (ii) stairs.
-    (j) Heat.
-    3. Costs
-
-    """
-  expected = """
-    Checked 9 labeled paragraphs. 8 references have changed. No reference is in doubt.
-    Line 2 is schedule two. This assumes that 1 paragraph is missing before it. Under it, 4 paragraphs only add headings to what the old aid said. It begins: Services.
-    Line 5 is schedule two, section one, paragraph i. The old aid said section one, paragraph h, item one. It begins: Light.
-    Line 6 is schedule two, section one, paragraph i, item one. The old aid said section one, paragraph h, item one. It begins: halls.
-    Line 7 is schedule two, section one, paragraph i, item two. The old aid said section one, paragraph h, item two. It begins: stairs.
-
-    """
-  expect_report("--brief --attachments 'schedule 1, exhibit A'", input, expected)
-}
-
-test "a heading with no reference counts nothing" with scenarios {
-  input = """
-    SCHEDULE 1 Rates
-    1. Pay the sums set out in
-    Schedule 4 (Tables) each month.
-    2. Review.
-    Schedule B Keys
-    3. Locks
-
-    """
-  expected = """
-    Checked 6 labeled paragraphs. 5 references have changed. No reference is in doubt. 1 label is not in the numbering scheme.
-    Line 1 is schedule one. Under it, 3 paragraphs only add headings to what the old aid said. It begins: Rates.
-    Line 3 is part of the sentence before it. It begins: (Tables) each month.
-    Line 5 has the label Schedule B, which is not in the numbering scheme. It has no reference of its own. It begins: Keys.
-
-    """
-  expect_report("--brief --attachments 'schedule 1, exhibit A'", input, expected)
-}
-
-test "--brief changes nothing with --all" with scenarios {
-  input = """
-    ARTICLE I LOANS
-    1. Limit
-
-    """
-  expected = """
-    Checked 2 labeled paragraphs. 2 references have changed. No reference is in doubt.
-    Line 1 is article one.
-    ARTICLE I LOANS
-    Line 2 is article one, section one. The old aid said section one.
-    1. Limit
-
-    """
-  expect_report("--brief --all --divisions 'article I'", input, expected)
-}
-
-test "--brief changes nothing where no heading is found" with scenarios {
-  input = """
-    4. Duties
-    (h) Insure.
-    (i) Pay rent.
-    (j) Repair.
-    SCHEDULE 1
-
-    """
-  expected = """
-    Checked 4 labeled paragraphs. 1 reference has changed. No reference is in doubt.
-    Line 3 is section four, paragraph i. The old aid said section four, paragraph h, item one. It begins: Pay rent.
-
-    """
-  expect_report("--brief", input, expected)
-}
-
-test "a great leap gets an entry, unless it's the first label" with scenarios {
-  input = """
-    40. Rent
-    (a) Pay any duty
-    (tax) due:
-    (i) monthly.
-    60. Term
-    81. Breaks
-    (a) From 1 January
-    2019. Give notice.
-
-    """
-  expected = """
-    Checked 8 labeled paragraphs. No reference has changed. No reference is in doubt.
-    Line 3 is section forty, paragraph t a x. This assumes that 43 paragraphs are missing before it. It begins: due.
-    Line 6 is section eighty one. This assumes that 20 paragraphs are missing before it. It begins: Breaks.
-    Line 8 is section two thousand nineteen. This assumes that 1,937 paragraphs are missing before it. It begins: Give notice.
-
-    """
-  expect_report("", input, expected)
-}
-
-test "--brief keeps the entry of a great leap, and doesn't count it" with scenarios {
-  input = """
-    SCHEDULE 1
-    1. Yard
-    3. Gate
-    30. Bins
-    (a) Empty them.
-
-    """
-  expected = """
-    Checked 5 labeled paragraphs. 5 references have changed. No reference is in doubt.
-    Line 1 is schedule one. Under it, 3 paragraphs only add headings to what the old aid said.
-    Line 4 is schedule one, section thirty. The old aid said section thirty. This assumes that 26 paragraphs are missing before it. It begins: Bins.
-
-    """
-  expect_report("--brief --attachments 'schedule 1, exhibit A'", input, expected)
-}
-
 test "one extra deletion puts an i after g in doubt" with scenarios {
   input = "1. Duties\n(g) Pay.\n(i) Insure.\n2. Term\n"
   expected = """
@@ -382,25 +210,4 @@ test "aa follows z, za comes before a, and a repeated c is out of order" with sc
 
     """
   expect_report("", input, expected)
-}
-
-test "--brief counts the paragraphs around a label out of order and a doubt" with scenarios {
-  input = """
-    SCHEDULE 1
-    1. Yard
-    (a) Gate.
-    (a) Bins.
-    2. Roof
-    (h) Tiles.
-    (i) Gutters.
-
-    """
-  expected = """
-    Checked 7 labeled paragraphs. 6 references have changed. 1 reference is in doubt. 1 label may be out of order, so the references nearby may be wrong.
-    Line 1 is schedule one. Under it, 4 paragraphs only add headings to what the old aid said.
-    Line 4 is schedule one, section one, paragraph a. The old aid said section one, paragraph a. Its label is out of order. It begins: Bins.
-    Line 7 is in doubt. It could be schedule one, section two, paragraph i. Or it could be schedule one, section two, paragraph h, item one. The old aid said section two, paragraph h, item one. It begins: Gutters.
-
-    """
-  expect_report("--brief --attachments 'schedule 1'", input, expected)
 }
