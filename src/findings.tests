@@ -1,7 +1,5 @@
 import ./helpers { examined, with_headings }
-import ./labels { Counter }
 import ./model { Family, Layout, Picks }
-import ./samples { Form, nth_label }
 import ./scheme
 
 test "a letter that the old aid took for a numeral changes, with what's inside it" {
@@ -45,49 +43,6 @@ test "a label outside the scheme can lead the old aid astray" {
   last = examined("1. Pay to account\n1000000000. Then:\n(a) tell us").found[2]
   expect last.references == ["section one, paragraph a"] and last.is_changed()
   expect last.old_reference == "section one{" zero".repeat(9)}, paragraph a"
-}
-
-type Length = Int where 2 <= it <= 12
-type Lengths = List<Length> where it.size <= 5
-
-// The old aid is right about these documents.
-test "lists that start again stay where they are, and each start is heard" (lengths: Lengths) {
-  counter = each(Counter.digits, Counter.roman, Counter.capital_roman)
-  paragraphs = each(1..8)  // Under (h), an (i) could just as well be a paragraph.
-  var labels = List.filled_by(paragraphs, at => nth_label(:letters, at + 1))
-  var orders = List.filled(paragraphs, Order.in_order)
-  for at, length in lengths {
-    for item in 1..=length {
-      labels.push(nth_label(counter, item))
-      orders.push(if at > 0 and item == 1 { :out_of_order } else { :in_order })
-    }
-  }
-
-  declared = Scheme.parse("paragraph (a), item ({counter.first})")
-  source = labels.map(label => Form.pair.line(label)).join("")
-  found = examined(source, declared).found
-  expect found.map(it => it.order) == orders
-  expect found.all(it => it.references == [it.old_reference else ""] and it.missing_before == 0)
-}
-
-type FewAdded = Int where 0 <= it <= 4
-
-// Each is a section, with whether it has a point zero, and how many numbers and letters it adds.
-type Sections = List<(Bool, FewAdded, FewAdded)> where it.size <= 4
-
-test "a full list has no false alarm, from 0 or from 1" (sections: Sections) {
-  first = each(0, 1)
-  var labels = List<Text>()
-  for at, (has_zero, numbers, letters) in sections {
-    labels.push("{first + at}")
-    for number in (if has_zero { 0 } else { 1 })..=numbers { labels.push("{first + at}.{number}") }
-    for letter in 1..=letters {
-      labels.push("{first + at}{nth_label(:capital_letters, letter)}")
-    }
-  }
-
-  found = examined(labels.map(label => Form.dotted.line(label)).join("")).found
-  expect found.map(it => (it.order, it.missing_before)) == labels.map(_ => (Order.in_order, 0))
 }
 
 // The rest of this file writes documents, and compares all that's found in them with the model. So

@@ -1,4 +1,7 @@
+// Which readings fit, and --extra-deletions.
+import server/scenarios { CommandResult, run_command }
 import ./helpers
+import ./main { with_tool }
 import ./model { Family, Layout, Mark, Picks, Verdict }
 import ./scheme
 
@@ -60,19 +63,27 @@ test "extra deletions widen the doubt" {
   expect levels("h i j", 1) == "P I|P P"
 }
 
-test "a label out of order doesn't spoil the rest" {
-  expect levels("1. 2. 1. a b c c d h i j") == "S S S P P P P P P P P"
+test "--extra-deletions does that for the command" with scenarios {
+  with_tool(() => {
+    expect run_command("lease --extra-deletions 1").stdout.contains("Line 3 is in doubt.")
+  })
 }
 
-test "only a return to a list's first label weighs as little as one gap" {
-  expect levels("a i ii i") == "P I I I"
-  expect levels("a i ia i") == "P I I I"
-  expect levels("g i ii i") == "P I I I|P"
-  expect levels("f i ii i") == "P I I I"
-  expect levels("f i ii i", 1) == "P I I I|P"
-  expect levels("a i i") == "P I|P I|P"
-  expect levels("a iv v v") == "P I I P"
-  expect levels("a v vi v") == "P I I P"
+test "one extra deletion puts an i after g in doubt" with scenarios {
+  input = "1. Duties\n(g) Pay.\n(i) Insure.\n2. Term\n"
+  expected = """
+    Checked 4 labeled paragraphs. No reference has changed. 1 reference is in doubt.
+    Line 3 is in doubt. It could be section one, paragraph i. Or it could be section one, paragraph g, item one. The old aid said section one, paragraph g, item one. It begins: Insure.
+
+    """
+  with_tool(() => {
+    scenarios.write_file("lease.txt", input)
+    expect run_command("--extra-deletions 1 lease.txt") == CommandResult { stdout: expected }
+  })
+}
+
+test "a label out of order doesn't spoil the rest" {
+  expect levels("1. 2. 1. a b c c d h i j") == "S S S P P P P P P P P"
 }
 
 expect levels("") == ""

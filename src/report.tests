@@ -1,4 +1,7 @@
-import ./helpers { examined, with_headings }
+// The words of the report, its quotations, and --all.
+import server/scenarios { CommandResult, run_command }
+import ./helpers { examined }
+import ./main { expect_report, with_tool }
 
 expect examined("Dear Ann,").report() == ["Found no labeled paragraphs."]
 
@@ -44,6 +47,24 @@ test "a label outside the scheme is told from one that differs only in its brack
     == "Line 3 has the label b without brackets, which is not in the numbering scheme. It has no reference of its own."
 }
 
+test "labels outside the scheme are counted, described and quoted" with scenarios {
+  input = """
+    1. Rent
+    (a) Pay.
+    (A) — .5% of the rent is due on each quarter day.
+    b. Repair;
+    (b) Insure.
+
+    """
+  expected = """
+    Checked 5 labeled paragraphs. No reference has changed. No reference is in doubt. 2 labels are not in the numbering scheme.
+    Line 3 has the label A in brackets, which is not in the numbering scheme. It has no reference of its own. It begins: .5% of the rent is due on each.
+    Line 4 has the label b without brackets, which is not in the numbering scheme. It has no reference of its own. It begins: Repair.
+
+    """
+  expect_report("", input, expected)
+}
+
 test "the opening words are few, on one line, and safe for a terminal" {
   expect examined("(A) one\u{1b} two\nthree four five six seven eight nine")
     .report()[1]
@@ -75,4 +96,27 @@ test "the first word is quoted whole, whatever comes before it" (leads: FewLeads
   for label in ["(A) ", "B) ", "C. ", "(A) - ", "D.— ", "(A) – ", "Section 1000000000: "] {
     expect examined("{label}{word} is due.").report()[1].ends_with(" It begins: {word} is due.")
   }
+}
+
+test "--all reads out every paragraph, after its reference" with scenarios {
+  expected = """
+    Checked 3 labeled paragraphs. No reference has changed. 1 reference is in doubt.
+    Lease
+    Line 2 is section four. This assumes that 3 paragraphs are missing before it.
+    4.\u{20}
+    Line 2 is section four, paragraph h. This assumes that 7 paragraphs are missing before it.
+    (h) Insure
+      the house.
+    Line 4 is in doubt. It could be section four, paragraph i. Or it could be section four, paragraph h, item one. The old aid said section four, paragraph h, item one.
+    (i) Pay.
+    """
+  with_tool(() => {
+    expect run_command("--all", input: "Lease\n4. (h) Insure\n  the house.\n(i) Pay.")
+      == CommandResult { stdout: expected }
+  })
+}
+
+test "--all reads out a document that has no labels" with scenarios {
+  input = "Dear Ann,\nSee (a) above.\n"
+  expect_report("--all", input, "Found no labeled paragraphs.\n{input}")
 }

@@ -1,4 +1,9 @@
-import ./helpers
+// Gaps, insertions, rare meanings and labels out of order.
+import server/scenarios
+import ./findings { Order }
+import ./helpers { examined }
+import ./main { expect_report }
+import ./samples { Form, nth_label }
 
 // Takes each earlier label at its first place, and describes the steps for the last one.
 fn last_steps(labels: Str) -> Text {
@@ -62,4 +67,71 @@ test "a label's only meanings count, however rare" {
 
 test "a label that isn't in the scheme changes nothing" {
   expect last_steps("4. h A") == "section four, paragraph h 0/0"
+}
+
+// The same, in whole documents.
+
+test "a list may start at 0, and added numbers come before added letters" with scenarios {
+  input = """
+    0. Definitions
+    1. Rent
+    1.0 General
+    1.1 Amount
+    1.2 Dates
+    1A. Deposit
+    (S)he must pay it.
+    (Re)insurance is extra.
+    1B. Interest
+    1.3 Late payment
+
+    """
+  expected = """
+    Checked 8 labeled paragraphs. No reference has changed. No reference is in doubt. 1 label may be out of order, so the references nearby may be wrong.
+    Line 10 is section one point three. Its label is out of order. It begins: Late payment.
+
+    """
+  expect_report("", input, expected)
+}
+
+test "aa follows z, za comes before a, and a repeated c is out of order" with scenarios {
+  input = """
+    1. Terms
+    (y) Pay.
+    (z) Keep.
+    (aa) Mend.
+    (bb) Paint.
+    2. Duties
+    (za) Ask.
+    (a) Pay.
+    (c) Mend.
+    (c) Paint.
+
+    """
+  expected = """
+    Checked 10 labeled paragraphs. No reference has changed. No reference is in doubt. 1 label may be out of order, so the references nearby may be wrong.
+    Line 2 is section one, paragraph y. This assumes that 24 paragraphs are missing before it. It begins: Pay.
+    Line 10 is section two, paragraph c. Its label is out of order. It begins: Paint.
+
+    """
+  expect_report("", input, expected)
+}
+
+type FewAdded = Int where 0 <= it <= 4
+
+// Each is a section, with whether it has a point zero, and how many numbers and letters it adds.
+type Sections = List<(Bool, FewAdded, FewAdded)> where it.size <= 4
+
+test "a full list has no false alarm, from 0 or from 1" (sections: Sections) {
+  first = each(0, 1)
+  var labels = List<Text>()
+  for at, (has_zero, numbers, letters) in sections {
+    labels.push("{first + at}")
+    for number in (if has_zero { 0 } else { 1 })..=numbers { labels.push("{first + at}.{number}") }
+    for letter in 1..=letters {
+      labels.push("{first + at}{nth_label(:capital_letters, letter)}")
+    }
+  }
+
+  found = examined(labels.map(label => Form.dotted.line(label)).join("")).found
+  expect found.map(it => (it.order, it.missing_before)) == labels.map(_ => (Order.in_order, 0))
 }
