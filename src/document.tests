@@ -1,3 +1,5 @@
+// The document is split by the Python module, and its text is kept.
+import ./helpers { split }
 import ./old_aid { Extraction, Heading }
 
 fn bracketed(label: Str, text: Str, guessed_level: u32?) -> Paragraph {
@@ -25,6 +27,12 @@ test "it finds a declared heading, and guesses no level for it" {
       heading: Heading { word: "part", written: "PART  1" },
     },
   ]
+}
+
+test "text is kept as written" {
+  document = split("Lease\r\n4. Rent\r\n  (a) is due\r\nmonthly")
+  expect document.preamble == "Lease\r\n"
+  expect document.paragraphs.map(it => it.text) == ["4. Rent\r\n", "  (a) is due\r\nmonthly"]
 }
 
 test "any text survives the trip through Python" (lines: List<(Bool, Text)>) {

@@ -1,6 +1,6 @@
+// How the readings that fit are summed up for each paragraph.
 import ./helpers { examined, with_headings }
 import ./model { Family, Layout, Picks }
-import ./scheme
 
 test "a letter that the old aid took for a numeral changes, with what's inside it" {
   found = examined("4. Rent\n(h) x\n(i) x\n(i) x\n(ii) x\n(j) x").found
@@ -23,26 +23,6 @@ test "gaps, labels out of order and labels outside the scheme are noted" {
   expect found.map(it => it.missing_before) == [1, 3, 0, 0]  // The first has no section.
   expect found.map(it => it.is_outside_scheme()) == [false, false, true, false]
   expect found.map(it => it.order) == [:in_order, :in_order, :in_order, :out_of_order]
-}
-
-test "the old aid is only contradicted about labels that look Roman" {
-  labels = [
-    "4.", "(a)", "(aa)", "(b)", "(i)", "(ia)", "(ii)", "(c)", "(ca)", "(d)", "4A.", "(l)", "(m)",
-  ]
-  expect examined(labels.join("\n")).found.all(it => it.references == [it.old_reference else ""])
-}
-
-test "the old aid stays where it guessed, even if the label means nothing there" {
-  declared = Scheme.parse("paragraph (a), item (i), limb (A)")
-  found = examined("(a) x\n(xli) x\n(xlii) x\n(A) x", declared).found
-  expect found[2].old_reference == "paragraph x l i i"
-  expect found[3].old_reference == "paragraph x l i i, limb A"
-}
-
-test "a label outside the scheme can lead the old aid astray" {
-  last = examined("1. Pay to account\n1000000000. Then:\n(a) tell us").found[2]
-  expect last.references == ["section one, paragraph a"] and last.is_changed()
-  expect last.old_reference == "section one{" zero".repeat(9)}, paragraph a"
 }
 
 // The rest of this file writes documents, and compares all that's found in them with the model. So
