@@ -1,14 +1,16 @@
 #!/usr/bin/env python3
 """Runs the built program, $PROGRAM, on large documents whose true references are known."""
 
-import os
 import random
 import re
-import subprocess
+import unittest
+
+from program import run
 
 WORDS = ("zero one two three four five six seven eight nine ten eleven twelve thirteen fourteen "
          "fifteen sixteen seventeen eighteen nineteen").split()
 ROMAN = "- i ii iii iv v vi vii viii ix x xi xii".split()
+HEADINGS = ["--attachments", "schedule 1, exhibit A", "--divisions", "part 1, article I"]
 
 
 def written_and_spoken(kind, number):
@@ -31,14 +33,8 @@ def paragraphs(rng, levels, outer):
             yield from paragraphs(rng, inner_levels, reference)
 
 
-def run(document, *arguments):
-    return subprocess.run(
-        [os.environ["PROGRAM"], *arguments],
-        input=document, encoding="utf-8", stdout=subprocess.PIPE, check=True, timeout=120,
-    ).stdout.splitlines()
-
-
-def check(levels, size):
+def check_drawn_document(levels, size):
+    """Expects each true reference to be among those heard, and few doubts."""
     rng, truth, section = random.Random(1), [], 0
     while len(truth) < size:
         section += 1
@@ -57,64 +53,83 @@ def check(levels, size):
     assert 0 < doubts < len(truth) / 100, doubts
 
 
-check([("paragraph", "a"), ("item", "i")], 200_000)
+class LargeDocuments(unittest.TestCase):
+    def test_the_usual_three_levels(self):
+        check_drawn_document([("paragraph", "a"), ("item", "i")], 200_000)
 
-# United States regulations use both numbers and numerals twice.
-check([("paragraph", "a"), ("rule", "1"), ("item", "i"), ("part", "A"), ("clause", "1"), ("point", "i")],
-      10_000)
+    def test_numbers_and_numerals_at_two_levels_each(self):
+        """These are the levels of United States regulations."""
+        levels = [("paragraph", "a"), ("rule", "1"), ("item", "i"), ("part", "A"), ("clause", "1"), ("point", "i")]
+        check_drawn_document(levels, 10_000)
 
-# Every section has a heading that could run on, and a cross-reference that does.
-section = "{}. Savings Clause\n(a) See paragraph\n(x) above.\n(b) Pay.\n"
-entries = run("".join(section.format(number) for number in range(1, 50_001)))[1:]
-assert [entry.split(".")[0] for entry in entries] == [
-    f"Line {line} is part of the sentence before it" for line in range(3, 200_000, 4)
-]
+    def test_titles_that_could_run_on_and_cross_references_that_do(self):
+        section = "{}. Savings Clause\n(a) See paragraph\n(x) above.\n(b) Pay.\n"
+        entries = run("".join(section.format(number) for number in range(1, 50_001)))[1:]
+        assert [entry.split(".")[0] for entry in entries] == [
+            f"Line {line} is part of the sentence before it" for line in range(3, 200_000, 4)
+        ]
 
-# The worst case for the search: any of these sections could be the last real one.
-summary = run("".join(f"{number}. Savings Clause\n" for number in range(1, 1001)))[0]
-assert summary.endswith("No reference has changed. 999 references are in doubt."), summary
+    def test_any_section_could_be_the_last_real_one(self):
+        """It's the worst case for the search."""
+        summary = run("".join(f"{number}. Savings Clause\n" for number in range(1, 1001)))[0]
+        assert summary.endswith("No reference has changed. 999 references are in doubt."), summary
 
-# Every section has a decimal clause, a list after a heading, stray characters and a list that starts again.
-section = "{0}. Terms\n{0}.1 to pay. (a) Rent. (i) Base\n(ii). more\n\u200b(i) again\n(ii) more\n"
-entries = run("".join(section.format(number) for number in range(30_000)))
-assert entries[0].startswith("Checked 210,000 labeled paragraphs. No reference has changed. No "), entries[0]
-assert [entry.split()[1] for entry in entries[1:]] == [str(line) for line in range(4, 150_000, 5)]
-assert all(entry.endswith("item one. Its label is out of order. It begins: again.") for entry in entries[1:])
+    def test_decimals_titles_stray_characters_and_lists_that_start_again(self):
+        section = "{0}. Terms\n{0}.1 to pay. (a) Rent. (i) Base\n(ii). more\n\u200b(i) again\n(ii) more\n"
+        summary, *entries = run("".join(section.format(number) for number in range(30_000)))
+        assert summary.startswith("Checked 210,000 labeled paragraphs. No reference has changed. No "), summary
+        assert [entry.split()[1] for entry in entries] == [str(line) for line in range(4, 150_000, 5)]
+        assert all(entry.endswith("item one. Its label is out of order. It begins: again.") for entry in entries)
 
-# A table of contents, and then attachments with divisions, a wrapped cross-reference and a doubt in each.
-headings = ["--attachments", "schedule 1, exhibit A", "--divisions", "part 1, article I"]
-schedule = ("SCHEDULE {0}\nPART 1\nARTICLE I\n1. Rent\n(a) Pay as in\nSchedule 1.\n(b) Repair as in\nPart 2.\n"
-            "2. Term\nEXHIBIT A-{0}\n1. Date.\n")
-document = "Schedule 9\n" * 1000 + "EXHIBIT A\n" + "".join(map(schedule.format, range(1, 20_001)))
-entries = run(document, "--start", "1001", *headings)
-assert entries[0] == ("Checked 220,001 labeled paragraphs. 180,001 references have changed. "
-                      "40,000 references are in doubt."), entries[0]
-assert entries[-3:] == [
-    "Line 220999 is in doubt. It could be schedule twenty thousand, part two, section two. Or it could be "
-    "schedule twenty thousand, part one, article one, section two. The old aid said section two. It begins: Term.",
-    "Line 221000 is exhibit A dash twenty thousand.",
-    "Line 221001 is exhibit A dash twenty thousand, section one. The old aid said section one. It begins: Date.",
-], entries[-3:]
+    def test_dashes_repeals_invisible_characters_and_great_leaps(self):
+        section = ("§ {}–1--Audits\n(a)\u200b Pay.\n[(b) Repealed]\n(c) to (h) [Re\u00adpealed]\n(i) Keep.\n"
+                   "(j) File any\n(tax) due.\n")
+        entries = run("".join(section.format(number) for number in range(1, 25_001)))
+        assert entries[0] == ("Checked 200,000 labeled paragraphs. 25,000 references have changed. "
+                              "No reference is in doubt."), entries[0]
+        assert all("dash one, paragraph i. The old aid said" in entry for entry in entries[1::2])
+        assert [entry.partition("dash one, ")[2] for entry in entries[2::2]] == 25_000 * [
+            "paragraph t a x. This assumes that 34 paragraphs are missing before it. It begins: due."
+        ]
 
-# With --brief, three paragraphs in each schedule are counted, and one in each exhibit. The doubts stay.
-brief = run(document, "--brief", "--start", "1001", *headings)
-notes = re.compile(r" Under it, (\d+) paragraphs? only adds? headings to what the old aid said\.")
-assert [int(count) for count in notes.findall("\n".join(brief))] == [3, 1] * 20_000
-routine = re.compile(r"Line \d+ is [^.]*, (section [^.]*)\. The old aid said \1\.")
-assert [notes.sub("", entry) for entry in brief] == [entry for entry in entries if not routine.match(entry)]
-assert len(entries) - len(brief) == 80_000
+    def test_two_lists_of_attachments_take_turns(self):
+        """It's the worst case for attachments, since each heading could be running text."""
+        pair = "SCHEDULE {0}\n1. The rent\nEXHIBIT A-{0}\n1. The date\n"
+        summary = run("EXHIBIT A\n" + "".join(map(pair.format, range(1, 101))), *HEADINGS)[0]
+        assert summary.endswith("401 references have changed. No reference is in doubt."), summary
 
-# The worst case for attachments: two lists take turns, and each heading could be running text.
-pair = "SCHEDULE {0}\n1. The rent\nEXHIBIT A-{0}\n1. The date\n"
-summary = run("EXHIBIT A\n" + "".join(map(pair.format, range(1, 101))), *headings)[0]
-assert summary.endswith("401 references have changed. No reference is in doubt."), summary
 
-# Every section has an en dash, two repeals, invisible characters and a great leap.
-section = "§ {}–1--Audits\n(a)\u200b Pay.\n[(b) Repealed]\n(c) to (h) [Re\u00adpealed]\n(i) Keep.\n(j) File any\n(tax) due.\n"
-entries = run("".join(section.format(number) for number in range(1, 25_001)))
-assert entries[0] == ("Checked 200,000 labeled paragraphs. 25,000 references have changed. "
-                      "No reference is in doubt."), entries[0]
-assert all("dash one, paragraph i. The old aid said" in entry for entry in entries[1::2])
-assert [entry.partition("dash one, ")[2] for entry in entries[2::2]] == 25_000 * [
-    "paragraph t a x. This assumes that 34 paragraphs are missing before it. It begins: due."
-]
+class ManySchedules(unittest.TestCase):
+    """A table of contents, and then attachments with divisions, a wrapped cross-reference and a doubt in each."""
+
+    @classmethod
+    def setUpClass(cls):
+        schedule = ("SCHEDULE {0}\nPART 1\nARTICLE I\n1. Rent\n(a) Pay as in\nSchedule 1.\n(b) Repair as in\n"
+                    "Part 2.\n2. Term\nEXHIBIT A-{0}\n1. Date.\n")
+        document = "Schedule 9\n" * 1000 + "EXHIBIT A\n" + "".join(map(schedule.format, range(1, 20_001)))
+        cls.full = run(document, "--start", "1001", *HEADINGS)
+        cls.brief = run(document, "--brief", "--start", "1001", *HEADINGS)
+
+    def test_the_full_report(self):
+        assert self.full[0] == ("Checked 220,001 labeled paragraphs. 180,001 references have changed. "
+                                "40,000 references are in doubt."), self.full[0]
+        assert self.full[-3:] == [
+            "Line 220999 is in doubt. It could be schedule twenty thousand, part two, section two. Or it could be "
+            "schedule twenty thousand, part one, article one, section two. The old aid said section two. "
+            "It begins: Term.",
+            "Line 221000 is exhibit A dash twenty thousand.",
+            "Line 221001 is exhibit A dash twenty thousand, section one. The old aid said section one. "
+            "It begins: Date.",
+        ], self.full[-3:]
+
+    def test_brief_counts_three_paragraphs_in_each_schedule_and_one_in_each_exhibit(self):
+        notes = re.compile(r" Under it, (\d+) paragraphs? only adds? headings to what the old aid said\.")
+        assert [int(count) for count in notes.findall("\n".join(self.brief))] == [3, 1] * 20_000
+
+        routine = re.compile(r"Line \d+ is [^.]*, (section [^.]*)\. The old aid said \1\.")
+        kept = [entry for entry in self.full if not routine.match(entry)]
+        assert [notes.sub("", entry) for entry in self.brief] == kept
+        assert len(self.full) - len(self.brief) == 80_000
+
+
+unittest.main()
