@@ -1,5 +1,5 @@
-// A slow, plain model of the rules in NOTES.md, which lists every reading. It calls none of the
-// program's code, so that a slip there can't change both.
+// A slow, plain model of the rules in README.md and NOTES.md, which lists every reading. It calls
+// none of the program's code, so that a slip there can't change both.
 
 // Every meaning of the labels that the model knows. `kind` is the first label of such a list. A
 // label stands at `number` in it, and then at what insertions have `added`, where _ comes before a.
