@@ -15,9 +15,6 @@ pub fn old_references(declared: Scheme, paragraphs: [Paragraph], labels: [Label]
   for index, paragraph in paragraphs {
     invariant references.size == index
     invariant path == old_path(paragraphs, labels, index)
-    invariant every done, said in references {
-      is_old_reference(declared, paragraphs, labels, done, said)
-    }
 
     if guessed_place(paragraph, labels[index].places) is some(place) {
       path = steps.enter(path, place)

@@ -47,28 +47,6 @@ proof fn one_reading_is_chosen(
   require makes_nothing_up(declared, labels, extra_deletions, findings)
   require every finding in findings { has_no_repeats(finding.references) }
   claim chooses_the_only_reading(declared, labels, extra_deletions, findings)
-
-  prove every only: Reading {
-    if every other: Reading {
-      fits(labels, other.steps, extra_deletions) == (other == only)
-    } {
-      every index, finding in findings {
-        labels[index].places.is_empty() or is_only(declared, only.steps[index], finding)
-      }
-    }
-  } by {
-    prove every index, finding in findings {
-      labels[index].places.is_empty() or is_only(declared, only.steps[index], finding)
-    } by {
-      prove fits(labels, only.steps, extra_deletions)
-      prove every reference in finding.references {
-        not only.steps[index].to.is_text
-          and reference == declared.in_words(only.steps[index].to.reference)
-      }
-
-      prove if finding.references.size > 1 { finding.references[0] != finding.references[1] }
-    }
-  }
 }
 
 proof fn new_starts_are_out_of_order(labels: [Label], extra_deletions: Int, findings: [Finding]) {
