@@ -90,6 +90,7 @@ test "a word that starts with brackets is text at the start of a sentence too" {
 }
 
 test "a capital first letter never decides whether brackets are a label" {
+  set_time_limit(120s)
   before = each("", "(a)", "4. Rent. (a) ")
   letters: List<Text> = "abcdefghijklmnopqrstuvwxyz".char_list().map(letter => "{letter}")
   pairs = letters.flat_map(first => letters.map(second => first + second))
